@@ -1,0 +1,57 @@
+// The disk is cut into aligned groups of 64 blocks, so a set of one group's blocks is a u64 mask.
+
+import ./device { block_size }
+
+pub const group_blocks = 64
+pub const group_size = group_blocks * block_size
+
+pub type BlockOffset = Int where 0 <= it < group_blocks
+pub type BlockCount = Int where 1 <= it <= group_blocks
+
+// Consecutive blocks inside one group.
+pub data Extent { group: Size, offset: BlockOffset, count: BlockCount }
+  where offset + count <= group_blocks
+
+pub fn Extent.first_block(self) -> Size { @group * group_blocks + @offset }
+
+pub fn Extent.mask(self) -> u64 { mask_of(@offset, @count) }
+
+pub fn has_block(mask: u64, block: BlockOffset) -> Bool { (mask >> block) & 1 == 1 }
+
+pub fn mask_of(offset: BlockOffset, count: BlockCount) -> u64 {
+  claim every block in 0..64 {
+    has_block(result, block) == (offset <= block < offset + count)
+  }
+
+  (u64.max_value() >> (group_blocks - count)) <<% offset
+}
+
+// Finds the first place where `count` blocks in a row aren't taken.
+pub fn find_hole(taken: u64, count: BlockCount) -> BlockOffset? {
+  claim if result is some(offset) {
+    offset + count <= group_blocks and mask_of(offset, count) & taken == 0
+  }
+
+  // A bit of `starts` is set where `length` free blocks begin. Six doublings reach any length.
+  var starts = ~taken, length = 1
+  for _ in 0..6 {
+    step = min(length, count - length)
+    starts &= starts >> step
+    length += step
+  }
+
+  if starts == 0 { none } else { starts.trailing_zeros() }
+}
+
+// Splits a mask of a group's blocks into as few extents as possible, in order.
+pub fn extents_of(group: Size, mask: u64) -> List<Extent> {
+  var extents = List<Extent>(), rest = mask
+  while rest != 0 {
+    offset = rest.trailing_zeros()
+    extent = Extent { group, offset, count: (~(rest >> offset)).trailing_zeros() }
+    extents.push(extent)
+    rest &= ~extent.mask()
+  }
+
+  extents
+}

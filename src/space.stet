@@ -1,0 +1,122 @@
+// Hands out blocks. Each group in use has one owner, and its blocks only go to that owner.
+//
+// The blocks of the last commit are *pinned*. They aren't handed out again before the next commit,
+// even if they're released, so a power cut always finds that commit whole.
+
+import bitset { BitSet }
+import ./geometry { BlockCount, Extent, find_hole, group_blocks }
+
+pub type FolderId = distinct Size
+
+// A group that was filled by one piece belongs to no folder, so it needn't move when its file does.
+pub type Owner = folder(FolderId) | catalog | one_piece
+
+pub data Group { owner: Owner, used: u64 = 0, pinned: u64 = 0 }
+
+// One owner's groups. The search for room starts at position `latest`, where it last succeeded.
+type Holding { groups: Set<Size> = Set(), latest: Size = 0 }
+
+pub type Space {
+  pub readonly group_count: Size,
+  pub readonly groups: Map<Size, Group> = Map(),
+  holdings: Map<Owner, Holding> = Map(),
+  free: BitSet,
+}
+
+// Group 0 holds the volume's headers, and is never handed out.
+pub fn Space.new(group_count: Size) -> Space {
+  require group_count >= 1
+
+  var free = BitSet.new()
+  _ = free.add_range(1, group_count)
+  Space { group_count, free }
+}
+
+pub fn Space.free_count(self) -> Int { @group_count - 1 - @groups.size }
+
+// How many more groups will be free after the next commit.
+pub fn Space.reclaimable_count(self) -> Int { @groups.count((_, group) => group.used == 0) }
+
+pub fn Space.groups_of(self, owner: Owner) -> List<Size> {
+  holding = @holdings.get(owner) else return []
+  holding.groups.keys()
+}
+
+// Finds `count` free groups in a row, at or after `near` if possible.
+pub fn Space.find_run(self, count: Size, near: Size) -> Size? {
+  @find_run_from(count, near) else @find_run_from(count, 0)
+}
+
+fn Space.find_run_from(self, count: Size, from: Size) -> Size? {
+  var start = from, end = from
+  for group in @free.iter_from(from) {
+    if group != end { start = group }
+    end = group + 1
+    if end - start >= count { return start }
+  }
+
+  none
+}
+
+// The group where the owner last got blocks, or the start of the disk if it has none.
+pub fn Space.latest_group(self, owner: Owner) -> Size {
+  holding = @holdings.get(owner) else return 0
+  holding.groups.key_at(holding.latest % holding.groups.size)
+}
+
+// Finds one of the owner's groups that has room for `count` blocks in a row.
+pub fn Space.find_room(self, owner: Owner, count: BlockCount) -> Size? {
+  if count == group_blocks { return none }
+  holding = try @holdings.get(owner)
+  for step in 0..holding.groups.size {
+    number = holding.groups.key_at((holding.latest + step) % holding.groups.size)
+    if @groups[number].hole(count) is not none { return number }
+  }
+
+  none
+}
+
+fn Group.hole(self, count: BlockCount) -> Int? { find_hole(@used | @pinned, count) }
+
+// Takes `count` blocks of a group that's free, or that the owner has and that has room.
+pub fn Space.allocate(edit self, owner: Owner, number: Size, count: BlockCount) -> Extent {
+  if count == group_blocks { @assign(:one_piece, number) } else { @assign(owner, number) }
+
+  edit group = @groups[number]
+  offset = group.hole(count) else panic("the caller found room in this group")
+  extent = Extent { group: number, offset, count }
+  group.used |= extent.mask()
+  extent
+}
+
+fn Space.assign(edit self, owner: Owner, number: Size) {
+  require @free.has(number) or @groups.get(number)?.owner == owner
+
+  if @free.remove(number) { @groups[number] = Group { owner } }
+  edit holding = @holdings.get_or_insert(owner, Holding {})
+  holding.latest = holding.groups.position(number) else holding.groups.size
+  holding.groups.add(number)
+}
+
+pub fn Space.release(edit self, extent: Extent) {
+  @groups[extent.group].used &= ~extent.mask()
+  @free_if_empty(extent.group)
+}
+
+fn Space.free_if_empty(edit self, number: Size) {
+  Group { owner, used, pinned } = @groups[number]
+  if used | pinned != 0 { return }
+  @groups.swap_remove(number)
+  @free.add(number)
+  @holdings[owner].groups.swap_remove(number)
+  if @holdings[owner].groups.is_empty() { @holdings.swap_remove(owner) }
+}
+
+// Pins the blocks that are in use, and lets go of the rest.
+pub fn Space.commit(edit self) {
+  for number in @groups.keys() {
+    edit group = @groups[number]
+    group.pinned = group.used
+    @free_if_empty(number)
+  }
+}
