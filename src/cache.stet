@@ -62,6 +62,9 @@ fn Cache.buffer(edit self, group: Size) -> edit Buffer {
   @clean.lookup(group) else panic("an entry with no weight is always stored")
 }
 
+// Marks a group as recently used, so that a fetch evicts others first.
+pub fn Cache.keep(edit self, group: Size) { _ = @clean.find_index(group) }
+
 // Reads groups ahead of need, in as few requests as pays. It doesn't fail, since a bad block may be
 // one that nobody wants. `read` asks again for the blocks that it needs, and reports the failure.
 pub fn Cache.fetch(edit self, groups: [Size]) {

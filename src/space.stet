@@ -103,6 +103,15 @@ pub fn Space.release(edit self, extent: Extent) {
   @free_if_empty(extent.group)
 }
 
+// Releases all but the first `count` blocks of an extent, and returns those.
+pub fn Space.shrink(edit self, extent: Extent, count: BlockCount) -> Extent {
+  require count <= extent.count
+
+  kept = Extent { ..extent, count }
+  @groups[extent.group].used &= ~extent.mask() | kept.mask()
+  kept
+}
+
 fn Space.free_if_empty(edit self, number: Size) {
   Group { owner, used, pinned } = @groups[number]
   if used | pinned != 0 { return }

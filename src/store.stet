@@ -1,0 +1,148 @@
+// Stores strings of bytes in their owners' groups, and checks each piece as it's read back.
+//
+// It knows nothing of names. Its caller makes sure of a free group for each piece that it stores.
+// Each method does its reads before its changes, so a failed read changes nothing.
+
+import crc
+import ./cache { Cache, Capacity }
+import ./contents { Contents, Piece, block_count, piece_count }
+import ./device { Device }
+import ./errors { Error }
+import ./geometry { group_blocks, group_size }
+import ./space { Owner, Space }
+
+pub type Store<D: Device> { pub readonly cache: Cache<D>, pub readonly space: Space }
+
+pub fn Store.new(take device: D, capacity: Capacity) -> Store<D> {
+  space = Space.new(device.block_count() / group_blocks)
+  Store { cache: Cache.new(device, capacity), space }
+}
+
+// Returns the bytes of `pieces[index]`. If that takes a request, the later pieces are fetched too.
+pub fn Store.read_piece(edit self, pieces: [Piece], index: Size) -> edit [u8] fails Error {
+  piece = pieces[index]
+  if @cache.would_fetch(piece.extent) { @read_ahead(pieces[index..]) }
+  edit bytes = @cache.read(piece.extent)[..piece.size]
+  if crc.crc32c(0, bytes) != piece.checksum { fail Error.damaged }
+  bytes
+}
+
+fn Store.read_ahead(edit self, pieces: [Piece]) {
+  var window = Set<Size>(), missing = Set<Size>()
+  for piece in pieces {
+    group = piece.extent.group
+    if window.add(group) {
+      if window.size > @cache.capacity { break }
+      @cache.keep(group)
+    }
+
+    if @cache.would_fetch(piece.extent) { missing.add(group) }
+  }
+
+  @cache.fetch(missing.keys())
+}
+
+// Returns `size` bytes from `offset` on, or fewer if the contents end first.
+pub fn Store.read(edit self, contents: Contents, offset: Size, size: Size) -> List<u8> {
+  end = min(offset + size, contents.size())
+  var bytes = List<u8>()
+  if offset >= end { return bytes }
+
+  bytes.reserve(end - offset)
+  pieces = contents.pieces[..piece_count(end)]
+  for index in offset / group_size..pieces.size {
+    start = index * group_size
+    bytes.extend(@read_piece(pieces, index)[max(offset - start, 0)..min(end - start, group_size)])
+  }
+
+  bytes
+}
+
+pub fn Store.read_all(edit self, contents: Contents) -> List<u8> {
+  @read(contents, 0, contents.size())
+}
+
+// Writes bytes at an offset. If that's past the end, the gap is filled with zeros, even if there
+// are no bytes.
+pub fn Store.write(edit self, edit contents: Contents, owner: Owner, offset: Size, bytes: [u8]) {
+  start = min(offset, contents.size())
+  end = offset + bytes.size
+  if start == end { return }
+
+  // These are the old bytes that share a piece with the new ones.
+  head = @read(contents, start - start % group_size, start % group_size)
+  tail = @read(contents, end, end.round_up(group_size) - end)
+
+  first = start / group_size
+  var near = @space.latest_group(owner), buffer = List<u8>()
+  if first > 0 { near = contents.pieces[first - 1].extent.group }
+  for index in first..piece_count(end) {
+    piece_start = index * group_size
+    buffer.clear()
+    buffer.grow_to(min(end + tail.size - piece_start, group_size), 0)
+    overlay(edit buffer, head, start - head.size - piece_start)
+    overlay(edit buffer, bytes, offset - piece_start)
+    overlay(edit buffer, tail, end - piece_start)
+
+    if contents.pieces.get(index) is some(replaced) { @release_piece(replaced) }
+    piece = @put(owner, buffer, near)
+    if index < contents.pieces.size {
+      contents.pieces[index] = piece
+    } else {
+      contents.pieces.push(piece)
+    }
+
+    near = piece.extent.group
+  }
+}
+
+// Lays `bytes` over `buffer` at an offset that may be outside it, and copies the part that
+// overlaps.
+fn overlay(edit buffer: [u8], bytes: [u8], offset: Int) {
+  start = max(offset, 0)
+  end = min(offset + bytes.size, buffer.size)
+  if start < end {
+    buffer[start..end].copy_from(bytes[start - offset..end - offset])
+  }
+}
+
+// Cuts contents short. This stores nothing, so it works on a full disk.
+pub fn Store.truncate(edit self, edit contents: Contents, size: Size) {
+  require size <= contents.size()
+
+  if size % group_size != 0 {
+    index = size / group_size
+    kept = size % group_size
+    checksum = crc.crc32c(0, @read(contents, size - kept, kept))
+    extent = @space.shrink(contents.pieces[index].extent, block_count(kept))
+    contents.pieces[index] = Piece { extent, size: kept, checksum }
+  }
+
+  @release(Contents { pieces: contents.pieces.split_off(piece_count(size)) })
+}
+
+pub fn Store.release(edit self, contents: Contents) {
+  for piece in contents.pieces { @release_piece(piece) }
+}
+
+fn Store.release_piece(edit self, piece: Piece) {
+  @space.release(piece.extent)
+  if not @space.groups.has(piece.extent.group) { @cache.forget(piece.extent.group) }
+}
+
+// Stores a piece in one of its owner's groups, or else in the first free group from `near` on.
+fn Store.put(edit self, owner: Owner, bytes: [u8], near: Size) -> Piece {
+  group = @space.find_room(owner, block_count(bytes.size)) else @free_group(near)
+  @put_in(group, owner, bytes)
+}
+
+fn Store.free_group(self, near: Size) -> Size {
+  @space.find_run(1, near) else panic("the caller made sure of a free group")
+}
+
+fn Store.put_in(edit self, group: Size, owner: Owner, bytes: [u8]) -> Piece {
+  if not @space.groups.has(group) { @cache.erase(group) }
+  extent = @space.allocate(owner, group, block_count(bytes.size))
+  @cache.write(extent, bytes)
+  Piece { extent, size: bytes.size, checksum: crc.crc32c(0, bytes) }
+}
