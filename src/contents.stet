@@ -1,7 +1,10 @@
 // Says where a string of bytes is stored: a file's data, a folder's listing or the catalog.
 
+import cursor { Cursor }
+import leb128
 import ./device { block_size }
-import ./geometry { BlockCount, Extent, group_size }
+import ./errors { Error }
+import ./geometry { BlockCount, Extent, group_blocks, group_size }
 
 pub type PieceSize = Int where 1 <= it <= group_size
 
@@ -19,3 +22,28 @@ pub fn Contents.size(self) -> Size {
 pub fn piece_count(size: Int) -> Int { size.ceil_div(group_size) }
 
 pub fn block_count(size: PieceSize) -> BlockCount { size.ceil_div(block_size) }
+
+// Writes the size, and then each piece's first block and checksum.
+pub fn Contents.encode(self, edit out: List<u8>) {
+  leb128.put(edit out, u64(@size()))
+  for piece in @pieces {
+    leb128.put(edit out, u64(piece.extent.first_block()))
+    out.put_le32(piece.checksum)
+  }
+}
+
+pub fn Contents.decode(edit input: Cursor) -> Contents {
+  var contents = Contents {}
+  total = input.varint_size()
+  for start in 0..total by group_size {
+    size = min(total - start, group_size)
+    first_block = input.varint_size()
+    offset = first_block % group_blocks
+    count = block_count(size)
+    if offset + count > group_blocks { fail Error.damaged }
+    extent = Extent { group: first_block / group_blocks, offset, count }
+    contents.pieces.push(Piece { extent, size, checksum: input.le32() })
+  }
+
+  contents
+}

@@ -4,12 +4,36 @@
 // even if they're released, so a power cut always finds that commit whole.
 
 import bitset { BitSet }
+import cursor { Cursor }
+import leb128
+import ./errors { Error }
 import ./geometry { BlockCount, Extent, find_hole, group_blocks }
 
-pub type FolderId = distinct Size
+pub type FolderId = distinct Int
 
 // A group that was filled by one piece belongs to no folder, so it needn't move when its file does.
 pub type Owner = folder(FolderId) | catalog | one_piece
+
+// Who owns the group that holds a piece of this many blocks.
+pub fn Owner.for_piece(self, count: BlockCount) -> Owner {
+  if count == group_blocks { :one_piece } else { self }
+}
+
+fn Owner.code(self) -> u64 {
+  match self {
+    :catalog => 0
+    :one_piece => 1
+    :folder(id) => u64(Int(id)) + 2
+  }
+}
+
+fn Owner.of_code(code: Size) -> Owner {
+  match code {
+    0 => :catalog
+    1 => :one_piece
+    else => :folder(FolderId(code - 2))
+  }
+}
 
 pub data Group { owner: Owner, used: u64 = 0, pinned: u64 = 0 }
 
@@ -80,8 +104,7 @@ fn Group.hole(self, count: BlockCount) -> Int? { find_hole(@used | @pinned, coun
 
 // Takes `count` blocks of a group that's free, or that the owner has and that has room.
 pub fn Space.allocate(edit self, owner: Owner, number: Size, count: BlockCount) -> Extent {
-  if count == group_blocks { @assign(:one_piece, number) } else { @assign(owner, number) }
-
+  @assign(owner.for_piece(count), number)
   edit group = @groups[number]
   offset = group.hole(count) else panic("the caller found room in this group")
   extent = Extent { group: number, offset, count }
@@ -89,8 +112,12 @@ pub fn Space.allocate(edit self, owner: Owner, number: Size, count: BlockCount) 
   extent
 }
 
+fn Space.is_open_to(self, owner: Owner, number: Size) -> Bool {
+  @free.has(number) or @groups.get(number)?.owner == owner
+}
+
 fn Space.assign(edit self, owner: Owner, number: Size) {
-  require @free.has(number) or @groups.get(number)?.owner == owner
+  require @is_open_to(owner, number)
 
   if @free.remove(number) { @groups[number] = Group { owner } }
   edit holding = @holdings.get_or_insert(owner, Holding {})
@@ -128,4 +155,33 @@ pub fn Space.commit(edit self) {
     group.pinned = group.used
     @free_if_empty(number)
   }
+}
+
+// Writes the table of groups: their count, and then each one's number, owner and used blocks.
+pub fn Space.encode(self, edit out: List<u8>) {
+  leb128.put(edit out, u64(@groups.size - @reclaimable_count()))
+  for number, group in @groups {
+    if group.used == 0 { continue }
+    leb128.put(edit out, u64(number))
+    leb128.put(edit out, group.owner.code())
+    out.put_le64(group.used)
+  }
+}
+
+pub fn Space.decode(edit self, edit input: Cursor) {
+  for _ in 0..input.varint_size() {
+    number = input.varint_size()
+    owner = Owner.of_code(input.varint_size())
+    @restore(owner, number, input.le64())
+  }
+}
+
+// Marks blocks as used by the commit that's being mounted.
+pub fn Space.restore(edit self, owner: Owner, number: Size, blocks: u64) {
+  if not @is_open_to(owner, number) { fail Error.damaged }
+  @assign(owner, number)
+  edit group = @groups[number]
+  if group.used & blocks != 0 { fail Error.damaged }
+  group.used |= blocks
+  group.pinned |= blocks
 }

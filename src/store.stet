@@ -3,15 +3,27 @@
 // It knows nothing of names. Its caller makes sure of a free group for each piece that it stores.
 // Each method does its reads before its changes, so a failed read changes nothing.
 
+part commits
+
 import crc
+import cursor
 import ./cache { Cache, Capacity }
 import ./contents { Contents, Piece, block_count, piece_count }
 import ./device { Device }
 import ./errors { Error }
 import ./geometry { group_blocks, group_size }
+import ./header { Header, header_slots }
 import ./space { Owner, Space }
 
-pub type Store<D: Device> { pub readonly cache: Cache<D>, pub readonly space: Space }
+pub type Store<D: Device> {
+  pub readonly cache: Cache<D>,
+  pub readonly space: Space,
+
+  // These describe the last commit.
+  generation: Size = 0,
+  newest_slot: Size = 0,
+  catalog_levels: List<Contents> = [],
+}
 
 pub fn Store.new(take device: D, capacity: Capacity) -> Store<D> {
   space = Space.new(device.block_count() / group_blocks)
@@ -104,6 +116,21 @@ fn overlay(edit buffer: [u8], bytes: [u8], offset: Int) {
   if start < end {
     buffer[start..end].copy_from(bytes[start - offset..end - offset])
   }
+}
+
+// Stores bytes that are always read whole, so that one request can read them if the disk has room.
+pub fn Store.save(edit self, owner: Owner, bytes: [u8]) -> Contents {
+  near = @space.latest_group(owner)
+  count = piece_count(bytes.size)
+  if count == 1 { return Contents { pieces: [@put(owner, bytes, near)] } }
+
+  var contents = Contents {}, group = @space.find_run(count, near) else near
+  for chunk in bytes.chunks(group_size) {
+    group = @free_group(group)
+    contents.pieces.push(@put_in(group, owner, chunk))
+  }
+
+  contents
 }
 
 // Cuts contents short. This stores nothing, so it works on a full disk.

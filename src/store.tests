@@ -1,4 +1,5 @@
 import ./device { SimulatedDisk }
+import ./faults { FaultyDisk }
 import ./space { FolderId }
 
 const owner = Owner.folder(FolderId(0))
@@ -54,4 +55,59 @@ test "a piece that has changed on the disk is reported as damaged" {
   store.write(edit contents, owner, 0, "kaixo")
   store.cache.write(contents.pieces[0].extent, "kaixO")
   expect store.read_all(contents) fails :damaged
+}
+
+fn reload(take disk: SimulatedDisk) -> List<u8> {
+  var store = Store.new(disk, 4)
+  store.load()
+}
+
+test "a commit of any size is loaded with the same groups in use" {
+  var store = Store.new(SimulatedDisk.new(20 * group_size), 4), contents = Contents {}
+  store.write(edit contents, owner, group_size, "kaixo")
+  bytes = List.filled(each(0, 100, group_size - 100, 3 * group_size), u8(7))
+  for _ in 0..10 { store.commit(bytes) }
+
+  var loaded = Store.new(store.cache.device, 4)
+  expect loaded.load() == bytes
+  expect loaded.space.groups == store.space.groups
+  expect loaded.read(contents, group_size, 5) == "kaixo"
+}
+
+// Commits new bytes until the power is cut, and returns the disk.
+fn cut_commit(take disk: SimulatedDisk, bytes: [u8], steps: Int, seed: u64) -> SimulatedDisk {
+  var store = Store.new(FaultyDisk { disk, steps_left: steps }, 4)
+  var allowed: List<List<u8>> = [bytes]
+  {
+    _ = store.load()  // After an earlier cut this flushes, so the power can go here too.
+    store.commit(bytes)
+  } catch :device_failed(_) {
+    allowed.push(reload(disk))
+  }
+
+  after = store.cache.device.after_power_cut(seed)
+  expect allowed.has(reload(after))
+  after
+}
+
+test "two power cuts in a row each leave the old commit or the new one" {
+  var store = Store.new(SimulatedDisk.new(3 * group_size), 4)
+  store.commit("bat")
+  seed = u64(each(0..8))
+  disk = cut_commit(store.cache.device, "bi", each(0..7), seed)
+  _ = cut_commit(disk, "hiru", each(0..7), seed + 8)
+}
+
+test "either header is enough, and losing both is reported" {
+  var store = Store.new(SimulatedDisk.new(3 * group_size), 4)
+  expect reload(store.cache.device) fails :not_formatted
+  store.commit("bat")
+  store.commit("bi")
+
+  var image = copy store.cache.device.image
+  slot = each(0, 1)
+  image[header_slots[slot].first_block() * 512 + 20] ^= 1
+  expect reload(SimulatedDisk.of_image(image)) == "bi"
+  image[header_slots[1 - slot].first_block() * 512 + 20] ^= 1
+  expect reload(SimulatedDisk.of_image(image)) fails :damaged
 }

@@ -1,0 +1,50 @@
+// The header says where the last commit is. It's the only thing that's written in place, so group 0
+// has two copies of it, and one is always whole.
+
+import crc
+import cursor
+import leb128
+import ./contents { Contents }
+import ./device { block_size }
+import ./errors { Error }
+import ./geometry { Extent }
+
+const magic = "folderfs 1\n"
+const checksum_offset = block_size - 4
+
+// The copies are far enough apart not to share a physical sector.
+pub const header_slots = [
+  Extent { group: 0, offset: 0, count: 1 },
+  Extent { group: 0, offset: 32, count: 1 },
+]
+
+// `root` is one piece. It holds the catalog if `depth` is 0, and otherwise the encoded Contents of
+// the next level down.
+pub data Header { generation: Size, depth: u8, root: Contents } where root.pieces.size == 1
+
+pub fn Header.encode(self) -> List<u8> {
+  var out = copy magic.bytes
+  leb128.put(edit out, u64(@generation))
+  out.push(@depth)
+  @root.encode(edit out)
+  out.grow_to(checksum_offset, 0)
+  out.put_le32(crc.crc32c(0, out))
+  out
+}
+
+pub fn Header.decode(block: [u8]) -> Header {
+  if not block.starts_with(magic) { fail Error.not_formatted }
+  checksum = block.le32(checksum_offset) else fail Error.damaged
+  if checksum != crc.crc32c(0, block[..checksum_offset]) { fail Error.damaged }
+
+  var input = cursor.new(block[magic.size..checksum_offset])
+  {
+    generation = input.varint_size()
+    depth = input.u8()
+    root = Contents.decode(edit input)
+    if root.pieces.size != 1 { fail Error.damaged }
+    Header { generation, depth, root }
+  } catch cursor.Error(_) {
+    fail Error.damaged
+  }
+}
