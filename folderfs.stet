@@ -3,11 +3,103 @@
 
 pub module
 
+part folders
+
+import ./src/cache
 import ./src/device
+import ./src/errors
+import ./src/geometry { group_blocks }
+import ./src/space { FolderId }
+import ./src/store { Store }
+import ./src/tree { Place, Tree, folder_weight, name_weight, root }
+
+pub type Capacity = cache.Capacity
 
 pub const block_size = device.block_size
+pub const group_size = geometry.group_size
 
 pub trait Device = device.Device
 pub type DeviceError = device.DeviceError
 pub type SimulatedDisk = device.SimulatedDisk
 pub type Traffic = device.Traffic
+pub type Error = errors.Error
+
+// `cache_groups` is how many groups are kept after they're read, how many may wait to be written,
+// and the most that one request transfers. The default comes to 8 MiB.
+pub data Options { cache_groups: Capacity = 256 }
+
+// A mounted file system. Its changes are durable once `sync` or `unmount` returns.
+pub unique type Volume<D: Device> {
+  store: Store<D>,
+  tree: Tree,
+
+  // The tree's encoding at the last commit.
+  committed: List<u8> = [],
+}
+
+// Makes an empty volume, in place of whatever the device held.
+pub fn format<D: Device>(take disk: D, options: Options = Options {}) -> Volume<D> fails Error {
+  if disk.block_count() < group_blocks { fail Error.no_space }
+  var volume = Volume { store: Store.new(disk, options.cache_groups), tree: Tree.new() }
+  if not volume.has_room(0, 0) { fail Error.no_space }
+  volume.store.erase_headers()
+  volume.sync()
+  volume
+}
+
+// Opens the volume that's on a device, without writing to it.
+pub fn mount<D: Device>(take disk: D, options: Options = Options {}) -> Volume<D> fails Error {
+  if disk.block_count() < group_blocks { fail Error.not_formatted }
+  var loaded = Store.new(disk, options.cache_groups)
+  committed = loaded.load()
+  Volume { store: loaded, tree: Tree.decode(committed), committed }
+}
+
+// Makes every change so far durable, all at once.
+pub fn Volume.sync(edit self) fails Error {
+  @check_running()
+  encoded = @tree.encode()
+  if encoded == @committed and @store.space.reclaimable_count() == 0 { return }
+  @store.commit(encoded)
+  @committed = encoded
+}
+
+// Syncs, and gives the device back.
+pub fn Volume.unmount(take self) -> D fails Error {
+  var volume = take self
+  volume.sync()
+  volume.abandon()
+}
+
+// Gives the device back without syncing. It's how to start again after a failed write.
+pub fn Volume.abandon(take self) -> D { (take @store).into_device() }
+
+pub fn Volume.device(self) -> read D { @store.cache.device }
+
+// A failed write may have left a call half done in memory, so reads are refused too.
+fn Volume.check_running(self) {
+  if @store.cache.is_stopped { fail Error.stopped }
+}
+
+// What each group can add to the saved metadata: a row in the table of groups, and a piece's
+// address.
+const group_weight = 40
+
+// Each level of the catalog is over 2,000 times smaller than the next, so this suits any disk.
+const max_catalog_levels = 5
+
+// Whether there's room for more pieces and a heavier tree, beside the reserve. The reserve holds
+// two copies of all metadata, since a sync keeps the old copy until the new one is whole. So a sync
+// never runs out of room, however many removals and syncs follow the last call that asked here.
+fn Volume.has_room(self, pieces: Int, weight: Int) -> Bool {
+  metadata = @tree.weight() + weight + @store.space.group_count * group_weight
+  reserve = 2 * (metadata.ceil_div(group_size) + max_catalog_levels)
+  pieces + reserve <= @store.space.free_count()
+}
+
+// Every call that adds something asks here, before it changes anything.
+fn Volume.make_room(edit self, pieces: Int = 0, weight: Int = 0) {
+  if (pieces == 0 and weight <= 0) or @has_room(pieces, weight) { return }
+  if @store.space.reclaimable_count() > 0 { @sync() }
+  if not @has_room(pieces, weight) { fail Error.no_space }
+}

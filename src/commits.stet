@@ -3,6 +3,12 @@
 
 part of store
 
+// Makes sure that no earlier volume's header outlives the blocks that it points to.
+pub fn Store.erase_headers(edit self) {
+  @cache.erase(0)
+  @cache.flush()
+}
+
 // Mounts the last commit, and returns the bytes that were given to it.
 pub fn Store.load(edit self) -> List<u8> {
   header = @read_newest_header()

@@ -30,6 +30,8 @@ pub fn Store.new(take device: D, capacity: Capacity) -> Store<D> {
   Store { cache: Cache.new(device, capacity), space }
 }
 
+pub fn Store.into_device(take self) -> D { (take @cache).into_device() }
+
 // Returns the bytes of `pieces[index]`. If that takes a request, the later pieces are fetched too.
 pub fn Store.read_piece(edit self, pieces: [Piece], index: Size) -> edit [u8] fails Error {
   piece = pieces[index]

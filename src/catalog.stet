@@ -1,0 +1,66 @@
+// The part of the tree that's saved with each commit, and read when the volume is mounted.
+
+part of tree
+
+pub fn Tree.encode(self) -> List<u8> {
+  var out = List<u8>()
+  put_number(edit out, @next_id)
+  put_number(edit out, @names_weight)
+
+  // The folders go breadth first, so that no depth of nesting needs recursion.
+  var waiting = Deque<FolderId>()
+  waiting.push_back(root)
+  while waiting.pop_front() is some(id) {
+    folder = @folders[id]
+    put_number(edit out, folder.subfolders.size)
+    for name, subfolder in folder.subfolders {
+      cursor.put_length_prefixed(edit out, name)
+      put_number(edit out, Int(subfolder))
+      waiting.push_back(subfolder)
+    }
+  }
+
+  out
+}
+
+pub fn Tree.decode(bytes: [u8]) -> Tree {
+  var tree = Tree.new(), input = cursor.new(bytes)
+  {
+    tree.next_id = input.varint_size()
+    tree.names_weight = input.varint_size()
+    tree.decode_folders(edit input)
+  } catch cursor.Error(_) {
+    fail Error.damaged
+  }
+
+  tree
+}
+
+fn Tree.decode_folders(edit self, edit input: Cursor) {
+  var waiting = Deque<FolderId>()
+  waiting.push_back(root)
+  while waiting.pop_front() is some(id) {
+    for _ in 0..input.varint_size() {
+      place = Place { folder: id, name: decode_name(edit input) }
+      subfolder = FolderId(@decode_id(edit input))
+      if @folders.has(subfolder) or @folder_at(place) is not none { fail Error.damaged }
+      @folders[id].subfolders[place.name] = subfolder
+      @folders[subfolder] = Folder { place }
+      waiting.push_back(subfolder)
+    }
+  }
+}
+
+fn put_number(edit out: List<u8>, number: Int) { leb128.put(edit out, u64(number)) }
+
+fn decode_name(edit input: Cursor) -> Text {
+  name = input.length_prefixed().utf8() else fail Error.damaged
+  if not is_name(name) { fail Error.damaged }
+  name
+}
+
+fn Tree.decode_id(self, edit input: Cursor) -> Int {
+  id = input.varint_size()
+  if id >= @next_id { fail Error.damaged }
+  id
+}

@@ -1,0 +1,90 @@
+// A volume's names and records, as they're held in memory. Nothing here reaches the device.
+
+part catalog
+
+import cursor { Cursor }
+import leb128
+import ./errors { Error }
+import ./geometry { group_size }
+import ./space { FolderId }
+
+pub const root = FolderId(0)
+
+// A name in a folder, which may or may not be taken.
+pub data Place { folder: FolderId, name: Text }
+
+// The root is the only folder that has no place.
+pub data Folder { place: Place?, subfolders: Map<Text, FolderId> = Map() }
+
+pub type Tree {
+  pub readonly folders: Map<FolderId, Folder>,
+
+  // Ids are never reused.
+  next_id: Size = 1,
+
+  // The sum of `name_weight` over every name on the volume.
+  names_weight: Int = 0,
+}
+
+pub fn Tree.new() -> Tree {
+  Tree { folders: Map.of_pairs([(root, Folder { place: none })]) }
+}
+
+// No entry or row takes more bytes than this to save, apart from its name and its full pieces.
+const row_weight = 64
+
+pub fn name_weight(name: Str) -> Int { row_weight + name.size }
+
+// The last piece of a folder's listing may need a group to itself.
+pub const folder_weight = group_size
+
+// A limit on the bytes that saving the whole tree takes, apart from the addresses of full pieces.
+// It never rises when something is removed.
+pub fn Tree.weight(self) -> Int { @names_weight + @folders.size * folder_weight }
+
+fn is_name(name: Str) -> Bool { name is not "" | "." | ".." and not name.has('/') }
+
+// Slashes at either end of a path, and repeated ones, mean nothing.
+fn split_path(path: Str) -> List<Str> {
+  names = path.split('/').filter(name => not name.is_empty())
+  if not names.all(is_name) { fail Error.invalid_path }
+  names
+}
+
+// Where a path leads. It's `blocked` at a name on the way that isn't a folder's.
+pub type PathEnd = root | reached(Place) | blocked(Place)
+
+pub fn Tree.walk(self, path: Str) -> PathEnd {
+  var names = split_path(path), folder = root
+  last = names.pop() else return :root
+  for name in names {
+    folder = @folders[folder].subfolders.get(name) else return :blocked(Place { folder, name })
+  }
+
+  :reached(Place { folder, name: last })
+}
+
+pub fn Tree.is_empty(self, id: FolderId) -> Bool { @folders[id].subfolders.is_empty() }
+
+pub fn Tree.folder_at(self, place: Place) -> FolderId? {
+  @folders[place.folder].subfolders.get(place.name)
+}
+
+fn Tree.new_id(edit self) -> Int {
+  @next_id += 1
+  @next_id - 1
+}
+
+pub fn Tree.add_folder(edit self, place: Place) {
+  id = FolderId(@new_id())
+  @folders[id] = Folder { place }
+  @folders[place.folder].subfolders[place.name] = id
+  @names_weight += name_weight(place.name)
+}
+
+// Removes the folder at a place, which has to be empty.
+pub fn Tree.remove_folder(edit self, place: Place) {
+  id = @folders[place.folder].subfolders.swap_remove(place.name) else panic("no folder is there")
+  @folders.swap_remove(id)
+  @names_weight -= name_weight(place.name)
+}
