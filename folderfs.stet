@@ -3,9 +3,10 @@
 
 pub module
 
-part folders
+part files, folders
 
 import ./src/cache
+import ./src/contents { piece_count }
 import ./src/device
 import ./src/errors
 import ./src/geometry { group_blocks }
@@ -58,10 +59,24 @@ pub fn mount<D: Device>(take disk: D, options: Options = Options {}) -> Volume<D
 // Makes every change so far durable, all at once.
 pub fn Volume.sync(edit self) fails Error {
   @check_running()
+  @save_listings()
   encoded = @tree.encode()
   if encoded == @committed and @store.space.reclaimable_count() == 0 { return }
   @store.commit(encoded)
   @committed = encoded
+}
+
+fn Volume.save_listings(edit self) {
+  // All the outdated listings go first, since the reserve has no room for a third copy.
+  for folder in @tree.unsaved { @store.release(@tree.folders[folder].saved_listing) }
+  for folder in @tree.unsaved.keys() {
+    @tree.mark_saved(folder, @store.save(:folder(folder), @tree.encode_listing(folder)))
+  }
+}
+
+fn Volume.load_listing(edit self, folder: FolderId) {
+  if @tree.listings.has(folder) { return }
+  @tree.load_listing(folder, @store.read_all(@tree.folders[folder].saved_listing))
 }
 
 // Syncs, and gives the device back.

@@ -18,17 +18,34 @@ pub fn Volume.make_folder(edit self, path: Str) fails Error {
 // Removes an empty folder.
 pub fn Volume.remove_folder(edit self, path: Str) fails Error {
   place = @find_place(path) else fail Error.invalid_path
-  if not @tree.is_empty(@folder_at(place)) { fail Error.not_empty }
-  @tree.remove_folder(place)
+  folder = @folder_at(place)
+  @load_listing(folder)
+  if not @tree.is_empty(folder) { fail Error.not_empty }
+  @store.release(@tree.remove_folder(place))
 }
 
-// Returns what's in a folder, sorted by name.
+// Returns what's in a folder, sorted by name. The sizes are in the listing, so no file is read.
 pub fn Volume.list(edit self, path: Str) -> List<Item> fails Error {
   folder = @find_folder(path)
+  @load_listing(folder)
   subfolders = @tree.folders[folder].subfolders
   var items = subfolders.map((name, _) => Item { name, kind: :folder, size: 0 })
+  for name, record in @tree.listings[folder] {
+    items.push(Item { name, kind: :file, size: record.contents.size() })
+  }
+
   items.sort_by(item => item.name[..])
   items
+}
+
+// Says what a path names, if anything.
+pub fn Volume.kind_of(edit self, path: Str) -> Kind? fails Error {
+  @check_running()
+  match @tree.walk(path) {
+    :root => :folder
+    :reached(place) => @kind_at(place)
+    :blocked(_) => none
+  }
 }
 
 // Finds the folder and the name that a path ends in. The root has neither.
@@ -57,5 +74,6 @@ fn Volume.missing_folder(edit self, place: Place) -> Error {
 
 fn Volume.kind_at(edit self, place: Place) -> Kind? {
   if @tree.folder_at(place) is not none { return :folder }
-  none
+  @load_listing(place.folder)
+  if @tree.has_file(place) { :file } else { none }
 }

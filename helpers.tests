@@ -1,4 +1,4 @@
-import ./folderfs { Options, SimulatedDisk, Volume, format, group_size, mount }
+import ./folderfs { Error, Options, SimulatedDisk, Volume, format, group_size, mount }
 
 pub type TestVolume = Volume<SimulatedDisk>
 
@@ -16,4 +16,28 @@ pub fn remount(edit volume: TestVolume, options: Options = Options {}) {
 
 pub fn names_in(edit volume: TestVolume, path: Str) -> Text {
   volume.list(path).map(item => item.name).join(" ")
+}
+
+pub fn message(number: Int) -> Text { "msgid \"Message {number}\"\nmsgstr \"{number}. mezua\"\n" }
+
+// Writes the files 0.po, 1.po and so on, taking turns among the folders.
+pub fn write_messages(edit volume: TestVolume, folders: [Str], count: Int) {
+  for number in 0..count {
+    for folder in folders { volume.write_file("{folder}/{number}.po", message(number)) }
+  }
+}
+
+// Bytes that don't repeat at the size of a block or a group.
+pub fn pattern(size: Size, seed: Size = 0) -> List<u8> {
+  var bytes = List.filled_by(251, i => u8((i + seed) % 251)).repeat(size.ceil_div(251))
+  bytes.truncate(size)
+  bytes
+}
+
+// Counts the read requests that some work takes on a freshly mounted volume.
+pub fn cold_reads(edit volume: TestVolume, work: fn(edit TestVolume) fails Error) -> Int {
+  remount(edit volume)
+  before = volume.device().traffic
+  work(edit volume)
+  volume.device().traffic.since(before).reads
 }

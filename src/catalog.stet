@@ -12,6 +12,7 @@ pub fn Tree.encode(self) -> List<u8> {
   waiting.push_back(root)
   while waiting.pop_front() is some(id) {
     folder = @folders[id]
+    folder.saved_listing.encode(edit out)
     put_number(edit out, folder.subfolders.size)
     for name, subfolder in folder.subfolders {
       cursor.put_length_prefixed(edit out, name)
@@ -40,6 +41,7 @@ fn Tree.decode_folders(edit self, edit input: Cursor) {
   var waiting = Deque<FolderId>()
   waiting.push_back(root)
   while waiting.pop_front() is some(id) {
+    @folders[id].saved_listing = Contents.decode(edit input)
     for _ in 0..input.varint_size() {
       place = Place { folder: id, name: decode_name(edit input) }
       subfolder = FolderId(@decode_id(edit input))

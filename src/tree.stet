@@ -1,9 +1,10 @@
 // A volume's names and records, as they're held in memory. Nothing here reaches the device.
 
-part catalog
+part catalog, listings
 
 import cursor { Cursor }
 import leb128
+import ./contents { Contents }
 import ./errors { Error }
 import ./geometry { group_size }
 import ./space { FolderId }
@@ -14,10 +15,18 @@ pub const root = FolderId(0)
 pub data Place { folder: FolderId, name: Text }
 
 // The root is the only folder that has no place.
-pub data Folder { place: Place?, subfolders: Map<Text, FolderId> = Map() }
+pub data Folder {
+  place: Place?,
+  subfolders: Map<Text, FolderId> = Map(),
+  saved_listing: Contents = Contents {},
+}
 
 pub type Tree {
   pub readonly folders: Map<FolderId, Folder>,
+
+  // The listings that have been loaded, and which of those have changed since they were saved.
+  pub readonly listings: Map<FolderId, Listing> = Map(),
+  pub readonly unsaved: Set<FolderId> = Set(),
 
   // Ids are never reused.
   next_id: Size = 1,
@@ -64,7 +73,9 @@ pub fn Tree.walk(self, path: Str) -> PathEnd {
   :reached(Place { folder, name: last })
 }
 
-pub fn Tree.is_empty(self, id: FolderId) -> Bool { @folders[id].subfolders.is_empty() }
+pub fn Tree.is_empty(self, id: FolderId) -> Bool {
+  @folders[id].subfolders.is_empty() and @listings[id].is_empty()
+}
 
 pub fn Tree.folder_at(self, place: Place) -> FolderId? {
   @folders[place.folder].subfolders.get(place.name)
@@ -82,9 +93,14 @@ pub fn Tree.add_folder(edit self, place: Place) {
   @names_weight += name_weight(place.name)
 }
 
-// Removes the folder at a place, which has to be empty.
-pub fn Tree.remove_folder(edit self, place: Place) {
+// Removes the folder at a place, which has to be empty. Returns its saved listing, for the caller
+// to release.
+pub fn Tree.remove_folder(edit self, place: Place) -> Contents {
   id = @folders[place.folder].subfolders.swap_remove(place.name) else panic("no folder is there")
+  saved_listing = @folders[id].saved_listing
   @folders.swap_remove(id)
+  @listings.swap_remove(id)
+  @unsaved.swap_remove(id)
   @names_weight -= name_weight(place.name)
+  saved_listing
 }
