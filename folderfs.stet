@@ -3,10 +3,10 @@
 
 pub module
 
-part files, folders
+part files, folders, scanning
 
 import ./src/cache
-import ./src/contents { piece_count }
+import ./src/contents { Piece, piece_count }
 import ./src/device
 import ./src/errors
 import ./src/geometry { group_blocks }

@@ -30,8 +30,8 @@ pub fn Volume.list(edit self, path: Str) -> List<Item> fails Error {
   @load_listing(folder)
   subfolders = @tree.folders[folder].subfolders
   var items = subfolders.map((name, _) => Item { name, kind: :folder, size: 0 })
-  for name, record in @tree.listings[folder] {
-    items.push(Item { name, kind: :file, size: record.contents.size() })
+  for file in @tree.files_in(folder) {
+    items.push(Item { name: file.name, kind: :file, size: file.contents.size() })
   }
 
   items.sort_by(item => item.name[..])

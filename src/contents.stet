@@ -19,6 +19,12 @@ pub fn Contents.size(self) -> Size {
   (@pieces.size - 1) * group_size + last.size
 }
 
+// Orders files by where their last pieces are, since those are the ones that share groups.
+pub fn Contents.position(self) -> Size {
+  last = @pieces.last() else return 0
+  last.extent.first_block()
+}
+
 pub fn piece_count(size: Int) -> Int { size.ceil_div(group_size) }
 
 pub fn block_count(size: PieceSize) -> BlockCount { size.ceil_div(block_size) }

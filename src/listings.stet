@@ -14,6 +14,17 @@ pub fn Tree.has_file(self, place: Place) -> Bool { @listings[place.folder].has(p
 
 pub fn Tree.record(self, place: Place) -> read Record { @listings[place.folder][place.name] }
 
+pub data NamedFile { name: Str, contents: read Contents }
+
+pub fn Tree.files_in(self, folder: FolderId) -> List<NamedFile> {
+  var files = List<NamedFile>()
+  for name, record in @listings[folder] {
+    files.push(NamedFile { name, contents: record.contents })
+  }
+
+  files
+}
+
 pub fn Tree.edit_contents(edit self, place: Place) -> edit Contents {
   @edit_listing(place.folder)[place.name].contents
 }

@@ -11,7 +11,7 @@ import ./cache { Cache, Capacity }
 import ./contents { Contents, Piece, block_count, piece_count }
 import ./device { Device }
 import ./errors { Error }
-import ./geometry { group_blocks, group_size }
+import ./geometry { Extent, group_blocks, group_size }
 import ./header { Header, header_slots }
 import ./space { Owner, Space }
 
@@ -54,6 +54,16 @@ fn Store.read_ahead(edit self, pieces: [Piece]) {
   }
 
   @cache.fetch(missing.keys())
+}
+
+// Fetches an owner's groups together with those of some contents, if the cache can hold them all.
+pub fn Store.fetch_holding(edit self, owner: Owner, contents: Contents) {
+  var groups = Set.of(@space.groups_of(owner))
+  for piece in contents.pieces { groups.add(piece.extent.group) }
+  if groups.size > @cache.capacity { return }
+  for group in groups { @cache.keep(group) }
+  groups.retain(group => @cache.would_fetch(Extent { group, offset: 0, count: group_blocks }))
+  @cache.fetch(groups.keys())
 }
 
 // Returns `size` bytes from `offset` on, or fewer if the contents end first.

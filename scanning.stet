@@ -1,0 +1,66 @@
+// Reading all of a folder's files together.
+
+part of folderfs
+
+// Calls `visit` with the name and contents of each file that's directly in a folder, in the order
+// that's quickest to read.
+pub fn Volume.scan<D: Device, E>(edit self, path: Str, visit: fn(Str, [u8]) fails E)
+    fails E | Error {
+  var whole = List<u8>()
+  @each_piece_in(@find_folder(path), (name, bytes, is_last) => {
+    whole.extend(bytes)
+    if is_last {
+      visit(name, whole)
+      whole.clear()
+    }
+  })
+}
+
+// Returns the sorted names of the files, directly in a folder, that contain `needle`. It holds only
+// a piece of a file at a time.
+pub fn Volume.search(edit self, path: Str, needle: [u8]) -> List<Text> fails Error {
+  var names = List<Text>(), window = List<u8>(), is_found = false
+  @each_piece_in(@find_folder(path), (name, bytes, is_last) => {
+    // A match may have begun in an earlier piece.
+    window.remove_range(0, max(window.size - needle.size, 0))
+    window.extend(bytes)
+    is_found = is_found or window.contains(needle)
+    if is_last {
+      if is_found { names.push(name) }
+      window.clear()
+      is_found = false
+    }
+  })
+
+  names.sorted()
+}
+
+// Visits each file's pieces in order, and says which is its last. An empty file gets one visit.
+fn Volume.each_piece_in<D: Device, E>(
+  edit self,
+  folder: FolderId,
+  visit: fn(Str, [u8], Bool) fails E,
+) fails E | Error {
+  @load_whole_folder(folder)
+  files = @tree.files_in(folder).sorted_by(file => file.contents.position())
+  var pieces = List<Piece>(), next = 0
+  for file in files { pieces.extend(file.contents.pieces) }
+
+  for file in files {
+    end = next + file.contents.pieces.size
+    if next == end { visit(file.name, [], true) }
+    for index in next..end {
+      visit(file.name, @store.read_piece(pieces, index), index == end - 1)
+    }
+
+    next = end
+  }
+}
+
+// The table of groups says which are the folder's, so its files can come in the same request as the
+// listing that names them.
+fn Volume.load_whole_folder(edit self, folder: FolderId) {
+  if @tree.listings.has(folder) { return }
+  @store.fetch_holding(:folder(folder), @tree.folders[folder].saved_listing)
+  @load_listing(folder)
+}

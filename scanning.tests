@@ -1,0 +1,60 @@
+import ./helpers { cold_reads, message, new_volume, pattern, remount, write_messages }
+import ./src/faults { FaultyDisk }
+
+test "searching thousands of files takes one request, and searching again takes none" {
+  var volume = new_volume(128, ["eu"])
+  write_messages(edit volume, ["eu"], 3000)
+  reads = cold_reads(edit volume, (edit cold) => {
+    expect cold.search("eu", "999. mezua") == ["1999.po", "2999.po", "999.po"]
+    expect cold.search("eu", "ez dago").is_empty()
+  })
+
+  expect reads == 1
+}
+
+test "a folder that's larger than the cache is read a cacheful at a time" {
+  var volume = new_volume(64, ["eu"]), seen = 0
+  write_messages(edit volume, ["eu"], 16 * 64)
+  remount(edit volume, Options { cache_groups: 4 })
+  before = volume.device().traffic
+  volume.scan("eu", (name, bytes) => {
+    expect name == "{seen}.po" and bytes == message(seen)
+    seen += 1
+  })
+
+  expect seen == 16 * 64 and volume.device().traffic.since(before).reads == 1 + 16 / 4
+}
+
+test "a scan gives empty and large files whole, and leaves out subfolders" {
+  var volume = new_volume(folders: ["azpia"]), found = Map<Text, List<u8>>()
+  files = Map.of([0, 5, 2 * group_size + 5], size => ("{size}", pattern(size)))
+  for name, bytes in files { volume.write_file(name, bytes) }
+  volume.write_file("azpia/ezkutua", "ez")
+  volume.scan("/", (name, bytes) => { found[name] = bytes })
+  expect found == files
+  expect volume.search("/", "").size == 3
+}
+
+test "a match can span pieces, but not files" {
+  var volume = new_volume()
+  volume.write_file("handia", concat([
+    pattern(group_size - each(0..=5)),
+    "kaixo",
+    pattern(group_size),
+  ]))
+  volume.write_file("bat", "kai")
+  volume.write_file("bi", "xo")
+  expect volume.search("/", "kaixo") == ["handia"]
+}
+
+test "a bad block costs only the file that's in it" {
+  var volume = new_volume()
+  write_messages(edit volume, ["/"], 100)
+  disk = volume.unmount()
+  offset = disk.image.find_bytes(message(7)) else panic("it was written")
+
+  var worn = mount(FaultyDisk { disk, bad_blocks: [offset / block_size] })
+  expect worn.search("/", "mezua") fails :device_failed("bad block")
+  worn.remove("7.po")
+  expect worn.search("/", "mezua").size == 99
+}
