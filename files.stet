@@ -26,10 +26,9 @@ pub fn Volume.read_file(edit self, path: Str) -> List<u8> fails Error {
 }
 
 // Removes a file.
-pub fn Volume.remove(edit self, path: Str) fails Error {
-  place = @find_file(path)
-  @store.release(@tree.remove_file(place))
-}
+pub fn Volume.remove(edit self, path: Str) fails Error { @remove_name(@find_file(path)) }
+
+fn Volume.remove_name(edit self, place: Place) { @store.release(@tree.remove_file(place)) }
 
 fn Volume.find_file(edit self, path: Str) -> Place {
   place = @find_place(path) else fail Error.is_a_folder

@@ -3,7 +3,7 @@
 
 pub module
 
-part files, folders, scanning
+part files, folders, names, scanning
 
 import ./src/cache
 import ./src/contents { Piece, piece_count }

@@ -44,6 +44,11 @@ pub fn Tree.add_file(edit self, place: Place) {
 // Removes a file, and returns its contents for the caller to release.
 pub fn Tree.remove_file(edit self, place: Place) -> Contents { @take_entry(place).contents }
 
+// Moves a file's name to a place that's free.
+pub fn Tree.move_file(edit self, source: Place, target: Place) {
+  @add_entry(target, @take_entry(source))
+}
+
 fn Tree.add_entry(edit self, place: Place, take entry: Record) {
   require not @has_file(place)
 

@@ -89,18 +89,44 @@ fn Tree.new_id(edit self) -> Int {
 pub fn Tree.add_folder(edit self, place: Place) {
   id = FolderId(@new_id())
   @folders[id] = Folder { place }
-  @folders[place.folder].subfolders[place.name] = id
-  @names_weight += name_weight(place.name)
+  @attach_folder(id, place)
 }
 
 // Removes the folder at a place, which has to be empty. Returns its saved listing, for the caller
 // to release.
 pub fn Tree.remove_folder(edit self, place: Place) -> Contents {
-  id = @folders[place.folder].subfolders.swap_remove(place.name) else panic("no folder is there")
+  id = @detach_folder(place)
   saved_listing = @folders[id].saved_listing
   @folders.swap_remove(id)
   @listings.swap_remove(id)
   @unsaved.swap_remove(id)
-  @names_weight -= name_weight(place.name)
   saved_listing
+}
+
+// Moves a folder to a place that's free, and isn't inside it.
+pub fn Tree.move_folder(edit self, source: Place, target: Place) {
+  id = @detach_folder(source)
+  @folders[id].place = target
+  @attach_folder(id, target)
+}
+
+// Whether `inner` is anywhere below the folder at `outer`.
+pub fn Tree.is_inside(self, inner: Place, outer: Place) -> Bool {
+  var folder = inner.folder
+  while @folders[folder].place is some(place) {
+    if place == outer { return true }
+    folder = place.folder
+  }
+
+  false
+}
+
+fn Tree.attach_folder(edit self, id: FolderId, place: Place) {
+  @folders[place.folder].subfolders[place.name] = id
+  @names_weight += name_weight(place.name)
+}
+
+fn Tree.detach_folder(edit self, place: Place) -> FolderId {
+  @names_weight -= name_weight(place.name)
+  @folders[place.folder].subfolders.swap_remove(place.name) else panic("no folder is there")
 }

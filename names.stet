@@ -1,0 +1,32 @@
+// Changing the names of files and folders. None of this reads or moves a file's data.
+
+part of folderfs
+
+// Moves a file or a folder. A file replaces any file that's at `to`, but a folder replaces nothing.
+pub fn Volume.rename(edit self, from: Str, to: Str) fails Error {
+  source = @find_place(from) else fail Error.invalid_path
+  kind = @kind_at(source) else fail Error.not_found
+  target = @find_place(to) else fail Error.invalid_path
+  if source == target { return }
+  match kind {
+    :file => @rename_file(source, target)
+    :folder => @rename_folder(source, target)
+  }
+}
+
+fn Volume.rename_file(edit self, source: Place, target: Place) {
+  match @kind_at(target) {
+    some(:folder) => fail Error.is_a_folder
+    some(:file) => @remove_name(target)
+    none => @make_room(weight: name_weight(target.name) - name_weight(source.name))
+  }
+
+  @tree.move_file(source, target)
+}
+
+fn Volume.rename_folder(edit self, source: Place, target: Place) {
+  if @tree.is_inside(target, source) { fail Error.inside_itself }
+  if @kind_at(target) is not none { fail Error.already_exists }
+  @make_room(weight: name_weight(target.name) - name_weight(source.name))
+  @tree.move_folder(source, target)
+}
