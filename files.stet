@@ -15,20 +15,44 @@ pub fn Volume.write_file(edit self, path: Str, bytes: [u8]) fails Error {
     }
   }
 
-  edit stored = @tree.edit_contents(place)
+  location = @tree.locate(place)
+  home = @tree.home(location)
+  edit stored = @tree.edit_contents(location)
   @store.truncate(edit stored, 0)
-  @store.write(edit stored, :folder(place.folder), 0, bytes)
+  @store.write(edit stored, home, 0, bytes)
 }
 
 pub fn Volume.read_file(edit self, path: Str) -> List<u8> fails Error {
-  place = @find_file(path)
-  @store.read_all(@tree.record(place).contents)
+  location = @locate(path)
+  @store.read_all(@tree.record(location).contents)
 }
 
-// Removes a file.
+// How a file is stored. `groups` has the number of the group that holds each of its pieces.
+pub data Details { size: Size, name_count: Size, is_embedded: Bool, groups: List<Size> }
+
+pub fn Volume.details(edit self, path: Str) -> Details fails Error {
+  location = @locate(path)
+  stored = @tree.record(location).contents
+  Details {
+    size: stored.size(),
+    name_count: @tree.name_count(location),
+    is_embedded: location is :embedded(_),
+    groups: stored.pieces.map(piece => piece.extent.group),
+  }
+}
+
+// Removes one of a file's names. The file goes with its last.
 pub fn Volume.remove(edit self, path: Str) fails Error { @remove_name(@find_file(path)) }
 
-fn Volume.remove_name(edit self, place: Place) { @store.release(@tree.remove_file(place)) }
+fn Volume.remove_name(edit self, place: Place) {
+  if @tree.only_other_name(place) is some(other) { @load_listing(other.folder) }
+  if @tree.remove_name(place) is some(unused) { @store.release(unused) }
+}
+
+fn Volume.locate(edit self, path: Str) -> Location {
+  place = @find_file(path)
+  @tree.locate(place)
+}
 
 fn Volume.find_file(edit self, path: Str) -> Place {
   place = @find_place(path) else fail Error.is_a_folder

@@ -12,7 +12,7 @@ import ./src/errors
 import ./src/geometry { group_blocks }
 import ./src/space { FolderId }
 import ./src/store { Store }
-import ./src/tree { Place, Tree, folder_weight, name_weight, root }
+import ./src/tree { Location, Place, Tree, folder_weight, name_weight, root, row_weight }
 
 pub type Capacity = cache.Capacity
 

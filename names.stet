@@ -2,6 +2,15 @@
 
 part of folderfs
 
+// Gives a file another name. With its second, its record moves to the shared table.
+pub fn Volume.link(edit self, existing: Str, new: Str) fails Error {
+  source = @find_file(existing)
+  target = @find_place(new) else fail Error.already_exists
+  if @kind_at(target) is not none { fail Error.already_exists }
+  @make_room(weight: name_weight(target.name) + row_weight)
+  @tree.link_file(source, target)
+}
+
 // Moves a file or a folder. A file replaces any file that's at `to`, but a folder replaces nothing.
 pub fn Volume.rename(edit self, from: Str, to: Str) fails Error {
   source = @find_place(from) else fail Error.invalid_path

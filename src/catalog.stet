@@ -21,7 +21,20 @@ pub fn Tree.encode(self) -> List<u8> {
     }
   }
 
+  @encode_shared(edit out)
   out
+}
+
+fn Tree.encode_shared(self, edit out: List<u8>) {
+  put_number(edit out, @shared.size)
+  for _, file in @shared {
+    file.record.encode(edit out)
+    put_number(edit out, file.names.size)
+    for place in file.names {
+      put_number(edit out, Int(place.folder))
+      cursor.put_length_prefixed(edit out, place.name)
+    }
+  }
 }
 
 pub fn Tree.decode(bytes: [u8]) -> Tree {
@@ -30,6 +43,7 @@ pub fn Tree.decode(bytes: [u8]) -> Tree {
     tree.next_id = input.varint_size()
     tree.names_weight = input.varint_size()
     tree.decode_folders(edit input)
+    tree.decode_shared(edit input)
   } catch cursor.Error(_) {
     fail Error.damaged
   }
@@ -50,6 +64,21 @@ fn Tree.decode_folders(edit self, edit input: Cursor) {
       @folders[subfolder] = Folder { place }
       waiting.push_back(subfolder)
     }
+  }
+}
+
+fn Tree.decode_shared(edit self, edit input: Cursor) {
+  for _ in 0..input.varint_size() {
+    record = @decode_record(edit input)
+    var names = List<Place>()
+    for _ in 0..input.varint_size() {
+      folder = FolderId(@decode_id(edit input))
+      if not @folders.has(folder) { fail Error.damaged }
+      names.push(Place { folder, name: decode_name(edit input) })
+    }
+
+    if names.size == 1 or @shared.has(record.id) { fail Error.damaged }
+    @shared.put(record.id, SharedFile.new(record, names))
   }
 }
 

@@ -7,7 +7,8 @@ import leb128
 import ./contents { Contents }
 import ./errors { Error }
 import ./geometry { group_size }
-import ./space { FolderId }
+import ./sharing { SharedFile }
+import ./space { FolderId, Owner }
 
 pub const root = FolderId(0)
 
@@ -23,6 +24,7 @@ pub data Folder {
 
 pub type Tree {
   pub readonly folders: Map<FolderId, Folder>,
+  pub readonly shared: Map<FileId, SharedFile> = Map(),
 
   // The listings that have been loaded, and which of those have changed since they were saved.
   pub readonly listings: Map<FolderId, Listing> = Map(),
@@ -40,16 +42,19 @@ pub fn Tree.new() -> Tree {
 }
 
 // No entry or row takes more bytes than this to save, apart from its name and its full pieces.
-const row_weight = 64
+pub const row_weight = 64
 
-pub fn name_weight(name: Str) -> Int { row_weight + name.size }
+// A name may be saved twice: in its listing, and in the shared table.
+pub fn name_weight(name: Str) -> Int { row_weight + 2 * name.size }
 
 // The last piece of a folder's listing may need a group to itself.
 pub const folder_weight = group_size
 
 // A limit on the bytes that saving the whole tree takes, apart from the addresses of full pieces.
 // It never rises when something is removed.
-pub fn Tree.weight(self) -> Int { @names_weight + @folders.size * folder_weight }
+pub fn Tree.weight(self) -> Int {
+  @names_weight + @shared.size * row_weight + @folders.size * folder_weight
+}
 
 fn is_name(name: Str) -> Bool { name is not "" | "." | ".." and not name.has('/') }
 
