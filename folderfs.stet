@@ -3,7 +3,7 @@
 
 pub module
 
-part files, folders, names, scanning
+part files, folders, handles, names, scanning
 
 import ./src/cache
 import ./src/contents { Piece, piece_count }
@@ -53,7 +53,9 @@ pub fn mount<D: Device>(take disk: D, options: Options = Options {}) -> Volume<D
   if disk.block_count() < group_blocks { fail Error.not_formatted }
   var loaded = Store.new(disk, options.cache_groups)
   committed = loaded.load()
-  Volume { store: loaded, tree: Tree.decode(committed), committed }
+  var volume = Volume { store: loaded, tree: Tree.decode(committed), committed }
+  for unused in volume.tree.drop_nameless() { volume.store.release(unused) }
+  volume
 }
 
 // Makes every change so far durable, all at once.

@@ -33,7 +33,7 @@ pub fn Store.load(edit self) -> List<u8> {
 fn Store.load_catalog_level(edit self, level: Contents) -> List<u8> {
   for piece in level.pieces {
     @space.restore(
-      Owner.catalog.for_piece(piece.extent.count),
+      Owner.no_folder.for_piece(piece.extent.count),
       piece.extent.group,
       piece.extent.mask(),
     )
@@ -84,7 +84,7 @@ fn Store.save_catalog(edit self, bytes: [u8]) -> Header {
   @space.encode(edit encoded)
   encoded.extend(bytes)
   loop {
-    root = @save(:catalog, encoded)
+    root = @save(:no_folder, encoded)
     depth = u8(@catalog_levels.size)
     @catalog_levels.push(root)
     if root.pieces.size == 1 { return Header { generation: @generation + 1, depth, root } }

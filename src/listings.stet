@@ -48,7 +48,10 @@ pub fn Tree.name_count(self, location: Location) -> Size {
 pub fn Tree.home(self, location: Location) -> Owner {
   match location {
     :embedded(place) => :folder(place.folder)
-    :shared(id) => :folder(@shared[id].names[0].folder)
+    :shared(id) => {
+      oldest = @shared[id].names.first() else return :no_folder
+      :folder(oldest.folder)
+    }
   }
 }
 
@@ -98,11 +101,14 @@ pub fn Tree.only_other_name(self, place: Place) -> Place? {
   if first == place { second } else { first }
 }
 
-// Removes one of a file's names. If it was the last, returns the contents for the caller to
+// Removes one of a file's names. If that ends the file, returns the contents for the caller to
 // release. The listing of `only_other_name` has to be loaded.
 pub fn Tree.remove_name(edit self, place: Place) -> Contents? {
   match @take_entry(place) {
-    :embedded(record) => return record.contents
+    :embedded(record) => {
+      if not @open_files.has(record.id) { return record.contents }
+      @keep_nameless(record)
+    }
     :shared(id) => {
       file = @shared.swap_remove(id) else panic("a shared entry has a row in the table")
       match file.without_name(place) {
@@ -127,8 +133,14 @@ pub fn Tree.move_file(edit self, source: Place, target: Place) {
   @add_entry(target, entry)
 }
 
+// A record only gets a name through here, so no rename or link can leave a handle behind.
 fn Tree.add_entry(edit self, place: Place, take entry: Entry) {
   require not @has_file(place)
+
+  match entry {
+    :embedded(record) => @note_move(record.id, :embedded(place))
+    :shared(id) => @note_move(id, :shared(id))
+  }
 
   @unsaved.add(place.folder)
   @listings[place.folder].put(place.name, entry)

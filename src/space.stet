@@ -11,8 +11,9 @@ import ./geometry { BlockCount, Extent, find_hole, group_blocks }
 
 pub type FolderId = distinct Int
 
-// A group that was filled by one piece belongs to no folder, so it needn't move when its file does.
-pub type Owner = folder(FolderId) | catalog | one_piece
+// `no_folder` has the catalog, and what's written to files that have lost their names. A group that
+// was filled by one piece is that piece's alone, so it needn't move when its file does.
+pub type Owner = folder(FolderId) | no_folder | one_piece
 
 // Who owns the group that holds a piece of this many blocks.
 pub fn Owner.for_piece(self, count: BlockCount) -> Owner {
@@ -21,7 +22,7 @@ pub fn Owner.for_piece(self, count: BlockCount) -> Owner {
 
 fn Owner.code(self) -> u64 {
   match self {
-    :catalog => 0
+    :no_folder => 0
     :one_piece => 1
     :folder(id) => u64(Int(id)) + 2
   }
@@ -29,7 +30,7 @@ fn Owner.code(self) -> u64 {
 
 fn Owner.of_code(code: Size) -> Owner {
   match code {
-    0 => :catalog
+    0 => :no_folder
     1 => :one_piece
     else => :folder(FolderId(code - 2))
   }

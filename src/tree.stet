@@ -1,6 +1,6 @@
 // A volume's names and records, as they're held in memory. Nothing here reaches the device.
 
-part catalog, listings
+part catalog, listings, open_files
 
 import cursor { Cursor }
 import leb128
@@ -29,6 +29,9 @@ pub type Tree {
   // The listings that have been loaded, and which of those have changed since they were saved.
   pub readonly listings: Map<FolderId, Listing> = Map(),
   pub readonly unsaved: Set<FolderId> = Set(),
+
+  open_files: Map<FileId, OpenFile> = Map(),
+  next_serial: Int = 0,
 
   // Ids are never reused.
   next_id: Size = 1,

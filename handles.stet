@@ -1,0 +1,55 @@
+// Reading and writing parts of a file, through a handle that follows it whatever happens to its
+// names.
+
+part of folderfs
+
+pub type Handle = tree.Handle
+
+// Opens a file that exists.
+pub fn Volume.open(edit self, path: Str) -> Handle fails Error {
+  location = @locate(path)
+  @tree.open(location)
+}
+
+pub fn Volume.close(edit self, handle: Handle) fails Error {
+  @check_running()
+  if @tree.close(handle) is some(unused) { @store.release(unused) }
+}
+
+pub fn Volume.size_of(self, handle: Handle) -> Size fails Error {
+  @tree.record(@follow(handle)).contents.size()
+}
+
+// Returns `size` bytes from `offset` on, or fewer if the file ends first.
+pub fn Volume.read_at(edit self, handle: Handle, offset: Size, size: Size) -> List<u8> fails Error {
+  location = @follow(handle)
+  @store.read(@tree.record(location).contents, offset, size)
+}
+
+// Writes all of `bytes`, or none. If `offset` is past the file's end, the gap is filled with zeros.
+pub fn Volume.write_at(edit self, handle: Handle, offset: Size, bytes: [u8]) fails Error {
+  location = @follow(handle)
+  if not bytes.is_empty() { @write_part(location, offset, bytes) }
+}
+
+// Cuts a file short, or extends it with zeros.
+pub fn Volume.resize(edit self, handle: Handle, size: Size) fails Error {
+  location = @follow(handle)
+  if size > @size_of(handle) {
+    @write_part(location, size, [])
+  } else {
+    @store.truncate(edit @tree.edit_contents(location), size)
+  }
+}
+
+fn Volume.write_part(edit self, location: Location, offset: Size, bytes: [u8]) {
+  first_piece = min(offset, @tree.record(location).contents.size()) / group_size
+  @make_room(piece_count(offset + bytes.size) - first_piece)
+  home = @tree.home(location)
+  @store.write(edit @tree.edit_contents(location), home, offset, bytes)
+}
+
+fn Volume.follow(self, handle: Handle) -> Location {
+  @check_running()
+  @tree.follow(handle)
+}
