@@ -3,8 +3,9 @@
 
 pub module
 
-part files, folders, handles, names, scanning
+part files, folders, handles, names, regrouping, scanning
 
+import leb128
 import ./src/cache
 import ./src/contents { Piece, piece_count }
 import ./src/device

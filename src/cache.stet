@@ -10,6 +10,8 @@ import ./geometry { Extent, extents_of, group_blocks, group_size }
 // through such a gap than to skip it.
 const max_gap = 8
 
+pub fn is_near(group: Size, later: Size) -> Bool { later - group - 1 <= max_gap }
+
 const all_blocks = u64.max_value()
 
 pub type Capacity = Size where it >= 1
@@ -72,7 +74,7 @@ pub fn Cache.fetch(edit self, groups: [Size]) {
   var start = 0
   for end in 1..=sorted.size {
     if sorted.get(end) is some(next)
-        and next - sorted[end - 1] <= max_gap + 1
+        and is_near(sorted[end - 1], next)
         and next - sorted[start] < @capacity {
       continue
     }

@@ -12,6 +12,7 @@ pub fn Tree.encode(self) -> List<u8> {
   waiting.push_back(root)
   while waiting.pop_front() is some(id) {
     folder = @folders[id]
+    out.push(if @to_regroup.has(id) { 1 } else { 0 })
     folder.saved_listing.encode(edit out)
     put_number(edit out, folder.subfolders.size)
     for name, subfolder in folder.subfolders {
@@ -55,6 +56,7 @@ fn Tree.decode_folders(edit self, edit input: Cursor) {
   var waiting = Deque<FolderId>()
   waiting.push_back(root)
   while waiting.pop_front() is some(id) {
+    if input.u8() != 0 { @to_regroup.add(id) }
     @folders[id].saved_listing = Contents.decode(edit input)
     for _ in 0..input.varint_size() {
       place = Place { folder: id, name: decode_name(edit input) }

@@ -71,6 +71,7 @@ pub fn Tree.files_in(self, folder: FolderId) -> List<NamedFile> {
 
 pub fn Tree.edit_contents(edit self, location: Location) -> edit Contents {
   if location is :embedded(place) { @unsaved.add(place.folder) }
+  @regroup_later(location)
   @record_at(location).contents
 }
 
@@ -112,7 +113,10 @@ pub fn Tree.remove_name(edit self, place: Place) -> Contents? {
     :shared(id) => {
       file = @shared.swap_remove(id) else panic("a shared entry has a row in the table")
       match file.without_name(place) {
-        :still_shared(rest) => @shared[id] = rest
+        :still_shared(rest) => {
+          @shared[id] = rest
+          @regroup_later(:shared(id))  // Its oldest name may now be in another folder.
+        }
         :last_name(last, record) => @embed_record(last, record)
       }
     }
@@ -142,15 +146,20 @@ fn Tree.add_entry(edit self, place: Place, take entry: Entry) {
     :shared(id) => @note_move(id, :shared(id))
   }
 
-  @unsaved.add(place.folder)
+  @mark_changed(place.folder)
   @listings[place.folder].put(place.name, entry)
   @names_weight += name_weight(place.name)
 }
 
 fn Tree.take_entry(edit self, place: Place) -> Entry {
   @names_weight -= name_weight(place.name)
-  @unsaved.add(place.folder)
+  @mark_changed(place.folder)
   @listings[place.folder].swap_remove(place.name) else panic("no file is there")
+}
+
+fn Tree.mark_changed(edit self, folder: FolderId) {
+  @unsaved.add(folder)
+  @to_regroup.add(folder)
 }
 
 pub fn Tree.mark_saved(edit self, folder: FolderId, take saved_listing: Contents) {

@@ -95,10 +95,15 @@ pub fn Space.find_room(self, owner: Owner, count: BlockCount) -> Size? {
   holding = try @holdings.get(owner)
   for step in 0..holding.groups.size {
     number = holding.groups.key_at((holding.latest + step) % holding.groups.size)
-    if @groups[number].hole(count) is not none { return number }
+    if @has_hole(number, count) { return number }
   }
 
   none
+}
+
+pub fn Space.has_hole(self, number: Size, count: BlockCount) -> Bool {
+  group = @groups.get(number) else return true
+  group.hole(count) is not none
 }
 
 fn Group.hole(self, count: BlockCount) -> Int? { find_hole(@used | @pinned, count) }

@@ -3,11 +3,11 @@
 // It knows nothing of names. Its caller makes sure of a free group for each piece that it stores.
 // Each method does its reads before its changes, so a failed read changes nothing.
 
-part commits
+part commits, moving
 
 import crc
 import cursor
-import ./cache { Cache, Capacity }
+import ./cache { Cache, Capacity, is_near }
 import ./contents { Contents, Piece, block_count, piece_count }
 import ./device { Device }
 import ./errors { Error }

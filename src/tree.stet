@@ -1,12 +1,12 @@
 // A volume's names and records, as they're held in memory. Nothing here reaches the device.
 
-part catalog, listings, open_files
+part catalog, listings, open_files, tails
 
 import cursor { Cursor }
 import leb128
 import ./contents { Contents }
 import ./errors { Error }
-import ./geometry { group_size }
+import ./geometry { group_blocks, group_size }
 import ./sharing { SharedFile }
 import ./space { FolderId, Owner }
 
@@ -29,6 +29,9 @@ pub type Tree {
   // The listings that have been loaded, and which of those have changed since they were saved.
   pub readonly listings: Map<FolderId, Listing> = Map(),
   pub readonly unsaved: Set<FolderId> = Set(),
+
+  // The folders that have changed since they were last regrouped.
+  pub readonly to_regroup: Set<FolderId> = Set(),
 
   open_files: Map<FileId, OpenFile> = Map(),
   next_serial: Int = 0,
@@ -81,6 +84,16 @@ pub fn Tree.walk(self, path: Str) -> PathEnd {
   :reached(Place { folder, name: last })
 }
 
+pub fn Tree.path_of(self, id: FolderId) -> Text {
+  var names = List<Str>(), folder = id
+  while @folders[folder].place is some(place) {
+    names.push(place.name)
+    folder = place.folder
+  }
+
+  "/" + names.reversed().join("/")
+}
+
 pub fn Tree.is_empty(self, id: FolderId) -> Bool {
   @folders[id].subfolders.is_empty() and @listings[id].is_empty()
 }
@@ -108,6 +121,7 @@ pub fn Tree.remove_folder(edit self, place: Place) -> Contents {
   @folders.swap_remove(id)
   @listings.swap_remove(id)
   @unsaved.swap_remove(id)
+  @to_regroup.swap_remove(id)
   saved_listing
 }
 
