@@ -25,3 +25,31 @@ test "mounting takes two reads, and a sync with no changes writes nothing" {
   traffic = mount(disk).unmount().traffic.since(disk.traffic)
   expect traffic.reads == 2 and traffic.writes == 0
 }
+
+// Expects that each used block belongs to exactly one piece, and that the weight behind the reserve
+// hasn't drifted.
+pub fn expect_exact_accounts<D: Device>(edit volume: Volume<D>) fails Error {
+  var pieces = volume.store.catalog_levels.flat_map(level => level.pieces), weight = 0
+  for id, folder in copy volume.tree.folders {
+    volume.load_listing(id)
+    pieces.extend(folder.saved_listing.pieces)
+    weight += folder_weight
+    for name, _ in folder.subfolders { weight += name_weight(name) }
+    for name, entry in volume.tree.listings[id] {
+      if entry is :embedded(record) { pieces.extend(record.contents.pieces) }
+      weight += name_weight(name)
+    }
+  }
+
+  for _, file in volume.tree.shared { pieces.extend(file.record.contents.pieces) }
+  expect volume.tree.weight() == weight + volume.tree.shared.size * row_weight
+
+  var unexplained = copy volume.store.space.groups
+  for piece in pieces {
+    edit blocks = unexplained[piece.extent.group].used
+    expect blocks & piece.extent.mask() == piece.extent.mask()
+    blocks ^= piece.extent.mask()
+  }
+
+  expect unexplained.all((_, group) => group.used == 0)
+}

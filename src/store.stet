@@ -22,7 +22,7 @@ pub type Store<D: Device> {
   // These describe the last commit.
   generation: Size = 0,
   newest_slot: Size = 0,
-  catalog_levels: List<Contents> = [],
+  pub readonly catalog_levels: List<Contents> = [],
 }
 
 pub fn Store.new(take device: D, capacity: Capacity) -> Store<D> {

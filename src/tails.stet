@@ -3,7 +3,7 @@
 
 part of tree
 
-pub data Tail { location: Location, piece: contents.Piece }
+pub data Tail { location: Location, piece: Piece }
 
 // Returns the tails that belong in a folder's groups, in the order that they're on the disk.
 pub fn Tree.tails_of(self, folder: FolderId) -> List<Tail> {
@@ -20,7 +20,7 @@ pub fn Tree.tails_of(self, folder: FolderId) -> List<Tail> {
   tails
 }
 
-pub fn Tree.replace_tail(edit self, location: Location, piece: contents.Piece) {
+pub fn Tree.replace_tail(edit self, location: Location, piece: Piece) {
   edit pieces = @edit_contents(location).pieces
   pieces[pieces.size - 1] = piece
 }

@@ -4,7 +4,7 @@ part catalog, listings, open_files, tails
 
 import cursor { Cursor }
 import leb128
-import ./contents { Contents }
+import ./contents { Contents, Piece }
 import ./errors { Error }
 import ./geometry { group_blocks, group_size }
 import ./sharing { SharedFile }

@@ -1,0 +1,130 @@
+// Runs random calls on a volume and on the model, and checks the rules in NOTES.md.
+
+import random
+import ./folderfs {
+  Device, Error, Handle, Options, SimulatedDisk, Volume, format, group_size, mount,
+}
+import ./helpers { pattern }
+import ./model { Model, Snapshot, Step, parent_of }
+
+const small_cache = Options { cache_groups: 3 }
+
+type Run<D: Device> { volume: Volume<D>, handles: List<Handle> = [], model: Model = Model {} }
+
+fn Run.call(edit self, step: Step) {
+  match step {
+    :make_folder(path) => @volume.make_folder(path)
+    :remove_folder(path) => @volume.remove_folder(path)
+    :write_file(path, size, seed) => @volume.write_file(path, pattern(size, seed))
+    :remove(path) => @volume.remove(path)
+    :rename(from, to) => @volume.rename(from, to)
+    :link(existing, new) => @volume.link(existing, new)
+    :open(path) => @handles.push(@volume.open(path))
+    :close(handle) => @volume.close(@handles[handle])
+    :write_at(handle, offset, size, seed) =>
+      @volume.write_at(@handles[handle], offset, pattern(size, seed))
+    :resize(handle, size) => @volume.resize(@handles[handle], size)
+    :sync => @volume.sync()
+    :regroup => @volume.regroup()
+  }
+}
+
+// Takes a step on both sides, and expects the same outcome. The model has no disk, so if the disk
+// is full or fails, the model is left as it was and the failure is passed on.
+fn Run.take_step(edit self, step: Step) {
+  var refusal: Error? = none, expected: Error? = none
+  @call(step) catch e {
+    if e is :no_space | :device_failed(_) { fail e }
+    refusal = e
+  }
+
+  @model.apply(step) catch e { expected = e }
+  expect refusal == expected
+}
+
+fn snapshot_of<D: Device>(edit volume: Volume<D>) -> Snapshot {
+  var snapshot = Snapshot(), waiting: List<Text> = [""]
+  while waiting.pop() is some(folder) {
+    volume.scan(folder, (name, bytes) => { snapshot["{folder}/{name}"] = bytes })
+    for item in volume.list(folder) {
+      path = "{folder}/{item.name}"
+      if item.kind == :file {
+        expect snapshot[path] == volume.read_file(path) and snapshot[path]?.size == item.size
+      } else {
+        snapshot[path] = none
+        waiting.push(path)
+      }
+    }
+  }
+
+  snapshot
+}
+
+fn Run.expect_records_and_handles(edit self) {
+  for path, node in @model.paths {
+    if node == :folder { continue }
+    name_count = @model.paths.count((_, other) => other == node)
+    details = @volume.details(path)
+    expect details.name_count == name_count and details.is_embedded == (name_count == 1)
+  }
+
+  for number, open in @model.handles {
+    file = open else continue
+    expect @volume.read_at(@handles[number], 0, 1 << 30) == @model.files[file]
+  }
+}
+
+// For each group, some one folder has a name for every file with data there.
+fn Run.expect_one_folder_in_each_group(edit self) {
+  var candidates = Map<Size, Set<Text>>()
+  for path, node in @model.paths {
+    if node == :folder { continue }
+    var folders = Set<Text>()
+    for name, other in @model.paths {
+      if other == node { folders.add(parent_of(name)) }
+    }
+
+    for group in @volume.details(path).groups {
+      candidates.get_or_insert(group, folders).retain_all(folders)
+      expect not candidates[group].is_empty()
+    }
+  }
+}
+
+test "a volume agrees with the model, and keeps its rules" (seed: u64) {
+  var rng = random.new(seed)
+  var run = Run { volume: format(SimulatedDisk.new(160 * group_size), small_cache) }
+  for number in 1..=120 {
+    step = run.model.choose_step(edit rng)
+    run.take_step(step)
+    if step == :regroup { run.expect_one_folder_in_each_group() }
+
+    // Looking loads every listing, so it waits until some calls have found them unloaded.
+    if number % 20 >= 10 { run.expect_records_and_handles() }
+    if number % 20 == 0 {
+      expect snapshot_of(edit run.volume) == run.model.snapshot()
+      folderfs.expect_exact_accounts(edit run.volume)
+      run.volume.sync()
+      volume = mount(copy run.volume.device(), small_cache)
+      run = Run { volume, model: Model { ..run.model, handles: [] } }
+    }
+  }
+}
+
+test "a full disk refuses only what needs room, and a refusal changes nothing" (seed: u64) {
+  var rng = random.new(seed)
+  var run = Run { volume: format(SimulatedDisk.new((18 + rng.below(14)) * group_size)) }
+  for _ in 0..150 {
+    step = run.model.choose_step(edit rng)
+    run.take_step(step) catch :no_space {
+      expect step is not :remove(_) | :remove_folder(_) | :open(_) | :close(_) | :sync
+      expect snapshot_of(edit run.volume) == run.model.snapshot()
+      continue
+    }
+
+    if step == :regroup { run.expect_one_folder_in_each_group() }
+  }
+
+  run.expect_records_and_handles()
+  folderfs.expect_exact_accounts(edit run.volume)
+}
