@@ -6,6 +6,7 @@ import ./folderfs {
 }
 import ./helpers { pattern }
 import ./model { Model, Snapshot, Step, parent_of }
+import ./src/faults { FaultyDisk }
 
 const small_cache = Options { cache_groups: 3 }
 
@@ -127,4 +128,84 @@ test "a full disk refuses only what needs room, and a refusal changes nothing" (
 
   run.expect_records_and_handles()
   folderfs.expect_exact_accounts(edit run.volume)
+}
+
+// Returns a disk that has seen some use, and what it holds.
+fn used_disk(edit rng: random.Rng, groups: Size) -> (SimulatedDisk, Model) {
+  var run = Run { volume: format(SimulatedDisk.new(groups * group_size)) }
+  for _ in 0..50 {
+    run.take_step(run.model.choose_step(edit rng)) catch :no_space {}
+  }
+
+  (run.volume.unmount(), Model { ..run.model, handles: [] })
+}
+
+// Works until the power goes, and returns the model of the state that the disk is then found in.
+fn work_until_power_cut(edit rng: random.Rng, edit disk: SimulatedDisk, start: Model) -> Model {
+  faulty = FaultyDisk { disk, steps_left: rng.below(50) }
+  volume = mount(faulty, small_cache) catch :device_failed(_) { return start }
+  var run = Run { volume, model: start }, since_sync: List<Model> = [start]
+  loop {
+    step = run.model.choose_step(edit rng)
+    run.take_step(step) catch e {
+      if e is :no_space { continue }
+      break
+    }
+
+    if step is :sync | :regroup { since_sync.clear() }
+    since_sync.push(run.model)
+  }
+
+  expect run.volume.list("/") fails :stopped
+  expect run.volume.sync() fails :stopped
+  disk = run.volume.abandon().after_power_cut(u64(rng.below(1 << 32)))
+  var recovered = mount(disk)
+  found = snapshot_of(edit recovered)
+  folderfs.expect_exact_accounts(edit recovered)
+  state = since_sync.first_where(past => past.snapshot() == found) else panic("no call left this")
+  Model { ..state, handles: [] }
+}
+
+test "a power cut keeps all that was synced, and leaves no call half done" (seed: u64) {
+  var rng = random.new(seed)
+  groups = 30 + rng.below(50)
+  var (disk, state) = used_disk(edit rng, groups)
+  for _ in 0..4 { state = work_until_power_cut(edit rng, edit disk, state) }
+}
+
+test "a call whose read fails changes nothing" (seed: u64) {
+  var rng = random.new(seed)
+  var (disk, state) = used_disk(edit rng, 120)
+  for _ in 0..4 {
+    // The first reads are left alone, so that the volume mounts.
+    failing_reads = List.filled_by(40, i => i < 38 and rng.below(4) != 0)
+    var run = Run { volume: mount(FaultyDisk { disk, failing_reads }, small_cache), model: state }
+    for _ in 0..20 {
+      run.take_step(run.model.choose_step(edit rng)) catch :device_failed(_) {}
+    }
+
+    state = Model { ..run.model, handles: [] }
+    disk = run.volume.unmount().disk
+  }
+
+  var run = Run { volume: mount(disk), model: state }
+  expect snapshot_of(edit run.volume) == state.snapshot()
+  run.expect_records_and_handles()
+  run.volume.regroup()
+  run.expect_one_folder_in_each_group()
+  folderfs.expect_exact_accounts(edit run.volume)
+}
+
+test "a flipped bit is reported, unless nothing was stored there" (seed: u64) {
+  var rng = random.new(seed)
+  (disk, state) = used_disk(edit rng, 40)
+  for _ in 0..8 {
+    var image = copy disk.image
+    image[rng.below(10) * group_size + rng.below(4) * 512 + rng.below(64)] ^= u8(1) << rng.below(8)
+    {
+      var volume = mount(SimulatedDisk.of_image(image))
+      found = snapshot_of(edit volume)
+      expect found == state.snapshot()
+    } catch :damaged {}
+  }
 }

@@ -7,6 +7,9 @@ pub data FaultyDisk {
   disk: SimulatedDisk,
   bad_blocks: List<Int> = [],
 
+  // Says in turn whether each of the next reads fails, from the end of the list back.
+  failing_reads: List<Bool> = [],
+
   // How many more writes and flushes succeed. The first write that fails may still take effect.
   steps_left: Int = Int.max_value(),
 
@@ -18,6 +21,7 @@ pub FaultyDisk is Device {
   fn block_count(self) -> Size { @disk.block_count() }
 
   fn read(edit self, first_block: Size, edit into: [u8]) {
+    if @failing_reads.pop() == true { fail DeviceError { message: "not ready" } }
     end = first_block + into.size / block_size
     if @bad_blocks.any(bad => first_block <= bad < end) {
       fail DeviceError { message: "bad block" }
