@@ -70,12 +70,13 @@ pub fn Cache.keep(edit self, group: Size) { _ = @clean.find_index(group) }
 // Reads groups ahead of need, in as few requests as pays. It doesn't fail, since a bad block may be
 // one that nobody wants. `read` asks again for the blocks that it needs, and reports the failure.
 pub fn Cache.fetch(edit self, groups: [Size]) {
+  max_span = 2 * @capacity  // A cacheful with some gaps in it is still one request.
   sorted = groups.sorted()
   var start = 0
   for end in 1..=sorted.size {
     if sorted.get(end) is some(next)
         and is_near(sorted[end - 1], next)
-        and next - sorted[start] < @capacity {
+        and next - sorted[start] < max_span {
       continue
     }
 

@@ -23,8 +23,8 @@ test requests_to_fetch {
   [3, 1, 2], 40 => 1
   [1, 10], 40   => 1
   [1, 11], 40   => 2
-  [1, 4], 4     => 1
-  [1, 5], 4     => 2
+  [1, 8], 4     => 1
+  [1, 9], 4     => 2
 }
 
 test "neighboring groups are written in one request, and nothing is read for it" {
