@@ -1,0 +1,106 @@
+// Runs each call at a large size, checks its answer and its read requests, and prints its time.
+
+import folderfs { Error, SimulatedDisk, Volume }
+
+type Disk = Volume<SimulatedDisk>
+
+fn main() {
+  var volume = folderfs.format(SimulatedDisk.new(400 << 20))
+  one_folder(edit volume, 5000, max_reads: 1)
+  volume = folderfs.format(volume.abandon())
+  one_folder(edit volume, 100_000, max_reads: 8)
+  volume = folderfs.format(volume.abandon())
+  many_folders(edit volume, 2000)
+  volume = folderfs.format(volume.abandon())
+  large_file(edit volume, 64 << 20)
+}
+
+fn message(number: Int) -> Text { "msgid \"Message {number}\"\nmsgstr \"{number}. mezua\"\n" }
+
+fn one_folder(edit volume: Disk, count: Int, max_reads: Int) {
+  Console.print("{count} files in one folder")
+  volume.make_folder("eu")
+  volume.make_folder("drafts")
+  _ = measure(edit volume, "write", (edit cold) => {
+    for number in 0..count { cold.write_file("drafts/{number}.po", message(number)) }
+  })
+
+  _ = measure(edit volume, "move", (edit cold) => {
+    for number in 0..count { cold.rename("drafts/{number}.po", "eu/{number}.po") }
+  })
+
+  _ = measure(edit volume, "regroup", (edit cold) => cold.regroup())
+
+  list_reads = measure(edit volume, "list", (edit cold) => verify(cold.list("eu").size == count))
+  search_reads = measure(edit volume, "search", (edit cold) => {
+    verify(cold.search("eu", "999. mezua").size == count / 1000)
+  })
+
+  verify(list_reads == 1 and search_reads <= max_reads)
+
+  _ = measure(edit volume, "read each", (edit cold) => {
+    for number in 0..count { verify(cold.read_file("eu/{number}.po") == message(number)) }
+  })
+
+  _ = measure(edit volume, "link", (edit cold) => {
+    for number in 0..count { cold.link("eu/{number}.po", "drafts/{number}.po") }
+  })
+
+  _ = measure(edit volume, "remove", (edit cold) => {
+    for folder in ["eu", "drafts"] {
+      for number in 0..count { cold.remove("{folder}/{number}.po") }
+      cold.remove_folder(folder)
+    }
+  })
+}
+
+fn many_folders(edit volume: Disk, count: Int) {
+  Console.print("{count} folders of 70 files, written in turns")
+  _ = measure(edit volume, "write", (edit cold) => {
+    for folder in 0..count { cold.make_folder("{folder}") }
+    for number in 0..70 {
+      for folder in 0..count { cold.write_file("{folder}/{number}.po", message(number)) }
+    }
+  })
+
+  _ = measure(edit volume, "regroup", (edit cold) => cold.regroup())
+  reads = measure(edit volume, "search each", (edit cold) => {
+    for folder in 0..count { verify(cold.search("{folder}", "69. mezua") == ["69.po"]) }
+  })
+
+  verify(reads <= count)
+}
+
+fn large_file(edit volume: Disk, size: Size) {
+  Console.print("One file of {size >> 20} MiB")
+  page = List.filled(4096, u8('a'))
+  volume.write_file("corpus", "")
+  _ = measure(edit volume, "append", (edit cold) => {
+    corpus = cold.open("corpus")
+    for offset in 0..size by page.size { cold.write_at(corpus, offset, page) }
+    cold.write_at(corpus, size - 5, "kaixo")
+  })
+
+  reads = measure(edit volume, "search", (edit cold) => verify(cold.search("/", "kaixo").size == 1))
+  verify(reads <= 1 + size / (8 << 20))
+}
+
+// Does some work on a fresh mount and syncs it. Returns the number of read requests.
+fn measure(edit volume: Disk, label: Str, work: fn(edit Disk) fails Error) -> Int {
+  spare = folderfs.format(SimulatedDisk.new(1 << 20))
+  volume = folderfs.mount(replace(edit volume, spare).unmount())
+  before = volume.device().traffic
+  start = Clock.monotonic()
+  work(edit volume)
+  volume.sync()
+  elapsed = Clock.monotonic() - start
+  traffic = volume.device().traffic.since(before)
+  Console.print("  {label.pad_end(12)} {traffic.reads} reads, {traffic.writes} writes, {elapsed}")
+  traffic.reads
+}
+
+fn verify(holds: Bool) {
+  if not holds {
+    panic("a call gave the wrong answer, or took too many requests")
+  }
+}
