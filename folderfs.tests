@@ -6,6 +6,14 @@ test "a disk that's too small isn't formatted, and a blank one isn't mounted" {
   expect mount(disk) fails :not_formatted
 }
 
+test "an image may be made longer, but one that was cut short is refused" {
+  var image = copy new_volume(folders: ["eu"]).unmount().image
+  expect mount(SimulatedDisk.of_image(image[..2 * group_size])) fails :damaged
+  image.grow_to(128 * group_size, 0)
+  var volume = mount(SimulatedDisk.of_image(image))
+  volume.write_file("eu/handia", List.filled(80 * group_size, u8(1)))
+}
+
 test "formatting replaces an older volume" {
   var volume = format(new_volume(folders: ["zaharra"]).unmount())
   remount(edit volume)

@@ -163,8 +163,10 @@ pub fn Space.commit(edit self) {
   }
 }
 
-// Writes the table of groups: their count, and then each one's number, owner and used blocks.
+// Writes how many groups there are and how many are in use, and then each used one's number, owner
+// and blocks.
 pub fn Space.encode(self, edit out: List<u8>) {
+  leb128.put(edit out, u64(@group_count))
   leb128.put(edit out, u64(@groups.size - @reclaimable_count()))
   for number, group in @groups {
     if group.used == 0 { continue }
@@ -175,6 +177,8 @@ pub fn Space.encode(self, edit out: List<u8>) {
 }
 
 pub fn Space.decode(edit self, edit input: Cursor) {
+  // A disk that has lost even its free end may have lost the room that the next commit needs.
+  if input.varint_size() > @group_count { fail Error.damaged }
   for _ in 0..input.varint_size() {
     number = input.varint_size()
     owner = Owner.of_code(input.varint_size())
