@@ -145,12 +145,15 @@ pub fn Model.choose_step(self, edit rng: Rng) -> Step {
   }
 }
 
+// The long name makes listings and catalogs that take several groups.
+const name_sizes = [1, 2, 3, 4, 5, 40_000]
+
 fn Model.choose_path(self, edit rng: Rng, known_in_ten: Int) -> Text {
   known = @paths.key_at(rng.below(@paths.size))
   if known != "" and rng.below(10) < known_in_ten { return known }
   folders = @paths.filter((_, node) => node == :folder)
   parent = if rng.below(10) == 0 { known } else { folders.key_at(rng.below(folders.size)) }
-  "{parent}/{"n".repeat(1 + rng.below(5))}"
+  "{parent}/{"n".repeat(name_sizes[rng.below(name_sizes.size)])}"
 }
 
 fn choose_size(edit rng: Rng) -> Size {

@@ -178,7 +178,8 @@ test "a call whose read fails changes nothing" (seed: u64) {
   var (disk, state) = used_disk(edit rng, 120)
   for _ in 0..4 {
     // The first reads are left alone, so that the volume mounts.
-    failing_reads = List.filled_by(40, i => i < 38 and rng.below(4) != 0)
+    mount_reads = mount(disk, small_cache).device().traffic.since(disk.traffic).reads
+    failing_reads = List.filled_by(38 + mount_reads, i => i < 38 and rng.below(4) != 0)
     var run = Run { volume: mount(FaultyDisk { disk, failing_reads }, small_cache), model: state }
     for _ in 0..20 {
       run.take_step(run.model.choose_step(edit rng)) catch :device_failed(_) {}
