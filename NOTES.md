@@ -18,3 +18,20 @@
 5. Listing a folder with sizes, or searching all of it, takes very few device requests.
 6. After a power cut I find all that I synced, and no call is half done.
 7. A call that's refused changes nothing, and I can always remove files from a full disk and sync.
+
+## Other rules
+- Paths start at the root, and extra slashes are ignored. `.` and `..` are refused. Names have no
+  length limit. Names and searches compare bytes, so case and Unicode form matter.
+- A renamed file replaces a file at its new name, even if that's another of its own names. A renamed
+  folder replaces nothing. Folders can't be linked.
+- `write_file` changes the file that's there, so its other names and its handles see the change.
+- A file that loses its last name while it's open lasts until its last close, or the next mount.
+- A call that needs the room of something removed syncs first, so changes can be durable early.
+- Overwriting needs free room, even if the file doesn't grow. Cutting a file short with `resize`, or
+  a rename to a name that's no longer, needs none.
+- Regrouping fails if it has no room for a moved file, or can't read something that it has to move.
+  That folder stays in `folders_to_regroup`, and `regroup_folder` can still do the others.
+- Regrouping leaves a folder scattered if the disk has no run of free groups that would hold it.
+- After a failed write or flush, calls fail with `stopped` until the volume is abandoned and mounted
+  again. A failed read fails only its own call.
+- A disk that has grown is mounted with its new room. One that has lost a group is `damaged`.
