@@ -1,0 +1,36 @@
+// The sample was written by the first version of the package, and must always open.
+
+import gzip
+import ./folderfs { SimulatedDisk, mount }
+import ./helpers { TestVolume, message, names_in, pattern, remount }
+
+const sample: [u8] = embed "samples/version1.img.gz"
+
+// It has a file that was moved, one that was linked, one that was cut short, and one that lost its
+// name while it was open.
+fn expect_sample_files(edit volume: TestVolume) {
+  expect names_in(edit volume, "es") == "1.po 2.po hiztegia moztua"
+  expect volume.list("eu").size == 99 and volume.search("eu", "9. mezua").size == 10
+  for number in 4..100 { expect volume.read_file("eu/{number}.po") == message(number) }
+  expect volume.read_file("eu/zaharrak/hutsa").is_empty()
+  expect volume.read_file("es/1.po") == message(1) and volume.read_file("es/2.po") == message(2)
+  expect volume.details("eu/2.po").name_count == 2
+  expect volume.read_file("es/hiztegia") == pattern(70_000)
+  expect volume.read_file("es/moztua") == pattern(1000)
+  folderfs.expect_exact_accounts(edit volume)
+}
+
+test "a volume from version 1 can be read, changed and regrouped" {
+  var volume = mount(SimulatedDisk.of_image(gzip.decompress(sample)))
+  expect_sample_files(edit volume)
+  expect volume.folders_to_regroup() == ["/es", "/eu"]
+  for text in ["bat", "bi", "hiru"] {
+    volume.write_file("eu/0.po", text)
+    volume.sync()
+  }
+
+  if each(true, false) { volume.regroup() }
+  remount(edit volume)
+  expect volume.read_file("eu/0.po") == "hiru"
+  expect_sample_files(edit volume)
+}
