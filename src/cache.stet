@@ -1,197 +1,237 @@
-// Stands between the file system and its device. It reads whole groups, holds writes back, and
-// joins neighboring transfers into one request.
+// Stands between the file system and its device. It keeps the blocks that were read, holds writes
+// back, and joins neighboring transfers into one request.
 
 import lru { Lru }
+import ./blocks { Blocks }
 import ./device { Device, block_size }
 import ./errors { Error }
-import ./geometry { Extent, extents_of, group_blocks, group_size }
+import ./geometry { Extent, extents_of, group_blocks }
 
-// An old disk transfers about this many groups in the time of one seek, so it's no slower to read
+// An old disk transfers about this many groups in the time of one seek, so it's no slower to pass
 // through such a gap than to skip it.
-const max_gap = 8
+pub const max_gap = 8
 
 pub fn is_near(group: Size, later: Size) -> Bool { later - group - 1 <= max_gap }
 
-const all_blocks = u64.max_value()
+// A request for this many groups spends a 17th of its time seeking. A longer one would save little
+// time, and its buffer would take more memory.
+pub const long_request = 16 * max_gap
 
+// A number of groups.
 pub type Capacity = Size where it >= 1
 
-// A copy of one group. `known` has the blocks that `bytes` is right about, and `changed` those that
-// the device doesn't have yet.
-type Buffer {
-  bytes: List<u8> = List.filled(group_size, u8(0)),
-  known: u64 = 0,
-  changed: u64 = 0,
-  was_fetched: Bool = false,
+// A mask of blocks for each of some groups.
+pub type BlockSet = Map<Size, u64>
+
+pub fn add_extent(edit blocks: BlockSet, extent: Extent) {
+  blocks.get_or_insert(extent.group, 0) |= extent.mask()
 }
 
-// `clean` and `dirty` each hold up to `capacity` groups. They're apart so that a read never has to
+// Blocks as the device has them. Once a group has failed to read, only what's needed is asked for.
+type Clean { blocks: Blocks = Blocks.new(), has_failed: Bool = false }
+
+// `clean` and `dirty` each hold up to `max_blocks`. They're apart so that a read never has to
 // write.
 pub type Cache<D: Device> {
   pub readonly device: D,
-  pub readonly capacity: Capacity,
-  clean: Lru<Size, Buffer>,
-  dirty: Map<Size, Buffer> = Map(),
+  pub readonly max_blocks: Size,
+  clean: Lru<Size, Clean>,
+  dirty: Map<Size, Blocks> = Map(),
+  dirty_count: Size = 0,
 
   // After a failed write or flush, nobody knows what the device holds.
   pub readonly is_stopped: Bool = false,
 }
 
 pub fn Cache.new(take device: D, capacity: Capacity) -> Cache<D> {
-  Cache { device, capacity, clean: Lru.new(capacity, 0) }
+  max_blocks = min(capacity * group_blocks, device.block_count())
+  Cache { device, max_blocks, clean: Lru.new(max_blocks, max_blocks) }
 }
 
 pub fn Cache.into_device(take self) -> D { take @device }
 
-// Whether reading the extent would fetch its group.
+// The blocks of a group that `fetch` wouldn't ask the device for.
+pub fn Cache.fetched_blocks(self, group: Size) -> u64 {
+  dirty = @dirty.get(group)?.mask else 0
+  index = @clean.peek_index(group) else return dirty
+  clean = @clean.value(index)
+  if clean.has_failed { u64.max_value() } else { dirty | clean.blocks.mask }
+}
+
 pub fn Cache.would_fetch(self, extent: Extent) -> Bool {
-  if @dirty.get(extent.group) is some(buffer) { return buffer.lacks(extent) }
-  index = @clean.peek_index(extent.group) else return true
-  @clean.value(index).lacks(extent)
+  extent.mask() & ~@fetched_blocks(extent.group) != 0
 }
 
-fn Buffer.lacks(self, extent: Extent) -> Bool { not @was_fetched and not @knows(extent) }
+// Changes a group's clean blocks, and marks them as recently used.
+fn Cache.edit_clean(edit self, group: Size, change: fn(edit Clean)) {
+  var clean = Clean {}
+  if edit @clean.lookup(group) is some(held) { swap(edit clean, edit held) }
+  change(edit clean)
+  if clean.blocks.mask == 0 and not clean.has_failed {
+    @clean.remove(group)
+    return
+  }
 
-fn Buffer.knows(self, extent: Extent) -> Bool { extent.mask() & ~@known == 0 }
-
-fn blocks_of(group_bytes: [u8], extent: Extent) -> edit [u8] {
-  group_bytes[extent.offset * block_size..(extent.offset + extent.count) * block_size]
+  clean.blocks.shrink_to_fit()
+  weight = max(clean.blocks.count(), 1)
+  _ = @clean.put(group, clean, weight)
 }
 
-fn Cache.buffer(edit self, group: Size) -> edit Buffer {
-  if @dirty.has(group) { return @dirty[group] }
-  if @clean.peek_index(group) is none { _ = @clean.put(group, Buffer {}, 0) }
-  @clean.lookup(group) else panic("an entry with no weight is always stored")
-}
+// Reads blocks ahead of need, in as few requests as pays, and drops the other clean blocks of their
+// groups. No request spans more than `max_span` groups.
+//
+// It doesn't fail, since a bad block may be one that nobody needs. `read` asks again for the blocks
+// that it needs, and reports the failure.
+pub fn Cache.fetch(edit self, wanted: BlockSet, max_span: Size = long_request) {
+  var missing = List<Missing>()
+  for group, mask in wanted {
+    @edit_clean(group, (edit clean) => clean.blocks.retain(mask))
+    lacking = mask & ~@fetched_blocks(group)
+    if lacking != 0 { missing.push(Missing { group, mask: lacking }) }
+  }
 
-// Marks a group as recently used, so that a fetch evicts others first.
-pub fn Cache.keep(edit self, group: Size) { _ = @clean.find_index(group) }
-
-// Reads groups ahead of need, in as few requests as pays. It doesn't fail, since a bad block may be
-// one that nobody wants. `read` asks again for the blocks that it needs, and reports the failure.
-pub fn Cache.fetch(edit self, groups: [Size]) {
-  max_span = 2 * @capacity  // A cacheful with some gaps in it is still one request.
-  sorted = groups.sorted()
+  missing.sort_by_int(each => each.group)
   var start = 0
-  for end in 1..=sorted.size {
-    if sorted.get(end) is some(next)
-        and is_near(sorted[end - 1], next)
-        and next - sorted[start] < max_span {
+  for end in 1..=missing.size {
+    if missing.get(end) is some(next)
+        and is_near(missing[end - 1].group, next.group)
+        and next.group - missing[start].group < max_span {
       continue
     }
 
-    @fetch_together(sorted[start..end])
+    @fetch_together(missing[start..end])
     start = end
   }
 }
 
-fn Cache.fetch_together(edit self, groups: [Size]) {
-  if @try_fetch(groups) { return }
-  for group in groups {
-    if groups.size == 1 or not @try_fetch([group]) { @buffer(group).was_fetched = true }
+data Missing { group: Size, mask: u64 }
+
+fn Cache.fetch_together(edit self, missing: [Missing]) {
+  if @try_fetch(missing) { return }
+  for each in missing {
+    if missing.size == 1 or not @try_fetch([each]) {
+      @edit_clean(each.group, (edit clean) => { clean.has_failed = true })
+    }
   }
 }
 
-// Reads some sorted groups, and all between them, in one request.
-fn Cache.try_fetch(edit self, groups: [Size]) -> Bool {
-  first = groups[0]
-  var transfer = List.filled((groups[groups.size - 1] - first + 1) * group_size, u8(0))
-  @device.read(first * group_blocks, edit transfer) catch _ { return false }
+// Reads some sorted blocks, and all between them, in one request.
+fn Cache.try_fetch(edit self, missing: [Missing]) -> Bool {
+  (first, last) = (missing[0], missing[missing.size - 1])
+  start = first.group * group_blocks + first.mask.trailing_zeros()
+  end = last.group * group_blocks + last.mask.bit_width()
+  var transfer = List.filled((end - start) * block_size, u8(0))
+  @device.read(start, edit transfer) catch _ { return false }
 
-  for group in groups {
-    fetched = transfer.chunk(group - first, group_size)
-    edit buffer = @buffer(group)
-    for unknown in extents_of(group, ~buffer.known) {
-      blocks_of(edit buffer.bytes, unknown).copy_from(blocks_of(fetched, unknown))
-    }
-
-    buffer.known = all_blocks
+  for Missing { group, mask } in missing {
+    @edit_clean(group, (edit clean) => {
+      clean.blocks.reserve(mask.count_ones())
+      for extent in extents_of(group, mask) {
+        clean.blocks.put(extent, blocks_in(transfer, start, extent))
+      }
+    })
   }
 
   true
 }
 
-// Returns an extent's blocks. The rest of their group is read along with them.
+fn blocks_in(transfer: [u8], first_block: Size, extent: Extent) -> edit [u8] {
+  transfer[(extent.first_block() - first_block) * block_size..][..extent.count * block_size]
+}
+
+// Returns an extent's blocks. They have to be part of what one call of `write` wrote.
 pub fn Cache.read(edit self, extent: Extent) -> edit [u8] fails Error {
-  if @would_fetch(extent) { @fetch_together([extent.group]) }
-  if not @buffer(extent.group).knows(extent) { @read_alone(extent) }
-  blocks_of(edit @buffer(extent.group).bytes, extent)
+  if @dirty.get(extent.group)?.has(extent) == true { return @dirty[extent.group].get(extent) }
+  if @clean.lookup(extent.group)?.blocks.has(extent) != true { @read_alone(extent) }
+  index = @clean.peek_index(extent.group) else panic("the cache has room for a group")
+  @clean.value(index).blocks.get(extent)
 }
 
 fn Cache.read_alone(edit self, extent: Extent) {
   var transfer = List.filled(extent.count * block_size, u8(0))
   @device.read(extent.first_block(), edit transfer) catch e { fail Error.device_failed(e.message) }
 
-  edit buffer = @buffer(extent.group)
-  blocks_of(edit buffer.bytes, extent).copy_from(transfer)
-  buffer.known |= extent.mask()
+  @edit_clean(extent.group, (edit clean) => clean.blocks.put(extent, transfer))
 }
 
-// Starts a group afresh, as zeros. All of it will be written, which lets it share a request with
-// its neighbors.
-pub fn Cache.erase(edit self, group: Size) {
-  @forget(group)
-  if @dirty.size >= @capacity { @write_back() }
-  @dirty[group] = Buffer { known: all_blocks, changed: all_blocks }
+// Says which of a group's blocks still matter, so that the rest are never written.
+pub fn Cache.retain(edit self, group: Size, mask: u64) {
+  if mask == 0 { @clean.remove(group) }
+  edit blocks = @dirty.get(group) else return
+  @dirty_count -= (blocks.mask & ~mask).count_ones()
+  blocks.retain(mask)
+  if blocks.mask == 0 { @dirty.swap_remove(group) }
 }
 
-// Drops a group whose contents no longer matter.
-pub fn Cache.forget(edit self, group: Size) {
-  @clean.remove(group)
-  @dirty.swap_remove(group)
+// Writes the dirty blocks, if there's no room for this many more. They aren't kept, since a long
+// stream of writes would push out all that has been read.
+pub fn Cache.make_room(edit self, count: Size, free_blocks: fn(Size) -> u64) {
+  if @dirty_count + count <= @max_blocks { return }
+  for group, blocks in @write_back(free_blocks) {
+    @edit_clean(group, (edit clean) => clean.blocks.retain(~blocks.mask))
+  }
 }
 
 // Puts bytes in an extent, and fills the rest of it with zeros.
 pub fn Cache.write(edit self, extent: Extent, bytes: [u8]) {
-  require bytes.size <= extent.count * block_size
-
-  if not @dirty.has(extent.group) { @make_dirty(extent.group) }
-  edit buffer = @dirty[extent.group]
-  edit blocks = blocks_of(edit buffer.bytes, extent)
-  blocks[..bytes.size].copy_from(bytes)
-  blocks[bytes.size..].fill(0)
-  buffer.known |= extent.mask()
-  buffer.changed |= extent.mask()
-}
-
-fn Cache.make_dirty(edit self, group: Size) {
-  if @dirty.size >= @capacity { @write_back() }
-  buffer = replace(edit @buffer(group), Buffer { bytes: [] })
-  @clean.remove(group)
-  @dirty[group] = buffer
+  edit blocks = @dirty.get_or_insert(extent.group, Blocks.new())
+  @dirty_count += (extent.mask() & ~blocks.mask).count_ones()
+  blocks.put(extent, bytes)
 }
 
 // Makes every write so far durable.
-pub fn Cache.flush(edit self) {
-  @write_back()
+pub fn Cache.flush(edit self, free_blocks: fn(Size) -> u64) {
+  for (group, blocks) in take @write_back(free_blocks).into_list() {
+    var written = blocks
+    @edit_clean(group, (edit clean) => clean.blocks.add(replace(edit written, Blocks.new())))
+  }
+
   @device.flush() catch e { fail @stop(e.message) }
 }
 
-// Writes only the changed blocks, since a power cut may garble any block that's being written.
-fn Cache.write_back(edit self) {
+// Writes the dirty blocks, and returns them. A power cut may garble any block that's being written,
+// so a request only passes through a gap if all of the gap is in its groups' `free_blocks`.
+fn Cache.write_back(edit self, free_blocks: fn(Size) -> u64) -> Map<Size, Blocks> {
   if @is_stopped { fail Error.stopped }
-  var transfer = List<u8>(), first_block = 0
-  for group in @dirty.keys().sorted() {
-    for extent in extents_of(group, @dirty[group].changed) {
-      if extent.first_block() != first_block + transfer.size / block_size {
-        @send(first_block, edit transfer)
-        first_block = extent.first_block()
-      }
-
-      transfer.extend(blocks_of(@dirty[group].bytes, extent))
+  extents = @dirty.keys().sorted().flat_map(group => extents_of(group, @dirty[group].mask))
+  var start = 0
+  for end in 1..=extents.size {
+    if extents.get(end) is some(next)
+        and next.group - extents[start].group < long_request
+        and is_free_between(extents[end - 1], next, free_blocks) {
+      continue
     }
+
+    @write_together(extents[start..end])
+    start = end
   }
 
-  @send(first_block, edit transfer)
-  for (group, buffer) in take replace(edit @dirty, Map()).into_list() {
-    _ = @clean.put(group, Buffer { ..buffer, changed: 0 }, 0)
-  }
+  @dirty_count = 0
+  replace(edit @dirty, Map())
 }
 
-fn Cache.send(edit self, first_block: Size, edit transfer: List<u8>) {
-  if transfer.is_empty() { return }
-  @device.write(first_block, transfer) catch e { fail @stop(e.message) }
-  transfer.clear()
+fn is_free_between(before: Extent, after: Extent, free_blocks: fn(Size) -> u64) -> Bool {
+  if not is_near(before.group, after.group) { return false }
+  for group in before.group..=after.group {
+    var gap = u64.max_value()
+    if group == before.group { gap &= ~(before.mask() | (before.mask() - 1)) }
+    if group == after.group { gap &= (u64(1) << after.offset) - 1 }
+    if gap & ~free_blocks(group) != 0 { return false }
+  }
+
+  true
+}
+
+// Writes some sorted extents, and zeros between them, in one request.
+fn Cache.write_together(edit self, extents: [Extent]) {
+  start = extents[0].first_block()
+  last = extents[extents.size - 1]
+  var transfer = List.filled((last.first_block() + last.count - start) * block_size, u8(0))
+  for extent in extents {
+    blocks_in(edit transfer, start, extent).copy_from(@dirty[extent.group].get(extent))
+  }
+
+  @device.write(start, transfer) catch e { fail @stop(e.message) }
 }
 
 fn Cache.stop(edit self, message: Str) -> Error {

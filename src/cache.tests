@@ -1,19 +1,25 @@
 import ./device { SimulatedDisk, Traffic }
 import ./faults { FaultyDisk }
+import ./geometry { group_size }
 
 fn blank_disk() -> SimulatedDisk { SimulatedDisk.new(40 * group_size) }
 
 fn block(group: Size, offset: Int) -> Extent { Extent { group, offset, count: 1 } }
 
-test "reading one block brings in its whole group" {
-  var cache = Cache.new(blank_disk(), 4)
-  for offset in [5, 0, 63] { _ = cache.read(block(2, offset)) }
-  expect cache.device.traffic == Traffic { reads: 1, blocks_read: 64 }
+fn whole(groups: [Size]) -> BlockSet { Map.of(groups, group => (group, u64.max_value())) }
+
+fn none_free(_group: Size) -> u64 { 0 }
+
+test "only the wanted blocks are kept, so the cache holds parts of more groups than it holds whole" {
+  var cache = Cache.new(blank_disk(), 1)
+  cache.fetch(Map.of([1, 2, 3], group => (group, block(group, 5).mask())))
+  for group in [1, 2, 3] { _ = cache.read(block(group, 5)) }
+  expect cache.device.traffic == Traffic { reads: 1, blocks_read: 2 * 64 + 1 }
 }
 
-fn requests_to_fetch(groups: [Size], capacity: Capacity) -> Int {
-  var cache = Cache.new(blank_disk(), capacity)
-  cache.fetch(groups)
+fn requests_to_fetch(groups: [Size], max_span: Size) -> Int {
+  var cache = Cache.new(blank_disk(), 4)
+  cache.fetch(whole(groups), max_span)
   for group in groups { _ = cache.read(block(group, 0)) }
   cache.device.traffic.reads
 }
@@ -23,24 +29,29 @@ test requests_to_fetch {
   [3, 1, 2], 40 => 1
   [1, 10], 40   => 1
   [1, 11], 40   => 2
-  [1, 8], 4     => 1
-  [1, 9], 4     => 2
+  [1, 8], 8     => 1
+  [1, 9], 8     => 2
 }
 
 test "neighboring groups are written in one request, and nothing is read for it" {
   var cache = Cache.new(blank_disk(), 4)
-  for group in [3, 1, 2] {
-    cache.erase(group)
-    cache.write(block(group, 0), "kaixo")
-  }
+  for group in [3, 1, 2] { cache.write(block(group, 0), "kaixo") }
+  cache.flush(_ => u64.max_value())
+  expect cache.device.traffic == Traffic { writes: 1, blocks_written: 2 * 64 + 1 }
+}
 
-  cache.flush()
-  expect cache.device.traffic == Traffic { writes: 1, blocks_written: 3 * 64 }
+test "a write never passes through a block that's taken" {
+  var cache = Cache.new(blank_disk(), 4)
+  taken = block(each(1, 2, 3), each(0, 9, 11, 63))
+  for group in [1, 3] { cache.write(block(group, 10), "kaixo") }
+  cache.flush(group => if group == taken.group { ~taken.mask() } else { u64.max_value() })
+  is_between = 64 + 10 < taken.first_block() < 3 * 64 + 10
+  expect cache.device.traffic.blocks_written == if is_between { 2 } else { 2 * 64 + 1 }
 }
 
 test "a bad block doesn't hide its neighbors" {
   var cache = Cache.new(FaultyDisk { disk: blank_disk(), bad_blocks: [2 * 64 + 7] }, 4)
-  cache.fetch([1, 2, 3])
+  cache.fetch(whole([1, 2, 3]))
   for extent in [block(1, 7), block(2, 6), block(3, 7)] { expect cache.read(extent).size == 512 }
   expect cache.read(block(2, 7)) fails :device_failed("bad block")
 }
@@ -48,35 +59,51 @@ test "a bad block doesn't hide its neighbors" {
 test "nothing more is written once a write or a flush has failed" {
   var cache = Cache.new(FaultyDisk { disk: blank_disk(), steps_left: each(0, 1) }, 4)
   cache.write(block(1, 0), "kaixo")
-  expect cache.flush() fails :device_failed("no power")
-  expect cache.flush() fails :stopped
+  expect cache.flush(none_free) fails :device_failed("no power")
+  expect cache.flush(none_free) fails :stopped
 }
 
-type Step = write(Extent, u8) | read(Extent) | erase(Size) | fetch(Size, Size) | flush
+type Step = write(Extent, u8) | read(u8) | fetch(Size, u64) | retain(Size, u64) | flush
 
 test "a small cache acts as a plain array of bytes" (steps: List<Step>) {
   var cache = Cache.new(SimulatedDisk.new(5 * group_size), 2)
-  var plain = List.filled(5 * group_size, u8(0))
+  var plain = List.filled(5 * group_size, u8(0)), live = List<Extent>()
   for step in steps {
     match step {
-      :write(extent, byte) => {
-        bytes = List.filled(extent.count * 512, byte)
-        cache.write(Extent { ..extent, group: extent.group % 5 }, bytes)
-        plain[(extent.group % 5 * 64 + extent.offset) * 512..][..bytes.size].copy_from(bytes)
+      :write(drawn, byte) => {
+        extent = Extent { ..drawn, group: drawn.group % 5 }
+        bytes = List.filled_by(extent.count * 512, i => byte +% u8(i / 512))
+        cache.make_room(extent.count, group => free_blocks(live, group))
+        cache.write(extent, bytes)
+        blocks_in(edit plain, 0, extent).copy_from(bytes)
+        live.retain(other => other.group != extent.group or other.mask() & extent.mask() == 0)
+        live.push(extent)
       }
-      :read(extent) => {
-        expected = plain[(extent.group % 5 * 64 + extent.offset) * 512..][..extent.count * 512]
-        expect cache.read(Extent { ..extent, group: extent.group % 5 }) == expected
+      :read(choice) => if live.size > 0 {
+        extent = live[choice % live.size]
+        expect cache.read(extent) == blocks_in(plain, 0, extent)
       }
-      :erase(group) => {
-        cache.erase(group % 5)
-        plain.chunk(group % 5, group_size).fill(0)
+      :fetch(group, mask) => cache.fetch(Map.of_pairs([(group % 5, mask)]))
+      :retain(group, mask) => {
+        live.retain(extent => extent.group != group % 5 or extent.mask() & ~mask == 0)
+        cache.retain(group % 5, mask)
       }
-      :fetch(first, second) => cache.fetch([first % 5, second % 5])
-      :flush => cache.flush()
+      :flush => cache.flush(group => free_blocks(live, group))
     }
   }
 
-  cache.flush()
-  expect cache.device.image == plain
+  cache.flush(group => free_blocks(live, group))
+  for extent in live {
+    expect cache.read(extent) == blocks_in(plain, 0, extent)
+    expect blocks_in(cache.device.image, 0, extent) == blocks_in(plain, 0, extent)
+  }
+}
+
+fn free_blocks(live: [Extent], group: Size) -> u64 {
+  var free = u64.max_value()
+  for extent in live {
+    if extent.group == group { free &= ~extent.mask() }
+  }
+
+  free
 }

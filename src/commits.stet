@@ -5,8 +5,8 @@ part of store
 
 // Makes sure that no earlier volume's header outlives the blocks that it points to.
 pub fn Store.erase_headers(edit self) {
-  @cache.erase(0)
-  @cache.flush()
+  @cache.write(Extent { group: 0, offset: 0, count: group_blocks }, [])
+  @flush()
 }
 
 // Mounts the last commit, and returns the bytes that were given to it.
@@ -45,6 +45,7 @@ fn Store.load_catalog_level(edit self, level: Contents) -> List<u8> {
 
 fn Store.read_newest_header(edit self) -> Header {
   var found = List<(Size, Header)>(), problem = Error.not_formatted
+  @cache.fetch(Map.of_pairs([(0, header_slots[0].mask() | header_slots[1].mask())]))
   for slot, extent in header_slots {
     header = Header.decode(@cache.read(extent)) catch e {
       if problem is :not_formatted { problem = e }
@@ -59,19 +60,19 @@ fn Store.read_newest_header(edit self) -> Header {
 
   // If the copies differ, a commit was cut short, and its header may not be durable yet. It has to
   // be before the blocks of the commit before it are reused.
-  if found.count(each => each.1 == newest) < header_slots.size { @cache.flush() }
+  if found.count(each => each.1 == newest) < header_slots.size { @flush() }
   newest
 }
 
 // Makes all that has been stored durable, together with `bytes`.
 pub fn Store.commit(edit self, bytes: [u8]) {
   header = @save_catalog(bytes)
-  @cache.flush()
+  @flush()
 
   // Only the newest copy is sure to be whole, so it's replaced last.
   for slot in [1 - @newest_slot, @newest_slot] {
     @cache.write(header_slots[slot], header.encode())
-    @cache.flush()
+    @flush()
   }
 
   @generation = header.generation

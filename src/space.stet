@@ -62,6 +62,15 @@ pub fn Space.free_count(self) -> Int { @group_count - 1 - @groups.size }
 // How many more groups will be free after the next commit.
 pub fn Space.reclaimable_count(self) -> Int { @groups.count((_, group) => group.used == 0) }
 
+pub fn Space.used_blocks(self, number: Size) -> u64 { @groups.get(number)?.used else 0 }
+
+// The blocks of a group that hold nothing, and wouldn't after a power cut either.
+pub fn Space.free_blocks(self, number: Size) -> u64 {
+  if @free.has(number) { return u64.max_value() }
+  group = @groups.get(number) else return 0
+  ~(group.used | group.pinned)
+}
+
 pub fn Space.groups_of(self, owner: Owner) -> List<Size> {
   holding = @holdings.get(owner) else return []
   holding.groups.keys()

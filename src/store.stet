@@ -7,7 +7,7 @@ part commits, moving
 
 import crc
 import cursor
-import ./cache { Cache, Capacity, is_near }
+import ./cache { BlockSet, Cache, Capacity, add_extent, is_near }
 import ./contents { Contents, Piece, block_count, piece_count }
 import ./device { Device }
 import ./errors { Error }
@@ -41,29 +41,39 @@ pub fn Store.read_piece(edit self, pieces: [Piece], index: Size) -> edit [u8] fa
   bytes
 }
 
+// Fetches the groups of the first pieces, as many as the cache can hold.
 fn Store.read_ahead(edit self, pieces: [Piece]) {
-  var window = Set<Size>(), missing = Set<Size>()
+  var needed = BlockSet(), count = 0
   for piece in pieces {
-    group = piece.extent.group
-    if window.add(group) {
-      if window.size > @cache.capacity { break }
-      @cache.keep(group)
+    if not needed.has(piece.extent.group) {
+      count += @space.used_blocks(piece.extent.group).count_ones()
+      if count > @cache.max_blocks { break }
     }
 
-    if @cache.would_fetch(piece.extent) { missing.add(group) }
+    add_extent(edit needed, piece.extent)
   }
 
-  @cache.fetch(missing.keys())
+  @fetch_groups(needed)
+}
+
+// If a group lacks any of the needed blocks, all of its blocks that are in use are read.
+fn Store.fetch_groups(edit self, take needed: BlockSet) {
+  for index in 0..needed.size {
+    group = needed.key_at(index)
+    fetched = @cache.fetched_blocks(group)
+    edit mask = needed.value_at(index)
+    mask = @space.used_blocks(group) & if mask & ~fetched == 0 { fetched } else { u64.max_value() }
+  }
+
+  // A cacheful with some gaps in it is still one request.
+  @cache.fetch(needed, max_span: 2 * @cache.max_blocks / group_blocks)
 }
 
 // Fetches an owner's groups together with those of some contents, if the cache can hold them all.
 pub fn Store.fetch_holding(edit self, owner: Owner, contents: Contents) {
-  var groups = Set.of(@space.groups_of(owner))
-  for piece in contents.pieces { groups.add(piece.extent.group) }
-  if groups.size > @cache.capacity { return }
-  for group in groups { @cache.keep(group) }
-  groups.retain(group => @cache.would_fetch(Extent { group, offset: 0, count: group_blocks }))
-  @cache.fetch(groups.keys())
+  groups = @space.groups_of(owner) + contents.pieces.map(piece => piece.extent.group)
+  needed = Map.of(groups, group => (group, @space.used_blocks(group)))
+  if needed.values().sum(mask => mask.count_ones()) <= @cache.max_blocks { @fetch_groups(needed) }
 }
 
 // Returns `size` bytes from `offset` on, or fewer if the contents end first.
@@ -155,6 +165,7 @@ pub fn Store.truncate(edit self, edit contents: Contents, size: Size) {
     checksum = crc.crc32c(0, @read(contents, size - kept, kept))
     extent = @space.shrink(contents.pieces[index].extent, block_count(kept))
     contents.pieces[index] = Piece { extent, size: kept, checksum }
+    @cache.retain(extent.group, @space.used_blocks(extent.group))
   }
 
   @release(Contents { pieces: contents.pieces.split_off(piece_count(size)) })
@@ -166,7 +177,7 @@ pub fn Store.release(edit self, contents: Contents) {
 
 fn Store.release_piece(edit self, piece: Piece) {
   @space.release(piece.extent)
-  if not @space.groups.has(piece.extent.group) { @cache.forget(piece.extent.group) }
+  @cache.retain(piece.extent.group, @space.used_blocks(piece.extent.group))
 }
 
 // Stores a piece in one of its owner's groups, or else in the first free group from `near` on.
@@ -180,8 +191,10 @@ fn Store.free_group(self, near: Size) -> Size {
 }
 
 fn Store.put_in(edit self, group: Size, owner: Owner, bytes: [u8]) -> Piece {
-  if not @space.groups.has(group) { @cache.erase(group) }
+  @cache.make_room(block_count(bytes.size), each => @space.free_blocks(each))
   extent = @space.allocate(owner, group, block_count(bytes.size))
   @cache.write(extent, bytes)
   Piece { extent, size: bytes.size, checksum: crc.crc32c(0, bytes) }
 }
+
+fn Store.flush(edit self) { @cache.flush(group => @space.free_blocks(group)) }

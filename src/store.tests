@@ -1,4 +1,4 @@
-import ./device { SimulatedDisk }
+import ./device { SimulatedDisk, Traffic }
 import ./faults { FaultyDisk }
 import ./space { FolderId }
 
@@ -45,9 +45,20 @@ test "contents act as a plain list of bytes, and give back all their blocks" (st
 test "contents that are larger than the cache take a request for each cacheful" {
   var store = Store.new(SimulatedDisk.new(20 * group_size), 4), contents = Contents {}
   store.write(edit contents, owner, 16 * group_size, [])
-  store.cache.flush()
+  store.flush()
   expect store.read_all(contents).size == 16 * group_size
   expect store.cache.device.traffic.writes == 4 and store.cache.device.traffic.reads == 4
+}
+
+test "reading one piece brings in its whole group" {
+  var store = Store.new(SimulatedDisk.new(4 * group_size), 4)
+  files = List.filled_by(64, number => store.save(owner, "{number}"))
+  store.commit("")
+  var loaded = Store.new(store.cache.device, 4)
+  _ = loaded.load()
+  before = loaded.cache.device.traffic
+  for number in [5, 0, 63] { expect loaded.read_all(files[number]) == "{number}" }
+  expect loaded.cache.device.traffic.since(before) == Traffic { reads: 1, blocks_read: 64 }
 }
 
 test "a piece that has changed on the disk is reported as damaged" {
