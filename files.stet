@@ -24,7 +24,7 @@ pub fn Volume.write_file(edit self, path: Str, bytes: [u8]) fails Error {
 
 pub fn Volume.read_file(edit self, path: Str) -> List<u8> fails Error {
   location = @locate(path)
-  @store.read_all(@tree.record(location).contents)
+  @tree.with_record(location, record => @store.read_all(record.contents))
 }
 
 // How a file is stored. `groups` has the number of the group that holds each of its pieces.
@@ -32,7 +32,7 @@ pub data Details { size: Size, name_count: Size, is_embedded: Bool, groups: List
 
 pub fn Volume.details(edit self, path: Str) -> Details fails Error {
   location = @locate(path)
-  stored = @tree.record(location).contents
+  stored = @tree.with_record(location, record => record.contents)
   Details {
     size: stored.size(),
     name_count: @tree.name_count(location),

@@ -73,7 +73,9 @@ fn Volume.save_listings(edit self) {
   // All the outdated listings go first, since the reserve has no room for a third copy.
   for folder in @tree.unsaved { @store.release(@tree.folders[folder].saved_listing) }
   for folder in @tree.unsaved.keys() {
-    @tree.mark_saved(folder, @store.save(:folder(folder), @tree.encode_listing(folder)))
+    @tree.merge_listing(folder)
+    saved = @store.save(:folder(folder), @tree.listings[folder].rows)
+    @tree.mark_saved(folder, saved)
   }
 }
 

@@ -43,9 +43,9 @@ pub fn expect_exact_accounts<D: Device>(edit volume: Volume<D>) fails Error {
     pieces.extend(folder.saved_listing.pieces)
     weight += folder_weight
     for name, _ in folder.subfolders { weight += name_weight(name) }
-    for name, entry in volume.tree.listings[id] {
-      if entry is :embedded(record) { pieces.extend(record.contents.pieces) }
-      weight += name_weight(name)
+    for each in volume.tree.listings[id].entries() {
+      if each.entry is :embedded(record) { pieces.extend(record.contents.pieces) }
+      weight += name_weight(each.name)
     }
   }
 

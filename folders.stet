@@ -34,7 +34,7 @@ pub fn Volume.list(edit self, path: Str) -> List<Item> fails Error {
     items.push(Item { name: file.name, kind: :file, size: file.contents.size() })
   }
 
-  items.sort_by(item => item.name[..])
+  if not subfolders.is_empty() { items.sort_by(item => item.name[..]) }
   items
 }
 

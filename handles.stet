@@ -16,14 +16,12 @@ pub fn Volume.close(edit self, handle: Handle) fails Error {
   if @tree.close(handle) is some(unused) { @store.release(unused) }
 }
 
-pub fn Volume.size_of(self, handle: Handle) -> Size fails Error {
-  @tree.record(@follow(handle)).contents.size()
-}
+pub fn Volume.size_of(self, handle: Handle) -> Size fails Error { @tree.size_at(@follow(handle)) }
 
 // Returns `size` bytes from `offset` on, or fewer if the file ends first.
 pub fn Volume.read_at(edit self, handle: Handle, offset: Size, size: Size) -> List<u8> fails Error {
   location = @follow(handle)
-  @store.read(@tree.record(location).contents, offset, size)
+  @tree.with_record(location, record => @store.read(record.contents, offset, size))
 }
 
 // Writes all of `bytes`, or none. If `offset` is past the file's end, the gap is filled with zeros.
@@ -43,7 +41,7 @@ pub fn Volume.resize(edit self, handle: Handle, size: Size) fails Error {
 }
 
 fn Volume.write_part(edit self, location: Location, offset: Size, bytes: [u8]) {
-  first_piece = min(offset, @tree.record(location).contents.size()) / group_size
+  first_piece = min(offset, @tree.size_at(location)) / group_size
   @make_room(piece_count(offset + bytes.size) - first_piece)
   home = @tree.home(location)
   @store.write(edit @tree.edit_contents(location), home, offset, bytes)

@@ -61,7 +61,9 @@ fn Volume.pack_if_scattered(edit self, folder: FolderId) {
   }
 
   @store.release(listing)
-  @tree.mark_saved(folder, @store.pack_bytes(edit packing, @tree.encode_listing(folder)))
+  @tree.merge_listing(folder)
+  saved = @store.pack_bytes(edit packing, @tree.listings[folder].rows)
+  @tree.mark_saved(folder, saved)
 }
 
 fn Volume.find_free_run(edit self, count: Size) -> Size? {

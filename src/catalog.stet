@@ -71,7 +71,8 @@ fn Tree.decode_folders(edit self, edit input: Cursor) {
 
 fn Tree.decode_shared(edit self, edit input: Cursor) {
   for _ in 0..input.varint_size() {
-    record = @decode_record(edit input)
+    record = Record.decode(edit input)
+    if Int(record.id) >= @next_id { fail Error.damaged }
     var names = List<Place>()
     for _ in 0..input.varint_size() {
       folder = FolderId(@decode_id(edit input))
@@ -82,14 +83,6 @@ fn Tree.decode_shared(edit self, edit input: Cursor) {
     if names.size == 1 or @shared.has(record.id) { fail Error.damaged }
     @shared.put(record.id, SharedFile.new(record, names))
   }
-}
-
-fn put_number(edit out: List<u8>, number: Int) { leb128.put(edit out, u64(number)) }
-
-fn decode_name(edit input: Cursor) -> Text {
-  name = input.length_prefixed().utf8() else fail Error.damaged
-  if not is_name(name) { fail Error.damaged }
-  name
 }
 
 fn Tree.decode_id(self, edit input: Cursor) -> Int {

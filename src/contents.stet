@@ -19,6 +19,8 @@ pub fn Contents.size(self) -> Size {
   (@pieces.size - 1) * group_size + last.size
 }
 
+pub fn Contents.is_large(self) -> Bool { @size() >= 3 * group_size }
+
 // Orders files by where their last pieces are, since those are the ones that share groups.
 pub fn Contents.position(self) -> Size {
   last = @pieces.last() else return 0

@@ -8,7 +8,7 @@ pub type Handle { file: FileId, serial: Int }
 type OpenFile { location: Location, serials: Set<Int> = Set() }
 
 pub fn Tree.open(edit self, location: Location) -> Handle {
-  handle = Handle { file: @record(location).id, serial: @next_serial }
+  handle = Handle { file: @with_record(location, record => record.id), serial: @next_serial }
   @next_serial += 1
   @open_files.get_or_insert(handle.file, OpenFile { location }).serials.add(handle.serial)
   handle

@@ -1,6 +1,7 @@
 // The shared table, which holds the records that have no single name to sit beside.
 
-import ./tree { FileId, Place, Record }
+import ./listing { Record }
+import ./tree { Place }
 
 // The names are in the order that they were given.
 pub type SharedFile { pub record: Record, pub readonly names: List<Place> }

@@ -1,12 +1,12 @@
 // A volume's names and records, as they're held in memory. Nothing here reaches the device.
 
-part catalog, listings, open_files, tails
+part catalog, open_files, records, tails
 
 import cursor { Cursor }
-import leb128
 import ./contents { Contents, Piece }
 import ./errors { Error }
 import ./geometry { group_blocks, group_size }
+import ./listing { Entry, FileId, Listing, NamedEntry, Record, decode_name, is_name, put_number }
 import ./sharing { SharedFile }
 import ./space { FolderId, Owner }
 
@@ -61,8 +61,6 @@ pub const folder_weight = group_size
 pub fn Tree.weight(self) -> Int {
   @names_weight + @shared.size * row_weight + @folders.size * folder_weight
 }
-
-fn is_name(name: Str) -> Bool { name is not "" | "." | ".." and not name.has('/') }
 
 // Slashes at either end of a path, and repeated ones, mean nothing.
 fn split_path(path: Str) -> List<Str> {

@@ -1,17 +1,7 @@
-// A folder's listing has the name of each of its files, with the file's record beside it. A listing
-// is read when it's first needed, and has to be loaded before its names are looked up or changed.
+// Finding and changing files' records. A folder's listing is read when it's first needed, and has
+// to be loaded before its names are looked up or changed.
 
 part of tree
-
-// A file keeps its id for life, wherever its record moves.
-pub type FileId = distinct Int
-
-pub data Record { id: FileId, contents: Contents = Contents {} }
-
-// A file's record is embedded exactly when it has one name.
-pub type Entry = embedded(Record) | shared(FileId)
-
-pub type Listing = Map<Text, Entry>
 
 // Where a file's record is at the moment.
 pub type Location = embedded(Place) | shared(FileId)
@@ -19,22 +9,35 @@ pub type Location = embedded(Place) | shared(FileId)
 pub fn Tree.has_file(self, place: Place) -> Bool { @listings[place.folder].has(place.name) }
 
 pub fn Tree.locate(self, place: Place) -> Location {
-  match @listings[place.folder][place.name] {
-    :embedded(_) => :embedded(place)
-    :shared(id) => :shared(id)
+  id = @shared_id(place) else return :embedded(place)
+  :shared(id)
+}
+
+fn Tree.shared_id(self, place: Place) -> FileId? {
+  @listings[place.folder].with_entry(place.name, entry => {
+    if entry is :shared(id) { id } else { none }
+  })
+}
+
+// Shows `use` a file's record.
+pub fn Tree.with_record<R: Owned, E>(self, location: Location, use: fn(Record) -> R fails E) -> R
+    fails E {
+  match location {
+    :embedded(place) =>
+      @listings[place.folder].with_entry(place.name, entry => use(embedded_record(entry)))
+    :shared(id) => use(@shared[id].record)
   }
 }
 
-pub fn Tree.record(self, location: Location) -> read Record { @record_at(location) }
-
-fn Tree.record_at(self, location: Location) -> edit Record {
-  match location {
-    :embedded(place) => match edit @listings[place.folder][place.name] {
-      :embedded(record) => record
-      :shared(_) => panic("the record has moved since it was located")
-    }
-    :shared(id) => @shared[id].record
+fn embedded_record(entry: Entry) -> edit Record {
+  match edit entry {
+    :embedded(record) => record
+    :shared(_) => panic("the record has moved since it was located")
   }
+}
+
+pub fn Tree.size_at(self, location: Location) -> Size {
+  @with_record(location, record => record.contents.size())
 }
 
 pub fn Tree.name_count(self, location: Location) -> Size {
@@ -55,13 +58,14 @@ pub fn Tree.home(self, location: Location) -> Owner {
   }
 }
 
-pub data NamedFile { name: Str, contents: read Contents }
+pub data NamedFile { name: Str, contents: Contents }
 
+// Returns a folder's files, sorted by name.
 pub fn Tree.files_in(self, folder: FolderId) -> List<NamedFile> {
   var files = List<NamedFile>()
-  for name, entry in @listings[folder] {
-    files.push(match entry {
-      :embedded(record) => NamedFile { name, contents: record.contents }
+  for NamedEntry { name, entry } in take @listings[folder].entries() {
+    files.push(match take entry {
+      :embedded(record) => NamedFile { name, contents: take record.contents }
       :shared(id) => NamedFile { name, contents: @shared[id].record.contents }
     })
   }
@@ -70,9 +74,11 @@ pub fn Tree.files_in(self, folder: FolderId) -> List<NamedFile> {
 }
 
 pub fn Tree.edit_contents(edit self, location: Location) -> edit Contents {
-  if location is :embedded(place) { @unsaved.add(place.folder) }
   @regroup_later(location)
-  @record_at(location).contents
+  match location {
+    :embedded(place) => embedded_record(edit @edit_listing(place).edit_entry(place.name)).contents
+    :shared(id) => @shared[id].record.contents
+  }
 }
 
 // Makes an empty file at a place that's free.
@@ -83,7 +89,7 @@ pub fn Tree.add_file(edit self, place: Place) {
 
 // Gives a file another name, at a place that's free.
 pub fn Tree.link_file(edit self, source: Place, target: Place) {
-  id = @record(@locate(source)).id
+  id = @with_record(@locate(source), record => record.id)
   if @shared.has(id) {
     @shared[id].add_name(target)
   } else {
@@ -97,7 +103,7 @@ pub fn Tree.link_file(edit self, source: Place, target: Place) {
 
 // The name that a file's record would move back to if this one were removed.
 pub fn Tree.only_other_name(self, place: Place) -> Place? {
-  :shared(id) = @listings[place.folder][place.name] else return none
+  id = try @shared_id(place)
   [first, second] = @shared[id].names else return none
   if first == place { second } else { first }
 }
@@ -146,20 +152,25 @@ fn Tree.add_entry(edit self, place: Place, take entry: Entry) {
     :shared(id) => @note_move(id, :shared(id))
   }
 
-  @mark_changed(place.folder)
-  @listings[place.folder].put(place.name, entry)
+  @edit_listing(place).put(place.name, entry)
   @names_weight += name_weight(place.name)
 }
 
 fn Tree.take_entry(edit self, place: Place) -> Entry {
   @names_weight -= name_weight(place.name)
-  @mark_changed(place.folder)
-  @listings[place.folder].swap_remove(place.name) else panic("no file is there")
+  @edit_listing(place).remove(place.name)
 }
 
-fn Tree.mark_changed(edit self, folder: FolderId) {
-  @unsaved.add(folder)
-  @to_regroup.add(folder)
+// Fewer changes than this take too little memory to be worth merging.
+const min_merged_changes = 16
+
+// Every change to a listing goes through here.
+fn Tree.edit_listing(edit self, place: Place) -> edit Listing {
+  @unsaved.add(place.folder)
+  @to_regroup.add(place.folder)
+  edit listing = @listings[place.folder]
+  if listing.changes.size >= min_merged_changes and listing.has_many_changes() { listing.merge() }
+  listing
 }
 
 pub fn Tree.mark_saved(edit self, folder: FolderId, take saved_listing: Contents) {
@@ -167,56 +178,11 @@ pub fn Tree.mark_saved(edit self, folder: FolderId, take saved_listing: Contents
   @unsaved.swap_remove(folder)
 }
 
-const embedded_tag: u8 = 0
-const shared_tag: u8 = 1
+pub fn Tree.merge_listing(edit self, folder: FolderId) { @listings[folder].merge() }
 
-pub fn Tree.encode_listing(self, folder: FolderId) -> List<u8> {
-  var out = List<u8>()
-  for name, entry in @listings[folder] {
-    cursor.put_length_prefixed(edit out, name)
-    match entry {
-      :embedded(record) => {
-        out.push(embedded_tag)
-        record.encode(edit out)
-      }
-      :shared(id) => {
-        out.push(shared_tag)
-        put_number(edit out, Int(id))
-      }
-    }
-  }
-
-  out
-}
-
-pub fn Tree.load_listing(edit self, folder: FolderId, bytes: [u8]) {
-  var listing = Listing(), input = cursor.new(bytes)
-  {
-    while not input.is_at_end() {
-      name = decode_name(edit input)
-      if listing.put(name, @decode_entry(edit input)) is not none { fail Error.damaged }
-    }
-  } catch cursor.Error(_) {
-    fail Error.damaged
-  }
-
-  @listings[folder] = listing
-}
-
-fn Tree.decode_entry(self, edit input: Cursor) -> Entry {
-  tag = input.u8()
-  if tag == embedded_tag { return :embedded(@decode_record(edit input)) }
-  id = FileId(@decode_id(edit input))
-  if tag != shared_tag or not @shared.has(id) { fail Error.damaged }
-  :shared(id)
-}
-
-fn Record.encode(self, edit out: List<u8>) {
-  put_number(edit out, Int(@id))
-  @contents.encode(edit out)
-}
-
-fn Tree.decode_record(self, edit input: Cursor) -> Record {
-  id = FileId(@decode_id(edit input))
-  Record { id, contents: Contents.decode(edit input) }
+pub fn Tree.load_listing(edit self, folder: FolderId, take rows: List<u8>) {
+  @listings[folder] = Listing.decode(rows, entry => match entry {
+    :embedded(record) => Int(record.id) < @next_id
+    :shared(id) => @shared.has(id)
+  })
 }
