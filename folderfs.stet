@@ -13,7 +13,9 @@ import ./src/errors
 import ./src/geometry { group_blocks }
 import ./src/space { FolderId }
 import ./src/store { Store }
-import ./src/tree { Location, Place, Tree, folder_weight, name_weight, root, row_weight }
+import ./src/tree {
+  Location, Place, Tree, changes_weight, folder_weight, name_weight, root, row_weight,
+}
 
 pub type Capacity = cache.Capacity
 
@@ -31,13 +33,7 @@ pub type Error = errors.Error
 pub data Options { cache_groups: Capacity = 256 }
 
 // A mounted file system. Its changes are durable once `sync` or `unmount` returns.
-pub unique type Volume<D: Device> {
-  store: Store<D>,
-  tree: Tree,
-
-  // The tree's encoding at the last commit.
-  committed: List<u8> = [],
-}
+pub unique type Volume<D: Device> { store: Store<D>, tree: Tree }
 
 // Makes an empty volume, in place of whatever the device held.
 pub fn format<D: Device>(take disk: D, options: Options = Options {}) -> Volume<D> fails Error {
@@ -53,8 +49,8 @@ pub fn format<D: Device>(take disk: D, options: Options = Options {}) -> Volume<
 pub fn mount<D: Device>(take disk: D, options: Options = Options {}) -> Volume<D> fails Error {
   if disk.block_count() < group_blocks { fail Error.not_formatted }
   var loaded = Store.new(disk, options.cache_groups)
-  committed = loaded.load()
-  var volume = Volume { store: loaded, tree: Tree.decode(committed), committed }
+  catalog = loaded.load()
+  var volume = Volume { store: loaded, tree: Tree.decode(catalog) }
   for unused in volume.tree.drop_nameless() { volume.store.release(unused) }
   volume
 }
@@ -62,18 +58,31 @@ pub fn mount<D: Device>(take disk: D, options: Options = Options {}) -> Volume<D
 // Makes every change so far durable, all at once.
 pub fn Volume.sync(edit self) fails Error {
   @check_running()
+  if not @tree.is_changed and @store.space.reclaimable_count() == 0 { return }
   @save_listings()
-  encoded = @tree.encode()
-  if encoded == @committed and @store.space.reclaimable_count() == 0 { return }
-  @store.commit(encoded)
-  @committed = encoded
+  @store.commit(@tree.encode())
+  @tree.mark_committed()
 }
 
+// Saves each listing that has many changes. The other listings' changes go in the catalog, which
+// spares a request for each, unless the disk is too full for them.
 fn Volume.save_listings(edit self) {
+  var weight = 0
+  for folder in @tree.listings.keys() {
+    if @tree.listings[folder].has_many_changes() or @tree.unsaved.has(folder) {
+      @tree.merge_listing(folder)
+    }
+
+    weight += changes_weight(@tree.listings[folder].changes)
+  }
+
+  if not @has_room(0, weight) {
+    for folder in @tree.listings.keys() { @tree.merge_listing(folder) }
+  }
+
   // All the outdated listings go first, since the reserve has no room for a third copy.
   for folder in @tree.unsaved { @store.release(@tree.folders[folder].saved_listing) }
   for folder in @tree.unsaved.keys() {
-    @tree.merge_listing(folder)
     saved = @store.save(:folder(folder), @tree.listings[folder].rows)
     @tree.mark_saved(folder, saved)
   }
@@ -121,5 +130,11 @@ fn Volume.has_room(self, pieces: Int, weight: Int) -> Bool {
 fn Volume.make_room(edit self, pieces: Int = 0, weight: Int = 0) {
   if (pieces == 0 and weight <= 0) or @has_room(pieces, weight) { return }
   if @store.space.reclaimable_count() > 0 { @sync() }
+
+  // The changes of a listing that's loaded can be merged, so they need no room of their own.
+  for folder in @tree.carried.keys() {
+    @load_listing(folder) catch _ {}
+  }
+
   if not @has_room(pieces, weight) { fail Error.no_space }
 }

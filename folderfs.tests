@@ -1,4 +1,4 @@
-import ./helpers { names_in, new_volume, remount }
+import ./helpers { message, names_in, new_volume, remount, write_messages }
 
 test "a disk that's too small isn't formatted, and a blank one isn't mounted" {
   disk = SimulatedDisk.new(each(0, 511, group_size, 14 * group_size))
@@ -32,6 +32,27 @@ test "mounting takes two reads, and a sync with no changes writes nothing" {
   disk = new_volume(folders: ["eu"]).unmount()
   traffic = mount(disk).unmount().traffic.since(disk.traffic)
   expect traffic.reads == 2 and traffic.writes == 0
+}
+
+test "a few changes to large listings are saved without rewriting them" {
+  folders = ["eu", "es"]
+  var volume = new_volume(64, folders)
+  write_messages(edit volume, folders, 100)
+  remount(edit volume)
+  listings = volume.tree.folders.map((_, folder) => folder.saved_listing)
+  volume.rename("eu/1.po", "es/bat.po")
+  volume.link("eu/2.po", "es/bi.po")
+  volume.write_file("es/3.po", "hiru")
+  for _ in 0..2 {  // The second time, the changes are carried without their listings being loaded.
+    volume.make_folder("aldi baterako")
+    volume.remove_folder("aldi baterako")
+    remount(edit volume)
+  }
+
+  expect volume.tree.folders.map((_, folder) => folder.saved_listing) == listings
+  expect volume.kind_of("eu/1.po") is none and volume.read_file("es/bat.po") == message(1)
+  expect volume.read_file("es/bi.po") == message(2) and volume.read_file("es/3.po") == "hiru"
+  expect_exact_accounts(edit volume)
 }
 
 // Expects that each used block belongs to exactly one piece, and that the weight behind the reserve

@@ -23,7 +23,16 @@ pub fn Tree.encode(self) -> List<u8> {
   }
 
   @encode_shared(edit out)
+  for folder, changes in @carried { encode_changes(edit out, folder, changes) }
+  for folder, listing in @listings { encode_changes(edit out, folder, listing.changes) }
   out
+}
+
+fn encode_changes(edit out: List<u8>, folder: FolderId, changes: Changes) {
+  if changes.is_empty() { return }
+  put_number(edit out, Int(folder))
+  put_number(edit out, changes.size)
+  for name, change in changes { encode_change(edit out, name, change) }
 }
 
 fn Tree.encode_shared(self, edit out: List<u8>) {
@@ -45,10 +54,12 @@ pub fn Tree.decode(bytes: [u8]) -> Tree {
     tree.names_weight = input.varint_size()
     tree.decode_folders(edit input)
     tree.decode_shared(edit input)
+    while not input.is_at_end() { tree.decode_changes(edit input) }
   } catch cursor.Error(_) {
     fail Error.damaged
   }
 
+  tree.mark_committed()
   tree
 }
 
@@ -75,14 +86,29 @@ fn Tree.decode_shared(edit self, edit input: Cursor) {
     if Int(record.id) >= @next_id { fail Error.damaged }
     var names = List<Place>()
     for _ in 0..input.varint_size() {
-      folder = FolderId(@decode_id(edit input))
-      if not @folders.has(folder) { fail Error.damaged }
+      folder = @decode_folder_id(edit input)
       names.push(Place { folder, name: decode_name(edit input) })
     }
 
     if names.size == 1 or @shared.has(record.id) { fail Error.damaged }
     @shared.put(record.id, SharedFile.new(record, names))
   }
+}
+
+fn Tree.decode_changes(edit self, edit input: Cursor) {
+  folder = @decode_folder_id(edit input)
+  edit changes = @carried.get_or_insert(folder, Changes())
+  for _ in 0..input.varint_size() {
+    count = changes.size
+    decode_change(edit input, edit changes)
+    if changes.size > count { @carried_weight += name_weight(changes.key_at(count)) }
+  }
+}
+
+fn Tree.decode_folder_id(self, edit input: Cursor) -> FolderId {
+  folder = FolderId(input.varint_size())
+  if not @folders.has(folder) { fail Error.damaged }
+  folder
 }
 
 fn Tree.decode_id(self, edit input: Cursor) -> Int {

@@ -9,7 +9,13 @@ import ./device { block_size }
 import ./errors { Error }
 import ./geometry { Extent }
 
-const magic = "folderfs 1\n"
+pub type Version = Int where 1 <= it <= 2
+
+// Volumes of either version are mounted, and this one is written.
+pub const current_version = 2
+
+fn magic(version: Version) -> Text { "folderfs {version}\n" }
+
 const checksum_offset = block_size - 4
 
 // The copies are far enough apart not to share a physical sector.
@@ -20,10 +26,11 @@ pub const header_slots = [
 
 // `root` is one piece. It holds the catalog if `depth` is 0, and otherwise the encoded Contents of
 // the next level down.
-pub data Header { generation: Size, depth: u8, root: Contents } where root.pieces.size == 1
+pub data Header { version: Version = current_version, generation: Size, depth: u8, root: Contents }
+  where root.pieces.size == 1
 
 pub fn Header.encode(self) -> List<u8> {
-  var out = copy magic.bytes
+  var out = magic(@version).into_bytes()
   leb128.put(edit out, u64(@generation))
   out.push(@depth)
   @root.encode(edit out)
@@ -33,17 +40,18 @@ pub fn Header.encode(self) -> List<u8> {
 }
 
 pub fn Header.decode(block: [u8]) -> Header {
-  if not block.starts_with(magic) { fail Error.not_formatted }
+  version = if block.starts_with(magic(1)) { 1 } else { current_version }
+  if not block.starts_with(magic(version)) { fail Error.not_formatted }
   checksum = block.le32(checksum_offset) else fail Error.damaged
   if checksum != crc.crc32c(0, block[..checksum_offset]) { fail Error.damaged }
 
-  var input = cursor.new(block[magic.size..checksum_offset])
+  var input = cursor.new(block[magic(version).size..checksum_offset])
   {
     generation = input.varint_size()
     depth = input.u8()
     root = Contents.decode(edit input)
     if root.pieces.size != 1 { fail Error.damaged }
-    Header { generation, depth, root }
+    Header { version, generation, depth, root }
   } catch cursor.Error(_) {
     fail Error.damaged
   }

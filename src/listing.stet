@@ -149,8 +149,7 @@ pub fn Listing.merge(edit self) {
     change = step.change else continue
     if @changes.value_at(change) is some(entry) {
       starts.push(rows.size)
-      cursor.put_length_prefixed(edit rows, @changes.key_at(change))
-      entry.encode(edit rows)
+      encode_change(edit rows, @changes.key_at(change), entry)
     }
   }
 
@@ -166,15 +165,23 @@ pub fn Listing.merge(edit self) {
 fn Entry.is_large(self) -> Bool { self is :embedded(record) and record.contents.is_large() }
 
 // Checks saved rows, and makes a listing of them. `is_valid` says whether an entry's ids make
-// sense.
-pub fn Listing.decode(take rows: List<u8>, is_valid: fn(Entry) -> Bool) -> Listing {
+// sense, which they needn't in a row that has been changed since.
+pub fn Listing.decode(
+  take rows: List<u8>,
+  changes: Changes,
+  is_valid: fn(Entry) -> Bool,
+) -> Listing {
+  if changes.any((_, change) => change is some(entry) and not is_valid(entry)) {
+    fail Error.damaged
+  }
+
   var starts = List<Size>(), large = Map<Text, Entry>(), input = cursor.new(rows)
   {
     while not input.is_at_end() {
       starts.push(input.position())
       name = decode_name(edit input)
       entry = Entry.decode(edit input)
-      if not is_valid(entry) { fail Error.damaged }
+      if not is_valid(entry) and not changes.has(name) { fail Error.damaged }
       if entry.is_large() { large[name] = entry }
     }
   } catch cursor.Error(_) {
@@ -182,7 +189,7 @@ pub fn Listing.decode(take rows: List<u8>, is_valid: fn(Entry) -> Bool) -> Listi
   }
 
   starts.shrink_to_fit()
-  var listing = Listing { rows, starts, large }
+  var listing = Listing { rows, starts, changes, large }
   if not listing.is_sorted() { listing.sort() }  // Version 1 saved its rows in any order.
   if not listing.is_sorted() { fail Error.damaged }
   listing
@@ -219,6 +226,22 @@ pub fn put_number(edit out: List<u8>, number: Int) { leb128.put(edit out, u64(nu
 
 const embedded_tag: u8 = 0
 const shared_tag: u8 = 1
+const removed_tag: u8 = 2
+
+pub fn encode_change(edit out: List<u8>, name: Str, change: Entry?) {
+  cursor.put_length_prefixed(edit out, name)
+  if change is some(entry) { entry.encode(edit out) } else { out.push(removed_tag) }
+}
+
+pub fn decode_change(edit input: Cursor, edit changes: Changes) {
+  name = decode_name(edit input)
+  if input.rest.first() == removed_tag {
+    _ = input.u8()
+    changes[name] = none
+  } else {
+    changes[name] = Entry.decode(edit input)
+  }
+}
 
 fn Entry.encode(self, edit out: List<u8>) {
   match self {

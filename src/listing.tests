@@ -38,8 +38,11 @@ test "a listing acts as a plain map" (steps: List<Step>) {
       }
       :merge => listing.merge()
       :reload => {
-        listing.merge()
-        listing = Listing.decode(listing.rows, _ => true)
+        var saved = List<u8>(), changes = Changes()
+        for name, change in listing.changes { encode_change(edit saved, name, change) }
+        var input = cursor.new(saved)
+        while not input.is_at_end() { decode_change(edit input, edit changes) }
+        listing = Listing.decode(listing.rows, changes, _ => true)
       }
     }
 
@@ -58,11 +61,13 @@ fn rows_named(row_names: [Str]) -> List<u8> {
 }
 
 test "rows in any order are sorted, but a repeated or impossible name is damage" {
-  expect Listing.decode(rows_named(["b", "c", "a"]), _ => true).rows == rows_named(["a", "b", "c"])
+  expect Listing.decode(rows_named(["b", "c", "a"]), Map(), _ => true).rows
+    == rows_named(["a", "b", "c"])
   expect Listing.decode(
     rows_named(["a", "b", each("a", "b", "..", "c/")]),
+    Map(),
     _ => true,
   ) fails :damaged
-  expect Listing.decode(rows_named(["a"])[..3], _ => true) fails :damaged
-  expect Listing.decode(rows_named(["a"]), _ => false) fails :damaged
+  expect Listing.decode(rows_named(["a"])[..3], Map(), _ => true) fails :damaged
+  expect Listing.decode(rows_named(["a"]), Map(), _ => false) fails :damaged
 }

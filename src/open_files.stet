@@ -29,6 +29,7 @@ pub fn Tree.close(edit self, handle: Handle) -> Contents? {
 
   @open_files.swap_remove(handle.file)
   if @name_count(location) > 0 { return none }
+  @is_changed = true
   @shared.swap_remove(handle.file)?.record.contents
 }
 
@@ -42,6 +43,7 @@ pub fn Tree.drop_nameless(edit self) -> List<Contents> {
     if file.names.is_empty() { unused.push(file.record.contents) }
   }
 
+  if not unused.is_empty() { @is_changed = true }
   @shared.retain((_, file) => not file.names.is_empty())
   unused
 }

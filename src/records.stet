@@ -74,6 +74,7 @@ pub fn Tree.files_in(self, folder: FolderId) -> List<NamedFile> {
 }
 
 pub fn Tree.edit_contents(edit self, location: Location) -> edit Contents {
+  @is_changed = true
   @regroup_later(location)
   match location {
     :embedded(place) => embedded_record(edit @edit_listing(place).edit_entry(place.name)).contents
@@ -166,23 +167,36 @@ const min_merged_changes = 16
 
 // Every change to a listing goes through here.
 fn Tree.edit_listing(edit self, place: Place) -> edit Listing {
-  @unsaved.add(place.folder)
+  @is_changed = true
   @to_regroup.add(place.folder)
-  edit listing = @listings[place.folder]
-  if listing.changes.size >= min_merged_changes and listing.has_many_changes() { listing.merge() }
-  listing
+  listing = @listings[place.folder]
+  if listing.changes.size >= min_merged_changes and listing.has_many_changes() {
+    @merge_listing(place.folder)
+  }
+
+  @listings[place.folder]
 }
 
 pub fn Tree.mark_saved(edit self, folder: FolderId, take saved_listing: Contents) {
   @folders[folder].saved_listing = saved_listing
   @unsaved.swap_remove(folder)
+  @is_changed = true
 }
 
-pub fn Tree.merge_listing(edit self, folder: FolderId) { @listings[folder].merge() }
+pub fn Tree.merge_listing(edit self, folder: FolderId) {
+  if @listings[folder].changes.is_empty() { return }
+  @listings[folder].merge()
+  @unsaved.add(folder)
+}
 
 pub fn Tree.load_listing(edit self, folder: FolderId, take rows: List<u8>) {
-  @listings[folder] = Listing.decode(rows, entry => match entry {
+  changes = @carried.get(folder) else Changes()
+  listing = Listing.decode(rows, changes, entry => match entry {
     :embedded(record) => Int(record.id) < @next_id
     :shared(id) => @shared.has(id)
   })
+
+  @carried_weight -= changes_weight(changes)
+  @carried.swap_remove(folder)
+  @listings[folder] = listing
 }

@@ -30,4 +30,6 @@ fn Tree.regroup_later(edit self, location: Location) {
   if @home(location) is :folder(folder) { @to_regroup.add(folder) }
 }
 
-pub fn Tree.mark_regrouped(edit self, folder: FolderId) { @to_regroup.swap_remove(folder) }
+pub fn Tree.mark_regrouped(edit self, folder: FolderId) {
+  if @to_regroup.swap_remove(folder) { @is_changed = true }
+}

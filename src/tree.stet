@@ -6,7 +6,10 @@ import cursor { Cursor }
 import ./contents { Contents, Piece }
 import ./errors { Error }
 import ./geometry { group_blocks, group_size }
-import ./listing { Entry, FileId, Listing, NamedEntry, Record, decode_name, is_name, put_number }
+import ./listing {
+  Changes, Entry, FileId, Listing, NamedEntry, Record, decode_change, decode_name, encode_change,
+  is_name, put_number,
+}
 import ./sharing { SharedFile }
 import ./space { FolderId, Owner }
 
@@ -26,12 +29,20 @@ pub type Tree {
   pub readonly folders: Map<FolderId, Folder>,
   pub readonly shared: Map<FileId, SharedFile> = Map(),
 
-  // The listings that have been loaded, and which of those have changed since they were saved.
+  // The listings that have been loaded, and which of those have rows that differ from the saved
+  // ones.
   pub readonly listings: Map<FolderId, Listing> = Map(),
   pub readonly unsaved: Set<FolderId> = Set(),
 
+  // A listing's latest changes are saved in the catalog. They wait here until it's loaded.
+  pub readonly carried: Map<FolderId, Changes> = Map(),
+  carried_weight: Int = 0,
+
   // The folders that have changed since they were last regrouped.
   pub readonly to_regroup: Set<FolderId> = Set(),
+
+  // Whether anything that's saved has changed since the last commit.
+  pub readonly is_changed: Bool = true,
 
   open_files: Map<FileId, OpenFile> = Map(),
   next_serial: Int = 0,
@@ -56,10 +67,16 @@ pub fn name_weight(name: Str) -> Int { row_weight + 2 * name.size }
 // The last piece of a folder's listing may need a group to itself.
 pub const folder_weight = group_size
 
-// A limit on the bytes that saving the whole tree takes, apart from the addresses of full pieces.
-// It never rises when something is removed.
+// A limit on the bytes that saving the whole tree takes, apart from the addresses of full pieces,
+// if the loaded listings are merged. It never rises when something is removed.
 pub fn Tree.weight(self) -> Int {
-  @names_weight + @shared.size * row_weight + @folders.size * folder_weight
+  @names_weight + @carried_weight + @shared.size * row_weight + @folders.size * folder_weight
+}
+
+pub fn changes_weight(changes: Changes) -> Int {
+  var weight = 0
+  for name, _ in changes { weight += name_weight(name) }
+  weight
 }
 
 // Slashes at either end of a path, and repeated ones, mean nothing.
@@ -99,6 +116,8 @@ pub fn Tree.is_empty(self, id: FolderId) -> Bool {
 pub fn Tree.folder_at(self, place: Place) -> FolderId? {
   @folders[place.folder].subfolders.get(place.name)
 }
+
+pub fn Tree.mark_committed(edit self) { @is_changed = false }
 
 fn Tree.new_id(edit self) -> Int {
   @next_id += 1
@@ -144,9 +163,11 @@ pub fn Tree.is_inside(self, inner: Place, outer: Place) -> Bool {
 fn Tree.attach_folder(edit self, id: FolderId, place: Place) {
   @folders[place.folder].subfolders[place.name] = id
   @names_weight += name_weight(place.name)
+  @is_changed = true
 }
 
 fn Tree.detach_folder(edit self, place: Place) -> FolderId {
   @names_weight -= name_weight(place.name)
+  @is_changed = true
   @folders[place.folder].subfolders.swap_remove(place.name) else panic("no folder is there")
 }
