@@ -149,8 +149,7 @@ pub fn Cache.read(edit self, extent: Extent) -> edit [u8] fails Error {
 
 fn Cache.read_alone(edit self, extent: Extent) {
   var transfer = List.filled(extent.count * block_size, u8(0))
-  @device.read(extent.first_block(), edit transfer) catch e { fail Error.device_failed(e.message) }
-
+  @read_through(extent.first_block(), edit transfer)
   @edit_clean(extent.group, (edit clean) => clean.blocks.put(extent, transfer))
 }
 
@@ -186,13 +185,12 @@ pub fn Cache.flush(edit self, free_blocks: fn(Size) -> u64) {
     @edit_clean(group, (edit clean) => clean.blocks.add(replace(edit written, Blocks.new())))
   }
 
-  @device.flush() catch e { fail @stop(e.message) }
+  @flush_device()
 }
 
 // Writes the dirty blocks, and returns them. A power cut may garble any block that's being written,
 // so a request only passes through a gap if all of the gap is in its groups' `free_blocks`.
 fn Cache.write_back(edit self, free_blocks: fn(Size) -> u64) -> Map<Size, Blocks> {
-  if @is_stopped { fail Error.stopped }
   extents = @dirty.keys().sorted().flat_map(group => extents_of(group, @dirty[group].mask))
   var start = 0
   for end in 1..=extents.size {
@@ -231,7 +229,22 @@ fn Cache.write_together(edit self, extents: [Extent]) {
     blocks_in(edit transfer, start, extent).copy_from(@dirty[extent.group].get(extent))
   }
 
-  @device.write(start, transfer) catch e { fail @stop(e.message) }
+  @write_through(start, transfer)
+}
+
+// These three go straight to the device, whatever the cache holds.
+pub fn Cache.read_through(edit self, first_block: Size, edit into: [u8]) {
+  @device.read(first_block, edit into) catch e { fail Error.device_failed(e.message) }
+}
+
+pub fn Cache.write_through(edit self, first_block: Size, bytes: [u8]) {
+  if @is_stopped { fail Error.stopped }
+  @device.write(first_block, bytes) catch e { fail @stop(e.message) }
+}
+
+pub fn Cache.flush_device(edit self) {
+  if @is_stopped { fail Error.stopped }
+  @device.flush() catch e { fail @stop(e.message) }
 }
 
 fn Cache.stop(edit self, message: Str) -> Error {

@@ -12,6 +12,9 @@ pub type BlockCount = Int where 1 <= it <= group_blocks
 pub data Extent { group: Size, offset: BlockOffset, count: BlockCount }
   where offset + count <= group_blocks
 
+// Consecutive whole groups.
+pub data Run { first: Size, count: Size }
+
 pub fn Extent.first_block(self) -> Size { @group * group_blocks + @offset }
 
 pub fn Extent.mask(self) -> u64 { mask_of(@offset, @count) }
