@@ -12,7 +12,7 @@ import ./src/device
 import ./src/errors
 import ./src/geometry { group_blocks }
 import ./src/space { FolderId }
-import ./src/store { Store }
+import ./src/store { Loaded, Store }
 import ./src/tree {
   Location, Place, Tree, changes_weight, folder_weight, name_weight, root, row_weight,
 }
@@ -33,7 +33,7 @@ pub type Error = errors.Error
 pub data Options { cache_groups: Capacity = 256 }
 
 // A mounted file system. Its changes are durable once `sync` or `unmount` returns.
-pub unique type Volume<D: Device> { store: Store<D>, tree: Tree }
+pub unique type Volume<D: Device> { store: Store<D>, tree: Tree, has_logged: Bool = false }
 
 // Makes an empty volume, in place of whatever the device held.
 pub fn format<D: Device>(take disk: D, options: Options = Options {}) -> Volume<D> fails Error {
@@ -49,8 +49,9 @@ pub fn format<D: Device>(take disk: D, options: Options = Options {}) -> Volume<
 pub fn mount<D: Device>(take disk: D, options: Options = Options {}) -> Volume<D> fails Error {
   if disk.block_count() < group_blocks { fail Error.not_formatted }
   var loaded = Store.new(disk, options.cache_groups)
-  catalog = loaded.load()
-  var volume = Volume { store: loaded, tree: Tree.decode(catalog) }
+  Loaded { committed, logged } = loaded.load()
+  var volume = Volume { store: loaded, tree: Tree.decode(committed) }
+  for edits in logged { volume.tree.replay(edits) }
   for unused in volume.tree.drop_nameless() { volume.store.release(unused) }
   volume
 }
@@ -58,10 +59,36 @@ pub fn mount<D: Device>(take disk: D, options: Options = Options {}) -> Volume<D
 // Makes every change so far durable, all at once.
 pub fn Volume.sync(edit self) fails Error {
   @check_running()
-  if not @tree.is_changed and @store.space.reclaimable_count() == 0 { return }
+  if @tree.is_synced() { return }
+  is_small = @tree.can_log() and @store.has_small_changes()
+
+  // After a mount, the next commit may have to carry all that has been logged.
+  if is_small {
+    edits = @tree.encode_edits()
+    if @has_room(0, @store.metadata_size + edits.size) and @store.log(edits) {
+      @tree.mark_synced()
+      @has_logged = true
+      return
+    }
+  }
+
+  // One small sync is likely to be followed by more.
+  @commit(wants_journal: is_small)
+}
+
+// Syncs, and frees all that only the last commit or its journal was keeping.
+fn Volume.commit(edit self, wants_journal: Bool = false) {
   @save_listings()
-  @store.commit(@tree.encode())
-  @tree.mark_committed()
+  catalog = @tree.encode()
+  has_room = @store.journal_size() is some(count) and @has_room(2 * count, catalog.size)
+  @store.commit(catalog, wants_journal and has_room)
+  @tree.mark_synced()
+  @has_logged = false
+}
+
+// Commits, if that would give any groups back.
+fn Volume.reclaim(edit self) {
+  if @store.space.reclaimable_count() > 0 or @store.journal_run is not none { @commit() }
 }
 
 // Saves each listing that has many changes. The other listings' changes go in the catalog, which
@@ -96,7 +123,8 @@ fn Volume.load_listing(edit self, folder: FolderId) {
 // Syncs, and gives the device back.
 pub fn Volume.unmount(take self) -> D fails Error {
   var volume = take self
-  volume.sync()
+  volume.check_running()
+  if volume.has_logged or not volume.tree.is_synced() { volume.commit() }
   volume.abandon()
 }
 
@@ -129,7 +157,7 @@ fn Volume.has_room(self, pieces: Int, weight: Int) -> Bool {
 // Every call that adds something asks here, before it changes anything.
 fn Volume.make_room(edit self, pieces: Int = 0, weight: Int = 0) {
   if (pieces == 0 and weight <= 0) or @has_room(pieces, weight) { return }
-  if @store.space.reclaimable_count() > 0 { @sync() }
+  @reclaim()
 
   // The changes of a listing that's loaded can be merged, so they need no room of their own.
   for folder in @tree.carried.keys() {

@@ -34,6 +34,44 @@ test "mounting takes two reads, and a sync with no changes writes nothing" {
   expect traffic.reads == 2 and traffic.writes == 0
 }
 
+test "a small sync takes one request, and lasts without an unmount" {
+  var volume = new_volume(64, ["eu", "es"])
+  write_messages(edit volume, ["eu"], 100)
+  volume.regroup()
+  volume.write_file("eu/0.po", "zero")
+  volume.sync()
+  before = volume.device().traffic
+  volume.write_file("eu/1.po", "bat")
+  volume.sync()
+  volume.rename("eu/2.po", "es/bi.po")
+  volume.link("eu/3.po", "es/hiru.po")
+  volume.remove("eu/4.po")
+  volume.sync()
+  volume.sync()
+  expect volume.device().traffic.since(before).writes == 2
+
+  volume = mount(if each(true, false) { volume.abandon() } else { volume.unmount() })
+  expect volume.read_file("eu/0.po") == "zero" and volume.read_file("eu/1.po") == "bat"
+  expect volume.read_file("es/bi.po") == message(2) and volume.details("eu/3.po").name_count == 2
+  expect volume.list("eu").size == 98 and volume.folders_to_regroup() == ["/es", "/eu"]
+  expect_exact_accounts(edit volume)
+}
+
+test "the journal gives up its room when a file needs it" {
+  var plain = new_volume(), logged = new_volume(), groups = 0
+  for text in ["bat", "bi", "hiru"] {
+    logged.write_file("mezua", text)
+    logged.sync()
+  }
+
+  plain.write_file("mezua", "hiru")
+  plain.sync()
+  expect logged.store.journal_run is not none
+  plain.commit()
+  while plain.has_room(groups + 1, name_weight("handia")) { groups += 1 }
+  logged.write_file("handia", List.filled(groups * group_size, u8(1)))
+}
+
 test "a few changes to large listings are saved without rewriting them" {
   folders = ["eu", "es"]
   var volume = new_volume(64, folders)
@@ -70,6 +108,12 @@ pub fn expect_exact_accounts<D: Device>(edit volume: Volume<D>) fails Error {
     }
   }
 
+  if volume.store.journal_run is some(run) {
+    for group in run.first..run.first + run.count {
+      pieces.push(Piece { extent: geometry.whole_group(group), size: group_size, checksum: 0 })
+    }
+  }
+
   for _, file in volume.tree.shared { pieces.extend(file.record.contents.pieces) }
   expect volume.tree.weight() == weight + volume.tree.shared.size * row_weight
 
@@ -81,4 +125,8 @@ pub fn expect_exact_accounts<D: Device>(edit volume: Volume<D>) fails Error {
   }
 
   expect unexplained.all((_, group) => group.used == 0)
+}
+
+pub fn journal_start<D: Device>(volume: Volume<D>) -> Size? {
+  volume.store.journal_run.map(run => run.first * group_size)
 }

@@ -67,7 +67,7 @@ fn Volume.pack_if_scattered(edit self, folder: FolderId) {
 }
 
 fn Volume.find_free_run(edit self, count: Size) -> Size? {
-  if @spare_run(count) is none { @sync() }
+  if @spare_run(count) is none { @reclaim() }
   @spare_run(count)
 }
 

@@ -140,13 +140,26 @@ fn used_disk(edit rng: random.Rng, groups: Size) -> (SimulatedDisk, Model) {
   (run.volume.unmount(), Model { ..run.model, handles: [] })
 }
 
+// Whether syncs come at random, or after each step, so that most of them are logged.
+type Pace = random | syncing
+
 // Works until the power goes, and returns the model of the state that the disk is then found in.
-fn work_until_power_cut(edit rng: random.Rng, edit disk: SimulatedDisk, start: Model) -> Model {
+fn work_until_power_cut(
+  edit rng: random.Rng,
+  edit disk: SimulatedDisk,
+  start: Model,
+  pace: Pace,
+) -> Model {
   faulty = FaultyDisk { disk, steps_left: rng.below(50) }
   volume = mount(faulty, small_cache) catch :device_failed(_) { return start }
   var run = Run { volume, model: start }, since_sync: List<Model> = [start]
   loop {
-    step = run.model.choose_step(edit rng)
+    step = if pace == :syncing and since_sync.size > 1 {
+      Step.sync
+    } else {
+      run.model.choose_step(edit rng)
+    }
+
     run.take_step(step) catch e {
       if e is :no_space { continue }
       break
@@ -170,7 +183,43 @@ test "a power cut keeps all that was synced, and leaves no call half done" (seed
   var rng = random.new(seed)
   groups = 30 + rng.below(50)
   var (disk, state) = used_disk(edit rng, groups)
-  for _ in 0..4 { state = work_until_power_cut(edit rng, edit disk, state) }
+  for _ in 0..4 {
+    state = work_until_power_cut(edit rng, edit disk, state, :random)
+  }
+}
+
+test "a power cut keeps all that was logged" (seed: u64) {
+  var rng = random.new(seed)
+  groups = 64 + rng.below(150)
+  var (disk, state) = used_disk(edit rng, groups)
+  for _ in 0..4 {
+    state = work_until_power_cut(edit rng, edit disk, state, :syncing)
+  }
+}
+
+test "a mount after any sync finds what the model has, even with a bit flipped in the journal" (
+  seed: u64,
+) {
+  var rng = random.new(seed)
+  var (disk, state) = used_disk(edit rng, 200)
+  var run = Run { volume: mount(disk), model: state }
+  for number in 1..=40 {
+    run.take_step(run.model.choose_step(edit rng))
+    run.volume.sync()
+    if number % 5 != 0 { continue }
+
+    var image = copy run.volume.device().image
+    if folderfs.journal_start(run.volume) is some(start) { image[start + rng.below(4096)] ^= 1 }
+    var again = Run {
+      volume: mount(SimulatedDisk.of_image(image)),
+      model: Model { ..run.model, handles: [] },
+    }
+
+    expect snapshot_of(edit again.volume) == run.model.snapshot()
+    expect again.volume.folders_to_regroup() == run.volume.folders_to_regroup()
+    again.expect_records_and_handles()
+    folderfs.expect_exact_accounts(edit again.volume)
+  }
 }
 
 test "a call whose read fails changes nothing" (seed: u64) {

@@ -50,9 +50,11 @@ pub fn Cache.new(take device: D, capacity: Capacity) -> Cache<D> {
 
 pub fn Cache.into_device(take self) -> D { take @device }
 
+pub fn Cache.dirty_blocks(self, group: Size) -> u64 { @dirty.get(group)?.mask else 0 }
+
 // The blocks of a group that `fetch` wouldn't ask the device for.
 pub fn Cache.fetched_blocks(self, group: Size) -> u64 {
-  dirty = @dirty.get(group)?.mask else 0
+  dirty = @dirty_blocks(group)
   index = @clean.peek_index(group) else return dirty
   clean = @clean.value(index)
   if clean.has_failed { u64.max_value() } else { dirty | clean.blocks.mask }

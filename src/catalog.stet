@@ -22,7 +22,7 @@ pub fn Tree.encode(self) -> List<u8> {
     }
   }
 
-  @encode_shared(edit out)
+  @encode_shared(edit out, @shared.keys())
   for folder, changes in @carried { encode_changes(edit out, folder, changes) }
   for folder, listing in @listings { encode_changes(edit out, folder, listing.changes) }
   out
@@ -35,9 +35,10 @@ fn encode_changes(edit out: List<u8>, folder: FolderId, changes: Changes) {
   for name, change in changes { encode_change(edit out, name, change) }
 }
 
-fn Tree.encode_shared(self, edit out: List<u8>) {
-  put_number(edit out, @shared.size)
-  for _, file in @shared {
+fn Tree.encode_shared(self, edit out: List<u8>, ids: [FileId]) {
+  put_number(edit out, ids.size)
+  for id in ids {
+    file = @shared[id]
     file.record.encode(edit out)
     put_number(edit out, file.names.size)
     for place in file.names {
@@ -59,7 +60,7 @@ pub fn Tree.decode(bytes: [u8]) -> Tree {
     fail Error.damaged
   }
 
-  tree.mark_committed()
+  tree.mark_synced()
   tree
 }
 

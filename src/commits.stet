@@ -5,12 +5,15 @@ part of store
 
 // Makes sure that no earlier volume's header outlives the blocks that it points to.
 pub fn Store.erase_headers(edit self) {
-  @cache.write(Extent { group: 0, offset: 0, count: group_blocks }, [])
+  @cache.write(whole_group(0), [])
   @flush()
 }
 
-// Mounts the last commit, and returns the bytes that were given to it.
-pub fn Store.load(edit self) -> List<u8> {
+// The bytes that were given to a commit, and to each record that was logged after it.
+pub data Loaded { committed: List<u8>, logged: List<List<u8>> }
+
+// Mounts the last commit, and replays its journal.
+pub fn Store.load(edit self) -> Loaded {
   header = @read_newest_header()
   @generation = header.generation
   {
@@ -23,7 +26,10 @@ pub fn Store.load(edit self) -> List<u8> {
 
     var input = cursor.new(bytes)
     @space.decode(edit input)
-    copy input.rest
+    @metadata_size = input.rest.size
+    @journal_run = header.journal
+    records = if header.journal is some(run) { read_records(run, edit @cache) } else { [] }
+    Loaded { committed: input.rest, logged: records.map(record => @replay(record)) }
   } catch cursor.Error(_) {
     fail Error.damaged
   }
@@ -64,8 +70,10 @@ fn Store.read_newest_header(edit self) -> Header {
   newest
 }
 
-// Makes all that has been stored durable, together with `bytes`.
-pub fn Store.commit(edit self, bytes: [u8]) {
+// Makes all that has been stored durable, together with `bytes`. If a journal is wanted, the
+// caller has made sure of room for it.
+pub fn Store.commit(edit self, bytes: [u8], wants_journal: Bool = false) {
+  @replace_journal(wants_journal)
   header = @save_catalog(bytes)
   @flush()
 
@@ -77,6 +85,8 @@ pub fn Store.commit(edit self, bytes: [u8]) {
 
   @generation = header.generation
   @space.commit()
+  @unsynced = Map()
+  @metadata_size = bytes.size
 }
 
 fn Store.save_catalog(edit self, bytes: [u8]) -> Header {
@@ -88,7 +98,10 @@ fn Store.save_catalog(edit self, bytes: [u8]) -> Header {
     root = @save(:no_folder, encoded)
     depth = u8(@catalog_levels.size)
     @catalog_levels.push(root)
-    if root.pieces.size == 1 { return Header { generation: @generation + 1, depth, root } }
+    if root.pieces.size == 1 {
+      return Header { generation: @generation + 1, depth, root, journal: @journal_run }
+    }
+
     encoded.clear()
     root.encode(edit encoded)
   }

@@ -15,6 +15,8 @@ pub data Extent { group: Size, offset: BlockOffset, count: BlockCount }
 // Consecutive whole groups.
 pub data Run { first: Size, count: Size }
 
+pub fn whole_group(group: Size) -> Extent { Extent { group, offset: 0, count: group_blocks } }
+
 pub fn Extent.first_block(self) -> Size { @group * group_blocks + @offset }
 
 pub fn Extent.mask(self) -> u64 { mask_of(@offset, @count) }

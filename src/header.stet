@@ -7,7 +7,7 @@ import leb128
 import ./contents { Contents }
 import ./device { block_size }
 import ./errors { Error }
-import ./geometry { Extent }
+import ./geometry { Extent, Run }
 
 pub type Version = Int where 1 <= it <= 2
 
@@ -26,14 +26,24 @@ pub const header_slots = [
 
 // `root` is one piece. It holds the catalog if `depth` is 0, and otherwise the encoded Contents of
 // the next level down.
-pub data Header { version: Version = current_version, generation: Size, depth: u8, root: Contents }
-  where root.pieces.size == 1
+pub data Header {
+  version: Version = current_version,
+  generation: Size,
+  depth: u8,
+  root: Contents,
+  journal: Run?,
+} where root.pieces.size == 1
 
 pub fn Header.encode(self) -> List<u8> {
   var out = magic(@version).into_bytes()
   leb128.put(edit out, u64(@generation))
   out.push(@depth)
   @root.encode(edit out)
+  if @journal is some(run) {
+    leb128.put(edit out, u64(run.count))
+    leb128.put(edit out, u64(run.first))
+  }
+
   out.grow_to(checksum_offset, 0)
   out.put_le32(crc.crc32c(0, out))
   out
@@ -51,7 +61,8 @@ pub fn Header.decode(block: [u8]) -> Header {
     depth = input.u8()
     root = Contents.decode(edit input)
     if root.pieces.size != 1 { fail Error.damaged }
-    Header { version, generation, depth, root }
+    run = Run { count: input.varint_size(), first: input.varint_size() }
+    Header { version, generation, depth, root, journal: if run.count > 0 { run } else { none } }
   } catch cursor.Error(_) {
     fail Error.damaged
   }

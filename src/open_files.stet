@@ -29,7 +29,7 @@ pub fn Tree.close(edit self, handle: Handle) -> Contents? {
 
   @open_files.swap_remove(handle.file)
   if @name_count(location) > 0 { return none }
-  @is_changed = true
+  @note_shared_edit(handle.file)
   @shared.swap_remove(handle.file)?.record.contents
 }
 
@@ -43,7 +43,7 @@ pub fn Tree.drop_nameless(edit self) -> List<Contents> {
     if file.names.is_empty() { unused.push(file.record.contents) }
   }
 
-  if not unused.is_empty() { @is_changed = true }
+  if not unused.is_empty() { @note_other_edit() }
   @shared.retain((_, file) => not file.names.is_empty())
   unused
 }
@@ -52,6 +52,7 @@ pub fn Tree.drop_nameless(edit self) -> List<Contents> {
 fn Tree.keep_nameless(edit self, take record: Record) {
   id = record.id
   @shared[id] = SharedFile.new(record, [])
+  @note_shared_edit(id)
   @note_move(id, :shared(id))
 }
 

@@ -74,8 +74,8 @@ pub fn Tree.files_in(self, folder: FolderId) -> List<NamedFile> {
 }
 
 pub fn Tree.edit_contents(edit self, location: Location) -> edit Contents {
-  @is_changed = true
   @regroup_later(location)
+  if location is :shared(id) { @note_shared_edit(id) }
   match location {
     :embedded(place) => embedded_record(edit @edit_listing(place).edit_entry(place.name)).contents
     :shared(id) => @shared[id].record.contents
@@ -118,6 +118,7 @@ pub fn Tree.remove_name(edit self, place: Place) -> Contents? {
       @keep_nameless(record)
     }
     :shared(id) => {
+      @note_shared_edit(id)
       file = @shared.swap_remove(id) else panic("a shared entry has a row in the table")
       match file.without_name(place) {
         :still_shared(rest) => {
@@ -150,7 +151,10 @@ fn Tree.add_entry(edit self, place: Place, take entry: Entry) {
 
   match entry {
     :embedded(record) => @note_move(record.id, :embedded(place))
-    :shared(id) => @note_move(id, :shared(id))
+    :shared(id) => {
+      @note_shared_edit(id)
+      @note_move(id, :shared(id))
+    }
   }
 
   @edit_listing(place).put(place.name, entry)
@@ -167,8 +171,8 @@ const min_merged_changes = 16
 
 // Every change to a listing goes through here.
 fn Tree.edit_listing(edit self, place: Place) -> edit Listing {
-  @is_changed = true
-  @to_regroup.add(place.folder)
+  @note_name_edit(place)
+  @mark_to_regroup(place.folder)
   listing = @listings[place.folder]
   if listing.changes.size >= min_merged_changes and listing.has_many_changes() {
     @merge_listing(place.folder)
@@ -180,7 +184,7 @@ fn Tree.edit_listing(edit self, place: Place) -> edit Listing {
 pub fn Tree.mark_saved(edit self, folder: FolderId, take saved_listing: Contents) {
   @folders[folder].saved_listing = saved_listing
   @unsaved.swap_remove(folder)
-  @is_changed = true
+  @note_other_edit()
 }
 
 pub fn Tree.merge_listing(edit self, folder: FolderId) {

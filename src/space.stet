@@ -7,7 +7,7 @@ import bitset { BitSet }
 import cursor { Cursor }
 import leb128
 import ./errors { Error }
-import ./geometry { BlockCount, Extent, find_hole, group_blocks }
+import ./geometry { BlockCount, Extent, find_hole, group_blocks, whole_group }
 
 pub type FolderId = distinct Int
 
@@ -178,11 +178,30 @@ pub fn Space.encode(self, edit out: List<u8>) {
   leb128.put(edit out, u64(@group_count))
   leb128.put(edit out, u64(@groups.size - @reclaimable_count()))
   for number, group in @groups {
-    if group.used == 0 { continue }
-    leb128.put(edit out, u64(number))
-    leb128.put(edit out, group.owner.code())
-    out.put_le64(group.used)
+    if group.used != 0 { @encode_row(number, edit out) }
   }
+}
+
+pub fn Space.encode_row(self, number: Size, edit out: List<u8>) {
+  group = @groups.get(number) else Group { owner: :no_folder }
+  leb128.put(edit out, u64(number))
+  leb128.put(edit out, group.owner.code())
+  out.put_le64(group.used)
+}
+
+// Replaces a group's row with a later one than the last commit's, and returns the group's number.
+pub fn Space.replay_row(edit self, edit input: Cursor) -> Size {
+  number = input.varint_size()
+  owner = Owner.of_code(input.varint_size())
+  used = input.le64()
+  if @groups.has(number) { @release(whole_group(number)) }
+  if used != 0 {
+    if not @is_open_to(owner, number) { fail Error.damaged }
+    @assign(owner, number)
+    @groups[number].used = used
+  }
+
+  number
 }
 
 pub fn Space.decode(edit self, edit input: Cursor) {

@@ -3,16 +3,18 @@
 // It knows nothing of names. Its caller makes sure of a free group for each piece that it stores.
 // Each method does its reads before its changes, so a failed read changes nothing.
 
-part commits, moving
+part commits, logging, moving
 
 import crc
 import cursor
+import leb128
 import ./cache { BlockSet, Cache, Capacity, add_extent, is_near }
 import ./contents { Contents, Piece, block_count, piece_count }
-import ./device { Device }
+import ./device { Device, block_size }
 import ./errors { Error }
-import ./geometry { Extent, group_blocks, group_size }
+import ./geometry { Extent, Run, extents_of, group_blocks, group_size, whole_group }
 import ./header { Header, header_slots }
+import ./journal { Journal, max_journal_groups, max_record_size, min_journal_groups, read_records }
 import ./space { Owner, Space }
 
 pub type Store<D: Device> {
@@ -23,6 +25,14 @@ pub type Store<D: Device> {
   generation: Size = 0,
   newest_slot: Size = 0,
   pub readonly catalog_levels: List<Contents> = [],
+  pub readonly journal_run: Run? = none,
+
+  // A journal from an earlier mount may end in a torn record, so nothing is added to it.
+  journal: Journal? = none,
+  unsynced: BlockSet = Map(),
+
+  // How many bytes the caller has given to the last commit and the records since.
+  pub readonly metadata_size: Size = 0,
 }
 
 pub fn Store.new(take device: D, capacity: Capacity) -> Store<D> {
@@ -165,7 +175,7 @@ pub fn Store.truncate(edit self, edit contents: Contents, size: Size) {
     checksum = crc.crc32c(0, @read(contents, size - kept, kept))
     extent = @space.shrink(contents.pieces[index].extent, block_count(kept))
     contents.pieces[index] = Piece { extent, size: kept, checksum }
-    @cache.retain(extent.group, @space.used_blocks(extent.group))
+    @note_release(extent.group)
   }
 
   @release(Contents { pieces: contents.pieces.split_off(piece_count(size)) })
@@ -175,9 +185,16 @@ pub fn Store.release(edit self, contents: Contents) {
   for piece in contents.pieces { @release_piece(piece) }
 }
 
-fn Store.release_piece(edit self, piece: Piece) {
-  @space.release(piece.extent)
-  @cache.retain(piece.extent.group, @space.used_blocks(piece.extent.group))
+fn Store.release_piece(edit self, piece: Piece) { @release_extent(piece.extent) }
+
+fn Store.release_extent(edit self, extent: Extent) {
+  @space.release(extent)
+  @note_release(extent.group)
+}
+
+fn Store.note_release(edit self, group: Size) {
+  @cache.retain(group, @space.used_blocks(group))
+  @note_change(group)
 }
 
 // Stores a piece in one of its owner's groups, or else in the first free group from `near` on.
@@ -194,6 +211,7 @@ fn Store.put_in(edit self, group: Size, owner: Owner, bytes: [u8]) -> Piece {
   @cache.make_room(block_count(bytes.size), each => @space.free_blocks(each))
   extent = @space.allocate(owner, group, block_count(bytes.size))
   @cache.write(extent, bytes)
+  @note_change(group, extent.mask())
   Piece { extent, size: bytes.size, checksum: crc.crc32c(0, bytes) }
 }
 

@@ -70,7 +70,7 @@ test "a piece that has changed on the disk is reported as damaged" {
 
 fn reload(take disk: SimulatedDisk) -> List<u8> {
   var store = Store.new(disk, 4)
-  store.load()
+  store.load().committed
 }
 
 test "a commit of any size is loaded with the same groups in use" {
@@ -80,7 +80,7 @@ test "a commit of any size is loaded with the same groups in use" {
   for _ in 0..10 { store.commit(bytes) }
 
   var loaded = Store.new(store.cache.device, 4)
-  expect loaded.load() == bytes
+  expect loaded.load().committed == bytes
   expect loaded.space.groups == store.space.groups
   expect loaded.read(contents, group_size, 5) == "kaixo"
 }

@@ -27,9 +27,9 @@ pub fn Tree.replace_tail(edit self, location: Location, piece: Piece) {
 
 // Notes that a file's tail may no longer be where it should be.
 fn Tree.regroup_later(edit self, location: Location) {
-  if @home(location) is :folder(folder) { @to_regroup.add(folder) }
+  if @home(location) is :folder(folder) { @mark_to_regroup(folder) }
 }
 
 pub fn Tree.mark_regrouped(edit self, folder: FolderId) {
-  if @to_regroup.swap_remove(folder) { @is_changed = true }
+  if @to_regroup.swap_remove(folder) { @note_other_edit() }
 }

@@ -1,6 +1,6 @@
 // A volume's names and records, as they're held in memory. Nothing here reaches the device.
 
-part catalog, open_files, records, tails
+part catalog, edits, open_files, records, tails
 
 import cursor { Cursor }
 import ./contents { Contents, Piece }
@@ -41,9 +41,7 @@ pub type Tree {
   // The folders that have changed since they were last regrouped.
   pub readonly to_regroup: Set<FolderId> = Set(),
 
-  // Whether anything that's saved has changed since the last commit.
-  pub readonly is_changed: Bool = true,
-
+  edits: Edits = Edits { has_others: true },
   open_files: Map<FileId, OpenFile> = Map(),
   next_serial: Int = 0,
 
@@ -117,8 +115,6 @@ pub fn Tree.folder_at(self, place: Place) -> FolderId? {
   @folders[place.folder].subfolders.get(place.name)
 }
 
-pub fn Tree.mark_committed(edit self) { @is_changed = false }
-
 fn Tree.new_id(edit self) -> Int {
   @next_id += 1
   @next_id - 1
@@ -163,11 +159,11 @@ pub fn Tree.is_inside(self, inner: Place, outer: Place) -> Bool {
 fn Tree.attach_folder(edit self, id: FolderId, place: Place) {
   @folders[place.folder].subfolders[place.name] = id
   @names_weight += name_weight(place.name)
-  @is_changed = true
+  @note_other_edit()
 }
 
 fn Tree.detach_folder(edit self, place: Place) -> FolderId {
   @names_weight -= name_weight(place.name)
-  @is_changed = true
+  @note_other_edit()
   @folders[place.folder].subfolders.swap_remove(place.name) else panic("no folder is there")
 }
