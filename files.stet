@@ -37,7 +37,7 @@ pub fn Volume.details(edit self, path: Str) -> Details fails Error {
     size: stored.size(),
     name_count: @tree.name_count(location),
     is_embedded: location is :embedded(_),
-    groups: stored.pieces.map(piece => piece.extent.group),
+    groups: stored.pieces.map(piece => piece.group()),
   }
 }
 

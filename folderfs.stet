@@ -5,16 +5,15 @@ pub module
 
 part files, folders, handles, names, regrouping, scanning
 
-import leb128
 import ./src/cache
-import ./src/contents { Piece, piece_count }
+import ./src/contents { Piece, max_address_size, piece_count }
 import ./src/device
 import ./src/errors
 import ./src/geometry { group_blocks }
 import ./src/space { FolderId }
-import ./src/store { Loaded, Store }
+import ./src/store { Loaded, Packer, Store }
 import ./src/tree {
-  Location, Place, Tree, changes_weight, folder_weight, name_weight, root, row_weight,
+  Location, Part, Place, Tree, changes_weight, folder_weight, name_weight, root, row_weight,
 }
 
 pub type Capacity = cache.Capacity

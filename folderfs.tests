@@ -93,8 +93,8 @@ test "a few changes to large listings are saved without rewriting them" {
   expect_exact_accounts(edit volume)
 }
 
-// Expects that each used block belongs to exactly one piece, and that the weight behind the reserve
-// hasn't drifted.
+// Expects that no pieces overlap, that each block's count of pieces is right, and that the weight
+// behind the reserve hasn't drifted.
 pub fn expect_exact_accounts<D: Device>(edit volume: Volume<D>) fails Error {
   var pieces = volume.store.catalog_levels.flat_map(level => level.pieces), weight = 0
   for id, folder in copy volume.tree.folders {
@@ -110,21 +110,32 @@ pub fn expect_exact_accounts<D: Device>(edit volume: Volume<D>) fails Error {
 
   if volume.store.journal_run is some(run) {
     for group in run.first..run.first + run.count {
-      pieces.push(Piece { extent: geometry.whole_group(group), size: group_size, checksum: 0 })
+      pieces.push(Piece.of(group * group_size, [u8(0); group_size], :loose))
     }
   }
 
   for _, file in volume.tree.shared { pieces.extend(file.record.contents.pieces) }
   expect volume.tree.weight() == weight + volume.tree.shared.size * row_weight
 
-  var unexplained = copy volume.store.space.groups
+  pieces.sort_by_int(piece => piece.address)
+  var users = Map<Size, Int>(), recorded = Map<Size, Int>(), end = 0
   for piece in pieces {
-    edit blocks = unexplained[piece.extent.group].used
-    expect blocks & piece.extent.mask() == piece.extent.mask()
-    blocks ^= piece.extent.mask()
+    expect piece.address >= end
+    end = piece.address + piece.stored
+    for block in piece.address / block_size..end.ceil_div(block_size) { users.increment(block) }
   }
 
-  expect unexplained.all((_, group) => group.used == 0)
+  for number, group in volume.store.space.groups {
+    for block in geometry.blocks_of(group.used) {
+      recorded.increment(number * group_blocks + block)
+    }
+
+    for index, block in geometry.blocks_of(group.shared) {
+      recorded[number * group_blocks + block] += group.sharers[index]
+    }
+  }
+
+  expect recorded == users
 }
 
 pub fn journal_start<D: Device>(volume: Volume<D>) -> Size? {

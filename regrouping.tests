@@ -76,3 +76,44 @@ test "regrouping that has no room says so, and can be finished later" {
   volume.regroup()
   expect volume.details("eu/0").groups != volume.details("1").groups
 }
+
+test "regrouped files share blocks, which are free again once all of those files are gone" {
+  var volume = new_volume()
+  write_messages(edit volume, ["/"], 400)
+  volume.regroup()
+  [group] = volume.store.space.groups_of(:folder(root)) else panic("400 messages fit in a group")
+  before = volume.store.space.used_blocks(group).count_ones()
+  for number in 0..40 { volume.remove("{number}.po") }
+  volume.resize(volume.open("40.po"), 5)
+  remount(edit volume)
+  expect volume.store.space.used_blocks(group).count_ones() == before - 2
+  expect volume.read_file("40.po") == "msgid" and volume.read_file("41.po") == message(41)
+  expect_exact_accounts(edit volume)
+}
+
+test "a few changes to a large folder are added to its end, and the rest stays put" {
+  var volume = new_volume(128, ["eu", "es"])
+  for number in 0..400 { volume.write_file("eu/{number}.po", pattern(1000, number)) }
+  volume.write_file("es/berria.po", "berria")
+  volume.regroup()
+  before = List.filled_by(400, number => volume.details("eu/{number}.po").groups)
+  volume.write_file("eu/0.po", "zero")
+  volume.rename("es/berria.po", "eu/berria.po")
+  volume.regroup()
+  expect every number in 1..400 { volume.details("eu/{number}.po").groups == before[number] }
+  expect cold_reads(edit volume, (edit cold) => { expect cold.search("eu", "ero").size == 1 }) == 1
+}
+
+test "regrouping leaves a damaged file where it is, unless it has to move" {
+  var volume = new_volume(folders: ["eu", "es"])
+  write_messages(edit volume, ["eu"], 20)
+  var image = copy volume.unmount().image
+  image[image.find_bytes(message(7)) else panic("it was written")] ^= 1
+  volume = mount(SimulatedDisk.of_image(image))
+  volume.regroup()
+  expect volume.read_file("eu/7.po") fails :damaged
+  expect volume.read_file("eu/8.po") == message(8)
+  volume.rename("eu/7.po", "es/7.po")
+  expect volume.regroup() fails :damaged
+  expect volume.folders_to_regroup().has("/es")
+}

@@ -25,7 +25,7 @@ pub fn Store.load(edit self) -> Loaded {
     }
 
     var input = cursor.new(bytes)
-    @space.decode(edit input)
+    @space.decode(edit input, header.version)
     @metadata_size = input.rest.size
     @journal_run = header.journal
     records = if header.journal is some(run) { read_records(run, edit @cache) } else { [] }
@@ -39,9 +39,9 @@ pub fn Store.load(edit self) -> Loaded {
 fn Store.load_catalog_level(edit self, level: Contents) -> List<u8> {
   for piece in level.pieces {
     @space.restore(
-      Owner.no_folder.for_piece(piece.extent.count),
-      piece.extent.group,
-      piece.extent.mask(),
+      Owner.no_folder.for_piece(piece.extent().count),
+      piece.extent().group,
+      piece.extent().mask(),
     )
   }
 

@@ -1,5 +1,6 @@
 // Says where a string of bytes is stored: a file's data, a folder's listing or the catalog.
 
+import crc
 import cursor { Cursor }
 import leb128
 import ./device { block_size }
@@ -8,8 +9,33 @@ import ./geometry { BlockCount, Extent, group_blocks, group_size }
 
 pub type PieceSize = Int where 1 <= it <= group_size
 
-// Bytes that are stored in one extent. A piece is never written over, only replaced by another.
-pub data Piece { extent: Extent, size: PieceSize, checksum: u32 }
+// A piece is first written loose, in whole blocks. Regrouping packs it, and then it may share its
+// first and last blocks with its neighbors.
+pub type Form = loose | packed
+
+// Bytes that are stored in one group. A piece is never written over, only replaced by another. It
+// takes `stored` bytes of the disk from `address` on, and the checksum is of those.
+pub data Piece { address: Size, stored: PieceSize, size: PieceSize, checksum: u32, form: Form }
+
+pub fn Piece.of(address: Size, bytes: [u8], form: Form) -> Piece {
+  Piece { address, stored: bytes.size, size: bytes.size, checksum: crc.crc32c(0, bytes), form }
+}
+
+pub fn Piece.group(self) -> Size { @address / group_size }
+
+pub fn Piece.extent(self) -> Extent { extent_at(@address, @stored) }
+
+// The blocks that some bytes are in.
+pub fn extent_at(address: Size, size: PieceSize) -> Extent {
+  offset = address % group_size / block_size
+  count = (address % block_size + size).ceil_div(block_size)
+  Extent { group: address / group_size, offset, count }
+}
+
+// Whether it was given a group that belongs to no folder.
+pub fn Piece.has_own_group(self) -> Bool {
+  @form == :loose and block_count(@stored) == group_blocks
+}
 
 // Each piece but the last fills a group, so a small file has one piece and an empty file has none.
 pub data Contents { pieces: List<Piece> = [] }
@@ -24,18 +50,31 @@ pub fn Contents.is_large(self) -> Bool { @size() >= 3 * group_size }
 // Orders files by where their last pieces are, since those are the ones that share groups.
 pub fn Contents.position(self) -> Size {
   last = @pieces.last() else return 0
-  last.extent.first_block()
+  last.address
 }
 
 pub fn piece_count(size: Int) -> Int { size.ceil_div(group_size) }
 
 pub fn block_count(size: PieceSize) -> BlockCount { size.ceil_div(block_size) }
 
-// Writes the size, and then each piece's first block and checksum.
+// No piece is in group 0, so a block's number can't be mistaken for this.
+const packed_mark = 0
+
+// The most bytes that saying where a piece is can take.
+pub const max_address_size = 1 + leb128.max_size
+
+// Writes the size, and then where each piece is and its checksum.
 pub fn Contents.encode(self, edit out: List<u8>) {
   leb128.put(edit out, u64(@size()))
   for piece in @pieces {
-    leb128.put(edit out, u64(piece.extent.first_block()))
+    match piece.form {
+      :loose => leb128.put(edit out, u64(piece.address / block_size))
+      :packed => {
+        out.push(packed_mark)
+        leb128.put(edit out, u64(piece.address))
+      }
+    }
+
     out.put_le32(piece.checksum)
   }
 }
@@ -44,14 +83,20 @@ pub fn Contents.decode(edit input: Cursor) -> Contents {
   var contents = Contents {}
   total = input.varint_size()
   for start in 0..total by group_size {
-    size = min(total - start, group_size)
-    first_block = input.varint_size()
-    offset = first_block % group_blocks
-    count = block_count(size)
-    if offset + count > group_blocks { fail Error.damaged }
-    extent = Extent { group: first_block / group_blocks, offset, count }
-    contents.pieces.push(Piece { extent, size, checksum: input.le32() })
+    contents.pieces.push(Piece.decode(edit input, min(total - start, group_size)))
   }
 
   contents
+}
+
+fn Piece.decode(edit input: Cursor, size: PieceSize) -> Piece {
+  first = input.varint_size()
+  form = if first == packed_mark { Form.packed } else { Form.loose }
+  address = match form {
+    :loose => Size.of(i128(first) * block_size) else fail Error.damaged
+    :packed => input.varint_size()
+  }
+
+  if address % group_size + size > group_size { fail Error.damaged }
+  Piece { address, stored: size, size, checksum: input.le32(), form }
 }

@@ -60,3 +60,14 @@ pub fn extents_of(group: Size, mask: u64) -> List<Extent> {
 
   extents
 }
+
+// The blocks of a mask, in order.
+pub fn blocks_of(mask: u64) -> List<BlockOffset> {
+  var blocks = List<BlockOffset>(), rest = mask
+  while rest != 0 {
+    blocks.push(rest.trailing_zeros())
+    rest &= rest - 1
+  }
+
+  blocks
+}

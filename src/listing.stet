@@ -130,8 +130,11 @@ fn Listing.merge_steps(self) -> List<MergeStep> {
   steps
 }
 
-// Whether the changes are so many that rewriting all the rows costs little for each.
-pub fn Listing.has_many_changes(self) -> Bool { @changes.size > @starts.size / 8 }
+// Whether the changes, with some more, are so many that rewriting all the rows costs little for
+// each.
+pub fn Listing.has_many_changes(self, more: Size = 0) -> Bool {
+  @changes.size + more > @starts.size / 8
+}
 
 // Makes the changes part of the rows.
 pub fn Listing.merge(edit self) {

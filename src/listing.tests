@@ -1,12 +1,14 @@
 import ./contents { Piece }
-import ./geometry { Extent, group_size }
+import ./geometry { group_size }
 
 fn entry_of(number: u8) -> Entry {
   if number % 6 == 5 { return :shared(FileId(number)) }
   piece = Piece {
-    extent: Extent { group: number, offset: 0, count: 64 },
+    address: (Int(number) + 1) * group_size,
+    stored: group_size,
     size: group_size,
     checksum: 7,
+    form: if number < 128 { :loose } else { :packed },
   }
 
   :embedded(Record {

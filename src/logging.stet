@@ -81,7 +81,7 @@ fn Store.replace_journal(edit self, wants_journal: Bool) {
   @journal = none
   if not wants_journal { return }
   count = @journal_size() else return
-  run = Run { first: @space.find_run(count, 0) else return, count }
+  run = Run { first: @space.find_spot(count) else return, count }
   for group in run.first..run.first + count { _ = @space.allocate(:no_folder, group, group_blocks) }
   @journal_run = run
   @journal = Journal.start(run, edit @cache)

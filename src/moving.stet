@@ -4,19 +4,20 @@ part of store
 
 // Whether a piece is in a group that isn't its owner's.
 pub fn Store.is_stray(self, piece: Piece, owner: Owner) -> Bool {
-  @space.groups[piece.extent.group].owner != owner.for_piece(piece.extent.count)
+  not piece.has_own_group() and @space.groups[piece.group()].owner != owner
 }
 
-// Moves `pieces[index]` to one of the owner's groups, and returns it as it is there.
+// Moves `pieces[index]` to any room that the owner has, and returns it as it is there.
 pub fn Store.move_home(edit self, pieces: [Piece], index: Size, owner: Owner) -> Piece {
-  bytes = @take_piece(pieces, index)
+  bytes = copy @read_piece(pieces, index)
+  @release_piece(pieces[index])
   @put(owner, bytes, @space.latest_group(owner))
 }
 
 // Whether pieces would be noticeably quicker to read if they were packed into consecutive groups.
 // Some waste is allowed, or every small edit would have a whole folder rewritten.
 pub fn is_scattered(pieces: [Piece]) -> Bool {
-  groups = Set.of(pieces.map(piece => piece.extent.group)).keys().sorted()
+  groups = Set.of(pieces.map(piece => piece.group())).keys().sorted()
   last = groups.last() else return false
   for index in 1..groups.size {
     if not is_near(groups[index - 1], groups[index]) { return true }
@@ -26,42 +27,114 @@ pub fn is_scattered(pieces: [Piece]) -> Bool {
   last - groups[0] + 1 > packed + packed.ceil_div(4)
 }
 
-// How many groups pieces take if they're packed in this order.
+// The most groups that pieces take if they're packed in this order.
 pub fn packed_group_count(pieces: [Piece]) -> Size {
   var groups = 0, room = 0
   for piece in pieces {
-    if piece.extent.count > room {
+    if piece.stored > room {
       groups += 1
-      room = group_blocks
+      room = group_size
     }
 
-    room -= piece.extent.count
+    room -= piece.stored
   }
 
   groups
 }
 
-// A run of free groups that's being filled for an owner. `group` is how far that has got.
-pub data Packing { owner: Owner, group: Size }
-
-pub fn Store.pack_piece(edit self, edit packing: Packing, pieces: [Piece], index: Size) -> Piece {
-  bytes = @take_piece(pieces, index)
-  @put_next(edit packing, bytes)
+// Lays an owner's pieces end to end, in the free groups from `next_group` on. If the owner has the
+// group before that, they begin in the blocks at its end. What's packed can't be read until
+// `finish_packing`.
+pub type Packer {
+  owner: Owner,
+  pub readonly next_group: Size,
+  bins: List<Bin> = [],
+  has_begun: Bool = false,
 }
 
-pub fn Store.pack_bytes(edit self, edit packing: Packing, bytes: [u8]) -> Contents {
+pub fn Packer.new(owner: Owner, next_group: Size) -> Packer { Packer { owner, next_group } }
+
+// The bytes for a group, from its block `offset` on.
+type Bin { group: Size, offset: BlockOffset, bytes: List<u8> = [] }
+
+fn Bin.room(self) -> Int { group_size - @offset * block_size - @bytes.size }
+
+// While a group is open, a small piece can fill the room that a large one didn't fit in.
+const open_bins = 3
+
+// What became of a piece that was to be packed.
+pub type Outcome = moved(Piece) | unreadable(Error)
+
+// Moves pieces into a packer's groups. One that can't be read stays where it is.
+pub fn Store.pack_pieces(edit self, edit packer: Packer, pieces: [Piece]) -> List<Outcome> {
+  var outcomes = List<Outcome>(), bytes = List<u8>()
+  while outcomes.size < pieces.size {
+    // Some are released before any is placed, since new pieces are often just where the packer is
+    // about to begin.
+    first = outcomes.size
+    bytes.clear()
+    while outcomes.size < pieces.size and bytes.size < max_gap * group_size {
+      outcomes.push(@take_piece(pieces, outcomes.size, edit bytes))
+    }
+
+    var rest = bytes[..]
+    for edit outcome in outcomes[first..] {
+      if edit outcome is :moved(piece) {
+        piece.address = @place(edit packer, rest[..piece.stored])
+        rest = rest[piece.stored..]
+      }
+    }
+  }
+
+  outcomes
+}
+
+// Adds a piece's bytes to `out`, and releases it. Returns it as it'll be, but for its address.
+fn Store.take_piece(edit self, pieces: [Piece], index: Size, edit out: List<u8>) -> Outcome {
+  out.extend(@read_piece(pieces, index) catch e { return :unreadable(e) })
+  @release_piece(pieces[index])
+  :moved(Piece { ..pieces[index], form: :packed })
+}
+
+pub fn Store.pack_bytes(edit self, edit packer: Packer, bytes: [u8]) -> Contents {
   var contents = Contents {}
-  for chunk in bytes.chunks(group_size) { contents.pieces.push(@put_next(edit packing, chunk)) }
+  for chunk in bytes.chunks(group_size) {
+    address = @place(edit packer, chunk)
+    contents.pieces.push(Piece.of(address, chunk, :packed))
+  }
+
   contents
 }
 
-fn Store.put_next(edit self, edit packing: Packing, bytes: [u8]) -> Piece {
-  if not @space.has_hole(packing.group, block_count(bytes.size)) { packing.group += 1 }
-  @put_in(packing.group, packing.owner, bytes)
+// Returns the address that the bytes get.
+fn Store.place(edit self, edit packer: Packer, bytes: [u8]) -> Size {
+  if not replace(edit packer.has_begun, true)
+      and @space.free_end(packer.owner, packer.next_group - 1) is some(offset) {
+    packer.bins.push(Bin { group: packer.next_group - 1, offset })
+  }
+
+  index = packer.bins.find_where(bin => bin.room() >= bytes.size) else @open_bin(edit packer)
+  edit bin = packer.bins[index]
+  address = (bin.group + 1) * group_size - bin.room()
+  bin.bytes.extend(bytes)
+  @space.take_blocks(packer.owner, extent_at(address, bytes.size))
+  address
 }
 
-fn Store.take_piece(edit self, pieces: [Piece], index: Size) -> List<u8> {
-  bytes = copy @read_piece(pieces, index)
-  @release_piece(pieces[index])
-  bytes
+fn Store.open_bin(edit self, edit packer: Packer) -> Size {
+  if packer.bins.size == open_bins { @write_bin(packer.bins.remove(0)) }
+  group = @free_group(packer.next_group)
+  packer.next_group = group + 1
+  packer.bins.push(Bin { group, offset: 0 })
+  packer.bins.size - 1
+}
+
+fn Store.write_bin(edit self, bin: Bin) {
+  if bin.bytes.is_empty() { return }
+  extent = Extent { group: bin.group, offset: bin.offset, count: block_count(bin.bytes.size) }
+  @write_extent(extent, bin.bytes)
+}
+
+pub fn Store.finish_packing(edit self, edit packer: Packer) {
+  for bin in packer.bins.take() { @write_bin(bin) }
 }

@@ -6,8 +6,10 @@
 import bitset { BitSet }
 import cursor { Cursor }
 import leb128
+import ./cache { max_gap }
 import ./errors { Error }
-import ./geometry { BlockCount, Extent, find_hole, group_blocks, whole_group }
+import ./geometry { BlockCount, BlockOffset, Extent, blocks_of, find_hole, group_blocks, has_block }
+import ./header { Version, current_version }
 
 pub type FolderId = distinct Int
 
@@ -36,7 +38,42 @@ fn Owner.of_code(code: Size) -> Owner {
   }
 }
 
-pub data Group { owner: Owner, used: u64 = 0, pinned: u64 = 0 }
+// `shared` has the blocks that several pieces are in. For each, `sharers` says how many besides
+// one.
+pub data Group {
+  owner: Owner,
+  used: u64 = 0,
+  pinned: u64 = 0,
+  shared: u64 = 0,
+  sharers: List<u16> = [],
+}
+
+// Where a shared block's count is, or would be.
+fn Group.sharers_index(self, block: BlockOffset) -> Size {
+  (@shared & ((u64(1) << block) - 1)).count_ones()
+}
+
+fn Group.add_user(edit self, blocks: u64) {
+  for block in blocks_of(blocks & @used) {
+    if not has_block(@shared, block) { @sharers.insert(@sharers_index(block), 0) }
+    @shared |= u64(1) << block
+    @sharers[@sharers_index(block)] += 1
+  }
+
+  @used |= blocks
+}
+
+fn Group.remove_user(edit self, blocks: u64) {
+  @used &= ~blocks | @shared
+  for block in blocks_of(blocks & @shared) {
+    index = @sharers_index(block)
+    @sharers[index] -= 1
+    if @sharers[index] == 0 {
+      @sharers.remove(index)
+      @shared ^= u64(1) << block
+    }
+  }
+}
 
 // One owner's groups. The search for room starts at position `latest`, where it last succeeded.
 type Holding { groups: Set<Size> = Set(), latest: Size = 0 }
@@ -92,6 +129,28 @@ fn Space.find_run_from(self, count: Size, from: Size) -> Size? {
   none
 }
 
+// Finds the first `count` free groups in a row that leave large folders room to grow, if it can.
+pub fn Space.find_spot(self, count: Size) -> Size? {
+  var start = 0, end = 0
+  for group in @free.iter() {
+    if group != end { start = group + @slack_after(group - 1) }
+    end = group + 1
+    if end - start >= count + slack_for(count) { return start }
+  }
+
+  @find_run(count, 0)
+}
+
+fn Space.slack_after(self, number: Size) -> Size {
+  owner = @groups.get(number)?.owner else return 0
+  if owner is :folder(_) { slack_for(@holdings[owner].groups.size) } else { 0 }
+}
+
+// A folder is rewritten once an eighth of it has changed, and a small one whenever any of it has.
+fn slack_for(groups: Size) -> Size {
+  if groups > max_gap { groups / 8 + 2 } else { 0 }
+}
+
 // The group where the owner last got blocks, or the start of the disk if it has none.
 pub fn Space.latest_group(self, owner: Owner) -> Size {
   holding = @holdings.get(owner) else return 0
@@ -104,15 +163,10 @@ pub fn Space.find_room(self, owner: Owner, count: BlockCount) -> Size? {
   holding = try @holdings.get(owner)
   for step in 0..holding.groups.size {
     number = holding.groups.key_at((holding.latest + step) % holding.groups.size)
-    if @has_hole(number, count) { return number }
+    if @groups[number].hole(count) is not none { return number }
   }
 
   none
-}
-
-pub fn Space.has_hole(self, number: Size, count: BlockCount) -> Bool {
-  group = @groups.get(number) else return true
-  group.hole(count) is not none
 }
 
 fn Group.hole(self, count: BlockCount) -> Int? { find_hole(@used | @pinned, count) }
@@ -125,6 +179,20 @@ pub fn Space.allocate(edit self, owner: Owner, number: Size, count: BlockCount) 
   extent = Extent { group: number, offset, count }
   group.used |= extent.mask()
   extent
+}
+
+// Takes blocks for a packed piece. They're free, but for a first one that has the end of another.
+pub fn Space.take_blocks(edit self, owner: Owner, extent: Extent) {
+  require extent.mask() & (@groups.get(extent.group)?.pinned else 0) == 0
+
+  @assign(owner, extent.group)
+  @groups[extent.group].add_user(extent.mask())
+}
+
+// Where the free blocks at the end of a group begin, if it's the owner's and has any.
+pub fn Space.free_end(self, owner: Owner, number: Size) -> BlockOffset? {
+  group = try @groups.get(number)
+  if group.owner == owner { BlockOffset.of((group.used | group.pinned).bit_width()) } else { none }
 }
 
 fn Space.is_open_to(self, owner: Owner, number: Size) -> Bool {
@@ -141,22 +209,20 @@ fn Space.assign(edit self, owner: Owner, number: Size) {
 }
 
 pub fn Space.release(edit self, extent: Extent) {
-  @groups[extent.group].used &= ~extent.mask()
+  @groups[extent.group].remove_user(extent.mask())
   @free_if_empty(extent.group)
 }
 
-// Releases all but the first `count` blocks of an extent, and returns those.
-pub fn Space.shrink(edit self, extent: Extent, count: BlockCount) -> Extent {
-  require count <= extent.count
+// Releases all of an extent but its first blocks.
+pub fn Space.shrink(edit self, extent: Extent, kept: Extent) {
+  require kept.group == extent.group, kept.mask() & ~extent.mask() == 0
 
-  kept = Extent { ..extent, count }
-  @groups[extent.group].used &= ~extent.mask() | kept.mask()
-  kept
+  @groups[extent.group].remove_user(extent.mask() & ~kept.mask())
 }
 
 fn Space.free_if_empty(edit self, number: Size) {
-  Group { owner, used, pinned } = @groups[number]
-  if used | pinned != 0 { return }
+  if @groups[number].used | @groups[number].pinned != 0 { return }
+  owner = @groups[number].owner
   @groups.swap_remove(number)
   @free.add(number)
   @holdings[owner].groups.swap_remove(number)
@@ -187,30 +253,48 @@ pub fn Space.encode_row(self, number: Size, edit out: List<u8>) {
   leb128.put(edit out, u64(number))
   leb128.put(edit out, group.owner.code())
   out.put_le64(group.used)
+  out.push(u8(group.sharers.size))
+  if group.shared != 0 { out.put_le64(group.shared) }
+  for count in group.sharers { leb128.put(edit out, count) }
+}
+
+fn decode_row(edit input: Cursor, version: Version) -> (Size, Group) {
+  number = input.varint_size()
+  var group = Group { owner: Owner.of_code(input.varint_size()), used: input.le64() }
+  shared_count = if version == 1 { 0 } else { Int(input.u8()) }
+  if shared_count > 0 { group.shared = input.le64() }
+  if group.shared.count_ones() != shared_count { fail Error.damaged }
+  group.sharers =
+    List.filled_by(shared_count, _ => { u16.of(input.varint_size()) else fail Error.damaged })
+
+  (number, group)
 }
 
 // Replaces a group's row with a later one than the last commit's, and returns the group's number.
 pub fn Space.replay_row(edit self, edit input: Cursor) -> Size {
-  number = input.varint_size()
-  owner = Owner.of_code(input.varint_size())
-  used = input.le64()
-  if @groups.has(number) { @release(whole_group(number)) }
-  if used != 0 {
-    if not @is_open_to(owner, number) { fail Error.damaged }
-    @assign(owner, number)
-    @groups[number].used = used
+  (number, row) = decode_row(edit input, current_version)
+  if edit @groups.get(number) is some(group) {
+    group = Group { owner: group.owner, pinned: group.pinned }
+    @free_if_empty(number)
+  }
+
+  if row.used != 0 {
+    if not @is_open_to(row.owner, number) { fail Error.damaged }
+    @assign(row.owner, number)
+    @groups[number] = Group { ..row, pinned: @groups[number].pinned }
   }
 
   number
 }
 
-pub fn Space.decode(edit self, edit input: Cursor) {
+pub fn Space.decode(edit self, edit input: Cursor, version: Version) {
   // A disk that has lost even its free end may have lost the room that the next commit needs.
   if input.varint_size() > @group_count { fail Error.damaged }
   for _ in 0..input.varint_size() {
-    number = input.varint_size()
-    owner = Owner.of_code(input.varint_size())
-    @restore(owner, number, input.le64())
+    (number, row) = decode_row(edit input, version)
+    @restore(row.owner, number, row.used)
+    edit group = @groups[number]
+    (group.shared, group.sharers) = (row.shared, row.sharers)
   }
 }
 

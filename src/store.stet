@@ -8,11 +8,11 @@ part commits, logging, moving
 import crc
 import cursor
 import leb128
-import ./cache { BlockSet, Cache, Capacity, add_extent, is_near }
-import ./contents { Contents, Piece, block_count, piece_count }
+import ./cache { BlockSet, Cache, Capacity, add_extent, is_near, max_gap }
+import ./contents { Contents, Piece, block_count, extent_at, piece_count }
 import ./device { Device, block_size }
 import ./errors { Error }
-import ./geometry { Extent, Run, extents_of, group_blocks, group_size, whole_group }
+import ./geometry { BlockOffset, Extent, Run, extents_of, group_blocks, group_size, whole_group }
 import ./header { Header, header_slots }
 import ./journal { Journal, max_journal_groups, max_record_size, min_journal_groups, read_records }
 import ./space { Owner, Space }
@@ -45,8 +45,8 @@ pub fn Store.into_device(take self) -> D { (take @cache).into_device() }
 // Returns the bytes of `pieces[index]`. If that takes a request, the later pieces are fetched too.
 pub fn Store.read_piece(edit self, pieces: [Piece], index: Size) -> edit [u8] fails Error {
   piece = pieces[index]
-  if @cache.would_fetch(piece.extent) { @read_ahead(pieces[index..]) }
-  edit bytes = @cache.read(piece.extent)[..piece.size]
+  if @cache.would_fetch(piece.extent()) { @read_ahead(pieces[index..]) }
+  edit bytes = @cache.read(piece.extent())[piece.address % block_size..][..piece.stored]
   if crc.crc32c(0, bytes) != piece.checksum { fail Error.damaged }
   bytes
 }
@@ -55,12 +55,12 @@ pub fn Store.read_piece(edit self, pieces: [Piece], index: Size) -> edit [u8] fa
 fn Store.read_ahead(edit self, pieces: [Piece]) {
   var needed = BlockSet(), count = 0
   for piece in pieces {
-    if not needed.has(piece.extent.group) {
-      count += @space.used_blocks(piece.extent.group).count_ones()
+    if not needed.has(piece.group()) {
+      count += @space.used_blocks(piece.group()).count_ones()
       if count > @cache.max_blocks { break }
     }
 
-    add_extent(edit needed, piece.extent)
+    add_extent(edit needed, piece.extent())
   }
 
   @fetch_groups(needed)
@@ -81,7 +81,7 @@ fn Store.fetch_groups(edit self, take needed: BlockSet) {
 
 // Fetches an owner's groups together with those of some contents, if the cache can hold them all.
 pub fn Store.fetch_holding(edit self, owner: Owner, contents: Contents) {
-  groups = @space.groups_of(owner) + contents.pieces.map(piece => piece.extent.group)
+  groups = @space.groups_of(owner) + contents.pieces.map(piece => piece.group())
   needed = Map.of(groups, group => (group, @space.used_blocks(group)))
   if needed.values().sum(mask => mask.count_ones()) <= @cache.max_blocks { @fetch_groups(needed) }
 }
@@ -119,7 +119,7 @@ pub fn Store.write(edit self, edit contents: Contents, owner: Owner, offset: Siz
 
   first = start / group_size
   var near = @space.latest_group(owner), buffer = List<u8>()
-  if first > 0 { near = contents.pieces[first - 1].extent.group }
+  if first > 0 { near = contents.pieces[first - 1].group() }
   for index in first..piece_count(end) {
     piece_start = index * group_size
     buffer.clear()
@@ -136,7 +136,7 @@ pub fn Store.write(edit self, edit contents: Contents, owner: Owner, offset: Siz
       contents.pieces.push(piece)
     }
 
-    near = piece.extent.group
+    near = piece.group()
   }
 }
 
@@ -156,7 +156,8 @@ pub fn Store.save(edit self, owner: Owner, bytes: [u8]) -> Contents {
   count = piece_count(bytes.size)
   if count == 1 { return Contents { pieces: [@put(owner, bytes, near)] } }
 
-  var contents = Contents {}, group = @space.find_run(count, near) else near
+  run = if owner is :folder(_) { @space.find_run(count, near) } else { @space.find_spot(count) }
+  var contents = Contents {}, group = run else near
   for chunk in bytes.chunks(group_size) {
     group = @free_group(group)
     contents.pieces.push(@put_in(group, owner, chunk))
@@ -173,9 +174,10 @@ pub fn Store.truncate(edit self, edit contents: Contents, size: Size) {
     index = size / group_size
     kept = size % group_size
     checksum = crc.crc32c(0, @read(contents, size - kept, kept))
-    extent = @space.shrink(contents.pieces[index].extent, block_count(kept))
-    contents.pieces[index] = Piece { extent, size: kept, checksum }
-    @note_release(extent.group)
+    piece = Piece { ..contents.pieces[index], stored: kept, size: kept, checksum }
+    @space.shrink(contents.pieces[index].extent(), piece.extent())
+    contents.pieces[index] = piece
+    @note_release(piece.group())
   }
 
   @release(Contents { pieces: contents.pieces.split_off(piece_count(size)) })
@@ -185,7 +187,7 @@ pub fn Store.release(edit self, contents: Contents) {
   for piece in contents.pieces { @release_piece(piece) }
 }
 
-fn Store.release_piece(edit self, piece: Piece) { @release_extent(piece.extent) }
+fn Store.release_piece(edit self, piece: Piece) { @release_extent(piece.extent()) }
 
 fn Store.release_extent(edit self, extent: Extent) {
   @space.release(extent)
@@ -208,11 +210,15 @@ fn Store.free_group(self, near: Size) -> Size {
 }
 
 fn Store.put_in(edit self, group: Size, owner: Owner, bytes: [u8]) -> Piece {
-  @cache.make_room(block_count(bytes.size), each => @space.free_blocks(each))
   extent = @space.allocate(owner, group, block_count(bytes.size))
+  @write_extent(extent, bytes)
+  Piece.of(extent.first_block() * block_size, bytes, :loose)
+}
+
+fn Store.write_extent(edit self, extent: Extent, bytes: [u8]) {
+  @cache.make_room(extent.count, group => @space.free_blocks(group))
   @cache.write(extent, bytes)
-  @note_change(group, extent.mask())
-  Piece { extent, size: bytes.size, checksum: crc.crc32c(0, bytes) }
+  @note_change(extent.group, extent.mask())
 }
 
 fn Store.flush(edit self) { @cache.flush(group => @space.free_blocks(group)) }

@@ -64,7 +64,7 @@ test "reading one piece brings in its whole group" {
 test "a piece that has changed on the disk is reported as damaged" {
   var store = Store.new(SimulatedDisk.new(4 * group_size), 4), contents = Contents {}
   store.write(edit contents, owner, 0, "kaixo")
-  store.cache.write(contents.pieces[0].extent, "kaixO")
+  store.cache.write(contents.pieces[0].extent(), "kaixO")
   expect store.read_all(contents) fails :damaged
 }
 

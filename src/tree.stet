@@ -1,11 +1,11 @@
 // A volume's names and records, as they're held in memory. Nothing here reaches the device.
 
-part catalog, edits, open_files, records, tails
+part catalog, edits, open_files, parts, records
 
 import cursor { Cursor }
 import ./contents { Contents, Piece }
 import ./errors { Error }
-import ./geometry { group_blocks, group_size }
+import ./geometry { group_size }
 import ./listing {
   Changes, Entry, FileId, Listing, NamedEntry, Record, decode_change, decode_name, encode_change,
   is_name, put_number,
