@@ -3,15 +3,15 @@
 
 pub module
 
-part files, folders, handles, names, regrouping, scanning
+part files, folders, handles, names, packing, regrouping, scanning
 
-import ./src/cache
+import ./src/cache { BlockSet, count_blocks }
 import ./src/contents { Piece, max_address_size, piece_count }
 import ./src/device
 import ./src/errors
-import ./src/geometry { group_blocks }
+import ./src/geometry { Run, group_blocks }
 import ./src/space { FolderId }
-import ./src/store { Loaded, Packer, Store }
+import ./src/store { Loaded, Packer, Store, blocks_in }
 import ./src/tree {
   Location, Part, Place, Tree, changes_weight, folder_weight, name_weight, root, row_weight,
 }

@@ -7,13 +7,16 @@ part of folderfs
 // If it fails partway, no file is harmed, and it can be called again.
 pub fn Volume.regroup(edit self) fails Error {
   @check_running()
-  for folder in @tree.to_regroup.keys() { @gather(folder) }
+  @gather_all(@tree.to_regroup.keys())
   @sync()
 }
 
 // Regroups one folder, and syncs. With `folders_to_regroup`, it lets a program work in short turns.
 pub fn Volume.regroup_folder(edit self, path: Str) fails Error {
-  @gather(@find_folder(path))
+  folder = @find_folder(path)
+  @load_whole_folder(folder)
+  var sweep = Sweep {}
+  @gather(folder, edit sweep)
   @sync()
 }
 
@@ -23,97 +26,105 @@ pub fn Volume.folders_to_regroup(self) -> List<Text> fails Error {
   @tree.to_regroup.map(folder => @tree.path_of(folder)).sorted()
 }
 
-// The parts that are to move. They're added to the end of the folder's groups if it has a
-// `last_group` that stays. Otherwise they and the listing are rewritten in a new run of groups.
-data Plan { folder: FolderId, parts: List<Part>, last_group: Size? }
+// One call of `regroup`. The `small` folders are rewritten one after another, from `next_group` on,
+// since that takes less time than a seek to each would. They'll need about `groups_left`.
+type Sweep { small: Set<FolderId> = Set(), next_group: Size? = none, groups_left: Int = 0 }
 
-fn Plan.pieces(self) -> List<Piece> { @parts.map(each => each.piece) }
-
-fn Volume.plan(self, folder: FolderId) -> Plan {
-  parts = @tree.parts_of(folder)
-  is_settled = parts.map(each => {
-    each.piece.form != :loose and not @store.is_stray(each.piece, :folder(folder))
-  })
-
-  var staying = copy @tree.folders[folder].saved_listing.pieces, moving = List<Part>()
-  for index, each in parts {
-    if is_settled[index] { staying.push(each.piece) } else { moving.push(each) }
+// The folders are done in batches. All that a batch moves is read in one pass over the disk, and
+// then written in another.
+fn Volume.gather_all(edit self, changed: [FolderId]) {
+  var sweep = Sweep { small: @small_folders_among(changed) }
+  for folder in sweep.small {
+    sweep.groups_left += @store.space.holding_size(:folder(folder))
   }
 
-  if not @tree.unsaved.has(folder)
-      and not @tree.listings[folder].has_many_changes(more: moving.size)
-      and not store.is_scattered(staying)
-      and staying.map(piece => piece.group()).max() is some(last_group) {
-    addition = Plan { folder, parts: moving, last_group }
-    if @can_add(addition, last_group) { return addition }
+  folders =
+    Set.of(changed).union(sweep.small).keys().sorted_by(id => (sweep.small.has(id), Int(id)))
+  @load_listings(folders)
+
+  var batch = Batch {}
+  for folder in folders {
+    if not @tree.listings.has(folder) and not @tree.to_regroup.has(folder) { continue }
+    @load_listing(folder)
+    blocks = blocks_in(@plan(folder, sweep).pieces())
+    if not batch.has_room(blocks, @store.cache.max_blocks) {
+      @gather_batch(replace(edit batch, Batch {}), edit sweep)
+      @store.write_back()
+    }
+
+    batch.add(folder, blocks)
   }
 
-  Plan { folder, parts, last_group: none }
+  @gather_batch(batch, edit sweep)
 }
 
-// Whether a plan's parts would be near enough to the end of their folder.
-fn Volume.can_add(self, plan: Plan, last_group: Size) -> Bool {
-  if plan.parts.is_empty() { return true }
-  count = store.packed_group_count(plan.pieces())
-  @store.space.find_run(count, last_group) is some(group)
-    and group > last_group
-    and cache.is_near(last_group, group)
+fn Volume.gather_batch(edit self, batch: Batch, edit sweep: Sweep) {
+  @store.prefetch(batch.blocks)
+  for folder in batch.folders { @gather(folder, edit sweep) }
 }
 
-fn Volume.gather(edit self, folder: FolderId) {
-  @load_whole_folder(folder)
-  plan = @plan(folder)
-  if @start_packing(plan) is some(packer) { @pack(plan, packer) } else { @bring_strays_home(plan) }
-
-  @tree.mark_regrouped(folder)
-}
-
-// Returns none if the disk has no room for a plan, or no run of free groups that's long enough.
-fn Volume.start_packing(edit self, plan: Plan) -> Packer? {
-  var count = store.packed_group_count(plan.pieces())
-  if plan.last_group is some(last_group) {
-    return if @has_room(count, 0) { Packer.new(:folder(plan.folder), last_group + 1) } else { none }
-  }
-
-  // The listing grows if the new addresses take more bytes than the old.
-  @tree.merge_listing(plan.folder)
-  count += piece_count(@tree.listings[plan.folder].rows.size + plan.parts.size * max_address_size)
-  if @spare_run(count) is none { @reclaim() }
-  Packer.new(:folder(plan.folder), try @spare_run(count))
-}
-
-fn Volume.spare_run(self, count: Size) -> Size? {
-  if @has_room(count, 0) { @store.space.find_spot(count) } else { none }
-}
-
-// A part that can't be read is only a failure if it had to move.
-fn Volume.pack(edit self, plan: Plan, take start: Packer) {
-  var packer = start, problem: Error? = none
-  for index, outcome in @store.pack_pieces(edit packer, plan.pieces()) {
-    moved = plan.parts[index]
-    match outcome {
-      :moved(piece) => @tree.replace_part(moved, piece)
-      :unreadable(e) => if @store.is_stray(moved.piece, :folder(plan.folder)) { problem = e }
+// Returns the small ones, and any other small folders that lie just between them. Those are read
+// anyway, and would be left stranded.
+fn Volume.small_folders_among(self, folders: [FolderId]) -> Set<FolderId> {
+  space = @store.space
+  var small = Set.of(folders.filter(folder => space.is_small(folder)))
+  groups = small.keys().flat_map(folder => space.groups_of(:folder(folder))).sorted()
+  for index in 1..groups.size {
+    if not cache.is_near(groups[index - 1], groups[index]) { continue }
+    for between in groups[index - 1] + 1..groups[index] {
+      if space.groups.get(between)?.owner is some(:folder(other))
+          and space.is_small(other)
+          and @tree.folders.has(other) {
+        small.add(other)
+      }
     }
   }
 
-  if plan.last_group is none {
-    @tree.merge_listing(plan.folder)
-    @store.release(@tree.folders[plan.folder].saved_listing)
-    saved = @store.pack_bytes(edit packer, @tree.listings[plan.folder].rows)
-    @tree.mark_saved(plan.folder, saved)
-  }
-
-  @store.finish_packing(edit packer)
-  if problem is some(e) { fail e }
+  small
 }
 
-// Does only what the rule of one folder to a group needs, in as little room as it can.
-fn Volume.bring_strays_home(edit self, plan: Plan) {
-  strays = plan.parts.filter(each => @store.is_stray(each.piece, :folder(plan.folder)))
-  pieces = strays.map(stray => stray.piece)
-  for index, stray in strays {
-    @make_room(1)
-    @tree.replace_part(stray, @store.move_home(pieces, index, :folder(plan.folder)))
+// Loads those that it can, along with the small folders' files.
+fn Volume.load_listings(edit self, folders: [FolderId]) {
+  var batch = Batch {}
+  for folder in folders {
+    if @tree.listings.has(folder) { continue }
+    blocks = @blocks_to_list(folder)
+    if not batch.has_room(blocks, @store.cache.max_blocks) {
+      @load_batch(replace(edit batch, Batch {}))
+    }
+
+    batch.add(folder, blocks)
+  }
+
+  @load_batch(batch)
+}
+
+fn Volume.load_batch(edit self, batch: Batch) {
+  @store.prefetch(batch.blocks)
+  for folder in batch.folders {
+    @load_listing(folder) catch _ {}
+  }
+}
+
+// A small folder's files take less time to read with its listing than another request would.
+fn Volume.blocks_to_list(self, folder: FolderId) -> BlockSet {
+  listing = @tree.folders[folder].saved_listing
+  if not @store.space.is_small(folder) { return blocks_in(listing.pieces) }
+  @store.blocks_with(:folder(folder), listing)
+}
+
+// Some folders, and the blocks that are read for them.
+type Batch { folders: List<FolderId> = [], blocks: BlockSet = Map(), count: Size = 0 }
+
+fn Batch.has_room(self, more: BlockSet, max_count: Size) -> Bool {
+  @folders.is_empty() or @count + count_blocks(more) <= max_count
+}
+
+fn Batch.add(edit self, folder: FolderId, blocks: BlockSet) {
+  @folders.push(folder)
+  for group, mask in blocks {
+    edit held = @blocks.get_or_insert(group, 0)
+    @count += (mask & ~held).count_ones()
+    held |= mask
   }
 }

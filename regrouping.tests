@@ -117,3 +117,23 @@ test "regrouping leaves a damaged file where it is, unless it has to move" {
   expect volume.regroup() fails :damaged
   expect volume.folders_to_regroup().has("/es")
 }
+
+test "many small folders are regrouped in one pass, with those that lie between them" {
+  folders = List.filled_by(30, number => "{number}")
+  var volume = new_volume(256, folders.map(folder => folder[..]))
+  write_messages(edit volume, folders.map(folder => folder[..]), 20)
+  volume.regroup()
+  for number in 0..30 by 3 {
+    volume.rename("{number}/0.po", "{(number + 14) % 30}/berria.po")
+  }
+
+  remount(edit volume)
+  before = volume.device().traffic
+  volume.regroup()
+
+  // The folders are written together, and then the catalog and each header.
+  traffic = volume.device().traffic.since(before)
+  expect traffic.reads == 1 and traffic.writes == 4
+  groups = folders.flat_map(folder => volume.details("{folder}/1.po").groups)
+  expect groups == List.filled_by(30, index => groups[0] + index)
+}

@@ -27,6 +27,12 @@ pub fn add_extent(edit blocks: BlockSet, extent: Extent) {
   blocks.get_or_insert(extent.group, 0) |= extent.mask()
 }
 
+pub fn count_blocks(blocks: BlockSet) -> Size {
+  var count = 0
+  for _, mask in blocks { count += mask.count_ones() }
+  count
+}
+
 // Blocks as the device has them. Once a group has failed to read, only what's needed is asked for.
 type Clean { blocks: Blocks = Blocks.new(), has_failed: Bool = false }
 

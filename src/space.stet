@@ -8,7 +8,9 @@ import cursor { Cursor }
 import leb128
 import ./cache { max_gap }
 import ./errors { Error }
-import ./geometry { BlockCount, BlockOffset, Extent, blocks_of, find_hole, group_blocks, has_block }
+import ./geometry {
+  BlockCount, BlockOffset, Extent, Run, blocks_of, find_hole, group_blocks, has_block,
+}
 import ./header { Version, current_version }
 
 pub type FolderId = distinct Int
@@ -108,6 +110,15 @@ pub fn Space.free_blocks(self, number: Size) -> u64 {
   ~(group.used | group.pinned)
 }
 
+pub fn Space.is_free(self, run: Run) -> Bool {
+  @free.count_in(run.first, run.first + run.count) == run.count
+}
+
+pub fn Space.holding_size(self, owner: Owner) -> Size { @holdings.get(owner)?.groups.size else 0 }
+
+// Whether all of a folder takes less time to transfer than one seek.
+pub fn Space.is_small(self, folder: FolderId) -> Bool { @holding_size(:folder(folder)) <= max_gap }
+
 pub fn Space.groups_of(self, owner: Owner) -> List<Size> {
   holding = @holdings.get(owner) else return []
   holding.groups.keys()
@@ -143,7 +154,7 @@ pub fn Space.find_spot(self, count: Size) -> Size? {
 
 fn Space.slack_after(self, number: Size) -> Size {
   owner = @groups.get(number)?.owner else return 0
-  if owner is :folder(_) { slack_for(@holdings[owner].groups.size) } else { 0 }
+  if owner is :folder(_) { slack_for(@holding_size(owner)) } else { 0 }
 }
 
 // A folder is rewritten once an eighth of it has changed, and a small one whenever any of it has.

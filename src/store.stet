@@ -8,7 +8,7 @@ part commits, logging, moving
 import crc
 import cursor
 import leb128
-import ./cache { BlockSet, Cache, Capacity, add_extent, is_near, max_gap }
+import ./cache { BlockSet, Cache, Capacity, add_extent, count_blocks, is_near, max_gap }
 import ./contents { Contents, Piece, block_count, extent_at, piece_count }
 import ./device { Device, block_size }
 import ./errors { Error }
@@ -79,11 +79,27 @@ fn Store.fetch_groups(edit self, take needed: BlockSet) {
   @cache.fetch(needed, max_span: 2 * @cache.max_blocks / group_blocks)
 }
 
+// The blocks in use in an owner's groups, and in those of some contents.
+pub fn Store.blocks_with(self, owner: Owner, contents: Contents) -> BlockSet {
+  groups = @space.groups_of(owner) + contents.pieces.map(piece => piece.group())
+  Map.of(groups, group => (group, @space.used_blocks(group)))
+}
+
 // Fetches an owner's groups together with those of some contents, if the cache can hold them all.
 pub fn Store.fetch_holding(edit self, owner: Owner, contents: Contents) {
-  groups = @space.groups_of(owner) + contents.pieces.map(piece => piece.group())
-  needed = Map.of(groups, group => (group, @space.used_blocks(group)))
-  if needed.values().sum(mask => mask.count_ones()) <= @cache.max_blocks { @fetch_groups(needed) }
+  needed = @blocks_with(owner, contents)
+  if count_blocks(needed) <= @cache.max_blocks { @fetch_groups(needed) }
+}
+
+pub fn blocks_in(pieces: [Piece]) -> BlockSet {
+  var blocks = BlockSet()
+  for piece in pieces { add_extent(edit blocks, piece.extent()) }
+  blocks
+}
+
+// Fetches just these blocks, if the cache can hold them all.
+pub fn Store.prefetch(edit self, blocks: BlockSet) {
+  if count_blocks(blocks) <= @cache.max_blocks { @cache.fetch(blocks) }
 }
 
 // Returns `size` bytes from `offset` on, or fewer if the contents end first.
@@ -219,6 +235,11 @@ fn Store.write_extent(edit self, extent: Extent, bytes: [u8]) {
   @cache.make_room(extent.count, group => @space.free_blocks(group))
   @cache.write(extent, bytes)
   @note_change(extent.group, extent.mask())
+}
+
+// Writes the dirty blocks now, to free their memory.
+pub fn Store.write_back(edit self) {
+  @cache.make_room(@cache.max_blocks, group => @space.free_blocks(group))
 }
 
 fn Store.flush(edit self) { @cache.flush(group => @space.free_blocks(group)) }

@@ -1,0 +1,115 @@
+// Deciding which of a folder's parts to move, and moving them.
+
+part of folderfs
+
+// The parts that are to move. They're added to the end of the folder's groups if it has a
+// `last_group` that stays. Otherwise they and the listing are rewritten in a new run of groups.
+data Plan { folder: FolderId, parts: List<Part>, last_group: Size? }
+
+fn Plan.pieces(self) -> List<Piece> { @parts.map(each => each.piece) }
+
+fn Volume.plan(self, folder: FolderId, sweep: Sweep) -> Plan {
+  parts = @tree.parts_of(folder)
+  if sweep.small.has(folder) { return Plan { folder, parts, last_group: none } }
+  is_settled = parts.map(each => {
+    each.piece.form != :loose and not @store.is_stray(each.piece, :folder(folder))
+  })
+
+  var staying = copy @tree.folders[folder].saved_listing.pieces, moving = List<Part>()
+  for index, each in parts {
+    if is_settled[index] { staying.push(each.piece) } else { moving.push(each) }
+  }
+
+  if not @tree.unsaved.has(folder)
+      and not @tree.listings[folder].has_many_changes(more: moving.size)
+      and not store.is_scattered(staying)
+      and staying.map(piece => piece.group()).max() is some(last_group) {
+    addition = Plan { folder, parts: moving, last_group }
+    if @can_add(addition, last_group) { return addition }
+  }
+
+  Plan { folder, parts, last_group: none }
+}
+
+// Whether a plan's parts would be near enough to the end of their folder.
+fn Volume.can_add(self, plan: Plan, last_group: Size) -> Bool {
+  offset = @store.space.free_end(:folder(plan.folder), last_group) else group_blocks
+  if plan.parts.sum(each => Int(each.piece.stored)) <= group_size - offset * block_size {
+    return true
+  }
+
+  count = store.packed_group_count(plan.pieces())
+  @store.space.find_run(count, last_group) is some(group)
+    and group > last_group
+    and cache.is_near(last_group, group)
+}
+
+fn Volume.gather(edit self, folder: FolderId, edit sweep: Sweep) {
+  plan = @plan(folder, sweep)
+  if @start_packing(plan, sweep) is some(start) {
+    var packer = start
+    @pack(plan, edit packer)
+    if sweep.small.has(folder) {
+      sweep.next_group = packer.next_group
+      sweep.groups_left -= @store.space.holding_size(:folder(folder))
+    }
+  } else {
+    @bring_strays_home(plan)
+  }
+
+  @tree.mark_regrouped(folder)
+}
+
+// Returns none if the disk has no room for a plan, or no run of free groups that's long enough.
+fn Volume.start_packing(edit self, plan: Plan, sweep: Sweep) -> Packer? {
+  var count = store.packed_group_count(plan.pieces())
+  if plan.last_group is some(last_group) {
+    return if @has_room(count, 0) { Packer.new(:folder(plan.folder), last_group + 1) } else { none }
+  }
+
+  // The listing grows if the new addresses take more bytes than the old.
+  @tree.merge_listing(plan.folder)
+  count += piece_count(@tree.listings[plan.folder].rows.size + plan.parts.size * max_address_size)
+  if @spare_run(plan.folder, count, sweep) is none { @reclaim() }
+  Packer.new(:folder(plan.folder), try @spare_run(plan.folder, count, sweep))
+}
+
+fn Volume.spare_run(self, folder: FolderId, count: Size, sweep: Sweep) -> Size? {
+  if not @has_room(count, 0) { return none }
+  space = @store.space
+  if not sweep.small.has(folder) { return space.find_spot(count) }
+  if sweep.next_group is some(next) and space.is_free(Run { first: next, count }) { return next }
+  space.find_spot(count + max(sweep.groups_left, 0)) else space.find_spot(count)
+}
+
+// A part that can't be read is only a failure if it had to move.
+fn Volume.pack(edit self, plan: Plan, edit packer: Packer) {
+  var problem: Error? = none
+  for index, outcome in @store.pack_pieces(edit packer, plan.pieces()) {
+    moved = plan.parts[index]
+    match outcome {
+      :moved(piece) => @tree.replace_part(moved, piece)
+      :unreadable(e) => if @store.is_stray(moved.piece, :folder(plan.folder)) { problem = e }
+    }
+  }
+
+  if plan.last_group is none {
+    @tree.merge_listing(plan.folder)
+    @store.release(@tree.folders[plan.folder].saved_listing)
+    saved = @store.pack_bytes(edit packer, @tree.listings[plan.folder].rows)
+    @tree.mark_saved(plan.folder, saved)
+  }
+
+  @store.finish_packing(edit packer)
+  if problem is some(e) { fail e }
+}
+
+// Does only what the rule of one folder to a group needs, in as little room as it can.
+fn Volume.bring_strays_home(edit self, plan: Plan) {
+  strays = plan.parts.filter(each => @store.is_stray(each.piece, :folder(plan.folder)))
+  pieces = strays.map(stray => stray.piece)
+  for index, stray in strays {
+    @make_room(1)
+    @tree.replace_part(stray, @store.move_home(pieces, index, :folder(plan.folder)))
+  }
+}
