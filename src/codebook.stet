@@ -1,0 +1,174 @@
+// Compresses small files, each by itself, with a list of common tokens that the whole volume
+// shares. So a file can be read, moved or lost without its neighbors.
+//
+// A token is a string of bytes, and every single byte is one. Its code is a class, and then its
+// position in that class. The most common tokens have a class to themselves, and so the shortest
+// codes.
+
+import cursor { Cursor }
+import leb128
+import ./errors { Error }
+import ./matcher { Matcher }
+
+pub const max_token_size = 16
+pub const max_tokens = 1 << 15
+
+const class_bits = 6
+const class_count = 1 << class_bits
+
+type PositionBits = u8 where it <= 15
+type TokenSize = u8 where 1 <= it <= max_token_size
+
+// It has up to 2^`bits` tokens, from `first` on.
+data Class { first: u32, bits: PositionBits }
+
+pub type Codebook {
+  tokens: List<[u8; max_token_size]> = [],
+  sizes: List<TokenSize> = [],
+  classes: [Class; class_count] = [Class { first: 0, bits: 0 }; class_count],
+}
+
+pub data Counted { token: List<u8>, count: Size }
+
+// Gives each class about the same share of the counts.
+pub fn Codebook.new(take counted: List<Counted>) -> Codebook {
+  require 256 <= counted.size <= max_tokens
+
+  counted.sort_by_int(each => -each.count)
+  var codebook = Codebook {}, sums: List<Int> = [0], first = 0
+  for each in counted {
+    codebook.add_token(each.token)
+    sums.push(sums[sums.size - 1] + each.count + 1)
+  }
+
+  for class in 0..class_count {
+    bits = position_bits(sums[min(first, counted.size)..], class_count - class)
+    codebook.classes[class] = Class { first: u32(first), bits: u8(bits) }
+    first += 1 << bits
+  }
+
+  codebook
+}
+
+// Sizes the next class, from the running sums of the counts that are left. The last takes them all.
+fn position_bits(sums: [Int], classes_left: Size) -> Int {
+  left = sums.size - 1
+  share = (sums[left] - sums[0]) / classes_left
+  var bits = 0
+  while 1 << bits < left and (classes_left == 1 or 4 * (sums[1 << bits] - sums[0]) < 3 * share) {
+    bits += 1
+  }
+
+  bits
+}
+
+fn Codebook.add_token(edit self, token: [u8]) {
+  var padded = [u8(0); max_token_size]
+  padded[..token.size].copy_from(token)
+  @tokens.push(padded)
+  @sizes.push(u8(token.size))
+}
+
+pub fn Codebook.size(self) -> Size { @tokens.size }
+
+pub fn Codebook.token(self, index: Size) -> [u8] { @tokens[index][..@sizes[index]] }
+
+pub fn Codebook.encode(self, edit out: List<u8>) {
+  for class in @classes { out.push(class.bits) }
+  leb128.put(edit out, u64(@size()))
+  for index in 0..@size() { cursor.put_length_prefixed(edit out, @token(index)) }
+}
+
+pub fn Codebook.decode(edit input: Cursor) -> Codebook {
+  var codebook = Codebook {}, first: u32 = 0
+  for class in 0..class_count {
+    bits = PositionBits.of(input.u8()) else fail Error.damaged
+    codebook.classes[class] = Class { first, bits }
+    first += u32(1) << bits
+  }
+
+  count = input.varint_size()
+  if count > min(Int(first), max_tokens) { fail Error.damaged }
+  codebook.tokens.reserve_exact(count)
+  for _ in 0..count {
+    token = input.length_prefixed()
+    if not (1 <= token.size <= max_token_size) { fail Error.damaged }
+    codebook.add_token(token)
+  }
+
+  codebook
+}
+
+// `expand` may write this far past the size that it's asked for.
+pub const expansion_margin = 2 * max_token_size
+
+// Writes the first `size` bytes that some codes stand for. Returns how many bytes of codes that
+// took.
+pub fn Codebook.expand(self, codes: [u8], size: Size, edit out: [u8]) -> Size fails Error {
+  require size + expansion_margin <= out.size
+
+  var bit: Size = 0, done: Size = 0
+
+  // One load holds two codes.
+  while done + max_token_size < size and bit / 8 + 8 <= codes.size {
+    word = codes.load_le64(bit / 8) >> (bit % 8)
+    taken = @expand_one(word, edit out, edit done)
+    bit += taken + @expand_one(word >> taken, edit out, edit done)
+  }
+
+  while done < size {
+    rest = codes.slice(bit / 8, codes.size) else fail Error.damaged
+    bit += @expand_one(rest.first_items(8).load_le64_padded() >> (bit % 8), edit out, edit done)
+  }
+
+  if bit > 8 * codes.size { fail Error.damaged }
+  bit.ceil_div(8)
+}
+
+// Writes the token whose code is in a word's low bits, and returns how many bits that is.
+inline fn Codebook.expand_one(self, word: u64, edit out: [u8], edit done: Size) -> Int {
+  class = @classes[Int(word % class_count)]
+  index = Int(class.first) + Int((word >> class_bits) & ((u64(1) << class.bits) - 1))
+  if index >= @tokens.size { fail Error.damaged }
+  out[done..done + max_token_size].copy_from(@tokens[index])
+  done += @sizes[index]
+  class_bits + Int(class.bits)
+}
+
+data Code { value: u32, bits: u8 }
+
+// It takes much more memory than its codebook, so it's only kept while it's needed.
+pub type Compressor { matcher: Matcher, codes: List<Code>, costs: List<u8> }
+
+pub fn Compressor.new(codebook: Codebook) -> Compressor {
+  var codes = List<Code>()
+  for number, class in codebook.classes {
+    for position in 0..min(1 << class.bits, codebook.size() - codes.size) {
+      codes.push(Code {
+        value: u32(position << class_bits | number),
+        bits: class_bits + class.bits,
+      })
+    }
+  }
+
+  Compressor {
+    matcher: Matcher.new(List.filled_by(codebook.size(), i => codebook.token(i))),
+    costs: codes.map(c => c.bits),
+    codes,
+  }
+}
+
+// Adds the codes for some bytes to `out`.
+pub fn Compressor.compress(self, bytes: [u8], edit out: List<u8>) {
+  var pending: u64 = 0, count = 0
+  @matcher.split_cheaply(bytes, @costs, token => {
+    pending |= u64(@codes[token].value) << count
+    count += @codes[token].bits
+    if count >= 32 {
+      out.put_le32(u32.wrap(pending))
+      (pending, count) = (pending >> 32, count - 32)
+    }
+  })
+
+  out.extend(pending.le_bytes()[..count.ceil_div(8)])
+}
