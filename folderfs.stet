@@ -3,10 +3,11 @@
 
 pub module
 
-part files, folders, handles, names, packing, regrouping, scanning
+part files, folders, handles, names, packing, regrouping, sampling, scanning
 
 import ./src/cache { BlockSet, count_blocks }
-import ./src/contents { Piece, max_address_size, piece_count }
+import ./src/codebook { max_codebook_size }
+import ./src/contents { Contents, Piece, max_address_size, piece_count }
 import ./src/device
 import ./src/errors
 import ./src/geometry { Run, group_blocks }

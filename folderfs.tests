@@ -1,4 +1,5 @@
-import ./helpers { message, names_in, new_volume, remount, write_messages }
+import ./src/training { train }
+import ./helpers { pattern, message, names_in, new_volume, remount, write_messages }
 
 test "a disk that's too small isn't formatted, and a blank one isn't mounted" {
   disk = SimulatedDisk.new(each(0, 511, group_size, 14 * group_size))
@@ -108,6 +109,7 @@ pub fn expect_exact_accounts<D: Device>(edit volume: Volume<D>) fails Error {
     }
   }
 
+  pieces.extend(volume.store.saved_codebook.pieces)
   if volume.store.journal_run is some(run) {
     for group in run.first..run.first + run.count {
       pieces.push(Piece.of(group * group_size, [u8(0); group_size], :loose))
@@ -140,4 +142,11 @@ pub fn expect_exact_accounts<D: Device>(edit volume: Volume<D>) fails Error {
 
 pub fn journal_start<D: Device>(volume: Volume<D>) -> Size? {
   volume.store.journal_run.map(run => run.first * group_size)
+}
+
+// Gives a volume a codebook that suits `pattern`, without waiting for it to have enough files.
+pub fn add_codebook<D: Device>(edit volume: Volume<D>) fails Error {
+  if volume.store.saved_codebook.pieces.is_empty() and volume.has_room(1, 0) {
+    volume.store.adopt_codebook(train(pattern(4096)))
+  }
 }

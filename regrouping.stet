@@ -15,6 +15,7 @@ pub fn Volume.regroup(edit self) fails Error {
 pub fn Volume.regroup_folder(edit self, path: Str) fails Error {
   folder = @find_folder(path)
   @load_whole_folder(folder)
+  @train_if_due([folder])
   var sweep = Sweep {}
   @gather(folder, edit sweep)
   @sync()
@@ -41,6 +42,7 @@ fn Volume.gather_all(edit self, changed: [FolderId]) {
   folders =
     Set.of(changed).union(sweep.small).keys().sorted_by(id => (sweep.small.has(id), Int(id)))
   @load_listings(folders)
+  @train_if_due(folders)
 
   var batch = Batch {}
   for folder in folders {

@@ -1,3 +1,4 @@
+import random
 import ./helpers { cold_reads, message, new_volume, pattern, remount, write_messages }
 
 test "a moved file stays in its old group until regrouping, even after a remount" {
@@ -136,4 +137,34 @@ test "many small folders are regrouped in one pass, with those that lie between 
   expect traffic.reads == 1 and traffic.writes == 4
   groups = folders.flat_map(folder => volume.details("{folder}/1.po").groups)
   expect groups == List.filled_by(30, index => groups[0] + index)
+}
+
+test "text is compressed once there's enough of it, and can still be cut short and written to" {
+  var volume = new_volume(160)
+  write_messages(edit volume, ["/"], 32 * 64)
+  volume.regroup()
+  remount(edit volume)
+  expect volume.search("/", "999. mezua") == ["1999.po", "999.po"]
+  expect volume.tree.parts_of(root).all(each => each.piece.stored < each.piece.size / 2)
+  handle = volume.open("7.po")
+  volume.resize(handle, 10)
+  expect volume.read_file("7.po") == message(7)[..10]
+  volume.write_at(handle, 8, "kaixo")
+  expect volume.read_file("7.po") == message(7)[..8] + "kaixo"
+  expect_exact_accounts(edit volume)
+
+  // The codebook goes with the last file.
+  volume.close(handle)
+  for item in volume.list("/") { volume.remove(item.name) }
+  remount(edit volume)
+  expect volume.store.saved_codebook.pieces.is_empty()
+}
+
+test "random bytes get no codebook, and another isn't tried until there's much more" {
+  var volume = new_volume(160), rng = random.new(1)
+  for number in 0..32 * 64 { volume.write_file("{number}", rng.bytes(20)) }
+  volume.regroup()
+  remount(edit volume)
+  expect volume.store.saved_codebook.pieces.is_empty()
+  expect not volume.store.wants_codebook(127) and volume.store.wants_codebook(4 * 40)
 }

@@ -10,7 +10,12 @@ import ./src/faults { FaultyDisk }
 
 const small_cache = Options { cache_groups: 3 }
 
-type Run<D: Device> { volume: Volume<D>, handles: List<Handle> = [], model: Model = Model {} }
+type Run<D: Device> {
+  volume: Volume<D>,
+  handles: List<Handle> = [],
+  model: Model = Model {},
+  compresses: Bool = false,
+}
 
 fn Run.call(edit self, step: Step) {
   match step {
@@ -26,7 +31,10 @@ fn Run.call(edit self, step: Step) {
       @volume.write_at(@handles[handle], offset, pattern(size, seed))
     :resize(handle, size) => @volume.resize(@handles[handle], size)
     :sync => @volume.sync()
-    :regroup => @volume.regroup()
+    :regroup => {
+      if @compresses { folderfs.add_codebook(edit @volume) }
+      @volume.regroup()
+    }
   }
 }
 
@@ -110,6 +118,22 @@ test "a volume agrees with the model, and keeps its rules" (seed: u64) {
       run = Run { volume, model: Model { ..run.model, handles: [] } }
     }
   }
+}
+
+test "compressed files agree with the model too, on a disk that may be full" (seed: u64) {
+  var rng = random.new(seed)
+  volume = format(SimulatedDisk.new((24 + rng.below(60)) * group_size), small_cache)
+  var run = Run { volume, compresses: true }
+  for number in 1..=60 {
+    step = if number % 6 == 0 { Step.regroup } else { run.model.choose_step(edit rng) }
+    run.take_step(step) catch :no_space { continue }
+    if step == :regroup { run.expect_one_folder_in_each_group() }
+  }
+
+  run.expect_records_and_handles()
+  var again = mount(run.volume.unmount())
+  expect snapshot_of(edit again) == run.model.snapshot()
+  folderfs.expect_exact_accounts(edit again)
 }
 
 test "a full disk refuses only what needs room, and a refusal changes nothing" (seed: u64) {

@@ -161,6 +161,8 @@ fn Cache.read_alone(edit self, extent: Extent) {
   @edit_clean(extent.group, (edit clean) => clean.blocks.put(extent, transfer))
 }
 
+pub fn Cache.forget_clean(edit self, group: Size) { @clean.remove(group) }
+
 // Says which of a group's blocks still matter, so that the rest are never written.
 pub fn Cache.retain(edit self, group: Size, mask: u64) {
   if mask == 0 { @clean.remove(group) }

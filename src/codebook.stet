@@ -13,6 +13,9 @@ import ./matcher { Matcher }
 pub const max_token_size = 16
 pub const max_tokens = 1 << 15
 
+// The most bytes that saving a codebook takes.
+pub const max_codebook_size = class_count + leb128.max_size + max_tokens * (1 + max_token_size)
+
 const class_bits = 6
 const class_count = 1 << class_bits
 

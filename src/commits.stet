@@ -1,5 +1,5 @@
-// A commit stores the catalog, which is the table of groups and then the caller's own bytes, and
-// points the headers at it.
+// A commit stores the catalog, which is the table of groups, the codebook's place and then the
+// caller's own bytes, and points the headers at it.
 
 part of store
 
@@ -26,6 +26,7 @@ pub fn Store.load(edit self) -> Loaded {
 
     var input = cursor.new(bytes)
     @space.decode(edit input, header.version)
+    if header.version > 1 { @load_codebook(edit input) }
     @metadata_size = input.rest.size
     @journal_run = header.journal
     records = if header.journal is some(run) { read_records(run, edit @cache) } else { [] }
@@ -73,6 +74,8 @@ fn Store.read_newest_header(edit self) -> Header {
 // Makes all that has been stored durable, together with `bytes`. If a journal is wanted, the
 // caller has made sure of room for it.
 pub fn Store.commit(edit self, bytes: [u8], wants_journal: Bool = false) {
+  @compressor = none
+  @drop_unused_codebook()
   @replace_journal(wants_journal)
   header = @save_catalog(bytes)
   @flush()
@@ -93,6 +96,7 @@ fn Store.save_catalog(edit self, bytes: [u8]) -> Header {
   for level in @catalog_levels.take() { @release(level) }
   var encoded = List<u8>()
   @space.encode(edit encoded)
+  @encode_codebook(edit encoded)
   encoded.extend(bytes)
   loop {
     root = @save(:no_folder, encoded)

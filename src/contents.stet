@@ -10,8 +10,8 @@ import ./geometry { BlockCount, Extent, group_blocks, group_size }
 pub type PieceSize = Int where 1 <= it <= group_size
 
 // A piece is first written loose, in whole blocks. Regrouping packs it, and then it may share its
-// first and last blocks with its neighbors.
-pub type Form = loose | packed
+// first and last blocks with its neighbors. A compressed piece is packed too.
+pub type Form = loose | packed | compressed
 
 // Bytes that are stored in one group. A piece is never written over, only replaced by another. It
 // takes `stored` bytes of the disk from `address` on, and the checksum is of those.
@@ -57,11 +57,12 @@ pub fn piece_count(size: Int) -> Int { size.ceil_div(group_size) }
 
 pub fn block_count(size: PieceSize) -> BlockCount { size.ceil_div(block_size) }
 
-// No piece is in group 0, so a block's number can't be mistaken for this.
+// No piece is in group 0, so a block's number can't be mistaken for these.
 const packed_mark = 0
+const compressed_mark = 1
 
 // The most bytes that saying where a piece is can take.
-pub const max_address_size = 1 + leb128.max_size
+pub const max_address_size = 1 + 2 * leb128.max_size
 
 // Writes the size, and then where each piece is and its checksum.
 pub fn Contents.encode(self, edit out: List<u8>) {
@@ -72,6 +73,11 @@ pub fn Contents.encode(self, edit out: List<u8>) {
       :packed => {
         out.push(packed_mark)
         leb128.put(edit out, u64(piece.address))
+      }
+      :compressed => {
+        out.push(compressed_mark)
+        leb128.put(edit out, u64(piece.address))
+        leb128.put(edit out, u64(piece.stored))
       }
     }
 
@@ -91,12 +97,18 @@ pub fn Contents.decode(edit input: Cursor) -> Contents {
 
 fn Piece.decode(edit input: Cursor, size: PieceSize) -> Piece {
   first = input.varint_size()
-  form = if first == packed_mark { Form.packed } else { Form.loose }
+  var form = Form.loose, stored = size
+  if first == packed_mark { form = :packed }
+  if first == compressed_mark { form = :compressed }
   address = match form {
     :loose => Size.of(i128(first) * block_size) else fail Error.damaged
-    :packed => input.varint_size()
+    :packed | :compressed => input.varint_size()
   }
 
-  if address % group_size + size > group_size { fail Error.damaged }
-  Piece { address, stored: size, size, checksum: input.le32(), form }
+  if form == :compressed {
+    stored = PieceSize.of(input.varint_size()) else fail Error.damaged
+  }
+
+  if address % group_size + stored > group_size { fail Error.damaged }
+  Piece { address, stored, size, checksum: input.le32(), form }
 }

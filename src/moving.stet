@@ -91,9 +91,10 @@ pub fn Store.pack_pieces(edit self, edit packer: Packer, pieces: [Piece]) -> Lis
 
 // Adds a piece's bytes to `out`, and releases it. Returns it as it'll be, but for its address.
 fn Store.take_piece(edit self, pieces: [Piece], index: Size, edit out: List<u8>) -> Outcome {
-  out.extend(@read_piece(pieces, index) catch e { return :unreadable(e) })
+  @fetch_piece(pieces, index)
+  moved = @compress(pieces[index], edit out) catch e { return :unreadable(e) }
   @release_piece(pieces[index])
-  :moved(Piece { ..pieces[index], form: :packed })
+  :moved(moved)
 }
 
 pub fn Store.pack_bytes(edit self, edit packer: Packer, bytes: [u8]) -> Contents {

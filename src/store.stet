@@ -3,19 +3,21 @@
 // It knows nothing of names. Its caller makes sure of a free group for each piece that it stores.
 // Each method does its reads before its changes, so a failed read changes nothing.
 
-part commits, logging, moving
+part commits, compressing, logging, moving
 
 import crc
-import cursor
+import cursor { Cursor }
 import leb128
 import ./cache { BlockSet, Cache, Capacity, add_extent, count_blocks, is_near, max_gap }
-import ./contents { Contents, Piece, block_count, extent_at, piece_count }
+import ./codebook { Codebook, Compressor, expansion_margin }
+import ./contents { Contents, Piece, PieceSize, block_count, extent_at, piece_count }
 import ./device { Device, block_size }
 import ./errors { Error }
 import ./geometry { BlockOffset, Extent, Run, extents_of, group_blocks, group_size, whole_group }
 import ./header { Header, header_slots }
 import ./journal { Journal, max_journal_groups, max_record_size, min_journal_groups, read_records }
 import ./space { Owner, Space }
+import ./training { train }
 
 pub type Store<D: Device> {
   pub readonly cache: Cache<D>,
@@ -33,6 +35,14 @@ pub type Store<D: Device> {
 
   // How many bytes the caller has given to the last commit and the records since.
   pub readonly metadata_size: Size = 0,
+
+  codebook: Codebook? = none,
+  pub readonly saved_codebook: Contents = Contents {},
+  next_training: Size = first_training,
+  compressor: Compressor? = none,
+
+  // The bytes of the compressed piece that was read last.
+  expanded: List<u8> = [],
 }
 
 pub fn Store.new(take device: D, capacity: Capacity) -> Store<D> {
@@ -44,11 +54,29 @@ pub fn Store.into_device(take self) -> D { (take @cache).into_device() }
 
 // Returns the bytes of `pieces[index]`. If that takes a request, the later pieces are fetched too.
 pub fn Store.read_piece(edit self, pieces: [Piece], index: Size) -> edit [u8] fails Error {
-  piece = pieces[index]
-  if @cache.would_fetch(piece.extent()) { @read_ahead(pieces[index..]) }
-  edit bytes = @cache.read(piece.extent())[piece.address % block_size..][..piece.stored]
+  if pieces[index].form == :compressed {
+    _ = @expand(pieces, index, pieces[index].size)
+    return @expanded[..pieces[index].size]
+  }
+
+  @fetch_piece(pieces, index)
+  read_checked(edit @cache, pieces[index])
+}
+
+fn Store.fetch_piece(edit self, pieces: [Piece], index: Size) {
+  if @cache.would_fetch(pieces[index].extent()) { @read_ahead(pieces[index..]) }
+}
+
+// Returns a piece's stored bytes.
+fn read_checked<D: Device>(edit cache: Cache<D>, piece: Piece) -> edit [u8] fails Error {
+  edit bytes = cache.read(piece.extent())[piece.address % block_size..][..piece.stored]
   if crc.crc32c(0, bytes) != piece.checksum { fail Error.damaged }
   bytes
+}
+
+// Frees the cache of the groups of some contents that won't be read again soon.
+pub fn Store.uncache(edit self, contents: Contents) {
+  for piece in contents.pieces { @cache.forget_clean(piece.group()) }
 }
 
 // Fetches the groups of the first pieces, as many as the cache can hold.
@@ -189,14 +217,20 @@ pub fn Store.truncate(edit self, edit contents: Contents, size: Size) {
   if size % group_size != 0 {
     index = size / group_size
     kept = size % group_size
-    checksum = crc.crc32c(0, @read(contents, size - kept, kept))
-    piece = Piece { ..contents.pieces[index], stored: kept, size: kept, checksum }
+    piece = @start_of(contents.pieces[index], kept)
     @space.shrink(contents.pieces[index].extent(), piece.extent())
     contents.pieces[index] = piece
     @note_release(piece.group())
   }
 
   @release(Contents { pieces: contents.pieces.split_off(piece_count(size)) })
+}
+
+// The part of a piece that holds its first `size` bytes.
+fn Store.start_of(edit self, piece: Piece, size: PieceSize) -> Piece {
+  @fetch_piece([piece], 0)
+  stored = if piece.form == :compressed { @expand([piece], 0, size) } else { size }
+  Piece { ..Piece.of(piece.address, read_checked(edit @cache, piece)[..stored], piece.form), size }
 }
 
 pub fn Store.release(edit self, contents: Contents) {
