@@ -49,8 +49,8 @@ pub fn format<D: Device>(take disk: D, options: Options = Options {}) -> Volume<
 pub fn mount<D: Device>(take disk: D, options: Options = Options {}) -> Volume<D> fails Error {
   if disk.block_count() < group_blocks { fail Error.not_formatted }
   var loaded = Store.new(disk, options.cache_groups)
-  Loaded { committed, logged } = loaded.load()
-  var volume = Volume { store: loaded, tree: Tree.decode(committed) }
+  Loaded { version, committed, logged } = loaded.load()
+  var volume = Volume { store: loaded, tree: Tree.decode(committed, version) }
   for edits in logged { volume.tree.replay(edits) }
   for unused in volume.tree.drop_nameless() { volume.store.release(unused) }
   volume
@@ -60,6 +60,7 @@ pub fn mount<D: Device>(take disk: D, options: Options = Options {}) -> Volume<D
 pub fn Volume.sync(edit self) fails Error {
   @check_running()
   if @tree.is_synced() { return }
+  @release_stale_copies()
   is_small = @tree.can_log() and @store.has_small_changes()
 
   // After a mount, the next commit may have to carry all that has been logged.
@@ -78,6 +79,7 @@ pub fn Volume.sync(edit self) fails Error {
 
 // Syncs, and frees all that only the last commit or its journal was keeping.
 fn Volume.commit(edit self, wants_journal: Bool = false) {
+  @release_stale_copies()
   @save_listings()
   catalog = @tree.encode()
   has_room = @store.journal_size() is some(count) and @has_room(2 * count, catalog.size)
@@ -88,8 +90,11 @@ fn Volume.commit(edit self, wants_journal: Bool = false) {
 
 // Commits, if that would give any groups back.
 fn Volume.reclaim(edit self) {
+  @release_stale_copies()
   if @store.space.reclaimable_count() > 0 or @store.journal_run is not none { @commit() }
 }
+
+fn Volume.release_stale_copies(edit self) { @store.release(@tree.take_stale_copies()) }
 
 // Saves each listing that has many changes. The other listings' changes go in the catalog, which
 // spares a request for each, unless the disk is too full for them.
@@ -157,6 +162,7 @@ fn Volume.has_room(self, pieces: Int, weight: Int) -> Bool {
 // Every call that adds something asks here, before it changes anything.
 fn Volume.make_room(edit self, pieces: Int = 0, weight: Int = 0) {
   if (pieces == 0 and weight <= 0) or @has_room(pieces, weight) { return }
+  @tree.drop_all_copies()
   @reclaim()
 
   // The changes of a listing that's loaded can be merged, so they need no room of their own.

@@ -116,7 +116,16 @@ pub fn expect_exact_accounts<D: Device>(edit volume: Volume<D>) fails Error {
     }
   }
 
-  for _, file in volume.tree.shared { pieces.extend(file.record.contents.pieces) }
+  pieces.extend(volume.tree.stale_copies)
+  for _, file in volume.tree.shared {
+    pieces.extend(file.record.contents.pieces)
+    for each in file.copies {
+      pieces.push(each.piece)
+      expect volume.store.space.groups[each.piece.group()].owner == :folder(each.folder)
+      expect file.names.any(name => name.folder == each.folder)
+    }
+  }
+
   expect volume.tree.weight() == weight + volume.tree.shared.size * row_weight
 
   pieces.sort_by_int(piece => piece.address)

@@ -9,10 +9,12 @@ data Plan { folder: FolderId, parts: List<Part>, last_group: Size? }
 fn Plan.pieces(self) -> List<Piece> { @parts.map(each => each.piece) }
 
 fn Volume.plan(self, folder: FolderId, sweep: Sweep) -> Plan {
-  parts = @tree.parts_of(folder)
+  // Copies are only for speed, so they mustn't fill the disk.
+  var parts = @tree.parts_of(folder)
+  if not @has_room(@store.space.group_count / 4, 0) { parts.retain(each => each.role != :new_copy) }
   if sweep.small.has(folder) { return Plan { folder, parts, last_group: none } }
   is_settled = parts.map(each => {
-    each.piece.form != :loose and not @store.is_stray(each.piece, :folder(folder))
+    each.piece.form != :loose and each.role != :new_copy and not @is_stray(each, folder)
   })
 
   var staying = copy @tree.folders[folder].saved_listing.pieces, moving = List<Part>()
@@ -29,6 +31,10 @@ fn Volume.plan(self, folder: FolderId, sweep: Sweep) -> Plan {
   }
 
   Plan { folder, parts, last_group: none }
+}
+
+fn Volume.is_stray(self, each: Part, folder: FolderId) -> Bool {
+  each.role is :own(_) and @store.is_stray(each.piece, :folder(folder))
 }
 
 // Whether a plan's parts would be near enough to the end of their folder.
@@ -85,11 +91,12 @@ fn Volume.spare_run(self, folder: FolderId, count: Size, sweep: Sweep) -> Size? 
 // A part that can't be read is only a failure if it had to move.
 fn Volume.pack(edit self, plan: Plan, edit packer: Packer) {
   var problem: Error? = none
-  for index, outcome in @store.pack_pieces(edit packer, plan.pieces()) {
+  outcomes = @store.pack_pieces(edit packer, plan.pieces(), at => plan.parts[at].role == :new_copy)
+  for index, outcome in outcomes {
     moved = plan.parts[index]
     match outcome {
-      :moved(piece) => @tree.replace_part(moved, piece)
-      :unreadable(e) => if @store.is_stray(moved.piece, :folder(plan.folder)) { problem = e }
+      :moved(piece) => @tree.replace_part(plan.folder, moved, piece)
+      :unreadable(e) => if @is_stray(moved, plan.folder) { problem = e }
     }
   }
 
@@ -106,10 +113,11 @@ fn Volume.pack(edit self, plan: Plan, edit packer: Packer) {
 
 // Does only what the rule of one folder to a group needs, in as little room as it can.
 fn Volume.bring_strays_home(edit self, plan: Plan) {
-  strays = plan.parts.filter(each => @store.is_stray(each.piece, :folder(plan.folder)))
+  strays = plan.parts.filter(each => @is_stray(each, plan.folder))
   pieces = strays.map(stray => stray.piece)
   for index, stray in strays {
     @make_room(1)
-    @tree.replace_part(stray, @store.move_home(pieces, index, :folder(plan.folder)))
+    piece = @store.move_home(pieces, index, :folder(plan.folder))
+    @tree.replace_part(plan.folder, stray, piece)
   }
 }

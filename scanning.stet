@@ -50,7 +50,11 @@ fn Volume.each_piece_in<D: Device, E>(
     end = next + file.contents.pieces.size
     if next == end { visit(file.name, [], true) }
     for index in next..end {
-      visit(file.name, @store.read_piece(pieces, index), index == end - 1)
+      if file.original is some(original) and not @store.is_readable(pieces, index) {
+        visit(file.name, @store.read_piece([original], 0), true)
+      } else {
+        visit(file.name, @store.read_piece(pieces, index), index == end - 1)
+      }
     }
 
     next = end

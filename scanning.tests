@@ -1,4 +1,4 @@
-import ./helpers { cold_reads, message, new_volume, pattern, remount, write_messages }
+import ./helpers { TestVolume, cold_reads, message, new_volume, pattern, remount, write_messages }
 import ./src/faults { FaultyDisk }
 
 test "searching thousands of files takes one request, and searching again takes none" {
@@ -57,4 +57,41 @@ test "a bad block costs only the file that's in it" {
   expect worn.search("/", "mezua") fails :device_failed("bad block")
   worn.remove("7.po")
   expect worn.search("/", "mezua").size == 99
+}
+
+// The file's oldest name is far from its other one.
+fn volume_with_link() -> TestVolume {
+  var volume = new_volume(128, ["eu", "es"])
+  for number in 0..20 { volume.write_file("eu/{number}.po", pattern(30_000, number)) }
+  volume.write_file("eu/ok", "ados")
+  volume.regroup()
+  volume.write_file("handia", pattern(12 * group_size))
+  volume.link("eu/ok", "es/ok")
+  volume.regroup()
+  volume
+}
+
+test "a linked file costs the search of its other folder no more requests, and is never stale" {
+  var volume = volume_with_link()
+  reads = cold_reads(edit volume, (edit cold) => { expect cold.search("es", "ados") == ["ok"] })
+  expect reads == 1
+  if each(true, false) {
+    volume.write_file("eu/ok", "ad")
+  } else {
+    volume.resize(volume.open("eu/ok"), 2)
+  }
+
+  expect volume.search("es", "ados").is_empty() and volume.search("es", "ad") == ["ok"]
+  expect_exact_accounts(edit volume)
+}
+
+test "a damaged copy of a linked file does no harm, and copies give way when room is short" {
+  var volume = volume_with_link()
+  address = volume.tree.shared.value_at(0).copies[0].piece.address
+  var image = copy volume.unmount().image
+  image[address] ^= 1
+  volume = mount(SimulatedDisk.of_image(image))
+  expect volume.search("es", "ados") == ["ok"]
+  expect volume.write_file("handiegia", List.filled(128 * group_size, u8(1))) fails :no_space
+  expect volume.tree.shared.value_at(0).copies.is_empty()
 }

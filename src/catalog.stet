@@ -45,16 +45,22 @@ fn Tree.encode_shared(self, edit out: List<u8>, ids: [FileId]) {
       put_number(edit out, Int(place.folder))
       cursor.put_length_prefixed(edit out, place.name)
     }
+
+    put_number(edit out, file.copies.size)
+    for each in file.copies {
+      put_number(edit out, Int(each.folder))
+      each.piece.encode(edit out)
+    }
   }
 }
 
-pub fn Tree.decode(bytes: [u8]) -> Tree {
+pub fn Tree.decode(bytes: [u8], version: Version) -> Tree {
   var tree = Tree.new(), input = cursor.new(bytes)
   {
     tree.next_id = input.varint_size()
     tree.names_weight = input.varint_size()
     tree.decode_folders(edit input)
-    tree.decode_shared(edit input)
+    tree.decode_shared(edit input, version)
     while not input.is_at_end() { tree.decode_changes(edit input) }
   } catch cursor.Error(_) {
     fail Error.damaged
@@ -81,7 +87,7 @@ fn Tree.decode_folders(edit self, edit input: Cursor) {
   }
 }
 
-fn Tree.decode_shared(edit self, edit input: Cursor) {
+fn Tree.decode_shared(edit self, edit input: Cursor, version: Version) {
   for _ in 0..input.varint_size() {
     record = Record.decode(edit input)
     if Int(record.id) >= @next_id { fail Error.damaged }
@@ -92,8 +98,24 @@ fn Tree.decode_shared(edit self, edit input: Cursor) {
     }
 
     if names.size == 1 or @shared.has(record.id) { fail Error.damaged }
-    @shared.put(record.id, SharedFile.new(record, names))
+    var file = SharedFile.new(record, names)
+    if version > 1 {
+      file.copies = @decode_copies(edit input, file.record.contents)
+    }
+
+    @shared.put(file.record.id, file)
   }
+}
+
+fn Tree.decode_copies(self, edit input: Cursor, original: Contents) -> List<FolderCopy> {
+  var copies = List<FolderCopy>()
+  for _ in 0..input.varint_size() {
+    [piece] = original.pieces else fail Error.damaged
+    folder = @decode_folder_id(edit input)
+    copies.push(FolderCopy { folder, piece: Piece.decode(edit input, piece.size) })
+  }
+
+  copies
 }
 
 fn Tree.decode_changes(edit self, edit input: Cursor) {

@@ -10,7 +10,7 @@ pub fn Store.erase_headers(edit self) {
 }
 
 // The bytes that were given to a commit, and to each record that was logged after it.
-pub data Loaded { committed: List<u8>, logged: List<List<u8>> }
+pub data Loaded { version: Version, committed: List<u8>, logged: List<List<u8>> }
 
 // Mounts the last commit, and replays its journal.
 pub fn Store.load(edit self) -> Loaded {
@@ -30,7 +30,11 @@ pub fn Store.load(edit self) -> Loaded {
     @metadata_size = input.rest.size
     @journal_run = header.journal
     records = if header.journal is some(run) { read_records(run, edit @cache) } else { [] }
-    Loaded { committed: input.rest, logged: records.map(record => @replay(record)) }
+    Loaded {
+      version: header.version,
+      committed: input.rest,
+      logged: records.map(record => @replay(record)),
+    }
   } catch cursor.Error(_) {
     fail Error.damaged
   }

@@ -67,22 +67,24 @@ pub const max_address_size = 1 + 2 * leb128.max_size
 // Writes the size, and then where each piece is and its checksum.
 pub fn Contents.encode(self, edit out: List<u8>) {
   leb128.put(edit out, u64(@size()))
-  for piece in @pieces {
-    match piece.form {
-      :loose => leb128.put(edit out, u64(piece.address / block_size))
-      :packed => {
-        out.push(packed_mark)
-        leb128.put(edit out, u64(piece.address))
-      }
-      :compressed => {
-        out.push(compressed_mark)
-        leb128.put(edit out, u64(piece.address))
-        leb128.put(edit out, u64(piece.stored))
-      }
-    }
+  for piece in @pieces { piece.encode(edit out) }
+}
 
-    out.put_le32(piece.checksum)
+pub fn Piece.encode(self, edit out: List<u8>) {
+  match @form {
+    :loose => leb128.put(edit out, u64(@address / block_size))
+    :packed => {
+      out.push(packed_mark)
+      leb128.put(edit out, u64(@address))
+    }
+    :compressed => {
+      out.push(compressed_mark)
+      leb128.put(edit out, u64(@address))
+      leb128.put(edit out, u64(@stored))
+    }
   }
+
+  out.put_le32(@checksum)
 }
 
 pub fn Contents.decode(edit input: Cursor) -> Contents {
@@ -95,7 +97,7 @@ pub fn Contents.decode(edit input: Cursor) -> Contents {
   contents
 }
 
-fn Piece.decode(edit input: Cursor, size: PieceSize) -> Piece {
+pub fn Piece.decode(edit input: Cursor, size: PieceSize) -> Piece {
   first = input.varint_size()
   var form = Form.loose, stored = size
   if first == packed_mark { form = :packed }

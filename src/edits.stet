@@ -76,7 +76,7 @@ pub fn Tree.replay(edit self, edits: [u8]) {
     }
 
     for _ in 0..input.varint_size() { @shared.swap_remove(FileId(input.varint_size())) }
-    @decode_shared(edit input)
+    @decode_shared(edit input, current_version)
     while not input.is_at_end() { @decode_changes(edit input) }
   } catch cursor.Error(_) {
     fail Error.damaged

@@ -65,8 +65,13 @@ const open_bins = 3
 // What became of a piece that was to be packed.
 pub type Outcome = moved(Piece) | unreadable(Error)
 
-// Moves pieces into a packer's groups. One that can't be read stays where it is.
-pub fn Store.pack_pieces(edit self, edit packer: Packer, pieces: [Piece]) -> List<Outcome> {
+// Moves or copies pieces into a packer's groups. One that can't be read stays where it is.
+pub fn Store.pack_pieces(
+  edit self,
+  edit packer: Packer,
+  pieces: [Piece],
+  is_copied: fn(Size) -> Bool,
+) -> List<Outcome> {
   var outcomes = List<Outcome>(), bytes = List<u8>()
   while outcomes.size < pieces.size {
     // Some are released before any is placed, since new pieces are often just where the packer is
@@ -74,7 +79,15 @@ pub fn Store.pack_pieces(edit self, edit packer: Packer, pieces: [Piece]) -> Lis
     first = outcomes.size
     bytes.clear()
     while outcomes.size < pieces.size and bytes.size < max_gap * group_size {
-      outcomes.push(@take_piece(pieces, outcomes.size, edit bytes))
+      index = outcomes.size
+      @fetch_piece(pieces, index)
+      moved = @compress(pieces[index], edit bytes) catch e {
+        outcomes.push(:unreadable(e))
+        continue
+      }
+
+      if not is_copied(index) { @release_piece(pieces[index]) }
+      outcomes.push(:moved(moved))
     }
 
     var rest = bytes[..]
@@ -87,14 +100,6 @@ pub fn Store.pack_pieces(edit self, edit packer: Packer, pieces: [Piece]) -> Lis
   }
 
   outcomes
-}
-
-// Adds a piece's bytes to `out`, and releases it. Returns it as it'll be, but for its address.
-fn Store.take_piece(edit self, pieces: [Piece], index: Size, edit out: List<u8>) -> Outcome {
-  @fetch_piece(pieces, index)
-  moved = @compress(pieces[index], edit out) catch e { return :unreadable(e) }
-  @release_piece(pieces[index])
-  :moved(moved)
 }
 
 pub fn Store.pack_bytes(edit self, edit packer: Packer, bytes: [u8]) -> Contents {

@@ -3,8 +3,10 @@
 
 part of tree
 
-// `index` is the piece's position in its file.
-pub data Part { location: Location, index: Size, piece: Piece }
+// A file's `own` piece has this position in it. For a `new_copy`, the piece is the one to copy.
+pub type Role = own(Size) | old_copy | new_copy
+
+pub data Part { location: Location, role: Role, piece: Piece }
 
 // Returns a folder's parts, in the order that they're on the disk.
 pub fn Tree.parts_of(self, folder: FolderId) -> List<Part> {
@@ -14,6 +16,8 @@ pub fn Tree.parts_of(self, folder: FolderId) -> List<Part> {
       :embedded(record) => add_parts(edit parts, :embedded(Place { folder, name }), record.contents)
       :shared(id) => if @shared[id].names[0] == (Place { folder, name }) {
         add_parts(edit parts, :shared(id), @shared[id].record.contents)
+      } else if @copy_part(id, Place { folder, name }) is some(each) {
+        parts.push(each)
       }
     }
   }
@@ -25,13 +29,17 @@ pub fn Tree.parts_of(self, folder: FolderId) -> List<Part> {
 fn add_parts(edit parts: List<Part>, location: Location, contents: Contents) {
   for index, piece in contents.pieces {
     if not (contents.is_large() and piece.has_own_group()) {
-      parts.push(Part { location, index, piece })
+      parts.push(Part { location, role: :own(index), piece })
     }
   }
 }
 
-pub fn Tree.replace_part(edit self, moved: Part, piece: Piece) {
-  @edit_contents(moved.location).pieces[moved.index] = piece
+pub fn Tree.replace_part(edit self, folder: FolderId, moved: Part, piece: Piece) {
+  match (moved.location, moved.role) {
+    (_, :own(index)) => @edit_pieces(moved.location).pieces[index] = piece
+    (:shared(id), _) => @set_copy(id, folder, piece)
+    (:embedded(_), _) => panic("only a shared file has copies")
+  }
 }
 
 // Notes that a file's parts may no longer be where they should be.

@@ -58,7 +58,8 @@ pub fn Tree.home(self, location: Location) -> Owner {
   }
 }
 
-pub data NamedFile { name: Str, contents: Contents }
+// If `contents` is the folder's copy of a shared file, `original` is what it's a copy of.
+pub data NamedFile { name: Str, contents: Contents, original: Piece? = none }
 
 // Returns a folder's files, sorted by name.
 pub fn Tree.files_in(self, folder: FolderId) -> List<NamedFile> {
@@ -66,7 +67,14 @@ pub fn Tree.files_in(self, folder: FolderId) -> List<NamedFile> {
   for NamedEntry { name, entry } in take @listings[folder].entries() {
     files.push(match take entry {
       :embedded(record) => NamedFile { name, contents: take record.contents }
-      :shared(id) => NamedFile { name, contents: @shared[id].record.contents }
+      :shared(id) => {
+        contents = @shared[id].record.contents
+        if @shared[id].copy_in(folder) is some(piece) {
+          NamedFile { name, contents: Contents { pieces: [piece] }, original: contents.pieces[0] }
+        } else {
+          NamedFile { name, contents }
+        }
+      }
     })
   }
 
@@ -74,6 +82,12 @@ pub fn Tree.files_in(self, folder: FolderId) -> List<NamedFile> {
 }
 
 pub fn Tree.edit_contents(edit self, location: Location) -> edit Contents {
+  if location is :shared(id) { @drop_copies(id) }
+  @edit_pieces(location)
+}
+
+// For moving a file's pieces without changing its bytes.
+fn Tree.edit_pieces(edit self, location: Location) -> edit Contents {
   @regroup_later(location)
   if location is :shared(id) { @note_shared_edit(id) }
   match location {
@@ -163,7 +177,9 @@ fn Tree.add_entry(edit self, place: Place, take entry: Entry) {
 
 fn Tree.take_entry(edit self, place: Place) -> Entry {
   @names_weight -= name_weight(place.name)
-  @edit_listing(place).remove(place.name)
+  entry = @edit_listing(place).remove(place.name)
+  if entry is :shared(id) { @drop_copies(id) }
+  entry
 }
 
 // Fewer changes than this take too little memory to be worth merging.

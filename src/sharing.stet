@@ -1,10 +1,18 @@
 // The shared table, which holds the records that have no single name to sit beside.
 
+import ./contents { Piece }
+import ./space { FolderId }
 import ./listing { Record }
 import ./tree { Place }
 
+pub data FolderCopy { folder: FolderId, piece: Piece }
+
 // The names are in the order that they were given.
-pub type SharedFile { pub record: Record, pub readonly names: List<Place> }
+pub type SharedFile {
+  pub record: Record,
+  pub readonly names: List<Place>,
+  pub copies: List<FolderCopy> = [],
+}
   // A file that has exactly one name is never in the table.
   claim @names.size != 1
 
@@ -12,6 +20,10 @@ pub fn SharedFile.new(take record: Record, take names: List<Place>) -> SharedFil
   require names.size != 1
 
   SharedFile { record, names }
+}
+
+pub fn SharedFile.copy_in(self, folder: FolderId) -> Piece? {
+  @copies.first_where(each => each.folder == folder)?.piece
 }
 
 pub fn SharedFile.add_name(edit self, take place: Place) {
@@ -38,7 +50,7 @@ pub fn SharedFile.without_name(take self, place: Place) -> Remainder {
   var names = take @names
   names.remove(position)
   if names.size == 1 { return :last_name(names[0], take @record) }
-  :still_shared(SharedFile { record: take @record, names })
+  :still_shared(SharedFile { record: take @record, names, copies: take @copies })
 }
 
 fn SharedFile.position_of(self, place: Place) -> Int {

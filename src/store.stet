@@ -14,7 +14,7 @@ import ./contents { Contents, Piece, PieceSize, block_count, extent_at, piece_co
 import ./device { Device, block_size }
 import ./errors { Error }
 import ./geometry { BlockOffset, Extent, Run, extents_of, group_blocks, group_size, whole_group }
-import ./header { Header, header_slots }
+import ./header { Header, Version, header_slots }
 import ./journal { Journal, max_journal_groups, max_record_size, min_journal_groups, read_records }
 import ./space { Owner, Space }
 import ./training { train }
@@ -61,6 +61,12 @@ pub fn Store.read_piece(edit self, pieces: [Piece], index: Size) -> edit [u8] fa
 
   @fetch_piece(pieces, index)
   read_checked(edit @cache, pieces[index])
+}
+
+pub fn Store.is_readable(edit self, pieces: [Piece], index: Size) -> Bool {
+  @fetch_piece(pieces, index)
+  _ = read_checked(edit @cache, pieces[index]) catch _ { return false }
+  true
 }
 
 fn Store.fetch_piece(edit self, pieces: [Piece], index: Size) {

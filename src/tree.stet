@@ -1,16 +1,17 @@
 // A volume's names and records, as they're held in memory. Nothing here reaches the device.
 
-part catalog, edits, open_files, parts, records
+part catalog, copies, edits, open_files, parts, records
 
 import cursor { Cursor }
 import ./contents { Contents, Piece }
 import ./errors { Error }
 import ./geometry { group_size }
+import ./header { Version, current_version }
 import ./listing {
   Changes, Entry, FileId, Listing, NamedEntry, Record, decode_change, decode_name, encode_change,
   is_name, put_number,
 }
-import ./sharing { SharedFile }
+import ./sharing { FolderCopy, SharedFile }
 import ./space { FolderId, Owner }
 
 pub const root = FolderId(0)
@@ -42,6 +43,7 @@ pub type Tree {
   pub readonly to_regroup: Set<FolderId> = Set(),
 
   edits: Edits = Edits { has_others: true },
+  pub readonly stale_copies: List<Piece> = [],
   open_files: Map<FileId, OpenFile> = Map(),
   next_serial: Int = 0,
 

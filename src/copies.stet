@@ -1,0 +1,39 @@
+// A linked file's data is with its oldest name, so a search of another of its folders would take a
+// request just for it. Regrouping gives each of those folders a copy, if the file is one piece.
+// Only scans read copies, and any change to the file or to one of its names drops them all.
+
+part of tree
+
+fn Tree.drop_copies(edit self, id: FileId) {
+  edit file = @shared.get(id) else return
+  if file.copies.is_empty() { return }
+  for each in file.copies.take() { @stale_copies.push(each.piece) }
+  @note_shared_edit(id)
+}
+
+pub fn Tree.drop_all_copies(edit self) {
+  for id in @shared.keys() { @drop_copies(id) }
+}
+
+// Returns the copies that have been dropped, for the caller to release.
+pub fn Tree.take_stale_copies(edit self) -> Contents { Contents { pieces: @stale_copies.take() } }
+
+// The part that a shared file has in the folder of one of its later names, if it has any.
+fn Tree.copy_part(self, id: FileId, place: Place) -> Part? {
+  file = @shared[id]
+  [original] = file.record.contents.pieces else return none
+  if file.names[0].folder == place.folder { return none }
+  if file.names.first_where(name => name.folder == place.folder) != place { return none }
+  if file.copy_in(place.folder) is some(piece) {
+    return Part { location: :shared(id), role: :old_copy, piece }
+  }
+
+  Part { location: :shared(id), role: :new_copy, piece: original }
+}
+
+fn Tree.set_copy(edit self, id: FileId, folder: FolderId, piece: Piece) {
+  edit copies = @shared[id].copies
+  copies.retain(each => each.folder != folder)
+  copies.push(FolderCopy { folder, piece })
+  @note_shared_edit(id)
+}
