@@ -3,9 +3,9 @@
 
 pub module
 
-part files, folders, handles, names, packing, regrouping, sampling, scanning
+part files, folders, handles, names, packing, reading_ahead, regrouping, sampling, scanning
 
-import ./src/cache { BlockSet, count_blocks }
+import ./src/cache { BlockSet, count_blocks, long_request, max_gap }
 import ./src/codebook { max_codebook_size }
 import ./src/contents { Contents, Piece, max_address_size, piece_count }
 import ./src/device
@@ -33,7 +33,12 @@ pub type Error = errors.Error
 pub data Options { cache_groups: Capacity = 256 }
 
 // A mounted file system. Its changes are durable once `sync` or `unmount` returns.
-pub unique type Volume<D: Device> { store: Store<D>, tree: Tree, has_logged: Bool = false }
+pub unique type Volume<D: Device> {
+  store: Store<D>,
+  tree: Tree,
+  has_logged: Bool = false,
+  ahead: ReadAhead = ReadAhead {},
+}
 
 // Makes an empty volume, in place of whatever the device held.
 pub fn format<D: Device>(take disk: D, options: Options = Options {}) -> Volume<D> fails Error {
@@ -122,7 +127,11 @@ fn Volume.save_listings(edit self) {
 
 fn Volume.load_listing(edit self, folder: FolderId) {
   if @tree.listings.has(folder) { return }
-  @tree.load_listing(folder, @store.read_all(@tree.folders[folder].saved_listing))
+  saved = copy @tree.folders[folder].saved_listing
+  @tree.load_listing(folder, @store.read_all(saved))
+
+  // It stays loaded, so the groups that it fills would only crowd the cache.
+  @store.uncache(Contents { pieces: saved.pieces.filter(piece => piece.size == group_size) })
 }
 
 // Syncs, and gives the device back.

@@ -27,7 +27,7 @@ pub fn Volume.remove_folder(edit self, path: Str) fails Error {
 // Returns what's in a folder, sorted by name. The sizes are in the listing, so no file is read.
 pub fn Volume.list(edit self, path: Str) -> List<Item> fails Error {
   folder = @find_folder(path)
-  @load_listing(folder)
+  @prepare_to_list(folder)
   subfolders = @tree.folders[folder].subfolders
   var items = subfolders.map((name, _) => Item { name, kind: :folder, size: 0 })
   for file in @tree.files_in(folder) {

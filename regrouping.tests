@@ -45,11 +45,11 @@ test "folders that grew in turns take one request each after regrouping" {
   write_messages(edit volume, folders, 200)
   expect cold_reads(edit volume, (edit cold) => { _ = cold.search("c", "mezua") }) == 4
   volume.regroup()
-  reads = cold_reads(edit volume, (edit cold) => {
-    for folder in folders { expect cold.search(folder, "mezua").size == 200 }
-  })
-
-  expect reads == folders.size
+  for folder in folders {
+    reads =
+      cold_reads(edit volume, (edit cold) => { expect cold.search(folder, "mezua").size == 200 })
+    expect reads == 1
+  }
 }
 
 test "regrouping frees the groups of a folder that was thinned out" {

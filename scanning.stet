@@ -41,7 +41,7 @@ fn Volume.each_piece_in<D: Device, E>(
   folder: FolderId,
   visit: fn(Str, [u8], Bool) fails E,
 ) fails E | Error {
-  @load_whole_folder(folder)
+  @prepare_to_scan(folder)
   files = @tree.files_in(folder).sorted_by(file => file.contents.position())
   var pieces = List<Piece>(), next = 0
   for file in files { pieces.extend(file.contents.pieces) }
@@ -59,12 +59,4 @@ fn Volume.each_piece_in<D: Device, E>(
 
     next = end
   }
-}
-
-// The table of groups says which are the folder's, so its files can come in the same request as the
-// listing that names them.
-fn Volume.load_whole_folder(edit self, folder: FolderId) {
-  if @tree.listings.has(folder) { return }
-  @store.fetch_holding(:folder(folder), @tree.folders[folder].saved_listing)
-  @load_listing(folder)
 }

@@ -1,3 +1,4 @@
+import random
 import ./helpers { TestVolume, cold_reads, message, new_volume, pattern, remount, write_messages }
 import ./src/faults { FaultyDisk }
 
@@ -94,4 +95,56 @@ test "a damaged copy of a linked file does no harm, and copies give way when roo
   expect volume.search("es", "ados") == ["ok"]
   expect volume.write_file("handiegia", List.filled(128 * group_size, u8(1))) fails :no_space
   expect volume.tree.shared.value_at(0).copies.is_empty()
+}
+
+fn volume_with_small_folders(count: Size) -> TestVolume {
+  var volume = new_volume(3 * count + 32)
+  for folder in 0..count {
+    volume.make_folder("{folder}")
+    volume.write_file("{folder}/0.po", message(folder))
+  }
+
+  volume.regroup()
+  volume
+}
+
+test "a sweep through small folders reads more and more of them ahead" {
+  var volume = volume_with_small_folders(30)
+  reads = cold_reads(edit volume, (edit cold) => {
+    for folder in 0..30 {
+      expect cold.list("{folder}").size == 1
+        and cold.search("{folder}", message(folder)) == ["0.po"]
+    }
+  })
+
+  expect reads == 3
+}
+
+test "reading ahead stays short when it isn't used" {
+  var volume = volume_with_small_folders(30)
+  remount(edit volume)
+  before = volume.device().traffic
+  for folder in [24, 18, 12, 6, 0] { expect volume.search("{folder}", "mezua").size == 1 }
+  traffic = volume.device().traffic.since(before)
+  expect traffic.reads == 5 and traffic.blocks_read == 5 + 4 * trial_credit * group_blocks
+}
+
+test "a large folder's files come with its listing only while listed folders get searched" {
+  folders = ["a", "b", "c"]
+  var volume = new_volume(128, folders), rng = random.new(1)
+  for number in 0..30 {
+    volume.write_file("{folders[number % 3]}/{number}", rng.bytes(30_000))
+  }
+
+  reads = cold_reads(edit volume, (edit cold) => {
+    for folder in folders {
+      expect cold.list(folder).size == cold.search(folder, "").size
+    }
+  })
+
+  expect reads == 2 + 1 + 1
+  remount(edit volume)
+  before = volume.device().traffic
+  for folder in folders { _ = volume.list(folder) }
+  expect volume.device().traffic.since(before).blocks_read <= 3 * group_blocks
 }

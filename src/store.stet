@@ -119,10 +119,12 @@ pub fn Store.blocks_with(self, owner: Owner, contents: Contents) -> BlockSet {
   Map.of(groups, group => (group, @space.used_blocks(group)))
 }
 
-// Fetches an owner's groups together with those of some contents, if the cache can hold them all.
-pub fn Store.fetch_holding(edit self, owner: Owner, contents: Contents) {
-  needed = @blocks_with(owner, contents)
+pub fn Store.fetch_groups_if_they_fit(edit self, needed: BlockSet) {
   if count_blocks(needed) <= @cache.max_blocks { @fetch_groups(needed) }
+}
+
+pub fn Store.lacks_some_of(self, group: Size) -> Bool {
+  @space.used_blocks(group) & ~@cache.fetched_blocks(group) != 0
 }
 
 pub fn blocks_in(pieces: [Piece]) -> BlockSet {
