@@ -58,7 +58,8 @@ fn snapshot_of<D: Device>(edit volume: Volume<D>) -> Snapshot {
     for item in volume.list(folder) {
       path = "{folder}/{item.name}"
       if item.kind == :file {
-        expect snapshot[path] == volume.read_file(path) and snapshot[path]?.size == item.size
+        bytes = volume.read_file(path)  // This may find damage that a scan of a copy didn't.
+        expect snapshot[path] == bytes and snapshot[path]?.size == item.size
       } else {
         snapshot[path] = none
         waiting.push(path)

@@ -7,6 +7,7 @@
 
 import cursor { Cursor }
 import leb128
+import cursor/low_bits
 import ./errors { Error }
 import ./matcher { Matcher }
 
@@ -102,8 +103,15 @@ pub fn Codebook.decode(edit input: Cursor) -> Codebook {
   codebook
 }
 
+// The codes come in fours, with all their classes first. So finding one code doesn't wait on the
+// last.
+const set_size = 4
+
+// Reading a set takes two loads, within this many bytes.
+const set_reach = 16
+
 // `expand` may write this far past the size that it's asked for.
-pub const expansion_margin = 2 * max_token_size
+pub const expansion_margin = set_size * max_token_size
 
 // Writes the first `size` bytes that some codes stand for. Returns how many bytes of codes that
 // took.
@@ -111,34 +119,55 @@ pub fn Codebook.expand(self, codes: [u8], size: Size, edit out: [u8]) -> Size fa
   require size + expansion_margin <= out.size
 
   var bit: Size = 0, done: Size = 0
-
-  // One load holds two codes.
-  while done + max_token_size < size and bit / 8 + 8 <= codes.size {
-    word = codes.load_le64(bit / 8) >> (bit % 8)
-    taken = @expand_one(word, edit out, edit done)
-    bit += taken + @expand_one(word >> taken, edit out, edit done)
+  while done < size and bit / 8 + set_reach <= codes.size {
+    bit += @expand_set(codes[bit / 8..][..set_reach], bit % 8, edit out, edit done)
   }
 
-  while done < size {
-    rest = codes.slice(bit / 8, codes.size) else fail Error.damaged
-    bit += @expand_one(rest.first_items(8).load_le64_padded() >> (bit % 8), edit out, edit done)
+  if done < size {
+    // The last sets are read from a copy that's padded with zeros.
+    start = bit / 8
+    var padded = [u8(0); 2 * set_reach]
+    padded[..codes.size - start].copy_from(codes[start..])
+    while done < size and bit < 8 * codes.size {
+      bit += @expand_set(padded[bit / 8 - start..][..set_reach], bit % 8, edit out, edit done)
+    }
   }
 
-  if bit > 8 * codes.size { fail Error.damaged }
+  if done < size or bit > 8 * codes.size { fail Error.damaged }
   bit.ceil_div(8)
 }
 
-// Writes the token whose code is in a word's low bits, and returns how many bits that is.
-inline fn Codebook.expand_one(self, word: u64, edit out: [u8], edit done: Size) -> Int {
-  class = @classes[Int(word % class_count)]
-  index = Int(class.first) + Int((word >> class_bits) & ((u64(1) << class.bits) - 1))
-  if index >= @tokens.size { fail Error.damaged }
-  out[done..done + max_token_size].copy_from(@tokens[index])
-  done += @sizes[index]
-  class_bits + Int(class.bits)
+// Writes the tokens of the set that's `skipped` bits into some codes. Returns how many bits it
+// takes.
+inline fn Codebook.expand_set(
+  self,
+  codes: [u8],
+  skipped: Int,
+  edit out: [u8],
+  edit done: Size,
+) -> Int {
+  require codes.size == set_reach, 0 <= skipped < 8
+
+  classes = codes.load_le64(0) >> skipped
+  var positions = classes >> (set_size * class_bits), taken = set_size * class_bits
+  for k in 0..set_size {
+    if k == 2 {
+      positions = codes.load_le64((skipped + taken) / 8) >> ((skipped + taken) % 8)
+    }
+
+    class = @classes[Int((classes >> (k * class_bits)) % class_count)]
+    index = Int(class.first) + Int(positions & ((u64(1) << class.bits) - 1))
+    if index >= @tokens.size { fail Error.damaged }
+    out[done..done + max_token_size].copy_from(@tokens[index])
+    done += @sizes[index]
+    positions = positions >> class.bits
+    taken += class.bits
+  }
+
+  taken
 }
 
-data Code { value: u32, bits: u8 }
+data Code { class: u8, bits: PositionBits, position: u16 }
 
 // It takes much more memory than its codebook, so it's only kept while it's needed.
 pub type Compressor { matcher: Matcher, codes: List<Code>, costs: List<u8> }
@@ -147,31 +176,26 @@ pub fn Compressor.new(codebook: Codebook) -> Compressor {
   var codes = List<Code>()
   for number, class in codebook.classes {
     for position in 0..min(1 << class.bits, codebook.size() - codes.size) {
-      codes.push(Code {
-        value: u32(position << class_bits | number),
-        bits: class_bits + class.bits,
-      })
+      codes.push(Code { class: u8(number), bits: class.bits, position: u16(position) })
     }
   }
 
   Compressor {
     matcher: Matcher.new(List.filled_by(codebook.size(), i => codebook.token(i))),
-    costs: codes.map(c => c.bits),
+    costs: codes.map(code => class_bits + code.bits),
     codes,
   }
 }
 
 // Adds the codes for some bytes to `out`.
 pub fn Compressor.compress(self, bytes: [u8], edit out: List<u8>) {
-  var pending: u64 = 0, count = 0
-  @matcher.split_cheaply(bytes, @costs, token => {
-    pending |= u64(@codes[token].value) << count
-    count += @codes[token].bits
-    if count >= 32 {
-      out.put_le32(u32.wrap(pending))
-      (pending, count) = (pending >> 32, count - 32)
-    }
-  })
+  var chosen = List<Code>(), writer = low_bits.Writer.append_to(out.take())
+  @matcher.split(bytes, @costs, token => chosen.push(@codes[token]))
+  chosen.grow_to(chosen.size.round_up(set_size), @codes[0])
+  for set in chosen.chunks(set_size) {
+    for code in set { writer.put(code.class, class_bits) }
+    for code in set { writer.put(code.position, code.bits) }
+  }
 
-  out.extend(pending.le_bytes()[..count.ceil_div(8)])
+  out = writer.finish()
 }

@@ -19,9 +19,10 @@ fn plain_expand(codebook: Codebook, codes: [u8], size: Size) -> List<u8> {
   var bits = codes.flat_map(byte => List.filled_by(8, bit => Int(byte >> bit) % 2)).reversed()
   var out = List<u8>()
   while out.size < size {
-    class = take_number(edit bits, 6)
-    first = codebook.classes[..class].sum(earlier => 1 << earlier.bits)
-    out.extend(codebook.token(first + take_number(edit bits, codebook.classes[class].bits)))
+    for class in List.filled_by(4, _ => take_number(edit bits, 6)) {
+      first = codebook.classes[..class].sum(earlier => 1 << earlier.bits)
+      out.extend(codebook.token(first + take_number(edit bits, codebook.classes[class].bits)))
+    }
   }
 
   out[..size]

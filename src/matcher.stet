@@ -65,20 +65,9 @@ inline fn Matcher.each_match(self, bytes: [u8], visit: fn(Match)) {
   }
 }
 
-// Takes the longest token each time.
-pub fn Matcher.split_quickly(self, bytes: [u8], visit: fn(u16)) {
-  var at = 0
-  while at < bytes.size {
-    var longest = Match {}
-    @each_match(bytes[at..], found => { longest = found })
-    visit(longest.token)
-    at += longest.size
-  }
-}
-
-// Takes the tokens whose `costs` add up to the least. That's a tenth less than `split_quickly`'s
-// would, and takes five times as long.
-pub fn Matcher.split_cheaply(self, bytes: [u8], costs: [u8], visit: fn(u16)) {
+// Takes the tokens whose `costs` add up to the least. That's a tenth less than taking the longest
+// token each time.
+pub fn Matcher.split(self, bytes: [u8], costs: [u8], visit: fn(u16)) {
   // These are for the cheapest way from each position to the end.
   var totals = List.filled(bytes.size + 1, 0), firsts = List.filled(bytes.size, Match {})
   for start in reverse 0..bytes.size {

@@ -5,32 +5,31 @@ import ./matcher { Matcher }
 
 // A rarer token, or one that saves fewer bits in the sample, hardly pays for its place.
 const min_count = 3
-const min_saving = 40.0
+const min_saving = 30.0
 
 const chunk_size = 4096
 
-// The early rounds only need every few chunks of the sample.
-const strides = [8, 4, 2, 1, 1, 1, 1]
+// Each round looks at every few chunks of the sample. Starting small finds the most common words
+// first, before parts of them can join their neighbors.
+const strides = [128, 64, 64, 32, 32, 16, 16, 8, 8, 4, 4, 2, 2, 1, 1, 1]
 
 // Each round splits the sample into the tokens so far, drops those that were hardly used, and joins
-// the pairs that belong together. The last two only count the tokens as a compressor would use
-// them.
+// the pairs that belong together. The last two only count and drop.
 pub fn train(sample: [u8]) -> Codebook {
   var tokens = List.filled_by(256, byte => Counted { token: [u8(byte)], count: 0 })
   for stride in strides {
-    sequence = split_quickly(edit tokens, sample, stride)
-    joined = best_pairs(tokens, sequence)
+    sequence = split(edit tokens, sample, stride)
+    pairs = best_pairs(tokens, sequence)
     drop_rare(edit tokens)
 
     // Two pairs may join into the same token. The matcher then uses one, and the other is dropped.
-    for Pair { token, .. } in take joined {
-      if tokens.size < max_tokens { tokens.push(Counted { token, count: 0 }) }
+    for pair in take pairs {
+      if tokens.size < max_tokens { tokens.push(take pair.joined) }
     }
   }
 
-  _ = split_quickly(edit tokens, sample, 1)
   for _ in 0..2 {
-    count_cheapest(edit tokens, sample)
+    _ = split(edit tokens, sample, 1)
     drop_rare(edit tokens)
   }
 
@@ -41,14 +40,15 @@ fn drop_rare(edit tokens: List<Counted>) {
   tokens.retain(each => each.count >= min_count or each.token.size == 1)
 }
 
-fn matcher_of(tokens: [Counted]) -> Matcher { Matcher.new(tokens.map(each => each.token[..])) }
-
-// Returns the tokens of every `stride`th chunk of the sample, and counts them.
-fn split_quickly(edit tokens: [Counted], sample: [u8], stride: Size) -> List<u16> {
-  matcher = matcher_of(tokens)
+// Returns the tokens of every `stride`th chunk of the sample, and counts them afresh. They're
+// chosen by the costs that their last counts would give them.
+fn split(edit tokens: [Counted], sample: [u8], stride: Size) -> List<u16> {
+  matcher = Matcher.new(tokens.map(each => each.token[..]))
+  total = tokens.sum(each => Int(each.count))
+  costs = tokens.map(each => u8(u64((total + 256) / (each.count + 1)).bit_width()))
   var sequence = List<u16>()
   for start in 0..sample.size by stride * chunk_size {
-    matcher.split_quickly(sample[start..].first_items(chunk_size), token => sequence.push(token))
+    matcher.split(sample[start..].first_items(chunk_size), costs, token => sequence.push(token))
   }
 
   for edit each in tokens { each.count = 0 }
@@ -56,18 +56,7 @@ fn split_quickly(edit tokens: [Counted], sample: [u8], stride: Size) -> List<u16
   sequence
 }
 
-// Counts the tokens again, with the costs that their last counts would give them.
-fn count_cheapest(edit tokens: [Counted], sample: [u8]) {
-  matcher = matcher_of(tokens)
-  total = tokens.sum(each => Int(each.count))
-  costs = tokens.map(each => u8(u64(total / (each.count + 1)).bit_width()))
-  for edit each in tokens { each.count = 0 }
-  for chunk in sample.chunks(chunk_size) {
-    matcher.split_cheaply(chunk, costs, token => { tokens[token].count += 1 })
-  }
-}
-
-data Pair { token: List<u8>, saving: F64 }
+data Pair { joined: Counted, saving: F64 }
 
 // Returns the pairs that are worth joining, the best first. Each time that a pair occurs, joining
 // it saves more bits the more common it is than chance would make it.
@@ -83,7 +72,7 @@ fn best_pairs(tokens: [Counted], sequence: [u16]) -> List<Pair> {
       if count < min_count or first.token.size + second.token.size > max_token_size { continue }
       saving = F64(count) * (F64(count * sequence.size) / F64(first.count * second.count)).log2()
       if saving > min_saving {
-        best.push(Pair { token: first.token + second.token, saving })
+        best.push(Pair { joined: Counted { token: first.token + second.token, count }, saving })
       }
     }
   }
