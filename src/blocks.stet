@@ -31,12 +31,19 @@ pub fn Blocks.put(edit self, extent: Extent, bytes: [u8]) {
   old_end = @bytes_before(extent.offset + extent.count)
   end = start + extent.count * block_size
   later = @bytes.size - old_end
+  if end + later > @bytes.size and @mask != 0 {
+    @bytes.reserve_exact(room_for(end + later) - @bytes.size)
+  }
+
   @bytes.grow_to(end + later, 0)
   @bytes.copy_items(old_end, end, later)
   @bytes[start..start + bytes.size].copy_from(bytes)
   @bytes[start + bytes.size..end].fill(0)
   @mask |= extent.mask()
 }
+
+// A list would double from whatever size it had, and could end up with room for two groups.
+fn room_for(size: Size) -> Size { 1 << u64(size - 1).bit_width() }
 
 // Adds the blocks of `newer`, in place of any that are held.
 pub fn Blocks.add(edit self, take newer: Blocks) {
