@@ -28,8 +28,9 @@ pub type SimulatedDisk = device.SimulatedDisk
 pub type Traffic = device.Traffic
 pub type Error = errors.Error
 
-// `cache_groups` is how many groups are kept after they're read, and how many more may wait to be
-// written. The default comes to 8 MiB.
+// `cache_groups` is how many groups' worth of blocks are kept after they're read, and how many more
+// may wait to be written. Reads borrow the room that writes aren't using. The default comes to 8
+// MiB for each.
 pub data Options { cache_groups: Capacity = 256 }
 
 // A mounted file system. Its changes are durable once `sync` or `unmount` returns.

@@ -36,8 +36,8 @@ pub fn count_blocks(blocks: BlockSet) -> Size {
 // Blocks as the device has them. Once a group has failed to read, only what's needed is asked for.
 type Clean { blocks: Blocks = Blocks.new(), has_failed: Bool = false }
 
-// `clean` and `dirty` each hold up to `max_blocks`. They're apart so that a read never has to
-// write.
+// `clean` and `dirty` can each count on `max_blocks`, so a read never has to write. `clean` also
+// borrows the room that `dirty` isn't using.
 pub type Cache<D: Device> {
   pub readonly device: D,
   pub readonly max_blocks: Size,
@@ -51,7 +51,13 @@ pub type Cache<D: Device> {
 
 pub fn Cache.new(take device: D, capacity: Capacity) -> Cache<D> {
   max_blocks = min(capacity * group_blocks, device.block_count())
-  Cache { device, max_blocks, clean: Lru.new(max_blocks, max_blocks) }
+  Cache { device, max_blocks, clean: Lru.new(2 * max_blocks, 2 * max_blocks) }
+}
+
+fn Cache.set_dirty_count(edit self, count: Size) {
+  @dirty_count = count
+  room = 2 * @max_blocks - min(count, @max_blocks)
+  @clean.set_limits(room, room)
 }
 
 pub fn Cache.into_device(take self) -> D { take @device }
@@ -167,9 +173,10 @@ pub fn Cache.forget_clean(edit self, group: Size) { @clean.remove(group) }
 pub fn Cache.retain(edit self, group: Size, mask: u64) {
   if mask == 0 { @clean.remove(group) }
   edit blocks = @dirty.get(group) else return
-  @dirty_count -= (blocks.mask & ~mask).count_ones()
+  dropped = (blocks.mask & ~mask).count_ones()
   blocks.retain(mask)
   if blocks.mask == 0 { @dirty.swap_remove(group) }
+  @set_dirty_count(@dirty_count - dropped)
 }
 
 // Writes the dirty blocks, if there's no room for this many more. They aren't kept, since a long
@@ -183,9 +190,8 @@ pub fn Cache.make_room(edit self, count: Size, free_blocks: fn(Size) -> u64) {
 
 // Puts bytes in an extent, and fills the rest of it with zeros.
 pub fn Cache.write(edit self, extent: Extent, bytes: [u8]) {
-  edit blocks = @dirty.get_or_insert(extent.group, Blocks.new())
-  @dirty_count += (extent.mask() & ~blocks.mask).count_ones()
-  blocks.put(extent, bytes)
+  @set_dirty_count(@dirty_count + (extent.mask() & ~@dirty_blocks(extent.group)).count_ones())
+  @dirty.get_or_insert(extent.group, Blocks.new()).put(extent, bytes)
 }
 
 // Makes every write so far durable.
@@ -214,7 +220,7 @@ fn Cache.write_back(edit self, free_blocks: fn(Size) -> u64) -> Map<Size, Blocks
     start = end
   }
 
-  @dirty_count = 0
+  @set_dirty_count(0)
   replace(edit @dirty, Map())
 }
 

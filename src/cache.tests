@@ -17,6 +17,20 @@ test "only the wanted blocks are kept, so the cache holds parts of more groups t
   expect cache.device.traffic == Traffic { reads: 1, blocks_read: 2 * 64 + 1 }
 }
 
+fn kept(cache: Cache<SimulatedDisk>) -> List<Int> {
+  [1, 2, 3, 4].filter(group => cache.fetched_blocks(group) != 0)
+}
+
+test "reads borrow the room that writes aren't using, and give it back" {
+  var cache = Cache.new(blank_disk(), 2)
+  for group in 1..=4 { cache.fetch(whole([group])) }
+  expect kept(cache) == [1, 2, 3, 4]
+  cache.write(block(9, 0), "kaixo")
+  expect kept(cache) == [2, 3, 4]
+  for group in 10..13 { cache.write(Extent { group, offset: 0, count: 64 }, "agur") }
+  expect kept(cache) == [3, 4]
+}
+
 fn requests_to_fetch(groups: [Size], max_span: Size) -> Int {
   var cache = Cache.new(blank_disk(), 4)
   cache.fetch(whole(groups), max_span)
