@@ -15,6 +15,11 @@ import random { Rng }
 const request_time = 10ms
 const block_time = 20us
 
+// Without arguments, the answers have to be those that the package gave before it was tuned, when
+// the disk took 1,614 s.
+const plain_digest: u32 = 0xcc72c7ea
+const max_disk_time = 155s
+
 const days = 30
 const large_folders = 10
 const folder_count = 200
@@ -47,6 +52,10 @@ fn main() {
 
   meter.print()
   Console.print("digest {month.digest.hex(8)}")
+  if args.is_empty() {
+    if month.digest != plain_digest { panic("an answer has changed") }
+    if meter.total().disk() > max_disk_time { panic("the month takes too long on the disk") }
+  }
 }
 
 fn Month.fill(edit self, edit volume: Volume<SimulatedDisk>, in_turns: Bool) {

@@ -8,7 +8,7 @@ fn main() {
   var volume = folderfs.format(SimulatedDisk.new(400 << 20))
   one_folder(edit volume, 5000, max_reads: 1)
   volume = folderfs.format(volume.abandon())
-  one_folder(edit volume, 100_000, max_reads: 8)
+  one_folder(edit volume, 100_000, max_reads: 1)
   volume = folderfs.format(volume.abandon())
   many_folders(edit volume, 2000)
   volume = folderfs.format(volume.abandon())
@@ -68,7 +68,7 @@ fn many_folders(edit volume: Disk, count: Int) {
     for folder in 0..count { verify(cold.search("{folder}", "69. mezua") == ["69.po"]) }
   })
 
-  verify(reads <= count)
+  verify(reads <= count / 50)
 }
 
 fn large_file(edit volume: Disk, size: Size) {
