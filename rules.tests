@@ -8,7 +8,7 @@ import ./helpers { pattern }
 import ./model { Model, Snapshot, Step, parent_of }
 import ./src/faults { FaultyDisk }
 
-const small_cache = Options { cache_groups: 3 }
+const small_cache = Options { cache_groups: 2 }
 
 type Run<D: Device> {
   volume: Volume<D>,

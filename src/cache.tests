@@ -10,7 +10,7 @@ fn whole(groups: [Size]) -> BlockSet { Map.of(groups, group => (group, u64.max_v
 
 fn none_free(_group: Size) -> u64 { 0 }
 
-test "only the wanted blocks are kept, so the cache holds parts of more groups than it holds whole" {
+test "only the wanted blocks are kept, so the cache can hold parts of many groups" {
   var cache = Cache.new(blank_disk(), 1)
   cache.fetch(Map.of([1, 2, 3], group => (group, block(group, 5).mask())))
   for group in [1, 2, 3] { _ = cache.read(block(group, 5)) }

@@ -160,6 +160,7 @@ pub fn Tree.move_file(edit self, source: Place, target: Place) {
 }
 
 // A record only gets a name through here, so no rename or link can leave a handle behind.
+// allow(slow-guard): the check is a binary search, and a second entry would replace the first.
 fn Tree.add_entry(edit self, place: Place, take entry: Entry) {
   require not @has_file(place)
 
