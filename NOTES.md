@@ -1,13 +1,17 @@
 # Notes
 
 ## Open questions about the spec
-- **Whose group holds a file that has names in two folders?** It's stored once, with the folder of
-  its oldest remaining name. Searching the other folder takes extra requests to reach it.
+- **May regrouped files share a block?** It's taken that they may, since with compression that makes
+  a folder several times quicker to read. The price is that one bad block can lose several files,
+  and a damaged codebook loses the volume.
+- **Whose group holds a file that has names in two folders?** The folder of its oldest remaining
+  name. If the file fits in one piece, regrouping gives each of its other folders a copy, which only
+  searches and scans read. Without a copy, searching the other folder takes extra requests.
 - **Is a folder a "file" whose record is embedded?** It's taken not to be. The tree of folders is
   read when the volume is mounted, so that a path of any depth costs no requests.
 - **When is "later"?** When the program asks for regrouping. Nothing runs in the background.
-- **What is "small"?** Whatever doesn't fill a group of 32 KiB. A larger file has whole groups to
-  itself, and only its last part is kept with the folder's small files.
+- **What is "small"?** Under 96 KiB. A larger file has whole groups to itself, and only its last
+  part is kept with the folder's small files.
 - **What should a power cut do?** The spec doesn't say. Rule 6 is our answer.
 
 ## Rules that must always hold
@@ -31,7 +35,14 @@
   a rename to a name that's no longer, needs none.
 - Regrouping fails if it has no room for a moved file, or can't read something that it has to move.
   That folder stays in `folders_to_regroup`, and `regroup_folder` can still do the others.
+- Regrouping also rewrites any small folders that lie just between the changed ones. A damaged file
+  that needn't move is left where it is.
 - Regrouping leaves a folder scattered if the disk has no run of free groups that would hold it.
+- The journal takes up to 4 MiB, and no more than a 16th of the disk. Copies of linked files are
+  only made while a quarter of the disk is free. Both are given up when a call needs their room.
+- Each record of the journal is written twice. If the volume wasn't unmounted, and both copies of
+  its last record are garbled, that looks like a power cut, and the last sync is lost unreported.
+  Two unreadable blocks in that journal fail the mount.
 - After a failed write or flush, calls fail with `stopped` until the volume is abandoned and mounted
   again. A failed read fails only its own call.
 - A disk that has grown is mounted with its new room. One that has lost a group is `damaged`.
