@@ -190,6 +190,8 @@ pub fn Cache.make_room(edit self, count: Size, free_blocks: fn(Size) -> u64) {
 
 // Puts bytes in an extent, and fills the rest of it with zeros.
 pub fn Cache.write(edit self, extent: Extent, bytes: [u8]) {
+  require bytes.size <= extent.count * block_size
+
   @set_dirty_count(@dirty_count + (extent.mask() & ~@dirty_blocks(extent.group)).count_ones())
   @dirty.get_or_insert(extent.group, Blocks.new()).put(extent, bytes)
 }
