@@ -1,10 +1,11 @@
-// The sample was written by the first version of the package, and must always open.
+// The samples were written by earlier versions of the package, and must always open.
 
 import gzip
 import ./folderfs { SimulatedDisk, mount }
 import ./helpers { TestVolume, message, names_in, pattern, remount }
 
-const sample: [u8] = embed "samples/version1.img.gz"
+const version1: [u8] = embed "samples/version1.img.gz"
+const version2: [u8] = embed "samples/version2.img.gz"
 
 // It has a file that was moved, one that was linked, one that was cut short, and one that lost its
 // name while it was open.
@@ -21,7 +22,7 @@ fn expect_sample_files(edit volume: TestVolume) {
 }
 
 test "a volume from version 1 can be read, changed and regrouped" {
-  var volume = mount(SimulatedDisk.of_image(gzip.decompress(sample)))
+  var volume = mount(SimulatedDisk.of_image(gzip.decompress(version1)))
   expect_sample_files(edit volume)
   expect volume.folders_to_regroup() == ["/es", "/eu"]
   for text in ["bat", "bi", "hiru"] {
@@ -33,4 +34,23 @@ test "a volume from version 1 can be read, changed and regrouped" {
   remount(edit volume)
   expect volume.read_file("eu/0.po") == "hiru"
   expect_sample_files(edit volume)
+}
+
+// It's compressed, and wasn't unmounted, so its last 40 syncs are only in its journal.
+test "a volume from version 2 has its journal replayed, and can be changed" {
+  var volume = mount(SimulatedDisk.of_image(gzip.decompress(version2)))
+  for text in ["bat", "bi", "hiru"] {
+    expect volume.list("es").size == 42 and volume.search("eu", "999. mezua").size == 2
+    for number in 0..40 {
+      expect volume.read_file("es/berria{number}.po") == message(number)
+    }
+
+    expect volume.read_file("es/1.po") == message(1) and volume.kind_of("eu/1.po") is none
+    expect volume.search("es", message(2)) == ["2.po", "berria2.po"]
+    volume.write_file("eu/0.po", text)
+    remount(edit volume)
+    expect volume.read_file("eu/0.po") == text
+  }
+
+  folderfs.expect_exact_accounts(edit volume)
 }
