@@ -40,9 +40,11 @@
 - Regrouping leaves a folder scattered if the disk has no run of free groups that would hold it.
 - The journal takes up to 4 MiB, and no more than a 16th of the disk. Copies of linked files are
   only made while a quarter of the disk is free. Both are given up when a call needs their room.
-- Each record of the journal is written twice. If the volume wasn't unmounted, and both copies of
-  its last record are garbled, that looks like a power cut, and the last sync is lost unreported.
-  Two unreadable blocks in that journal fail the mount.
+- If a volume wasn't unmounted, its journal is read at the next mount. One bad block there is
+  harmless. More damage is harmless or fails the mount, with one exception: if it takes both copies
+  of the last record and spares what's beside it, that's just what a power cut leaves, and the last
+  sync is lost unreported. The loss of an aligned sector or group never looks like that.
+- The journal of a version 2 volume is read as it was then, so damage can cut it short unreported.
 - After a failed write or flush, calls fail with `stopped` until the volume is abandoned and mounted
   again. A failed read fails only its own call.
 - A disk that has grown is mounted with its new room. One that has lost a group is `damaged`.

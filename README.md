@@ -61,8 +61,8 @@ Calls fail with a `folderfs.Error`, whose cases are in src/errors.stet.
 The calls are in the .stet files at the top. Below them, src/tree.stet keeps the names and records,
 and src/store.stet keeps the bytes.
 
-This is version 2 of the format. A volume of version 1 still mounts, and its first commit makes it
-version 2, which the older package takes for `not_formatted`.
+This is version 3 of the format. A volume of an earlier version still mounts, and its first commit
+makes it version 3, which the older packages take for `not_formatted`.
 
 ## Speed
 test/month.stet runs a month of translators' work on 69,000 files, as TICKET.md describes it. Its

@@ -58,6 +58,33 @@ test "a small sync takes one request, and lasts without an unmount" {
   expect_exact_accounts(edit volume)
 }
 
+// Version 2 took a zeroed group, or a zeroed sector with the last records, for the journal's end.
+test "a zeroed sector or group never loses a sync unreported" {
+  var volume = new_volume(256, ["eu"])
+  for number in 0..40 {
+    volume.write_file("eu/{number}.po", pattern(300, number))
+    volume.sync()
+  }
+
+  var image = copy volume.device().image
+  size = each(4096, group_size)
+  for start in 0..20 * group_size by size {
+    kept = copy image[start..start + size]
+    image[start..start + size].fill(0)
+    {
+      var found = mount(SimulatedDisk.of_image(image))
+      for number in 0..40 {
+        bytes = found.read_file("eu/{number}.po")
+        expect bytes == pattern(300, number)
+      }
+    } catch e {
+      expect e == if start == 0 and size == group_size { :not_formatted } else { :damaged }
+    }
+
+    image[start..start + size].copy_from(kept)
+  }
+}
+
 test "the journal gives up its room when a file needs it" {
   var plain = new_volume(), logged = new_volume(), groups = 0
   for text in ["bat", "bi", "hiru"] {
@@ -149,8 +176,9 @@ pub fn expect_exact_accounts<D: Device>(edit volume: Volume<D>) fails Error {
   expect recorded == users
 }
 
-pub fn journal_start<D: Device>(volume: Volume<D>) -> Size? {
-  volume.store.journal_run.map(run => run.first * group_size)
+// Where the journal's first records are.
+pub fn journal_middle<D: Device>(volume: Volume<D>) -> Size? {
+  volume.store.journal_run.map(run => (run.first + run.count / 2) * group_size)
 }
 
 // Gives a volume a codebook that suits `pattern`, without waiting for it to have enough files.

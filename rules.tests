@@ -234,7 +234,10 @@ test "a mount after any sync finds what the model has, even with a bit flipped i
     if number % 5 != 0 { continue }
 
     var image = copy run.volume.device().image
-    if folderfs.journal_start(run.volume) is some(start) { image[start + rng.below(4096)] ^= 1 }
+    if folderfs.journal_middle(run.volume) is some(middle) {
+      image[middle - 4096 + rng.below(8192)] ^= 1
+    }
+
     var again = Run {
       volume: mount(SimulatedDisk.of_image(image)),
       model: Model { ..run.model, handles: [] },

@@ -29,7 +29,7 @@ pub fn Store.load(edit self) -> Loaded {
     if header.version > 1 { @load_codebook(edit input) }
     @metadata_size = input.rest.size
     @journal_run = header.journal
-    records = if header.journal is some(run) { read_records(run, edit @cache) } else { [] }
+    records = @read_journal(header)
     Loaded {
       version: header.version,
       committed: input.rest,

@@ -9,10 +9,10 @@ import ./device { block_size }
 import ./errors { Error }
 import ./geometry { Extent, Run }
 
-pub type Version = Int where 1 <= it <= 2
+pub type Version = Int where 1 <= it <= 3
 
-// Volumes of either version are mounted, and this one is written.
-pub const current_version = 2
+// Volumes of any version are mounted, and this one is written.
+pub const current_version = 3
 
 fn magic(version: Version) -> Text { "folderfs {version}\n" }
 
@@ -50,8 +50,11 @@ pub fn Header.encode(self) -> List<u8> {
 }
 
 pub fn Header.decode(block: [u8]) -> Header {
-  version = if block.starts_with(magic(1)) { 1 } else { current_version }
-  if not block.starts_with(magic(version)) { fail Error.not_formatted }
+  var version: Version = current_version
+  while not block.starts_with(magic(version)) {
+    version = Version.of(version - 1) else fail Error.not_formatted
+  }
+
   checksum = block.le32(checksum_offset) else fail Error.damaged
   if checksum != crc.crc32c(0, block[..checksum_offset]) { fail Error.damaged }
 

@@ -1,133 +1,179 @@
 // A commit takes at least four requests, so between commits a small sync just adds a record to the
 // journal, in one. Records are only read when a volume that wasn't unmounted is mounted again.
 //
-// A record is written twice, in blocks that each have a checksum. Otherwise a damaged last record
-// would look like one that a power cut had torn, and a sync would be lost without a word.
+// A power cut may tear the last record, and the volume has to mount without it. So the journal is
+// laid out to keep damage from looking like that, or a sync would be lost without a word:
+// - Each record is written twice, in blocks that each have a checksum.
+// - Records take turns between two lanes, and a power cut can only tear one of those.
+// - Blocks that are still to be written are marked as blank, which zeros aren't.
+//
+// The lanes run outward from the journal's middle, so that one request reaches both their starts.
 
 import crc
 import cursor
+import leb128
 import ./cache { Cache, max_gap }
 import ./device { Device, block_size }
 import ./errors { Error }
-import ./geometry { Run, group_blocks, group_size }
+import ./geometry { Run, group_blocks }
+import ./lane { Block, Span, first_start, max_copy_blocks, read_slot }
 
-// A record that's any larger takes about as long to write as a commit does.
-pub const max_record_size = max_gap * group_size
+// Each block has its checksum, its record's span, and its own position in a copy of the record.
+pub const label_size = 10
+const payload_size = block_size - label_size
 
-// It has room for about 1,500 small records, and its blocks can be numbered in 16 bits.
+pub const max_record_size = max_copy_blocks * payload_size - leb128.max_size
+
+// It has room for about 1,200 small records, and its blocks can be numbered in 16 bits.
 pub const max_journal_groups = 128
 pub const min_journal_groups = 4
 
-// Each block has its checksum, its record's first block and count of blocks, and its own position
-// in the record. Those count just one copy.
-const label_size = 10
-const payload_size = block_size - label_size
+const blank_block: List<u8> = "not yet written\n".repeat(block_size / 16).into_bytes()
 
-// `end` is how many blocks are written. Groups are erased as they're needed, and the group after
-// the last record is always blank, so that nothing that the disk held before is taken for a record.
-pub type Journal { run: Run, end: Size = 0, erased_groups: Size = 0 }
+// `generation` is that of the commit that started the journal. It's part of each checksum, so that
+// what an earlier journal left in these groups isn't taken for a record.
+pub data JournalPlace { run: Run, generation: Size }
 
-// The journal is ready once the device has been flushed.
-pub fn Journal.start<D: Device>(run: Run, edit cache: Cache<D>) -> Journal {
-  require min_journal_groups <= run.count <= max_journal_groups
+fn JournalPlace.lane_size(self) -> Size { @run.count / 2 * group_blocks }
 
-  var journal = Journal { run }
-  journal.erase_to(min_journal_groups, edit cache)
-  journal
+fn JournalPlace.middle(self) -> Size { @run.first * group_blocks + @lane_size() }
+
+fn JournalPlace.checksum(self, block: [u8]) -> u32 { crc.crc32c(u32.wrap(@generation), block[4..]) }
+
+// Writes some of a lane's blocks, from its block `start` on. Lane 0 runs backward.
+fn JournalPlace.write<D: Device>(self, lane: Int, start: Size, blocks: [u8], edit cache: Cache<D>) {
+  if lane == 1 { return cache.write_through(@middle() + start, blocks) }
+  count = blocks.size / block_size
+  var backward = List<u8>()
+  for index in reverse 0..count { backward.extend(blocks.chunk(index, block_size)) }
+  cache.write_through(@middle() - start - count, backward)
 }
 
-fn Journal.erase_to<D: Device>(edit self, groups: Size, edit cache: Cache<D>) {
-  zeros = List.filled((groups - @erased_groups) * group_size, u8(0))
-  cache.write_through((@run.first + @erased_groups) * group_blocks, zeros)
-  @erased_groups = groups
+// A lane's next record starts at `end`, and its blocks from there to `erased` are blank.
+data Lane { end: Size = first_start, erased: Size }
+
+pub type Journal { place: JournalPlace, lanes: [Lane; 2], record_count: Size = 0 }
+
+// The journal is ready once the device has been flushed.
+pub fn Journal.start<D: Device>(place: JournalPlace, edit cache: Cache<D>) -> Journal {
+  require min_journal_groups <= place.run.count <= max_journal_groups
+
+  erased = min_journal_groups / 2 * group_blocks
+  cache.write_through(place.middle() - erased, blank_block.repeat(2 * erased))
+  Journal { place, lanes: [Lane { erased }; 2] }
 }
 
 // Makes a record durable, or returns false if it doesn't fit.
 pub fn Journal.append<D: Device>(edit self, record: [u8], edit cache: Cache<D>) -> Bool {
   if record.size > max_record_size { return false }
-  blocks = encode_blocks(record, @end / 2).repeat(2)
-  end = @end + blocks.size / block_size
-  groups = end.ceil_div(group_blocks) + 1
-  if groups > @run.count { return false }
-  if groups > @erased_groups {
-    @erase_to(min(groups + min(2 * groups, 2 * max_gap), @run.count), edit cache)
-    cache.flush_device()
-  }
+  var framed = List<u8>()
+  cursor.put_length_prefixed(edit framed, record)
+  lane = @record_count % 2
+  span = Span.new(@lanes[lane].end, framed.size.ceil_div(payload_size))
 
-  cache.write_through(@run.first * group_blocks + @end, blocks)
+  // Two blank blocks show where the lane ends, even if one of them is damaged.
+  if span.end() + 2 > @place.lane_size() { return false }
+
+  @erase_past(lane, span.end(), edit cache)
+  @place.write(lane, span.start, encode_blocks(framed, span, @place).repeat(2), edit cache)
   cache.flush_device()
-  @end = end
+  @lanes[lane].end = span.end()
+  @record_count += 1
   true
 }
 
-fn encode_blocks(record: [u8], start: Size) -> List<u8> {
-  var framed = List<u8>()
-  cursor.put_length_prefixed(edit framed, record)
-  count = framed.size.ceil_div(payload_size)
-  var blocks = List.filled(count * block_size, u8(0))
-  for index in 0..count {
-    payload = framed.chunk_up_to(index, payload_size)
+// Makes sure of a group of blank blocks after `end`, or as many as the lane has. It erases more
+// than that, so that it's seldom needed.
+fn Journal.erase_past<D: Device>(edit self, lane: Int, end: Size, edit cache: Cache<D>) {
+  needed = min(end + group_blocks, @place.lane_size())
+  erased = @lanes[lane].erased
+  if needed <= erased { return }
+  target = min(needed + min(4 * needed, 2 * max_gap * group_blocks), @place.lane_size())
+  @place.write(lane, erased, blank_block.repeat(target - erased), edit cache)
+  cache.flush_device()
+  @lanes[lane].erased = target
+}
+
+// Returns one copy of a record.
+fn encode_blocks(framed: [u8], span: Span, place: JournalPlace) -> List<u8> {
+  var blocks = List.filled(span.count * block_size, u8(0))
+  for index in 0..span.count {
+    payload = framed[min(index * payload_size, framed.size)..].first_items(payload_size)
     edit block = blocks.chunk(index, block_size)
-    block.store_le16(4, u16(start))
-    block.store_le16(6, u16(count))
+    block.store_le16(4, u16(span.start))
+    block.store_le16(6, u16(span.count))
     block.store_le16(8, u16(index))
     block[label_size..][..payload.size].copy_from(payload)
-    block.store_le32(0, crc.crc32c(0, block[4..]))
+    block.store_le32(0, place.checksum(block))
   }
 
   blocks
 }
 
-// The blocks of a record that were found whole, by their positions.
-type Found { count: Size, payloads: Map<Size, List<u8>> = Map() }
-
-// Returns the records in order, up to one that a power cut tore.
-pub fn read_records<D: Device>(run: Run, edit cache: Cache<D>) -> List<List<u8>> {
-  var found = find_blocks(run, edit cache), records = List<List<u8>>(), start = 0
-  while found.swap_remove(start) is some(record) and record.payloads.size == record.count {
-    framed = List.filled_by(record.count, index => record.payloads[index]).flatten()
-    var input = cursor.new(framed)
-    records.push(input.length_prefixed() catch _ { fail Error.damaged })
-    start += record.count
+// Returns the records in order, without a last one that a power cut tore.
+pub fn read_records<D: Device>(place: JournalPlace, edit cache: Cache<D>) -> List<List<u8>> {
+  var reach = group_blocks
+  loop {
+    reach = min(reach, place.lane_size())
+    var bytes = List.filled(2 * reach * block_size, u8(0)), has_lost_block = false
+    read_tolerantly(edit cache, place.middle() - reach, edit bytes, edit has_lost_block)
+    if records_in(bytes, place) is some(records) { return records }
+    if reach == place.lane_size() { fail Error.damaged }
+    reach *= 4
   }
-
-  // A record is only begun once the one before it is durable.
-  if not found.is_empty() { fail Error.damaged }
-  records
 }
 
-// Returns what there is of each record, by its first block.
-fn find_blocks<D: Device>(run: Run, edit cache: Cache<D>) -> Map<Size, Found> {
-  var found = Map<Size, Found>(), done = 0, has_lost_block = false
-  while done < run.count {
-    var groups = List.filled(min(1 + 4 * done, run.count - done) * group_size, u8(0))
-    read_tolerantly(edit cache, (run.first + done) * group_blocks, edit groups, edit has_lost_block)
-    for group in groups.chunks(group_size) {
-      var whole = 0, blank = 0
-      for block in group.chunks(block_size) {
-        if add_block(edit found, block) { whole += 1 }
-        if block.all(byte => byte == 0) { blank += 1 }
+// Reads some blocks from around the journal's middle. Returns none if they're damaged, or if the
+// records go on beyond them.
+fn records_in(bytes: [u8], place: JournalPlace) -> List<List<u8>>? {
+  blocks = bytes.chunks(block_size).list()
+  lanes = [blocks[..blocks.size / 2].reversed(), blocks[blocks.size / 2..].list()]
+  states = lanes.map(lane => List.filled_by(lane.size, at => state_of(lane[at], at, place)))
+  var records = List<List<u8>>(), starts = [first_start; 2]
+  loop {
+    next = records.size % 2
+    match read_slot(states[next], starts[next]) {
+      :whole(span) => {
+        records.push(try join_payloads(lanes[next], states[next], span))
+        starts[next] = span.end()
       }
-
-      if whole == 0 and blank > 0 { return found }
-      done += 1
+      :damaged => return none
+      last => {
+        if not lane.is_end(last, read_slot(states[1 - next], starts[1 - next])) { return none }
+        return records
+      }
     }
   }
-
-  found
 }
 
-fn add_block(edit found: Map<Size, Found>, block: [u8]) -> Bool {
-  if block.load_le32(0) != crc.crc32c(0, block[4..]) { return false }
-  (start, count, index) = (block.load_le16(4), block.load_le16(6), block.load_le16(8))
-  edit record = found.get_or_insert(start, Found { count })
-  if index >= record.count { fail Error.damaged }
-  record.payloads[index] = block[label_size..]
-  true
+// Says what's in the block that's `at` this position in its lane.
+fn state_of(block: [u8], at: Size, place: JournalPlace) -> Block {
+  if block == blank_block { return :blank }
+  if block.load_le32(0) != place.checksum(block) { return :garbled }
+  span = Span { start: block.load_le16(4), count: block.load_le16(6) }
+  first = span.start + block.load_le16(8)
+  if at < span.end() and (at == first or at == first + span.count) {
+    :part_of(span)
+  } else {
+    :garbled
+  }
+}
+
+fn join_payloads(blocks: [[u8]], states: [Block], span: Span) -> List<u8>? {
+  var framed = List<u8>()
+  for at in span.start..span.start + span.count {
+    framed.extend(
+      blocks[if states[at] == :part_of(span) { at } else { at + span.count }][label_size..]
+    )
+  }
+
+  var input = cursor.new(framed)
+  record = input.length_prefixed() catch _ { return none }
+  copy record
 }
 
 // One unreadable block does no harm, since it has a twin. A second may be that twin.
-fn read_tolerantly<D: Device>(
+pub fn read_tolerantly<D: Device>(
   edit cache: Cache<D>,
   first_block: Size,
   edit into: [u8],

@@ -49,6 +49,12 @@ fn Store.encode_changes(edit self) -> List<u8> {
   out
 }
 
+fn Store.read_journal(edit self, header: Header) -> List<List<u8>> {
+  run = header.journal else return []
+  if header.version == 2 { return old_journal.read_records(run, edit @cache) }
+  read_records(JournalPlace { run, generation: header.generation }, edit @cache)
+}
+
 // Repeats the changes of a record, and returns the bytes that were given with it.
 fn Store.replay(edit self, record: [u8]) -> List<u8> {
   var input = cursor.new(record)
@@ -84,5 +90,5 @@ fn Store.replace_journal(edit self, wants_journal: Bool) {
   run = Run { first: @space.find_spot(count) else return, count }
   for group in run.first..run.first + count { _ = @space.allocate(:no_folder, group, group_blocks) }
   @journal_run = run
-  @journal = Journal.start(run, edit @cache)
+  @journal = Journal.start(JournalPlace { run, generation: @generation + 1 }, edit @cache)
 }

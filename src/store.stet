@@ -15,7 +15,10 @@ import ./device { Device, block_size }
 import ./errors { Error }
 import ./geometry { BlockOffset, Extent, Run, extents_of, group_blocks, group_size, whole_group }
 import ./header { Header, Version, header_slots }
-import ./journal { Journal, max_journal_groups, max_record_size, min_journal_groups, read_records }
+import ./journal {
+  Journal, JournalPlace, max_journal_groups, max_record_size, min_journal_groups, read_records,
+}
+import ./old_journal
 import ./space { Owner, Space }
 import ./training { train }
 
