@@ -1,3 +1,4 @@
+import random { Rng }
 import ./src/training { train }
 import ./helpers { pattern, message, names_in, new_volume, remount, write_messages }
 
@@ -179,6 +180,21 @@ pub fn expect_exact_accounts<D: Device>(edit volume: Volume<D>) fails Error {
 // Where the journal's first records are.
 pub fn journal_middle<D: Device>(volume: Volume<D>) -> Size? {
   volume.store.journal_run.map(run => (run.first + run.count / 2) * group_size)
+}
+
+pub fn any_used_address<D: Device>(volume: Volume<D>, edit rng: Rng) -> Size {
+  blocks = volume.store.space.groups.keys().flat_map(group => {
+    geometry.blocks_of(volume.store.space.used_blocks(group)).map(at => group * group_blocks + at)
+  })
+
+  blocks[rng.below(blocks.size)] * block_size + rng.below(block_size)
+}
+
+pub fn compressed_piece_count<D: Device>(edit volume: Volume<D>) -> Int fails Error {
+  volume.tree.folders.keys().sum(folder => {
+    volume.load_listing(folder)
+    volume.tree.parts_of(folder).count(each => each.piece.form == :compressed)
+  })
 }
 
 // Gives a volume a codebook that suits `pattern`, without waiting for it to have enough files.

@@ -156,13 +156,23 @@ test "a full disk refuses only what needs room, and a refusal changes nothing" (
 }
 
 // Returns a disk that has seen some use, and what it holds.
-fn used_disk(edit rng: random.Rng, groups: Size) -> (SimulatedDisk, Model) {
-  var run = Run { volume: format(SimulatedDisk.new(groups * group_size)) }
+fn used_disk(edit rng: random.Rng, groups: Size, compresses: Bool) -> (SimulatedDisk, Model) {
+  var run = Run { volume: format(SimulatedDisk.new(groups * group_size)), compresses }
   for _ in 0..50 {
     run.take_step(run.model.choose_step(edit rng)) catch :no_space {}
   }
 
+  if compresses {
+    run.take_step(:regroup) catch :no_space {}
+  }
+
   (run.volume.unmount(), Model { ..run.model, handles: [] })
+}
+
+test "a disk that's meant to be compressed is" {
+  var rng = random.new(each(2, 3, 4))
+  var volume = mount(used_disk(edit rng, 80, compresses: true).0)
+  expect folderfs.compressed_piece_count(edit volume) > 0
 }
 
 // Whether syncs come at random, or after each step, so that most of them are logged.
@@ -174,10 +184,11 @@ fn work_until_power_cut(
   edit disk: SimulatedDisk,
   start: Model,
   pace: Pace,
+  compresses: Bool,
 ) -> Model {
   faulty = FaultyDisk { disk, steps_left: rng.below(50) }
   volume = mount(faulty, small_cache) catch :device_failed(_) { return start }
-  var run = Run { volume, model: start }, since_sync: List<Model> = [start]
+  var run = Run { volume, model: start, compresses }, since_sync: List<Model> = [start]
   loop {
     step = if pace == :syncing and since_sync.size > 1 {
       Step.sync
@@ -207,18 +218,20 @@ fn work_until_power_cut(
 test "a power cut keeps all that was synced, and leaves no call half done" (seed: u64) {
   var rng = random.new(seed)
   groups = 30 + rng.below(50)
-  var (disk, state) = used_disk(edit rng, groups)
+  compresses = each(false, true)
+  var (disk, state) = used_disk(edit rng, groups, compresses)
   for _ in 0..4 {
-    state = work_until_power_cut(edit rng, edit disk, state, :random)
+    state = work_until_power_cut(edit rng, edit disk, state, :random, compresses)
   }
 }
 
 test "a power cut keeps all that was logged" (seed: u64) {
   var rng = random.new(seed)
   groups = 64 + rng.below(150)
-  var (disk, state) = used_disk(edit rng, groups)
+  compresses = each(false, true)
+  var (disk, state) = used_disk(edit rng, groups, compresses)
   for _ in 0..4 {
-    state = work_until_power_cut(edit rng, edit disk, state, :syncing)
+    state = work_until_power_cut(edit rng, edit disk, state, :syncing, compresses)
   }
 }
 
@@ -226,8 +239,9 @@ test "a mount after any sync finds what the model has, even with a bit flipped i
   seed: u64,
 ) {
   var rng = random.new(seed)
-  var (disk, state) = used_disk(edit rng, 200)
-  var run = Run { volume: mount(disk), model: state }
+  compresses = each(false, true)
+  var (disk, state) = used_disk(edit rng, 200, compresses)
+  var run = Run { volume: mount(disk), model: state, compresses }
   for number in 1..=40 {
     run.take_step(run.model.choose_step(edit rng))
     run.volume.sync()
@@ -252,12 +266,18 @@ test "a mount after any sync finds what the model has, even with a bit flipped i
 
 test "a call whose read fails changes nothing" (seed: u64) {
   var rng = random.new(seed)
-  var (disk, state) = used_disk(edit rng, 120)
+  compresses = each(false, true)
+  var (disk, state) = used_disk(edit rng, 120, compresses)
   for _ in 0..4 {
     // The first reads are left alone, so that the volume mounts.
     mount_reads = mount(disk, small_cache).device().traffic.since(disk.traffic).reads
     failing_reads = List.filled_by(38 + mount_reads, i => i < 38 and rng.below(4) != 0)
-    var run = Run { volume: mount(FaultyDisk { disk, failing_reads }, small_cache), model: state }
+    var run = Run {
+      volume: mount(FaultyDisk { disk, failing_reads }, small_cache),
+      model: state,
+      compresses,
+    }
+
     for _ in 0..20 {
       run.take_step(run.model.choose_step(edit rng)) catch :device_failed(_) {}
     }
@@ -276,7 +296,7 @@ test "a call whose read fails changes nothing" (seed: u64) {
 
 test "a flipped bit is reported, unless nothing was stored there" (seed: u64) {
   var rng = random.new(seed)
-  (disk, state) = used_disk(edit rng, 40)
+  (disk, state) = used_disk(edit rng, 40, compresses: each(false, true))
   for _ in 0..8 {
     var image = copy disk.image
     image[rng.below(10) * group_size + rng.below(4) * 512 + rng.below(64)] ^= u8(1) << rng.below(8)
@@ -285,5 +305,54 @@ test "a flipped bit is reported, unless nothing was stored there" (seed: u64) {
       found = snapshot_of(edit volume)
       expect found == state.snapshot()
     } catch :damaged {}
+  }
+}
+
+// A volume gets its codebook only once, so the drawn power cuts seldom meet that.
+test "a power cut while a volume is first compressed loses nothing" (seed: u64) {
+  var rng = random.new(seed)
+  (disk, state) = used_disk(edit rng, 80, compresses: false)
+  faulty = FaultyDisk { disk, steps_left: rng.below(16) }
+  var run = Run { volume: mount(faulty, small_cache), model: state, compresses: true }
+  run.take_step(:regroup) catch :device_failed(_) {}
+  var recovered = mount(run.volume.abandon().after_power_cut(seed))
+  expect snapshot_of(edit recovered) == state.snapshot()
+  folderfs.expect_exact_accounts(edit recovered)
+}
+
+test "a lost sector or group is harmless or reported, even if the volume wasn't unmounted" (
+  seed: u64,
+) {
+  var rng = random.new(seed)
+  compresses = each(false, true)
+  (disk, state) = used_disk(edit rng, 130, compresses)
+  var run = Run { volume: mount(disk), model: state, compresses }
+  for _ in 0..3 + rng.below(12) {
+    run.take_step(run.model.choose_step(edit rng))
+    run.volume.sync()
+  }
+
+  var image = copy run.volume.device().image
+  expected = run.model.snapshot()
+  for _ in 0..8 {
+    // Half of the damage is near the journal's records, and the rest is where some data is.
+    var near = folderfs.any_used_address(run.volume, edit rng)
+    if rng.below(2) == 0 and folderfs.journal_middle(run.volume) is some(middle) {
+      near = middle - 16_384 + rng.below(32_768)
+    }
+
+    size = 1024 << rng.below(6)
+    start = near - near % size
+    kept = copy image[start..start + size]
+    image[start..start + size].copy_from(
+      if rng.below(2) == 0 { rng.bytes(size) } else { List.filled(size, u8(0)) }
+    )
+    {
+      var volume = mount(SimulatedDisk.of_image(image))
+      found = snapshot_of(edit volume)
+      expect found == expected
+    } catch :damaged {}
+
+    image[start..start + size].copy_from(kept)
   }
 }
