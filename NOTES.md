@@ -33,6 +33,7 @@
 - A call that needs the room of something removed syncs first, so changes can be durable early.
 - Overwriting needs free room, even if the file doesn't grow. Cutting a file short with `resize`, or
   a rename to a name that's no longer, needs none.
+- A change to a linked file, or to one of its names, puts all of its folders in `folders_to_regroup`.
 - Regrouping fails if it has no room for a moved file, or can't read something that it has to move.
   That folder stays in `folders_to_regroup`, and `regroup_folder` can still do the others.
 - Regrouping also rewrites any small folders that lie just between the changed ones. A damaged file

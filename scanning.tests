@@ -86,6 +86,22 @@ test "a linked file costs the search of its other folder no more requests, and i
   expect_exact_accounts(edit volume)
 }
 
+test "a linked file that has changed gets a new copy at the next regrouping" {
+  var volume = volume_with_link()
+  match each(0..3) {
+    0 => volume.write_file("eu/ok", "ados!")
+    1 => volume.rename("eu/ok", "eu/ados")
+    else => {
+      volume.link("eu/ok", "eu/ados")
+      volume.remove("eu/ados")
+    }
+  }
+
+  volume.regroup()
+  reads = cold_reads(edit volume, (edit cold) => { expect cold.search("es", "ados") == ["ok"] })
+  expect reads == 1
+}
+
 test "a damaged copy of a linked file does no harm, and copies give way when room is short" {
   var volume = volume_with_link()
   address = volume.tree.shared.value_at(0).copies[0].piece.address

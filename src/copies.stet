@@ -11,6 +11,13 @@ fn Tree.drop_copies(edit self, id: FileId) {
   @note_shared_edit(id)
 }
 
+// For a change to a shared file or to its names. Each of its folders will want a new copy.
+fn Tree.outdate_copies(edit self, id: FileId) {
+  @drop_copies(id)
+  file = @shared.get(id) else return
+  for folder in file.names.map(name => name.folder) { @mark_to_regroup(folder) }
+}
+
 pub fn Tree.drop_all_copies(edit self) {
   for id in @shared.keys() { @drop_copies(id) }
 }

@@ -82,7 +82,7 @@ pub fn Tree.files_in(self, folder: FolderId) -> List<NamedFile> {
 }
 
 pub fn Tree.edit_contents(edit self, location: Location) -> edit Contents {
-  if location is :shared(id) { @drop_copies(id) }
+  if location is :shared(id) { @outdate_copies(id) }
   @edit_pieces(location)
 }
 
@@ -135,10 +135,7 @@ pub fn Tree.remove_name(edit self, place: Place) -> Contents? {
       @note_shared_edit(id)
       file = @shared.swap_remove(id) else panic("a shared entry has a row in the table")
       match file.without_name(place) {
-        :still_shared(rest) => {
-          @shared[id] = rest
-          @regroup_later(:shared(id))  // Its oldest name may now be in another folder.
-        }
+        :still_shared(rest) => @shared[id] = rest
         :last_name(last, record) => @embed_record(last, record)
       }
     }
@@ -179,7 +176,7 @@ fn Tree.add_entry(edit self, place: Place, take entry: Entry) {
 fn Tree.take_entry(edit self, place: Place) -> Entry {
   @names_weight -= name_weight(place.name)
   entry = @edit_listing(place).remove(place.name)
-  if entry is :shared(id) { @drop_copies(id) }
+  if entry is :shared(id) { @outdate_copies(id) }
   entry
 }
 

@@ -1,0 +1,96 @@
+// Counts the requests that listing and searching take after drawn histories, for rule 5 of
+// NOTES.md.
+
+import random { Rng }
+import ./folderfs
+import ./helpers { TestVolume, cold_reads, new_volume, pattern, remount }
+
+// The first folder is too large to be rewritten at each regrouping, unless its files compress.
+const file_counts = [120, 20, 8, 3, 0]
+
+data Name { folder: Size, number: Size }
+
+fn Name.path(self) -> Text { "{@folder}/{@number}" }
+
+type History {
+  volume: TestVolume,
+  rng: Rng,
+  compresses: Bool,
+  names: List<Name> = [],
+  next_number: Size = 0,
+}
+
+fn History.new_name(edit self, folder: Size) -> Name {
+  @next_number += 1
+  Name { folder, number: @next_number }
+}
+
+// Any size up to a piece is drawn, but most are small.
+fn History.save(edit self, name: Name) {
+  size = @rng.below(if @rng.below(8) == 0 { 32_769 } else { 3000 })
+  @volume.write_file(name.path(), pattern(size, name.number))
+}
+
+fn History.take_step(edit self) {
+  index = @rng.below(@names.size)
+  name = copy @names[index]
+  new = @new_name(@rng.below(file_counts.size))
+  match @rng.below(12) {
+    0..=2 => @save(name)
+    3..=4 => {
+      @save(new)
+      @names.push(new)
+    }
+    5..=6 => {
+      @volume.rename(name.path(), new.path())
+      @names[index] = new
+    }
+    7..=8 => {
+      @volume.link(name.path(), new.path())
+      @names.push(new)
+    }
+    9 => @volume.remove(@names.swap_remove(index).path())
+    10 => if @rng.below(4) == 0 { @volume.regroup_folder("{new.folder}") } else { @volume.sync() }
+    else => remount(edit @volume)
+  }
+}
+
+fn History.expect_few_requests(edit self) {
+  for folder in 0..file_counts.size {
+    count = @names.count(name => name.folder == folder)
+    listing =
+      cold_reads(edit @volume, (edit cold) => { expect cold.list("{folder}").size == count })
+    search =
+      cold_reads(edit @volume, (edit cold) => { expect cold.search("{folder}", "").size == count })
+    expect listing <= 1 and search <= 1
+  }
+}
+
+test "after any history and a regrouping, a folder is listed or searched in one request" (
+  seed: u64,
+) {
+  var history = History {
+    volume: new_volume(200),
+    rng: random.new(seed),
+    compresses: seed % 4 == 0,
+  }
+
+  for folder, count in file_counts {
+    history.volume.make_folder("{folder}")
+    for _ in 0..count { history.names.push(history.new_name(folder)) }
+  }
+
+  history.rng.shuffle(edit history.names)
+  for name in copy history.names { history.save(name) }
+  if history.compresses { folderfs.add_codebook(edit history.volume) }
+  for _ in 0..8 {
+    for _ in 0..1 << history.rng.below(6) { history.take_step() }
+    if history.rng.below(2) == 0 {
+      history.volume.regroup()
+    } else {
+      for path in history.volume.folders_to_regroup() { history.volume.regroup_folder(path) }
+    }
+
+    history.expect_few_requests()
+  }
+}
