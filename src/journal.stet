@@ -16,7 +16,7 @@ import ./cache { Cache, max_gap }
 import ./device { Device, block_size }
 import ./errors { Error }
 import ./geometry { Run, group_blocks }
-import ./lane { Block, Span, first_start, max_copy_blocks, read_slot }
+import ./lane { Block, Span, find_spans, first_start, max_copy_blocks }
 
 // Each block has its checksum, its record's span, and its own position in a copy of the record.
 pub const label_size = 10
@@ -40,19 +40,22 @@ fn JournalPlace.middle(self) -> Size { @run.first * group_blocks + @lane_size() 
 
 fn JournalPlace.checksum(self, block: [u8]) -> u32 { crc.crc32c(u32.wrap(@generation), block[4..]) }
 
-// Writes some of a lane's blocks, from its block `start` on. Lane 0 runs backward.
-fn JournalPlace.write<D: Device>(self, lane: Int, start: Size, blocks: [u8], edit cache: Cache<D>) {
-  if lane == 1 { return cache.write_through(@middle() + start, blocks) }
-  count = blocks.size / block_size
-  var backward = List<u8>()
-  for index in reverse 0..count { backward.extend(blocks.chunk(index, block_size)) }
-  cache.write_through(@middle() - start - count, backward)
-}
-
 // A lane's next record starts at `end`, and its blocks from there to `erased` are blank.
 data Lane { end: Size = first_start, erased: Size }
 
 pub type Journal { place: JournalPlace, lanes: [Lane; 2], record_count: Size = 0 }
+  claim every lane in @lanes {
+    lane.end % 2 == 1 and lane.end + 2 <= lane.erased <= @place.run.count / 2 * group_blocks
+  }
+
+// Whether some blocks are all in the journal's groups, and none of them is in a record.
+spec fn Journal.is_unwritten(self, first: Int, count: Int) -> Bool {
+  run = @place.run
+  middle = (run.first + run.count / 2) * group_blocks
+  run.first * group_blocks <= first
+    and first + count <= (run.first + run.count) * group_blocks
+    and (first + count <= middle - @lanes[0].end or first >= middle + @lanes[1].end)
+}
 
 // The journal is ready once the device has been flushed.
 pub fn Journal.start<D: Device>(place: JournalPlace, edit cache: Cache<D>) -> Journal {
@@ -65,6 +68,8 @@ pub fn Journal.start<D: Device>(place: JournalPlace, edit cache: Cache<D>) -> Jo
 
 // Makes a record durable, or returns false if it doesn't fit.
 pub fn Journal.append<D: Device>(edit self, record: [u8], edit cache: Cache<D>) -> Bool {
+  claim never uses Cache.write_through except [Journal.write]
+
   if record.size > max_record_size { return false }
   var framed = List<u8>()
   cursor.put_length_prefixed(edit framed, record)
@@ -75,7 +80,7 @@ pub fn Journal.append<D: Device>(edit self, record: [u8], edit cache: Cache<D>) 
   if span.end() + 2 > @place.lane_size() { return false }
 
   @erase_past(lane, span.end(), edit cache)
-  @place.write(lane, span.start, encode_blocks(framed, span, @place).repeat(2), edit cache)
+  @write(lane, span.start, encode_blocks(framed, span, @place).repeat(2), edit cache)
   cache.flush_device()
   @lanes[lane].end = span.end()
   @record_count += 1
@@ -89,13 +94,30 @@ fn Journal.erase_past<D: Device>(edit self, lane: Int, end: Size, edit cache: Ca
   erased = @lanes[lane].erased
   if needed <= erased { return }
   target = min(needed + min(4 * needed, 2 * max_gap * group_blocks), @place.lane_size())
-  @place.write(lane, erased, blank_block.repeat(target - erased), edit cache)
+  @write(lane, erased, blank_block.repeat(target - erased), edit cache)
   cache.flush_device()
   @lanes[lane].erased = target
 }
 
+// Writes some of a lane's blocks, from its block `start` on. Lane 0 runs backward.
+fn Journal.write<D: Device>(self, lane: Int, start: Size, blocks: [u8], edit cache: Cache<D>) {
+  // A power cut may garble these blocks, so they mustn't be an earlier record's or a file's.
+  proved require 0 <= lane <= 1 and start >= @lanes[lane].end
+  proved require start + blocks.size / block_size <= @place.run.count / 2 * group_blocks
+
+  count = blocks.size / block_size
+  first = if lane == 0 { @place.middle() - start - count } else { @place.middle() + start }
+  prove @is_unwritten(first, count)  // The lanes don't reach into each other.
+  if lane == 1 { return cache.write_through(first, blocks) }
+  var backward = List<u8>()
+  for index in reverse 0..count { backward.extend(blocks.chunk(index, block_size)) }
+  cache.write_through(first, backward)
+}
+
 // Returns one copy of a record.
 fn encode_blocks(framed: [u8], span: Span, place: JournalPlace) -> List<u8> {
+  claim result.size == span.count * block_size
+
   var blocks = List.filled(span.count * block_size, u8(0))
   for index in 0..span.count {
     payload = framed[min(index * payload_size, framed.size)..].first_items(payload_size)
@@ -129,21 +151,12 @@ fn records_in(bytes: [u8], place: JournalPlace) -> List<List<u8>>? {
   blocks = bytes.chunks(block_size).list()
   lanes = [blocks[..blocks.size / 2].reversed(), blocks[blocks.size / 2..].list()]
   states = lanes.map(lane => List.filled_by(lane.size, at => state_of(lane[at], at, place)))
-  var records = List<List<u8>>(), starts = [first_start; 2]
-  loop {
-    next = records.size % 2
-    match read_slot(states[next], starts[next]) {
-      :whole(span) => {
-        records.push(try join_payloads(lanes[next], states[next], span))
-        starts[next] = span.end()
-      }
-      :damaged => return none
-      last => {
-        if not lane.is_end(last, read_slot(states[1 - next], starts[1 - next])) { return none }
-        return records
-      }
-    }
+  var records = List<List<u8>>()
+  for number, span in try find_spans(states[0], states[1]) {
+    records.push(try join_payloads(lanes[number % 2], states[number % 2], span))
   }
+
+  records
 }
 
 // Says what's in the block that's `at` this position in its lane.

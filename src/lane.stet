@@ -1,4 +1,6 @@
-// Tells what became of a record of the journal, from the state of the blocks in its lane.
+// Tells what became of the journal's records, from the state of the blocks in its two lanes.
+
+part proofs/lane
 
 import ./cache { max_gap }
 import ./geometry { group_blocks }
@@ -18,8 +20,14 @@ pub const first_start = 1
 // The span for a record that needs this many blocks.
 pub fn Span.new(start: Size, needed: Size) -> Span {
   require 1 <= needed <= max_copy_blocks
+  claim result.start == start and needed <= result.count < 2 * needed
+  claim is_copy_size(result.count)
 
   Span { start, count: 1 << u64(needed - 1).bit_width() }
+}
+
+pub spec fn is_copy_size(count: Int) -> Bool {
+  count is 1 | 2 | 4 | 8 | 16 | 32 | 64 | 128 | 256 | 512
 }
 
 pub fn Span.end(self) -> Int { @start + 2 * @count }
@@ -28,14 +36,70 @@ pub type Block = blank | garbled | part_of(Span)
 
 // An `unwritten` record was never durable. A `torn` one looks just as a power cut might have left
 // it.
-pub type Slot = whole(Span) | unwritten | torn | damaged
+type Slot = whole(Span) | unwritten | torn | damaged
+
+// Finds the records that are whole. Returns none if the lanes don't end as a power cut could have
+// left them.
+pub fn find_spans(even: [Block], odd: [Block]) -> List<Span>? {
+  // Whatever blocks are garbled, it never quietly misses any durable record but the last.
+  claim every written: List<Span> {
+    if were_written(even, odd, written) and result is some(found) {
+      found.size >= written.size - 1 and agree(found, written)
+    }
+  }
+
+  var found = List<Span>()
+  loop {
+    invariant every written: List<Span> {
+      if were_written(even, odd, written) { agree(found, written) }
+    }
+
+    number = found.size
+    slot = read_slot(lane_of(number, even, odd), start_of(number, found))
+    if slot is :whole(span) {
+      prove every written: List<Span> {
+        if were_written(even, odd, written) and number < written.size { span == written[number] }
+      } by {
+        a_whole_record_is_the_written_one(even, odd, written, number)
+      }
+
+      found.push(span)
+    } else {
+      after = read_slot(lane_of(number + 1, even, odd), start_of(number + 1, found))
+      prove every written: List<Span> {
+        if were_written(even, odd, written) and number + 1 < written.size {
+          slot != :unwritten and after != :unwritten
+        }
+      } by {
+        a_written_record_leaves_a_trace(lane_of(number, even, odd), written[number])
+        a_written_record_leaves_a_trace(lane_of(number + 1, even, odd), written[number + 1])
+      }
+
+      return if is_end(slot, after) { found } else { none }
+    }
+  }
+}
+
+fn lane_of(number: Size, even: [Block], odd: [Block]) -> [Block] {
+  if number % 2 == 0 { even } else { odd }
+}
+
+// Where a record starts, given those before it.
+fn start_of(number: Size, spans: [Span]) -> Int {
+  if number < 2 { first_start } else { spans[number - 2].end() }
+}
 
 // Reads the record that starts at a block, if there is one.
-pub fn read_slot(blocks: [Block], start: Size) -> Slot {
+fn read_slot(blocks: [Block], start: Size) -> Slot {
   require start >= first_start
 
   var first = start
-  while blocks.get(first) == :garbled { first += 1 }
+  while blocks.get(first) == :garbled {
+    invariant first >= start and every at in start..first { blocks.get(at) == :garbled }
+
+    first += 1
+  }
+
   match blocks.get(first) {
     some(:part_of(span)) if span.start == start => read_span(blocks, span)
     some(:blank) => if first < start + 2 { :unwritten } else { torn_at(blocks, start) }
@@ -45,15 +109,14 @@ pub fn read_slot(blocks: [Block], start: Size) -> Slot {
 
 fn read_span(blocks: [Block], span: Span) -> Slot {
   if span.end() >= blocks.size { return :damaged }
-  var is_whole = true
-  for at in span.start..span.start + span.count {
-    if blocks[at] != :part_of(span) and blocks[at + span.count] != :part_of(span) {
-      is_whole = false
-    }
-  }
-
-  if is_whole { return :whole(span) }
+  if has_a_copy_of_each(blocks, span) { return :whole(span) }
   if blocks[span.end()] == :blank { torn_at(blocks, span.start) } else { :damaged }
+}
+
+fn has_a_copy_of_each(blocks: [Block], span: Span) -> Bool {
+  every at in span.start..span.start + span.count {
+    blocks.get(at) == :part_of(span) or blocks.get(at + span.count) == :part_of(span)
+  }
 }
 
 fn torn_at(blocks: [Block], start: Size) -> Slot {
@@ -62,7 +125,7 @@ fn torn_at(blocks: [Block], start: Size) -> Slot {
 
 // Whether the journal ends at a slot, given the one that's `after` it in the other lane. A record
 // is only begun once the one before it is durable.
-pub fn is_end(slot: Slot, after: Slot) -> Bool {
+fn is_end(slot: Slot, after: Slot) -> Bool {
   match slot {
     :unwritten => after is not :whole(_)
     :torn => after == :unwritten
