@@ -90,6 +90,8 @@ fn Volume.spare_run(self, folder: FolderId, count: Size, sweep: Sweep) -> Size? 
 
 // A part that can't be read is only a failure if it had to move.
 fn Volume.pack(edit self, plan: Plan, edit packer: Packer) {
+  proved require packer.fits(@store.space)
+
   var problem: Error? = none
   outcomes = @store.pack_pieces(edit packer, plan.pieces(), at => plan.parts[at].role == :new_copy)
   for index, outcome in outcomes {

@@ -31,6 +31,16 @@ pub fn mask_of(offset: BlockOffset, count: BlockCount) -> u64 {
   (u64.max_value() >> (group_blocks - count)) <<% offset
 }
 
+// A group's blocks from one on.
+pub spec fn blocks_from(block: Int) -> u64 {
+  if 0 <= block < group_blocks { u64.max_value() <<% block } else { 0 }
+}
+
+pub proof fn stays_clear(taken: u64, from: Int, offset: BlockOffset, count: BlockCount) {
+  require 0 <= from <= offset + count <= group_blocks, taken & blocks_from(from) == 0
+  claim (taken | mask_of(offset, count)) & blocks_from(offset + count) == 0
+}
+
 // Finds the first place where `count` blocks in a row aren't taken.
 pub fn find_hole(taken: u64, count: BlockCount) -> BlockOffset? {
   claim if result is some(offset) {

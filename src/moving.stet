@@ -52,10 +52,29 @@ pub type Packer {
   has_begun: Bool = false,
 }
 
+// Each open bin has a group to itself, in which nothing is taken beyond its bytes.
+pub spec fn Packer.fits(self, space: Space) -> Bool {
+  (@has_begun or @bins.is_empty())
+    and (every bin in @bins {
+      bin.group < @next_group and space.is_clear_from(bin.group, bin.end().ceil_div(block_size))
+    })
+    and every j in 0..@bins.size {
+      every i in 0..j { @bins[i].group != @bins[j].group }
+    }
+}
+
 pub fn Packer.new(owner: Owner, next_group: Size) -> Packer { Packer { owner, next_group } }
+
+pub proof fn still_fits(packer: Packer, before: Space, after: Space) {
+  require packer.fits(before), after.is_within(before)
+  claim packer.fits(after)
+}
 
 // The bytes for a group, from its block `offset` on.
 type Bin { group: Size, offset: BlockOffset, bytes: List<u8> = [] }
+
+// Where its bytes end in its group.
+spec fn Bin.end(self) -> Int { @offset * block_size + @bytes.size }
 
 fn Bin.room(self) -> Int { group_size - @offset * block_size - @bytes.size }
 
@@ -72,13 +91,20 @@ pub fn Store.pack_pieces(
   pieces: [Piece],
   is_copied: fn(Size) -> Bool,
 ) -> List<Outcome> {
+  proved require packer.fits(@space)
+  claim if succeeds { packer.fits(@space) }
+
   var outcomes = List<Outcome>(), bytes = List<u8>()
   while outcomes.size < pieces.size {
+    invariant packer.fits(@space)
+
     // Some are released before any is placed, since new pieces are often just where the packer is
     // about to begin.
     first = outcomes.size
     bytes.clear()
     while outcomes.size < pieces.size and bytes.size < max_gap * group_size {
+      invariant packer.fits(@space)
+
       index = outcomes.size
       @fetch_piece(pieces, index)
       moved = @compress(pieces[index], edit bytes) catch e {
@@ -86,12 +112,16 @@ pub fn Store.pack_pieces(
         continue
       }
 
+      spec before = @space
       if not is_copied(index) { @release_piece(pieces[index]) }
+      proof still_fits(packer, before, @space)
       outcomes.push(:moved(moved))
     }
 
     var rest = bytes[..]
     for edit outcome in outcomes[first..] {
+      invariant packer.fits(@space)
+
       if edit outcome is :moved(piece) {
         piece.address = @place(edit packer, rest[..piece.stored])
         rest = rest[piece.stored..]
@@ -103,8 +133,12 @@ pub fn Store.pack_pieces(
 }
 
 pub fn Store.pack_bytes(edit self, edit packer: Packer, bytes: [u8]) -> Contents {
+  proved require packer.fits(@space)
+
   var contents = Contents {}
   for chunk in bytes.chunks(group_size) {
+    invariant packer.fits(@space)
+
     address = @place(edit packer, chunk)
     contents.pieces.push(Piece.of(address, chunk, :packed))
   }
@@ -114,22 +148,89 @@ pub fn Store.pack_bytes(edit self, edit packer: Packer, bytes: [u8]) -> Contents
 
 // Returns the address that the bytes get.
 fn Store.place(edit self, edit packer: Packer, bytes: [u8]) -> Size {
+  proved require packer.fits(@space)
+  claim if succeeds { packer.fits(@space) }
+
+  // The bytes are inside one group, which is their owner's, and they wait to be written just there.
+  claim if succeeds {
+    group = result / group_size
+    start = result % group_size
+    start + bytes.size <= group_size
+      and @space.owner_of(group) == packer.owner
+      and any bin in packer.bins {
+        bin.group == group and bin.end() == start + bytes.size and bin.bytes.ends_with(bytes)
+      }
+  }
+
+  // They overlap nothing. They only share a block with the bytes that were packed just before them.
+  claim if succeeds {
+    group = result / group_size
+    start = result % group_size
+    (old @space).is_clear_from(group, start.ceil_div(block_size))
+      and (start % block_size == 0
+        or any bin in old packer.bins { bin.group == group and bin.end() == start })
+  }
+
+  index = @find_bin(edit packer, bytes.size)
+  spec before = packer
+  address = packer.bins[index].add(bytes, packer.owner, edit @space)
+  prove every i in 0..packer.bins.size { packer.bins[i].group == before.bins[i].group }
+  address
+}
+
+// Adds bytes to a bin and takes their blocks. Returns their address.
+fn Bin.add(edit self, bytes: [u8], owner: Owner, edit space: Space) -> Size {
+  proved require bytes.size <= @room(), space.is_clear_from(@group, @end().ceil_div(block_size))
+  claim @bytes == old @bytes + bytes and bytes.size > 0
+  claim result == @group * group_size + (old self).end()
+  claim space.owner_of(@group) == owner
+  claim space.is_clear_from(@group, @end().ceil_div(block_size))
+  claim every other: Int {
+    other == @group or space.taken(other) == (old space).taken(other)
+  }
+
+  address = (@group + 1) * group_size - @room()
+  spec (start, taken) = (@end(), space.taken(@group))
+  @bytes.extend(bytes)
+  extent = extent_at(address, bytes.size)
+  prove extent.group == @group and extent.offset + extent.count == @end().ceil_div(block_size)
+  proof stays_clear(taken, start.ceil_div(block_size), extent.offset, extent.count)
+  space.take_blocks(owner, extent)
+  address
+}
+
+// Returns the position of a bin that has room.
+fn Store.find_bin(edit self, edit packer: Packer, size: PieceSize) -> Size {
+  proved require packer.fits(@space)
+  claim if succeeds { packer.has_begun and packer.fits(@space) }
+  claim if succeeds {
+    result < packer.bins.size and packer.bins[result].end() + size <= group_size
+  }
+
+  claim if succeeds {
+    packer.bins[result].bytes.is_empty() or (old packer.bins).has(packer.bins[result])
+  }
+
   if not replace(edit packer.has_begun, true)
       and @space.free_end(packer.owner, packer.next_group - 1) is some(offset) {
     packer.bins.push(Bin { group: packer.next_group - 1, offset })
   }
 
-  index = packer.bins.find_where(bin => bin.room() >= bytes.size) else @open_bin(edit packer)
-  edit bin = packer.bins[index]
-  address = (bin.group + 1) * group_size - bin.room()
-  bin.bytes.extend(bytes)
-  @space.take_blocks(packer.owner, extent_at(address, bytes.size))
-  address
+  packer.bins.find_where(bin => bin.room() >= size) else @open_bin(edit packer)
 }
 
 fn Store.open_bin(edit self, edit packer: Packer) -> Size {
+  proved require packer.has_begun and packer.fits(@space)
+  claim if succeeds { packer.fits(@space) and result == packer.bins.size - 1 }
+  claim if succeeds {
+    packer.bins[result].offset == 0 and packer.bins[result].bytes.is_empty()
+  }
+
   if packer.bins.size == open_bins { @write_bin(packer.bins.remove(0)) }
   group = @free_group(packer.next_group)
+
+  // The search may go round to the start of the disk, and find an open bin's group that's empty.
+  if group < packer.next_group { @finish_packing(edit packer) }
   packer.next_group = group + 1
   packer.bins.push(Bin { group, offset: 0 })
   packer.bins.size - 1

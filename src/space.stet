@@ -9,7 +9,7 @@ import leb128
 import ./cache { max_gap }
 import ./errors { Error }
 import ./geometry {
-  BlockCount, BlockOffset, Extent, Run, blocks_of, find_hole, group_blocks, has_block,
+  BlockCount, BlockOffset, Extent, Run, blocks_from, blocks_of, find_hole, group_blocks, has_block,
 }
 import ./header { Version, current_version }
 
@@ -56,6 +56,8 @@ fn Group.sharers_index(self, block: BlockOffset) -> Size {
 }
 
 fn Group.add_user(edit self, blocks: u64) {
+  claim @used == old @used | blocks
+
   for block in blocks_of(blocks & @used) {
     if not has_block(@shared, block) { @sharers.insert(@sharers_index(block), 0) }
     @shared |= u64(1) << block
@@ -66,6 +68,8 @@ fn Group.add_user(edit self, blocks: u64) {
 }
 
 fn Group.remove_user(edit self, blocks: u64) {
+  claim @used == old @used & (~blocks | old @shared)
+
   @used &= ~blocks | @shared
   for block in blocks_of(blocks & @shared) {
     index = @sharers_index(block)
@@ -85,6 +89,30 @@ pub type Space {
   pub readonly groups: Map<Size, Group> = Map(),
   holdings: Map<Owner, Holding> = Map(),
   free: BitSet,
+}
+  claim every number, _ in @groups { not @free.has(number) }
+  // A group never passes from one owner to another, without first being free. The two exceptions
+  // only read what was saved.
+  claim every pub method except [decode, replay_row] {
+    every number, group in old @groups {
+      @owner_of(number) is none or @owner_of(number) == group.owner
+    }
+  }
+
+pub spec fn Space.owner_of(self, number: Int) -> Owner? { @groups.get(number)?.owner }
+
+// The blocks of a group that are in use, or that the last commit needs.
+pub spec fn Space.taken(self, number: Int) -> u64 {
+  if @groups.get(number) is some(group) { group.used | group.pinned } else { 0 }
+}
+
+// Whether nothing is taken that wasn't `earlier`.
+pub spec fn Space.is_within(self, earlier: Space) -> Bool {
+  every number: Int { @taken(number) & ~earlier.taken(number) == 0 }
+}
+
+pub spec fn Space.is_clear_from(self, number: Int, block: Int) -> Bool {
+  @taken(number) & blocks_from(block) == 0
 }
 
 // Group 0 holds the volume's headers, and is never handed out.
@@ -126,6 +154,8 @@ pub fn Space.groups_of(self, owner: Owner) -> List<Size> {
 
 // Finds `count` free groups in a row, at or after `near` if possible.
 pub fn Space.find_run(self, count: Size, near: Size) -> Size? {
+  claim if count == 1 and result is some(first) { not @groups.has(first) }
+
   @find_run_from(count, near) else @find_run_from(count, 0)
 }
 
@@ -184,6 +214,10 @@ fn Group.hole(self, count: BlockCount) -> Int? { find_hole(@used | @pinned, coun
 
 // Takes `count` blocks of a group that's free, or that the owner has and that has room.
 pub fn Space.allocate(edit self, owner: Owner, number: Size, count: BlockCount) -> Extent {
+  claim result.group == number and result.count == count
+  claim @owner_of(number) == owner.for_piece(count)
+  claim result.mask() & (old self).taken(number) == 0
+
   @assign(owner.for_piece(count), number)
   edit group = @groups[number]
   offset = group.hole(count) else panic("the caller found room in this group")
@@ -195,6 +229,11 @@ pub fn Space.allocate(edit self, owner: Owner, number: Size, count: BlockCount) 
 // Takes blocks for a packed piece. They're free, but for a first one that has the end of another.
 pub fn Space.take_blocks(edit self, owner: Owner, extent: Extent) {
   require extent.mask() & (@groups.get(extent.group)?.pinned else 0) == 0
+  claim @owner_of(extent.group) == owner
+  claim @taken(extent.group) == (old self).taken(extent.group) | extent.mask()
+  claim every other: Int {
+    other == extent.group or @taken(other) == (old self).taken(other)
+  }
 
   @assign(owner, extent.group)
   @groups[extent.group].add_user(extent.mask())
@@ -202,6 +241,8 @@ pub fn Space.take_blocks(edit self, owner: Owner, extent: Extent) {
 
 // Where the free blocks at the end of a group begin, if it's the owner's and has any.
 pub fn Space.free_end(self, owner: Owner, number: Size) -> BlockOffset? {
+  claim if result is some(block) { @is_clear_from(number, block) }
+
   group = try @groups.get(number)
   if group.owner == owner { BlockOffset.of((group.used | group.pinned).bit_width()) } else { none }
 }
@@ -220,6 +261,8 @@ fn Space.assign(edit self, owner: Owner, number: Size) {
 }
 
 pub fn Space.release(edit self, extent: Extent) {
+  claim @is_within(old self)
+
   @groups[extent.group].remove_user(extent.mask())
   @free_if_empty(extent.group)
 }

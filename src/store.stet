@@ -13,7 +13,9 @@ import ./codebook { Codebook, Compressor, expansion_margin }
 import ./contents { Contents, Piece, PieceSize, block_count, extent_at, piece_count }
 import ./device { Device, block_size }
 import ./errors { Error }
-import ./geometry { BlockOffset, Extent, Run, extents_of, group_blocks, group_size, whole_group }
+import ./geometry {
+  BlockOffset, Extent, Run, extents_of, group_blocks, group_size, stays_clear, whole_group,
+}
 import ./header { Header, Version, header_slots }
 import ./journal {
   Journal, JournalPlace, max_journal_groups, max_record_size, min_journal_groups, read_records,
@@ -245,7 +247,13 @@ fn Store.start_of(edit self, piece: Piece, size: PieceSize) -> Piece {
 }
 
 pub fn Store.release(edit self, contents: Contents) {
-  for piece in contents.pieces { @release_piece(piece) }
+  claim @space.is_within(old @space)
+
+  for piece in contents.pieces {
+    invariant @space.is_within(old @space)
+
+    @release_piece(piece)
+  }
 }
 
 fn Store.release_piece(edit self, piece: Piece) { @release_extent(piece.extent()) }
@@ -271,6 +279,11 @@ fn Store.free_group(self, near: Size) -> Size {
 }
 
 fn Store.put_in(edit self, group: Size, owner: Owner, bytes: [u8]) -> Piece {
+  // A new piece is in a group of its owner's, or has one to itself.
+  claim if succeeds {
+    @space.owner_of(result.group()) == if result.has_own_group() { Owner.one_piece } else { owner }
+  }
+
   extent = @space.allocate(owner, group, block_count(bytes.size))
   @write_extent(extent, bytes)
   Piece.of(extent.first_block() * block_size, bytes, :loose)
