@@ -26,10 +26,24 @@ type TokenSize = u8 where 1 <= it <= max_token_size
 // It has up to 2^`bits` tokens, from `first` on.
 data Class { first: u32, bits: PositionBits }
 
-pub type Codebook {
-  tokens: List<[u8; max_token_size]> = [],
-  sizes: List<TokenSize> = [],
-  classes: [Class; class_count] = [Class { first: 0, bits: 0 }; class_count],
+pub type Codebook { tokens: List<[u8; max_token_size]>, sizes: List<TokenSize>, classes: Classes }
+  claim @sizes.size == @tokens.size <= max_tokens
+  // The classes lie end to end, and every token is in one.
+  claim are_in_a_row(@classes, class_count) and @tokens.size <= end_of(@classes, class_count)
+
+type Classes = [Class; class_count]
+
+// How many tokens the first classes have room for.
+spec fn end_of(classes: Classes, count: Int) -> Int {
+  if 1 <= count <= class_count {
+    classes[count - 1].first + (1 << classes[count - 1].bits)
+  } else {
+    0
+  }
+}
+
+spec fn are_in_a_row(classes: Classes, count: Int) -> Bool {
+  every class in 0..min(count, class_count) { classes[class].first == end_of(classes, class) }
 }
 
 pub data Counted { token: List<u8>, count: Size }
@@ -39,23 +53,35 @@ pub fn Codebook.new(take counted: List<Counted>) -> Codebook {
   require 256 <= counted.size <= max_tokens
 
   counted.sort_by_int(each => -each.count)
-  var codebook = Codebook {}, sums: List<Int> = [0], first = 0
-  for each in counted {
-    codebook.add_token(each.token)
-    sums.push(sums[sums.size - 1] + each.count + 1)
-  }
-
+  var classes = [Class { first: 0, bits: 0 }; class_count], sums: List<Int> = [0], first = 0
+  for each in counted { sums.push(sums[sums.size - 1] + each.count + 1) }
   for class in 0..class_count {
+    invariant are_in_a_row(classes, class) and first == end_of(classes, class)
+    invariant class < class_count or first >= counted.size
+
     bits = position_bits(sums[min(first, counted.size)..], class_count - class)
-    codebook.classes[class] = Class { first: u32(first), bits: u8(bits) }
+    classes[class] = Class { first: u32(first), bits: u8(bits) }
     first += 1 << bits
   }
 
-  codebook
+  Codebook.of(counted.map(each => each.token[..]), classes)
+}
+
+fn Codebook.of(tokens: [[u8]], classes: Classes) -> Codebook {
+  proved require are_in_a_row(classes, class_count)
+  proved require tokens.size <= min(end_of(classes, class_count), max_tokens)
+
+  Codebook {
+    tokens: tokens.map(padded),
+    sizes: tokens.map(token => TokenSize(token.size)),
+    classes,
+  }
 }
 
 // Sizes the next class, from the running sums of the counts that are left. The last takes them all.
 fn position_bits(sums: [Int], classes_left: Size) -> Int {
+  claim result >= 0 and (classes_left != 1 or 1 << result >= sums.size - 1)
+
   left = sums.size - 1
   share = (sums[left] - sums[0]) / classes_left
   var bits = 0
@@ -66,11 +92,10 @@ fn position_bits(sums: [Int], classes_left: Size) -> Int {
   bits
 }
 
-fn Codebook.add_token(edit self, token: [u8]) {
-  var padded = [u8(0); max_token_size]
-  padded[..token.size].copy_from(token)
-  @tokens.push(padded)
-  @sizes.push(u8(token.size))
+fn padded(token: [u8]) -> [u8; max_token_size] {
+  var bytes = [u8(0); max_token_size]
+  bytes[..token.size].copy_from(token)
+  bytes
 }
 
 pub fn Codebook.size(self) -> Size { @tokens.size }
@@ -84,23 +109,25 @@ pub fn Codebook.encode(self, edit out: List<u8>) {
 }
 
 pub fn Codebook.decode(edit input: Cursor) -> Codebook {
-  var codebook = Codebook {}, first: u32 = 0
+  var classes = [Class { first: 0, bits: 0 }; class_count], first: u32 = 0
   for class in 0..class_count {
+    invariant are_in_a_row(classes, class) and first == end_of(classes, class)
+
     bits = PositionBits.of(input.u8()) else fail Error.damaged
-    codebook.classes[class] = Class { first, bits }
+    classes[class] = Class { first, bits }
     first += u32(1) << bits
   }
 
   count = input.varint_size()
   if count > min(Int(first), max_tokens) { fail Error.damaged }
-  codebook.tokens.reserve_exact(count)
+  var tokens = List<[u8]>()
   for _ in 0..count {
     token = input.length_prefixed()
     if not (1 <= token.size <= max_token_size) { fail Error.damaged }
-    codebook.add_token(token)
+    tokens.push(token)
   }
 
-  codebook
+  Codebook.of(tokens, classes)
 }
 
 // The codes come in fours, with all their classes first. So finding one code doesn't wait on the
@@ -118,6 +145,11 @@ pub const expansion_margin = set_size * max_token_size
 pub fn Codebook.expand(self, codes: [u8], size: Size, edit out: [u8]) -> Size fails Error {
   require size + expansion_margin <= out.size
 
+  // Whatever the codes are, it ends with an answer or a failure, and claims no more than there are.
+  claim never panics
+  claim terminates
+  claim if succeeds { result <= codes.size }
+
   var bit: Size = 0, done: Size = 0
   while done < size and bit / 8 + set_reach <= codes.size {
     bit += @expand_set(codes[bit / 8..][..set_reach], bit % 8, edit out, edit done)
@@ -126,10 +158,10 @@ pub fn Codebook.expand(self, codes: [u8], size: Size, edit out: [u8]) -> Size fa
   if done < size {
     // The last sets are read from a copy that's padded with zeros.
     start = bit / 8
-    var padded = [u8(0); 2 * set_reach]
-    padded[..codes.size - start].copy_from(codes[start..])
+    var rest = [u8(0); 2 * set_reach]
+    rest[..codes.size - start].copy_from(codes[start..])
     while done < size and bit < 8 * codes.size {
-      bit += @expand_set(padded[bit / 8 - start..][..set_reach], bit % 8, edit out, edit done)
+      bit += @expand_set(rest[bit / 8 - start..][..set_reach], bit % 8, edit out, edit done)
     }
   }
 
@@ -169,13 +201,31 @@ inline fn Codebook.expand_set(
 
 data Code { class: u8, bits: PositionBits, position: u16 }
 
+spec fn Codebook.is_code_for(self, code: Code, token: Int) -> Bool {
+  @classes.get(code.class) is some(class)
+    and code.bits == class.bits
+    and code.position < 1 << class.bits
+    and class.first + code.position == token
+}
+
 // It takes much more memory than its codebook, so it's only kept while it's needed.
 pub type Compressor { matcher: Matcher, codes: List<Code>, costs: List<u8> }
 
 pub fn Compressor.new(codebook: Codebook) -> Compressor {
+  // Every token has a code, and it's one that `expand` takes for that token.
+  claim result.codes.size == codebook.size()
+  claim every token, code in result.codes { codebook.is_code_for(code, token) }
+
   var codes = List<Code>()
   for number, class in codebook.classes {
+    invariant codes.size == min(end_of(codebook.classes, number), codebook.size())
+    invariant every token, code in codes { codebook.is_code_for(code, token) }
+
+    spec start = codes.size
     for position in 0..min(1 << class.bits, codebook.size() - codes.size) {
+      invariant codes.size == start + position
+      invariant every token, code in codes { codebook.is_code_for(code, token) }
+
       codes.push(Code { class: u8(number), bits: class.bits, position: u16(position) })
     }
   }
