@@ -121,7 +121,7 @@ fn Volume.save_listings(edit self) {
   // All the outdated listings go first, since the reserve has no room for a third copy.
   for folder in @tree.unsaved { @store.release(@tree.folders[folder].saved_listing) }
   for folder in @tree.unsaved.keys() {
-    saved = @store.save(:folder(folder), @tree.listings[folder].rows)
+    saved = @store.save(:folder(folder), @tree.listings[folder].rows.bytes)
     @tree.mark_saved(folder, saved)
   }
 }

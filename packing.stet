@@ -75,7 +75,9 @@ fn Volume.start_packing(edit self, plan: Plan, sweep: Sweep) -> Packer? {
 
   // The listing grows if the new addresses take more bytes than the old.
   @tree.merge_listing(plan.folder)
-  count += piece_count(@tree.listings[plan.folder].rows.size + plan.parts.size * max_address_size)
+  count += piece_count(
+    @tree.listings[plan.folder].rows.bytes.size + plan.parts.size * max_address_size
+  )
   if @spare_run(plan.folder, count, sweep) is none { @reclaim() }
   Packer.new(:folder(plan.folder), try @spare_run(plan.folder, count, sweep))
 }
@@ -105,7 +107,7 @@ fn Volume.pack(edit self, plan: Plan, edit packer: Packer) {
   if plan.last_group is none {
     @tree.merge_listing(plan.folder)
     @store.release(@tree.folders[plan.folder].saved_listing)
-    saved = @store.pack_bytes(edit packer, @tree.listings[plan.folder].rows)
+    saved = @store.pack_bytes(edit packer, @tree.listings[plan.folder].rows.bytes)
     @tree.mark_saved(plan.folder, saved)
   }
 

@@ -7,6 +7,7 @@ import cursor { Cursor }
 import leb128
 import ./contents { Contents }
 import ./errors { Error }
+import ./rows { Rows, key, name_of }
 
 // A file keeps its id for life, wherever its record moves.
 pub type FileId = distinct Int
@@ -20,64 +21,79 @@ pub type Entry = embedded(Record) | shared(FileId)
 pub type Changes = Map<Text, Entry?>
 
 pub type Listing {
-  pub readonly rows: List<u8> = [],
-  starts: List<Size> = [],
+  pub readonly rows: Rows,
   pub readonly changes: Changes = Map(),
 
   // The rows of large files, already decoded, so that a small read of one takes little time.
   large: Map<Text, Entry> = Map(),
 }
 
-pub fn Listing.new() -> Listing { Listing {} }
+pub fn Listing.new() -> Listing { Listing { rows: Rows.new() } }
 
-fn Listing.row(self, index: Size) -> [u8] {
-  @rows[@starts[index]..@starts.get(index + 1) else @rows.size]
+// What a name leads to.
+pub spec fn Listing.find(self, name: Str) -> Entry? {
+  if @changes.get(name) is some(change) { return change }
+  row = @rows.named(name) else return none
+  if @large.get(name) is some(entry) { entry } else { saved_entry(row) }
 }
 
-fn Listing.name_at(self, index: Size) -> [u8] { name_of(@rows[@starts[index]..]) }
+spec fn saved_entry(row: [u8]) -> Entry? {
+  opaque
+  if row.size <= Size.max_items() { entry_in(row) } else { none }
+}
 
-fn name_of(row: [u8]) -> [u8] {
+fn entry_in(row: [u8]) -> Entry? {
   var input = cursor.new(row)
-  input.length_prefixed() catch _ { panic("rows are checked as they're loaded") }
-}
-
-fn Listing.entry_at(self, index: Size) -> Entry {
-  var input = cursor.new(@row(index))
   {
     _ = input.length_prefixed()
     Entry.decode(edit input)
   } catch _ {
-    panic("rows are checked as they're loaded")
+    none
   }
 }
 
-// How many rows sort before a name.
-fn Listing.rows_before(self, name: Str) -> Size {
-  @starts.partition_point(start => name_of(@rows[start..]).less(name))
-}
+fn decode_entry(row: [u8]) -> Entry {
+  claim saved_entry(row) == result
 
-fn Listing.find_row(self, name: Str) -> Size? {
-  index = @rows_before(name)
-  if index < @starts.size and @name_at(index) == name.bytes { index } else { none }
+  entry_in(row) else panic("rows are checked as they're loaded")
 }
 
 pub fn Listing.has(self, name: Str) -> Bool {
-  if @changes.get(name) is some(change) { change is not none } else { @find_row(name) is not none }
+  claim if @find(name) is not none { result }
+
+  if @changes.get(name) is some(change) { change is not none } else { @rows.find(name) is not none }
 }
 
 pub fn Listing.is_empty(self) -> Bool {
-  if @changes.size < @starts.size or @changes.any((_, change) => change is not none) {
+  claim if result {
+    every name: Text { @find(name) is none }
+  }
+
+  if @changes.size < @rows.size() or @changes.any((_, change) => change is not none) {
     return false
   }
 
-  @changes.count((name, _) => @find_row(name) is not none) == @starts.size
+  for index in 0..@rows.size() {
+    invariant every name: Text {
+      if @rows.position(name) is some(i) and i < index { @changes.has(name) }
+    }
+
+    if not @changes.has(@name_at(index)) { return false }
+  }
+
+  true
+}
+
+fn Listing.name_at(self, index: Size) -> Str {
+  name_of(@rows.get(index)).utf8() else panic("rows are checked as they're loaded")
 }
 
 // Shows `use` the entry of a name that's in the listing.
 pub fn Listing.with_entry<R: Owned, E>(self, name: Str, use: fn(Entry) -> R fails E) -> R fails E {
   if @changes.get(name) is some(change) { return use(change else panic("no file is there")) }
+  index = @rows.find(name) else panic("no file is there")
   if @large.get(name) is some(entry) { return use(entry) }
-  use(@entry_at(@find_row(name) else panic("no file is there")))
+  use(decode_entry(@rows.get(index)))
 }
 
 pub fn Listing.edit_entry(edit self, name: Str) -> edit Entry {
@@ -85,11 +101,22 @@ pub fn Listing.edit_entry(edit self, name: Str) -> edit Entry {
   @changes[name] else panic("no file is there")
 }
 
-pub fn Listing.put(edit self, name: Str, take entry: Entry) { @changes[name] = entry }
+pub fn Listing.put(edit self, name: Str, take entry: Entry) {
+  claim every other: Text {
+    @find(other) == if other == name { some(entry) } else { (old self).find(other) }
+  }
+
+  @changes[name] = entry
+}
 
 pub fn Listing.remove(edit self, name: Str) -> Entry {
+  claim (old self).find(name) == result
+  claim every other: Text {
+    @find(other) == if other == name { none } else { (old self).find(other) }
+  }
+
   entry = replace(edit @edit_entry(name), :shared(FileId(0)))
-  if @find_row(name) is none { @changes.swap_remove(name) } else { @changes[name] = none }
+  if @rows.find(name) is none { @changes.swap_remove(name) } else { @changes[name] = none }
   entry
 }
 
@@ -97,124 +124,139 @@ pub data NamedEntry { name: Str, entry: Entry }
 
 // Returns the entries, sorted by name.
 pub fn Listing.entries(self) -> List<NamedEntry> {
-  var entries = List<NamedEntry>()
-  entries.reserve(@starts.size + @changes.size)
-  for step in @merge_steps() {
-    for index in step.first_row..step.end_row {
-      name = @name_at(index).utf8() else panic("rows are checked as they're loaded")
-      entries.push(NamedEntry { name, entry: @entry_at(index) })
-    }
-
-    change = step.change else continue
-    if @changes.value_at(change) is some(entry) {
-      entries.push(NamedEntry { name: @changes.key_at(change), entry })
-    }
+  var entries = List<NamedEntry>(), next = 0
+  entries.reserve(@rows.size() + @changes.size)
+  for change in @sorted_changes() {
+    name = @changes.key_at(change)
+    end = @rows.count_before(name)
+    for index in next..end { entries.push(@named_entry(index)) }
+    next = @row_after(name, end)
+    if @changes.value_at(change) is some(entry) { entries.push(NamedEntry { name, entry }) }
   }
 
+  for index in next..@rows.size() { entries.push(@named_entry(index)) }
   entries
 }
 
-// Some rows that haven't changed, and then the position of the change that sorts next.
-data MergeStep { first_row: Size, end_row: Size, change: Size? }
+fn Listing.named_entry(self, index: Size) -> NamedEntry {
+  NamedEntry { name: @name_at(index), entry: decode_entry(@rows.get(index)) }
+}
 
-fn Listing.merge_steps(self) -> List<MergeStep> {
-  var steps = List<MergeStep>(), first_row = 0
-  for change in List.filled_by(@changes.size, i => i).sorted_by(i => @changes.key_at(i)[..]) {
-    name = @changes.key_at(change)
-    end_row = @rows_before(name)
-    steps.push(MergeStep { first_row, end_row, change })
-    first_row = end_row + Int(end_row < @starts.size and @name_at(end_row) == name.bytes)
-  }
+// The positions of the changes, in the order of their names.
+fn Listing.sorted_changes(self) -> List<Int> {
+  List.filled_by(@changes.size, i => i).sorted_by(i => @changes.key_at(i)[..])
+}
 
-  steps.push(MergeStep { first_row, end_row: @starts.size, change: none })
-  steps
+// The first row that sorts after a name, given how many sort before it.
+fn Listing.row_after(self, name: Str, before: Size) -> Size {
+  before + Int(before < @rows.size() and name_of(@rows.get(before)) == name.bytes)
 }
 
 // Whether the changes, with some more, are so many that rewriting all the rows costs little for
 // each.
 pub fn Listing.has_many_changes(self, more: Size = 0) -> Bool {
-  @changes.size + more > @starts.size / 8
+  @changes.size + more > @rows.size() / 8
 }
 
 // Makes the changes part of the rows.
 pub fn Listing.merge(edit self) {
+  claim every name: Text { @find(name) == (old self).find(name) }
+
   if @changes.is_empty() { return }
-  var rows = List<u8>(), starts = List<Size>()
-  rows.reserve(@rows.size)
-  starts.reserve(@starts.size + @changes.size)
-  for step in @merge_steps() {
-    if step.first_row < step.end_row {
-      start = @starts[step.first_row]
-      for index in step.first_row..step.end_row { starts.push(rows.size + @starts[index] - start) }
-      rows.extend(@rows[start..@starts.get(step.end_row) else @rows.size])
+  @rows = @merged_rows()
+  changes = replace(edit @changes, Map())
+  for name, change in changes {
+    invariant every other: Text {
+      if not changes.has(other) {
+        @large.get(other) == (old @large).get(other)
+      } else {
+        _rest.has(other) or @large.get(other) is none or @large.get(other) == changes[other]
+      }
     }
 
-    change = step.change else continue
-    if @changes.value_at(change) is some(entry) {
-      starts.push(rows.size)
-      encode_change(edit rows, @changes.key_at(change), entry)
-    }
-  }
-
-  rows.shrink_to_fit()
-  starts.shrink_to_fit()
-  (@rows, @starts) = (rows, starts)
-  for (name, change) in take replace(edit @changes, Map()).into_list() {
     @large.swap_remove(name)
-    if take change is some(entry) and entry.is_large() { @large[name] = entry }
+    if change is some(entry) and entry.is_large() { @large[name] = entry }
   }
+}
+
+// Whether some rows have for a name what the listing's rows will, once its changes are merged.
+spec fn Listing.is_merged_in(self, merged: Rows, name: Str) -> Bool {
+  match @changes.get(name) {
+    none => merged.named(name) == @rows.named(name)
+    some(none) => merged.named(name) is none
+    some(some(entry)) => merged.named(name) is some(row) and saved_entry(row) == entry
+  }
+}
+
+fn Listing.merged_rows(self) -> Rows {
+  claim every name: Text { @is_merged_in(result, name) }
+
+  var merged = Rows.new(), next = 0, row = List<u8>()
+  merged.reserve(@rows.size() + @changes.size, @rows.bytes.size)
+  names = @changes.keys().sorted()
+  for done, name in names {
+    invariant 0 <= next <= @rows.items.size
+    invariant every i in 0..@rows.items.size {
+      (i < next) == (done > 0 and not names[done - 1].less(key(@rows.items[i])))
+    }
+
+    invariant every other: Text {
+      if done > 0 and not names[done - 1].less(other) {
+        @is_merged_in(merged, other)
+      } else {
+        merged.named(other) is none
+      }
+    }
+
+    end = @rows.count_before(name)
+    merged.add_range(@rows, next, end)
+    next = @row_after(name, end)
+    if @changes[name] is some(entry) {
+      encode_row(edit row, name, entry)
+      merged.add(row)
+    }
+  }
+
+  merged.add_range(@rows, next, @rows.size())
+  merged.shrink_to_fit()
+  merged
+}
+
+// Replaces `row` with the one for an entry. It's read back, since it will be the only copy.
+fn encode_row(edit row: List<u8>, name: Str, entry: Entry) {
+  claim key(row) == name.bytes and saved_entry(row) == entry
+
+  row.clear()
+  encode_change(edit row, name, entry)
+  if name_of(row) != name.bytes or decode_entry(row) != entry { panic("saving a row changed it") }
 }
 
 fn Entry.is_large(self) -> Bool { self is :embedded(record) and record.contents.is_large() }
 
 // Checks saved rows, and makes a listing of them. `is_valid` says whether an entry's ids make
 // sense, which they needn't in a row that has been changed since.
-pub fn Listing.decode(
-  take rows: List<u8>,
-  changes: Changes,
-  is_valid: fn(Entry) -> Bool,
-) -> Listing {
+pub fn Listing.decode(saved: [u8], changes: Changes, is_valid: fn(Entry) -> Bool) -> Listing {
   if changes.any((_, change) => change is some(entry) and not is_valid(entry)) {
     fail Error.damaged
   }
 
-  var starts = List<Size>(), large = Map<Text, Entry>(), input = cursor.new(rows)
+  var found = List<[u8]>(), large = Map<Text, Entry>(), input = cursor.new(saved)
   {
     while not input.is_at_end() {
-      starts.push(input.position())
+      start = input.position()
       name = decode_name(edit input)
       entry = Entry.decode(edit input)
       if not is_valid(entry) and not changes.has(name) { fail Error.damaged }
       if entry.is_large() { large[name] = entry }
+      found.push(saved[start..input.position()])
     }
   } catch cursor.Error(_) {
     fail Error.damaged
   }
 
-  starts.shrink_to_fit()
-  var listing = Listing { rows, starts, changes, large }
-  if not listing.is_sorted() { listing.sort() }  // Version 1 saved its rows in any order.
-  if not listing.is_sorted() { fail Error.damaged }
-  listing
-}
-
-// It's false if a name is there twice.
-fn Listing.is_sorted(self) -> Bool {
-  for index in 1..@starts.size {
-    if not @name_at(index - 1).less(@name_at(index)) { return false }
-  }
-
-  true
-}
-
-fn Listing.sort(edit self) {
-  var rows = List<u8>(), starts = List<Size>()
-  for index in List.filled_by(@starts.size, i => i).sorted_by(i => @name_at(i)) {
-    starts.push(rows.size)
-    rows.extend(@row(index))
-  }
-
-  (@rows, @starts) = (rows, starts)
+  // Version 1 saved its rows in any order.
+  sorted = Rows.of(found) else Rows.of(found.sorted_by(name_of)) else fail Error.damaged
+  Listing { rows: sorted, changes, large }
 }
 
 pub fn is_name(name: Str) -> Bool { name is not "" | "." | ".." and not name.has('/') }

@@ -44,7 +44,7 @@ test "a listing acts as a plain map" (steps: List<Step>) {
         for name, change in listing.changes { encode_change(edit saved, name, change) }
         var input = cursor.new(saved)
         while not input.is_at_end() { decode_change(edit input, edit changes) }
-        listing = Listing.decode(listing.rows, changes, _ => true)
+        listing = Listing.decode(listing.rows.bytes, changes, _ => true)
       }
     }
 
@@ -63,7 +63,7 @@ fn rows_named(row_names: [Str]) -> List<u8> {
 }
 
 test "rows in any order are sorted, but a repeated or impossible name is damage" {
-  expect Listing.decode(rows_named(["b", "c", "a"]), Map(), _ => true).rows
+  expect Listing.decode(rows_named(["b", "c", "a"]), Map(), _ => true).rows.bytes
     == rows_named(["a", "b", "c"])
   expect Listing.decode(
     rows_named(["a", "b", each("a", "b", "..", "c/")]),

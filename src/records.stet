@@ -207,7 +207,7 @@ pub fn Tree.merge_listing(edit self, folder: FolderId) {
   @unsaved.add(folder)
 }
 
-pub fn Tree.load_listing(edit self, folder: FolderId, take rows: List<u8>) {
+pub fn Tree.load_listing(edit self, folder: FolderId, rows: [u8]) {
   changes = @carried.get(folder) else Changes()
   listing = Listing.decode(rows, changes, entry => match entry {
     :embedded(record) => Int(record.id) < @next_id
