@@ -17,9 +17,10 @@ pub fn Volume.write_file(edit self, path: Str, bytes: [u8]) fails Error {
 
   location = @tree.locate(place)
   home = @tree.home(location)
-  edit stored = @tree.edit_contents(location)
-  @store.truncate(edit stored, 0)
-  @store.write(edit stored, home, 0, bytes)
+  @tree.edit_contents(location, (edit stored) => {
+    @store.truncate(edit stored, 0)
+    @store.write(edit stored, home, 0, bytes)
+  })
 }
 
 pub fn Volume.read_file(edit self, path: Str) -> List<u8> fails Error {

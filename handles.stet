@@ -36,7 +36,7 @@ pub fn Volume.resize(edit self, handle: Handle, size: Size) fails Error {
   if size > @size_of(handle) {
     @write_part(location, size, [])
   } else {
-    @store.truncate(edit @tree.edit_contents(location), size)
+    @tree.edit_contents(location, (edit stored) => @store.truncate(edit stored, size))
   }
 }
 
@@ -44,7 +44,7 @@ fn Volume.write_part(edit self, location: Location, offset: Size, bytes: [u8]) {
   first_piece = min(offset, @tree.size_at(location)) / group_size
   @make_room(piece_count(offset + bytes.size) - first_piece)
   home = @tree.home(location)
-  @store.write(edit @tree.edit_contents(location), home, offset, bytes)
+  @tree.edit_contents(location, (edit stored) => @store.write(edit stored, home, offset, bytes))
 }
 
 fn Volume.follow(self, handle: Handle) -> Location {

@@ -5,6 +5,9 @@
 part of tree
 
 fn Tree.drop_copies(edit self, id: FileId) {
+  claim has_same_rows(@shared, old @shared)
+  claim if @shared.get(id) is some(file) { file.copies.is_empty() }
+
   edit file = @shared.get(id) else return
   if file.copies.is_empty() { return }
   for each in file.copies.take() { @stale_copies.push(each.piece) }
@@ -19,7 +22,13 @@ fn Tree.outdate_copies(edit self, id: FileId) {
 }
 
 pub fn Tree.drop_all_copies(edit self) {
-  for id in @shared.keys() { @drop_copies(id) }
+  claim @follows(old self)
+
+  for id in @shared.keys() {
+    invariant has_same_rows(@shared, old @shared)
+
+    @drop_copies(id)
+  }
 }
 
 // Returns the copies that have been dropped, for the caller to release.

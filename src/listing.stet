@@ -96,9 +96,22 @@ pub fn Listing.with_entry<R: Owned, E>(self, name: Str, use: fn(Entry) -> R fail
   use(decode_entry(@rows.get(index)))
 }
 
-pub fn Listing.edit_entry(edit self, name: Str) -> edit Entry {
+fn Listing.edit_entry(edit self, name: Str) -> edit Entry {
   if not @changes.has(name) { @changes[name] = @with_entry(name, entry => entry) }
   @changes[name] else panic("no file is there")
+}
+
+// Lets `change` edit the contents of an embedded record.
+pub fn Listing.edit_contents<E>(edit self, name: Str, change: fn(edit Contents) fails E) fails E {
+  claim (old self).find(name) is some(:embedded(before))
+    and @find(name) is some(:embedded(after))
+    and after.id == before.id
+  claim every other: Text { other == name or @find(other) == (old self).find(other) }
+
+  match edit @edit_entry(name) {
+    :embedded(record) => change(edit record.contents)
+    :shared(_) => panic("the record has moved since it was located")
+  }
 }
 
 pub fn Listing.put(edit self, name: Str, take entry: Entry) {

@@ -8,6 +8,11 @@ pub type Handle { file: FileId, serial: Int }
 type OpenFile { location: Location, serials: Set<Int> = Set() }
 
 pub fn Tree.open(edit self, location: Location) -> Handle {
+  claim @follows(old self)
+  claim if (old self).is_sound() {
+    @record_of(result) is some(record) and record == (old self).record_at(location)
+  }
+
   handle = Handle { file: @with_record(location, record => record.id), serial: @next_serial }
   @next_serial += 1
   @open_files.get_or_insert(handle.file, OpenFile { location }).serials.add(handle.serial)
@@ -22,6 +27,12 @@ pub fn Tree.follow(self, handle: Handle) -> Location {
 
 // If the handle was all that kept its file, returns the contents for the caller to release.
 pub fn Tree.close(edit self, handle: Handle) -> Contents? {
+  claim if (old self).is_sound() {
+    @is_sound() and every other: Handle {
+      other == handle or @record_of(other) == (old self).record_of(other)
+    }
+  }
+
   location = @follow(handle)
   edit serials = @open_files[handle.file].serials
   serials.swap_remove(handle.serial)
@@ -57,5 +68,7 @@ fn Tree.keep_nameless(edit self, take record: Record) {
 }
 
 fn Tree.note_move(edit self, id: FileId, take location: Location) {
+  claim has_moved(@open_files, old @open_files, id, location)
+
   if edit @open_files.get(id) is some(open) { open.location = location }
 }

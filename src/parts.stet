@@ -35,8 +35,11 @@ fn add_parts(edit parts: List<Part>, location: Location, contents: Contents) {
 }
 
 pub fn Tree.replace_part(edit self, folder: FolderId, moved: Part, piece: Piece) {
+  claim if (old self).is_sound() { @is_sound() }
+
   match (moved.location, moved.role) {
-    (_, :own(index)) => @edit_pieces(moved.location).pieces[index] = piece
+    (_, :own(index)) =>
+      @edit_pieces(moved.location, (edit contents) => { contents.pieces[index] = piece })
     (:shared(id), _) => @set_copy(id, folder, piece)
     (:embedded(_), _) => panic("only a shared file has copies")
   }

@@ -14,6 +14,9 @@ pub fn Tree.locate(self, place: Place) -> Location {
 }
 
 fn Tree.shared_id(self, place: Place) -> FileId? {
+  claim entry_at(@listings, place) is some(entry)
+    and result == if entry is :shared(id) { some(id) } else { none }
+
   @listings[place.folder].with_entry(place.name, entry => {
     if entry is :shared(id) { id } else { none }
   })
@@ -81,39 +84,62 @@ pub fn Tree.files_in(self, folder: FolderId) -> List<NamedFile> {
   files
 }
 
-pub fn Tree.edit_contents(edit self, location: Location) -> edit Contents {
+// Lets `change` edit a file's contents.
+pub fn Tree.edit_contents<E>(edit self, location: Location, change: fn(edit Contents) fails E)
+    fails E {
+  claim if (old self).is_sound() { @is_sound() }
+
+  // No copy outlives the contents that it was made from.
+  claim if location is :shared(id) and @shared.get(id) is some(file) { file.copies.is_empty() }
+
   if location is :shared(id) { @outdate_copies(id) }
-  @edit_pieces(location)
+  @edit_pieces(location, change)
 }
 
 // For moving a file's pieces without changing its bytes.
-fn Tree.edit_pieces(edit self, location: Location) -> edit Contents {
+fn Tree.edit_pieces<E>(edit self, location: Location, change: fn(edit Contents) fails E) fails E {
+  claim if (old self).is_sound() { @is_sound() }
+  claim every id: FileId { @shared.get(id)?.copies == (old @shared).get(id)?.copies }
+
   @regroup_later(location)
-  if location is :shared(id) { @note_shared_edit(id) }
   match location {
-    :embedded(place) => embedded_record(edit @edit_listing(place).edit_entry(place.name)).contents
-    :shared(id) => @shared[id].record.contents
+    :embedded(place) => @edit_listing(place).edit_contents(place.name, change)
+    :shared(id) => {
+      @note_shared_edit(id)
+      change(edit @shared[id].record.contents)
+    }
   }
 }
 
 // Makes an empty file at a place that's free.
 pub fn Tree.add_file(edit self, place: Place) {
+  claim @follows(old self)
+
   record = Record { id: FileId(@new_id()) }
   @add_entry(place, :embedded(record))
 }
 
 // Gives a file another name, at a place that's free.
 pub fn Tree.link_file(edit self, source: Place, target: Place) {
-  id = @with_record(@locate(source), record => record.id)
-  if @shared.has(id) {
-    @shared[id].add_name(target)
-  } else {
-    :embedded(record) = @take_entry(source) else panic("a record is in the table or embedded")
-    @shared[id] = SharedFile.new(record, [source, target])
-    @add_entry(source, :shared(id))
+  claim @follows(old self)
+  claim if (old self).is_sound() {
+    every place: Place {
+      @record_named(place) == (old self).record_named(if place == target { source } else { place })
+    }
   }
 
-  @add_entry(target, :shared(id))
+  if @shared_id(source) is some(id) {
+    @shared[id].add_name(target)
+    @add_entry(target, :shared(id))
+    proof a_name_is_added(old self, self, id, source, target)
+  } else {
+    :embedded(record) = @take_entry(source) else panic("a record is in the table or embedded")
+    id = record.id
+    @shared[id] = SharedFile.new(record, [source, target])
+    @add_entry(source, :shared(id))
+    @add_entry(target, :shared(id))
+    proof a_record_is_shared(old self, self, id, source, target)
+  }
 }
 
 // The name that a file's record would move back to if this one were removed.
@@ -126,17 +152,32 @@ pub fn Tree.only_other_name(self, place: Place) -> Place? {
 // Removes one of a file's names. If that ends the file, returns the contents for the caller to
 // release. The listing of `only_other_name` has to be loaded.
 pub fn Tree.remove_name(edit self, place: Place) -> Contents? {
+  claim @follows(old self)
+  claim if (old self).is_sound() {
+    every other: Place {
+      @record_named(other) == if other == place { none } else { (old self).record_named(other) }
+    }
+  }
+
   match @take_entry(place) {
     :embedded(record) => {
       if not @open_files.has(record.id) { return record.contents }
+      spec id = record.id
       @keep_nameless(record)
+      proof a_record_loses_its_name(old self, self, id, place)
     }
     :shared(id) => {
       @note_shared_edit(id)
       file = @shared.swap_remove(id) else panic("a shared entry has a row in the table")
       match file.without_name(place) {
-        :still_shared(rest) => @shared[id] = rest
-        :last_name(last, record) => @embed_record(last, record)
+        :still_shared(rest) => {
+          @shared[id] = rest
+          proof a_name_is_removed(old self, self, id, place)
+        }
+        :last_name(last, record) => {
+          @embed_record(last, record)
+          proof a_record_is_embedded(old self, self, id, place, last)
+        }
       }
     }
   }
@@ -151,15 +192,36 @@ fn Tree.embed_record(edit self, place: Place, take record: Record) {
 
 // Moves a file's name to a place that's free.
 pub fn Tree.move_file(edit self, source: Place, target: Place) {
+  claim @follows(old self)
+  claim if (old self).is_sound() {
+    every place: Place {
+      @record_named(place)
+        == if place == target {
+          (old self).record_named(source)
+        } else if place == source {
+          none
+        } else {
+          (old self).record_named(place)
+        }
+    }
+  }
+
   entry = @take_entry(source)
   if entry is :shared(id) { @shared[id].move_name(source, target) }
   @add_entry(target, entry)
+  proof a_name_is_moved(old self, self, source, target)
 }
 
 // A record only gets a name through here, so no rename or link can leave a handle behind.
 // allow(slow-guard): the check is a binary search, and a second entry would replace the first.
 fn Tree.add_entry(edit self, place: Place, take entry: Entry) {
   require not @has_file(place)
+  claim entry_at(old @listings, place) is none
+    and has_one_change(@listings, old @listings, place, entry)
+  claim match entry {
+    :embedded(record) => has_moved(@open_files, old @open_files, record.id, :embedded(place))
+    :shared(id) => has_moved(@open_files, old @open_files, id, :shared(id))
+  }
 
   match entry {
     :embedded(record) => @note_move(record.id, :embedded(place))
@@ -174,6 +236,10 @@ fn Tree.add_entry(edit self, place: Place, take entry: Entry) {
 }
 
 fn Tree.take_entry(edit self, place: Place) -> Entry {
+  claim entry_at(old @listings, place) == result
+    and has_one_change(@listings, old @listings, place, none)
+  claim has_same_rows(@shared, old @shared)
+
   @names_weight -= name_weight(place.name)
   entry = @edit_listing(place).remove(place.name)
   if entry is :shared(id) { @outdate_copies(id) }
@@ -202,12 +268,18 @@ pub fn Tree.mark_saved(edit self, folder: FolderId, take saved_listing: Contents
 }
 
 pub fn Tree.merge_listing(edit self, folder: FolderId) {
+  claim has_same_entries(@listings, old @listings)
+  claim @follows(old self)
+
   if @listings[folder].changes.is_empty() { return }
   @listings[folder].merge()
   @unsaved.add(folder)
 }
 
 pub fn Tree.load_listing(edit self, folder: FolderId, rows: [u8]) {
+  claim if not (old @listings).has(folder) { @keeps_handles(old self) }
+  claim if fails { identical(self, old self) }
+
   changes = @carried.get(folder) else Changes()
   listing = Listing.decode(rows, changes, entry => match entry {
     :embedded(record) => Int(record.id) < @next_id

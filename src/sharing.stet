@@ -16,6 +16,12 @@ pub type SharedFile {
   // A file that has exactly one name is never in the table.
   claim @names.size != 1
 
+pub spec fn are_distinct(names: [Place]) -> Bool {
+  every j in 0..names.size {
+    every i in 0..j { names[i] != names[j] }
+  }
+}
+
 pub fn SharedFile.new(take record: Record, take names: List<Place>) -> SharedFile {
   require names.size != 1
 
@@ -28,11 +34,26 @@ pub fn SharedFile.copy_in(self, folder: FolderId) -> Piece? {
 
 pub fn SharedFile.add_name(edit self, take place: Place) {
   require not @names.is_empty()
+  claim every name: Place {
+    @names.has(name) == (name == place or (old @names).has(name))
+  }
+
+  claim if are_distinct(old @names) and not (old @names).has(place) { are_distinct(@names) }
 
   @names.push(place)
 }
 
 pub fn SharedFile.move_name(edit self, source: Place, take target: Place) {
+  claim if are_distinct(old @names) {
+    every name: Place {
+      @names.has(name) == (name == target or (name != source and (old @names).has(name)))
+    }
+  }
+
+  claim if are_distinct(old @names) and (target == source or not (old @names).has(target)) {
+    are_distinct(@names)
+  }
+
   position = @position_of(source)
   @names[position] = target
 }
@@ -44,6 +65,17 @@ pub fn SharedFile.without_name(take self, place: Place) -> Remainder {
   claim match result {
     :still_shared(file) => file.record == old @record and file.names.size == old @names.size - 1
     :last_name(_, record) => record == old @record and old @names.size == 2
+  }
+
+  // The other names all stay.
+  claim if are_distinct(old @names) {
+    match result {
+      :still_shared(file) => are_distinct(file.names) and every name: Place {
+        file.names.has(name) == (name != place and (old @names).has(name))
+      }
+      :last_name(last, _) => last != place
+        and every name: Place { (old @names).has(name) == (name == place or name == last) }
+    }
   }
 
   position = @position_of(place)

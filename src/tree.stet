@@ -1,6 +1,6 @@
 // A volume's names and records, as they're held in memory. Nothing here reaches the device.
 
-part catalog, copies, edits, open_files, parts, records
+part catalog, copies, edits, open_files, parts, records, soundness, proofs/tree
 
 import cursor { Cursor }
 import ./contents { Contents, Piece }
@@ -11,7 +11,7 @@ import ./listing {
   Changes, Entry, FileId, Listing, NamedEntry, Record, decode_change, decode_name, encode_change,
   is_name, put_number,
 }
-import ./sharing { FolderCopy, SharedFile }
+import ./sharing { FolderCopy, SharedFile, are_distinct }
 import ./space { FolderId, Owner }
 
 pub const root = FolderId(0)
@@ -55,6 +55,8 @@ pub type Tree {
 }
 
 pub fn Tree.new() -> Tree {
+  claim result.is_sound()
+
   Tree { folders: Map.of_pairs([(root, Folder { place: none })]) }
 }
 
@@ -123,6 +125,8 @@ fn Tree.new_id(edit self) -> Int {
 }
 
 pub fn Tree.add_folder(edit self, place: Place) {
+  claim @follows(old self)
+
   id = FolderId(@new_id())
   @folders[id] = Folder { place }
   @attach_folder(id, place)
@@ -131,7 +135,10 @@ pub fn Tree.add_folder(edit self, place: Place) {
 // Removes the folder at a place, which has to be empty. Returns its saved listing, for the caller
 // to release.
 pub fn Tree.remove_folder(edit self, place: Place) -> Contents {
+  claim @follows(old self)
+
   id = @detach_folder(place)
+  if not @is_empty(id) { panic("only an empty folder is removed") }
   saved_listing = @folders[id].saved_listing
   @folders.swap_remove(id)
   @listings.swap_remove(id)
