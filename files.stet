@@ -32,6 +32,8 @@ pub fn Volume.read_file(edit self, path: Str) -> List<u8> fails Error {
 pub data Details { size: Size, name_count: Size, is_embedded: Bool, groups: List<Size> }
 
 pub fn Volume.details(edit self, path: Str) -> Details fails Error {
+  claim if succeeds and @has_read_well { result.is_embedded == (result.name_count == 1) }
+
   location = @locate(path)
   stored = @tree.with_record(location, record => record.contents)
   Details {

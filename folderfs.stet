@@ -39,6 +39,32 @@ pub unique type Volume<D: Device> {
   tree: Tree,
   has_logged: Bool = false,
   ahead: ReadAhead = ReadAhead {},
+
+  // Whether the tree was sound each time that a part of it had just been read from the disk. It's
+  // only set by `mount` and `load_listing`. That what's saved is read back the same is only tested.
+  has_read_well: ProofOnly<Bool> = proof_only(true),
+}
+  // After every call, a record is embedded exactly when it has one name, and each open handle leads
+  // to its file's record. src/soundness.stet draws those two rules from this.
+  claim if @has_read_well { @tree.is_sound() }
+  // No call changes what a handle leads to, apart from those that write, close or move data.
+  claim every method except [
+    write_file,
+    write_at,
+    write_part,
+    resize,
+    close,
+    regroup,
+    regroup_folder,
+    gather_all,
+    gather_batch,
+    gather,
+    pack,
+    bring_strays_home,
+  ] { @keeps_handles(old self) }
+
+spec fn Volume.keeps_handles(self, earlier: Volume<D>) -> Bool {
+  if @has_read_well { earlier.has_read_well and @tree.keeps_handles(earlier.tree) } else { true }
 }
 
 // Makes an empty volume, in place of whatever the device held.
@@ -56,10 +82,11 @@ pub fn mount<D: Device>(take disk: D, options: Options = Options {}) -> Volume<D
   if disk.block_count() < group_blocks { fail Error.not_formatted }
   var loaded = Store.new(disk, options.cache_groups)
   Loaded { version, committed, logged } = loaded.load()
-  var volume = Volume { store: loaded, tree: Tree.decode(committed, version) }
-  for edits in logged { volume.tree.replay(edits) }
-  for unused in volume.tree.drop_nameless() { volume.store.release(unused) }
-  volume
+  var names = Tree.decode(committed, version)
+  for edits in logged { names.replay(edits) }
+  for unused in names.drop_nameless() { loaded.release(unused) }
+  spec is_sound = names.is_sound()
+  Volume { store: loaded, tree: names, has_read_well: proof_only(is_sound) }
 }
 
 // Makes every change so far durable, all at once.
@@ -130,6 +157,7 @@ fn Volume.load_listing(edit self, folder: FolderId) {
   if @tree.listings.has(folder) { return }
   saved = copy @tree.folders[folder].saved_listing
   @tree.load_listing(folder, @store.read_all(saved))
+  @has_read_well = proof_only(@has_read_well and @tree.is_sound())
 
   // It stays loaded, so the groups that it fills would only crowd the cache.
   @store.uncache(Contents { pieces: saved.pieces.filter(piece => piece.size == group_size) })

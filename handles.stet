@@ -7,6 +7,8 @@ pub type Handle = tree.Handle
 
 // Opens a file that exists.
 pub fn Volume.open(edit self, path: Str) -> Handle fails Error {
+  claim if succeeds and @has_read_well { @tree.record_of(result) is not none }
+
   location = @locate(path)
   @tree.open(location)
 }
@@ -16,7 +18,14 @@ pub fn Volume.close(edit self, handle: Handle) fails Error {
   if @tree.close(handle) is some(unused) { @store.release(unused) }
 }
 
-pub fn Volume.size_of(self, handle: Handle) -> Size fails Error { @tree.size_at(@follow(handle)) }
+pub fn Volume.size_of(self, handle: Handle) -> Size fails Error {
+  // A handle that's open is never refused, and it's answered from its own record.
+  claim if @tree.record_of(handle) is some(record) and not @store.cache.is_stopped {
+    succeeds and result == record.contents.size()
+  }
+
+  @tree.size_at(@follow(handle))
+}
 
 // Returns `size` bytes from `offset` on, or fewer if the file ends first.
 pub fn Volume.read_at(edit self, handle: Handle, offset: Size, size: Size) -> List<u8> fails Error {

@@ -126,6 +126,42 @@ pub spec fn Tree.keeps_handles(self, earlier: Tree) -> Bool {
   }
 }
 
+// In a listing that isn't loaded, only the names that the table gives are known.
+pub spec fn Tree.is_name_of(self, place: Place, id: FileId) -> Bool {
+  if @listings.has(place.folder) {
+    @record_named(place)?.id == id
+  } else {
+    names_in(@shared, id).has(place)
+  }
+}
+
+pub proof fn a_record_is_embedded_exactly_when_it_has_one_name(
+  tree: Tree,
+  place: Place,
+  id: FileId,
+) {
+  require tree.is_sound(), tree.is_name_of(place, id)
+  claim (entry_at(tree.listings, place) is some(:embedded(_)))
+    == every other: Place { other == place or not tree.is_name_of(other, id) }
+  claim (entry_at(tree.listings, place) is some(:embedded(_))) == not tree.shared.has(id)
+
+  if tree.shared.get(id) is some(file) {
+    prove tree.is_name_of(file.names[0], id) and tree.is_name_of(file.names[1], id)
+  }
+}
+
+pub proof fn an_open_handle_leads_to_its_file(tree: Tree, handle: Handle) {
+  require tree.is_sound(), tree.is_open(handle)
+  claim tree.record_of(handle) is some(record) and record.id == handle.file
+
+  // Each of the file's names leads to that same record, so they all see what the handle writes.
+  claim every place: Place {
+    if tree.record_named(place) is some(named) and named.id == handle.file {
+      tree.record_of(handle) == named
+    }
+  }
+}
+
 // Only the name at `place` may have changed, and it has `entry` now.
 spec fn has_one_change(listings: Listings, earlier: Listings, place: Place, entry: Entry?) -> Bool {
   earlier.has(place.folder)
