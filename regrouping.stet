@@ -6,9 +6,21 @@ part of folderfs
 // Regroups every folder that needs it, and syncs. Then each group holds data for only one folder.
 // If it fails partway, no file is harmed, and it can be called again.
 pub fn Volume.regroup(edit self) fails Error {
+  claim if succeeds {
+    @tree.to_regroup.is_empty()
+      and every folder in old @tree.to_regroup { @tree.is_gathered(folder, @store.space) }
+  }
+
   @check_running()
-  @gather_all(@tree.to_regroup.keys())
+  changed = @tree.to_regroup.keys()
+  @gather_all(changed)
   @sync()
+  if not @tree.to_regroup.is_empty() { panic("regrouping left a folder out") }
+  for done, folder in changed {
+    invariant every earlier in changed[..done] { @tree.is_gathered(earlier, @store.space) }
+
+    @tree.check_gathered(folder, @store.space)
+  }
 }
 
 // Regroups one folder, and syncs. With `folders_to_regroup`, it lets a program work in short turns.
@@ -19,6 +31,7 @@ pub fn Volume.regroup_folder(edit self, path: Str) fails Error {
   var sweep = Sweep {}
   @gather(folder, edit sweep)
   @sync()
+  @tree.check_gathered(folder, @store.space)
 }
 
 // Returns the sorted paths of the folders that have changed since they were last regrouped.

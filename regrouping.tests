@@ -105,6 +105,16 @@ test "a few changes to a large folder are added to its end, and the rest stays p
   expect cold_reads(edit volume, (edit cold) => { expect cold.search("eu", "ero").size == 1 }) == 1
 }
 
+test "a large folder is regrouped while a saved row still names a link that's gone" {
+  var volume = new_volume(128, ["eu", "es"])
+  for number in 0..400 { volume.write_file("eu/{number}.po", pattern(1000, number)) }
+  volume.link("eu/0.po", "es/0.po")
+  volume.regroup()
+  volume.remove("es/0.po")
+  volume.regroup()
+  expect volume.details("eu/0.po").is_embedded
+}
+
 test "regrouping leaves a damaged file where it is, unless it has to move" {
   var volume = new_volume(folders: ["eu", "es"])
   write_messages(edit volume, ["eu"], 20)

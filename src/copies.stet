@@ -16,9 +16,21 @@ fn Tree.drop_copies(edit self, id: FileId) {
 
 // For a change to a shared file or to its names. Each of its folders will want a new copy.
 fn Tree.outdate_copies(edit self, id: FileId) {
+  claim has_same_rows(@shared, old @shared)
+  claim if @shared.get(id) is some(file) { file.copies.is_empty() }
+  claim every name in names_in(@shared, id) { @to_regroup.has(name.folder) }
+  claim every folder: FolderId { @to_regroup.has(folder) or not (old @to_regroup).has(folder) }
+
   @drop_copies(id)
   file = @shared.get(id) else return
-  for folder in file.names.map(name => name.folder) { @mark_to_regroup(folder) }
+  folders = file.names.map(name => name.folder)
+  for done, folder in folders {
+    invariant every other: FolderId {
+      @to_regroup.has(other) == (folders[..done].has(other) or (old @to_regroup).has(other))
+    }
+
+    @mark_to_regroup(folder)
+  }
 }
 
 pub fn Tree.drop_all_copies(edit self) {

@@ -84,6 +84,32 @@ pub fn Listing.is_empty(self) -> Bool {
   true
 }
 
+// Whether every entry passes a test.
+pub fn Listing.all_entries(self, passes: fn(Entry) -> Bool) -> Bool {
+  claim if result {
+    every name: Text {
+      if @find(name) is some(entry) { passes(entry) }
+    }
+  }
+
+  for index in 0..@rows.size() {
+    invariant every name: Text {
+      if @rows.position(name) is some(i)
+          and i < index
+          and not @changes.has(name)
+          and @find(name) is some(entry) {
+        passes(entry)
+      }
+    }
+
+    name = @name_at(index)
+    if @changes.has(name) { continue }
+    if not passes(@large.get(name) else decode_entry(@rows.get(index))) { return false }
+  }
+
+  @changes.all((_, change) => if change is some(entry) { passes(entry) } else { true })
+}
+
 fn Listing.name_at(self, index: Size) -> Str {
   name_of(@rows.get(index)).utf8() else panic("rows are checked as they're loaded")
 }

@@ -53,3 +53,54 @@ fn Tree.regroup_later(edit self, location: Location) {
 pub fn Tree.mark_regrouped(edit self, folder: FolderId) {
   if @to_regroup.swap_remove(folder) { @note_other_edit() }
 }
+
+// The pieces that belong in a folder's groups on account of one of its entries.
+fn Tree.pieces_at_home(self, folder: FolderId, entry: Entry) -> [Piece] {
+  match entry {
+    :embedded(record) => record.contents.pieces
+    :shared(id) => if @home(:shared(id)) == :folder(folder) {
+      @shared[id].record.contents.pieces
+    } else {
+      []
+    }
+  }
+}
+
+// Whether a name is its file's only one or its oldest, so that its folder has the file's data.
+pub spec fn Tree.is_home_of_file(self, place: Place) -> Bool {
+  if entry_at(@listings, place) is some(:shared(id)) {
+    names_in(@shared, id).first() == place
+  } else {
+    true
+  }
+}
+
+// Whether each file that's at home in a folder is all in that folder's groups, or in groups that
+// belong to single pieces.
+pub spec fn Tree.is_gathered(self, folder: FolderId, space: Space) -> Bool {
+  @listings.has(folder) and every place: Place {
+    if place.folder == folder and @is_home_of_file(place) and @record_named(place) is some(record) {
+      every piece in record.contents.pieces {
+        fills_a_group = piece.form == :loose and piece.stored > group_size - block_size
+        space.owner_of(piece.address / group_size)
+          == if fills_a_group { Owner.one_piece } else { :folder(folder) }
+      }
+    }
+  }
+}
+
+// It doesn't use `parts_of`, so that it would catch a slip there.
+pub fn Tree.check_gathered(self, folder: FolderId, space: Space) {
+  claim @is_gathered(folder, space)
+
+  is_gathered = @listings[folder].all_entries(entry => {
+    @pieces_at_home(folder, entry).all(piece => is_in_place(piece, folder, space))
+  })
+
+  if not is_gathered { panic("regrouping left a file in another folder's group") }
+}
+
+fn is_in_place(piece: Piece, folder: FolderId, space: Space) -> Bool {
+  owner = if piece.has_own_group() { Owner.one_piece } else { :folder(folder) }
+  space.groups.get(piece.group())?.owner == owner
+}

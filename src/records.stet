@@ -88,6 +88,7 @@ pub fn Tree.files_in(self, folder: FolderId) -> List<NamedFile> {
 pub fn Tree.edit_contents<E>(edit self, location: Location, change: fn(edit Contents) fails E)
     fails E {
   claim if (old self).is_sound() { @is_sound() }
+  claim @marks_changes(old self)
 
   // No copy outlives the contents that it was made from.
   claim if location is :shared(id) and @shared.get(id) is some(file) { file.copies.is_empty() }
@@ -99,6 +100,7 @@ pub fn Tree.edit_contents<E>(edit self, location: Location, change: fn(edit Cont
 // For moving a file's pieces without changing its bytes.
 fn Tree.edit_pieces<E>(edit self, location: Location, change: fn(edit Contents) fails E) fails E {
   claim if (old self).is_sound() { @is_sound() }
+  claim @marks_changes(old self)
   claim every id: FileId { @shared.get(id)?.copies == (old @shared).get(id)?.copies }
 
   @regroup_later(location)
@@ -113,7 +115,7 @@ fn Tree.edit_pieces<E>(edit self, location: Location, change: fn(edit Contents) 
 
 // Makes an empty file at a place that's free.
 pub fn Tree.add_file(edit self, place: Place) {
-  claim @follows(old self)
+  claim @follows(old self) and @marks_changes(old self)
 
   record = Record { id: FileId(@new_id()) }
   @add_entry(place, :embedded(record))
@@ -121,7 +123,7 @@ pub fn Tree.add_file(edit self, place: Place) {
 
 // Gives a file another name, at a place that's free.
 pub fn Tree.link_file(edit self, source: Place, target: Place) {
-  claim @follows(old self)
+  claim @follows(old self) and @marks_changes(old self)
   claim if (old self).is_sound() {
     every place: Place {
       @record_named(place) == (old self).record_named(if place == target { source } else { place })
@@ -152,7 +154,7 @@ pub fn Tree.only_other_name(self, place: Place) -> Place? {
 // Removes one of a file's names. If that ends the file, returns the contents for the caller to
 // release. The listing of `only_other_name` has to be loaded.
 pub fn Tree.remove_name(edit self, place: Place) -> Contents? {
-  claim @follows(old self)
+  claim @follows(old self) and @marks_changes(old self)
   claim if (old self).is_sound() {
     every other: Place {
       @record_named(other) == if other == place { none } else { (old self).record_named(other) }
@@ -192,7 +194,7 @@ fn Tree.embed_record(edit self, place: Place, take record: Record) {
 
 // Moves a file's name to a place that's free.
 pub fn Tree.move_file(edit self, source: Place, target: Place) {
-  claim @follows(old self)
+  claim @follows(old self) and @marks_changes(old self)
   claim if (old self).is_sound() {
     every place: Place {
       @record_named(place)
@@ -216,6 +218,7 @@ pub fn Tree.move_file(edit self, source: Place, target: Place) {
 // allow(slow-guard): the check is a binary search, and a second entry would replace the first.
 fn Tree.add_entry(edit self, place: Place, take entry: Entry) {
   require not @has_file(place)
+  claim adds_mark(@to_regroup, old @to_regroup, place.folder)
   claim entry_at(old @listings, place) is none
     and has_one_change(@listings, old @listings, place, entry)
   claim match entry {
@@ -239,6 +242,10 @@ fn Tree.take_entry(edit self, place: Place) -> Entry {
   claim entry_at(old @listings, place) == result
     and has_one_change(@listings, old @listings, place, none)
   claim has_same_rows(@shared, old @shared)
+  claim adds_mark(@to_regroup, old @to_regroup, place.folder)
+  claim if result is :shared(id) {
+    every name in names_in(@shared, id) { @to_regroup.has(name.folder) }
+  }
 
   @names_weight -= name_weight(place.name)
   entry = @edit_listing(place).remove(place.name)

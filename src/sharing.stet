@@ -34,9 +34,7 @@ pub fn SharedFile.copy_in(self, folder: FolderId) -> Piece? {
 
 pub fn SharedFile.add_name(edit self, take place: Place) {
   require not @names.is_empty()
-  claim every name: Place {
-    @names.has(name) == (name == place or (old @names).has(name))
-  }
+  claim @names == old @names + [place]
 
   claim if are_distinct(old @names) and not (old @names).has(place) { are_distinct(@names) }
 
@@ -44,6 +42,7 @@ pub fn SharedFile.add_name(edit self, take place: Place) {
 }
 
 pub fn SharedFile.move_name(edit self, source: Place, take target: Place) {
+  claim every name in @names { name == target or (old @names).has(name) }
   claim if are_distinct(old @names) {
     every name: Place {
       @names.has(name) == (name == target or (name != source and (old @names).has(name)))
@@ -67,7 +66,11 @@ pub fn SharedFile.without_name(take self, place: Place) -> Remainder {
     :last_name(_, record) => record == old @record and old @names.size == 2
   }
 
-  // The other names all stay.
+  // The other names all stay, and no new one comes.
+  claim if result is :still_shared(file) {
+    every name in file.names { (old @names).has(name) }
+  }
+
   claim if are_distinct(old @names) {
     match result {
       :still_shared(file) => are_distinct(file.names) and every name: Place {

@@ -204,3 +204,26 @@ spec fn has_moved(
     }
   }
 }
+
+// A folder waits to be regrouped if it did before, if one of its entries has changed, or if it's
+// the home of a shared file that has changed or has just come to it.
+pub spec fn Tree.marks_changes(self, earlier: Tree) -> Bool {
+  (every folder: FolderId {
+    @to_regroup.has(folder) or not earlier.to_regroup.has(folder)
+  })
+    and (every place: Place {
+      @to_regroup.has(place.folder)
+        or entry_at(@listings, place) == entry_at(earlier.listings, place)
+    })
+    and every id: FileId {
+      if names_in(@shared, id).first() is some(oldest) {
+        @to_regroup.has(oldest.folder)
+          or (names_in(earlier.shared, id).first() == oldest
+            and record_in(@shared, id) == record_in(earlier.shared, id))
+      }
+    }
+}
+
+spec fn adds_mark(marks: Set<FolderId>, earlier: Set<FolderId>, folder: FolderId) -> Bool {
+  marks.has(folder) and every other: FolderId { marks.has(other) or not earlier.has(other) }
+}

@@ -4,6 +4,7 @@ part catalog, copies, edits, open_files, parts, records, soundness, proofs/tree
 
 import cursor { Cursor }
 import ./contents { Contents, Piece }
+import ./device { block_size }
 import ./errors { Error }
 import ./geometry { group_size }
 import ./header { Version, current_version }
@@ -12,7 +13,7 @@ import ./listing {
   is_name, put_number,
 }
 import ./sharing { FolderCopy, SharedFile, are_distinct }
-import ./space { FolderId, Owner }
+import ./space { FolderId, Owner, Space }
 
 pub const root = FolderId(0)
 
