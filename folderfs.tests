@@ -125,6 +125,7 @@ test "a few changes to large listings are saved without rewriting them" {
 // Expects that no pieces overlap, that each block's count of pieces is right, and that the weight
 // behind the reserve hasn't drifted.
 pub fn expect_exact_accounts<D: Device>(edit volume: Volume<D>) fails Error {
+  expect_sound_tree(edit volume)
   var pieces = volume.store.catalog_levels.flat_map(level => level.pieces), weight = 0
   for id, folder in copy volume.tree.folders {
     volume.load_listing(id)
@@ -175,6 +176,28 @@ pub fn expect_exact_accounts<D: Device>(edit volume: Volume<D>) fails Error {
   }
 
   expect recorded == users
+}
+
+// The proofs take it on trust that what's read from the disk is sound, so it's tested here: no id
+// is used twice or is yet to be given out, and the table has just the names that lead to it.
+fn expect_sound_tree<D: Device>(edit volume: Volume<D>) fails Error {
+  var ids = Set.of(volume.tree.shared.keys()), links = Map<Place, Int>()
+  for folder in volume.tree.folders.keys() {
+    volume.load_listing(folder)
+    for each in volume.tree.listings[folder].entries() {
+      match each.entry {
+        :embedded(record) => { expect ids.add(record.id) }
+        :shared(id) => links[Place { folder, name: each.name }] = Int(id)
+      }
+    }
+  }
+
+  for id, file in volume.tree.shared {
+    expect file.record.id == id
+    for place in file.names { expect links.swap_remove(place) == Int(id) }
+  }
+
+  expect links.is_empty() and ids.all(id => Int(id) < volume.tree.next_id)
 }
 
 // Where the journal's first records are.

@@ -33,6 +33,11 @@ pub fn Tree.close(edit self, handle: Handle) -> Contents? {
     }
   }
 
+  // Data is only given up when no name and no handle leads to it.
+  claim if succeeds and (old self).is_sound() and result is some(contents) {
+    (old self).record_of(handle)?.contents == contents and @is_gone(handle.file)
+  }
+
   location = @follow(handle)
   edit serials = @open_files[handle.file].serials
   serials.swap_remove(handle.serial)

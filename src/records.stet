@@ -90,6 +90,10 @@ pub fn Tree.edit_contents<E>(edit self, location: Location, change: fn(edit Cont
   claim if (old self).is_sound() { @is_sound() }
   claim @marks_changes(old self)
 
+  claim every other: Location {
+    other == location or @record_at(other) == (old self).record_at(other)
+  }
+
   // No copy outlives the contents that it was made from.
   claim if location is :shared(id) and @shared.get(id) is some(file) { file.copies.is_empty() }
 
@@ -101,6 +105,10 @@ pub fn Tree.edit_contents<E>(edit self, location: Location, change: fn(edit Cont
 fn Tree.edit_pieces<E>(edit self, location: Location, change: fn(edit Contents) fails E) fails E {
   claim if (old self).is_sound() { @is_sound() }
   claim @marks_changes(old self)
+  claim every other: Location {
+    other == location or @record_at(other) == (old self).record_at(other)
+  }
+
   claim every id: FileId { @shared.get(id)?.copies == (old @shared).get(id)?.copies }
 
   @regroup_later(location)
@@ -159,6 +167,13 @@ pub fn Tree.remove_name(edit self, place: Place) -> Contents? {
     every other: Place {
       @record_named(other) == if other == place { none } else { (old self).record_named(other) }
     }
+  }
+
+  // Data is only given up when no name and no handle leads to it.
+  claim if (old self).is_sound() and result is some(contents) {
+    (old self).record_named(place) is some(record)
+      and record.contents == contents
+      and @is_gone(record.id)
   }
 
   match @take_entry(place) {

@@ -135,6 +135,10 @@ pub spec fn Tree.is_name_of(self, place: Place, id: FileId) -> Bool {
   }
 }
 
+spec fn Tree.is_gone(self, id: FileId) -> Bool {
+  not @open_files.has(id) and every place: Place { not @is_name_of(place, id) }
+}
+
 pub proof fn a_record_is_embedded_exactly_when_it_has_one_name(
   tree: Tree,
   place: Place,

@@ -49,7 +49,7 @@ pub type Tree {
   next_serial: Int = 0,
 
   // Ids are never reused.
-  next_id: Size = 1,
+  pub readonly next_id: Size = 1,
 
   // The sum of `name_weight` over every name on the volume.
   names_weight: Int = 0,
