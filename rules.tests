@@ -158,6 +158,12 @@ test "a full disk refuses only what needs room, and a refusal changes nothing" (
 // Returns a disk that has seen some use, and what it holds.
 fn used_disk(edit rng: random.Rng, groups: Size, compresses: Bool) -> (SimulatedDisk, Model) {
   var run = Run { volume: format(SimulatedDisk.new(groups * group_size)), compresses }
+
+  // Only a crowded folder has its latest changes carried in the catalog.
+  for number in 0..if rng.below(3) == 0 { 48 } else { 0 } {
+    run.take_step(:write_file("/{number}", rng.below(1200), u8(number)))
+  }
+
   for _ in 0..50 {
     run.take_step(run.model.choose_step(edit rng)) catch :no_space {}
   }

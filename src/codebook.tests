@@ -21,7 +21,9 @@ fn plain_expand(codebook: Codebook, codes: [u8], size: Size) -> List<u8> {
   while out.size < size {
     for class in List.filled_by(4, _ => take_number(edit bits, 6)) {
       first = codebook.classes[..class].sum(earlier => 1 << earlier.bits)
-      out.extend(codebook.token(first + take_number(edit bits, codebook.classes[class].bits)))
+      index = first + take_number(edit bits, codebook.classes[class].bits)
+      if index >= codebook.size() { panic("no token has that code") }
+      out.extend(codebook.token(index))
     }
   }
 

@@ -18,6 +18,8 @@ pub type Form = loose | packed | compressed
 pub data Piece { address: Size, stored: PieceSize, size: PieceSize, checksum: u32, form: Form }
 
 pub fn Piece.of(address: Size, bytes: [u8], form: Form) -> Piece {
+  require 1 <= bytes.size <= group_size
+
   Piece { address, stored: bytes.size, size: bytes.size, checksum: crc.crc32c(0, bytes), form }
 }
 
