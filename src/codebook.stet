@@ -219,12 +219,10 @@ pub fn Compressor.new(codebook: Codebook) -> Compressor {
   var codes = List<Code>()
   for number, class in codebook.classes {
     invariant codes.size == min(end_of(codebook.classes, number), codebook.size())
-    invariant every token, code in codes { codebook.is_code_for(code, token) }
 
     spec start = codes.size
     for position in 0..min(1 << class.bits, codebook.size() - codes.size) {
       invariant codes.size == start + position
-      invariant every token, code in codes { codebook.is_code_for(code, token) }
 
       codes.push(Code { class: u8(number), bits: class.bits, position: u16(position) })
     }

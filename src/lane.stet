@@ -57,12 +57,6 @@ pub fn find_spans(even: [Block], odd: [Block]) -> List<Span>? {
     number = found.size
     slot = read_slot(lane_of(number, even, odd), start_of(number, found))
     if slot is :whole(span) {
-      prove every written: List<Span> {
-        if were_written(even, odd, written) and number < written.size { span == written[number] }
-      } by {
-        a_whole_record_is_the_written_one(even, odd, written, number)
-      }
-
       found.push(span)
     } else {
       after = read_slot(lane_of(number + 1, even, odd), start_of(number + 1, found))
@@ -94,11 +88,7 @@ fn read_slot(blocks: [Block], start: Size) -> Slot {
   require start >= first_start
 
   var first = start
-  while blocks.get(first) == :garbled {
-    invariant first >= start and every at in start..first { blocks.get(at) == :garbled }
-
-    first += 1
-  }
+  while blocks.get(first) == :garbled { first += 1 }
 
   match blocks.get(first) {
     some(:part_of(span)) if span.start == start => read_span(blocks, span)

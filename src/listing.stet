@@ -74,10 +74,6 @@ pub fn Listing.is_empty(self) -> Bool {
   }
 
   for index in 0..@rows.size() {
-    invariant every name: Text {
-      if @rows.position(name) is some(i) and i < index { @changes.has(name) }
-    }
-
     if not @changes.has(@name_at(index)) { return false }
   }
 

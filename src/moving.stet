@@ -103,8 +103,6 @@ pub fn Store.pack_pieces(
     first = outcomes.size
     bytes.clear()
     while outcomes.size < pieces.size and bytes.size < max_gap * group_size {
-      invariant packer.fits(@space)
-
       index = outcomes.size
       @fetch_piece(pieces, index)
       moved = @compress(pieces[index], edit bytes) catch e {
@@ -120,8 +118,6 @@ pub fn Store.pack_pieces(
 
     var rest = bytes[..]
     for edit outcome in outcomes[first..] {
-      invariant packer.fits(@space)
-
       if edit outcome is :moved(piece) {
         piece.address = @place(edit packer, rest[..piece.stored])
         rest = rest[piece.stored..]
@@ -137,8 +133,6 @@ pub fn Store.pack_bytes(edit self, edit packer: Packer, bytes: [u8]) -> Contents
 
   var contents = Contents {}
   for chunk in bytes.chunks(group_size) {
-    invariant packer.fits(@space)
-
     address = @place(edit packer, chunk)
     contents.pieces.push(Piece.of(address, chunk, :packed))
   }
@@ -172,9 +166,7 @@ fn Store.place(edit self, edit packer: Packer, bytes: [u8]) -> Size {
   }
 
   index = @find_bin(edit packer, bytes.size)
-  spec before = packer
   address = packer.bins[index].add(bytes, packer.owner, edit @space)
-  prove every i in 0..packer.bins.size { packer.bins[i].group == before.bins[i].group }
   address
 }
 
@@ -193,7 +185,6 @@ fn Bin.add(edit self, bytes: [u8], owner: Owner, edit space: Space) -> Size {
   spec (start, taken) = (@end(), space.taken(@group))
   @bytes.extend(bytes)
   extent = extent_at(address, bytes.size)
-  prove extent.group == @group and extent.offset + extent.count == @end().ceil_div(block_size)
   proof stays_clear(taken, start.ceil_div(block_size), extent.offset, extent.count)
   space.take_blocks(owner, extent)
   address

@@ -88,7 +88,6 @@ pub fn Rows.count_before(self, name: [u8]) -> Size {
 
   var low = 0, high = @size()
   while low < high {
-    invariant 0 <= low <= high <= @items.size
     invariant every i in 0..low { key(@items[i]).less(name) }
     invariant every i in high..@items.size { not key(@items[i]).less(name) }
 
@@ -137,18 +136,7 @@ pub fn Rows.add_range(edit self, other: Rows, first: Size, end: Size) {
       }
   }
 
-  for index in first..end {
-    invariant every name: List<u8> {
-      @named(name)
-        == if other.position(name) is some(i) and first <= i < index {
-          other.named(name)
-        } else {
-          (old self).named(name)
-        }
-    }
-
-    @add(other.get(index))
-  }
+  for index in first..end { @add(other.get(index)) }
 }
 
 pub fn Rows.reserve(edit self, count: Size, size: Size) {

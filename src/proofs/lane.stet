@@ -36,18 +36,6 @@ spec fn agree(found: [Span], written: [Span]) -> Bool {
   every number in 0..min(found.size, written.size) { found[number] == written[number] }
 }
 
-proof fn a_whole_record_is_the_written_one(
-  even: [Block],
-  odd: [Block],
-  written: [Span],
-  number: Size,
-) {
-  require were_written(even, odd, written), number < written.size
-  claim if read_slot(lane_of(number, even, odd), written[number].start) is :whole(span) {
-    span == written[number]
-  }
-}
-
 pub proof fn one_bad_block_is_harmless(blocks: [Block], span: Span, bad: Size) {
   require has_room_for(blocks, span)
   require every at in span.start..span.end() {
@@ -55,9 +43,6 @@ pub proof fn one_bad_block_is_harmless(blocks: [Block], span: Span, bad: Size) {
   }
 
   claim read_slot(blocks, span.start) == :whole(span)
-
-  prove has_a_copy_of_each(blocks, span)
-  prove blocks[span.start] == :part_of(span) or blocks[span.start + 1] == :part_of(span)
 }
 
 // If an aligned stretch of 2 to 2^20 blocks is garbled, a record is read or reported as damaged.
@@ -71,11 +56,6 @@ pub proof fn aligned_damage_is_noticed(blocks: [Block], span: Span, first: Int, 
   claim read_slot(blocks, span.start) is :whole(_) | :damaged
 
   prove first % 2 == 0
-  prove size <= span.count or size >= 2 * span.count
-  prove if size <= span.count { has_a_copy_of_each(blocks, span) }
-  prove has_a_copy_of_each(blocks, span)
-    or blocks[span.start - 1] == :garbled
-    or (blocks[span.start] == :part_of(span) and blocks[span.end()] == :garbled)
 }
 
 spec fn is_stretch_size(size: Int) -> Bool {

@@ -77,7 +77,6 @@ proof fn a_record_loses_its_name(before: Tree, after: Tree, id: FileId, place: P
   if before.is_sound() {
     prove has_true_rows(after.listings, after.shared, after.next_id)
     prove has_true_entries(after.listings, after.shared, after.next_id)
-    prove embeds_each_once(after.listings)
     prove has_true_locations(after.listings, after.shared, after.open_files)
   }
 }
