@@ -13,6 +13,9 @@
 - **What is "small"?** Under 96 KiB. A larger file has whole groups to itself, and only its last
   part is kept with the folder's small files.
 - **What should a power cut do?** The spec doesn't say. Rule 6 is our answer.
+- **Is a second request for each sync worth it?** It's taken not to be, since it would double a
+  sync's time. Without it, damage to just the last sync can't always be told from a power cut, which
+  is the one exception to rules 1 and 6 (see the journal, below).
 
 ## Rules that must always hold
 1. I read back what I wrote, under any of the file's names. If the disk damaged it, I'm told so.

@@ -65,23 +65,23 @@ This is version 3 of the format. A volume of an earlier version still mounts, an
 makes it version 3, which the older packages take for `not_formatted`.
 
 ## Speed
-test/month.stet runs a month of translators' work on 69,000 files, as TICKET.md describes it. Its
-disk takes 10 ms for a request and transfers 25 MB a second. The times include the processor's 9 s.
+test/month.stet runs a month of translators' work on 69,000 files. Its disk takes 10 ms for a
+request and transfers 25 MB a second. The times include the processor's 10 s.
 
 | Part of the month | Requests | Time |
 |-|-|-|
-| Fill the volume and regroup it | 131 | 12.8 s |
+| Fill the volume and regroup it | 131 | 13.2 s |
 | Mount it, 30 times | 120 | 1.6 s |
-| List and search 200 folders, 30 times | 482 | 26.5 s |
-| Search a large folder again, 1,500 times | 0 | 2.7 s |
-| Read, save and sync a file, 9,000 times | 9,199 | 95.1 s |
-| Move, link, remove, regroup and unmount, 30 times | 618 | 16.6 s |
-| **All** | **10,550** | **155.3 s** |
+| List and search 200 folders, 30 times | 481 | 26.7 s |
+| Search a large folder again, 1,500 times | 0 | 3.0 s |
+| Read, save and sync a file, 9,000 times | 9,241 | 96.3 s |
+| Move, link, remove, regroup and unmount, 30 times | 618 | 16.9 s |
+| **All** | **10,591** | **157.7 s** |
 
-It takes about 29 MiB of memory beside the disk's image, of which the default cache is 16 MiB.
+It takes about 30 MiB of memory beside the disk's image, of which the default cache is 16 MiB.
 Before tuning, it took 1,621 s and 47 MiB. Its made-up text shrinks to a fifth, and then just fits
-in the cache. With real Spanish messages the month takes 178 s, and with random bytes 488 s. If the
-folders are filled in turns, it takes 203 s.
+in the cache. With real Spanish messages the month takes about 180 s, and with random bytes 490 s.
+If the folders are filled in turns, it takes 206 s.
 
 These are read requests after a fresh mount, for the very short files of test/scale.stet. The times
 only show the processor's share.
@@ -92,8 +92,9 @@ only show the processor's share.
 | 100,000 files | 1 request, 10 ms | 1 request, 17 ms | 51 requests, 59 ms |
 
 A search takes more for files that were moved in or linked since the last regrouping, for large
-files, and for a folder that holds over 8 MiB. The first small sync of a mount starts the journal,
-which is wasted on a program that syncs only once: it takes about a fifth longer than before tuning.
+files, for a linked file of over 32 KiB that's kept with another folder, and for a folder that holds
+over 8 MiB. The first small sync of a mount starts the journal, which is wasted on a program that
+syncs only once: it takes about a fifth longer than before tuning.
 
 ## Limits
 - Each file takes whole blocks until it's regrouped, and each folder that has files takes at least a
@@ -104,24 +105,65 @@ which is wasted on a program that syncs only once: it takes about a fifth longer
   listings stay in memory.
 - Damage is reported, but not repaired. A bad block loses each file that's in it, which after
   regrouping can be several. A damaged listing loses its folder's files, and a damaged catalog or
-  codebook loses the volume.
+  codebook loses the volume. So can two bad blocks in the journal, if the volume wasn't unmounted.
+- If a volume wasn't unmounted, damage that's just what a power cut could have done to the last
+  sync loses that sync unreported. NOTES.md says when.
 - Mount only images that you trust. One that's forged, with valid checksums, may cause a panic.
 
 ## What's proved, and what's tested
-**Proved:**
-- No row of the shared table ever has exactly one name. Taking a name from a row leaves its record
-  unchanged, and gives the record back just when one name is left. That the rows agree with the
-  folders' listings is only tested.
-- When room is found in a group for a newly written piece, it's inside that group and overlaps no
-  block that's marked as taken. That the marks are right, that room is found whenever there is some,
-  and where regrouping packs pieces, is only tested.
+The proofs are about calls that return or fail. A guard or a check below may panic instead.
 
-**Tested:** all the rules in NOTES.md, including the spec's three: one folder to a group after
-regrouping, a record embedded exactly when it has one name, and handles that follow it. rules.tests
-compares random calls with a plain model, also with compression, full disks, power cuts, failed
-reads and flipped bits. The month's answers are compared with those from before tuning, and a volume
-of version 1 is read and changed. Request counts are tested on examples.
+### The spec's three rules
+The first two are proved of every call on a `Volume`, in any order, on one condition: what's read
+from the disk at a mount, or when a listing is loaded, agrees with the rest. That saving and loading
+keep it so is only tested.
 
-**Checked at run time:** each piece's checksum when it's read, that each piece that's compressed
-expands to the same bytes, and that a group's blocks only go to its owner. Indexes and arithmetic
-that the compiler couldn't prove keep their guards.
+- **A record is embedded exactly when it has one name.** Proved, of the listings that are loaded and
+  the names in the shared table. Each name in the table leads to its row, each name that leads to a
+  row is in it, and no two names embed the same file.
+- **Open handles keep working.** Proved: an open handle leads to the same record as each of its
+  file's names, and `size_of` answers from it. No call but a write, a resize, a close or regrouping
+  changes that record or closes the handle. That the right bytes are then read and written is only
+  tested.
+- **A group holds data for only one folder once regrouping finishes.** This is checked on every
+  call, and the check is proved to miss no file. So when `regroup` succeeds, no folder is waiting,
+  and each one that was has its files in its own groups, or in groups set aside for single pieces.
+  It's proved that adding, changing, moving, linking or removing a file leaves its folder waiting.
+  That the check never fails, and that the other folders stay as they should, is only tested.
+
+### Also proved
+- **Names.** Once its paths are looked up, a rename, link or removal of a file changes just the
+  names that it's given, and a write changes no other file's record. A removal or a close only frees
+  data that no name and no handle leads to. Merging a listing's changes doesn't alter what any name
+  leads to. Looking up paths, and when a call is refused, are only tested.
+- **Room.** A newly written piece, and each that regrouping packs, is inside one group of its owner
+  and overlaps nothing that's marked as in use or as kept for the last commit. A packed piece only
+  shares a block with the one packed just before it. A group doesn't change owners without first
+  being free, though replaying the journal is left out of that. That the marks are right, that room
+  is found whenever there is some, and that the bytes reach the disk, is only tested.
+- **The journal.** Adding a record never writes over an earlier one, or outside the journal. However
+  many blocks are garbled, the reader either refuses the journal or finds every durable record but
+  perhaps the last. Of any one record: one bad block is harmless; an aligned stretch of them, from
+  1 KiB up to a group, is harmless or reported; and what a power cut leaves of it isn't taken for
+  damage. These take it that a checksum tells a garbled block from a whole one. A record's bytes,
+  replaying them, and that a sound journal as a whole is accepted, are only tested.
+- **The codebook.** Every token has a code that names just that token. Expanding any bytes at all
+  ends without a panic. That compressing and expanding give the same bytes is checked on every call.
+- **Copies of linked files.** A change to a file's contents leaves it with no copies, so none is
+  stale. That a new copy has the file's bytes is only tested.
+
+### Tested
+All the rules in NOTES.md are tested.
+- rules.tests compares random calls with a plain model, also on full disks. Its power cuts, failed
+  reads, flipped bits and lost sectors and groups run on plain and on compressed volumes.
+- requests.tests draws histories of saves, moves, links and removals of files up to 32 KiB. After
+  each regrouping, every folder has to be listed or searched in one request. Other request counts
+  are tested on examples.
+- The month's answers are compared with those from before tuning, and volumes of versions 1 and 2
+  are read and changed.
+
+### Checked at run time
+Besides the checks above: each piece's checksum when it's read, that each row that's merged into a
+listing reads back the same and is in order, that a name is free before it's given, and that a
+group's blocks only go to its owner. Indexes and arithmetic that the compiler couldn't prove keep
+their guards.

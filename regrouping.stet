@@ -6,6 +6,7 @@ part of folderfs
 // Regroups every folder that needs it, and syncs. Then each group holds data for only one folder.
 // If it fails partway, no file is harmed, and it can be called again.
 pub fn Volume.regroup(edit self) fails Error {
+  // The checks at the end are what make this hold. That they never stop a call is only tested.
   claim if succeeds {
     @tree.to_regroup.is_empty()
       and every folder in old @tree.to_regroup { @tree.is_gathered(folder, @store.space) }

@@ -166,8 +166,7 @@ fn Store.place(edit self, edit packer: Packer, bytes: [u8]) -> Size {
   }
 
   index = @find_bin(edit packer, bytes.size)
-  address = packer.bins[index].add(bytes, packer.owner, edit @space)
-  address
+  packer.bins[index].add(bytes, packer.owner, edit @space)
 }
 
 // Adds bytes to a bin and takes their blocks. Returns their address.

@@ -1,4 +1,4 @@
-// Runs a month of translators' work, as TICKET.md describes it, and prints what each part costs.
+// Runs a month of translators' work, and prints what each part costs.
 // The digest at the end covers every answer, so two versions of the package can be compared.
 //
 // These arguments vary the load:
