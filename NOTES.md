@@ -15,7 +15,7 @@
 - **What should a power cut do?** The spec doesn't say. Rule 6 is our answer.
 - **Is a second request for each sync worth it?** It's taken not to be, since it would double a
   sync's time. Without it, damage to just the last sync can't always be told from a power cut, which
-  is the one exception to rules 1 and 6 (see the journal, below).
+  is an exception to rules 1 and 6 (see the journal, below).
 
 ## Rules that must always hold
 1. I read back what I wrote, under any of the file's names. If the disk damaged it, I'm told so.
@@ -36,7 +36,8 @@
 - A call that needs the room of something removed syncs first, so changes can be durable early.
 - Overwriting needs free room, even if the file doesn't grow. Cutting a file short with `resize`, or
   a rename to a name that's no longer, needs none.
-- A change to a linked file, or to one of its names, puts all of its folders in `folders_to_regroup`.
+- Changing a linked file, or moving or removing one of its names, puts all of its folders in
+  `folders_to_regroup`.
 - Regrouping fails if it has no room for a moved file, or can't read something that it has to move.
   That folder stays in `folders_to_regroup`, and `regroup_folder` can still do the others.
 - Regrouping also rewrites any small folders that lie just between the changed ones. A damaged file
@@ -45,9 +46,9 @@
 - The journal takes up to 4 MiB, and no more than a 16th of the disk. Copies of linked files are
   only made while a quarter of the disk is free. Both are given up when a call needs their room.
 - If a volume wasn't unmounted, its journal is read at the next mount. One bad block there is
-  harmless. More damage is harmless or fails the mount, with one exception: if it takes both copies
-  of the last record and spares what's beside it, that's just what a power cut leaves, and the last
-  sync is lost unreported. The loss of an aligned sector or group never looks like that.
+  harmless. More damage is harmless or fails the mount, with one exception: damage that starts
+  inside the last record, and takes both copies of a block, can be just what a power cut leaves.
+  That one sync is then lost unreported. The loss of an aligned sector or group never looks so.
 - The journal of a version 2 volume is read as it was then, so damage can cut it short unreported.
 - After a failed write or flush, calls fail with `stopped` until the volume is abandoned and mounted
   again. A failed read fails only its own call.

@@ -80,8 +80,8 @@ request and transfers 25 MB a second. The times include the processor's 10 s.
 
 It takes about 30 MiB of memory beside the disk's image, of which the default cache is 16 MiB.
 Before tuning, it took 1,621 s and 47 MiB. Its made-up text shrinks to a fifth, and then just fits
-in the cache. With real Spanish messages the month takes about 180 s, and with random bytes 490 s.
-If the folders are filled in turns, it takes 206 s.
+in the cache. With random bytes the month takes 490 s, and if the folders are filled in turns,
+206 s. With real Spanish messages, version 2 took 178 s.
 
 These are read requests after a fresh mount, for the very short files of test/scale.stet. The times
 only show the processor's share.
