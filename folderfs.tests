@@ -86,6 +86,18 @@ test "a zeroed sector or group never loses a sync unreported" {
   }
 }
 
+test "damage where the journal was is harmless once the volume has been unmounted" {
+  var volume = new_volume()
+  volume.write_file("mezua", "kaixo")
+  volume.sync()
+  middle = journal_middle(volume) else panic("a small sync starts the journal")
+  if each(false, true) { volume = mount(volume.abandon()) }
+  var image = copy volume.unmount().image
+  image[middle - 4096..middle].fill(0)
+  volume = mount(SimulatedDisk.of_image(image))
+  expect volume.read_file("mezua") == "kaixo"
+}
+
 test "the journal gives up its room when a file needs it" {
   var plain = new_volume(), logged = new_volume(), groups = 0
   for text in ["bat", "bi", "hiru"] {
