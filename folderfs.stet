@@ -166,9 +166,17 @@ fn Volume.load_listing(edit self, folder: FolderId) {
 // Syncs, and gives the device back.
 pub fn Volume.unmount(take self) -> D fails Error {
   var volume = take self
-  volume.check_running()
-  if volume.has_logged or not volume.tree.is_synced() { volume.commit() }
+  volume.prepare_to_unmount()
   volume.abandon()
+}
+
+fn Volume.prepare_to_unmount(edit self) {
+  // Nothing is left unsaved, and the next mount has no journal to read, so no damage to one can
+  // fail it.
+  claim if succeeds { @tree.is_synced() and @store.journal_run is none }
+
+  @check_running()
+  if @has_logged or not @tree.is_synced() { @commit() }
 }
 
 // Gives the device back without syncing. It's how to start again after a failed write.
