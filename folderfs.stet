@@ -37,7 +37,6 @@ pub data Options { cache_groups: Capacity = 256 }
 pub unique type Volume<D: Device> {
   store: Store<D>,
   tree: Tree,
-  has_logged: Bool = false,
   ahead: ReadAhead = ReadAhead {},
 
   // Whether the tree was sound each time that a part of it had just been read from the disk. It's
@@ -101,7 +100,6 @@ pub fn Volume.sync(edit self) fails Error {
     edits = @tree.encode_edits()
     if @has_room(0, @store.metadata_size + edits.size) and @store.log(edits) {
       @tree.mark_synced()
-      @has_logged = true
       return
     }
   }
@@ -118,7 +116,6 @@ fn Volume.commit(edit self, wants_journal: Bool = false) {
   has_room = @store.journal_size() is some(count) and @has_room(2 * count, catalog.size)
   @store.commit(catalog, wants_journal and has_room)
   @tree.mark_synced()
-  @has_logged = false
 }
 
 // Commits, if that would give any groups back.
@@ -176,7 +173,7 @@ fn Volume.prepare_to_unmount(edit self) {
   claim if succeeds { @tree.is_synced() and @store.journal_run is none }
 
   @check_running()
-  if @has_logged or not @tree.is_synced() { @commit() }
+  if @store.journal_run is not none or not @tree.is_synced() { @commit() }
 }
 
 // Gives the device back without syncing. It's how to start again after a failed write.
