@@ -1,4 +1,5 @@
 import random { Rng }
+import ./src/faults { FaultyDisk }
 import ./src/training { train }
 import ./helpers { pattern, message, names_in, new_volume, remount, write_messages }
 
@@ -96,6 +97,19 @@ test "damage where the journal was is harmless once the volume has been unmounte
   image[middle - 4096..middle].fill(0)
   volume = mount(SimulatedDisk.of_image(image))
   expect volume.read_file("mezua") == "kaixo"
+}
+
+test "an unreadable sector in the unused part of the journal doesn't stop a mount" {
+  var volume = new_volume()
+  for text in ["bat", "bi", "hiru"] {
+    volume.write_file("mezua", text)
+    volume.sync()
+  }
+
+  middle = journal_middle(volume) else panic("a small sync starts the journal")
+  bad_blocks = List.filled_by(8, at => middle / block_size + 40 + at)
+  var worn = mount(FaultyDisk { disk: volume.abandon(), bad_blocks })
+  expect worn.read_file("mezua") == "hiru"
 }
 
 test "the journal gives up its room when a file needs it" {
