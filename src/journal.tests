@@ -124,3 +124,23 @@ test "the loss of the last two records is reported, even if it spares their neig
   expect records_after_damage(disk, [third], 0) fails :damaged
   expect records_after_damage(disk, [third, fourth], 0) fails :damaged
 }
+
+test "unreadable blocks never lose a record unreported, and only matter at a record or beside one" (
+  sizes: Sizes,
+  length: u8,
+) {
+  records = records_of(sizes)
+  disk = disk_with(records, blank_disk())
+  count = 2 + Int(length) % (group_blocks - 1)
+  for first in place.middle() - 100..place.middle() + 60 {
+    worn = FaultyDisk { disk, bad_blocks: List.filled_by(count, at => first + at) }
+    found = records_on(worn) catch :device_failed(_) {
+      // The next record would start beside an earlier one, or beside the middle.
+      around = disk.image[(first - 1) * block_size..][..(count + 2) * block_size]
+      expect around != blank_block.repeat(count + 2) or first - 1 <= place.middle() <= first + count
+      continue
+    }
+
+    expect found == records
+  }
+}
