@@ -49,6 +49,8 @@
   harmless. More damage is harmless or fails the mount, with one exception: damage that starts
   inside the last record, and takes both copies of a block, can be just what a power cut leaves.
   That one sync is then lost unreported. The loss of an aligned sector or group never looks so.
+- Up to a group's worth of the journal may be unreadable, where it's clear of the records and of the
+  next one's place. Blocks that are unreadable, and not garbled, never lose a sync unreported.
 - The journal of a version 2 volume is read as it was then, so damage can cut it short unreported.
 - After a failed write or flush, calls fail with `stopped` until the volume is abandoned and mounted
   again. A failed read fails only its own call.

@@ -137,22 +137,24 @@ pub fn read_records<D: Device>(place: JournalPlace, edit cache: Cache<D>) -> Lis
   var reach = group_blocks
   loop {
     reach = min(reach, place.lane_size())
-    var bytes = List.filled(2 * reach * block_size, u8(0)), has_lost_block = false
-    read_tolerantly(edit cache, place.middle() - reach, edit bytes, edit has_lost_block)
-    if records_in(bytes, place) is some(records) { return records }
-    if reach == place.lane_size() { fail Error.damaged }
+    var bytes = List.filled(2 * reach * block_size, u8(0)), failures = List<Error>()
+    read_tolerantly(edit cache, place.middle() - reach, edit bytes, edit failures, group_blocks)
+
+    // One unreadable block can't pass for a power cut, since it has a twin. Two may be twins.
+    if records_in(bytes, place, may_be_torn: failures.size < 2) is some(records) { return records }
+    if reach == place.lane_size() { fail failures.get(1) else Error.damaged }
     reach *= 4
   }
 }
 
 // Reads some blocks from around the journal's middle. Returns none if they're damaged, or if the
 // records go on beyond them.
-fn records_in(bytes: [u8], place: JournalPlace) -> List<List<u8>>? {
+fn records_in(bytes: [u8], place: JournalPlace, may_be_torn: Bool) -> List<List<u8>>? {
   blocks = bytes.chunks(block_size).list()
   lanes = [blocks[..blocks.size / 2].reversed(), blocks[blocks.size / 2..].list()]
   states = lanes.map(lane => List.filled_by(lane.size, at => state_of(lane[at], at, place)))
   var records = List<List<u8>>()
-  for number, span in try find_spans(states[0], states[1]) {
+  for number, span in try find_spans(states[0], states[1], may_be_torn) {
     records.push(try join_payloads(lanes[number % 2], states[number % 2], span))
   }
 
@@ -185,17 +187,19 @@ fn join_payloads(blocks: [[u8]], states: [Block], span: Span) -> List<u8>? {
   copy record
 }
 
-// One unreadable block does no harm, since it has a twin. A second may be that twin.
+// Gives each unreadable block as garbled, and notes its failure, until there are too many.
 pub fn read_tolerantly<D: Device>(
   edit cache: Cache<D>,
   first_block: Size,
   edit into: [u8],
-  edit has_lost_block: Bool,
+  edit failures: List<Error>,
+  max_failures: Size,
 ) fails Error {
   cache.read_through(first_block, edit into) catch _ {
     for index in 0..into.size / block_size {
       cache.read_through(first_block + index, edit into.chunk(index, block_size)) catch e {
-        if replace(edit has_lost_block, true) { fail e }
+        if failures.size == max_failures { fail e }
+        failures.push(e)
         into.chunk(index, block_size).fill(0xff)
       }
     }

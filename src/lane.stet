@@ -39,12 +39,13 @@ pub type Block = blank | garbled | part_of(Span)
 type Slot = whole(Span) | unwritten | torn | damaged
 
 // Finds the records that are whole. Returns none if the lanes don't end as a power cut could have
-// left them.
-pub fn find_spans(even: [Block], odd: [Block]) -> List<Span>? {
-  // Whatever blocks are garbled, it never quietly misses any durable record but the last.
+// left them, or if they end in a torn record and none `may_be_torn`.
+pub fn find_spans(even: [Block], odd: [Block], may_be_torn: Bool) -> List<Span>? {
+  // Whatever blocks are garbled, it never quietly misses any durable record but the last, and that
+  // only if it may be torn.
   claim every written: List<Span> {
     if were_written(even, odd, written) and result is some(found) {
-      found.size >= written.size - 1 and agree(found, written)
+      found.size >= written.size - Int(may_be_torn) and agree(found, written)
     }
   }
 
@@ -69,7 +70,7 @@ pub fn find_spans(even: [Block], odd: [Block]) -> List<Span>? {
         a_written_record_leaves_a_trace(lane_of(number + 1, even, odd), written[number + 1])
       }
 
-      return if is_end(slot, after) { found } else { none }
+      return if is_end(slot, after, may_be_torn) { found } else { none }
     }
   }
 }
@@ -115,10 +116,10 @@ fn torn_at(blocks: [Block], start: Size) -> Slot {
 
 // Whether the journal ends at a slot, given the one that's `after` it in the other lane. A record
 // is only begun once the one before it is durable.
-fn is_end(slot: Slot, after: Slot) -> Bool {
+fn is_end(slot: Slot, after: Slot, may_be_torn: Bool) -> Bool {
   match slot {
     :unwritten => after is not :whole(_)
-    :torn => after == :unwritten
+    :torn => may_be_torn and after == :unwritten
     :whole(_) | :damaged => false
   }
 }

@@ -28,10 +28,11 @@ pub fn read_records<D: Device>(run: Run, edit cache: Cache<D>) -> List<List<u8>>
 
 // Returns what there is of each record, by its first block.
 fn find_blocks<D: Device>(run: Run, edit cache: Cache<D>) -> Map<Size, Found> {
-  var found = Map<Size, Found>(), done = 0, has_lost_block = false
+  var found = Map<Size, Found>(), done = 0, failures = List<Error>()
   while done < run.count {
     var groups = List.filled(min(1 + 4 * done, run.count - done) * group_size, u8(0))
-    read_tolerantly(edit cache, (run.first + done) * group_blocks, edit groups, edit has_lost_block)
+    first_block = (run.first + done) * group_blocks
+    read_tolerantly(edit cache, first_block, edit groups, edit failures, max_failures: 1)
     for group in groups.chunks(group_size) {
       var whole = 0, blank = 0
       for block in group.chunks(block_size) {
