@@ -112,6 +112,41 @@ test "an unreadable sector in the unused part of the journal doesn't stop a moun
   expect worn.read_file("mezua") == "hiru"
 }
 
+// The power goes as a commit writes its second header. Only the first knows of the folder "berria".
+fn disk_with_unequal_headers() -> SimulatedDisk {
+  disk = new_volume(folders: ["zaharra"]).unmount()
+  var volume = mount(disk)
+  volume.make_folder("berria")
+  var image = copy volume.unmount().image
+  image[..block_size].copy_from(disk.image[..block_size])
+  SimulatedDisk.of_image(image)
+}
+
+const newer_header_block = 32
+
+test "what's synced after a commit was cut short isn't undone by one damaged header" {
+  var volume = mount(disk_with_unequal_headers())
+  expect names_in(edit volume, "/") == "berria zaharra"
+  unmounts = each(false, true)
+  if not unmounts { volume.sync() }
+  var image = copy (if unmounts { volume.unmount() } else { volume.abandon() }).image
+  image[newer_header_block * block_size + 20] ^= 1
+  volume = mount(SimulatedDisk.of_image(image))
+  expect names_in(edit volume, "/") == "berria zaharra"
+}
+
+test "a newer header that was unreadable for one mount doesn't outlive its catalog" {
+  worn = FaultyDisk { disk: disk_with_unequal_headers(), bad_blocks: [newer_header_block] }
+  var older = mount(worn, Options { cache_groups: 1 })
+  older.write_file("izengabea", "")
+  nameless = older.open("izengabea")
+  older.remove("izengabea")
+  older.write_at(nameless, 0, pattern(1))  // This goes beside the catalog.
+  older.write_file("handia", pattern(4 * group_size))
+  var volume = mount(older.abandon().disk)
+  expect names_in(edit volume, "/") == "zaharra"
+}
+
 test "the journal gives up its room when a file needs it" {
   var plain = new_volume(), logged = new_volume(), groups = 0
   for text in ["bat", "bi", "hiru"] {
