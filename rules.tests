@@ -7,6 +7,7 @@ import ./folderfs {
 import ./helpers { pattern }
 import ./model { Model, Snapshot, Step, parent_of }
 import ./src/faults { FaultyDisk }
+import ./src/header { header_slots }
 
 const small_cache = Options { cache_groups: 2 }
 
@@ -360,5 +361,42 @@ test "a lost sector or group is harmless or reported, even if the volume wasn't 
     } catch :damaged {}
 
     image[start..start + size].copy_from(kept)
+  }
+}
+
+test "after a commit is cut short, a fault in a header brings back no old or broken state" (
+  seed: u64,
+) {
+  var rng = random.new(seed)
+  (disk, start) = used_disk(edit rng, 120, compresses: false)
+  headers = header_slots.map(slot => slot.first_block())
+  for steps_left in 0..8 {
+    var cut = Run { volume: mount(FaultyDisk { disk, steps_left }), model: start }
+    cut.take_step(:make_folder("/berria"))
+    cut.take_step(:sync) catch :device_failed(_) {}
+    var states: List<Model> = [start, cut.model]
+    torn = cut.volume.abandon().after_power_cut(seed)
+
+    // One header can't be read, unless the other is the one that was garbled.
+    worn = FaultyDisk { disk: torn, bad_blocks: [headers[rng.below(2)]] }
+    var volume = mount(worn, small_cache) catch :device_failed(_) {
+      mount(FaultyDisk { disk: torn }, small_cache)
+    }
+
+    model = states[Int(volume.kind_of("berria") is not none)]
+    var run = Run { volume, model }
+    for _ in 0..rng.below(2) * 10 {
+      run.take_step(run.model.choose_step(edit rng))
+      states.push(run.model)
+    }
+
+    var unsynced = mount(run.volume.device().disk)
+    found = snapshot_of(edit unsynced)
+    expect states.any(state => state.snapshot() == found)
+
+    run.volume.sync()
+    var synced =
+      mount(FaultyDisk { disk: run.volume.abandon().disk, bad_blocks: [headers[rng.below(2)]] })
+    expect snapshot_of(edit synced) == run.model.snapshot()
   }
 }
