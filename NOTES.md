@@ -52,6 +52,8 @@
 - Up to a group's worth of the journal may be unreadable, where it's clear of the records and of the
   next one's place. Blocks that are unreadable, and not garbled, never lose a sync unreported.
 - The journal of a version 2 volume is read as it was then, so damage can cut it short unreported.
+- If a mount finds the two headers unequal, or can't read one, the first write, sync or unmount
+  rewrites that one, even if nothing has changed. `abandon` never writes.
 - After a failed write or flush, calls fail with `stopped` until the volume is abandoned and mounted
   again. A failed read fails only its own call.
 - A disk that has grown is mounted with its new room. One that has lost a group is `damaged`.

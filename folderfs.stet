@@ -91,6 +91,7 @@ pub fn mount<D: Device>(take disk: D, options: Options = Options {}) -> Volume<D
 // Makes every change so far durable, all at once.
 pub fn Volume.sync(edit self) fails Error {
   @check_running()
+  @store.mend_headers()
   if @tree.is_synced() { return }
   @release_stale_copies()
   is_small = @tree.can_log() and @store.has_small_changes()
@@ -173,6 +174,7 @@ fn Volume.prepare_to_unmount(edit self) {
   claim if succeeds { @tree.is_synced() and @store.journal_run is none }
 
   @check_running()
+  @store.mend_headers()
   if @store.journal_run is not none or not @tree.is_synced() { @commit() }
 }
 

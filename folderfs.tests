@@ -112,7 +112,7 @@ test "an unreadable sector in the unused part of the journal doesn't stop a moun
   expect worn.read_file("mezua") == "hiru"
 }
 
-// The power goes as a commit writes its second header. Only the first knows of the folder "berria".
+// The power went between a commit's two headers. Only the newer knows of the folder "berria".
 fn disk_with_unequal_headers() -> SimulatedDisk {
   disk = new_volume(folders: ["zaharra"]).unmount()
   var volume = mount(disk)

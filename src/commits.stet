@@ -67,26 +67,38 @@ fn Store.read_newest_header(edit self) -> Header {
   }
 
   (slot, newest) = found.max_by(each => each.1.generation) else fail problem
-  @newest_slot = slot
 
   // If the copies differ, a commit was cut short, and its header may not be durable yet. It has to
   // be before the blocks of the commit before it are reused.
-  if found.count(each => each.1 == newest) < header_slots.size { @flush() }
+  if found.count(each => each.1 == newest) < header_slots.size {
+    @flush()
+    @missing_header = (newest, header_slots[1 - slot])
+  }
+
   newest
+}
+
+// Makes both headers say what was mounted. That comes before any other write, which might go over
+// what the other one points to, and before a sync returns, or damage to one could undo it.
+pub fn Store.mend_headers(edit self) {
+  (header, slot) = @missing_header.take() else return
+  @cache.write_through(slot.first_block(), header.encode())
+  @cache.flush_device()
 }
 
 // Makes all that has been stored durable, together with `bytes`. If a journal is wanted, the
 // caller has made sure of room for it.
 pub fn Store.commit(edit self, bytes: [u8], wants_journal: Bool = false) {
+  @mend_headers()
   @compressor = none
   @drop_unused_codebook()
   @replace_journal(wants_journal)
   header = @save_catalog(bytes)
   @flush()
 
-  // Only the newest copy is sure to be whole, so it's replaced last.
-  for slot in [1 - @newest_slot, @newest_slot] {
-    @cache.write(header_slots[slot], header.encode())
+  // The copies are replaced in turn, so that one is always whole.
+  for slot in header_slots {
+    @cache.write(slot, header.encode())
     @flush()
   }
 

@@ -30,9 +30,11 @@ pub type Store<D: Device> {
 
   // These describe the last commit.
   generation: Size = 0,
-  newest_slot: Size = 0,
   pub readonly catalog_levels: List<Contents> = [],
   pub readonly journal_run: Run? = none,
+
+  // The header that was mounted, and a slot that doesn't have it yet.
+  missing_header: (Header, Extent)? = none,
 
   // A journal from an earlier mount may end in a torn record, so nothing is added to it.
   journal: Journal? = none,
@@ -290,14 +292,17 @@ fn Store.put_in(edit self, group: Size, owner: Owner, bytes: [u8]) -> Piece {
 }
 
 fn Store.write_extent(edit self, extent: Extent, bytes: [u8]) {
-  @cache.make_room(extent.count, group => @space.free_blocks(group))
+  @make_room_in_cache(extent.count)
   @cache.write(extent, bytes)
   @note_change(extent.group, extent.mask())
 }
 
 // Writes the dirty blocks now, to free their memory.
-pub fn Store.write_back(edit self) {
-  @cache.make_room(@cache.max_blocks, group => @space.free_blocks(group))
+pub fn Store.write_back(edit self) { @make_room_in_cache(@cache.max_blocks) }
+
+fn Store.make_room_in_cache(edit self, count: Size) {
+  @mend_headers()
+  @cache.make_room(count, group => @space.free_blocks(group))
 }
 
 fn Store.flush(edit self) { @cache.flush(group => @space.free_blocks(group)) }
