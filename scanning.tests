@@ -102,6 +102,26 @@ test "a linked file that has changed gets a new copy at the next regrouping" {
   expect reads == 1
 }
 
+test "a write that's refused leaves the copies of linked files alone" {
+  var volume = volume_with_link()
+  expect volume.resize(volume.open("handia"), 1 << 40) fails :no_space
+  expect cold_reads(edit volume, (edit cold) => { expect cold.search("es", "ados") == ["ok"] }) == 1
+}
+
+test "copies that gave way to a large file come back once it's gone and the volume is regrouped" {
+  var volume = volume_with_link()
+  large = volume.open("handia")
+  loop {
+    volume.resize(large, volume.size_of(large) + group_size) catch :no_space { break }
+  }
+
+  expect volume.tree.shared.value_at(0).copies.is_empty()
+  if each(false, true) { volume.regroup() }
+  volume.resize(large, 0)
+  volume.regroup()
+  expect cold_reads(edit volume, (edit cold) => { expect cold.search("es", "ados") == ["ok"] }) == 1
+}
+
 test "a damaged copy of a linked file does no harm, and copies give way when room is short" {
   var volume = volume_with_link()
   address = volume.tree.shared.value_at(0).copies[0].piece.address
