@@ -2,7 +2,7 @@
 // NOTES.md.
 
 import random { Rng }
-import ./folderfs
+import ./folderfs { group_size }
 import ./helpers { TestVolume, cold_reads, new_volume, pattern, remount }
 
 // The first folder is too large to be rewritten at each regrouping, unless its files compress.
@@ -55,6 +55,19 @@ fn History.take_step(edit self) {
   }
 }
 
+// A file takes all the room that it can get, and is then removed.
+fn History.fill_disk_briefly(edit self) {
+  @volume.write_file("handia", "")
+  large = @volume.open("handia")
+  step = group_size << @rng.below(9)
+  loop {
+    @volume.resize(large, @volume.size_of(large) + step) catch :no_space { break }
+  }
+
+  @volume.close(large)
+  @volume.remove("handia")
+}
+
 fn History.expect_few_requests(edit self) {
   for folder in 0..file_counts.size {
     count = @names.count(name => name.folder == folder)
@@ -86,6 +99,7 @@ test "after any history and a regrouping, a folder is listed or searched in one 
   for _ in 0..8 {
     for _ in 0..1 << history.rng.below(6) { history.take_step() }
     if history.rng.below(2) == 0 {
+      if history.rng.below(3) == 0 { history.fill_disk_briefly() }
       history.volume.regroup()
     } else {
       for path in history.volume.folders_to_regroup() { history.volume.regroup_folder(path) }
