@@ -45,6 +45,7 @@
 - Regrouping leaves a folder scattered if the disk has no run of free groups that would hold it.
 - The journal takes up to 4 MiB, and no more than a 16th of the disk. Copies of linked files are
   only made while a quarter of the disk is free. Both are given up when a call needs their room.
+  `regroup` makes missing copies once there's room, though their folders aren't listed as waiting.
 - If a volume wasn't unmounted, its journal is read at the next mount. One bad block there is
   harmless. More damage is harmless or fails the mount, with one exception: damage that starts
   inside the last record, and takes both copies of a block, can be just what a power cut leaves.

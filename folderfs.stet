@@ -207,12 +207,17 @@ fn Volume.has_room(self, pieces: Int, weight: Int) -> Bool {
 // Every call that adds something asks here, before it changes anything.
 fn Volume.make_room(edit self, pieces: Int = 0, weight: Int = 0) {
   if (pieces == 0 and weight <= 0) or @has_room(pieces, weight) { return }
-  @tree.drop_all_copies()
   @reclaim()
 
   // The changes of a listing that's loaded can be merged, so they need no room of their own.
   for folder in @tree.carried.keys() {
     @load_listing(folder) catch _ {}
+  }
+
+  // Copies only give way if that may be enough.
+  if not @has_room(pieces, weight) and @has_room(pieces - @tree.groups_with_copies().size, weight) {
+    @tree.drop_all_copies()
+    @reclaim()
   }
 
   if not @has_room(pieces, weight) { fail Error.no_space }

@@ -8,10 +8,17 @@ data Plan { folder: FolderId, parts: List<Part>, last_group: Size? }
 
 fn Plan.pieces(self) -> List<Piece> { @parts.map(each => each.piece) }
 
+// Copies are only for speed, so they mustn't fill the disk.
+fn Volume.has_room_for_copies(self) -> Bool {
+  @has_room(@store.space.group_count / 4 - @store.space.reclaimable_count(), 0)
+}
+
 fn Volume.plan(self, folder: FolderId, sweep: Sweep) -> Plan {
-  // Copies are only for speed, so they mustn't fill the disk.
   var parts = @tree.parts_of(folder)
-  if not @has_room(@store.space.group_count / 4, 0) { parts.retain(each => each.role != :new_copy) }
+  if parts.any(each => each.role == :new_copy) and not @has_room_for_copies() {
+    parts.retain(each => each.role != :new_copy)
+  }
+
   if sweep.small.has(folder) { return Plan { folder, parts, last_group: none } }
   is_settled = parts.map(each => {
     each.piece.form != :loose and each.role != :new_copy and not @is_stray(each, folder)
@@ -70,6 +77,7 @@ fn Volume.gather(edit self, folder: FolderId, edit sweep: Sweep) {
 fn Volume.start_packing(edit self, plan: Plan, sweep: Sweep) -> Packer? {
   var count = store.packed_group_count(plan.pieces())
   if plan.last_group is some(last_group) {
+    if not @has_room(count, 0) { @reclaim() }
     return if @has_room(count, 0) { Packer.new(:folder(plan.folder), last_group + 1) } else { none }
   }
 

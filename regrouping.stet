@@ -14,7 +14,9 @@ pub fn Volume.regroup(edit self) fails Error {
 
   @check_running()
   changed = @tree.to_regroup.keys()
-  @gather_all(changed)
+  var folders = copy @tree.to_regroup
+  if @has_room_for_copies() { folders.add_all(@tree.folders_lacking_copies()) }
+  @gather_all(folders.keys())
   @sync()
   if not @tree.to_regroup.is_empty() { panic("regrouping left a folder out") }
   for done, folder in changed {

@@ -122,15 +122,13 @@ test "copies that gave way to a large file come back once it's gone and the volu
   expect cold_reads(edit volume, (edit cold) => { expect cold.search("es", "ados") == ["ok"] }) == 1
 }
 
-test "a damaged copy of a linked file does no harm, and copies give way when room is short" {
+test "a damaged copy of a linked file does no harm" {
   var volume = volume_with_link()
   address = volume.tree.shared.value_at(0).copies[0].piece.address
   var image = copy volume.unmount().image
   image[address] ^= 1
   volume = mount(SimulatedDisk.of_image(image))
   expect volume.search("es", "ados") == ["ok"]
-  expect volume.write_file("handiegia", List.filled(128 * group_size, u8(1))) fails :no_space
-  expect volume.tree.shared.value_at(0).copies.is_empty()
 }
 
 fn volume_with_small_folders(count: Size) -> TestVolume {

@@ -43,20 +43,39 @@ pub fn Tree.drop_all_copies(edit self) {
   }
 }
 
+pub fn Tree.groups_with_copies(self) -> Set<Size> {
+  var groups = Set<Size>()
+  for _, file in @shared { groups.extend(file.copies.map(each => each.piece.group())) }
+  groups
+}
+
+// The folders that could have a copy of one of their files, and don't.
+pub fn Tree.folders_lacking_copies(self) -> Set<FolderId> {
+  var folders = Set<FolderId>()
+  for _, file in @shared {
+    for name in file.names {
+      if file.wants_copy_in(name.folder) and file.copy_in(name.folder) is none {
+        folders.add(name.folder)
+      }
+    }
+  }
+
+  folders
+}
+
 // Returns the copies that have been dropped, for the caller to release.
 pub fn Tree.take_stale_copies(edit self) -> Contents { Contents { pieces: @stale_copies.take() } }
 
 // The part that a shared file has in the folder of one of its later names, if it has any.
 fn Tree.copy_part(self, id: FileId, place: Place) -> Part? {
   file = @shared[id]
-  [original] = file.record.contents.pieces else return none
-  if file.names[0].folder == place.folder { return none }
+  if not file.wants_copy_in(place.folder) { return none }
   if file.names.first_where(name => name.folder == place.folder) != place { return none }
   if file.copy_in(place.folder) is some(piece) {
     return Part { location: :shared(id), role: :old_copy, piece }
   }
 
-  Part { location: :shared(id), role: :new_copy, piece: original }
+  Part { location: :shared(id), role: :new_copy, piece: file.record.contents.pieces[0] }
 }
 
 fn Tree.set_copy(edit self, id: FileId, folder: FolderId, piece: Piece) {

@@ -28,6 +28,10 @@ pub fn SharedFile.new(take record: Record, take names: List<Place>) -> SharedFil
   SharedFile { record, names }
 }
 
+pub fn SharedFile.wants_copy_in(self, folder: FolderId) -> Bool {
+  @record.contents.pieces.size == 1 and @names[0].folder != folder
+}
+
 pub fn SharedFile.copy_in(self, folder: FolderId) -> Piece? {
   @copies.first_where(each => each.folder == folder)?.piece
 }
