@@ -1,5 +1,5 @@
 import random
-import ./helpers { cold_reads, message, new_volume, pattern, remount, write_messages }
+import ./helpers { TestVolume, cold_reads, message, new_volume, pattern, remount, write_messages }
 
 test "a moved file stays in its old group until regrouping, even after a remount" {
   var volume = new_volume(folders: ["eu", "eu/zirriborroak"])
@@ -76,6 +76,27 @@ test "regrouping that has no room says so, and can be finished later" {
   for number in 2..count { volume.remove("{number}") }
   volume.regroup()
   expect volume.details("eu/0").groups != volume.details("1").groups
+}
+
+// Writes files of one size until the disk is full, and returns how many.
+fn fill(edit volume: TestVolume, folder: Str, size: Size) -> Size {
+  var count = 0
+  loop {
+    volume.write_file("{folder}/{count}", pattern(size, count)) catch :no_space { return count }
+    count += 1
+  }
+}
+
+test "a full disk has room again once most of its files are removed and it's regrouped" {
+  var volume = new_volume(folders: ["eu"])
+  count = fill(edit volume, "eu", 10_000)
+  volume.sync()
+  for number in 0..count {
+    if number % 3 != 0 { volume.remove("eu/{number}") }
+  }
+
+  volume.regroup()
+  expect volume.write_file("eu/berria", "kaixo") succeeds
 }
 
 test "regrouped files share blocks, which are free again once all of those files are gone" {
