@@ -99,6 +99,29 @@ test "a full disk has room again once most of its files are removed and it's reg
   expect volume.write_file("eu/berria", "kaixo") succeeds
 }
 
+test "regrouping a full disk gives other folders at least half the room that removals left" (
+  seed: u64,
+) {
+  var rng = random.new(seed), volume = new_volume(100, ["eu", "es"]), kept = List<Size>()
+  size = 200 + rng.below(1000 << rng.below(7))
+  count = fill(edit volume, "eu", size)
+  if rng.below(2) == 0 { volume.sync() }
+  kept_in_ten = 1 + rng.below(6)
+  for number in 0..count {
+    if rng.below(10) < kept_in_ten { kept.push(number) } else { volume.remove("eu/{number}") }
+  }
+
+  if rng.below(2) == 0 { remount(edit volume) }
+  volume.regroup()
+  expect 2 * fill(edit volume, "es", size) >= count - kept.size
+  remount(edit volume)
+  for number in kept {
+    expect volume.read_file("eu/{number}") == pattern(size, number)
+  }
+
+  expect_exact_accounts(edit volume)
+}
+
 test "regrouped files share blocks, which are free again once all of those files are gone" {
   var volume = new_volume()
   write_messages(edit volume, ["/"], 400)
