@@ -42,6 +42,8 @@
   That folder stays in `folders_to_regroup`, and `regroup_folder` can still do the others.
 - Regrouping also rewrites any small folders that lie just between the changed ones. A damaged file
   that needn't move is left where it is.
+- Room that removals leave inside a group only counts as free after regrouping. If there's no room
+  to rewrite the folder, that moves its last files into its first holes.
 - Regrouping leaves a folder scattered if the disk has no run of free groups that would hold it.
 - The journal takes up to 4 MiB, and no more than a 16th of the disk. Copies of linked files are
   only made while a quarter of the disk is free. Both are given up when a call needs their room.

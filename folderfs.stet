@@ -3,15 +3,24 @@
 
 pub module
 
-part files, folders, handles, names, packing, reading_ahead, regrouping, sampling, scanning
+part crowding
+part files
+part folders
+part handles
+part names
+part packing
+part reading_ahead
+part regrouping
+part sampling
+part scanning
 
 import ./src/cache { BlockSet, count_blocks, long_request, max_gap }
 import ./src/codebook { max_codebook_size }
-import ./src/contents { Contents, Piece, max_address_size, piece_count }
+import ./src/contents { Contents, Piece, block_count, max_address_size, piece_count }
 import ./src/device
 import ./src/errors
 import ./src/geometry { Run, group_blocks }
-import ./src/space { FolderId }
+import ./src/space { FolderId, Owner }
 import ./src/store { Loaded, Packer, Store, blocks_in }
 import ./src/tree {
   Location, Part, Place, Tree, changes_weight, folder_weight, name_weight, root, row_weight,
@@ -58,8 +67,10 @@ pub unique type Volume<D: Device> {
     gather_all,
     gather_batch,
     gather,
+    pack_if_it_fits,
     pack,
     bring_strays_home,
+    fill_holes,
   ] { @keeps_handles(old self) }
 
 spec fn Volume.keeps_handles(self, earlier: Volume<D>) -> Bool {

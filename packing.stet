@@ -58,19 +58,24 @@ fn Volume.can_add(self, plan: Plan, last_group: Size) -> Bool {
 }
 
 fn Volume.gather(edit self, folder: FolderId, edit sweep: Sweep) {
-  plan = @plan(folder, sweep)
-  if @start_packing(plan, sweep) is some(start) {
-    var packer = start
-    @pack(plan, edit packer)
-    if sweep.small.has(folder) {
-      sweep.next_group = packer.next_group
-      sweep.groups_left -= @store.space.holding_size(:folder(folder))
-    }
-  } else {
-    @bring_strays_home(plan)
+  if not @pack_if_it_fits(folder, edit sweep) {
+    @fill_holes(folder)
+    if not @pack_if_it_fits(folder, edit sweep) { @bring_strays_home(folder) }
   }
 
   @tree.mark_regrouped(folder)
+}
+
+fn Volume.pack_if_it_fits(edit self, folder: FolderId, edit sweep: Sweep) -> Bool {
+  plan = @plan(folder, sweep)
+  var packer = @start_packing(plan, sweep) else return false
+  @pack(plan, edit packer)
+  if sweep.small.has(folder) {
+    sweep.next_group = packer.next_group
+    sweep.groups_left -= @store.space.holding_size(:folder(folder))
+  }
+
+  true
 }
 
 // Returns none if the disk has no room for a plan, or no run of free groups that's long enough.
@@ -124,12 +129,12 @@ fn Volume.pack(edit self, plan: Plan, edit packer: Packer) {
 }
 
 // Does only what the rule of one folder to a group needs, in as little room as it can.
-fn Volume.bring_strays_home(edit self, plan: Plan) {
-  strays = plan.parts.filter(each => @is_stray(each, plan.folder))
+fn Volume.bring_strays_home(edit self, folder: FolderId) {
+  strays = @tree.parts_of(folder).filter(each => @is_stray(each, folder))
   pieces = strays.map(stray => stray.piece)
   for index, stray in strays {
     @make_room(1)
-    piece = @store.move_home(pieces, index, :folder(plan.folder))
-    @tree.replace_part(plan.folder, stray, piece)
+    piece = @store.move_home(pieces, index, :folder(folder))
+    @tree.replace_part(folder, stray, piece)
   }
 }

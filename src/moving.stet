@@ -14,6 +14,13 @@ pub fn Store.move_home(edit self, pieces: [Piece], index: Size, owner: Owner) ->
   @put(owner, bytes, @space.latest_group(owner))
 }
 
+// Moves a piece, as it's stored, to one of its owner's groups that has a hole for it.
+pub fn Store.move_to_hole(edit self, piece: Piece, owner: Owner, group: Size) -> Piece {
+  bytes = copy read_checked(edit @cache, piece)
+  @release_piece(piece)
+  Piece { ..piece, address: @put_in(group, owner, bytes).address }
+}
+
 // Whether pieces would be noticeably quicker to read if they were packed into consecutive groups.
 // Some waste is allowed, or every small edit would have a whole folder rewritten.
 pub fn is_scattered(pieces: [Piece]) -> Bool {

@@ -204,10 +204,19 @@ pub fn Space.find_room(self, owner: Owner, count: BlockCount) -> Size? {
   holding = try @holdings.get(owner)
   for step in 0..holding.groups.size {
     number = holding.groups.key_at((holding.latest + step) % holding.groups.size)
-    if @groups[number].hole(count) is not none { return number }
+    if @has_hole(number, count) { return number }
   }
 
   none
+}
+
+pub fn Space.has_hole(self, number: Size, count: BlockCount) -> Bool {
+  @groups[number].hole(count) is not none
+}
+
+// Whether a commit would free any blocks in an owner's groups.
+pub fn Space.has_pinned_holes(self, owner: Owner) -> Bool {
+  @groups_of(owner).any(number => @groups[number].pinned & ~@groups[number].used != 0)
 }
 
 fn Group.hole(self, count: BlockCount) -> Int? { find_hole(@used | @pinned, count) }
