@@ -287,3 +287,8 @@ pub fn add_codebook<D: Device>(edit volume: Volume<D>) fails Error {
     volume.store.adopt_codebook(train(pattern(4096)))
   }
 }
+
+// Keeps a volume's files from being compressed, and spares the time that training takes.
+pub fn forgo_codebook<D: Device>(edit volume: Volume<D>) {
+  _ = volume.store.try_training([], [], volume.store.space.group_count)
+}

@@ -108,3 +108,26 @@ test "after any history and a regrouping, a folder is listed or searched in one 
     history.expect_few_requests()
   }
 }
+
+// Fills a share of a disk with folders that grow in turns. They're given their files by `choose`.
+fn grown_in_turns(folders: Size, percent: Size, choose: fn(Size) -> (Size, Size)) -> TestVolume {
+  var volume = new_volume(800), size = 0, number = 0
+  for folder in 0..folders { volume.make_folder("{folder}") }
+  while size < 8 * percent * group_size {
+    (folder, more) = choose(number)
+    volume.write_file("{folder}/{number}", pattern(more, number))
+    size += more.round_up(512)
+    number += 1
+  }
+
+  folderfs.forgo_codebook(edit volume)
+  volume
+}
+
+test "folders that grew in turns are each brought together on a disk that's three fifths full" {
+  var volume = grown_in_turns(20, 60, number => (number % 20, 2000))
+  volume.regroup()
+  for folder in 0..20 {
+    expect cold_reads(edit volume, (edit cold) => { _ = cold.search("{folder}", "") }) == 1
+  }
+}
