@@ -266,6 +266,8 @@ pub fn journal_middle<D: Device>(volume: Volume<D>) -> Size? {
   volume.store.journal_run.map(run => (run.first + run.count / 2) * group_size)
 }
 
+pub fn used_group_count<D: Device>(volume: Volume<D>) -> Size { volume.store.space.groups.size }
+
 pub fn any_used_address<D: Device>(volume: Volume<D>, edit rng: Rng) -> Size {
   blocks = volume.store.space.groups.keys().flat_map(group => {
     geometry.blocks_of(volume.store.space.used_blocks(group)).map(at => group * group_blocks + at)

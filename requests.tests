@@ -111,12 +111,11 @@ test "after any history and a regrouping, a folder is listed or searched in one 
 
 // Fills a share of a disk with folders that grow in turns. They're given their files by `choose`.
 fn grown_in_turns(folders: Size, percent: Size, choose: fn(Size) -> (Size, Size)) -> TestVolume {
-  var volume = new_volume(800), size = 0, number = 0
+  var volume = new_volume(800), number = 0
   for folder in 0..folders { volume.make_folder("{folder}") }
-  while size < 8 * percent * group_size {
-    (folder, more) = choose(number)
-    volume.write_file("{folder}/{number}", pattern(more, number))
-    size += more.round_up(512)
+  while folderfs.used_group_count(volume) < 8 * percent {
+    (folder, size) = choose(number)
+    volume.write_file("{folder}/{number}", pattern(size, number))
     number += 1
   }
 
@@ -129,5 +128,36 @@ test "folders that grew in turns are each brought together on a disk that's thre
   volume.regroup()
   for folder in 0..20 {
     expect cold_reads(edit volume, (edit cold) => { _ = cold.search("{folder}", "") }) == 1
+  }
+}
+
+test "on a disk up to 70% full, folders that grew in any order take a few requests each" (
+  seed: u64,
+) {
+  var rng = random.new(seed)
+  folders = 8 + rng.below(20)
+  var volume = grown_in_turns(folders, 40 + rng.below(31), _ => {
+    (rng.below(folders), rng.below(if rng.below(200) == 0 { 90_000 } else { 16_000 }))
+  })
+
+  for _ in 0..rng.below(20) {
+    from = rng.below(folders)
+    name = volume.list("{from}")[0].name
+    volume.rename("{from}/{name}", "{rng.below(folders)}/{name}")
+  }
+
+  if rng.below(2) == 0 { remount(edit volume) }
+  if rng.below(2) == 0 {
+    volume.regroup()
+  } else {
+    for path in volume.folders_to_regroup() { volume.regroup_folder(path) }
+  }
+
+  folderfs.expect_exact_accounts(edit volume)
+  for folder in 0..folders {
+    volume = folderfs.mount(volume.unmount())
+    before = volume.device().traffic
+    _ = volume.search("{folder}", "")
+    expect volume.device().traffic.since(before).reads <= 3
   }
 }
