@@ -44,7 +44,9 @@
   that needn't move is left where it is.
 - Room that removals leave inside a group only counts as free after regrouping. If there's no room
   to rewrite the folder, that moves its last files into its first holes.
-- Regrouping leaves a folder scattered if the disk has no run of free groups that would hold it.
+- If no run of free groups would hold a scattered folder, regrouping it also moves the files of other
+  waiting folders aside. It's left scattered if it's larger than the free room, or if that's too
+  broken up. It's then no longer listed as waiting, but `regroup_folder` tries it again.
 - The journal takes up to 4 MiB, and no more than a 16th of the disk. Copies of linked files are
   only made while a quarter of the disk is free. Both are given up when a call needs their room.
   `regroup` makes missing copies once there's room, though their folders aren't listed as waiting.

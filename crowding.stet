@@ -30,3 +30,55 @@ fn Volume.parts_at_home(self, folder: FolderId) -> List<Part> {
     each.role != :new_copy and @store.space.groups[each.piece.group()].owner == :folder(folder)
   })
 }
+
+// Moving other folders aside is only worth it to save a search this long, in groups' transfer time.
+const min_saving = 2 * max_gap
+
+// Packs a scattered folder where its groups can be closest. Folders that grew in turns lie among
+// each other, so those that are still waiting are moved aside.
+fn Volume.bring_together(edit self, folder: FolderId) {
+  groups = Set.of(@parts_at_home(folder).map(each => each.piece.group())).keys()
+  time_to_beat = time_between(groups) - min_saving
+  if time_to_beat < 0 { return }
+  count = @groups_to_rewrite(@plan_rewrite(folder))
+  if not @has_room(count, 0) { return }
+
+  // A folder that has no room to be rewritten couldn't be put together again.
+  var movable = Map<Size, FolderId>()
+  for other in @tree.to_regroup.keys() + [folder] {
+    held = @store.blocks_with(:folder(other), @tree.folders[other].saved_listing).keys()
+    if other != folder and not @has_room(held.size, 0) { continue }
+    for group in held { movable[group] = other }
+  }
+
+  cleared = @store.space.closest_groups(count, movable.keys())
+  if time_between(cleared) > time_to_beat { return }
+  @store.set_aside(cleared)
+  for other in Set.of(cleared.filter_map(group => movable.get(group))) {
+    @move_aside(other, Set.of(cleared))
+  }
+
+  @commit()
+
+  // Some of the groups may still hold what couldn't be moved.
+  plan = @plan_rewrite(folder)
+  if not @has_room(max(count, @groups_to_rewrite(plan)), 0) { return }
+  free = @store.space.closest_groups(count, [])
+  if time_between(free) > time_to_beat { return }
+  var packer = Packer.new(:folder(folder), free[0])
+  @pack(plan, edit packer)
+}
+
+// Moves a folder's parts and its listing out of some groups, if it can be read and there's room.
+fn Volume.move_aside(edit self, folder: FolderId, groups: Set<Size>) {
+  @load_listing(folder) catch _ { return }
+  listing = @tree.folders[folder].saved_listing
+  if listing.pieces.any(piece => groups.has(piece.group())) { @tree.mark_unsaved(folder) }
+  parts = @parts_at_home(folder).filter(each => groups.has(each.piece.group()))
+
+  // They go in the first free groups, until their own folder's turn comes.
+  plan = Plan { folder, parts, last_group: 0 }
+  if not @has_room(store.packed_group_count(plan.pieces()), 0) { return }
+  var packer = Packer.new(:folder(folder), 1)
+  @pack(plan, edit packer)
+}

@@ -14,7 +14,7 @@ part regrouping
 part sampling
 part scanning
 
-import ./src/cache { BlockSet, count_blocks, long_request, max_gap }
+import ./src/cache { BlockSet, count_blocks, long_request, max_gap, time_between }
 import ./src/codebook { max_codebook_size }
 import ./src/contents { Contents, Piece, block_count, max_address_size, piece_count }
 import ./src/device
@@ -71,6 +71,8 @@ pub unique type Volume<D: Device> {
     pack,
     bring_strays_home,
     fill_holes,
+    bring_together,
+    move_aside,
   ] { @keeps_handles(old self) }
 
 spec fn Volume.keeps_handles(self, earlier: Volume<D>) -> Bool {

@@ -13,19 +13,24 @@ fn Volume.has_room_for_copies(self) -> Bool {
   @has_room(@store.space.group_count / 4 - @store.space.reclaimable_count(), 0)
 }
 
-fn Volume.plan(self, folder: FolderId, sweep: Sweep) -> Plan {
+fn Volume.plan_rewrite(self, folder: FolderId) -> Plan {
   var parts = @tree.parts_of(folder)
   if parts.any(each => each.role == :new_copy) and not @has_room_for_copies() {
     parts.retain(each => each.role != :new_copy)
   }
 
-  if sweep.small.has(folder) { return Plan { folder, parts, last_group: none } }
-  is_settled = parts.map(each => {
+  Plan { folder, parts, last_group: none }
+}
+
+fn Volume.plan(self, folder: FolderId, sweep: Sweep) -> Plan {
+  rewrite = @plan_rewrite(folder)
+  if sweep.small.has(folder) { return rewrite }
+  is_settled = rewrite.parts.map(each => {
     each.piece.form != :loose and each.role != :new_copy and not @is_stray(each, folder)
   })
 
   var staying = copy @tree.folders[folder].saved_listing.pieces, moving = List<Part>()
-  for index, each in parts {
+  for index, each in rewrite.parts {
     if is_settled[index] { staying.push(each.piece) } else { moving.push(each) }
   }
 
@@ -37,7 +42,7 @@ fn Volume.plan(self, folder: FolderId, sweep: Sweep) -> Plan {
     if @can_add(addition, last_group) { return addition }
   }
 
-  Plan { folder, parts, last_group: none }
+  rewrite
 }
 
 fn Volume.is_stray(self, each: Part, folder: FolderId) -> Bool {
@@ -60,7 +65,10 @@ fn Volume.can_add(self, plan: Plan, last_group: Size) -> Bool {
 fn Volume.gather(edit self, folder: FolderId, edit sweep: Sweep) {
   if not @pack_if_it_fits(folder, edit sweep) {
     @fill_holes(folder)
-    if not @pack_if_it_fits(folder, edit sweep) { @bring_strays_home(folder) }
+    if not @pack_if_it_fits(folder, edit sweep) {
+      @bring_strays_home(folder)
+      @bring_together(folder)
+    }
   }
 
   @tree.mark_regrouped(folder)
@@ -80,19 +88,24 @@ fn Volume.pack_if_it_fits(edit self, folder: FolderId, edit sweep: Sweep) -> Boo
 
 // Returns none if the disk has no room for a plan, or no run of free groups that's long enough.
 fn Volume.start_packing(edit self, plan: Plan, sweep: Sweep) -> Packer? {
-  var count = store.packed_group_count(plan.pieces())
   if plan.last_group is some(last_group) {
-    if not @has_room(count, 0) { @reclaim() }
-    return if @has_room(count, 0) { Packer.new(:folder(plan.folder), last_group + 1) } else { none }
+    added = store.packed_group_count(plan.pieces())
+    if not @has_room(added, 0) { @reclaim() }
+    return if @has_room(added, 0) { Packer.new(:folder(plan.folder), last_group + 1) } else { none }
   }
 
-  // The listing grows if the new addresses take more bytes than the old.
-  @tree.merge_listing(plan.folder)
-  count += piece_count(
-    @tree.listings[plan.folder].rows.bytes.size + plan.parts.size * max_address_size
-  )
+  count = @groups_to_rewrite(plan)
   if @spare_run(plan.folder, count, sweep) is none { @reclaim() }
   Packer.new(:folder(plan.folder), try @spare_run(plan.folder, count, sweep))
+}
+
+// The most groups that a plan's parts and the listing will take. It merges the listing to see.
+fn Volume.groups_to_rewrite(edit self, plan: Plan) -> Size {
+  @tree.merge_listing(plan.folder)
+
+  // The listing grows if the new addresses take more bytes than the old.
+  listing_size = @tree.listings[plan.folder].rows.bytes.size + plan.parts.size * max_address_size
+  store.packed_group_count(plan.pieces()) + piece_count(listing_size)
 }
 
 fn Volume.spare_run(self, folder: FolderId, count: Size, sweep: Sweep) -> Size? {

@@ -400,3 +400,31 @@ test "after a commit is cut short, a fault in a header brings back no old or bro
     expect snapshot_of(edit synced) == run.model.snapshot()
   }
 }
+
+test "a power cut or failed reads while a crowded disk is regrouped lose nothing" (seed: u64) {
+  var rng = random.new(seed)
+  var run = Run { volume: format(SimulatedDisk.new(160 * group_size)) }
+  for folder in 0..12 { run.take_step(:make_folder("/{folder}")) }
+  for number in 0..300 + rng.below(200) {
+    run.take_step(
+      :write_file("/{number % 12}/{number}", rng.below(16_000), u8(number % 251))
+    ) catch :no_space {}
+  }
+
+  run.volume.sync()
+  removed_in_ten = rng.below(5)
+  for path, node in copy run.model.paths {
+    if node != :folder and rng.below(10) < removed_in_ten { run.take_step(:remove(path)) }
+  }
+
+  // The first reads are left alone, so that the volume mounts.
+  failing_reads = List.filled_by(rng.below(2) * 204, i => i < 200 and rng.below(2) == 0)
+  var volume = mount(
+    FaultyDisk { disk: run.volume.unmount(), failing_reads, steps_left: rng.below(300) },
+    small_cache,
+  )
+  volume.regroup() catch :device_failed(_) {}
+  var recovered = mount(volume.abandon().after_power_cut(seed))
+  expect snapshot_of(edit recovered) == run.model.snapshot()
+  folderfs.expect_exact_accounts(edit recovered)
+}

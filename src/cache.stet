@@ -13,6 +13,13 @@ pub const max_gap = 8
 
 pub fn is_near(group: Size, later: Size) -> Bool { later - group - 1 <= max_gap }
 
+// The time that's spent getting from each of some sorted groups to the next, in groups.
+pub fn time_between(groups: [Size]) -> Int {
+  var time = 0
+  for at in 1..groups.size { time += min(groups[at] - groups[at - 1] - 1, max_gap) }
+  time
+}
+
 // A request for this many groups spends a 17th of its time seeking. A longer one would save little
 // time, and its buffer would take more memory.
 pub const long_request = 16 * max_gap

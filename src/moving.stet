@@ -21,6 +21,11 @@ pub fn Store.move_to_hole(edit self, piece: Piece, owner: Owner, group: Size) ->
   Piece { ..piece, address: @put_in(group, owner, bytes).address }
 }
 
+// Keeps anything from being stored in some groups before the next commit is done.
+pub fn Store.set_aside(edit self, groups: [Size]) {
+  for group in groups { @space.set_aside(group) }
+}
+
 // Whether pieces would be noticeably quicker to read if they were packed into consecutive groups.
 // Some waste is allowed, or every small edit would have a whole folder rewritten.
 pub fn is_scattered(pieces: [Piece]) -> Bool {

@@ -289,6 +289,9 @@ pub fn Tree.mark_saved(edit self, folder: FolderId, take saved_listing: Contents
   @note_other_edit()
 }
 
+// Has the next commit save a loaded listing again, in a new place.
+pub fn Tree.mark_unsaved(edit self, folder: FolderId) { @unsaved.add(folder) }
+
 pub fn Tree.merge_listing(edit self, folder: FolderId) {
   claim has_same_entries(@listings, old @listings)
   claim @follows(old self)

@@ -182,6 +182,18 @@ pub fn Space.find_spot(self, count: Size) -> Size? {
   @find_run(count, 0)
 }
 
+// Returns the `count` groups that lie closest together, among the free ones and some others.
+pub fn Space.closest_groups(self, count: Size, others: [Size]) -> List<Size> {
+  require count >= 1
+
+  var usable = BitSet.of(others)
+  usable.add_all(@free)
+  groups = usable.list()
+  spans = List.filled_by(groups.size - count + 1, at => groups[at + count - 1] - groups[at])
+  first = spans.find_min_by(span => span) else panic("the caller made sure of enough groups")
+  groups[first..first + count]
+}
+
 fn Space.slack_after(self, number: Size) -> Size {
   owner = @groups.get(number)?.owner else return 0
   if owner is :folder(_) { slack_for(@holding_size(owner)) } else { 0 }
@@ -290,6 +302,12 @@ fn Space.free_if_empty(edit self, number: Size) {
   @free.add(number)
   @holdings[owner].groups.swap_remove(number)
   if @holdings[owner].groups.is_empty() { @holdings.swap_remove(owner) }
+}
+
+// Keeps a group's blocks from being handed out before the next commit.
+pub fn Space.set_aside(edit self, number: Size) {
+  if @free.has(number) { @assign(:no_folder, number) }
+  @groups[number].pinned = u64.max_value()
 }
 
 // Pins the blocks that are in use, and lets go of the rest.
