@@ -55,6 +55,10 @@ pub unique type Volume<D: Device> {
   // After every call, a record is embedded exactly when it has one name, and each open handle leads
   // to its file's record. src/soundness.stet draws those two rules from this.
   claim if @has_read_well { @tree.is_sound() }
+  // Only `close` closes a handle.
+  claim every method except [close] {
+    every handle: Handle { @tree.is_open(handle) or not (old self).tree.is_open(handle) }
+  }
   // No call changes what a handle leads to, apart from those that write, close or move data.
   claim every method except [
     write_file,

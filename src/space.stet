@@ -98,6 +98,12 @@ pub type Space {
       @owner_of(number) is none or @owner_of(number) == group.owner
     }
   }
+  // Once it's mounted, only a commit lets go of what the last one needs.
+  claim every pub method except [commit, set_aside, decode, restore] {
+    every number: Int { @pinned(number) == (old self).pinned(number) }
+  }
+
+spec fn Space.pinned(self, number: Int) -> u64 { @groups.get(number)?.pinned else 0 }
 
 pub spec fn Space.owner_of(self, number: Int) -> Owner? { @groups.get(number)?.owner }
 
@@ -274,6 +280,7 @@ fn Space.is_open_to(self, owner: Owner, number: Size) -> Bool {
 
 fn Space.assign(edit self, owner: Owner, number: Size) {
   require @is_open_to(owner, number)
+  claim every other: Int { @pinned(other) == (old self).pinned(other) }
 
   if @free.remove(number) { @groups[number] = Group { owner } }
   edit holding = @holdings.get_or_insert(owner, Holding {})
@@ -296,6 +303,8 @@ pub fn Space.shrink(edit self, extent: Extent, kept: Extent) {
 }
 
 fn Space.free_if_empty(edit self, number: Size) {
+  claim every other: Int { @pinned(other) == (old self).pinned(other) }
+
   if @groups[number].used | @groups[number].pinned != 0 { return }
   owner = @groups[number].owner
   @groups.swap_remove(number)
@@ -306,13 +315,25 @@ fn Space.free_if_empty(edit self, number: Size) {
 
 // Keeps a group's blocks from being handed out before the next commit.
 pub fn Space.set_aside(edit self, number: Size) {
+  claim every other: Int {
+    @pinned(other) == if other == number { u64.max_value() } else { (old self).pinned(other) }
+  }
+
   if @free.has(number) { @assign(:no_folder, number) }
   @groups[number].pinned = u64.max_value()
 }
 
 // Pins the blocks that are in use, and lets go of the rest.
 pub fn Space.commit(edit self) {
-  for number in @groups.keys() {
+  claim every number: Size { @pinned(number) == (old self).used_blocks(number) }
+
+  numbers = @groups.keys()
+  for done, number in numbers {
+    invariant every other: Size {
+      @used_blocks(other) == (old self).used_blocks(other)
+        and (numbers[done..].has(other) or @pinned(other) == @used_blocks(other))
+    }
+
     edit group = @groups[number]
     group.pinned = group.used
     @free_if_empty(number)
