@@ -67,6 +67,8 @@ pub fn find_spans(even: [Block], odd: [Block], may_be_torn: Bool) -> List<Span>?
         }
       } by {
         a_written_record_leaves_a_trace(lane_of(number, even, odd), written[number])
+
+        // So does the record after it, in the other lane.
         a_written_record_leaves_a_trace(lane_of(number + 1, even, odd), written[number + 1])
       }
 
