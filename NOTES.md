@@ -16,6 +16,15 @@
 - **Is a second request for each sync worth it?** It's taken not to be, since it would double a
   sync's time. Without it, damage to just the last sync can't always be told from a power cut, which
   is an exception to rules 1 and 6 (see the journal, below).
+- **Should a handle from another mount be refused?** It's taken to be the caller's mistake. It can
+  match a handle of this mount, and then reads, writes or closes that file. Telling mounts apart
+  would take random numbers, which each importer would have to grant, or a write at each mount.
+- **Should there be a way to give up what's damaged?** There's none. A folder whose listing is
+  damaged can't be removed, nor can a name whose file's only other name is there. Once that folder
+  is waiting, `regroup` always fails. A damaged journal fails the mount, though the last commit is
+  whole. The alternative is calls that discard those, and say so in their names.
+- **Should the two headers be in different groups?** Both are in the first 32 KiB. If that's wiped,
+  the disk is `not_formatted`, and a program might format it. Moving one would change the format.
 
 ## Rules that must always hold
 1. I read back what I wrote, under any of the file's names. If the disk damaged it, I'm told so.
@@ -33,7 +42,8 @@
   folder replaces nothing. Folders can't be linked.
 - `write_file` changes the file that's there, so its other names and its handles see the change.
 - A file that loses its last name while it's open lasts until its last close, or the next mount.
-- A call that needs the room of something removed syncs first, so changes can be durable early.
+- A call that needs the room of something removed syncs first, even if it's then refused, so changes
+  can be durable early.
 - Overwriting needs free room, even if the file doesn't grow. Cutting a file short with `resize`, or
   a rename to a name that's no longer, needs none.
 - Changing a linked file, or moving or removing one of its names, puts all of its folders in
@@ -44,9 +54,9 @@
   that needn't move is left where it is.
 - Room that removals leave inside a group only counts as free after regrouping. If there's no room
   to rewrite the folder, that moves its last files into its first holes.
-- If no run of free groups would hold a scattered folder, regrouping it also moves the files of other
-  waiting folders aside. It's left scattered if it's larger than the free room, or if that's too
-  broken up. It's then no longer listed as waiting, but `regroup_folder` tries it again.
+- If no run of free groups would hold a scattered folder, regrouping it also moves the files of
+  other waiting folders aside. It's left scattered if it's larger than the free room, or if that's
+  too broken up. It's then no longer listed as waiting, but `regroup_folder` tries it again.
 - The journal takes up to 4 MiB, and no more than a 16th of the disk. Copies of linked files are
   only made while a quarter of the disk is free. Both are given up when a call needs their room.
   `regroup` makes missing copies once there's room, though their folders aren't listed as waiting.
@@ -55,7 +65,7 @@
   inside the last record, and takes both copies of a block, can be just what a power cut leaves.
   That one sync is then lost unreported. The loss of an aligned sector or group never looks so.
 - Up to a group's worth of the journal may be unreadable, where it's clear of the records and of the
-  next one's place. Blocks that are unreadable, and not garbled, never lose a sync unreported.
+  next one's place. Unreadable blocks alone never lose a sync unreported.
 - The journal of a version 2 volume is read as it was then, so damage can cut it short unreported.
 - If a mount finds the two headers unequal, or can't read one, the first write, sync or unmount
   rewrites that one, even if nothing has changed. `abandon` never writes.

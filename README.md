@@ -92,9 +92,10 @@ only show the processor's share.
 | 100,000 files | 1 request, 10 ms | 1 request, 17 ms | 51 requests, 59 ms |
 
 A search takes more for files that were moved in or linked since the last regrouping, for large
-files, for a linked file of over 32 KiB that's kept with another folder, and for a folder that holds
-over 8 MiB. The first small sync of a mount starts the journal, which is wasted on a program that
-syncs only once: it takes about a fifth longer than before tuning.
+files, for a linked file of over 32 KiB that's kept with another folder, for a folder that holds over
+8 MiB, and for one that regrouping had no room to bring together. The first small sync of a mount
+starts the journal, which is wasted on a program that syncs only once, and its unmount takes another
+commit to give the journal up.
 
 ## Limits
 - Each file takes whole blocks until it's regrouped, and each folder that has files takes at least a
@@ -103,6 +104,10 @@ syncs only once: it takes about a fifth longer than before tuning.
   for each folder, and 128 bytes and four times its length for each name.
 - A commit rewrites the catalog whole, and each listing of which over an eighth has changed. Loaded
   listings stay in memory.
+- A folder is only packed and compressed whole if the disk has room for a second copy of it.
+- Two jobs take time that grows with the square of their size. Writing 40,000 files of 17 KB to one
+  folder takes the processor 7 s, and removing 40,000 names of one file takes 2 s.
+- A handle is only good for the mount that gave it out. With another, it may reach the wrong file.
 - Damage is reported, but not repaired. A bad block loses each file that's in it, which after
   regrouping can be several. A damaged listing loses its folder's files, and a damaged catalog or
   codebook loses the volume. So can two bad blocks in the journal, if the volume wasn't unmounted.
@@ -122,14 +127,15 @@ keep it so is only tested.
   the names in the shared table. Each name in the table leads to its row, each name that leads to a
   row is in it, and no two names embed the same file.
 - **Open handles keep working.** Proved: an open handle leads to the same record as each of its
-  file's names, and `size_of` answers from it. No call but a write, a resize, a close or regrouping
-  changes that record or closes the handle. That the right bytes are then read and written is only
-  tested.
+  file's names, and `size_of` answers from it. Only `close` closes a handle, and no call but a
+  write, a resize, a close or regrouping changes its record. That the right bytes are then read and
+  written, and that regrouping keeps a file's bytes, is only tested.
 - **A group holds data for only one folder once regrouping finishes.** This is checked on every
   call, and the check is proved to miss no file. So when `regroup` succeeds, no folder is waiting,
   and each one that was has its files in its own groups, or in groups set aside for single pieces.
   It's proved that adding, changing, moving, linking or removing a file leaves its folder waiting.
-  That the check never fails, and that the other folders stay as they should, is only tested.
+  That the check never fails, that the other folders stay as they should, that such a single piece
+  is alone in its group, and where listings and copies of linked files are, is only tested.
 
 ### Also proved
 - **Names.** Once its paths are looked up, a rename, link or removal of a file changes just the
@@ -139,14 +145,17 @@ keep it so is only tested.
 - **Room.** A newly written piece, and each that regrouping packs, is inside one group of its owner
   and overlaps nothing that's marked as in use or as kept for the last commit. A packed piece only
   shares a block with the one packed just before it. A group doesn't change owners without first
-  being free, though replaying the journal is left out of that. That the marks are right, that room
-  is found whenever there is some, and that the bytes reach the disk, is only tested.
+  being free, though replaying the journal is left out of that. A commit marks just the blocks in
+  use as kept, and nothing done after a mount unmarks one before the next commit. That the right
+  blocks are marked as in use, that a commit is durable before the marks change, that regrouping
+  gives back the room of removed files, and that the bytes reach the disk, is only tested.
 - **The journal.** Adding a record never writes over an earlier one, or outside the journal. However
   many blocks are garbled, the reader either refuses the journal or finds every durable record but
   perhaps the last. Of any one record: one bad block is harmless; an aligned stretch of them, from
   1 KiB up to a group, is harmless or reported; and what a power cut leaves of it isn't taken for
   damage. These take it that a checksum tells a garbled block from a whole one. A record's bytes,
-  replaying them, and that a sound journal as a whole is accepted, are only tested.
+  replaying them, and that a sound journal as a whole is accepted, are only tested. An
+  unmount leaves the volume with no journal. That the saved header says so is only tested.
 - **The codebook.** Every token has a code that names just that token. Expanding any bytes at all
   ends without a panic. That compressing and expanding give the same bytes is checked on every call.
 - **Copies of linked files.** A change to a file's contents leaves it with no copies, so none is
@@ -157,8 +166,8 @@ All the rules in NOTES.md are tested.
 - rules.tests compares random calls with a plain model, also on full disks. Its power cuts, failed
   reads, flipped bits and lost sectors and groups run on plain and on compressed volumes.
 - requests.tests draws histories of saves, moves, links and removals of files up to 32 KiB. After
-  each regrouping, every folder has to be listed or searched in one request. Other request counts
-  are tested on examples.
+  each regrouping, every folder has to be listed or searched in one request. Folders that grew in
+  any order, on a disk up to 70% full, may take three. Other request counts are tested on examples.
 - The month's answers are compared with those from before tuning, and volumes of versions 1 and 2
   are read and changed.
 
