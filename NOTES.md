@@ -1,30 +1,7 @@
 # Notes
 
 ## Open questions about the spec
-- **May regrouped files share a block?** It's taken that they may, since with compression that makes
-  a folder several times quicker to read. The price is that one bad block can lose several files,
-  and a damaged codebook loses the volume.
-- **Whose group holds a file that has names in two folders?** The folder of its oldest remaining
-  name. If the file fits in one piece, regrouping gives each of its other folders a copy, which only
-  searches and scans read. Without a copy, searching the other folder takes extra requests.
-- **Is a folder a "file" whose record is embedded?** It's taken not to be. The tree of folders is
-  read when the volume is mounted, so that a path of any depth costs no requests.
-- **When is "later"?** When the program asks for regrouping. Nothing runs in the background.
-- **What is "small"?** Under 96 KiB. A larger file has whole groups to itself, and only its last
-  part is kept with the folder's small files.
-- **What should a power cut do?** The spec doesn't say. Rule 6 is our answer.
-- **Is a second request for each sync worth it?** It's taken not to be, since it would double a
-  sync's time. Without it, damage to just the last sync can't always be told from a power cut, which
-  is an exception to rules 1 and 6 (see the journal, below).
-- **Should a handle from another mount be refused?** It's taken to be the caller's mistake. It can
-  match a handle of this mount, and then reads, writes or closes that file. Telling mounts apart
-  would take random numbers, which each importer would have to grant, or a write at each mount.
-- **Should there be a way to give up what's damaged?** There's none. A folder whose listing is
-  damaged can't be removed, nor can a name whose file's only other name is there. Once that folder
-  is waiting, `regroup` always fails. A damaged journal fails the mount, though the last commit is
-  whole. The alternative is calls that discard those, and say so in their names.
-- **Should the two headers be in different groups?** Both are in the first 32 KiB. If that's wiped,
-  the disk is `not_formatted`, and a program might format it. Moving one would change the format.
+None is open.
 
 ## Rules that must always hold
 1. I read back what I wrote, under any of the file's names. If the disk damaged it, I'm told so.
@@ -36,6 +13,12 @@
 7. A call that's refused changes nothing, and I can always remove files from a full disk and sync.
 
 ## Other rules
+- A file that has names in several folders is kept with its oldest remaining name. If it fits in one
+  piece, regrouping gives each of its other folders a copy, which only searches and scans read.
+- A file is small if it's under 96 KiB. A larger one has whole groups to itself, and only its last
+  part is kept with the folder's small files.
+- Folders have no embedded records. Their tree is read at the mount, so a path costs no requests.
+- Regrouping only happens when the program asks for it. Nothing runs in the background.
 - Paths start at the root, and extra slashes are ignored. `.` and `..` are refused. Names have no
   length limit. Names and searches compare bytes, so case and Unicode form matter.
 - A renamed file replaces a file at its new name, even if that's another of its own names. A renamed
@@ -63,7 +46,8 @@
 - If a volume wasn't unmounted, its journal is read at the next mount. One bad block there is
   harmless. More damage is harmless or fails the mount, with one exception: damage that starts
   inside the last record, and takes both copies of a block, can be just what a power cut leaves.
-  That one sync is then lost unreported. The loss of an aligned sector or group never looks so.
+  That one sync is then lost unreported, as an exception to rules 1 and 6, since telling the two
+  apart would double each sync's time. The loss of an aligned sector or group never looks so.
 - Up to a group's worth of the journal may be unreadable, where it's clear of the records and of the
   next one's place. Unreadable blocks alone never lose a sync unreported.
 - The journal of a version 2 volume is read as it was then, so damage can cut it short unreported.

@@ -113,6 +113,10 @@ commit to give the journal up.
   codebook loses the volume. So can two bad blocks in the journal, if the volume wasn't unmounted.
 - If a volume wasn't unmounted, damage that's just what a power cut could have done to the last
   sync loses that sync unreported. NOTES.md says when.
+- **`not_formatted` can mean a damaged volume.** Both headers are in the first 32 KiB, and a disk
+  that has lost them looks blank. So don't format a disk just because its mount fails that way.
+- A scattered folder that's larger than the free room stays scattered.
+- Damage can cut the journal of a version 2 volume short unreported.
 - Mount only images that you trust. One that's forged, with valid checksums, may cause a panic.
 
 ## What's proved, and what's tested
