@@ -294,3 +294,15 @@ pub fn add_codebook<D: Device>(edit volume: Volume<D>) fails Error {
 pub fn forgo_codebook<D: Device>(edit volume: Volume<D>) {
   _ = volume.store.try_training([], [], volume.store.space.group_count)
 }
+
+// The middle of a folder's saved listing.
+pub fn listing_address<D: Device>(edit volume: Volume<D>, path: Str) -> Size fails Error {
+  folder = volume.find_folder(path)
+  piece = volume.tree.folders[folder].saved_listing.pieces[0]
+  piece.address + piece.stored / 2
+}
+
+pub fn file_address<D: Device>(edit volume: Volume<D>, path: Str) -> Size fails Error {
+  location = volume.locate(path)
+  volume.tree.with_record(location, record => record.contents.position())
+}

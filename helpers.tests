@@ -1,4 +1,4 @@
-import ./folderfs { Error, Options, SimulatedDisk, Volume, format, group_size, mount }
+import ./folderfs { Error, Options, SimulatedDisk, Volume, block_size, format, group_size, mount }
 
 pub type TestVolume = Volume<SimulatedDisk>
 
@@ -40,4 +40,34 @@ pub fn cold_reads(edit volume: TestVolume, work: fn(edit TestVolume) fails Error
   before = volume.device().traffic
   work(edit volume)
   volume.device().traffic.since(before).reads
+}
+
+// Message text of just this size.
+pub fn text(size: Size, number: Int) -> List<u8> {
+  var bytes = message(number).repeat(size.ceil_div(message(number).size)).into_bytes()
+  bytes.truncate(size)
+  bytes
+}
+
+// Writes files of one size until the disk is full, and returns how many.
+pub fn fill_with_text(edit volume: TestVolume, folder: Str, size: Size) -> Size {
+  var count = 0
+  loop {
+    volume.write_file("{folder}/{count}.po", text(size, count)) catch :no_space { return count }
+    count += 1
+  }
+}
+
+// Returns a copy of a disk, with zeros in the aligned stretch of `size` bytes around an address.
+pub fn zeroed(disk: SimulatedDisk, address: Size, size: Size = block_size) -> SimulatedDisk {
+  var image = copy disk.image
+  image.chunk(address / size, size).fill(0)
+  SimulatedDisk.of_image(image)
+}
+
+// Syncs the volume, and mounts it again with a block of a folder's listing zeroed.
+pub fn damage_listing(edit volume: TestVolume, path: Str) {
+  volume.sync()
+  address = folderfs.listing_address(edit volume, path)
+  volume = mount(zeroed(volume.device(), address))
 }

@@ -1,0 +1,30 @@
+import ./helpers { damage_listing, fill_with_text, new_volume, text, zeroed }
+
+test "closing up a full disk's holes passes over a damaged file" {
+  var volume = new_volume(128, ["eu"])
+  count = fill_with_text(edit volume, "eu", 700)
+  for number in 0..count {
+    if number % 3 != 0 { volume.remove("eu/{number}.po") }
+  }
+
+  volume.sync()
+  last = "eu/{(count - 1) / 3 * 3}.po"
+  address = file_address(edit volume, last)
+  volume = mount(zeroed(volume.device(), address))
+  expect volume.read_file(last) fails :damaged
+  volume.regroup()
+  expect volume.folders_to_regroup().is_empty()
+}
+
+test "folders are brought together around one whose listing is damaged" {
+  var volume = new_volume(512)
+  for folder in 0..8 { volume.make_folder("f{folder}") }
+  for number in 0..2400 {
+    volume.write_file("f{number % 8}/{number}.po", text(4096, number))
+  }
+
+  if each(false, true) { forgo_codebook(edit volume) }
+  damage_listing(edit volume, "f1")
+  for folder in [0, 2, 3, 4, 5, 6, 7] { volume.regroup_folder("f{folder}") }
+  expect volume.folders_to_regroup() == ["/f1"]
+}
