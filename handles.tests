@@ -65,3 +65,22 @@ test "the largest offset and size are answered plainly" {
   expect volume.write_at(handle, 1 << 56, "!") fails :no_space
   expect volume.resize(handle, 1 << 56) fails :no_space
 }
+
+test "a handle from before the volume was abandoned reaches no file" {
+  var volume = new_volume(256)
+  volume.write_file("a.po", "kaixo")
+  stale = volume.open("a.po")
+  volume = mount(volume.abandon())
+  volume.write_file("b.po", "0123456789")
+  fresh = volume.open("b.po")
+
+  expect volume.write_at(stale, 0, "agur") fails :closed_handle
+  expect volume.read_at(stale, 0, 10) fails :closed_handle
+  expect volume.resize(stale, 2) fails :closed_handle
+  expect volume.size_of(stale) fails :closed_handle
+  expect volume.close(stale) fails :closed_handle
+  expect volume.read_file("b.po") == "0123456789"
+  volume.write_at(fresh, 10, "!")
+  expect volume.read_at(fresh, 0, 99) == "0123456789!"
+  volume.close(fresh)
+}
