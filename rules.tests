@@ -428,3 +428,38 @@ test "a power cut or failed reads while a crowded disk is regrouped lose nothing
   expect snapshot_of(edit recovered) == run.model.snapshot()
   folderfs.expect_exact_accounts(edit recovered)
 }
+
+// Volumes with the same history give out the same ids, so they're the hardest to tell apart.
+test "no call takes a handle from another mount or volume, even one with the same history" (
+  seed: u64,
+) {
+  var rng = random.new(seed), foreign = List<Handle>()
+  (disk, state) = used_disk(edit rng, 120, compresses: false)
+  is_formatted = each(false, true)
+  for _ in 0..3 {
+    var run = if is_formatted {
+      Run { volume: format(disk) }
+    } else {
+      Run { volume: mount(disk), model: state }
+    }
+
+    rng = random.new(seed)
+    for _ in 0..12 {
+      step = run.model.choose_step(edit rng)
+      run.take_step(step)
+      if step is :write_file(path, _, _) { run.take_step(:open(path)) }
+    }
+
+    for handle in foreign {
+      expect run.volume.write_at(handle, 0, pattern(rng.below(3))) fails :closed_handle
+      expect run.volume.read_at(handle, 0, rng.below(3)) fails :closed_handle
+      expect run.volume.resize(handle, rng.below(3)) fails :closed_handle
+      expect run.volume.size_of(handle) fails :closed_handle
+      expect run.volume.close(handle) fails :closed_handle
+    }
+
+    expect snapshot_of(edit run.volume) == run.model.snapshot()
+    run.expect_records_and_handles()
+    foreign.extend(run.handles)
+  }
+}
