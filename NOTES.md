@@ -7,7 +7,8 @@ None is open.
 1. I read back what I wrote, under any of the file's names. If the disk damaged it, I'm told so.
 2. Once regrouping finishes, a group holds data for only one folder.
 3. A file's record is embedded exactly when the file has one name.
-4. My open handle keeps working when a rename or a new link moves the record.
+4. My open handle keeps working when a rename or a new link moves the record. It only ever reaches
+   the file that I opened with it, and any other mount or volume refuses it with `closed_handle`.
 5. Listing a folder with sizes, or searching all of it, takes very few device requests.
 6. After a power cut I find all that I synced, and no call is half done.
 7. A call that's refused changes nothing, and I can always remove files from a full disk and sync.

@@ -5,7 +5,8 @@ So a regrouped folder of 5,000 message files is listed with sizes, or searched, 
 request**.
 
 ## Using it
-Add it with `stet add PATH/TO/THIS/FOLDER local/folderfs`.
+Add it with `stet add PATH/TO/THIS/FOLDER local/folderfs`, and write `may use Random` below its entry
+in your package.stet. Each mount draws one random number, to tell its handles from another's.
 
 ```stet
 import local/folderfs { SimulatedDisk }
@@ -107,7 +108,8 @@ commit to give the journal up.
 - A folder is only packed and compressed whole if the disk has room for a second copy of it.
 - Two jobs take time that grows with the square of their size. Writing 40,000 files of 17 KB to one
   folder takes the processor 7 s, and removing 40,000 names of one file takes 2 s.
-- A handle is only good for the mount that gave it out. With another, it may reach the wrong file.
+- A handle is only good for the mount that gave it out. Any other refuses it with `closed_handle`,
+  but for a chance of one in 2^62 for each handle that it has open.
 - Damage is reported, but not repaired. A bad block loses each file that's in it, which after
   regrouping can be several. A damaged listing loses its folder's files, and a damaged catalog or
   codebook loses the volume. So can two bad blocks in the journal, if the volume wasn't unmounted.

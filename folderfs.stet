@@ -84,7 +84,8 @@ spec fn Volume.keeps_handles(self, earlier: Volume<D>) -> Bool {
 }
 
 // Makes an empty volume, in place of whatever the device held.
-pub fn format<D: Device>(take disk: D, options: Options = Options {}) -> Volume<D> fails Error {
+pub fn format<D: Device>(take disk: D, options: Options = Options {}) -> Volume<D> fails Error
+    uses Random {
   if disk.block_count() < group_blocks { fail Error.no_space }
   var volume = Volume { store: Store.new(disk, options.cache_groups), tree: Tree.new() }
   if not volume.has_room(0, 0) { fail Error.no_space }
@@ -94,7 +95,8 @@ pub fn format<D: Device>(take disk: D, options: Options = Options {}) -> Volume<
 }
 
 // Opens the volume that's on a device, without writing to it.
-pub fn mount<D: Device>(take disk: D, options: Options = Options {}) -> Volume<D> fails Error {
+pub fn mount<D: Device>(take disk: D, options: Options = Options {}) -> Volume<D> fails Error
+    uses Random {
   if disk.block_count() < group_blocks { fail Error.not_formatted }
   var loaded = Store.new(disk, options.cache_groups)
   Loaded { version, committed, logged } = loaded.load()

@@ -2,7 +2,7 @@
 
 part of tree
 
-// An open file. It's only good for the mounted volume that gave it out.
+// An open file. Any mounted volume but the one that gave it out takes it for closed.
 pub type Handle { file: FileId, serial: Int }
 
 type OpenFile { location: Location, serials: Set<Int> = Set() }

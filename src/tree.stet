@@ -2,6 +2,7 @@
 
 part catalog, copies, edits, open_files, parts, records, soundness, proofs/tree
 
+import clock { random_id }
 import cursor { Cursor }
 import ./contents { Contents, Piece }
 import ./device { block_size }
@@ -46,7 +47,10 @@ pub type Tree {
   edits: Edits = Edits { has_others: true },
   pub readonly stale_copies: List<Piece> = [],
   open_files: Map<FileId, OpenFile> = Map(),
-  next_serial: Int = 0,
+
+  // Each mount numbers its handles from a random start, so that it takes no other mount's for one
+  // of its own. Nothing on the disk could tell two mounts apart, since a mount doesn't write.
+  next_serial: Int,
 
   // Ids are never reused.
   pub readonly next_id: Size = 1,
@@ -58,7 +62,7 @@ pub type Tree {
 pub fn Tree.new() -> Tree {
   claim result.is_sound()
 
-  Tree { folders: Map.of_pairs([(root, Folder { place: none })]) }
+  Tree { folders: Map.of_pairs([(root, Folder { place: none })]), next_serial: random_id(1 << 62) }
 }
 
 // No entry or row takes more bytes than this to save, apart from its name and its full pieces.
