@@ -1,7 +1,9 @@
 // What's left of a volume whose listings, journal or codebook are damaged, and how to go on.
 
-import ./folderfs { mount }
-import ./helpers { TestVolume, damage_listing, new_volume, text }
+import random { Rng }
+import ./folderfs { Options, mount }
+import ./helpers { TestVolume, damage_listing, new_volume, text, zeroed }
+import ./src/faults { FaultyDisk }
 
 fn three_changed_folders() -> TestVolume {
   var volume = new_volume(256, ["a", "b", "c"])
@@ -25,4 +27,64 @@ test "regrouping does the other folders, and syncs, before it fails for a damage
   expect volume.folders_to_regroup() == ["/a"]
   [group] = volume.details("c/x.po").groups else panic("it's one piece")
   for item in volume.list("b") { expect volume.details("b/{item.name}").groups != [group] }
+}
+
+// Each of some folders is given files of its own, and then some of the others'.
+fn mixed_folders(edit rng: Rng, groups: Size) -> (TestVolume, List<Text>) {
+  var volume = new_volume(groups), number = 0
+  folders = List.filled_by(2 + rng.below(5), index => "/{index}")
+  for folder in folders {
+    volume.make_folder(folder)
+    for _ in 0..8 + rng.below(80) {
+      volume.write_file("{folder}/{number}", text(1 + rng.below(4000), number))
+      number += 1
+    }
+  }
+
+  if rng.below(2) == 0 { volume.regroup() }
+  for _ in 0..8 {
+    (from, to) = (folders[rng.below(folders.size)], folders[rng.below(folders.size)])
+    if volume.list(from).first() is some(item) {
+      volume.rename("{from}/{item.name}", "{to}/{item.name}")
+    }
+  }
+
+  (volume, folders)
+}
+
+test "whatever is damaged, regrouping leaves waiting just the folders that fail by themselves" (
+  seed: u64,
+) {
+  var rng = random.new(seed), addresses = List<Size>()
+  var (volume, folders) = mixed_folders(edit rng, 100)
+  volume.sync()
+  for folder in folders {
+    match rng.below(4) {
+      0 => addresses.push(folderfs.listing_address(edit volume, folder))
+      1 => if volume.list(folder).first() is some(item) {
+        addresses.push(folderfs.file_address(edit volume, "{folder}/{item.name}"))
+      }
+      else => {}
+    }
+  }
+
+  var worn = FaultyDisk { disk: volume.unmount() }
+  for address in addresses {
+    if rng.below(2) == 0 {
+      worn.disk = zeroed(worn.disk, address)
+    } else {
+      worn.bad_blocks.push(address / folderfs.block_size)
+    }
+  }
+
+  var damaged = mount(worn, Options { cache_groups: 1 << rng.below(8) }), has_failed = false
+  stuck = damaged.folders_to_regroup().filter(folder => {
+    var alone = mount(worn)
+    alone.regroup_folder(folder) catch :damaged | :device_failed(_) { return true }
+    false
+  })
+
+  damaged.regroup() catch :damaged | :device_failed(_) { has_failed = true }
+  expect has_failed == not stuck.is_empty()
+  expect mount(damaged.abandon()).folders_to_regroup() == stuck
 }
