@@ -33,7 +33,7 @@ None is open.
 - Changing a linked file, or moving or removing one of its names, puts all of its folders in
   `folders_to_regroup`.
 - Regrouping fails if it has no room for a moved file, or can't read something that it has to move.
-  That folder stays in `folders_to_regroup`, and `regroup_folder` can still do the others.
+  `regroup` first does every other folder and syncs, so only those it couldn't do stay waiting.
 - Regrouping also rewrites any small folders that lie just between the changed ones. A damaged file
   that needn't move is left where it is.
 - Room that removals leave inside a group only counts as free after regrouping. If there's no room

@@ -4,7 +4,8 @@
 part of folderfs
 
 // Regroups every folder that needs it, and syncs. Then each group holds data for only one folder.
-// If it fails partway, no file is harmed, and it can be called again.
+// If some folders can't be done, it does the others and syncs before it fails, and just those stay
+// waiting.
 pub fn Volume.regroup(edit self) fails Error {
   // The checks at the end are what make this hold. That they never stop a call is only tested.
   claim if succeeds {
@@ -16,14 +17,20 @@ pub fn Volume.regroup(edit self) fails Error {
   changed = @tree.to_regroup.keys()
   var folders = copy @tree.to_regroup
   if @has_room_for_copies() { folders.add_all(@tree.folders_lacking_copies()) }
-  @gather_all(folders.keys())
+  problem = @gather_all(folders.keys())
   @sync()
-  if not @tree.to_regroup.is_empty() { panic("regrouping left a folder out") }
   for done, folder in changed {
-    invariant every earlier in changed[..done] { @tree.is_gathered(earlier, @store.space) }
+    invariant every earlier in changed[..done] { @is_waiting_or_gathered(earlier) }
 
-    @tree.check_gathered(folder, @store.space)
+    if not @tree.to_regroup.has(folder) { @tree.check_gathered(folder, @store.space) }
   }
+
+  if problem is some(e) { fail e }
+  if not @tree.to_regroup.is_empty() { panic("regrouping left a folder out") }
+}
+
+spec fn Volume.is_waiting_or_gathered(self, folder: FolderId) -> Bool {
+  @tree.to_regroup.has(folder) or @tree.is_gathered(folder, @store.space)
 }
 
 // Regroups one folder, and syncs. With `folders_to_regroup`, it lets a program work in short turns.
@@ -45,11 +52,22 @@ pub fn Volume.folders_to_regroup(self) -> List<Text> fails Error {
 
 // One call of `regroup`. The `small` folders are rewritten one after another, from `next_group` on,
 // since that takes less time than a seek to each would. They'll need about `groups_left`.
-type Sweep { small: Set<FolderId> = Set(), next_group: Size? = none, groups_left: Int = 0 }
+type Sweep {
+  small: Set<FolderId> = Set(),
+  next_group: Size? = none,
+  groups_left: Int = 0,
+
+  // Why the first folder that couldn't be done wasn't.
+  problem: Error? = none,
+}
+
+fn Sweep.note(edit self, take problem: Error) {
+  if @problem is none { @problem = problem }
+}
 
 // The folders are done in batches. All that a batch moves is read in one pass over the disk, and
-// then written in another.
-fn Volume.gather_all(edit self, changed: [FolderId]) {
+// then written in another. It returns a folder's problem, and only fails if a write does.
+fn Volume.gather_all(edit self, changed: [FolderId]) -> Error? {
   var sweep = Sweep { small: @small_folders_among(changed) }
   for folder in sweep.small {
     sweep.groups_left += @store.space.holding_size(:folder(folder))
@@ -63,7 +81,11 @@ fn Volume.gather_all(edit self, changed: [FolderId]) {
   var batch = Batch {}
   for folder in folders {
     if not @tree.listings.has(folder) and not @tree.to_regroup.has(folder) { continue }
-    @load_listing(folder)
+    @load_listing(folder) catch e {
+      sweep.note(e)
+      continue
+    }
+
     blocks = blocks_in(@plan(folder, sweep).pieces())
     if not batch.has_room(blocks, @store.cache.max_blocks) {
       @gather_batch(replace(edit batch, Batch {}), edit sweep)
@@ -74,11 +96,17 @@ fn Volume.gather_all(edit self, changed: [FolderId]) {
   }
 
   @gather_batch(batch, edit sweep)
+  sweep.problem
 }
 
 fn Volume.gather_batch(edit self, batch: Batch, edit sweep: Sweep) {
   @store.prefetch(batch.blocks)
-  for folder in batch.folders { @gather(folder, edit sweep) }
+  for folder in batch.folders {
+    @gather(folder, edit sweep) catch e {
+      if @store.cache.is_stopped { fail e }
+      sweep.note(e)
+    }
+  }
 }
 
 // Returns the small ones, and any other small folders that lie just between them. Those are read
