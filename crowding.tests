@@ -28,3 +28,21 @@ test "folders are brought together around one whose listing is damaged" {
   for folder in [0, 2, 3, 4, 5, 6, 7] { volume.regroup_folder("f{folder}") }
   expect volume.folders_to_regroup() == ["/f1"]
 }
+
+test "half of a folder is regrouped into another, on a disk that's nearly full" {
+  var volume = new_volume(128, ["a", "b"])
+  for number in 0..2400 { volume.write_file("a/{number}.po", text(700, number)) }
+  for number in 0..2400 by 2 { volume.rename("a/{number}.po", "b/{number}.po") }
+  volume.sync()
+  if each(false, true) { volume.regroup_folder("b") }
+  volume.regroup()
+  expect volume.folders_to_regroup().is_empty()
+
+  volume = mount(volume.abandon())
+  for number in 0..2400 {
+    expect volume.read_file("{if number % 2 == 0 { "b" } else { "a" }}/{number}.po")
+      == text(700, number)
+  }
+
+  expect fill_with_text(edit volume, "/", 700) >= 400
+}
