@@ -283,10 +283,10 @@ pub fn compressed_piece_count<D: Device>(edit volume: Volume<D>) -> Int fails Er
   })
 }
 
-// Gives a volume a codebook that suits `pattern`, without waiting for it to have enough files.
-pub fn add_codebook<D: Device>(edit volume: Volume<D>) fails Error {
+// Gives a volume a codebook that suits a sample, without waiting for it to have enough files.
+pub fn add_codebook<D: Device>(edit volume: Volume<D>, sample: [u8] = pattern(4096)) fails Error {
   if volume.store.saved_codebook.pieces.is_empty() and volume.has_room(1, 0) {
-    volume.store.adopt_codebook(train(pattern(4096)))
+    volume.store.adopt_codebook(train(sample))
   }
 }
 
