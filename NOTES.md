@@ -12,6 +12,8 @@ None is open.
 5. Listing a folder with sizes, or searching all of it, takes very few device requests.
 6. After a power cut I find all that I synced, and no call is half done.
 7. A call that's refused changes nothing, and I can always remove files from a full disk and sync.
+8. Regrouping only gives `no_space` if my files wouldn't fit in their own folders with 4 groups to
+   spare, and then it costs me no more room than that.
 
 ## Other rules
 - A file that has names in several folders is kept with its oldest remaining name. If it fits in one
@@ -34,6 +36,11 @@ None is open.
   `folders_to_regroup`.
 - Regrouping fails if it has no room for a moved file, or can't read something that it has to move.
   `regroup` first does every other folder and syncs, so only those it couldn't do stay waiting.
+- When room is short, regrouping any folder brings all moved files home, and closes up holes in any
+  folder, which is then waiting until it's regrouped too. If they don't all fit, it only does the
+  folders that cost no room.
+- Regrouping around damage takes the room that it needs, though groups that hold a damaged file, or
+  a file of a damaged folder, don't come free until that's removed or discarded.
 - Regrouping also rewrites any small folders that lie just between the changed ones. A damaged file
   that needn't move is left where it is.
 - Room that removals leave inside a group only counts as free after regrouping. If there's no room

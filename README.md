@@ -105,6 +105,10 @@ commit to give the journal up.
   for each folder, and 128 bytes and four times its length for each name.
 - A commit rewrites the catalog whole, and each listing of which over an eighth has changed. Loaded
   listings stay in memory.
+- Regrouping only gives `no_space` if the files wouldn't fit in their own folders with **4 groups**
+  (128 KiB) to spare, and then it costs at most that much room. Files count as they're stored, beside
+  the reserve and the codebook. No piece is split between groups, and regrouping doesn't search for
+  the best order, so files of 9 to 20 KB can need a few percent more than a luckier order would.
 - A folder is only packed and compressed whole if the disk has room for a second copy of it.
 - Two jobs take time that grows with the square of their size. Writing 40,000 files of 17 KB to one
   folder takes the processor 7 s, and removing 40,000 names of one file takes 2 s.

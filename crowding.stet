@@ -72,8 +72,7 @@ fn Volume.bring_together(edit self, folder: FolderId) {
 // Moves a folder's parts and its listing out of some groups, if it can be read and there's room.
 fn Volume.move_aside(edit self, folder: FolderId, groups: Set<Size>) {
   @load_listing(folder) catch _ { return }
-  listing = @tree.folders[folder].saved_listing
-  if listing.pieces.any(piece => groups.has(piece.group())) { @tree.mark_unsaved(folder) }
+  @move_listing_from(folder, groups)
   parts = @parts_at_home(folder).filter(each => groups.has(each.piece.group()))
 
   // They go in the first free groups, until their own folder's turn comes.
@@ -81,4 +80,10 @@ fn Volume.move_aside(edit self, folder: FolderId, groups: Set<Size>) {
   if not @has_room(store.packed_group_count(plan.pieces()), 0) { return }
   var packer = Packer.new(:folder(folder), 1)
   @pack(plan, edit packer)
+}
+
+// Has the next commit move a loaded listing, if it's in some groups.
+fn Volume.move_listing_from(edit self, folder: FolderId, groups: Set<Size>) {
+  listing = @tree.folders[folder].saved_listing
+  if listing.pieces.any(piece => groups.has(piece.group())) { @tree.mark_unsaved(folder) }
 }

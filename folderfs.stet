@@ -11,15 +11,17 @@ part names
 part packing
 part reading_ahead
 part regrouping
+part repacking
 part sampling
 part scanning
 
-import ./src/cache { BlockSet, count_blocks, long_request, max_gap, time_between }
+import ./src/cache { BlockSet, add_extent, count_blocks, long_request, max_gap, time_between }
 import ./src/codebook { max_codebook_size }
 import ./src/contents { Contents, Piece, block_count, max_address_size, piece_count }
 import ./src/device
 import ./src/errors
 import ./src/geometry { Run, group_blocks }
+import ./src/layout { Layout }
 import ./src/space { FolderId, Owner }
 import ./src/store { Loaded, Packer, Store, blocks_in }
 import ./src/tree {
@@ -74,6 +76,10 @@ pub unique type Volume<D: Device> {
     pack_if_it_fits,
     pack,
     bring_strays_home,
+    prepare_to_gather,
+    repack,
+    empty_groups,
+    move_parts,
     fill_holes,
     bring_together,
     move_aside,
@@ -129,9 +135,9 @@ pub fn Volume.sync(edit self) fails Error {
 }
 
 // Syncs, and frees all that only the last commit or its journal was keeping.
-fn Volume.commit(edit self, wants_journal: Bool = false) {
+fn Volume.commit(edit self, wants_journal: Bool = false, parks_listings: Bool = false) {
   @release_stale_copies()
-  @save_listings()
+  @save_listings(parks_listings)
   catalog = @tree.encode()
   has_room = @store.journal_size() is some(count) and @has_room(2 * count, catalog.size)
   @store.commit(catalog, wants_journal and has_room)
@@ -148,7 +154,10 @@ fn Volume.release_stale_copies(edit self) { @store.release(@tree.take_stale_copi
 
 // Saves each listing that has many changes. The other listings' changes go in the catalog, which
 // spares a request for each, unless the disk is too full for them.
-fn Volume.save_listings(edit self) {
+//
+// If it `parks` them, those of waiting folders go with the catalog until they're regrouped, so that
+// they don't break up the groups that are being filled.
+fn Volume.save_listings(edit self, parks: Bool) {
   var weight = 0
   for folder in @tree.listings.keys() {
     if @tree.listings[folder].has_many_changes() or @tree.unsaved.has(folder) {
@@ -165,7 +174,8 @@ fn Volume.save_listings(edit self) {
   // All the outdated listings go first, since the reserve has no room for a third copy.
   for folder in @tree.unsaved { @store.release(@tree.folders[folder].saved_listing) }
   for folder in @tree.unsaved.keys() {
-    saved = @store.save(:folder(folder), @tree.listings[folder].rows.bytes)
+    owner = if parks and @tree.to_regroup.has(folder) { Owner.no_folder } else { :folder(folder) }
+    saved = @store.save(owner, @tree.listings[folder].rows.bytes)
     @tree.mark_saved(folder, saved)
   }
 }
@@ -217,10 +227,15 @@ const max_catalog_levels = 5
 // Whether there's room for more pieces and a heavier tree, beside the reserve. The reserve holds
 // two copies of all metadata, since a sync keeps the old copy until the new one is whole. So a sync
 // never runs out of room, however many removals and syncs follow the last call that asked here.
-fn Volume.has_room(self, pieces: Int, weight: Int) -> Bool {
+fn Volume.has_room(self, pieces: Int, weight: Int) -> Bool { pieces <= @spare_groups(weight) }
+
+fn Volume.spare_groups(self, weight: Int) -> Int {
+  @store.space.free_count() - 2 * @groups_for_metadata(weight)
+}
+
+fn Volume.groups_for_metadata(self, weight: Int) -> Int {
   metadata = @tree.weight() + weight + @store.space.group_count * group_weight
-  reserve = 2 * (metadata.ceil_div(group_size) + max_catalog_levels)
-  pieces + reserve <= @store.space.free_count()
+  metadata.ceil_div(group_size) + max_catalog_levels
 }
 
 // Every call that adds something asks here, before it changes anything.

@@ -63,7 +63,13 @@ fn Volume.can_add(self, plan: Plan, last_group: Size) -> Bool {
 }
 
 fn Volume.gather(edit self, folder: FolderId, edit sweep: Sweep) {
-  if not @pack_if_it_fits(folder, edit sweep) {
+  @move_listing_from(folder, Set.of(@store.space.groups_of(:no_folder)))  // It may be parked.
+  if not sweep.stuck_with.is_empty() {
+    if not @strays_in([folder]).is_empty() { fail Error.no_space }
+
+    // Rewriting a folder wouldn't free the groups that strays are stuck in.
+    if not sweep.stuck_with.has(:folder(folder)) { _ = @pack_if_it_fits(folder, edit sweep) }
+  } else if not @pack_if_it_fits(folder, edit sweep) {
     @fill_holes(folder)
     if not @pack_if_it_fits(folder, edit sweep) {
       @bring_strays_home(folder)
@@ -139,15 +145,4 @@ fn Volume.pack(edit self, plan: Plan, edit packer: Packer) {
 
   @store.finish_packing(edit packer)
   if problem is some(e) { fail e }
-}
-
-// Does only what the rule of one folder to a group needs, in as little room as it can.
-fn Volume.bring_strays_home(edit self, folder: FolderId) {
-  strays = @tree.parts_of(folder).filter(each => @is_stray(each, folder))
-  pieces = strays.map(stray => stray.piece)
-  for index, stray in strays {
-    @make_room(1)
-    piece = @store.move_home(pieces, index, :folder(folder))
-    @tree.replace_part(folder, stray, piece)
-  }
 }

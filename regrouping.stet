@@ -15,9 +15,7 @@ pub fn Volume.regroup(edit self) fails Error {
 
   @check_running()
   changed = @tree.to_regroup.keys()
-  var folders = copy @tree.to_regroup
-  if @has_room_for_copies() { folders.add_all(@tree.folders_lacking_copies()) }
-  problem = @gather_all(folders.keys())
+  problem = @gather_all()
   @sync()
   for done, folder in changed {
     invariant every earlier in changed[..done] { @is_waiting_or_gathered(earlier) }
@@ -37,8 +35,7 @@ spec fn Volume.is_waiting_or_gathered(self, folder: FolderId) -> Bool {
 pub fn Volume.regroup_folder(edit self, path: Str) fails Error {
   folder = @find_folder(path)
   @load_whole_folder(folder)
-  @train_if_due([folder])
-  var sweep = Sweep {}
+  var sweep = Sweep { stuck_with: @prepare_to_gather([folder]) }
   @gather(folder, edit sweep)
   @sync()
   @tree.check_gathered(folder, @store.space)
@@ -57,6 +54,9 @@ type Sweep {
   next_group: Size? = none,
   groups_left: Int = 0,
 
+  // If the disk is too full for some strays, these are the owners of the groups that they're in.
+  stuck_with: Set<Owner> = Set(),
+
   // Why the first folder that couldn't be done wasn't.
   problem: Error? = none,
 }
@@ -67,16 +67,17 @@ fn Sweep.note(edit self, take problem: Error) {
 
 // The folders are done in batches. All that a batch moves is read in one pass over the disk, and
 // then written in another. It returns a folder's problem, and only fails if a write does.
-fn Volume.gather_all(edit self, changed: [FolderId]) -> Error? {
-  var sweep = Sweep { small: @small_folders_among(changed) }
+fn Volume.gather_all(edit self) -> Error? {
+  var (folders, small) = @folders_due()
+  @load_listings(folders)
+  stuck_with = @prepare_to_gather(folders)
+
+  // Making room may have changed other folders.
+  (folders, small) = @folders_due()
+  var sweep = Sweep { small, stuck_with }
   for folder in sweep.small {
     sweep.groups_left += @store.space.holding_size(:folder(folder))
   }
-
-  folders =
-    Set.of(changed).union(sweep.small).keys().sorted_by(id => (sweep.small.has(id), Int(id)))
-  @load_listings(folders)
-  @train_if_due(folders)
 
   var batch = Batch {}
   for folder in folders {
@@ -97,6 +98,27 @@ fn Volume.gather_all(edit self, changed: [FolderId]) -> Error? {
 
   @gather_batch(batch, edit sweep)
   sweep.problem
+}
+
+// Returns the folders that `regroup` does, in order, and which of them are small.
+fn Volume.folders_due(self) -> (List<FolderId>, Set<FolderId>) {
+  var changed = copy @tree.to_regroup
+  if @has_room_for_copies() { changed.add_all(@tree.folders_lacking_copies()) }
+  small = @small_folders_among(changed.keys())
+  (changed.union(small).keys().sorted_by(id => (small.has(id), Int(id))), small)
+}
+
+// Makes sure of room for some folders' strays before anything else takes it, or else brings them
+// home at once. Returns the owners of the groups that any are stuck in.
+fn Volume.prepare_to_gather(edit self, folders: [FolderId]) -> Set<Owner> {
+  var needed = @groups_to_regroup(folders)
+  @make_room(needed) catch :no_space {
+    if not @repack(folders) { return @hosts_of(@strays_in(folders)) }
+    needed = 0
+  }
+
+  @train_if_due(folders, spoken_for: needed)
+  Set()
 }
 
 fn Volume.gather_batch(edit self, batch: Batch, edit sweep: Sweep) {

@@ -64,16 +64,18 @@ test "regrouping frees the groups of a folder that was thinned out" {
 }
 
 test "regrouping that has no room says so, and can be finished later" {
-  var volume = new_volume(32, ["eu"]), count = 0
+  var volume = new_volume(32, ["es", "eu"]), count = 0
   loop {
     volume.write_file("{count}", pattern(10_000)) catch :no_space { break }
     count += 1
   }
 
+  // The last file had a group to itself, so there's room for just one of these.
+  volume.rename("2", "es/2")
   volume.rename("0", "eu/0")
   expect volume.regroup() fails :no_space
-  expect volume.folders_to_regroup().has("/eu")
-  for number in 2..count { volume.remove("{number}") }
+  expect volume.folders_to_regroup() == ["/eu"]
+  for number in 3..count { volume.remove("{number}") }
   volume.regroup()
   expect volume.details("eu/0").groups != volume.details("1").groups
 }

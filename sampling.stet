@@ -9,10 +9,11 @@ const window_size = 128 << 10
 // This share of each window is kept out of the training, to try the codebook on.
 const trial_share = 32
 
-fn Volume.train_if_due(edit self, folders: [FolderId]) {
+// Regrouping needs `spoken_for` groups besides.
+fn Volume.train_if_due(edit self, folders: [FolderId], spoken_for: Size) {
   groups = folders.sum(folder => Int(@store.space.holding_size(:folder(folder))))
   room = piece_count(max_codebook_size)
-  if not @store.wants_codebook(groups) or not @has_room(2 * room, 0) { return }
+  if not @store.wants_codebook(groups) or not @has_room(2 * room + spoken_for, 0) { return }
 
   // The sample and the training take the cache's memory.
   @store.write_back()

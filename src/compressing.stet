@@ -83,5 +83,5 @@ fn Store.compress(edit self, piece: Piece, edit out: List<u8>) -> Piece {
   }
 
   out.extend(bytes)
-  Piece { ..piece, form: if piece.form == :loose { :packed } else { piece.form } }
+  Piece { ..piece, form: piece.form.once_packed() }
 }

@@ -13,6 +13,10 @@ pub type PieceSize = Int where 1 <= it <= group_size
 // first and last blocks with its neighbors. A compressed piece is packed too.
 pub type Form = loose | packed | compressed
 
+pub fn Form.once_packed(self) -> Form {
+  if self == :loose { :packed } else { self }
+}
+
 // Bytes that are stored in one group. A piece is never written over, only replaced by another. It
 // takes `stored` bytes of the disk from `address` on, and the checksum is of those.
 pub data Piece { address: Size, stored: PieceSize, size: PieceSize, checksum: u32, form: Form }

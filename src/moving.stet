@@ -7,11 +7,35 @@ pub fn Store.is_stray(self, piece: Piece, owner: Owner) -> Bool {
   not piece.has_own_group() and @space.groups[piece.group()].owner != owner
 }
 
-// Moves `pieces[index]` to any room that the owner has, and returns it as it is there.
-pub fn Store.move_home(edit self, pieces: [Piece], index: Size, owner: Owner) -> Piece {
-  bytes = copy @read_piece(pieces, index)
-  @release_piece(pieces[index])
-  @put(owner, bytes, @space.latest_group(owner))
+// Moves pieces, as they're stored, end to end into a hole or else a free group. One that can't be
+// read stays where it is.
+pub fn Store.move_together(
+  edit self,
+  pieces: [Piece],
+  owner: Owner,
+  hole: Extent?,
+) -> List<Outcome> {
+  target = hole else whole_group(@free_group(@space.latest_group(owner)))
+  if target.mask() & ~@space.free_blocks(target.group) != 0 { panic("the hole has been taken") }
+  start = target.first_block() * block_size
+  var outcomes = List<Outcome>(), bytes = List<u8>()
+  for index, piece in pieces {
+    @fetch_piece(pieces, index)
+    address = start + bytes.size
+    bytes.extend(read_checked(edit @cache, piece) catch e {
+      outcomes.push(:unreadable(e))
+      continue
+    })
+
+    if bytes.size > target.count * block_size { panic("the pieces don't fit in their hole") }
+    moved = Piece { ..piece, address, form: piece.form.once_packed() }
+    @space.take_blocks(owner, moved.extent())
+    @release_piece(piece)
+    outcomes.push(:moved(moved))
+  }
+
+  if not bytes.is_empty() { @write_extent(extent_at(start, bytes.size), bytes) }
+  outcomes
 }
 
 // Moves a piece, as it's stored, to one of its owner's groups that has a hole for it.
