@@ -6,6 +6,7 @@ import ./helpers { TestVolume, message, names_in, pattern, remount }
 
 const version1: [u8] = embed "samples/version1.img.gz"
 const version2: [u8] = embed "samples/version2.img.gz"
+const version3: [u8] = embed "samples/version3.img.gz"
 
 // It has a file that was moved, one that was linked, one that was cut short, and one that lost its
 // name while it was open.
@@ -53,4 +54,19 @@ test "a volume from version 2 has its journal replayed, and can be changed" {
   }
 
   folderfs.expect_exact_accounts(edit volume)
+}
+
+fn expect_messages(edit volume: TestVolume, count: Size) {
+  for number in 0..count { expect volume.read_file("eu/{number}.po") == message(number) }
+  folderfs.expect_exact_accounts(edit volume)
+}
+
+// It's compressed too, and its last 4 syncs are only in its journal.
+test "a volume from version 3 has its journal replayed, and can be changed" {
+  var volume = mount(SimulatedDisk.of_image(gzip.decompress(version3)))
+  expect folderfs.compressed_piece_count(edit volume) == 2100
+  expect_messages(edit volume, 2105)
+  volume.write_file("eu/2105.po", message(2105))
+  remount(edit volume)
+  expect_messages(edit volume, 2106)
 }
