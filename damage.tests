@@ -88,3 +88,27 @@ test "whatever is damaged, regrouping leaves waiting just the folders that fail 
   expect has_failed == not stuck.is_empty()
   expect mount(damaged.abandon()).folders_to_regroup() == stuck
 }
+
+fn compressed_volume() -> TestVolume {
+  var volume = new_volume(256, ["eu"])
+  for number in 0..2500 { volume.write_file("eu/{number}.po", text(550, number)) }
+  volume.regroup()
+  volume
+}
+
+fn expect_compressed_files(edit volume: TestVolume) {
+  for number in 0..2500 {
+    expect volume.read_file("eu/{number}.po") == text(550, number)
+  }
+}
+
+test "a bad sector in the codebook loses no file" {
+  volume = compressed_volume()
+  sectors = folderfs.codebook_sectors(volume)
+  expect sectors.size >= 2
+  disk = volume.unmount()
+  for address in sectors {
+    var damaged = mount(zeroed(disk, address, folderfs.sector_size))
+    expect_compressed_files(edit damaged)
+  }
+}

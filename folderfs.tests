@@ -306,3 +306,22 @@ pub fn file_address<D: Device>(edit volume: Volume<D>, path: Str) -> Size fails 
   location = volume.locate(path)
   volume.tree.with_record(location, record => record.contents.position())
 }
+
+pub const sector_size = 4096
+
+fn sectors_of(pieces: [Piece]) -> Set<Size> {
+  var sectors = Set<Size>()
+  for piece in pieces {
+    for sector in piece.address / sector_size..(piece.address + piece.stored).ceil_div(sector_size) {
+      sectors.add(sector * sector_size)
+    }
+  }
+
+  sectors
+}
+
+// The addresses of the sectors that hold some of the codebook, and none of the catalog.
+pub fn codebook_sectors<D: Device>(volume: Volume<D>) -> List<Size> {
+  catalog = volume.store.catalog_levels.flat_map(level => level.pieces)
+  sectors_of(volume.store.saved_codebook.pieces).difference(sectors_of(catalog)).keys()
+}
