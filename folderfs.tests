@@ -320,6 +320,25 @@ fn sectors_of(pieces: [Piece]) -> Set<Size> {
   sectors
 }
 
+// The addresses of the sectors that are in use, and hold no catalog, listing or file.
+pub fn spare_sectors<D: Device>(edit volume: Volume<D>) -> List<Size> fails Error {
+  var needed = volume.store.catalog_levels.flat_map(level => level.pieces), used = Set<Size>()
+  for id, folder in copy volume.tree.folders {
+    volume.load_listing(id)
+    needed.extend(folder.saved_listing.pieces)
+    for file in volume.tree.files_in(id) { needed.extend(file.contents.pieces) }
+  }
+
+  for _, file in volume.tree.shared { needed.extend(file.record.contents.pieces) }
+  for number, group in volume.store.space.groups {
+    for block in geometry.blocks_of(group.used) {
+      used.add((number * group_size + block * block_size) / sector_size * sector_size)
+    }
+  }
+
+  used.difference(sectors_of(needed)).keys()
+}
+
 // The addresses of the sectors that hold some of the codebook, and none of the catalog.
 pub fn codebook_sectors<D: Device>(volume: Volume<D>) -> List<Size> {
   catalog = volume.store.catalog_levels.flat_map(level => level.pieces)

@@ -4,7 +4,7 @@ import random
 import ./folderfs {
   Device, Error, Handle, Options, SimulatedDisk, Volume, format, group_size, mount,
 }
-import ./helpers { pattern }
+import ./helpers { pattern, zeroed }
 import ./model { Model, Snapshot, Step, parent_of }
 import ./src/faults { FaultyDisk }
 import ./src/header { header_slots }
@@ -461,5 +461,28 @@ test "no call takes a handle from another mount or volume, even one with the sam
     expect snapshot_of(edit run.volume) == run.model.snapshot()
     run.expect_records_and_handles()
     foreign.extend(run.handles)
+  }
+}
+
+test "a lost sector that holds no catalog, listing or file loses nothing, time after time" (
+  seed: u64,
+) {
+  var rng = random.new(seed), volume = format(SimulatedDisk.new(160 * group_size))
+  folderfs.add_codebook(edit volume, concat([pattern(4096), rng.bytes(rng.below(4000)).repeat(8)]))
+  var run = Run { volume, compresses: true }
+  run.take_step(:write_file("/0", 1000, 0))
+  for _ in 0..4 {
+    for _ in 0..10 { run.take_step(run.model.choose_step(edit rng)) }
+    run.take_step(:regroup)
+    var whole = mount(run.volume.unmount())
+    address = rng.choice(folderfs.spare_sectors(edit whole)) else return
+    disk = zeroed(whole.abandon(), address, folderfs.sector_size)
+    bad_blocks: List<Int> = [address / folderfs.block_size]
+    var worn = mount(FaultyDisk { disk, bad_blocks })
+    expect snapshot_of(edit worn) == run.model.snapshot()
+
+    run = Run { volume: mount(disk), model: Model { ..run.model, handles: [] }, compresses: true }
+    expect snapshot_of(edit run.volume) == run.model.snapshot()
+    folderfs.expect_exact_accounts(edit run.volume)
   }
 }
