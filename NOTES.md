@@ -14,8 +14,11 @@ None is open.
 7. A call that's refused changes nothing, and I can always remove files from a full disk and sync.
 8. Regrouping only gives `no_space` if my files wouldn't fit in their own folders with 4 groups to
    spare, and then it costs me no more room than that.
+9. One bad sector in the codebook loses no file.
 
 ## Other rules
+- If a mount finds a copy of the codebook damaged, unreadable or missing, the next regrouping that
+  has room for it makes another, even if no folder is waiting.
 - A file that has names in several folders is kept with its oldest remaining name. If it fits in one
   piece, regrouping gives each of its other folders a copy, which only searches and scans read.
 - A file is small if it's under 96 KiB. A larger one has whole groups to itself, and only its last

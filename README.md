@@ -50,7 +50,7 @@ Calls fail with a `folderfs.Error`, whose cases are in src/errors.stet.
   in whole blocks, and regrouping packs it end to end with the folder's others.
 - Regrouping also compresses each piece by itself, with the volume's **codebook** of common strings.
   That's trained once, when a megabyte of text is first regrouped together. Real Spanish message
-  files shrink to about a quarter.
+  files shrink to about a quarter. It's stored twice, in different groups.
 - A folder's **listing** has its files' names and records. Regrouping keeps it beside their data.
 - The **catalog** has the tree of folders, each group's owner, the **shared table** of records that
   have several names, and each listing's few latest changes. It's read when the volume is mounted.
@@ -62,8 +62,9 @@ Calls fail with a `folderfs.Error`, whose cases are in src/errors.stet.
 The calls are in the .stet files at the top. Below them, src/tree.stet keeps the names and records,
 and src/store.stet keeps the bytes.
 
-This is version 3 of the format. A volume of an earlier version still mounts, and its first commit
-makes it version 3, which the older packages take for `not_formatted`.
+This is version 4 of the format. A volume of an earlier version still mounts, and its first commit
+makes it version 4, which the older packages take for `not_formatted`. Its codebook gets its second
+copy at its next regrouping, if there's room.
 
 ## Speed
 test/month.stet runs a month of translators' work on 69,000 files. Its disk takes 10 ms for a
@@ -115,8 +116,8 @@ commit to give the journal up.
 - A handle is only good for the mount that gave it out. Any other refuses it with `closed_handle`,
   but for a chance of one in 2^62 for each handle that it has open.
 - Damage is reported, but not repaired. A bad block loses each file that's in it, which after
-  regrouping can be several. A damaged listing loses its folder's files, and a damaged catalog or
-  codebook loses the volume. So can two bad blocks in the journal, if the volume wasn't unmounted.
+  regrouping can be several. A damaged listing loses its folder's files, and a damaged catalog loses
+  the volume, as does damage to both copies of the codebook. So can two bad blocks in the journal, if the volume wasn't unmounted.
 - If a volume wasn't unmounted, damage that's just what a power cut could have done to the last
   sync loses that sync unreported. NOTES.md says when.
 - **`not_formatted` can mean a damaged volume.** Both headers are in the first 32 KiB, and a disk

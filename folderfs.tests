@@ -199,7 +199,7 @@ pub fn expect_exact_accounts<D: Device>(edit volume: Volume<D>) fails Error {
     }
   }
 
-  pieces.extend(volume.store.saved_codebook.pieces)
+  pieces.extend(volume.store.saved_codebook.pieces + volume.store.spare_codebook.pieces)
   if volume.store.journal_run is some(run) {
     for group in run.first..run.first + run.count {
       pieces.push(Piece.of(group * group_size, [u8(0); group_size], :loose))
@@ -285,7 +285,7 @@ pub fn compressed_piece_count<D: Device>(edit volume: Volume<D>) -> Int fails Er
 
 // Gives a volume a codebook that suits a sample, without waiting for it to have enough files.
 pub fn add_codebook<D: Device>(edit volume: Volume<D>, sample: [u8] = pattern(4096)) fails Error {
-  if volume.store.saved_codebook.pieces.is_empty() and volume.has_room(1, 0) {
+  if volume.store.saved_codebook.pieces.is_empty() and volume.has_room(2, 0) {
     volume.store.adopt_codebook(train(sample))
   }
 }
@@ -312,7 +312,8 @@ pub const sector_size = 4096
 fn sectors_of(pieces: [Piece]) -> Set<Size> {
   var sectors = Set<Size>()
   for piece in pieces {
-    for sector in piece.address / sector_size..(piece.address + piece.stored).ceil_div(sector_size) {
+    for sector in piece.address / sector_size
+        ..(piece.address + piece.stored).ceil_div(sector_size) {
       sectors.add(sector * sector_size)
     }
   }
@@ -342,5 +343,10 @@ pub fn spare_sectors<D: Device>(edit volume: Volume<D>) -> List<Size> fails Erro
 // The addresses of the sectors that hold some of the codebook, and none of the catalog.
 pub fn codebook_sectors<D: Device>(volume: Volume<D>) -> List<Size> {
   catalog = volume.store.catalog_levels.flat_map(level => level.pieces)
-  sectors_of(volume.store.saved_codebook.pieces).difference(sectors_of(catalog)).keys()
+  copies = volume.store.saved_codebook.pieces + volume.store.spare_codebook.pieces
+  sectors_of(copies).difference(sectors_of(catalog)).keys()
+}
+
+pub fn has_spare_codebook<D: Device>(volume: Volume<D>) -> Bool {
+  not volume.store.spare_codebook.pieces.is_empty()
 }

@@ -2,7 +2,7 @@
 
 import gzip
 import ./folderfs { SimulatedDisk, mount }
-import ./helpers { TestVolume, message, names_in, pattern, remount }
+import ./helpers { TestVolume, fill_with_text, message, names_in, pattern, remount, zeroed }
 
 const version1: [u8] = embed "samples/version1.img.gz"
 const version2: [u8] = embed "samples/version2.img.gz"
@@ -69,4 +69,27 @@ test "a volume from version 3 has its journal replayed, and can be changed" {
   volume.write_file("eu/2105.po", message(2105))
   remount(edit volume)
   expect_messages(edit volume, 2106)
+}
+
+test "an older volume's codebook survives a bad sector from its next regrouping on" {
+  var volume = mount(SimulatedDisk.of_image(gzip.decompress(each(version2, version3))))
+  volume.regroup_folder(each("/", "eu"))
+  volume = mount(volume.abandon())
+  found = volume.search("eu", "9. mezua")
+  sectors = folderfs.codebook_sectors(volume)
+  expect not found.is_empty() and not sectors.is_empty()
+  for address in sectors {
+    var damaged = mount(zeroed(volume.device(), address, folderfs.sector_size))
+    expect damaged.search("eu", "9. mezua") == found
+  }
+}
+
+test "an older volume gets its spare codebook once there's room" {
+  var volume = mount(SimulatedDisk.of_image(gzip.decompress(version3)))
+  count = fill_with_text(edit volume, "/", folderfs.group_size)
+  volume.regroup()
+  expect not folderfs.has_spare_codebook(volume)
+  for number in 0..count { volume.remove("{number}.po") }
+  volume.regroup()
+  expect folderfs.has_spare_codebook(mount(volume.abandon()))
 }

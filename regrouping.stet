@@ -37,6 +37,7 @@ pub fn Volume.regroup_folder(edit self, path: Str) fails Error {
   @load_whole_folder(folder)
   var sweep = Sweep { stuck_with: @prepare_to_gather([folder]) }
   @gather(folder, edit sweep)
+  @protect_codebook()
   @sync()
   @tree.check_gathered(folder, @store.space)
 }
@@ -97,6 +98,7 @@ fn Volume.gather_all(edit self) -> Error? {
   }
 
   @gather_batch(batch, edit sweep)
+  if sweep.stuck_with.is_empty() { @protect_codebook() }
   sweep.problem
 }
 

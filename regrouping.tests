@@ -214,6 +214,7 @@ test "text is compressed once there's enough of it, and can still be cut short a
   for item in volume.list("/") { volume.remove(item.name) }
   remount(edit volume)
   expect volume.store.saved_codebook.pieces.is_empty()
+  expect_exact_accounts(edit volume)
 }
 
 test "random bytes get no codebook, and another isn't tried until there's much more" {

@@ -1,4 +1,5 @@
-// Gathering a sample of the folders that are being regrouped, to train a codebook on.
+// Gathering a sample of the folders that are being regrouped, to train a codebook on, and
+// keeping that safe.
 
 part of folderfs
 
@@ -38,6 +39,14 @@ fn Volume.train_if_due(edit self, folders: [FolderId], spoken_for: Size) {
   if @store.try_training(sample, trial, groups) is some(codebook) {
     @store.adopt_codebook(codebook)
   }
+}
+
+// An older volume's codebook has no spare, and a damaged one's needs another.
+fn Volume.protect_codebook(edit self) {
+  if not @store.lacks_spare_codebook() { return }
+  @make_room(@store.saved_codebook.pieces.size) catch :no_space { return }
+  @store.renew_spare_codebook()
+  @commit()
 }
 
 // Returns the bytes of the first pieces, leaving out any that can't be read.

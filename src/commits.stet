@@ -1,4 +1,4 @@
-// A commit stores the catalog, which is the table of groups, the codebook's place and then the
+// A commit stores the catalog, which is the table of groups, the codebook's places and then the
 // caller's own bytes, and points the headers at it.
 
 part of store
@@ -26,7 +26,7 @@ pub fn Store.load(edit self) -> Loaded {
 
     var input = cursor.new(bytes)
     @space.decode(edit input, header.version)
-    if header.version > 1 { @load_codebook(edit input) }
+    if header.version > 1 { @load_codebook(edit input, header.version) }
     @metadata_size = input.rest.size
     @journal_run = header.journal
     records = @read_journal(header)

@@ -21,7 +21,7 @@ pub fn Store.try_training(edit self, sample: [u8], trial: [u8], groups: Size) ->
   none
 }
 
-// The caller has made sure of room for a codebook of any size.
+// The caller has made sure of room for two copies of a codebook of any size.
 pub fn Store.adopt_codebook(edit self, take codebook: Codebook) {
   require @codebook is none
 
@@ -29,6 +29,20 @@ pub fn Store.adopt_codebook(edit self, take codebook: Codebook) {
   codebook.encode(edit encoded)
   @saved_codebook = @save(:no_folder, encoded)
   @codebook = codebook
+  @renew_spare_codebook()
+}
+
+pub fn Store.lacks_spare_codebook(self) -> Bool { @codebook is not none and not @has_whole_spare }
+
+// Every compressed file needs the codebook, so it has a spare, in groups that the first copy isn't
+// in. The caller has made sure of room for it.
+pub fn Store.renew_spare_codebook(edit self) {
+  codebook = @codebook else return
+  var encoded = List<u8>()
+  codebook.encode(edit encoded)
+  @release(replace(edit @spare_codebook, Contents {}))
+  @spare_codebook = @save_in_free_groups(:no_folder, encoded)
+  @has_whole_spare = true
   @journal = none  // Only a commit says where the codebook is.
 }
 
@@ -36,20 +50,34 @@ pub fn Store.adopt_codebook(edit self, take codebook: Codebook) {
 fn Store.drop_unused_codebook(edit self) {
   if @space.groups.any((_, group) => group.owner is :folder(_) and group.used != 0) { return }
   @release(replace(edit @saved_codebook, Contents {}))
+  @release(replace(edit @spare_codebook, Contents {}))
   (@codebook, @next_training) = (none, first_training)
 }
 
 fn Store.encode_codebook(self, edit out: List<u8>) {
   leb128.put(edit out, u64(@next_training))
   @saved_codebook.encode(edit out)
+  @spare_codebook.encode(edit out)
 }
 
-fn Store.load_codebook(edit self, edit input: Cursor) {
+// Both copies are read, so that regrouping can replace a bad one before the other goes too.
+fn Store.load_codebook(edit self, edit input: Cursor, version: Version) {
   @next_training = input.varint_size()
   @saved_codebook = Contents.decode(edit input)
+  if version >= 4 { @spare_codebook = Contents.decode(edit input) }
   if @saved_codebook.pieces.is_empty() { return }
+
+  both = @saved_codebook.pieces + @spare_codebook.pieces
+  @has_whole_spare = not @spare_codebook.pieces.is_empty()
+  for index in 0..both.size {
+    if @has_whole_spare and not @is_readable(both, index) {
+      @has_whole_spare = false
+      if index < @saved_codebook.pieces.size { swap(edit @saved_codebook, edit @spare_codebook) }
+    }
+  }
+
   encoded = @read_all(@saved_codebook)
-  @uncache(@saved_codebook)
+  @uncache(Contents { pieces: both })
   var codebook_input = cursor.new(encoded)
   @codebook = Codebook.decode(edit codebook_input)
 }

@@ -9,10 +9,10 @@ import ./device { block_size }
 import ./errors { Error }
 import ./geometry { Extent, Run }
 
-pub type Version = Int where 1 <= it <= 3
+pub type Version = Int where 1 <= it <= 4
 
 // Volumes of any version are mounted, and this one is written.
-pub const current_version = 3
+pub const current_version = 4
 
 fn magic(version: Version) -> Text { "folderfs {version}\n" }
 

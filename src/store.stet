@@ -45,6 +45,8 @@ pub type Store<D: Device> {
 
   codebook: Codebook? = none,
   pub readonly saved_codebook: Contents = Contents {},
+  pub readonly spare_codebook: Contents = Contents {},
+  has_whole_spare: Bool = false,
   next_training: Size = first_training,
   compressor: Compressor? = none,
 
@@ -211,10 +213,13 @@ fn overlay(edit buffer: [u8], bytes: [u8], offset: Int) {
 
 // Stores bytes that are always read whole, so that one request can read them if the disk has room.
 pub fn Store.save(edit self, owner: Owner, bytes: [u8]) -> Contents {
+  if piece_count(bytes.size) != 1 { return @save_in_free_groups(owner, bytes) }
+  Contents { pieces: [@put(owner, bytes, @space.latest_group(owner))] }
+}
+
+fn Store.save_in_free_groups(edit self, owner: Owner, bytes: [u8]) -> Contents {
   near = @space.latest_group(owner)
   count = piece_count(bytes.size)
-  if count == 1 { return Contents { pieces: [@put(owner, bytes, near)] } }
-
   run = if owner is :folder(_) { @space.find_run(count, near) } else { @space.find_spot(count) }
   var contents = Contents {}, group = run else near
   for chunk in bytes.chunks(group_size) {
