@@ -15,6 +15,8 @@ None is open.
 8. Regrouping only gives `no_space` if my files wouldn't fit in their own folders with 4 groups to
    spare, and then it costs me no more room than that.
 9. One bad sector in the codebook loses no file.
+10. Only a call that says it discards gives up my data, and it harms nothing else, even through a
+    power cut.
 
 ## Other rules
 - If a mount finds a copy of the codebook damaged, unreadable or missing, the next regrouping that
@@ -61,6 +63,9 @@ None is open.
   apart would double each sync's time. The loss of an aligned sector or group never looks so.
 - Up to a group's worth of the journal may be unreadable, where it's clear of the records and of the
   next one's place. Unreadable blocks alone never lose a sync unreported.
+- `mount_discarding_damage` says that it met damage just when `mount` would refuse the journal,
+  whether its blocks are garbled or unreadable. The next sync or unmount makes the loss final, even
+  if nothing has changed. Until then the disk is as it was, and `mount` still refuses it.
 - The journal of a version 2 volume is read as it was then, so damage can cut it short unreported.
 - If a mount finds the two headers unequal, or can't read one, the first write, sync or unmount
   rewrites that one, even if nothing has changed. `abandon` never writes.

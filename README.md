@@ -31,6 +31,7 @@ members of `Device`, as demo/image_file.stet does for a file.
 | Call | What it does |
 |-|-|
 | `format(disk)`, `mount(disk)` | Make or open a `Volume`, which has the calls below. `Options` sets the cache's size. |
+| `mount_discarding_damage(disk)` | Mount a volume whose journal is damaged, without the syncs from the damage on. Returns the volume, and whether it met such damage. |
 | `sync`, `unmount`, `abandon` | Make all changes durable; sync and return the disk; return it without syncing. |
 | `make_folder`, `remove_folder`, `kind_of` | Make a folder; remove an empty one; say what a path names. |
 | `list` | Return a folder's names and sizes. |

@@ -1,7 +1,7 @@
 // What's left of a volume whose listings, journal or codebook are damaged, and how to go on.
 
 import random { Rng }
-import ./folderfs { Options, mount }
+import ./folderfs { Options, SimulatedDisk, mount, mount_discarding_damage }
 import ./helpers { TestVolume, damage_listing, new_volume, text, zeroed }
 import ./src/faults { FaultyDisk }
 
@@ -111,4 +111,68 @@ test "a bad sector in the codebook loses no file" {
     var damaged = mount(zeroed(disk, address, folderfs.sector_size))
     expect_compressed_files(edit damaged)
   }
+}
+
+// Each of 40 files was synced in turn, and the volume wasn't unmounted. The first two syncs were
+// commits.
+fn journaled_disk() -> SimulatedDisk {
+  var volume = new_volume(256, ["eu"])
+  for number in 0..40 { write_and_sync(edit volume, number) }
+  volume.abandon()
+}
+
+fn write_and_sync(edit volume: TestVolume, number: Size) {
+  volume.write_file("eu/{number}.po", text(300, number))
+  volume.sync()
+}
+
+fn expect_just(edit volume: TestVolume, numbers: [Int]) {
+  expect volume.list("eu").size == numbers.size
+  for number in numbers {
+    expect volume.read_file("eu/{number}.po") == text(300, number)
+  }
+
+  folderfs.expect_exact_accounts(edit volume)
+}
+
+// Zeros both of the blocks that have a file's name.
+fn without_record(take disk: SimulatedDisk, name: Str) -> SimulatedDisk {
+  for _ in 0..2 {
+    disk = zeroed(disk, disk.image.find_bytes(concat([[u8(name.size)], name])) else panic("logged"))
+  }
+
+  disk
+}
+
+test "the discarding mount keeps the syncs before the damage, and drops the rest for good" {
+  lost = each(20, 2, 38)
+  disk = without_record(journaled_disk(), "{lost}.po")
+  expect mount(disk) fails :damaged
+  var (volume, met_damage) = mount_discarding_damage(disk)
+  expect met_damage and volume.device().traffic.writes == 0
+  var kept = List.filled_by(lost, number => number)
+  expect_just(edit volume, kept)
+
+  for number in 100..100 + each(30, 0) {
+    write_and_sync(edit volume, number)
+    kept.push(number)
+  }
+
+  volume.sync()
+  volume = mount(volume.abandon())
+  expect_just(edit volume, kept)
+}
+
+test "the discarding mount drops nothing from a journal that's whole" {
+  var (volume, met_damage) = mount_discarding_damage(journaled_disk())
+  expect not met_damage
+  expect_just(edit volume, List.filled_by(40, number => number))
+}
+
+test "the discarding mount keeps the last commit, even if none of the journal can be read" {
+  disk = journaled_disk()
+  middle = folderfs.journal_middle(mount(disk)) else panic("small syncs start the journal")
+  bad_blocks = List.filled_by(1024, at => middle / folderfs.block_size - 512 + at)
+  var (volume, met_damage) = mount_discarding_damage(FaultyDisk { disk, bad_blocks })
+  expect met_damage and volume.list("eu").map(item => item.name) == ["0.po", "1.po"]
 }

@@ -103,14 +103,33 @@ pub fn format<D: Device>(take disk: D, options: Options = Options {}) -> Volume<
 // Opens the volume that's on a device, without writing to it.
 pub fn mount<D: Device>(take disk: D, options: Options = Options {}) -> Volume<D> fails Error
     uses Random {
+  claim before Store.load(discards: is_asked) { not is_asked }
+
+  var (volume, _) = load(disk, options, discards: false)
+  volume
+}
+
+// Mounts a volume even if its journal is damaged, and says whether it was. If so, the syncs from
+// the damage on are dropped, and the next sync makes that final. Like `mount`, it doesn't write.
+pub fn mount_discarding_damage<D: Device>(
+  take disk: D,
+  options: Options = Options {},
+) -> (Volume<D>, Bool) fails Error uses Random {
+  load(disk, options, discards: true)
+}
+
+fn load<D: Device>(take disk: D, options: Options, discards: Bool) -> (Volume<D>, Bool) {
   if disk.block_count() < group_blocks { fail Error.not_formatted }
   var loaded = Store.new(disk, options.cache_groups)
-  Loaded { version, committed, logged } = loaded.load()
+  Loaded { version, committed, logged, met_damage } = loaded.load(discards)
   var names = Tree.decode(committed, version)
   for edits in logged { names.replay(edits) }
+
+  // Only a commit gets rid of the damaged journal.
+  if met_damage { names.note_other_edit() }
   for unused in names.drop_nameless() { loaded.release(unused) }
   spec is_sound = names.is_sound()
-  Volume { store: loaded, tree: names, has_read_well: proof_only(is_sound) }
+  (Volume { store: loaded, tree: names, has_read_well: proof_only(is_sound) }, met_damage)
 }
 
 // Makes every change so far durable, all at once.

@@ -1,7 +1,7 @@
 // The samples were written by earlier versions of the package, and must always open.
 
 import gzip
-import ./folderfs { SimulatedDisk, mount }
+import ./folderfs { SimulatedDisk, mount, mount_discarding_damage }
 import ./helpers { TestVolume, fill_with_text, message, names_in, pattern, remount, zeroed }
 
 const version1: [u8] = embed "samples/version1.img.gz"
@@ -92,4 +92,18 @@ test "an older volume gets its spare codebook once there's room" {
   for number in 0..count { volume.remove("{number}.po") }
   volume.regroup()
   expect folderfs.has_spare_codebook(mount(volume.abandon()))
+}
+
+test "the discarding mount keeps the start of a version 2 journal" {
+  var disk = SimulatedDisk.of_image(gzip.decompress(version2))
+  while disk.image.find_bytes("berria20.po") is some(address) { disk = zeroed(disk, address) }
+  expect mount(disk) fails :damaged
+  var (volume, met_damage) = mount_discarding_damage(disk)
+  remount(edit volume)
+  expect met_damage
+  for number in 0..40 {
+    expect (volume.kind_of("es/berria{number}.po") is none) == (number >= 20)
+  }
+
+  folderfs.expect_exact_accounts(edit volume)
 }

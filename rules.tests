@@ -3,6 +3,7 @@
 import random
 import ./folderfs {
   Device, Error, Handle, Options, SimulatedDisk, Volume, format, group_size, mount,
+  mount_discarding_damage,
 }
 import ./helpers { pattern, zeroed }
 import ./model { Model, Snapshot, Step, parent_of }
@@ -485,4 +486,46 @@ test "a lost sector that holds no catalog, listing or file loses nothing, time a
     expect snapshot_of(edit run.volume) == run.model.snapshot()
     folderfs.expect_exact_accounts(edit run.volume)
   }
+}
+
+test "after any damage to the journal, a discarding mount and a power cut leave an earlier sync" (
+  seed: u64,
+) {
+  var rng = random.new(seed)
+  (disk, start) = used_disk(edit rng, 130, compresses: each(false, true))
+  var run = Run { volume: mount(disk), model: start }, synced: List<Model> = [start]
+  for _ in 0..3 + rng.below(20) {
+    run.take_step(run.model.choose_step(edit rng))
+    run.volume.sync()
+    synced.push(run.model)
+  }
+
+  middle = folderfs.journal_middle(run.volume) else return
+  var damaged = run.volume.abandon()
+  for _ in 0..1 + rng.below(3) {
+    damaged = zeroed(damaged, middle - 8192 + rng.below(16_384), 512 << rng.below(5))
+  }
+
+  var (volume, met_damage) = mount_discarding_damage(damaged)
+  expect met_damage == (mount(damaged) fails :damaged)
+  found = snapshot_of(edit volume)
+  kept = synced.last_where(past => past.snapshot() == found) else panic("no sync left this")
+  folderfs.expect_exact_accounts(edit volume)
+
+  // Whenever the power goes, none of what was dropped comes back.
+  var (faulty, _) =
+    mount_discarding_damage(FaultyDisk { disk: damaged, steps_left: rng.below(12) }, small_cache)
+  var expected = copy found, has_synced = false
+  {
+    faulty.write_file("berria", pattern(3 * group_size))
+    expected["/berria"] = pattern(3 * group_size)
+    faulty.sync()
+    has_synced = true
+  } catch :device_failed(_) {}
+
+  var (recovered, is_still_damaged) =
+    mount_discarding_damage(faulty.abandon().after_power_cut(seed))
+  after = snapshot_of(edit recovered)
+  expect (after == expected and not (has_synced and is_still_damaged))
+    or (after == kept.snapshot() and not has_synced)
 }

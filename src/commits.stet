@@ -10,10 +10,13 @@ pub fn Store.erase_headers(edit self) {
 }
 
 // The bytes that were given to a commit, and to each record that was logged after it.
-pub data Loaded { version: Version, committed: List<u8>, logged: List<List<u8>> }
+pub data Loaded { version: Version, committed: List<u8>, logged: List<List<u8>>, met_damage: Bool }
 
-// Mounts the last commit, and replays its journal.
-pub fn Store.load(edit self) -> Loaded {
+// Mounts the last commit, and replays its journal. If that's damaged, it fails, unless it
+// `discards` the records from the damage on.
+pub fn Store.load(edit self, discards: Bool = false) -> Loaded {
+  claim if not discards { Store.salvage_journal never called }
+
   header = @read_newest_header()
   @generation = header.generation
   {
@@ -29,11 +32,18 @@ pub fn Store.load(edit self) -> Loaded {
     if header.version > 1 { @load_codebook(edit input, header.version) }
     @metadata_size = input.rest.size
     @journal_run = header.journal
-    records = @read_journal(header)
+    var met_damage = false
+    records = @read_journal(header) catch e {
+      if not discards { fail e }
+      met_damage = true
+      @salvage_journal(header)
+    }
+
     Loaded {
       version: header.version,
       committed: input.rest,
       logged: records.map(record => @replay(record)),
+      met_damage,
     }
   } catch cursor.Error(_) {
     fail Error.damaged

@@ -22,7 +22,7 @@ pub fn Tree.can_log(self) -> Bool { not @edits.has_others }
 
 pub fn Tree.mark_synced(edit self) { @edits = Edits {} }
 
-fn Tree.note_other_edit(edit self) { @edits = Edits { has_others: true } }
+pub fn Tree.note_other_edit(edit self) { @edits = Edits { has_others: true } }
 
 fn Tree.note_name_edit(edit self, place: Place) {
   if @edits.names.size >= max_edits { @note_other_edit() }

@@ -16,7 +16,7 @@ import ./cache { Cache, max_gap }
 import ./device { Device, block_size }
 import ./errors { Error }
 import ./geometry { Run, group_blocks }
-import ./lane { Block, Span, find_spans, first_start, max_copy_blocks }
+import ./lane { Block, Span, find_spans, first_start, max_copy_blocks, whole_spans }
 
 // Each block has its checksum, its record's span, and its own position in a copy of the record.
 pub const label_size = 10
@@ -141,20 +141,33 @@ pub fn read_records<D: Device>(place: JournalPlace, edit cache: Cache<D>) -> Lis
     read_tolerantly(edit cache, place.middle() - reach, edit bytes, edit failures, group_blocks)
 
     // One unreadable block can't pass for a power cut, since it has a twin. Two may be twins.
-    if records_in(bytes, place, may_be_torn: failures.size < 2) is some(records) { return records }
+    found = records_in(bytes, place, (even, odd) => find_spans(even, odd, failures.size < 2))
+    if found is some(records) { return records }
     if reach == place.lane_size() { fail failures.get(1) else Error.damaged }
     reach *= 4
   }
 }
 
-// Reads some blocks from around the journal's middle. Returns none if they're damaged, or if the
-// records go on beyond them.
-fn records_in(bytes: [u8], place: JournalPlace, may_be_torn: Bool) -> List<List<u8>>? {
+// Returns the records that come before the first one that's lost.
+pub fn salvage_records<D: Device>(place: JournalPlace, edit cache: Cache<D>) -> List<List<u8>> {
+  count = 2 * place.lane_size()
+  var bytes = List.filled(count * block_size, u8(0)), failures = List<Error>()
+  read_tolerantly(edit cache, place.middle() - count / 2, edit bytes, edit failures, count)
+  records_in(bytes, place, (even, odd) => some(whole_spans(even, odd))) else fail Error.damaged
+}
+
+// Reads some blocks from around the journal's middle. Returns none if `find` does, which is when
+// they're damaged, or the records go on beyond them.
+fn records_in(
+  bytes: [u8],
+  place: JournalPlace,
+  find: fn([Block], [Block]) -> List<Span>?,
+) -> List<List<u8>>? {
   blocks = bytes.chunks(block_size).list()
   lanes = [blocks[..blocks.size / 2].reversed(), blocks[blocks.size / 2..].list()]
   states = lanes.map(lane => List.filled_by(lane.size, at => state_of(lane[at], at, place)))
   var records = List<List<u8>>()
-  for number, span in try find_spans(states[0], states[1], may_be_torn) {
+  for number, span in try find(states[0], states[1]) {
     records.push(try join_payloads(lanes[number % 2], states[number % 2], span))
   }
 

@@ -49,31 +49,44 @@ pub fn find_spans(even: [Block], odd: [Block], may_be_torn: Bool) -> List<Span>?
     }
   }
 
+  found = whole_spans(even, odd)
+  number = found.size
+  slot = read_slot(lane_of(number, even, odd), start_of(number, found))
+  after = read_slot(lane_of(number + 1, even, odd), start_of(number + 1, found))
+  prove every written: List<Span> {
+    if were_written(even, odd, written) and number + 1 < written.size {
+      slot != :unwritten and after != :unwritten
+    }
+  } by {
+    a_written_record_leaves_a_trace(lane_of(number, even, odd), written[number])
+
+    // So does the record after it, in the other lane.
+    a_written_record_leaves_a_trace(lane_of(number + 1, even, odd), written[number + 1])
+  }
+
+  if is_end(slot, after, may_be_torn) { found } else { none }
+}
+
+// Finds the records up to the first that isn't whole, whatever comes after.
+pub fn whole_spans(even: [Block], odd: [Block]) -> List<Span> {
+  // It skips none, and only stops at a durable record that has lost both copies of a block.
+  claim every written: List<Span> {
+    if were_written(even, odd, written) {
+      agree(result, written)
+        and (result.size >= written.size
+          or not has_a_copy_of_each(lane_of(result.size, even, odd), written[result.size]))
+    }
+  }
+
   var found = List<Span>()
   loop {
     invariant every written: List<Span> {
       if were_written(even, odd, written) { agree(found, written) }
     }
 
-    number = found.size
-    slot = read_slot(lane_of(number, even, odd), start_of(number, found))
-    if slot is :whole(span) {
-      found.push(span)
-    } else {
-      after = read_slot(lane_of(number + 1, even, odd), start_of(number + 1, found))
-      prove every written: List<Span> {
-        if were_written(even, odd, written) and number + 1 < written.size {
-          slot != :unwritten and after != :unwritten
-        }
-      } by {
-        a_written_record_leaves_a_trace(lane_of(number, even, odd), written[number])
-
-        // So does the record after it, in the other lane.
-        a_written_record_leaves_a_trace(lane_of(number + 1, even, odd), written[number + 1])
-      }
-
-      return if is_end(slot, after, may_be_torn) { found } else { none }
-    }
+    slot = read_slot(lane_of(found.size, even, odd), start_of(found.size, found))
+    :whole(span) = slot else return found
+    found.push(span)
   }
 }
 

@@ -55,6 +55,12 @@ fn Store.read_journal(edit self, header: Header) -> List<List<u8>> {
   read_records(JournalPlace { run, generation: header.generation }, edit @cache)
 }
 
+fn Store.salvage_journal(edit self, header: Header) -> List<List<u8>> {
+  run = header.journal else return []
+  if header.version == 2 { return old_journal.salvage_records(run, edit @cache) }
+  salvage_records(JournalPlace { run, generation: header.generation }, edit @cache)
+}
+
 // Repeats the changes of a record, and returns the bytes that were given with it.
 fn Store.replay(edit self, record: [u8]) -> List<u8> {
   var input = cursor.new(record)

@@ -19,6 +19,7 @@ import ./geometry {
 import ./header { Header, Version, header_slots }
 import ./journal {
   Journal, JournalPlace, max_journal_groups, max_record_size, min_journal_groups, read_records,
+  salvage_records,
 }
 import ./old_journal
 import ./space { Owner, Space }
