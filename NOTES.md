@@ -63,6 +63,11 @@ None is open.
   apart would double each sync's time. The loss of an aligned sector or group never looks so.
 - Up to a group's worth of the journal may be unreadable, where it's clear of the records and of the
   next one's place. Unreadable blocks alone never lose a sync unreported.
+- `discard_listing` takes a listing that's garbled or that the device won't read, and refuses any
+  other with `not_damaged`. It reads every other listing, and is durable at the next sync.
+- While another folder's listing can't be read, the room of discarded files only comes back where it
+  can't be that folder's, which is nowhere if that folder is waiting. The rest comes back once that
+  listing is discarded too, or a regrouping can read it.
 - `mount_discarding_damage` says that it met damage just when `mount` would refuse the journal,
   whether its blocks are garbled or unreadable. The next sync or unmount makes the loss final, even
   if nothing has changed. Until then the disk is as it was, and `mount` still refuses it.

@@ -41,6 +41,7 @@ members of `Device`, as demo/image_file.stet does for a file.
 | `open`, `read_at`, `write_at`, `resize`, `size_of`, `close` | Work through a handle, which survives renames, links and removal. |
 | `regroup` | Bring moved files into their new folder's groups, and pack and compress what has changed. Call it when idle. |
 | `folders_to_regroup`, `regroup_folder` | Do that one folder at a time. |
+| `discard_listing` | Give up the files of a folder whose listing can't be read. Its subfolders stay, and so do files that have a name elsewhere or an open handle. |
 | `details` | Say whether a file's record is embedded, and which groups hold its data. |
 
 Calls fail with a `folderfs.Error`, whose cases are in src/errors.stet.

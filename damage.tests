@@ -2,7 +2,9 @@
 
 import random { Rng }
 import ./folderfs { Options, SimulatedDisk, mount, mount_discarding_damage }
-import ./helpers { TestVolume, damage_listing, new_volume, text, zeroed }
+import ./helpers {
+  TestVolume, damage_listing, fill_with_text, names_in, new_volume, remount, text, zeroed,
+}
 import ./src/faults { FaultyDisk }
 
 fn three_changed_folders() -> TestVolume {
@@ -27,6 +29,96 @@ test "regrouping does the other folders, and syncs, before it fails for a damage
   expect volume.folders_to_regroup() == ["/a"]
   [group] = volume.details("c/x.po").groups else panic("it's one piece")
   for item in volume.list("b") { expect volume.details("b/{item.name}").groups != [group] }
+}
+
+test "discarding a listing loses just the files that had no other name" {
+  var volume = three_changed_folders()
+  volume.make_folder("a/sub")
+  volume.write_file("a/sub/keep.po", text(550, 300))
+  volume.link("a/2.po", "b/two.po")
+  volume.rename("a/3.po", "b/three.po")
+  volume.rename("b/4.po", "a/four.po")
+  damage_listing(edit volume, "a")
+  handle = volume.open("b/two.po")
+
+  before = volume.device().traffic
+  expect volume.discard_listing("b") fails :not_damaged
+  volume.sync()
+  expect volume.list("b").size == 200 and volume.device().traffic.since(before).writes == 0
+
+  volume.discard_listing("a")
+  for _ in 0..2 {
+    expect names_in(edit volume, "a") == "sub"
+    expect volume.read_file("a/sub/keep.po") == text(550, 300)
+    expect volume.read_file("b/two.po") == text(550, 2)
+    expect volume.read_file("b/three.po") == text(550, 3)
+    expect volume.read_at(handle, 0, 999) == text(550, 2)
+    details = volume.details("b/two.po")
+    expect details.name_count == 1 and details.is_embedded
+    folderfs.expect_exact_accounts(edit volume)
+    volume.regroup()
+  }
+
+  volume.remove("a/sub/keep.po")
+  volume.remove_folder("a/sub")
+  volume.remove_folder("a")
+  remount(edit volume)
+  folderfs.expect_exact_accounts(edit volume)
+}
+
+test "a listing is discarded on a full disk, and its files' room comes back" {
+  var volume = new_volume(128, ["a", "b"])
+  size = each(700, 100_000)
+  count = fill_with_text(edit volume, "a", size)
+  damage_listing(edit volume, "a")
+  volume.discard_listing("a")
+  if each(false, true) { remount(edit volume) }
+  volume.regroup()
+  expect fill_with_text(edit volume, "b", size) >= count
+}
+
+test "an open file outlives the discarding of all its names" {
+  var volume = new_volume(folders: ["a", "b"])
+  volume.write_file("a/bat", "kaixo")
+  for path in ["a/bi", "b/hiru"] { volume.link("a/bat", path) }
+  damage_listing(edit volume, "a")
+  handle = volume.open("b/hiru")
+  volume.remove("b/hiru")
+  volume.discard_listing("a")
+  volume.regroup()
+  expect volume.list("a").is_empty() and volume.read_at(handle, 0, 9) == "kaixo"
+  volume.close(handle)
+  folderfs.expect_exact_accounts(edit volume)
+}
+
+test "a file whose last name is in another unreadable listing keeps it, and its handle" {
+  var volume = new_volume(folders: ["a", "b", "c"])
+  volume.write_file("a/bat", "kaixo")
+  for path in ["b/bi", "c/hiru"] { volume.link("a/bat", path) }
+  volume.write_file("c/lau", text(100_000, 4))
+  damage_listing(edit volume, "a")
+  unreadable = folderfs.listing_address(edit volume, "c") / folderfs.block_size
+  var worn = mount(FaultyDisk { disk: volume.abandon(), bad_blocks: [unreadable] })
+  handle = worn.open("b/bi")
+  worn.remove("b/bi")
+  worn.discard_listing("a")
+  worn.sync()
+  worn.write_at(handle, 5, "!")
+  expect worn.regroup() fails :device_failed(_)
+  expect worn.read_at(handle, 0, 9) == "kaixo!"
+
+  // The listing can be read again.
+  volume = mount(worn.device().disk)
+  expect volume.read_file("c/hiru") == "kaixo!" and volume.details("c/hiru").is_embedded
+  volume.regroup()
+  expect volume.read_file("c/lau") == text(100_000, 4)
+  folderfs.expect_exact_accounts(edit volume)
+
+  // Or it never can.
+  worn.discard_listing("c")
+  worn.regroup()
+  expect worn.list("c").is_empty() and worn.read_at(handle, 0, 9) == "kaixo!"
+  folderfs.expect_exact_accounts(edit worn)
 }
 
 // Each of some folders is given files of its own, and then some of the others'.

@@ -4,6 +4,7 @@
 pub module
 
 part crowding
+part discarding
 part files
 part folders
 part handles

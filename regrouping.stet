@@ -15,6 +15,7 @@ pub fn Volume.regroup(edit self) fails Error {
 
   @check_running()
   changed = @tree.to_regroup.keys()
+  @release_lost_files()
   problem = @gather_all()
   @sync()
   for done, folder in changed {
@@ -35,6 +36,7 @@ spec fn Volume.is_waiting_or_gathered(self, folder: FolderId) -> Bool {
 pub fn Volume.regroup_folder(edit self, path: Str) fails Error {
   folder = @find_folder(path)
   @load_whole_folder(folder)
+  @release_lost_files()
   var sweep = Sweep { stuck_with: @prepare_to_gather([folder]) }
   @gather(folder, edit sweep)
   @protect_codebook()

@@ -6,6 +6,7 @@ pub fn Tree.encode(self) -> List<u8> {
   var out = List<u8>()
   put_number(edit out, @next_id)
   put_number(edit out, @names_weight)
+  out.push(u8(Int(@has_lost_files)))
 
   // The folders go breadth first, so that no depth of nesting needs recursion.
   var waiting = Deque<FolderId>()
@@ -59,6 +60,7 @@ pub fn Tree.decode(bytes: [u8], version: Version) -> Tree {
   {
     tree.next_id = input.varint_size()
     tree.names_weight = input.varint_size()
+    tree.has_lost_files = version >= 4 and input.u8() != 0
     tree.decode_folders(edit input)
     tree.decode_shared(edit input, version)
     while not input.is_at_end() { tree.decode_changes(edit input) }

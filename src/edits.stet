@@ -34,7 +34,7 @@ fn Tree.note_shared_edit(edit self, id: FileId) {
   if not @edits.has_others { @edits.shared.add(id) }
 }
 
-fn Tree.mark_to_regroup(edit self, folder: FolderId) {
+pub fn Tree.mark_to_regroup(edit self, folder: FolderId) {
   if @to_regroup.add(folder) { @edits.to_regroup.push(folder) }
 }
 

@@ -12,6 +12,7 @@ pub type Error =
   | no_space
   | not_formatted
   | damaged
+  | not_damaged
   | device_failed(Text)
   | stopped
 
@@ -29,6 +30,7 @@ Error is Shown {
       :no_space => "the disk is full"
       :not_formatted => "the disk has no volume of this kind"
       :damaged => "the disk returned damaged data"
+      :not_damaged => "the folder's listing can be read, so it isn't discarded"
       :device_failed(message) => "the device failed: {message}"
       :stopped => "a write to the device failed earlier, so the volume has to be mounted again"
     }

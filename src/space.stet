@@ -295,6 +295,17 @@ pub fn Space.release(edit self, extent: Extent) {
   @free_if_empty(extent.group)
 }
 
+// Releases whatever a group holds besides some pieces, given as their blocks. Returns whether there
+// was anything.
+pub fn Space.release_all_but(edit self, number: Size, pieces: [u64]) -> Bool {
+  var kept = Group { owner: @groups[number].owner, pinned: @groups[number].pinned }
+  for blocks in pieces { kept.add_user(blocks) }
+  if kept == @groups[number] { return false }
+  @groups[number] = kept
+  @free_if_empty(number)
+  true
+}
+
 // Releases all of an extent but its first blocks.
 pub fn Space.shrink(edit self, extent: Extent, kept: Extent) {
   require kept.group == extent.group, kept.mask() & ~extent.mask() == 0

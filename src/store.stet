@@ -264,6 +264,30 @@ pub fn Store.release(edit self, contents: Contents) {
   }
 }
 
+// Releases all that's stored, apart from some pieces, the store's own, and whatever is in the
+// groups of `spared` owners. Returns the owners of the groups that held anything else.
+pub fn Store.release_all_but(edit self, pieces: [Piece], spared: Set<Owner>) -> Set<Owner> {
+  var kept = Map<Size, List<u64>>(), owners = Set<Owner>()
+  own = @catalog_levels + [@saved_codebook, @spare_codebook]
+  for piece in own.flat_map(contents => contents.pieces) + pieces {
+    kept.get_or_insert(piece.group(), []).push(piece.extent().mask())
+  }
+
+  if @journal_run is some(run) {
+    for group in run.first..run.first + run.count { kept[group] = [whole_group(group).mask()] }
+  }
+
+  for group in @space.groups.keys() {
+    owner = @space.groups[group].owner
+    if not spared.has(owner) and @space.release_all_but(group, kept.get(group) else []) {
+      @note_release(group)
+      owners.add(owner)
+    }
+  }
+
+  owners
+}
+
 fn Store.release_piece(edit self, piece: Piece) { @release_extent(piece.extent()) }
 
 fn Store.release_extent(edit self, extent: Extent) {

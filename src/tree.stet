@@ -1,6 +1,6 @@
 // A volume's names and records, as they're held in memory. Nothing here reaches the device.
 
-part catalog, copies, edits, open_files, parts, records, soundness, proofs/tree
+part catalog, copies, edits, open_files, parts, records, salvage, soundness, proofs/tree
 
 import clock { random_id }
 import cursor { Cursor }
@@ -57,6 +57,9 @@ pub type Tree {
 
   // The sum of `name_weight` over every name on the volume.
   names_weight: Int = 0,
+
+  // Whether the files of a discarded listing may still count in that, and in the table of groups.
+  pub readonly has_lost_files: Bool = false,
 }
 
 pub fn Tree.new() -> Tree {
