@@ -350,3 +350,8 @@ pub fn codebook_sectors<D: Device>(volume: Volume<D>) -> List<Size> {
 pub fn has_spare_codebook<D: Device>(volume: Volume<D>) -> Bool {
   not volume.store.spare_codebook.pieces.is_empty()
 }
+
+pub fn has_saved_listing<D: Device>(edit volume: Volume<D>, path: Str) -> Bool fails Error {
+  folder = volume.find_folder(path)
+  not volume.tree.folders[folder].saved_listing.pieces.is_empty()
+}

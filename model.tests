@@ -89,6 +89,11 @@ pub fn Model.apply(edit self, step: Step) fails Error {
   }
 }
 
+// Removes the names of the files that are directly in a folder.
+pub fn Model.discard_listing(edit self, folder: Str) {
+  @paths.retain((path, node) => node == :folder or parent_of(path) != folder)
+}
+
 fn Model.add(edit self, path: Str, node: Node) {
   if @find(path) is not none { fail Error.already_exists }
   @paths[path] = node

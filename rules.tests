@@ -529,3 +529,88 @@ test "after any damage to the journal, a discarding mount and a power cut leave 
   expect (after == expected and not (has_synced and is_still_damaged))
     or (after == kept.snapshot() and not has_synced)
 }
+
+// Flips a bit in some folders' listings, and returns the disk and those folders.
+fn with_damaged_listings(
+  edit rng: random.Rng,
+  disk: SimulatedDisk,
+  state: Model,
+) -> (SimulatedDisk, List<Text>) {
+  var volume = mount(disk), image = copy disk.image, damaged = List<Text>()
+  for path, node in state.paths {
+    if node == :folder and folderfs.has_saved_listing(edit volume, path) and rng.below(2) == 0 {
+      image[folderfs.listing_address(edit volume, path)] ^= 1
+      damaged.push(path)
+    }
+  }
+
+  rng.shuffle(edit damaged)
+  (SimulatedDisk.of_image(image), damaged)
+}
+
+test "discarding damaged listings harms nothing else and frees all their room, on any disk" (
+  seed: u64,
+) {
+  var rng = random.new(seed)
+  (whole, state) = used_disk(edit rng, 24 + rng.below(60), compresses: each(false, true))
+  (disk, damaged) = with_damaged_listings(edit rng, whole, state)
+  var run = Run { volume: mount(disk, small_cache), model: state }
+  for path, node in state.paths {
+    if damaged.has(path) { continue }
+    if node == :folder {
+      expect run.volume.discard_listing(path) fails :not_damaged
+    } else if not damaged.has(parent_of(path)) and rng.below(2) == 0 {
+      run.take_step(:open(path))
+      if rng.below(2) == 0 {
+        run.volume.remove(path) catch :damaged { continue }
+        run.model.apply(:remove(path))
+      }
+    }
+  }
+
+  for folder in damaged {
+    run.volume.discard_listing(folder)
+    run.model.discard_listing(folder)
+    if rng.below(2) == 0 {
+      run.volume.regroup() catch :damaged | :no_space {}
+    }
+
+    for handle in 0..run.handles.size {
+      run.take_step(:write_at(handle, rng.below(600), rng.below(600), 1)) catch :no_space {}
+    }
+  }
+
+  run.expect_records_and_handles()
+  expect snapshot_of(edit run.volume) == run.model.snapshot()
+  folderfs.expect_exact_accounts(edit run.volume)
+  run.take_step(:regroup) catch :no_space { return }
+  run.expect_one_folder_in_each_group()
+}
+
+test "a power cut leaves a listing discarded or as it was, and harms no other" (seed: u64) {
+  var rng = random.new(seed)
+  var (whole, state) = used_disk(edit rng, 60 + rng.below(40), compresses: each(false, true))
+  (disk, damaged) = with_damaged_listings(edit rng, whole, state)
+  first = damaged.first() else return
+  var cut = mount(FaultyDisk { disk, steps_left: rng.below(24) }, small_cache)
+  cut.discard_listing(first)
+  cut.regroup() catch :damaged | :no_space | :device_failed(_) {}
+
+  // Each listing that's still the damaged one is mended, so that any harm to its files shows.
+  var image = copy cut.abandon().after_power_cut(seed).image
+  var recovered = mount(SimulatedDisk.of_image(image))
+  for folder in damaged {
+    if recovered.list(folder) fails :damaged {
+      image[folderfs.listing_address(edit recovered, folder)] ^= 1
+    } else {
+      expect folder == first
+      state.discard_listing(folder)
+    }
+  }
+
+  var run = Run { volume: mount(SimulatedDisk.of_image(image)), model: state }
+  run.take_step(:regroup) catch :no_space {}
+  expect snapshot_of(edit run.volume) == state.snapshot()
+  run.expect_records_and_handles()
+  folderfs.expect_exact_accounts(edit run.volume)
+}
