@@ -5,9 +5,6 @@ part of folderfs
 // Leaves a folder with no files, if its listing is damaged or unreadable. Its subfolders stay, and
 // so does any file that has a name elsewhere or an open handle. It needs no room.
 pub fn Volume.discard_listing(edit self, path: Str) fails Error {
-  // A listing that has been read is never discarded.
-  claim before Tree.salvage_listing(tree, folder) { not tree.listings.has(folder) }
-
   folder = @find_folder(path)
   @load_listing(folder) catch _ {}
   if @tree.listings.has(folder) { fail Error.not_damaged }

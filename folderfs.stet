@@ -104,8 +104,6 @@ pub fn format<D: Device>(take disk: D, options: Options = Options {}) -> Volume<
 // Opens the volume that's on a device, without writing to it.
 pub fn mount<D: Device>(take disk: D, options: Options = Options {}) -> Volume<D> fails Error
     uses Random {
-  claim before Store.load(discards: is_asked) { not is_asked }
-
   var (volume, _) = load(disk, options, discards: false)
   volume
 }

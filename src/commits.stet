@@ -15,7 +15,7 @@ pub data Loaded { version: Version, committed: List<u8>, logged: List<List<u8>>,
 // Mounts the last commit, and replays its journal. If that's damaged, it fails, unless it
 // `discards` the records from the damage on.
 pub fn Store.load(edit self, discards: Bool = false) -> Loaded {
-  claim if not discards { Store.salvage_journal never called }
+  claim if succeeds and result.met_damage { discards }
 
   header = @read_newest_header()
   @generation = header.generation

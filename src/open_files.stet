@@ -8,6 +8,7 @@ pub type Handle { file: FileId, serial: Int }
 type OpenFile { location: Location, serials: Set<Int> = Set() }
 
 pub fn Tree.open(edit self, location: Location) -> Handle {
+  require not @is_carried(location)
   claim @follows(old self)
   claim if (old self).is_sound() {
     @record_of(result) is some(record) and record == (old self).record_at(location)

@@ -26,7 +26,7 @@ fn Tree.shared_id(self, place: Place) -> FileId? {
 pub fn Tree.with_record<R: Owned, E>(self, location: Location, use: fn(Record) -> R fails E) -> R
     fails E {
   match location {
-    :embedded(place) if not @listings.has(place.folder) => use(@carried_record(place))
+    :embedded(place) if @is_carried(location) => use(@carried_record(place))
     :embedded(place) =>
       @listings[place.folder].with_entry(place.name, entry => use(embedded_record(entry)))
     :shared(id) => use(@shared[id].record)
@@ -99,7 +99,7 @@ pub fn Tree.edit_contents<E>(edit self, location: Location, change: fn(edit Cont
   claim if location is :shared(id) and @shared.get(id) is some(file) { file.copies.is_empty() }
 
   if location is :shared(id) { @outdate_copies(id) }
-  if location is :embedded(place) and not @listings.has(place.folder) {
+  if location is :embedded(place) and @is_carried(location) {
     @note_other_edit()
     return change(edit @carried_record(place).contents)
   }

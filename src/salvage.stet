@@ -5,7 +5,9 @@ part of tree
 // Loads a folder's listing from just what the catalog has: its latest changes, and its names in the
 // shared table. Its other files are lost.
 pub fn Tree.salvage_listing(edit self, folder: FolderId) {
-  claim if not (old @listings).has(folder) { @keeps_handles(old self) }
+  // A listing that has been read is never given up.
+  proved require not @listings.has(folder)
+  claim @keeps_handles(old self)
 
   for id in @shared.keys() {
     for place in @shared[id].names.filter(name => name.folder == folder) {
@@ -28,6 +30,10 @@ pub fn Tree.leave_to_unread_listing(edit self, place: Place) {
   :last_name(last, record) = file.without_name(place) else panic("the file had two names")
   @note_move(id, :embedded(last))
   @carry(last, :embedded(record))
+}
+
+fn Tree.is_carried(self, location: Location) -> Bool {
+  location is :embedded(place) and not @listings.has(place.folder)
 }
 
 fn Tree.carried_record(self, place: Place) -> edit Record {
