@@ -46,3 +46,14 @@ test "half of a folder is regrouped into another, on a disk that's nearly full" 
 
   expect fill_with_text(edit volume, "/", 700) >= 400
 }
+
+test "a folder that fills a third of the disk is regrouped into another in one pass" {
+  var volume = new_volume(256, ["a", "b"])
+  for number in 0..640 { volume.write_file("a/{number}.po", text(4096, number)) }
+  for number in 0..640 { volume.rename("a/{number}.po", "b/{number}.po") }
+  forgo_codebook(edit volume)
+  volume.sync()
+  before = volume.device().traffic
+  volume.regroup()
+  expect volume.device().traffic.since(before).blocks_written < 640 * 9
+}

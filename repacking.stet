@@ -33,11 +33,14 @@ fn groups_for(moves: [Move]) -> Size {
 }
 
 // The groups that regrouping some folders may take before it gives any back. Their strays need new
-// ones, and may keep their old ones in use after those groups' own folders have been rewritten.
+// ones. So does all that lies beside them, since those groups may stay in use after their owners
+// have been rewritten, and so does the rest of any one of those owners.
 fn Volume.groups_to_regroup(self, folders: [FolderId]) -> Size {
   strays = @strays_in(folders)
-  rewritten = @hosts_of(strays).map(host => @store.space.holding_size(host)).max() else 0
-  groups_for(strays) + groups_left_by(strays).size + rewritten
+  mixed = groups_left_by(strays)
+  beside = mixed.size - strays.sum(each => Int(each.what.piece.stored)) / group_size
+  rests = @hosts_of(strays).map(host => @store.space.groups_of(host).count(at => not mixed.has(at)))
+  groups_for(strays) + beside + (rests.max() else 0)
 }
 
 // Brings home the strays of as many folders as there's room for, and returns whether that was all
