@@ -57,3 +57,24 @@ test "a folder that fills a third of the disk is regrouped into another in one p
   volume.regroup()
   expect volume.device().traffic.since(before).blocks_written < 640 * 9
 }
+
+// Each group has a larger file and a smaller, so parting them would take half as many again.
+test "files that only fit beside another folder's cost no room, and hold up no other folder" {
+  var volume = new_volume(120, ["0", "1", "2", "3", "4", "5", "b", "c", "d"])
+  for number in 0..60 {
+    volume.write_file("{number / 10}/{number}.po", text(17 << 10, number))
+    volume.write_file("{number / 10}/moved.po", text(14 << 10, number))
+    volume.rename("{number / 10}/moved.po", "b/{number}.po")
+  }
+
+  for path in ["c/bat.po", "c/bi.po", "d/hiru.po"] { volume.write_file(path, "kaixo") }
+  volume.rename("c/bi.po", "d/bi.po")
+  volume.sync()
+  var before = mount(copy volume.device())
+  room = fill_with_text(edit before, "/", group_size)
+  expect room > 12
+  expect volume.regroup() fails :no_space
+  volume = mount(volume.abandon())
+  expect volume.folders_to_regroup() == ["/b"]
+  expect fill_with_text(edit volume, "/", group_size) >= room - 4
+}

@@ -77,6 +77,17 @@ test "a listing is discarded on a full disk, and its files' room comes back" {
   expect fill_with_text(edit volume, "b", size) >= count
 }
 
+test "discarded files give back the room that they had among another folder's" {
+  var volume = new_volume(128, ["a", "b"])
+  for number in 0..2400 { volume.write_file("a/{number}.po", text(700, number)) }
+  for number in 0..2400 by 2 { volume.rename("a/{number}.po", "b/{number}.po") }
+  damage_listing(edit volume, "b")
+  expect volume.regroup() fails :damaged
+  volume.discard_listing("b")
+  volume.regroup()
+  expect fill_with_text(edit volume, "b", 700) >= 1200 + 400
+}
+
 test "an open file outlives the discarding of all its names" {
   var volume = new_volume(folders: ["a", "b"])
   volume.write_file("a/bat", "kaixo")

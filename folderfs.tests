@@ -191,6 +191,10 @@ pub fn expect_exact_accounts<D: Device>(edit volume: Volume<D>) fails Error {
   for id, folder in copy volume.tree.folders {
     volume.load_listing(id)
     pieces.extend(folder.saved_listing.pieces)
+    for piece in folder.saved_listing.pieces {
+      expect volume.tree.to_regroup.has(id) or not volume.store.is_stray(piece, :folder(id))
+    }
+
     weight += folder_weight
     for name, _ in folder.subfolders { weight += name_weight(name) }
     for each in volume.tree.listings[id].entries() {

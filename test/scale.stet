@@ -13,6 +13,12 @@ fn main() {
   many_folders(edit volume, 2000)
   volume = folderfs.format(volume.abandon())
   large_file(edit volume, 64 << 20)
+  volume = folderfs.format(SimulatedDisk.new(64 << 20))
+  full_disk(edit volume, 9599)
+  volume = folderfs.format(volume.abandon())
+  full_disk(edit volume, 700)
+  volume = folderfs.format(volume.abandon())
+  damaged_folder(edit volume, 50_000)
 }
 
 fn message(number: Int) -> Text { "msgid \"Message {number}\"\nmsgstr \"{number}. mezua\"\n" }
@@ -83,6 +89,36 @@ fn large_file(edit volume: Disk, size: Size) {
 
   reads = measure(edit volume, "search", (edit cold) => verify(cold.search("/", "kaixo").size == 1))
   verify(reads <= 1 + size / (8 << 20))
+}
+
+fn full_disk(edit volume: Disk, size: Size) {
+  Console.print("A full disk of {size}-byte files, moved to 9 folders")
+  for folder in 0..9 { volume.make_folder("{folder}") }
+  volume.write_file("spare", List.filled((4 + 9) * folderfs.group_size, u8(0)))
+  var count = 0, bytes = List.filled(size, u8('a'))
+  loop {
+    volume.write_file("0/{count}", bytes) catch :no_space { break }
+    count += 1
+  }
+
+  volume.remove("spare")
+  for number in 0..count { volume.rename("0/{number}", "{number % 9}/{number}") }
+  _ = measure(edit volume, "regroup", (edit cold) => cold.regroup())
+  verify(List.filled_by(9, folder => volume.search("{folder}", bytes).size).sum() == count)
+}
+
+fn damaged_folder(edit volume: Disk, count: Int) {
+  Console.print("{count} files in a damaged folder, of which a tenth are linked")
+  for folder in ["eu", "es"] { volume.make_folder(folder) }
+  for number in 0..count { volume.write_file("eu/{number}.po", message(number)) }
+  for number in 0..count by 10 { volume.link("eu/{number}.po", "es/{number}") }
+  volume.sync()
+  var image = copy volume.device().image
+  image[image.find_bytes("12345.po") else panic("the listing was saved")] = 0
+  volume = folderfs.mount(SimulatedDisk.of_image(image))
+  _ = measure(edit volume, "discard", (edit cold) => cold.discard_listing("eu"))
+  _ = measure(edit volume, "regroup", (edit cold) => cold.regroup())
+  verify(volume.list("eu").is_empty() and volume.search("es", "0. mezua").size == count / 10)
 }
 
 // Does some work on a fresh mount and syncs it. Returns the number of read requests.
