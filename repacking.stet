@@ -205,7 +205,7 @@ fn Volume.move_parts(edit self, moves: [Move], empties_groups: Bool = false) -> 
     }
 
     rest = rest[count..]
-    if empties_groups or not rest.is_empty() { @commit(parks_listings: true) }
+    if empties_groups or not rest.is_empty() { @commit(parks_listings: empties_groups) }
   }
 
   problem
