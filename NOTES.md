@@ -13,14 +13,12 @@ None is open.
 6. After a power cut I find all that I synced, and no call is half done.
 7. A call that's refused changes nothing, and I can always remove files from a full disk and sync.
 8. Regrouping only gives `no_space` if my files wouldn't fit in their own folders with 4 groups to
-   spare, and then it costs me no more room than that.
+   spare, and then it costs me no more room than that. README.md says how they're counted.
 9. One bad sector in the codebook loses no file.
 10. Only a call that says it discards gives up my data, and it harms nothing else, even through a
     power cut.
 
 ## Other rules
-- If a mount finds a copy of the codebook damaged, unreadable or missing, the next regrouping that
-  has room for it makes another, even if no folder is waiting.
 - A file that has names in several folders is kept with its oldest remaining name. If it fits in one
   piece, regrouping gives each of its other folders a copy, which only searches and scans read.
 - A file is small if it's under 96 KiB. A larger one has whole groups to itself, and only its last
@@ -72,6 +70,8 @@ None is open.
   whether its blocks are garbled or unreadable. The next sync or unmount makes the loss final, even
   if nothing has changed. Until then the disk is as it was, and `mount` still refuses it.
 - The journal of a version 2 volume is read as it was then, so damage can cut it short unreported.
+- If a mount finds a copy of the codebook damaged, unreadable or missing, the next regrouping that
+  has room for it makes another, even if no folder is waiting.
 - If a mount finds the two headers unequal, or can't read one, the first write, sync or unmount
   rewrites that one, even if nothing has changed. `abandon` never writes.
 - After a failed write or flush, calls fail with `stopped` until the volume is abandoned and mounted

@@ -75,12 +75,12 @@ request and transfers 25 MB a second. The times include the processor's 10 s.
 | Part of the month | Requests | Time |
 |-|-|-|
 | Fill the volume and regroup it | 131 | 13.2 s |
-| Mount it, 30 times | 120 | 1.6 s |
+| Mount it, 30 times | 120 | 1.8 s |
 | List and search 200 folders, 30 times | 481 | 26.7 s |
 | Search a large folder again, 1,500 times | 0 | 3.0 s |
 | Read, save and sync a file, 9,000 times | 9,241 | 96.3 s |
 | Move, link, remove, regroup and unmount, 30 times | 618 | 16.9 s |
-| **All** | **10,591** | **157.7 s** |
+| **All** | **10,591** | **157.9 s** |
 
 It takes about 30 MiB of memory beside the disk's image, of which the default cache is 16 MiB.
 Before tuning, it took 1,621 s and 47 MiB. Its made-up text shrinks to a fifth, and then just fits
@@ -109,17 +109,23 @@ commit to give the journal up.
 - A commit rewrites the catalog whole, and each listing of which over an eighth has changed. Loaded
   listings stay in memory.
 - Regrouping only gives `no_space` if the files wouldn't fit in their own folders with **4 groups**
-  (128 KiB) to spare, and then it costs at most that much room. Files count as they're stored, beside
-  the reserve and the codebook. No piece is split between groups, and regrouping doesn't search for
-  the best order, so files of 9 to 20 KB can need a few percent more than a luckier order would.
+  (128 KiB) to spare, and then it costs at most that much room. Files count as they're stored,
+  beside the reserve and the codebook. No piece is split between groups, and regrouping doesn't
+  search for the best order, so files of 9 to 20 KB can need a few percent more than a luckier order
+  would.
 - A folder is only packed and compressed whole if the disk has room for a second copy of it.
 - Two jobs take time that grows with the square of their size. Writing 40,000 files of 17 KB to one
   folder takes the processor 7 s, and removing 40,000 names of one file takes 2 s.
 - A handle is only good for the mount that gave it out. Any other refuses it with `closed_handle`,
   but for a chance of one in 2^62 for each handle that it has open.
-- Damage is reported, but not repaired. A bad block loses each file that's in it, which after
-  regrouping can be several. A damaged listing loses its folder's files, and a damaged catalog loses
-  the volume, as does damage to both copies of the codebook. So can two bad blocks in the journal, if the volume wasn't unmounted.
+- Damage is reported, but only a header or a copy of the codebook is repaired. A bad block loses
+  each file that's in it, which after regrouping can be several. A damaged listing loses its
+  folder's files, and `discard_listing` makes the folder usable again. If the volume wasn't
+  unmounted, two bad blocks in the journal can lose the syncs from there on, and only
+  `mount_discarding_damage` then mounts it. A damaged catalog loses the volume, and so does damage
+  to both copies of the codebook.
+- A `regroup` that fails for damage has still done the other folders, and taken the room for that.
+  Groups that the damaged folder has files in only come free once it's discarded.
 - If a volume wasn't unmounted, damage that's just what a power cut could have done to the last
   sync loses that sync unreported. NOTES.md says when.
 - **`not_formatted` can mean a damaged volume.** Both headers are in the first 32 KiB, and a disk
@@ -134,7 +140,9 @@ The proofs are about calls that return or fail. A guard or a check below may pan
 ### The spec's three rules
 The first two are proved of every call on a `Volume`, in any order, on one condition: what's read
 from the disk at a mount, or when a listing is loaded, agrees with the rest. That saving and loading
-keep it so is only tested.
+keep it so is only tested, as is that a discarded listing's known names agree with the rest. So are
+both rules, until the next mount, once a discard has left a file's only name in another folder that
+can't be read.
 
 - **A record is embedded exactly when it has one name.** Proved, of the listings that are loaded and
   the names in the shared table. Each name in the table leads to its row, each name that leads to a
@@ -142,7 +150,8 @@ keep it so is only tested.
 - **Open handles keep working.** Proved: an open handle leads to the same record as each of its
   file's names, and `size_of` answers from it. Only `close` closes a handle, and no call but a
   write, a resize, a close or regrouping changes its record. That the right bytes are then read and
-  written, and that regrouping keeps a file's bytes, is only tested.
+  written, that regrouping keeps a file's bytes, and that another mount's handles are refused, is
+  only tested.
 - **A group holds data for only one folder once regrouping finishes.** This is checked on every
   call, and the check is proved to miss no file. So when `regroup` succeeds, no folder is waiting,
   and each one that was has its files in its own groups, or in groups set aside for single pieces.
@@ -155,13 +164,15 @@ keep it so is only tested.
   names that it's given, and a write changes no other file's record. A removal or a close only frees
   data that no name and no handle leads to. Merging a listing's changes doesn't alter what any name
   leads to. Looking up paths, and when a call is refused, are only tested.
-- **Room.** A newly written piece, and each that regrouping packs, is inside one group of its owner
-  and overlaps nothing that's marked as in use or as kept for the last commit. A packed piece only
-  shares a block with the one packed just before it. A group doesn't change owners without first
-  being free, though replaying the journal is left out of that. A commit marks just the blocks in
-  use as kept, and nothing done after a mount unmarks one before the next commit. That the right
-  blocks are marked as in use, that a commit is durable before the marks change, that regrouping
-  gives back the room of removed files, and that the bytes reach the disk, is only tested.
+- **Room.** A newly written piece, and each that regrouping packs on a roomy disk, is inside one
+  group of its owner and overlaps nothing that's marked as in use or as kept for the last commit.
+  Such a packed piece only shares a block with the one packed just before it. When room is short,
+  that moved pieces go in free blocks is checked on every call. A group doesn't change owners
+  without first being free, though replaying the journal is left out of that. A commit marks just
+  the blocks in use as kept, and nothing done after a mount unmarks one before the next commit. That
+  the right blocks are marked as in use, that a commit is durable before the marks change, that
+  regrouping gives back the room of removed files, when it runs out of room and what that costs, and
+  that the bytes reach the disk, is only tested.
 - **The journal.** Adding a record never writes over an earlier one, or outside the journal. However
   many blocks are garbled, the reader either refuses the journal or finds every durable record but
   perhaps the last. Of any one record: one bad block is harmless; an aligned stretch of them, from
@@ -169,8 +180,12 @@ keep it so is only tested.
   damage. These take it that a checksum tells a garbled block from a whole one. A record's bytes,
   replaying them, and that a sound journal as a whole is accepted, are only tested. An
   unmount leaves the volume with no journal. That the saved header says so is only tested.
+- **Discarding.** A listing that has been loaded is never discarded. The discarding mount's reader
+  skips no record, and only stops at a durable one that has lost both copies of a block. Which files
+  and blocks a discard gives up, and that the loss is final, is only tested.
 - **The codebook.** Every token has a code that names just that token. Expanding any bytes at all
   ends without a panic. That compressing and expanding give the same bytes is checked on every call.
+  That either copy is enough is only tested.
 - **Copies of linked files.** A change to a file's contents leaves it with no copies, so none is
   stale. That a new copy has the file's bytes is only tested.
 
@@ -181,7 +196,11 @@ All the rules in NOTES.md are tested.
 - requests.tests draws histories of saves, moves, links and removals of files up to 32 KiB. After
   each regrouping, every folder has to be listed or searched in one request. Folders that grew in
   any order, on a disk up to 70% full, may take three. Other request counts are tested on examples.
-- The month's answers are compared with those from before tuning, and volumes of versions 1 and 2
+- room.tests draws nearly full disks. Regrouping has to finish if a new volume holds the same files
+  with 4 groups to spare, and may cost no more than those if it doesn't finish.
+- damage.tests and rules.tests damage listings, the journal and the codebook, and then regroup or
+  discard, also with open handles and power cuts.
+- The month's answers are compared with those from before tuning, and volumes of versions 1 to 3
   are read and changed.
 
 ### Checked at run time

@@ -52,7 +52,8 @@ pub unique type Volume<D: Device> {
   ahead: ReadAhead = ReadAhead {},
 
   // Whether the tree was sound each time that a part of it had just been read from the disk. It's
-  // only set by `mount` and `load_listing`. That what's saved is read back the same is only tested.
+  // only set by a mount, `load_listing` and `discard_listing`. That what's saved is read back the
+  // same is only tested.
   has_read_well: ProofOnly<Bool> = proof_only(true),
 }
   // After every call, a record is embedded exactly when it has one name, and each open handle leads
