@@ -164,15 +164,15 @@ can't be read.
   names that it's given, and a write changes no other file's record. A removal or a close only frees
   data that no name and no handle leads to. Merging a listing's changes doesn't alter what any name
   leads to. Looking up paths, and when a call is refused, are only tested.
-- **Room.** A newly written piece, and each that regrouping packs on a roomy disk, is inside one
-  group of its owner and overlaps nothing that's marked as in use or as kept for the last commit.
-  Such a packed piece only shares a block with the one packed just before it. When room is short,
-  that moved pieces go in free blocks is checked on every call. A group doesn't change owners
-  without first being free, though replaying the journal is left out of that. A commit marks just
-  the blocks in use as kept, and nothing done after a mount unmarks one before the next commit. That
-  the right blocks are marked as in use, that a commit is durable before the marks change, that
-  regrouping gives back the room of removed files, when it runs out of room and what that costs, and
-  that the bytes reach the disk, is only tested.
+- **Room.** A newly written piece, and each that regrouping packs when it has room to rewrite or
+  extend a folder, is inside one group of its owner and overlaps nothing that's marked as in use or
+  as kept for the last commit. Such a packed piece only shares a block with the one packed just
+  before it. That any other moved piece goes in free blocks is checked on every call. A group
+  doesn't change owners without first being free, though replaying the journal is left out of that.
+  A commit marks just the blocks in use as kept, and nothing done after a mount unmarks one before
+  the next commit. That the right blocks are marked as in use, that a commit is durable before the
+  marks change, that regrouping gives back the room of removed files, when it runs out of room and
+  what that costs, and that the bytes reach the disk, is only tested.
 - **The journal.** Adding a record never writes over an earlier one, or outside the journal. However
   many blocks are garbled, the reader either refuses the journal or finds every durable record but
   perhaps the last. Of any one record: one bad block is harmless; an aligned stretch of them, from
@@ -180,9 +180,10 @@ can't be read.
   damage. These take it that a checksum tells a garbled block from a whole one. A record's bytes,
   replaying them, and that a sound journal as a whole is accepted, are only tested. An
   unmount leaves the volume with no journal. That the saved header says so is only tested.
-- **Discarding.** A listing that has been loaded is never discarded. The discarding mount's reader
-  skips no record, and only stops at a durable one that has lost both copies of a block. Which files
-  and blocks a discard gives up, and that the loss is final, is only tested.
+- **Discarding.** A listing that has been loaded is never discarded. In a journal of version 3 or
+  later, the discarding mount's reader skips no record, and only stops at a durable one that has
+  lost both copies of a block. Which files and blocks a discard gives up, and that the loss is
+  final, is only tested.
 - **The codebook.** Every token has a code that names just that token. Expanding any bytes at all
   ends without a panic. That compressing and expanding give the same bytes is checked on every call.
   That either copy is enough is only tested.
