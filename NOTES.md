@@ -9,7 +9,8 @@ None is open.
 3. A file's record is embedded exactly when the file has one name.
 4. My open handle keeps working when a rename or a new link moves the record. It only ever reaches
    the file that I opened with it, and any other mount or volume refuses it with `closed_handle`.
-5. Listing a folder with sizes, or searching all of it, takes very few device requests.
+5. Listing a folder with sizes, or searching all of it, takes very few device requests. So does
+   searching a tree, in whatever order its folders were made.
 6. After a power cut I find all that I synced, and no call is half done.
 7. A call that's refused changes nothing, and I can always remove files from a full disk and sync.
 8. Regrouping only gives `no_space` if my files wouldn't fit in their own folders with 4 groups to
@@ -17,6 +18,11 @@ None is open.
 9. One bad sector in the codebook loses no file.
 10. Only a call that says it discards gives up my data, and it harms nothing else, even through a
     power cut.
+11. With no limit, every file that I asked `search_tree` to search gives exactly its matching lines,
+    or it or its folder is listed as skipped. Nothing is missed silently.
+12. On a healthy disk its answer depends only on names and contents, never on regrouping, the cache
+    or a remount.
+13. Searching never writes to the disk, and never gives up damaged data.
 
 ## Other rules
 - A file that has names in several folders is kept with its oldest remaining name. If it fits in one
@@ -26,7 +32,14 @@ None is open.
 - Folders have no embedded records. Their tree is read at the mount, so a path costs no requests.
 - Regrouping only happens when the program asks for it. Nothing runs in the background.
 - Paths start at the root, and extra slashes are ignored. `.` and `..` are refused. Names have no
-  length limit. Names and searches compare bytes, so case and Unicode form matter.
+  length limit. Names and searches compare bytes, so Unicode form matters, and so does case unless
+  `search_tree` is asked for any case.
+- A phrase is bytes. One that isn't UTF-8 matches just those bytes, and in any case matches nothing.
+- A CR at the very end of a file is part of its last line, since no LF follows it.
+- `search_tree` reads a linked file from its folder's copy, or else from the file itself. If neither
+  can be read it skips that name, even if another folder has a sound copy.
+- A folder whose listing can't be read is skipped whatever the name ending, since its names aren't
+  known.
 - A renamed file replaces a file at its new name, even if that's another of its own names. A renamed
   folder replaces nothing. Folders can't be linked.
 - `write_file` changes the file that's there, so its other names and its handles see the change.
