@@ -7,6 +7,7 @@ pub type Error =
   | is_a_folder
   | not_empty
   | invalid_path
+  | invalid_phrase
   | inside_itself
   | closed_handle
   | no_space
@@ -25,6 +26,7 @@ Error is Shown {
       :is_a_folder => "a folder is where a file was expected"
       :not_empty => "the folder isn't empty"
       :invalid_path => "the path has . or .. in it, or is the root where a name is needed"
+      :invalid_phrase => "the phrase is empty, or has a CR or an LF in it"
       :inside_itself => "a folder can't be moved into itself"
       :closed_handle => "the handle isn't open"
       :no_space => "the disk is full"
