@@ -40,3 +40,28 @@ pub fn draw_line(edit rng: Rng, count: Size) -> List<u8> {
 
   line
 }
+
+// Returns each matching line's number and bytes, and its first match.
+pub fn matching_lines(file: [u8], phrase: [u8], any_case: Bool) -> List<(Int, List<u8>, Int, Int)> {
+  var found = List<(Int, List<u8>, Int, Int)>()
+  plain = file.replace("\r\n", "\n")
+  for index, line in plain.split('\n').list() {
+    if first_match(line, phrase, any_case) is some((start, end)) {
+      found.push((index + 1, line, start, end))
+    }
+  }
+
+  found
+}
+
+const line_endings: [Str; 6] = ["\n", "\n", "\r\n", "\r\r\n", "\r", ""]
+
+pub fn draw_lines(edit rng: Rng, count: Size) -> List<u8> {
+  var file = List<u8>()
+  for _ in 0..count {
+    file.extend(draw_line(edit rng, rng.below(12)))
+    file.extend(line_endings[rng.below(6)])
+  }
+
+  file
+}
