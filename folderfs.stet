@@ -15,18 +15,23 @@ part regrouping
 part repacking
 part sampling
 part scanning
+part searching
 
 import ./src/cache { BlockSet, add_extent, count_blocks, long_request, max_gap, time_between }
 import ./src/codebook { max_codebook_size }
 import ./src/contents { Contents, Piece, block_count, max_address_size, piece_count }
 import ./src/device
 import ./src/errors
+import ./src/findings { Collector }
 import ./src/geometry { Run, group_blocks }
 import ./src/layout { Layout }
+import ./src/line_finder { LineFinder }
+import ./src/phrase { Phrase }
 import ./src/space { FolderId, Owner }
 import ./src/store { Loaded, Packer, Store, blocks_in }
 import ./src/tree {
-  Location, Part, Place, Tree, changes_weight, folder_weight, name_weight, root, row_weight,
+  Location, NamedFile, Part, Place, Tree, changes_weight, folder_weight, name_weight, root,
+  row_weight,
 }
 
 pub type Capacity = cache.Capacity

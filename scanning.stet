@@ -47,16 +47,28 @@ fn Volume.each_piece_in<D: Device, E>(
   for file in files { pieces.extend(file.contents.pieces) }
 
   for file in files {
-    end = next + file.contents.pieces.size
-    if next == end { visit(file.name, [], true) }
-    for index in next..end {
-      if file.original is some(original) and not @store.is_readable(pieces, index) {
-        visit(file.name, @store.read_piece([original], 0), true)
-      } else {
-        visit(file.name, @store.read_piece(pieces, index), index == end - 1)
-      }
-    }
+    each_piece_of(edit @store, file, pieces[next..], (bytes, is_last) => {
+      visit(file.name, bytes, is_last)
+    })
 
-    next = end
+    next += file.contents.pieces.size
+  }
+}
+
+// Visits one file's pieces. They're the first of `pieces`, and the rest are read ahead.
+fn each_piece_of<D: Device, E>(
+  edit source: Store<D>,
+  file: NamedFile,
+  pieces: [Piece],
+  visit: fn([u8], Bool) fails E,
+) fails E | Error {
+  count = file.contents.pieces.size
+  if count == 0 { visit([], true) }
+  for index in 0..count {
+    if file.original is some(original) and not source.is_readable(pieces, index) {
+      visit(source.read_piece([original], 0), true)
+    } else {
+      visit(source.read_piece(pieces, index), index == count - 1)
+    }
   }
 }

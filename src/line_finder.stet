@@ -7,7 +7,7 @@ pub data MatchingLine { number: Size, bytes: List<u8>, first: Span }
 
 // It counts every matching line, but only keeps the first `limit`.
 pub type LineFinder {
-  limit: Int,
+  limit: Size,
   pub readonly count: Size = 0,
   kept: List<MatchingLine> = [],
   lines_seen: Size = 0,
@@ -16,7 +16,7 @@ pub type LineFinder {
   unfinished: List<u8> = [],
 }
 
-pub fn LineFinder.new(limit: Int) -> LineFinder { LineFinder { limit } }
+pub fn LineFinder.new(limit: Size) -> LineFinder { LineFinder { limit } }
 
 pub fn LineFinder.add_piece(edit self, wanted: Phrase, bytes: [u8], is_last: Bool) {
   var rest = bytes, unfinished = @unfinished.take()

@@ -119,6 +119,21 @@ pub fn Tree.path_of(self, id: FolderId) -> Text {
   "/" + names.reversed().join("/")
 }
 
+pub fn Tree.path_in(self, folder: FolderId, name: Str) -> Text {
+  if folder == root { "/{name}" } else { "{@path_of(folder)}/{name}" }
+}
+
+// Returns a folder and all those below it. No depth of nesting needs recursion.
+pub fn Tree.subtree(self, top: FolderId) -> List<FolderId> {
+  var found: List<FolderId> = [top], next = 0
+  while next < found.size {
+    found.extend(@folders[found[next]].subfolders.values())
+    next += 1
+  }
+
+  found
+}
+
 pub fn Tree.is_empty(self, id: FolderId) -> Bool {
   @folders[id].subfolders.is_empty() and @listings[id].is_empty()
 }
