@@ -1,8 +1,9 @@
 // A plain file system to compare a volume with. It's a map from whole paths to numbered files.
 
 import random { Rng }
-import ./folderfs { Error }
+import ./folderfs { Error, Findings, Hit, SearchOptions }
 import ./helpers { pattern }
+import ./src/plain_search { matching_lines }
 
 pub type Step =
   | make_folder(Text)
@@ -126,6 +127,42 @@ pub fn Model.snapshot(self) -> Snapshot {
   }
 
   snapshot
+}
+
+// What a search finds, if it has to skip some files and folders.
+pub fn Model.search_tree(
+  self,
+  folder: Str,
+  phrase: [u8],
+  options: SearchOptions,
+  unreadable: [Text] = [],
+) -> Findings {
+  var found = Findings {}
+  for path in @paths.keys().sorted_by(each => each.bytes) {
+    if not "{path}/".starts_with("{folder}/") { continue }
+    :file(file) = @paths[path] else {
+      if unreadable.has(path) {
+        found.skipped.push(if path == "" { "/" } else { path })
+      }
+
+      continue
+    }
+
+    name = path[parent_of(path).size + 1..]
+    if unreadable.has(parent_of(path)) or not name.ends_with(options.name_ending) { continue }
+    if unreadable.has(path) {
+      found.skipped.push(path)
+      continue
+    }
+
+    for (line_number, line, start, end) in matching_lines(@files[file], phrase, options.any_case) {
+      found.hits.push(Hit { path, line_number, line, start, end })
+    }
+  }
+
+  found.total = found.hits.size
+  if options.limit is some(limit) { found.hits.truncate(limit) }
+  found
 }
 
 // Chooses a step that's likely to succeed, so that a run reaches deep states.

@@ -2,7 +2,7 @@
 
 import random
 import ./folderfs {
-  Device, Error, Handle, Options, SimulatedDisk, Volume, format, group_size, mount,
+  Device, Error, Handle, Options, SearchOptions, SimulatedDisk, Volume, format, group_size, mount,
   mount_discarding_damage,
 }
 import ./helpers { pattern, zeroed }
@@ -613,4 +613,17 @@ test "a power cut leaves a listing discarded or as it was, and harms no other" (
   expect snapshot_of(edit run.volume) == state.snapshot()
   run.expect_records_and_handles()
   folderfs.expect_exact_accounts(edit run.volume)
+}
+
+test "after any calls, a search of the tree agrees with the model and writes nothing" (seed: u64) {
+  var rng = random.new(seed)
+  volume = format(SimulatedDisk.new(160 * group_size), small_cache)
+  var run = Run { volume, compresses: rng.below(2) == 0 }
+  for _ in 0..4 {
+    for _ in 0..20 { run.take_step(run.model.choose_step(edit rng)) }
+    options = SearchOptions { limit: rng.below(300) }
+    before = run.volume.device().traffic
+    expect run.volume.search_tree("", "!", options) == run.model.search_tree("", "!", options)
+    expect run.volume.device().traffic.since(before).writes == 0
+  }
 }

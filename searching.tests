@@ -1,4 +1,4 @@
-import ./helpers { TestVolume, new_volume, remount }
+import ./helpers { TestVolume, damage_listing, new_volume, remount, zeroed }
 import ./src/faults { FaultyDisk }
 
 const in_any_case = SearchOptions { any_case: true }

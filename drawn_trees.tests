@@ -1,0 +1,81 @@
+// Searches drawn trees of text, for rules 11 to 13 of NOTES.md.
+
+import random { Rng }
+import ./folderfs { Options, SearchOptions, mount }
+import ./helpers { TestVolume, new_volume, remount }
+import ./model { Model }
+import ./src/plain_search { draw_line, draw_lines }
+
+// Some of these sort before a slash, and some after it.
+const names: [Str; 8] = ["a", "a.po", "a-b", "a0", "a.PO", ".po", "ñ.po", "B"]
+
+type DrawnTree { volume: TestVolume, model: Model = Model {}, rng: Rng }
+
+fn DrawnTree.new(seed: u64) -> DrawnTree {
+  var drawn = DrawnTree { volume: new_volume(160), rng: random.new(seed) }
+  for _ in 0..40 { drawn.grow() }
+  if drawn.rng.below(2) == 0 {
+    folderfs.add_codebook(edit drawn.volume, draw_lines(edit drawn.rng, 500))
+  }
+
+  drawn
+}
+
+fn DrawnTree.any_folder(edit self) -> Text {
+  folders = @model.paths.filter((_, node) => node == :folder)
+  folders.key_at(@rng.below(folders.size))
+}
+
+fn DrawnTree.grow(edit self) {
+  path = "{@any_folder()}/{names[@rng.below(names.size)]}"
+  if @model.paths.has(path) { return }
+  known = copy @model.paths.key_at(@rng.below(@model.paths.size))
+  is_file = @model.paths[known] != :folder
+  match @rng.below(8) {
+    0..=1 => {
+      @volume.make_folder(path)
+      @model.apply(:make_folder(path))
+    }
+    2..=3 if is_file => {
+      @volume.link(known, path)
+      @model.apply(:link(known, path))
+    }
+    4 if is_file => {
+      @volume.rename(known, path)
+      @model.apply(:rename(known, path))
+    }
+    else => @write(path)
+  }
+}
+
+fn DrawnTree.write(edit self, path: Str) {
+  bytes = draw_lines(edit @rng, @rng.below(if @rng.below(40) == 0 { 14_000 } else { 60 }))
+  @volume.write_file(path, bytes)
+  @model.paths[path] = :file(@model.files.size)
+  @model.files.push(bytes)
+}
+
+fn DrawnTree.any_search(edit self) -> (Text, List<u8>, SearchOptions) {
+  folder = if @rng.below(2) == 0 { "" } else { @any_folder() }
+  options = SearchOptions {
+    any_case: @rng.below(2) == 0,
+    name_ending: ["", "", ".po", "a.po", "/a"][@rng.below(5)],
+    limit: if @rng.below(2) == 0 { none } else { @rng.below(1 << @rng.below(8)) },
+  }
+
+  (folder, draw_line(edit @rng, 1 + @rng.below(2)), options)
+}
+
+test "a search agrees with the model, whatever was regrouped, cached or remounted" (seed: u64) {
+  var drawn = DrawnTree.new(seed)
+  for _ in 0..3 {
+    (folder, phrase, options) = drawn.any_search()
+    expected = drawn.model.search_tree(folder, phrase, options)
+    expect drawn.volume.search_tree(folder, phrase, options) == expected
+    drawn.volume.regroup()
+    expect drawn.volume.search_tree(folder, phrase, options) == expected
+    remount(edit drawn.volume, Options { cache_groups: 1 << drawn.rng.below(9) })
+    expect drawn.volume.search_tree(folder, phrase, options) == expected
+    for _ in 0..5 { drawn.grow() }
+  }
+}
