@@ -1,9 +1,10 @@
 // Searches drawn trees of text, for rules 11 to 13 of NOTES.md.
 
 import random { Rng }
-import ./folderfs { Options, SearchOptions, mount }
-import ./helpers { TestVolume, new_volume, remount }
+import ./folderfs { Options, SearchOptions, block_size, mount }
+import ./helpers { TestVolume, new_volume, remount, zeroed }
 import ./model { Model }
+import ./src/faults { FaultyDisk }
 import ./src/plain_search { draw_line, draw_lines }
 
 // Some of these sort before a slash, and some after it.
@@ -78,4 +79,70 @@ test "a search agrees with the model, whatever was regrouped, cached or remounte
     expect drawn.volume.search_tree(folder, phrase, options) == expected
     for _ in 0..5 { drawn.grow() }
   }
+}
+
+// Returns its disk, with some blocks in use zeroed or unreadable.
+fn DrawnTree.worn_disk(edit self) -> FaultyDisk {
+  @volume = mount(mount(copy @volume.device()).unmount())
+  var worn = FaultyDisk { disk: @volume.device() }
+  for path, node in copy @model.paths {
+    if @rng.below(10) != 0 { continue }
+    address = match node {
+      :folder if folderfs.has_saved_listing(edit @volume, path) =>
+        folderfs.listing_address(edit @volume, path)
+      :file(file) if not @model.files[file].is_empty() => folderfs.file_address(edit @volume, path)
+      else => continue
+    }
+
+    if @rng.below(2) == 0 {
+      worn.disk = zeroed(worn.disk, address)
+    } else {
+      worn.bad_blocks.push(address / block_size)
+    }
+  }
+
+  worn
+}
+
+test "whatever is damaged, a search skips just what can't be read, and writes nothing" (seed: u64) {
+  var drawn = DrawnTree.new(seed)
+  if drawn.rng.below(2) == 0 { drawn.volume.regroup() } else { drawn.volume.sync() }
+  disk = drawn.worn_disk()
+  var reader = mount(disk), worn = mount(disk, Options { cache_groups: 1 << drawn.rng.below(9) })
+  for _ in 0..3 {
+    (folder, phrase, options) = drawn.any_search()
+    found = worn.search_tree(folder, phrase, options)
+    unreadable = drawn.model.paths.filter((path, node) => {
+      if node == :folder { return reader.list(path) fails _ }
+
+      // A linked file may have a sound copy.
+      is_linked = drawn.model.paths.count((_, other) => other == node) > 1
+      (reader.read_file(path) fails _) and (not is_linked or found.skipped.has(path))
+    })
+
+    expect found == drawn.model.search_tree(folder, phrase, options, unreadable.keys())
+  }
+
+  expect worn.unmount().disk.traffic.since(disk.disk.traffic).writes == 0
+}
+
+test "reads that fail now and then lose no hit silently, and a later search finds them all" (
+  seed: u64,
+) {
+  var drawn = DrawnTree.new(seed)
+  drawn.volume.regroup()
+  disk = copy drawn.volume.device()
+
+  // The first reads are left alone, so that the volume mounts.
+  mount_reads = mount(disk).device().traffic.since(disk.traffic).reads
+  failing_reads = List.filled_by(30 + mount_reads, i => i < 30 and drawn.rng.below(4) != 0)
+  var flaky = mount(FaultyDisk { disk, failing_reads })
+  (folder, phrase, options) = drawn.any_search()
+  found = flaky.search_tree(folder, phrase, options)
+  unreadable = found.skipped.map(path => copy path.trim_suffix("/"))
+  expect found == drawn.model.search_tree(folder, phrase, options, unreadable)
+
+  for _ in 0..30 { _ = flaky.search_tree(folder, phrase, options) }
+  expect flaky.search_tree(folder, phrase, options)
+    == drawn.model.search_tree(folder, phrase, options)
 }

@@ -99,3 +99,65 @@ test "a linked file gives hits under each of its names, and unsynced changes cou
   for path in ["eu/a.po", "old/a.po", "old/a.bak"] { volume.remove(path) }
   expect volume.search_tree("/", "gorde") == just([])
 }
+
+test "a file that can't be read whole is skipped, and its sound part gives no hits" {
+  var volume = new_volume(folders: ["eu"])
+  for path in ["eu/a.po", "eu/c.po"] { volume.write_file(path, "gorde\n") }
+  volume.write_file("eu/b.txt", "gorde\n" + "z".repeat(40_000))
+  location = volume.locate("eu/b.txt")
+  last = volume.tree.with_record(location, record => record.contents.pieces[1])
+  end = last.address + last.stored - 1
+  disk = volume.unmount()
+  is_zeroed = each(true, false)
+  var worn = mount(
+    if is_zeroed {
+      FaultyDisk { disk: zeroed(disk, end) }
+    } else {
+      FaultyDisk { disk, bad_blocks: [end / block_size] }
+    }
+  )
+
+  sound = just([hit("/eu/a.po", 1, "gorde", 0, 5), hit("/eu/c.po", 1, "gorde", 0, 5)])
+  expect worn.search_tree("eu", "gorde") == Findings { ..sound, skipped: ["/eu/b.txt"] }
+  expect worn.search_tree("eu", "gorde", SearchOptions { limit: 1 })
+    == Findings { hits: sound.hits[..1], total: 2, skipped: ["/eu/b.txt"] }
+  expect worn.search_tree("eu", "gorde", SearchOptions { name_ending: ".po" }) == sound
+  if is_zeroed {
+    expect worn.search("eu", "gorde") fails :damaged
+  } else {
+    expect worn.search("eu", "gorde") fails :device_failed(_)
+  }
+}
+
+test "a folder whose listing is damaged is skipped and left so, and its subfolders are searched" {
+  folders = ["a", "a/sub", "b"]
+  var volume = new_volume(128, folders)
+  for folder in folders {
+    for number in 0..200 { volume.write_file("{folder}/{number}.po", "gorde\n") }
+  }
+
+  volume.regroup()
+  damage_listing(edit volume, "a")
+  all = volume.search_tree("/", "gorde")
+  expect all.total == 400 and all.skipped == ["/a"]
+  for start in ["/a/sub/", "/b/"] {
+    expect all.hits.count(found => found.path.starts_with(start)) == 200
+  }
+
+  expect volume.search_tree("a", "gorde") == Findings { ..all, hits: all.hits[..200], total: 200 }
+  expect volume.list("a") fails :damaged
+  expect volume.unmount().traffic.writes == 0
+}
+
+test "a linked file is searched from its folder's copy or from the original, whichever is sound" {
+  var volume = new_volume(folders: ["eu", "old"])
+  volume.write_file("eu/a.po", "gorde\n")
+  volume.link("eu/a.po", "old/a.po")
+  volume.regroup()
+  linked = volume.tree.shared.value_at(0)
+  lost = if each(true, false) { linked.copies[0].piece } else { linked.record.contents.pieces[0] }
+  var image = copy volume.device().image
+  image[lost.address] ^= 1  // The rest of its block has the listing.
+  volume = mount(SimulatedDisk.of_image(image))
+  expect volume.search_tree("old", "gorde") == just([hit("/old/a.po", 1, "gorde", 0, 5)])
+}
