@@ -2,7 +2,7 @@
 // NOTES.md.
 
 import random { Rng }
-import ./folderfs { group_size }
+import ./folderfs { SearchOptions, group_size }
 import ./helpers { TestVolume, cold_reads, new_volume, pattern, remount }
 
 // The first folder is too large to be rewritten at each regrouping, unless its files compress.
@@ -76,7 +76,17 @@ fn History.expect_few_requests(edit self) {
     search =
       cold_reads(edit @volume, (edit cold) => { expect cold.search("{folder}", "").size == count })
     expect listing <= 1 and search <= 1
+    for name_ending in ["", "7"] {
+      options = SearchOptions { name_ending }
+      expect cold_reads(edit @volume, (edit cold) => {
+        _ = cold.search_tree("{folder}", "ez dago", options)
+      }) <= 1
+    }
   }
+
+  // It takes no more than its folders would by themselves.
+  whole = cold_reads(edit @volume, (edit cold) => { _ = cold.search_tree("/", "ez dago") })
+  expect whole <= file_counts.size
 }
 
 test "after any history and a regrouping, a folder is listed or searched in one request" (

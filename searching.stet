@@ -24,22 +24,54 @@ pub fn Volume.search_tree(
     limit: options.limit else Size.max_items(),
   }
 
-  var collector = Collector.new(query.limit)
-  for folder in @tree.subtree(top) { @search_folders([folder], query, edit collector) }
+  // The folders are taken a cacheful at a time, in one pass over the disk.
+  var folders = @tree.subtree(top), batch = Batch {}, collector = Collector.new(query.limit)
+  folders.sort_by_int(folder => @store.space.latest_group(:folder(folder)))
+  for folder in folders {
+    blocks = @blocks_to_search(folder, query)
+    if not batch.has_room(blocks, @store.cache.max_blocks) {
+      @search_batch(replace(edit batch, Batch {}), query, edit collector)
+    }
+
+    batch.add(folder, blocks)
+  }
+
+  @search_batch(batch, query, edit collector)
   collector.finish()
 }
 
 data Query { phrase: Phrase, name_ending: Text, limit: Size }
 
-fn Volume.search_folders(edit self, folders: [FolderId], query: Query, edit collector: Collector) {
-  for folder in folders {
+fn Query.wants(self, file: NamedFile) -> Bool { file.name.ends_with(@name_ending) }
+
+// Until its listing is loaded, only the table of groups says where a folder's files are.
+fn Volume.blocks_to_search(self, folder: FolderId, query: Query) -> BlockSet {
+  if not @tree.listings.has(folder) {
+    return @store.blocks_with(:folder(folder), @tree.folders[folder].saved_listing)
+  }
+
+  var blocks = BlockSet()
+  for file in @tree.files_in(folder) {
+    // Leaving out small files could split the folder's one request.
+    if file.contents.is_large() and not query.wants(file) { continue }
+    for piece in file.contents.pieces {
+      blocks[piece.group()] = @store.space.used_blocks(piece.group())
+    }
+  }
+
+  blocks
+}
+
+fn Volume.search_batch(edit self, batch: Batch, query: Query, edit collector: Collector) {
+  @store.fetch_groups_if_they_fit(batch.blocks)
+  for folder in batch.folders {
     @load_listing(folder) catch _ { collector.skip(@tree.path_of(folder)) }
   }
 
   var files = List<(FolderId, NamedFile)>()
-  for folder in folders.filter(id => @tree.listings.has(id)) {
+  for folder in batch.folders.filter(id => @tree.listings.has(id)) {
     for file in take @tree.files_in(folder) {
-      if file.name.ends_with(query.name_ending) { files.push((folder, file)) }
+      if query.wants(file) { files.push((folder, file)) }
     }
   }
 

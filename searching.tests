@@ -1,4 +1,4 @@
-import ./helpers { TestVolume, damage_listing, new_volume, remount, zeroed }
+import ./helpers { TestVolume, cold_reads, damage_listing, new_volume, remount, text, zeroed }
 import ./src/faults { FaultyDisk }
 
 const in_any_case = SearchOptions { any_case: true }
@@ -160,4 +160,61 @@ test "a linked file is searched from its folder's copy or from the original, whi
   image[lost.address] ^= 1  // The rest of its block has the listing.
   volume = mount(SimulatedDisk.of_image(image))
   expect volume.search_tree("old", "gorde") == just([hit("/old/a.po", 1, "gorde", 0, 5)])
+}
+
+test "a tree takes very few requests, in whatever order its folders were made" {
+  set_time_limit(120s)
+  var volume = new_volume(2048, ["eu"])
+  made = List.filled_by(300, k => "eu/p{37 * k % 300}")
+  for k, folder in made {
+    volume.make_folder(folder)
+    for number in 0..30 {
+      volume.write_file("{folder}/{number}.po", text(550, 30 * k + number))
+    }
+  }
+
+  volume.regroup()
+  volume = mount(volume.unmount())
+  for (folders, reads) in [(made, 6), (made.sorted(), 61)] {
+    expect reads == cold_reads(edit volume, (edit cold) => {
+      for folder in folders { expect cold.search(folder, "mezua").size == 30 }
+    })
+  }
+
+  for (folder, count) in [("eu", 9000), ("eu/p7", 30)] {
+    expect 1 == cold_reads(edit volume, (edit cold) => {
+      expect cold.search_tree(folder, "mezua").hits.count(found => found.line_number == 2) == count
+    })
+  }
+}
+
+test "a tree that's larger than the cache is read a cacheful at a time, and only once" {
+  var volume = new_volume(400)
+  for k in 0..64 {
+    volume.make_folder("{37 * k % 64}")
+    volume.write_file("{37 * k % 64}/a.po", text(32_000, k))
+  }
+
+  forgo_codebook(edit volume)
+  volume.regroup()
+  remount(edit volume, Options { cache_groups: 16 })
+  before = volume.device().traffic
+  expect volume.search_tree("/", "ez dago") == just([])
+  traffic = volume.device().traffic.since(before)
+  expect traffic.reads == 64 / 16 and traffic.blocks_read <= 64 * group_blocks
+}
+
+test "a listed folder takes one request whatever the ending, and searching it again takes none" {
+  var volume = new_volume(256, ["eu"])
+  for number in 0..3000 { volume.write_file("eu/{number}.po", text(500, number)) }
+  forgo_codebook(edit volume)
+  volume.regroup()
+  reads = cold_reads(edit volume, (edit cold) => {
+    expect cold.list("eu").size == 3000
+    for name_ending in ["500.po", ""] {
+      expect cold.search_tree("eu", "\"1500. mezua", SearchOptions { name_ending }).total == 11
+    }
+  })
+
+  expect reads == 1 + 1
 }
