@@ -1,7 +1,12 @@
 # Notes
 
 ## Open questions about the spec
-None is open.
+- Should a search of a tree take few requests even where more would be quicker? Folders lie in the
+  order that they were made, so other trees' folders can be between its own. The ticket asks for
+  very few requests, so if a cacheful would take over 8, `search_tree` reads through the gaps, as
+  long as they come to about 64 MiB or less with the default cache. On the month's disk, a gap of
+  over 256 KiB takes longer than the request that it saves. To aim for time, pass `:least_time` in
+  searching.stet.
 
 ## Rules that must always hold
 1. I read back what I wrote, under any of the file's names. If the disk damaged it, I'm told so.

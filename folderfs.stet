@@ -28,7 +28,7 @@ import ./src/layout { Layout }
 import ./src/line_finder { LineFinder }
 import ./src/phrase { Phrase }
 import ./src/space { FolderId, Owner }
-import ./src/store { Loaded, Packer, Store, blocks_in }
+import ./src/store { Aim, Loaded, Packer, Store, blocks_in }
 import ./src/tree {
   Location, NamedFile, Part, Place, Tree, changes_weight, folder_weight, name_weight, root,
   row_weight,

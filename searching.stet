@@ -63,7 +63,8 @@ fn Volume.blocks_to_search(self, folder: FolderId, query: Query) -> BlockSet {
 }
 
 fn Volume.search_batch(edit self, batch: Batch, query: Query, edit collector: Collector) {
-  @store.fetch_groups_if_they_fit(batch.blocks)
+  // Folders lie in the order that they were made, so other trees' may be between these.
+  @store.fetch_groups_if_they_fit(batch.blocks, :few_requests)
   for folder in batch.folders {
     @load_listing(folder) catch _ { collector.skip(@tree.path_of(folder)) }
   }
@@ -99,7 +100,7 @@ fn find_lines<D: Device>(
   query: Query,
 ) -> LineFinder? {
   var finder = LineFinder.new(query.limit)
-  each_piece_of(edit source, file, pieces, (bytes, is_last) => {
+  each_piece_of(edit source, file, pieces, :few_requests, (bytes, is_last) => {
     finder.add_piece(query.phrase, bytes, is_last)
   }) catch _ {
     return none

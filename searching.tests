@@ -218,3 +218,22 @@ test "a listed folder takes one request whatever the ending, and searching it ag
 
   expect reads == 1 + 1
 }
+
+test "a tree takes few requests though its folders were made in turns with other trees'" {
+  var volume = new_volume(1200)
+  for language in 0..12 { volume.make_folder("{language}") }
+  size = each(550, 100_000)
+  for project in 0..12 {
+    for language in 0..12 {
+      volume.make_folder("{language}/{project}")
+      volume.write_file("{language}/{project}/a.po", "gorde\n".pad_end(size))
+    }
+  }
+
+  forgo_codebook(edit volume)
+  volume.regroup()
+  reads =
+    cold_reads(edit volume, (edit cold) => { expect cold.search_tree("5", "gorde").total == 12 })
+
+  expect reads <= 4
+}

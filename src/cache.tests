@@ -121,3 +121,10 @@ fn free_blocks(live: [Extent], group: Size) -> u64 {
 
   free
 }
+
+test "long gaps are only passed through if that turns many requests into a few" {
+  expect gap_for_few_requests([], 512) == max_gap
+  expect gap_for_few_requests(List.filled_by(8, at => 20 * at), 512) == max_gap
+  expect gap_for_few_requests(List.filled_by(9, at => 20 * at) + [9000], 512) == 19
+  expect gap_for_few_requests(List.filled_by(200, at => 20 * at), 512) == max_gap
+}

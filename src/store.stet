@@ -8,7 +8,9 @@ part commits, compressing, logging, moving
 import crc
 import cursor { Cursor }
 import leb128
-import ./cache { BlockSet, Cache, Capacity, add_extent, count_blocks, is_near, max_gap }
+import ./cache {
+  BlockSet, Cache, Capacity, add_extent, count_blocks, gap_for_few_requests, is_near, max_gap,
+}
 import ./codebook { Codebook, Compressor, expansion_margin }
 import ./contents { Contents, Piece, PieceSize, block_count, extent_at, piece_count }
 import ./device { Device, block_size }
@@ -79,8 +81,11 @@ pub fn Store.is_readable(edit self, pieces: [Piece], index: Size) -> Bool {
   true
 }
 
-fn Store.fetch_piece(edit self, pieces: [Piece], index: Size) {
-  if @cache.would_fetch(pieces[index].extent()) { @read_ahead(pieces[index..]) }
+// Whether a read skips each gap that takes longer than a seek, or may pass through it.
+pub type Aim = least_time | few_requests
+
+pub fn Store.fetch_piece(edit self, pieces: [Piece], index: Size, aim: Aim = :least_time) {
+  if @cache.would_fetch(pieces[index].extent()) { @read_ahead(pieces[index..], aim) }
 }
 
 // Returns a piece's stored bytes.
@@ -96,7 +101,7 @@ pub fn Store.uncache(edit self, contents: Contents) {
 }
 
 // Fetches the groups of the first pieces, as many as the cache can hold.
-fn Store.read_ahead(edit self, pieces: [Piece]) {
+fn Store.read_ahead(edit self, pieces: [Piece], aim: Aim) {
   var needed = BlockSet(), count = 0
   for piece in pieces {
     if not needed.has(piece.group()) {
@@ -107,11 +112,11 @@ fn Store.read_ahead(edit self, pieces: [Piece]) {
     add_extent(edit needed, piece.extent())
   }
 
-  @fetch_groups(needed)
+  @fetch_groups(needed, aim)
 }
 
 // If a group lacks any of the needed blocks, all of its blocks that are in use are read.
-fn Store.fetch_groups(edit self, take needed: BlockSet) {
+fn Store.fetch_groups(edit self, take needed: BlockSet, aim: Aim) {
   for index in 0..needed.size {
     group = needed.key_at(index)
     fetched = @cache.fetched_blocks(group)
@@ -120,7 +125,11 @@ fn Store.fetch_groups(edit self, take needed: BlockSet) {
   }
 
   // A cacheful with some gaps in it is still one request.
-  @cache.fetch(needed, max_span: 2 * @cache.max_blocks / group_blocks)
+  max_span = 2 * @cache.max_blocks / group_blocks
+  @cache.fetch(needed, max_span, match aim {
+    :least_time => max_gap
+    :few_requests => gap_for_few_requests(needed.keys().sorted(), max_span)
+  })
 }
 
 // The blocks in use in an owner's groups, and in those of some contents.
@@ -129,8 +138,8 @@ pub fn Store.blocks_with(self, owner: Owner, contents: Contents) -> BlockSet {
   Map.of(groups, group => (group, @space.used_blocks(group)))
 }
 
-pub fn Store.fetch_groups_if_they_fit(edit self, needed: BlockSet) {
-  if count_blocks(needed) <= @cache.max_blocks { @fetch_groups(needed) }
+pub fn Store.fetch_groups_if_they_fit(edit self, needed: BlockSet, aim: Aim = :least_time) {
+  if count_blocks(needed) <= @cache.max_blocks { @fetch_groups(needed, aim) }
 }
 
 pub fn Store.lacks_some_of(self, group: Size) -> Bool {
