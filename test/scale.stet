@@ -1,8 +1,10 @@
 // Runs each call at a large size, checks its answer and its read requests, and prints its time.
 
-import folderfs { Error, SimulatedDisk, Volume }
+import folderfs { Error, SearchOptions, SimulatedDisk, Volume }
 
 type Disk = Volume<SimulatedDisk>
+
+const in_any_case = SearchOptions { any_case: true }
 
 fn main() {
   var volume = folderfs.format(SimulatedDisk.new(400 << 20))
@@ -13,6 +15,8 @@ fn main() {
   many_folders(edit volume, 2000)
   volume = folderfs.format(volume.abandon())
   large_file(edit volume, 64 << 20)
+  volume = folderfs.format(volume.abandon())
+  deep_tree(edit volume, 2000, lines: 10_000)
   volume = folderfs.format(SimulatedDisk.new(64 << 20))
   full_disk(edit volume, 9599)
   volume = folderfs.format(volume.abandon())
@@ -42,7 +46,11 @@ fn one_folder(edit volume: Disk, count: Int, max_reads: Int) {
     verify(cold.search("eu", "999. mezua").size == count / 1000)
   })
 
-  verify(list_reads == 1 and search_reads <= max_reads)
+  tree_reads = measure(edit volume, "search tree", (edit cold) => {
+    verify(cold.search_tree("eu", "MEZUA", in_any_case).hits.size == count)
+  })
+
+  verify(list_reads == 1 and search_reads <= max_reads and tree_reads <= max_reads)
 
   _ = measure(edit volume, "read each", (edit cold) => {
     for number in 0..count { verify(cold.read_file("eu/{number}.po") == message(number)) }
@@ -74,7 +82,11 @@ fn many_folders(edit volume: Disk, count: Int) {
     for folder in 0..count { verify(cold.search("{folder}", "69. mezua") == ["69.po"]) }
   })
 
-  verify(reads <= count / 50)
+  tree_reads = measure(edit volume, "search tree", (edit cold) => {
+    verify(cold.search_tree("/", "69. mezua").hits.size == count)
+  })
+
+  verify(reads <= count / 50 and tree_reads <= 10)
 }
 
 fn large_file(edit volume: Disk, size: Size) {
@@ -88,7 +100,28 @@ fn large_file(edit volume: Disk, size: Size) {
   })
 
   reads = measure(edit volume, "search", (edit cold) => verify(cold.search("/", "kaixo").size == 1))
-  verify(reads <= 1 + size / (8 << 20))
+  tree_reads = measure(edit volume, "search tree", (edit cold) => {
+    verify(cold.search_tree("/", "KAIXO", in_any_case).hits is [hit] and hit.end == size)
+  })
+
+  verify(max(reads, tree_reads) <= 1 + size / (8 << 20))
+}
+
+fn deep_tree(edit volume: Disk, depth: Int, lines: Int) {
+  Console.print("{depth} nested folders, each with {lines} matching lines")
+  var path = ""
+  for _ in 0..depth {
+    path.add("/a")
+    volume.make_folder(path)
+    volume.write_file("{path}/b.po", "Ñ\n".repeat(lines))
+  }
+
+  // The first hits are in the file that's read last.
+  _ = measure(edit volume, "search tree", (edit cold) => {
+    found = cold.search_tree("/", "ñ", SearchOptions { any_case: true, limit: 10 })
+    verify(found.total == depth * lines and found.hits.size == 10)
+    verify(found.hits.all(hit => hit.path == "{path}/b.po" and hit.line_number <= 10))
+  })
 }
 
 fn full_disk(edit volume: Disk, size: Size) {
