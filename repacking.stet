@@ -28,7 +28,7 @@ fn Volume.hosts_of(self, strays: [Move]) -> Set<Owner> {
 // The most new groups that some moves take.
 fn groups_for(moves: [Move]) -> Size {
   var layout = Layout.new()
-  for item, each in moves { _ = layout.add(item, each.owner, each.what.piece.stored) }
+  for item, each in moves { _ = layout.add(item, each.owner, each.what.piece) }
   layout.new_groups
 }
 
@@ -142,7 +142,7 @@ fn try_emptying(sources: [Source], folders: [FolderId], limit: Int) -> Trial {
     for each in source.parts {
       owner = if homing.has(each.folder) { Owner.folder(each.folder) } else { each.owner }
       if owner == source.owner and not source.comes_free { continue }
-      _ = layout.add(moves.size, owner, each.what.piece.stored)
+      _ = layout.add(moves.size, owner, each.what.piece)
       moves.push(Move { ..each, owner })
     }
 
@@ -179,14 +179,14 @@ fn Volume.move_parts(edit self, moves: [Move], empties_groups: Bool = false) -> 
   while not rest.is_empty() {
     if empties_groups { @store.set_aside(groups_left_by(rest).keys()) }
 
-    var layout = Layout.new(), count = 0, size = 0
-    for owner in Set.of(rest.map(each => each.owner)) { layout.offer_holes(owner, @store.space) }
+    var layout = Layout.in_holes_of(Set.of(rest.map(each => each.owner)), @store.space)
+    var count = 0, size = 0
 
     // All that's saved is on the disk by the next commit, so the reserve can lend one copy's room.
     max_groups = @store.space.free_count() - @groups_for_metadata(0)
     while rest.get(count) is some(next)
         and size < long_request * group_size
-        and layout.add(count, next.owner, next.what.piece.stored, max_groups) {
+        and layout.add(count, next.owner, next.what.piece, max_groups) {
       size += next.what.piece.stored
       count += 1
     }
@@ -194,8 +194,7 @@ fn Volume.move_parts(edit self, moves: [Move], empties_groups: Bool = false) -> 
     if count == 0 { fail Error.no_space }
     @store.prefetch(blocks_in(rest[..count].map(each => each.what.piece)))
     for hole in layout.filled() {
-      pieces = hole.items.map(item => rest[item].what.piece)
-      for index, outcome in @store.move_together(pieces, hole.owner, hole.extent) {
+      for index, outcome in @store.move_together(hole) {
         moved = rest[hole.items[index]]
         match outcome {
           :moved(piece) => @tree.replace_part(moved.folder, moved.what, piece)

@@ -7,20 +7,15 @@ pub fn Store.is_stray(self, piece: Piece, owner: Owner) -> Bool {
   not piece.has_own_group() and @space.groups[piece.group()].owner != owner
 }
 
-// Moves pieces, as they're stored, end to end into a hole or else a free group. One that can't be
-// read stays where it is.
-pub fn Store.move_together(
-  edit self,
-  pieces: [Piece],
-  owner: Owner,
-  hole: Extent?,
-) -> List<Outcome> {
-  target = hole else whole_group(@free_group(@space.latest_group(owner)))
+// Moves a hole's pieces into it, as they're stored and end to end. One that can't be read stays
+// where it is.
+pub fn Store.move_together(edit self, hole: Hole) -> List<Outcome> {
+  target = hole.extent else whole_group(@free_group(@space.latest_group(hole.owner)))
   if target.mask() & ~@space.free_blocks(target.group) != 0 { panic("the hole has been taken") }
   start = target.first_block() * block_size
   var outcomes = List<Outcome>(), bytes = List<u8>()
-  for index, piece in pieces {
-    @fetch_piece(pieces, index)
+  for index, piece in hole.pieces {
+    @fetch_piece(hole.pieces, index)
     address = start + bytes.size
     bytes.extend(read_checked(edit @cache, piece) catch e {
       outcomes.push(:unreadable(e))
@@ -29,7 +24,7 @@ pub fn Store.move_together(
 
     if bytes.size > target.count * block_size { panic("the pieces don't fit in their hole") }
     moved = Piece { ..piece, address, form: piece.form.once_packed() }
-    @space.take_blocks(owner, moved.extent())
+    @space.take_blocks(hole.owner, moved.extent())
     @release_piece(piece)
     outcomes.push(:moved(moved))
   }

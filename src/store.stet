@@ -23,6 +23,7 @@ import ./journal {
   Journal, JournalPlace, max_journal_groups, max_record_size, min_journal_groups, read_records,
   salvage_records,
 }
+import ./layout { Hole }
 import ./old_journal
 import ./space { Owner, Space }
 import ./training { train }
