@@ -187,13 +187,18 @@ fn Volume.move_parts(edit self, moves: [Move], empties_groups: Bool = false) -> 
     while rest.get(count) is some(next)
         and size < long_request * group_size
         and layout.add(count, next.owner, next.what.piece, max_groups) {
+      invariant layout.is_free_in(@store.space)
+
       size += next.what.piece.stored
       count += 1
     }
 
     if count == 0 { fail Error.no_space }
     @store.prefetch(blocks_in(rest[..count].map(each => each.what.piece)))
-    for hole in layout.filled() {
+    holes = layout.filled()
+    for done, hole in holes {
+      invariant every later in done..holes.size { holes[later].is_free_in(@store.space) }
+
       for index, outcome in @store.move_together(hole) {
         moved = rest[hole.items[index]]
         match outcome {

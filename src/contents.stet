@@ -38,6 +38,12 @@ pub fn extent_at(address: Size, size: PieceSize) -> Extent {
   Extent { group: address / group_size, offset, count }
 }
 
+// Bytes that fit in an extent are in its blocks.
+pub proof fn lies_inside(outer: Extent, address: Size, size: PieceSize) {
+  require outer.has_bytes(address, size)
+  claim extent_at(address, size).is_inside(outer)
+}
+
 // Whether it was given a group that belongs to no folder.
 pub fn Piece.has_own_group(self) -> Bool {
   @form == :loose and block_count(@stored) == group_blocks

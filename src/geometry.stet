@@ -21,6 +21,19 @@ pub fn Extent.first_block(self) -> Size { @group * group_blocks + @offset }
 
 pub fn Extent.mask(self) -> u64 { mask_of(@offset, @count) }
 
+pub spec fn Extent.overlaps(self, other: Extent) -> Bool {
+  @group == other.group and @mask() & other.mask() != 0
+}
+
+pub spec fn Extent.is_inside(self, outer: Extent) -> Bool {
+  @group == outer.group and @mask() & ~outer.mask() == 0
+}
+
+pub spec fn Extent.has_bytes(self, address: Int, size: Int) -> Bool {
+  start = @group * group_size + @offset * block_size
+  start <= address and address + size <= start + @count * block_size
+}
+
 pub fn has_block(mask: u64, block: BlockOffset) -> Bool { (mask >> block) & 1 == 1 }
 
 pub fn mask_of(offset: BlockOffset, count: BlockCount) -> u64 {
@@ -60,10 +73,23 @@ pub fn find_hole(taken: u64, count: BlockCount) -> BlockOffset? {
 
 // Splits a mask of a group's blocks into as few extents as possible, in order.
 pub fn extents_of(group: Size, mask: u64) -> List<Extent> {
+  claim every each in result { each.group == group and each.mask() & ~mask == 0 }
+  claim every j in 0..result.size {
+    every i in 0..j { not result[i].overlaps(result[j]) }
+  }
+
   var extents = List<Extent>(), rest = mask
   while rest != 0 {
+    invariant rest & ~mask == 0
+    invariant every each in extents { each.group == group and each.mask() & (rest | ~mask) == 0 }
+    invariant every j in 0..extents.size {
+      every i in 0..j { not extents[i].overlaps(extents[j]) }
+    }
+
     offset = rest.trailing_zeros()
     extent = Extent { group, offset, count: (~(rest >> offset)).trailing_zeros() }
+    prove extent.mask() & ~rest == 0
+    prove every each in extents { not each.overlaps(extent) }
     extents.push(extent)
     rest &= ~extent.mask()
   }

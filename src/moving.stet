@@ -10,11 +10,35 @@ pub fn Store.is_stray(self, piece: Piece, owner: Owner) -> Bool {
 // Moves a hole's pieces into it, as they're stored and end to end. One that can't be read stays
 // where it is.
 pub fn Store.move_together(edit self, hole: Hole) -> List<Outcome> {
+  proved require hole.is_free_in(@space), hole.holds_its_pieces()
+
+  // No piece is put over a block that was in use, or kept for the last commit.
+  claim if succeeds {
+    every outcome in result {
+      if outcome is :moved(piece) { (old @space).is_clear(piece.extent()) }
+    }
+  }
+
+  claim if hole.extent is some(extent) { @space.only_took(extent, old @space) }
+
+  // Nor is any piece put over another of them.
+  claim if succeeds { lie_in_order(result) }
+
   target = hole.extent else whole_group(@free_group(@space.latest_group(hole.owner)))
-  if target.mask() & ~@space.free_blocks(target.group) != 0 { panic("the hole has been taken") }
+  prove @space.is_clear(target)
   start = target.first_block() * block_size
   var outcomes = List<Outcome>(), bytes = List<u8>()
   for index, piece in hole.pieces {
+    invariant bytes.size + hole.pieces[index..].sum(each => Int(each.stored))
+      <= target.count * block_size
+    invariant @space.only_took(target, old @space)
+    invariant lie_in_order(outcomes)
+    invariant every outcome in outcomes {
+      if outcome is :moved(each) {
+        each.extent().is_inside(target) and each.address + each.stored <= start + bytes.size
+      }
+    }
+
     @fetch_piece(hole.pieces, index)
     address = start + bytes.size
     bytes.extend(read_checked(edit @cache, piece) catch e {
@@ -22,22 +46,46 @@ pub fn Store.move_together(edit self, hole: Hole) -> List<Outcome> {
       continue
     })
 
-    if bytes.size > target.count * block_size { panic("the pieces don't fit in their hole") }
     moved = Piece { ..piece, address, form: piece.form.once_packed() }
+    proof lies_inside(target, address, piece.stored)
     @space.take_blocks(hole.owner, moved.extent())
+    prove @space.only_took(target, old @space)
     @release_piece(piece)
     outcomes.push(:moved(moved))
   }
 
-  if not bytes.is_empty() { @write_extent(extent_at(start, bytes.size), bytes) }
+  if not bytes.is_empty() { @write_inside(target, bytes) }
   outcomes
+}
+
+fn Store.write_inside(edit self, target: Extent, bytes: [u8]) {
+  proved require bytes.size <= target.count * block_size
+
+  @write_extent(Extent { ..target, count: block_count(bytes.size) }, bytes)
+}
+
+spec fn lie_in_order(outcomes: [Outcome]) -> Bool {
+  every j in 0..outcomes.size {
+    every i in 0..j {
+      if outcomes[i] is :moved(earlier) and outcomes[j] is :moved(later) {
+        earlier.address + earlier.stored <= later.address
+      }
+    }
+  }
 }
 
 // Moves a piece, as it's stored, to one of its owner's groups that has a hole for it.
 pub fn Store.move_to_hole(edit self, piece: Piece, owner: Owner, group: Size) -> Piece {
+  proved require group != piece.group()
+  claim if succeeds { (old @space).is_clear(result.extent()) }
+
   bytes = copy read_checked(edit @cache, piece)
   @release_piece(piece)
-  Piece { ..piece, address: @put_in(group, owner, bytes).address }
+  prove @space.taken(group) == (old @space).taken(group)
+  placed = @put_in(group, owner, bytes)
+  moved = Piece { ..piece, address: placed.address }
+  prove moved.extent() == placed.extent()
+  moved
 }
 
 // Keeps anything from being stored in some groups before the next commit is done.

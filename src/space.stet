@@ -117,6 +117,18 @@ pub spec fn Space.is_within(self, earlier: Space) -> Bool {
   every number: Int { @taken(number) & ~earlier.taken(number) == 0 }
 }
 
+pub spec fn Space.is_clear(self, extent: Extent) -> Bool {
+  @taken(extent.group) & extent.mask() == 0
+}
+
+// Whether nothing is taken that wasn't `earlier`, apart from blocks of one extent.
+pub spec fn Space.only_took(self, extent: Extent, earlier: Space) -> Bool {
+  every number: Int {
+    allowed = if number == extent.group { extent.mask() } else { 0 }
+    @taken(number) & ~(earlier.taken(number) | allowed) == 0
+  }
+}
+
 pub spec fn Space.is_clear_from(self, number: Int, block: Int) -> Bool {
   @taken(number) & blocks_from(block) == 0
 }
@@ -139,6 +151,8 @@ pub fn Space.used_blocks(self, number: Size) -> u64 { @groups.get(number)?.used 
 
 // The blocks of a group that hold nothing, and wouldn't after a power cut either.
 pub fn Space.free_blocks(self, number: Size) -> u64 {
+  claim result & @taken(number) == 0
+
   if @free.has(number) { return u64.max_value() }
   group = @groups.get(number) else return 0
   ~(group.used | group.pinned)
@@ -290,6 +304,9 @@ fn Space.assign(edit self, owner: Owner, number: Size) {
 
 pub fn Space.release(edit self, extent: Extent) {
   claim @is_within(old self)
+  claim every other: Int {
+    other == extent.group or @taken(other) == (old self).taken(other)
+  }
 
   @groups[extent.group].remove_user(extent.mask())
   @free_if_empty(extent.group)

@@ -12,7 +12,7 @@ import ./cache {
   BlockSet, Cache, Capacity, add_extent, count_blocks, gap_for_few_requests, is_near, max_gap,
 }
 import ./codebook { Codebook, Compressor, expansion_margin }
-import ./contents { Contents, Piece, PieceSize, block_count, extent_at, piece_count }
+import ./contents { Contents, Piece, PieceSize, block_count, extent_at, lies_inside, piece_count }
 import ./device { Device, block_size }
 import ./errors { Error }
 import ./geometry {
@@ -298,7 +298,14 @@ pub fn Store.release_all_but(edit self, pieces: [Piece], spared: Set<Owner>) -> 
   owners
 }
 
-fn Store.release_piece(edit self, piece: Piece) { @release_extent(piece.extent()) }
+fn Store.release_piece(edit self, piece: Piece) {
+  claim @space.is_within(old @space)
+  claim every other: Int {
+    other == piece.group() or @space.taken(other) == (old @space).taken(other)
+  }
+
+  @release_extent(piece.extent())
+}
 
 fn Store.release_extent(edit self, extent: Extent) {
   @space.release(extent)
@@ -324,6 +331,12 @@ fn Store.put_in(edit self, group: Size, owner: Owner, bytes: [u8]) -> Piece {
   // A new piece is in a group of its owner's, or has one to itself.
   claim if succeeds {
     @space.owner_of(result.group()) == if result.has_own_group() { Owner.one_piece } else { owner }
+  }
+
+  claim if succeeds {
+    result.group() == group
+      and result.stored == bytes.size
+      and (old @space).is_clear(result.extent())
   }
 
   extent = @space.allocate(owner, group, block_count(bytes.size))
