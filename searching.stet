@@ -17,15 +17,23 @@ pub fn Volume.search_tree(
   phrase: [u8],
   options: SearchOptions = SearchOptions {},
 ) -> Findings fails Error {
-  top = @find_folder(path)
-  query = Query {
-    phrase: Phrase.new(phrase, options.any_case),
-    name_ending: options.name_ending,
-    limit: options.limit else Size.max_items(),
+  // It gives up nothing, however much is damaged.
+  claim identical(@store.space, old @store.space)
+  claim identical(@tree.folders, old @tree.folders) and identical(@tree.shared, old @tree.shared)
+  claim identical(@tree.unsaved, old @tree.unsaved)
+  claim @tree.is_synced() == (old @tree).is_synced()
+
+  // Only the limit keeps a hit that was counted from being returned.
+  claim if succeeds {
+    result.hits.size == min(result.total, options.limit else Size.max_items())
   }
 
+  top = @find_folder(path)
+  query = Query { phrase: Phrase.new(phrase, options.any_case), name_ending: options.name_ending }
+  var collector = Collector.new(options.limit else Size.max_items())
+
   // The folders are taken a cacheful at a time, in one pass over the disk.
-  var folders = @tree.subtree(top), batch = Batch {}, collector = Collector.new(query.limit)
+  var folders = @tree.subtree(top), batch = Batch {}
   folders.sort_by_int(folder => @store.space.latest_group(:folder(folder)))
   for folder in folders {
     blocks = @blocks_to_search(folder, query)
@@ -40,7 +48,7 @@ pub fn Volume.search_tree(
   collector.finish()
 }
 
-data Query { phrase: Phrase, name_ending: Text, limit: Size }
+data Query { phrase: Phrase, name_ending: Text }
 
 fn Query.wants(self, file: NamedFile) -> Bool { file.name.ends_with(@name_ending) }
 
@@ -81,7 +89,7 @@ fn Volume.search_batch(edit self, batch: Batch, query: Query, edit collector: Co
   for (_, file) in files { pieces.extend(file.contents.pieces) }
 
   for (folder, file) in files {
-    match find_lines(edit @store, file, pieces[next..], query) {
+    match find_lines(edit @store, file, pieces[next..], query.phrase, collector.limit) {
       none => collector.skip(@tree.path_in(folder, file.name))
       some(finder) => if finder.count > 0 {
         collector.add_file(@tree.path_in(folder, file.name), finder)
@@ -97,11 +105,14 @@ fn find_lines<D: Device>(
   edit source: Store<D>,
   file: NamedFile,
   pieces: [Piece],
-  query: Query,
+  phrase: Phrase,
+  limit: Size,
 ) -> LineFinder? {
-  var finder = LineFinder.new(query.limit)
+  claim if result is some(found) { found.limit == limit }
+
+  var finder = LineFinder.new(limit)
   each_piece_of(edit source, file, pieces, :few_requests, (bytes, is_last) => {
-    finder.add_piece(query.phrase, bytes, is_last)
+    finder.add_piece(phrase, bytes, is_last)
   }) catch _ {
     return none
   }

@@ -7,7 +7,7 @@ pub data MatchingLine { number: Size, bytes: List<u8>, first: Span }
 
 // It counts every matching line, but only keeps the first `limit`.
 pub type LineFinder {
-  limit: Size,
+  pub readonly limit: Size,
   pub readonly count: Size = 0,
   kept: List<MatchingLine> = [],
   lines_seen: Size = 0,
@@ -15,6 +15,7 @@ pub type LineFinder {
   // The start of a line that hasn't ended yet.
   unfinished: List<u8> = [],
 }
+  claim @kept.size == min(@count, @limit)
 
 pub fn LineFinder.new(limit: Size) -> LineFinder { LineFinder { limit } }
 

@@ -10,6 +10,8 @@ pub data Span { start: Size, end: Size }
 pub type Phrase = exact(List<u8>) | folded(FoldedPhrase) | unmatchable
 
 pub fn Phrase.new(bytes: [u8], any_case: Bool) -> Phrase fails Error {
+  claim fails == (bytes.size == 0 or any byte in bytes { byte == 10 or byte == 13 })
+
   if bytes.is_empty() or bytes.has('\r') or bytes.has('\n') { fail Error.invalid_phrase }
   if not any_case { return :exact(bytes) }
   text = bytes.utf8() else return :unmatchable
