@@ -36,6 +36,7 @@ members of `Device`, as demo/image_file.stet does for a file.
 | `make_folder`, `remove_folder`, `kind_of` | Make a folder; remove an empty one; say what a path names. |
 | `list` | Return a folder's names and sizes. |
 | `search`, `scan` | Name a folder's files that contain some bytes; visit each with its contents. Neither enters subfolders. |
+| `search_tree` | Find the matching lines in a folder and all below it, going on past damage. |
 | `write_file`, `read_file`, `remove` | Work on whole files. |
 | `rename`, `link` | Move a file or a folder; give a file another name. |
 | `open`, `read_at`, `write_at`, `resize`, `size_of`, `close` | Work through a handle, which survives renames, links and removal. |
@@ -45,6 +46,25 @@ members of `Device`, as demo/image_file.stet does for a file.
 | `details` | Say whether a file's record is embedded, and which groups hold its data. |
 
 Calls fail with a `folderfs.Error`, whose cases are in src/errors.stet.
+
+### Searching a tree
+```stet
+options = folderfs.SearchOptions { any_case: true, name_ending: ".po", limit: 100 }
+found = volume.search_tree("eu", "errorea", options)
+for hit in found.hits { Console.print("{hit.path}:{hit.line_number}: {hit.line.utf8_lossy()}") }
+Console.print("{found.total} lines match")
+for path in found.skipped { Console.print("Couldn't read {path}") }
+```
+
+- Each matching line is one `Hit`, and `line[start..end]` is its first match. A line ends at LF, and
+  comes without that or one CR before it. Hits are sorted by their paths' bytes, and then by line.
+  A linked file gives hits under each name, and unsynced changes count.
+- The options are all off by default. `any_case` uses Unicode's simple case folding, so accents and
+  Unicode form still matter, and bytes that aren't UTF-8 match nothing. `name_ending` chooses among
+  files, and not folders. `limit` keeps the first hits, and doesn't change `total` or `skipped`.
+- **Look at `skipped`.** It has each file that couldn't be read whole, and each folder whose listing
+  couldn't. Those give no hits, but such a folder's subfolders are still searched.
+- A phrase that's empty, or holds CR or LF, gives `invalid_phrase`.
 
 ## How it's stored
 - A **group** is 64 blocks of 512 bytes. Its blocks are only handed out to one folder.
@@ -101,6 +121,19 @@ files, for a linked file of over 32 KiB that's kept with another folder, for a f
 starts the journal, which is wasted on a program that syncs only once, and its unmount takes another
 commit to give the journal up.
 
+`search_tree` reads a tree a cacheful at a time, in the order that it's on the disk. These are
+regrouped, and freshly mounted:
+
+| Tree | Requests |
+|-|-|
+| One folder of 100,000 files | 1 |
+| 300 folders of 30 files, not made in the order of their names | 1 |
+| 2,000 folders of 70 files | 4 |
+| 50 folders, made in turns with those of 11 other trees | 2 |
+
+The last reads through the other trees, and so transfers 18 MiB. NOTES.md says when it does that. A
+tree that's spread more thinly takes a request for each folder.
+
 ## Limits
 - Each file takes whole blocks until it's regrouped, and each folder that has files takes at least a
   group.
@@ -108,6 +141,8 @@ commit to give the journal up.
   for each folder, and 128 bytes and four times its length for each name.
 - A commit rewrites the catalog whole, and each listing of which over an eighth has changed. Loaded
   listings stay in memory.
+- `search_tree` holds the whole of the line that it's reading, and up to three times its limit of
+  hits. It loads every listing in its tree.
 - Regrouping only gives `no_space` if the files wouldn't fit in their own folders with **4 groups**
   (128 KiB) to spare, and then it costs at most that much room. Files count as they're stored,
   beside the reserve and the codebook. No piece is split between groups, and regrouping doesn't
@@ -164,10 +199,11 @@ can't be read.
   names that it's given, and a write changes no other file's record. A removal or a close only frees
   data that no name and no handle leads to. Merging a listing's changes doesn't alter what any name
   leads to. Looking up paths, and when a call is refused, are only tested.
-- **Room.** A newly written piece, and each that regrouping packs when it has room to rewrite or
-  extend a folder, is inside one group of its owner and overlaps nothing that's marked as in use or
-  as kept for the last commit. Such a packed piece only shares a block with the one packed just
-  before it. That any other moved piece goes in free blocks is checked on every call. A group
+- **Room.** A newly written piece, and each that regrouping packs or moves, even on a tight disk,
+  overlaps nothing that's marked as in use or as kept for the last commit. A new piece, or one that's
+  packed when there's room to rewrite or extend a folder, is inside one group of its owner, and only
+  shares a block with the one packed just before it. On a tight disk, each hole that was planned is
+  still free when its turn comes, and its pieces fit in it without overlapping each other. A group
   doesn't change owners without first being free, though replaying the journal is left out of that.
   A commit marks just the blocks in use as kept, and nothing done after a mount unmarks one before
   the next commit. That the right blocks are marked as in use, that a commit is durable before the
@@ -189,6 +225,11 @@ can't be read.
   That either copy is enough is only tested.
 - **Copies of linked files.** A change to a file's contents leaves it with no copies, so none is
   stale. That a new copy has the file's bytes is only tested.
+- **Searching a tree.** `search_tree` frees no block, changes no folder and no row of the shared
+  table, and leaves a synced volume synced. It never writes to a `SimulatedDisk`, whatever that
+  holds. It returns as many hits as it counted, up to the limit, and holds at most twice the limit
+  between files. Which lines match, their order, what's skipped, and that it doesn't write to a
+  device of another kind, is only tested.
 
 ### Tested
 All the rules in NOTES.md are tested.
@@ -197,6 +238,9 @@ All the rules in NOTES.md are tested.
 - requests.tests draws histories of saves, moves, links and removals of files up to 32 KiB. After
   each regrouping, every folder has to be listed or searched in one request. Folders that grew in
   any order, on a disk up to 70% full, may take three. Other request counts are tested on examples.
+- drawn_trees.tests compares `search_tree` with a plain search, before and after regrouping, with
+  caches of many sizes, and with damaged blocks and failing reads. Both use Stet's table of case
+  folding.
 - room.tests draws nearly full disks. Regrouping has to finish if a new volume holds the same files
   with 4 groups to spare, and may cost no more than those if it doesn't finish.
 - damage.tests and rules.tests damage listings, the journal and the codebook, and then regroup or
