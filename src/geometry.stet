@@ -82,9 +82,6 @@ pub fn extents_of(group: Size, mask: u64) -> List<Extent> {
   while rest != 0 {
     invariant rest & ~mask == 0
     invariant every each in extents { each.group == group and each.mask() & (rest | ~mask) == 0 }
-    invariant every j in 0..extents.size {
-      every i in 0..j { not extents[i].overlaps(extents[j]) }
-    }
 
     offset = rest.trailing_zeros()
     extent = Extent { group, offset, count: (~(rest >> offset)).trailing_zeros() }

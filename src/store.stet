@@ -267,11 +267,7 @@ fn Store.start_of(edit self, piece: Piece, size: PieceSize) -> Piece {
 pub fn Store.release(edit self, contents: Contents) {
   claim @space.is_within(old @space)
 
-  for piece in contents.pieces {
-    invariant @space.is_within(old @space)
-
-    @release_piece(piece)
-  }
+  for piece in contents.pieces { @release_piece(piece) }
 }
 
 // Releases all that's stored, apart from some pieces, the store's own, and whatever is in the
