@@ -1,12 +1,7 @@
 # Notes
 
 ## Open questions about the spec
-- Should a search of a tree take few requests even where more would be quicker? Folders lie in the
-  order that they were made, so other trees' folders can be between its own. The ticket asks for
-  very few requests, so if a cacheful would take over 8, `search_tree` reads through the gaps, as
-  long as they come to about 64 MiB or less with the default cache. On the month's disk, a gap of
-  over 256 KiB takes longer than the request that it saves. To aim for time, pass `:least_time` in
-  searching.stet.
+None.
 
 ## Rules that must always hold
 1. I read back what I wrote, under any of the file's names. If the disk damaged it, I'm told so.
@@ -15,7 +10,8 @@
 4. My open handle keeps working when a rename or a new link moves the record. It only ever reaches
    the file that I opened with it, and any other mount or volume refuses it with `closed_handle`.
 5. Listing a folder with sizes, or searching all of it, takes very few device requests. So does
-   searching a tree, in whatever order its folders were made.
+   searching a tree whose folders lie together, in whatever order they were made. A tree that's
+   spread among others may take a request for each folder.
 6. After a power cut I find all that I synced, and no call is half done.
 7. A call that's refused changes nothing, and I can always remove files from a full disk and sync.
 8. Regrouping only gives `no_space` if my files wouldn't fit in their own folders with 4 groups to
@@ -28,6 +24,9 @@
 12. On a healthy disk its answer depends only on names and contents, never on regrouping, the cache
     or a remount.
 13. Searching never writes to the disk, and never gives up damaged data.
+14. After a replacement, each match has been replaced exactly once, and every other byte is as it
+    was. That holds however many names the file has in the folder.
+15. A replacement doesn't rewrite a file that doesn't have the phrase, or has no name in that folder.
 
 ## Other rules
 - A file that has names in several folders is kept with its oldest remaining name. If it fits in one
@@ -45,6 +44,14 @@
   can be read it skips that name, even if another folder has a sound copy.
 - A folder whose listing can't be read is skipped whatever the name ending, since its names aren't
   known.
+- `search_tree` aims for time. It only reads through a gap that the month's disk transfers in the
+  time of a request, which is 244 KiB. Between one folder's own groups it passes up to 8 whole
+  groups, as `search` does, so that a regrouped folder is still one request.
+- A replacement changes all of its files or none, by rules 6 and 7. So it fails if any file in the
+  folder can't be read, or if there's no free room for all the new contents beside the old.
+- A replacement reads a linked file as `search` does, so the folder's sound copy can stand in for a
+  damaged original.
+- Replacing a phrase with itself rewrites the files that have it, as writing the same bytes would.
 - A renamed file replaces a file at its new name, even if that's another of its own names. A renamed
   folder replaces nothing. Folders can't be linked.
 - `write_file` changes the file that's there, so its other names and its handles see the change.
