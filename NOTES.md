@@ -45,7 +45,7 @@ None.
 - A folder whose listing can't be read is skipped whatever the name ending, since its names aren't
   known.
 - `search_tree` aims for time. It only reads through a gap that the month's disk transfers in the
-  time of a request, which is 244 KiB. Between one folder's own groups it passes up to 8 whole
+  time of a request, which is 250 KiB. Between one folder's own groups it passes up to 8 whole
   groups, as `search` does, so that a regrouped folder is still one request.
 - A replacement changes all of its files or none, by rules 6 and 7. So it fails if any file in the
   folder can't be read, or if there's no free room for all the new contents beside the old.

@@ -129,10 +129,10 @@ regrouped, and freshly mounted:
 | One folder of 100,000 files | 1 |
 | 300 folders of 30 files, not made in the order of their names | 1 |
 | 2,000 folders of 70 files | 4 |
-| 50 folders, made in turns with those of 11 other trees | 2 |
+| 20 folders, made in turns with those of 23 other trees | 20 |
 
-The last reads through the other trees, and so transfers 18 MiB. NOTES.md says when it does that. A
-tree that's spread more thinly takes a request for each folder.
+It aims for time, and only reads through a gap between folders where that's no slower than another
+request. So the last takes 0.2 s on the month's disk, where reading through would take 0.6 s.
 
 ## Limits
 - Each file takes whole blocks until it's regrouped, and each folder that has files takes at least a
@@ -143,6 +143,9 @@ tree that's spread more thinly takes a request for each folder.
   listings stay in memory.
 - `search_tree` holds the whole of the line that it's reading, and up to three times its limit of
   hits. It loads every listing in its tree.
+- `search_tree` takes very few requests if its tree's folders lie together, in whatever order they
+  were made. A tree that's spread among other trees, or among large files, may take a request for
+  each folder. Regrouping doesn't bring a tree together.
 - Regrouping only gives `no_space` if the files wouldn't fit in their own folders with **4 groups**
   (128 KiB) to spare, and then it costs at most that much room. Files count as they're stored,
   beside the reserve and the codebook. No piece is split between groups, and regrouping doesn't

@@ -47,7 +47,7 @@ fn Volume.each_piece_in<D: Device, E>(
   for file in files { pieces.extend(file.contents.pieces) }
 
   for file in files {
-    each_piece_of(edit @store, file, pieces[next..], :least_time, (bytes, is_last) => {
+    each_piece_of(edit @store, file, pieces[next..], :few_requests, (bytes, is_last) => {
       visit(file.name, bytes, is_last)
     })
 
@@ -66,7 +66,7 @@ fn each_piece_of<D: Device, E>(
   count = file.contents.pieces.size
   if count == 0 { visit([], true) }
   for index in 0..count {
-    if aim == :few_requests { source.fetch_piece(pieces, index, aim) }
+    if aim == :least_time { source.fetch_piece(pieces, index, aim) }
     if file.original is some(original) and not source.is_readable(pieces, index) {
       visit(source.read_piece([original], 0), true)
     } else {

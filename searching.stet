@@ -72,7 +72,7 @@ fn Volume.blocks_to_search(self, folder: FolderId, query: Query) -> BlockSet {
 
 fn Volume.search_batch(edit self, batch: Batch, query: Query, edit collector: Collector) {
   // Folders lie in the order that they were made, so other trees' may be between these.
-  @store.fetch_groups_if_they_fit(batch.blocks, :few_requests)
+  @store.fetch_groups_if_they_fit(batch.blocks, :least_time)
   for folder in batch.folders {
     @load_listing(folder) catch _ { collector.skip(@tree.path_of(folder)) }
   }
@@ -111,7 +111,7 @@ fn find_lines<D: Device>(
   claim if result is some(found) { found.limit == limit }
 
   var finder = LineFinder.new(limit)
-  each_piece_of(edit source, file, pieces, :few_requests, (bytes, is_last) => {
+  each_piece_of(edit source, file, pieces, :least_time, (bytes, is_last) => {
     finder.add_piece(phrase, bytes, is_last)
   }) catch _ {
     return none

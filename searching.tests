@@ -219,21 +219,64 @@ test "a listed folder takes one request whatever the ending, and searching it ag
   expect reads == 1 + 1
 }
 
-test "a tree takes few requests though its folders were made in turns with other trees'" {
-  var volume = new_volume(1200)
-  for language in 0..12 { volume.make_folder("{language}") }
-  size = each(550, 100_000)
-  for project in 0..12 {
-    for language in 0..12 {
-      volume.make_folder("{language}/{project}")
-      volume.write_file("{language}/{project}/a.po", "gorde\n".pad_end(size))
+// Makes the trees l0, l1 and so on, whose folders are made and filled in turns.
+fn trees_in_turns(
+  trees: Size,
+  folders: Size,
+  fill: fn(edit TestVolume, Str) fails Error,
+) -> TestVolume {
+  var volume = new_volume(2048)
+  for language in 0..trees { volume.make_folder("l{language}") }
+  for project in 0..folders {
+    for language in 0..trees {
+      volume.make_folder("l{language}/p{project}")
+      fill(edit volume, "l{language}/p{project}")
     }
   }
 
-  forgo_codebook(edit volume)
-  volume.regroup()
-  reads =
-    cold_reads(edit volume, (edit cold) => { expect cold.search_tree("5", "gorde").total == 12 })
+  volume
+}
 
-  expect reads <= 4
+// Regroups, and searches l1 on a fresh mount.
+fn cold_search(edit volume: TestVolume, phrase: Str) -> (Findings, Traffic) {
+  volume.regroup()
+  remount(edit volume)
+  before = volume.device().traffic
+  found = volume.search_tree("l1", phrase)
+  (found, volume.device().traffic.since(before))
+}
+
+test "a tree that's spread among others is read without them" {
+  set_time_limit(120s)
+  var volume = trees_in_turns(24, 20, (edit filling, folder) => {
+    for number in 0..30 {
+      filling.write_file("{folder}/{number}.po", text(550, number))
+    }
+  })
+
+  expected = volume.search_tree("l1", "mezua")
+  (found, traffic) = cold_search(edit volume, "mezua")
+  expect found == expected and found.hits.count(line => line.line_number == 2) == 20 * 30
+  expect traffic.reads <= 20 and traffic.blocks_read * block_size < 1 << 20
+}
+
+// In microseconds, on the month's disk.
+fn disk_time(requests: Int, blocks: Int) -> Int { requests * 10_000 + blocks * 20 }
+
+test "however a tree is spread, it takes no longer than a request for each stretch of it would" {
+  set_time_limit(120s)
+  (trees, size) = (each(2, 7, 8, 9, 12), each(550, 100_000))
+  var volume = trees_in_turns(trees, 12, (edit filling, folder) => {
+    filling.write_file("{folder}/a.po", "gorde\n".pad_end(size))
+  })
+
+  forgo_codebook(edit volume)
+  (found, traffic) = cold_search(edit volume, "gorde")
+
+  // A large file's whole groups are apart from its folder.
+  separately = 12 * if size == 550 { disk_time(1, 2) } else { disk_time(2, 3 * 64 + 4) }
+  expect found.total == 12 and disk_time(traffic.reads, traffic.blocks_read) <= separately
+  if size == 550 {
+    expect traffic.reads == if trees <= 7 { 1 } else { 12 }
+  }
 }

@@ -11,7 +11,10 @@ import ./geometry { Extent, extents_of, group_blocks }
 // through such a gap than to skip it.
 pub const max_gap = 8
 
-pub fn is_near(group: Size, later: Size, gap: Size = max_gap) -> Bool { later - group - 1 <= gap }
+// That time to the block: 10 ms, at 20 µs for each.
+pub const seek_blocks = 500
+
+pub fn is_near(group: Size, later: Size) -> Bool { later - group - 1 <= max_gap }
 
 // The time that's spent getting from each of some sorted groups to the next, in groups.
 pub fn time_between(groups: [Size]) -> Int {
@@ -23,22 +26,6 @@ pub fn time_between(groups: [Size]) -> Int {
 // A request for this many groups spends a 17th of its time seeking. A longer one would save little
 // time, and its buffer would take more memory.
 pub const long_request = 16 * max_gap
-
-const few_requests = 4
-
-// If some sorted groups would take many requests, returns the longest gap that has to be passed
-// through for them to take a few. That's only done if a few requests of `max_span` hold those gaps.
-pub fn gap_for_few_requests(groups: [Size], max_span: Size) -> Size {
-  var gaps = List<Size>()
-  for at in 1..groups.size {
-    if not is_near(groups[at - 1], groups[at]) { gaps.push(groups[at] - groups[at - 1] - 1) }
-  }
-
-  if gaps.size < 2 * few_requests { return max_gap }
-  gaps.sort()
-  passed = gaps[..gaps.size + 1 - few_requests]
-  if passed.sum() <= few_requests * max_span { passed[passed.size - 1] } else { max_gap }
-}
 
 // A number of groups.
 pub type Capacity = Size where it >= 1
@@ -115,16 +102,19 @@ fn Cache.edit_clean(edit self, group: Size, change: fn(edit Clean)) {
 }
 
 // Reads blocks ahead of need, in as few requests as pays, and drops the other clean blocks of their
-// groups. No request spans more than `max_span` groups, or passes through over `gap` in a row.
+// groups. No request spans more than `max_span` groups, or passes through over `max_gap` in a row.
 //
 // It doesn't fail, since a bad block may be one that nobody needs. `read` asks again for the blocks
 // that it needs, and reports the failure.
-pub fn Cache.fetch(
-  edit self,
-  wanted: BlockSet,
-  max_span: Size = long_request,
-  gap: Size = max_gap,
-) {
+pub fn Cache.fetch(edit self, wanted: BlockSet, max_span: Size = long_request) {
+  @fetch_passing(wanted, max_span, _ => true)
+}
+
+// The unwanted blocks between those that are wanted of two groups.
+pub data Gap { group_before: Size, group_after: Size, blocks: Size }
+
+// Like `fetch`, but it also skips each gap that `may_pass` refuses.
+pub fn Cache.fetch_passing(edit self, wanted: BlockSet, max_span: Size, may_pass: fn(Gap) -> Bool) {
   var missing = List<Missing>()
   for group, mask in wanted {
     @edit_clean(group, (edit clean) => clean.blocks.retain(mask))
@@ -136,7 +126,8 @@ pub fn Cache.fetch(
   var start = 0
   for end in 1..=missing.size {
     if missing.get(end) is some(next)
-        and is_near(missing[end - 1].group, next.group, gap)
+        and is_near(missing[end - 1].group, next.group)
+        and may_pass(missing[end - 1].gap_to(next))
         and next.group - missing[start].group < max_span {
       continue
     }
@@ -147,6 +138,14 @@ pub fn Cache.fetch(
 }
 
 data Missing { group: Size, mask: u64 }
+
+fn Missing.start(self) -> Int { @group * group_blocks + @mask.trailing_zeros() }
+
+fn Missing.end(self) -> Int { @group * group_blocks + @mask.bit_width() }
+
+fn Missing.gap_to(self, next: Missing) -> Gap {
+  Gap { group_before: @group, group_after: next.group, blocks: next.start() - @end() }
+}
 
 fn Cache.fetch_together(edit self, missing: [Missing]) {
   if @try_fetch(missing) { return }
@@ -159,9 +158,7 @@ fn Cache.fetch_together(edit self, missing: [Missing]) {
 
 // Reads some sorted blocks, and all between them, in one request.
 fn Cache.try_fetch(edit self, missing: [Missing]) -> Bool {
-  (first, last) = (missing[0], missing[missing.size - 1])
-  start = first.group * group_blocks + first.mask.trailing_zeros()
-  end = last.group * group_blocks + last.mask.bit_width()
+  (start, end) = (missing[0].start(), missing[missing.size - 1].end())
   var transfer = List.filled((end - start) * block_size, u8(0))
   @device.read(start, edit transfer) catch _ { return false }
 

@@ -122,9 +122,22 @@ fn free_blocks(live: [Extent], group: Size) -> u64 {
   free
 }
 
-test "long gaps are only passed through if that turns many requests into a few" {
-  expect gap_for_few_requests([], 512) == max_gap
-  expect gap_for_few_requests(List.filled_by(8, at => 20 * at), 512) == max_gap
-  expect gap_for_few_requests(List.filled_by(9, at => 20 * at) + [9000], 512) == 19
-  expect gap_for_few_requests(List.filled_by(200, at => 20 * at), 512) == max_gap
+test "a gap is measured to the block, and one that's refused takes another request" {
+  var cache = Cache.new(blank_disk(), 4)
+  may_pass = each(true, false)
+  cache.fetch_passing(
+    Map.of_pairs([(1, block(1, 3).mask()), (4, block(4, 10).mask())]),
+    40,
+    gap => {
+      expect gap == Gap { group_before: 1, group_after: 4, blocks: 60 + 2 * 64 + 10 }
+      may_pass
+    },
+  )
+
+  expect cache.device.traffic
+    == if may_pass {
+      Traffic { reads: 1, blocks_read: 200 }
+    } else {
+      Traffic { reads: 2, blocks_read: 2 }
+    }
 }

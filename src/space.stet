@@ -167,6 +167,11 @@ pub fn Space.holding_size(self, owner: Owner) -> Size { @holdings.get(owner)?.gr
 // Whether all of a folder takes less time to transfer than one seek.
 pub fn Space.is_small(self, folder: FolderId) -> Bool { @holding_size(:folder(folder)) <= max_gap }
 
+pub fn Space.are_of_one_folder(self, number: Size, other: Size) -> Bool {
+  owner = @groups.get(number)?.owner
+  owner is some(:folder(_)) and owner == @groups.get(other)?.owner
+}
+
 pub fn Space.groups_of(self, owner: Owner) -> List<Size> {
   holding = @holdings.get(owner) else return []
   holding.groups.keys()

@@ -9,7 +9,7 @@ import crc
 import cursor { Cursor }
 import leb128
 import ./cache {
-  BlockSet, Cache, Capacity, add_extent, count_blocks, gap_for_few_requests, is_near, max_gap,
+  BlockSet, Cache, Capacity, add_extent, count_blocks, is_near, max_gap, seek_blocks,
 }
 import ./codebook { Codebook, Compressor, expansion_margin }
 import ./contents { Contents, Piece, PieceSize, block_count, extent_at, lies_inside, piece_count }
@@ -82,10 +82,11 @@ pub fn Store.is_readable(edit self, pieces: [Piece], index: Size) -> Bool {
   true
 }
 
-// Whether a read skips each gap that takes longer than a seek, or may pass through it.
+// Calls on one folder pass through any gap of up to `max_gap` whole groups, for `few_requests`. For
+// `least_time`, a gap that takes longer than a seek is skipped, unless it's inside one folder.
 pub type Aim = least_time | few_requests
 
-pub fn Store.fetch_piece(edit self, pieces: [Piece], index: Size, aim: Aim = :least_time) {
+pub fn Store.fetch_piece(edit self, pieces: [Piece], index: Size, aim: Aim = :few_requests) {
   if @cache.would_fetch(pieces[index].extent()) { @read_ahead(pieces[index..], aim) }
 }
 
@@ -127,9 +128,10 @@ fn Store.fetch_groups(edit self, take needed: BlockSet, aim: Aim) {
 
   // A cacheful with some gaps in it is still one request.
   max_span = 2 * @cache.max_blocks / group_blocks
-  @cache.fetch(needed, max_span, match aim {
-    :least_time => max_gap
-    :few_requests => gap_for_few_requests(needed.keys().sorted(), max_span)
+  @cache.fetch_passing(needed, max_span, gap => {
+    aim == :few_requests
+      or gap.blocks <= seek_blocks
+      or @space.are_of_one_folder(gap.group_before, gap.group_after)
   })
 }
 
@@ -139,7 +141,7 @@ pub fn Store.blocks_with(self, owner: Owner, contents: Contents) -> BlockSet {
   Map.of(groups, group => (group, @space.used_blocks(group)))
 }
 
-pub fn Store.fetch_groups_if_they_fit(edit self, needed: BlockSet, aim: Aim = :least_time) {
+pub fn Store.fetch_groups_if_they_fit(edit self, needed: BlockSet, aim: Aim = :few_requests) {
   if count_blocks(needed) <= @cache.max_blocks { @fetch_groups(needed, aim) }
 }
 

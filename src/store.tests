@@ -122,3 +122,15 @@ test "either header is enough, and losing both is reported" {
   image[header_slots[1 - slot].first_block() * 512 + 20] ^= 1
   expect reload(SimulatedDisk.of_image(image)) fails :damaged
 }
+
+test "aiming for time, a gap that takes longer than a seek is only read inside one folder" {
+  var store = Store.new(SimulatedDisk.new(12 * group_size), 8)
+  gap = each(500, 501)
+  later_owner = each(owner, Owner.folder(FolderId(1)))
+  first = store.space.allocate(owner, 1, 8 * group_blocks - gap)
+  second = store.space.allocate(later_owner, 9, 1)
+  aim = each(Aim.all)
+  store.fetch_groups_if_they_fit(Map.of_pairs([(1, first.mask()), (9, second.mask())]), aim)
+  is_skipped = aim == :least_time and gap == 501 and later_owner != owner
+  expect store.cache.device.traffic.reads == 1 + Int(is_skipped)
+}
