@@ -15,7 +15,11 @@ pub fn Volume.write_file(edit self, path: Str, bytes: [u8]) fails Error {
     }
   }
 
-  location = @tree.locate(place)
+  @overwrite(@tree.locate(place), bytes)
+}
+
+// The caller has made room. It reads nothing, so it only fails if the volume stops.
+fn Volume.overwrite(edit self, location: Location, bytes: [u8]) {
   home = @tree.home(location)
   @tree.edit_contents(location, (edit stored) => {
     @store.truncate(edit stored, 0)

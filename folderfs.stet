@@ -13,6 +13,7 @@ part packing
 part reading_ahead
 part regrouping
 part repacking
+part replacing
 part sampling
 part scanning
 part searching
@@ -27,6 +28,7 @@ import ./src/geometry { Run, group_blocks }
 import ./src/layout { Layout }
 import ./src/line_finder { LineFinder }
 import ./src/phrase { Phrase }
+import ./src/room_needed { RoomNeeded }
 import ./src/space { FolderId, Owner }
 import ./src/store { Aim, Loaded, Packer, Store, blocks_in }
 import ./src/tree {
@@ -71,6 +73,8 @@ pub unique type Volume<D: Device> {
   // No call changes what a handle leads to, apart from those that write, close or move data.
   claim every method except [
     write_file,
+    replace_in_folder,
+    overwrite,
     write_at,
     write_part,
     resize,

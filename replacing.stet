@@ -1,0 +1,69 @@
+// Replacing a phrase throughout a folder.
+
+part of folderfs
+
+// Replaces a phrase in each file that's directly in a folder, from left to right, and returns the
+// sorted names that had it. The phrase can't be empty, or hold CR or LF. If a file can't be read,
+// or there's no room for all the new contents, no file is changed.
+pub fn Volume.replace_in_folder(edit self, path: Str, phrase: [u8], replacement: [u8]) -> List<Text>
+    fails Error {
+  folder = @find_folder(path)
+  _ = Phrase.new(phrase, any_case: false)
+  names = @search(path, phrase)
+  originals = @read_named(folder, Set.of(names))
+
+  // Making room may commit, so it's done once. Between files, it could make half the call durable.
+  var needed = RoomNeeded.new()
+  for location, bytes in originals {
+    size = size_once_replaced(bytes, phrase, replacement) else fail Error.no_space
+    needed.add_file(@tree.home(location), size)
+  }
+
+  @make_room(needed.groups)
+  for location, bytes in originals { @overwrite(location, bytes.replace(phrase, replacement)) }
+  names
+}
+
+// Returns the bytes of some of a folder's files. A file that has several of the names comes once.
+fn Volume.read_named(edit self, folder: FolderId, names: Set<Text>) -> Map<Location, List<u8>> {
+  var wanted = Map<Location, NamedFile>(), pieces = List<Piece>()
+  for file in @tree.files_in(folder).sorted_by(file => file.contents.position()) {
+    if not names.has(file.name) { continue }
+    location = @tree.locate(Place { folder, name: file.name })
+    if not wanted.has(location) {
+      wanted[location] = file
+      pieces.extend(file.contents.pieces)
+    }
+  }
+
+  var found = Map<Location, List<u8>>(), next = 0
+  for location, file in wanted {
+    var whole = List<u8>()
+    whole.reserve_exact(file.contents.size())
+    each_piece_of(
+      edit @store,
+      file,
+      pieces[next..],
+      :few_requests,
+      (bytes, _) => whole.extend(bytes),
+    )
+    found[location] = whole
+    next += file.contents.pieces.size
+  }
+
+  found
+}
+
+// It only counts, so that a result that no disk could hold is refused before it's built. Returns
+// none if that's too large for a size.
+fn size_once_replaced(bytes: [u8], phrase: [u8], replacement: [u8]) -> Size? {
+  require phrase.size > 0
+
+  var size: Size = 0, rest = bytes
+  while rest.find_bytes(phrase) is some(start) {
+    size = try Size.of(size + start + replacement.size)
+    rest = rest[start + phrase.size..]
+  }
+
+  Size.of(size + rest.size)
+}

@@ -1,0 +1,108 @@
+import ./helpers { TestVolume, cold_reads, new_volume, remount }
+import ./src/faults { FaultyDisk }
+
+fn volume_with_old_term() -> TestVolume {
+  var volume = new_volume(folders: ["eu", "eu/sub"])
+  volume.write_file("eu/a.po", "artxiboa ireki\r\nArtxiboa, artxiboak")
+  volume.write_file("eu/b.po", "gorde\n")
+  for path in ["eu/B.po", "eu/sub/c.po"] { volume.write_file(path, "artxibo") }
+  volume.write_file("eu/empty.po", "")
+  volume
+}
+
+test "a phrase is replaced in just the files that are directly in the folder" {
+  var volume = volume_with_old_term()
+  expect volume.replace_in_folder("eu//", "artxibo", "fitxategi") == ["B.po", "a.po"]
+  expect volume.read_file("eu/B.po") == "fitxategi"
+  expect volume.read_file("eu/a.po") == "fitxategia ireki\r\nArtxiboa, fitxategiak"
+  expect volume.list("eu").has(Item { name: "a.po", kind: :file, size: 39 })
+  expect volume.read_file("eu/b.po") == "gorde\n" and volume.read_file("eu/empty.po") == ""
+  expect volume.read_file("eu/sub/c.po") == "artxibo"
+
+  volume.regroup()
+  before = volume.device().traffic
+  expect volume.replace_in_folder("eu//", "artxibo", "fitxategi").is_empty()
+  expect volume.folders_to_regroup().is_empty()
+  volume.sync()
+  expect volume.device().traffic.since(before).writes == 0
+}
+
+fn replaced(contents: Str, phrase: Str, replacement: Str) -> Text {
+  var volume = new_volume()
+  volume.write_file("a.po", contents)
+  expect volume.replace_in_folder("/", phrase, replacement) == ["a.po"]
+  volume.read_file("a.po").utf8_lossy()
+}
+
+test replaced {
+  "aaaaa", "aa", "b" => "bba"
+  "aa", "a", "aa"    => "aaaa"
+  "aabb", "ab", ""   => "ab"
+  "ab", "ab", ""     => ""
+  "a b", " ", "\n"   => "a\nb"
+  "ab", "a", "a"     => "ab"
+}
+
+test "a match that spans pieces is replaced, with any cache" {
+  options = each(Options {}, Options { cache_groups: 1 })
+  var volume = format(SimulatedDisk.new(64 * group_size), options)
+  (start, middle) = ("x".repeat(32_765), "y".repeat(100_000))
+  volume.write_file("big.po", "{start}artxibo{middle}artxibo")
+  expect volume.replace_in_folder("/", "artxibo", "fitxategi") == ["big.po"]
+  expect volume.details("big.po").size == 132_783
+  expect volume.read_file("big.po") == "{start}fitxategi{middle}fitxategi"
+  remount(edit volume, options)
+  expect volume.read_file("big.po") == "{start}fitxategi{middle}fitxategi"
+}
+
+test "a linked file is changed once, and its other names and its handles see that" {
+  var volume = new_volume(folders: ["eu", "old"])
+  volume.write_file("eu/a.po", "gorde")
+  for path in ["eu/b.po", "old/a.po"] { volume.link("eu/a.po", path) }
+  handle = volume.open("old/a.po")
+  if each(false, true) { volume.regroup() }
+  expect volume.replace_in_folder("eu", "gorde", "ez gorde") == ["a.po", "b.po"]
+  for path in ["eu/a.po", "eu/b.po", "old/a.po"] {
+    expect volume.read_file(path) == "ez gorde" and volume.details(path).name_count == 3
+  }
+
+  expect volume.read_at(handle, 0, 100) == "ez gorde" and volume.search("old", "ez") == ["a.po"]
+  expect_exact_accounts(edit volume)
+}
+
+test "a replacement refuses a bad phrase, but a bad path or a stopped volume comes first" {
+  var volume = volume_with_old_term()
+  bad = each("", "a\nb", "ireki\r")
+  expect volume.replace_in_folder("eu", bad, "x") fails :invalid_phrase
+  expect volume.replace_in_folder("fr", bad, "x") fails :not_found
+  expect volume.replace_in_folder("eu/a.po", bad, "x") fails :not_a_folder
+  expect volume.replace_in_folder("eu/..", bad, "x") fails :invalid_path
+
+  var stopped = mount(FaultyDisk { disk: volume.unmount(), steps_left: 0 })
+  stopped.make_folder("fr")
+  expect stopped.sync() fails :device_failed(_)
+  expect stopped.replace_in_folder("eu", bad, "x") fails :stopped
+}
+
+test "a replacement reads a regrouped folder in one request, however many of its files match" {
+  var volume = new_volume(1024, ["eu"]), names = List<Text>()
+  one_in = each(10, 1)
+  for number in 0..5000 {
+    word = if number % one_in == 0 { "artxiboa" } else { "mezua" }
+    volume.write_file("eu/{number}.po", "{number}. {word}")
+  }
+
+  volume.regroup()
+  volume = mount(volume.unmount())
+  expect 1 == cold_reads(edit volume, (edit cold) => {
+    names = cold.replace_in_folder("eu", "artxibo", "fitxategi")
+  })
+
+  expect names.size == 5000 / one_in
+  if one_in == 10 { expect names[..4] == ["0.po", "10.po", "100.po", "1000.po"] }
+  expect volume.read_file("eu/10.po") == "10. fitxategia"
+  volume.regroup()
+  volume = mount(volume.unmount())
+  expect 1
+    == cold_reads(edit volume, (edit cold) => { expect cold.search("eu", "fitxategi") == names })
+}
