@@ -1,4 +1,4 @@
-// Searches drawn trees of text, for rules 11 to 13 of NOTES.md.
+// Searches drawn trees of text and replaces phrases in them, for rules 11 to 15 of NOTES.md.
 
 import random { Rng }
 import ./folderfs { Options, SearchOptions, block_size, mount }
@@ -12,8 +12,8 @@ const names: [Str; 8] = ["a", "a.po", "a-b", "a0", "a.PO", ".po", "ñ.po", "B"]
 
 type DrawnTree { volume: TestVolume, model: Model = Model {}, rng: Rng }
 
-fn DrawnTree.new(seed: u64) -> DrawnTree {
-  var drawn = DrawnTree { volume: new_volume(160), rng: random.new(seed) }
+fn DrawnTree.new(seed: u64, groups: Size = 160) -> DrawnTree {
+  var drawn = DrawnTree { volume: new_volume(groups), rng: random.new(seed) }
   for _ in 0..40 { drawn.grow() }
   if drawn.rng.below(2) == 0 {
     folderfs.add_codebook(edit drawn.volume, draw_lines(edit drawn.rng, 500))
@@ -145,4 +145,38 @@ test "reads that fail now and then lose no hit silently, and a later search find
   for _ in 0..30 { _ = flaky.search_tree(folder, phrase, options) }
   expect flaky.search_tree(folder, phrase, options)
     == drawn.model.search_tree(folder, phrase, options)
+}
+
+// Where the last piece of each file is, by the model's number for it.
+fn DrawnTree.addresses(edit self) -> Map<Size, Size> {
+  var addresses = Map<Size, Size>()
+  for path, node in @model.paths {
+    if node is :file(file) { addresses[file] = folderfs.file_address(edit @volume, path) }
+  }
+
+  addresses
+}
+
+test "a replacement agrees with the model, and rewrites no other file" (seed: u64) {
+  var drawn = DrawnTree.new(seed, groups: 400)  // The files may grow.
+  for _ in 0..3 {
+    if drawn.rng.below(2) == 0 { drawn.volume.regroup() }
+    var untouched = drawn.addresses()
+    if drawn.rng.below(2) == 0 {
+      remount(edit drawn.volume, Options { cache_groups: 1 << drawn.rng.below(9) })
+    }
+
+    (folder, phrase, _) = drawn.any_search()
+    replacement = draw_line(edit drawn.rng, drawn.rng.below(3))
+    changed = drawn.volume.replace_in_folder(folder, phrase, replacement)
+    expect changed == drawn.model.replace_in_folder(folder, phrase, replacement)
+    for path, node in drawn.model.paths {
+      :file(file) = node else continue
+      expect drawn.volume.read_file(path) == drawn.model.files[file]
+      if changed.any(name => path == "{folder}/{name}") { untouched.swap_remove(file) }
+    }
+
+    expect drawn.addresses().filter((file, _) => untouched.has(file)) == untouched
+    folderfs.expect_exact_accounts(edit drawn.volume)
+  }
 }

@@ -9,6 +9,7 @@ pub type Step =
   | make_folder(Text)
   | remove_folder(Text)
   | write_file(Text, Size, u8)
+  | replace_in_folder(Text, List<u8>, List<u8>)
   | remove(Text)
   | rename(Text, Text)
   | link(Text, Text)
@@ -64,6 +65,8 @@ pub fn Model.apply(edit self, step: Step) fails Error {
 
       @files[@file_at(path)] = pattern(size, seed)
     }
+    :replace_in_folder(path, phrase, replacement) =>
+      _ = @replace_in_folder(path, phrase, replacement)
     :remove(path) => {
       _ = @file_at(path)
       @paths.swap_remove(path)
@@ -88,6 +91,43 @@ pub fn Model.apply(edit self, step: Step) fails Error {
     }
     :sync | :regroup => {}
   }
+}
+
+pub fn Model.replace_in_folder(
+  edit self,
+  folder: Str,
+  phrase: [u8],
+  replacement: [u8],
+) -> List<Text> fails Error {
+  node = @find(folder) else fail Error.not_found
+  if node != :folder { fail Error.not_a_folder }
+  if phrase.is_empty() or phrase.has('\r') or phrase.has('\n') { fail Error.invalid_phrase }
+
+  var names = List<Text>(), changed = Map<Size, List<u8>>()
+  for path, each in @paths {
+    if each is :file(file) and parent_of(path) == folder and @files[file].contains(phrase) {
+      names.push(path[folder.size + 1..])
+      changed[file] = replace_each(@files[file], phrase, replacement)
+    }
+  }
+
+  for file, bytes in changed { @files[file] = bytes }
+  names.sorted_by(name => name.bytes)
+}
+
+fn replace_each(bytes: [u8], phrase: [u8], replacement: [u8]) -> List<u8> {
+  var out = List<u8>(), at = 0
+  while at < bytes.size {
+    if bytes[at] == phrase[0] and bytes[at..].starts_with(phrase) {
+      out.extend(replacement)
+      at += phrase.size
+    } else {
+      out.push(bytes[at])
+      at += 1
+    }
+  }
+
+  out
 }
 
 // Removes the names of the files that are directly in a folder.
@@ -171,7 +211,7 @@ pub fn Model.choose_step(self, edit rng: Rng) -> Step {
   new = @choose_path(edit rng, 2)
   seed = u8(rng.below(251))
   handle = max(@handles.size - 1 - rng.below(3), 0)
-  match rng.below(if @handles.is_empty() { 20 } else { 25 }) {
+  match rng.below(if @handles.is_empty() { 21 } else { 26 }) {
     0..=1 => :make_folder(new)
     2 => :remove_folder(known)
     3..=7 => :write_file(new, choose_size(edit rng), seed)
@@ -181,8 +221,12 @@ pub fn Model.choose_step(self, edit rng: Rng) -> Step {
     17 => :open(known)
     18 => :sync
     19 => :regroup
-    20 => :close(handle)
-    21..=22 => :resize(handle, choose_size(edit rng))
+    20 => {
+      folder = if rng.below(5) == 0 { new[..] } else { parent_of(known) }
+      :replace_in_folder(folder, pattern(2, seed), rng.bytes(rng.below(6)))
+    }
+    21 => :close(handle)
+    22..=23 => :resize(handle, choose_size(edit rng))
     else => :write_at(handle, choose_size(edit rng), choose_size(edit rng), seed)
   }
 }

@@ -1,4 +1,7 @@
-import ./helpers { TestVolume, cold_reads, new_volume, remount }
+import random
+import ./helpers {
+  TestVolume, cold_reads, damage_listing, fill_with_text, new_volume, remount, text, zeroed,
+}
 import ./src/faults { FaultyDisk }
 
 fn volume_with_old_term() -> TestVolume {
@@ -105,4 +108,111 @@ test "a replacement reads a regrouped folder in one request, however many of its
   volume = mount(volume.unmount())
   expect 1
     == cold_reads(edit volume, (edit cold) => { expect cold.search("eu", "fitxategi") == names })
+}
+
+// Returns each file of eu, by its name.
+fn contents_of<D: Device>(edit volume: Volume<D>) -> Map<Text, List<u8>> {
+  var files = Map<Text, List<u8>>()
+  volume.scan("eu", (name, bytes) => { files[name] = bytes })
+  files
+}
+
+fn volume_with_messages() -> TestVolume {
+  var volume = new_volume(folders: ["eu", "es"])
+  for number in 0..40 { volume.write_file("eu/{number}.po", text(4000, number)) }
+  volume.regroup()
+  volume
+}
+
+const tiny_cache = Options { cache_groups: 1 }
+
+test "a damaged file or listing fails the whole replacement" {
+  var volume = volume_with_messages()
+  if each(true, false) {
+    damage_listing(edit volume, "eu")
+  } else {
+    address = file_address(edit volume, each("eu/0.po", "eu/39.po"))
+    volume = mount(zeroed(volume.device(), address))
+  }
+
+  before = volume.device().traffic
+  expect volume.replace_in_folder("eu", "mezua", "oharra") fails :damaged
+  expect volume.unmount().traffic.since(before).writes == 0
+}
+
+test "whenever reads begin to fail, a replacement changes nothing" {
+  disk = volume_with_messages().unmount()
+  var healthy = mount(disk, tiny_cache)
+  mount_reads = healthy.device().traffic.since(disk.traffic).reads
+  _ = healthy.replace_in_folder("eu", "mezua", "oharra")
+  for good_reads in mount_reads..healthy.device().traffic.since(disk.traffic).reads {
+    failing_reads = List.filled_by(99 + good_reads, i => i < 99)
+    var worn = mount(FaultyDisk { disk, failing_reads }, tiny_cache)
+    expect worn.replace_in_folder("eu", "mezua", "oharra") fails :device_failed(_)
+    expect worn.unmount().disk.image == disk.image
+  }
+}
+
+test "a linked file is replaced from its folder's copy or from the original, whichever is sound" {
+  var volume = new_volume(folders: ["eu", "old"])
+  volume.write_file("old/a.po", "gorde")
+  volume.link("old/a.po", "eu/a.po")
+  volume.regroup()
+  linked = volume.tree.shared.value_at(0)
+  lost = if each(true, false) { linked.copies[0].piece } else { linked.record.contents.pieces[0] }
+  var image = copy volume.device().image
+  image[lost.address] ^= 1
+  volume = mount(SimulatedDisk.of_image(image))
+  expect volume.replace_in_folder("eu", "gorde", "ez gorde") == ["a.po"]
+  expect volume.read_file("old/a.po") == "ez gorde"
+}
+
+test "a replacement changes nothing until there's room for all of it" {
+  var volume = volume_with_messages()
+  before = contents_of(edit volume)
+  _ = fill_with_text(edit volume, "es", group_size)
+
+  // The 40 files take 5 groups.
+  for number in 0..5 {
+    expect volume.replace_in_folder("eu", "mezua", "hitza") fails :no_space
+    expect contents_of(edit volume) == before and volume.folders_to_regroup() == ["/es"]
+    volume.remove("es/{number}.po")
+  }
+
+  expect volume.replace_in_folder("eu", "mezua", "hitza").size == 40
+  expect volume.has_room(0, 0)
+}
+
+test "a result that's far larger than the disk is refused before it's built" {
+  var volume = new_volume()
+  volume.write_file("a.po", "a".repeat(1 << 20))
+  expect volume.replace_in_folder("/", "a", "b".repeat(1 << 20)) fails :no_space
+}
+
+test "a power cut leaves all of a replacement or none, even if it had to sync for room" (
+  seed: u64,
+) {
+  var rng = random.new(seed), volume = volume_with_messages()
+  before = contents_of(edit volume)
+  after = Map.of(before.keys(), name => (name, before[name].replace("mezua", "oharra")))
+  _ = fill_with_text(edit volume, "es", group_size)
+  var cut = mount(FaultyDisk { disk: volume.unmount(), steps_left: rng.below(30) }, tiny_cache)
+  var has_replaced = false, has_synced = false
+
+  // The listing of es has taken a group of the reserve, and the longer files take 6.
+  expect cut.spare_groups(0) == -1
+  {
+    for number in 0..1 + 6 { cut.remove("es/{number}.po") }
+    _ = cut.replace_in_folder("eu", "mezua", "oharra")
+    has_replaced = true
+    cut.sync()
+    has_synced = true
+  } catch :device_failed(_) {
+    expect cut.list("eu") fails :stopped
+  }
+
+  var recovered = mount(cut.abandon().after_power_cut(seed))
+  found = contents_of(edit recovered)
+  expect (found == before and not has_synced) or (found == after and has_replaced)
+  expect_exact_accounts(edit recovered)
 }

@@ -24,6 +24,8 @@ fn Run.call(edit self, step: Step) {
     :make_folder(path) => @volume.make_folder(path)
     :remove_folder(path) => @volume.remove_folder(path)
     :write_file(path, size, seed) => @volume.write_file(path, pattern(size, seed))
+    :replace_in_folder(path, phrase, replacement) =>
+      _ = @volume.replace_in_folder(path, phrase, replacement)
     :remove(path) => @volume.remove(path)
     :rename(from, to) => @volume.rename(from, to)
     :link(existing, new) => @volume.link(existing, new)
