@@ -117,6 +117,11 @@ test "after any history and a regrouping, a folder is listed or searched in one 
 
     history.expect_few_requests()
   }
+
+  folder = history.rng.below(file_counts.size)
+  expect cold_reads(edit history.volume, (edit cold) => {
+    _ = cold.replace_in_folder("{folder}", "abc", "d")
+  }) <= 1
 }
 
 // Fills a share of a disk with folders that grow in turns. They're given their files by `choose`.

@@ -56,9 +56,23 @@ fn one_folder(edit volume: Disk, count: Int, max_reads: Int) {
     for number in 0..count { verify(cold.read_file("eu/{number}.po") == message(number)) }
   })
 
+  replace_reads = measure(edit volume, "replace", (edit cold) => {
+    verify(cold.replace_in_folder("eu", "mezua", "oharra").size == count)
+  })
+
+  verify(replace_reads <= max_reads and volume.search("eu", ". oharra\"").size == count)
+
   _ = measure(edit volume, "link", (edit cold) => {
     for number in 0..count { cold.link("eu/{number}.po", "drafts/{number}.po") }
   })
+
+  _ = measure(edit volume, "replace back", (edit cold) => {
+    verify(cold.replace_in_folder("drafts", "oharra", "mezua").size == count)
+  })
+
+  for number in 0..count {
+    verify(volume.read_file("eu/{number}.po") == message(number))
+  }
 
   _ = measure(edit volume, "remove", (edit cold) => {
     for folder in ["eu", "drafts"] {
@@ -105,6 +119,12 @@ fn large_file(edit volume: Disk, size: Size) {
   })
 
   verify(max(reads, tree_reads) <= 1 + size / (8 << 20))
+
+  _ = measure(edit volume, "replace", (edit cold) => {
+    verify(cold.replace_in_folder("/", "a", "ñ") == ["corpus"])
+  })
+
+  verify(volume.read_at(volume.open("corpus"), 2 * (size - 6), 100) == "ñkñixo")
 }
 
 fn deep_tree(edit volume: Disk, depth: Int, lines: Int) {
