@@ -20,6 +20,8 @@ pub fn Volume.write_file(edit self, path: Str, bytes: [u8]) fails Error {
 
 // The caller has made room. It reads nothing, so it only fails if the volume stops.
 fn Volume.overwrite(edit self, location: Location, bytes: [u8]) {
+  claim if fails { @store.cache.is_stopped }
+
   home = @tree.home(location)
   @tree.edit_contents(location, (edit stored) => {
     @store.truncate(edit stored, 0)

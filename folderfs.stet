@@ -74,6 +74,7 @@ pub unique type Volume<D: Device> {
   claim every method except [
     write_file,
     replace_in_folder,
+    write_replaced,
     overwrite,
     write_at,
     write_part,
@@ -186,6 +187,8 @@ fn Volume.release_stale_copies(edit self) { @store.release(@tree.take_stale_copi
 // If it `parks` them, those of waiting folders go with the catalog until they're regrouped, so that
 // they don't break up the groups that are being filled.
 fn Volume.save_listings(edit self, parks: Bool) {
+  claim @tree.keeps_records(old @tree)
+
   var weight = 0
   for folder in @tree.listings.keys() {
     if @tree.listings[folder].has_many_changes() or @tree.unsaved.has(folder) {
@@ -209,6 +212,8 @@ fn Volume.save_listings(edit self, parks: Bool) {
 }
 
 fn Volume.load_listing(edit self, folder: FolderId) {
+  claim @tree.keeps_records(old @tree)
+
   if @tree.listings.has(folder) { return }
   saved = copy @tree.folders[folder].saved_listing
   @tree.load_listing(folder, @store.read_all(saved))
@@ -268,6 +273,8 @@ fn Volume.groups_for_metadata(self, weight: Int) -> Int {
 
 // Every call that adds something asks here, before it changes anything.
 fn Volume.make_room(edit self, pieces: Int = 0, weight: Int = 0) {
+  claim @tree.keeps_records(old @tree)
+
   if (pieces == 0 and weight <= 0) or @has_room(pieces, weight) { return }
   @reclaim()
 

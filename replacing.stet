@@ -7,6 +7,10 @@ part of folderfs
 // or there's no room for all the new contents, no file is changed.
 pub fn Volume.replace_in_folder(edit self, path: Str, phrase: [u8], replacement: [u8]) -> List<Text>
     fails Error {
+  // If it's refused, or finds nothing, no file has changed.
+  claim if fails { @store.cache.is_stopped or @tree.keeps_records(old @tree) }
+  claim if succeeds and result.is_empty() { @tree.keeps_records(old @tree) }
+
   folder = @find_folder(path)
   _ = Phrase.new(phrase, any_case: false)
   names = @search(path, phrase)
@@ -20,14 +24,42 @@ pub fn Volume.replace_in_folder(edit self, path: Str, phrase: [u8], replacement:
   }
 
   @make_room(needed.groups)
-  for location, bytes in originals { @overwrite(location, bytes.replace(phrase, replacement)) }
+  @write_replaced(originals, phrase, replacement)
   names
+}
+
+fn Volume.write_replaced(
+  edit self,
+  originals: Map<Location, List<u8>>,
+  phrase: [u8],
+  replacement: [u8],
+) {
+  // It can't be left half done, unless the volume stops, and then none of it is durable.
+  claim if fails { @store.cache.is_stopped }
+  claim never uses Store.commit
+  claim never uses Store.log
+
+  claim every other: Location {
+    originals.has(other) or @tree.record_at(other) == (old @tree).record_at(other)
+  }
+
+  for location, bytes in originals { @overwrite(location, bytes.replace(phrase, replacement)) }
 }
 
 // Returns the bytes of some of a folder's files. A file that has several of the names comes once.
 fn Volume.read_named(edit self, folder: FolderId, names: Set<Text>) -> Map<Location, List<u8>> {
+  claim if succeeds {
+    every location, _ in result {
+      any name in names { @tree.leads_to(Place { folder, name }, location) }
+    }
+  }
+
   var wanted = Map<Location, NamedFile>(), pieces = List<Piece>()
   for file in @tree.files_in(folder).sorted_by(file => file.contents.position()) {
+    invariant every known, _ in wanted {
+      any name in names { @tree.leads_to(Place { folder, name }, known) }
+    }
+
     if not names.has(file.name) { continue }
     location = @tree.locate(Place { folder, name: file.name })
     if not wanted.has(location) {
@@ -38,6 +70,8 @@ fn Volume.read_named(edit self, folder: FolderId, names: Set<Text>) -> Map<Locat
 
   var found = Map<Location, List<u8>>(), next = 0
   for location, file in wanted {
+    invariant every known, _ in found { wanted.has(known) }
+
     var whole = List<u8>()
     whole.reserve_exact(file.contents.size())
     each_piece_of(
@@ -58,12 +92,20 @@ fn Volume.read_named(edit self, folder: FolderId, names: Set<Text>) -> Map<Locat
 // none if that's too large for a size.
 fn size_once_replaced(bytes: [u8], phrase: [u8], replacement: [u8]) -> Size? {
   require phrase.size > 0
+  spec exact = exact_size(bytes, phrase, replacement)
+  claim if result is some(size) { size == exact } else { exact > 1 << 56 }
 
   var size: Size = 0, rest = bytes
   while rest.find_bytes(phrase) is some(start) {
+    invariant size + exact_size(rest, phrase, replacement) == exact
+
     size = try Size.of(size + start + replacement.size)
     rest = rest[start + phrase.size..]
   }
 
   Size.of(size + rest.size)
+}
+
+spec fn exact_size(bytes: [u8], phrase: [u8], replacement: [u8]) -> Int {
+  bytes.replace(phrase, replacement).size
 }

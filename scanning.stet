@@ -19,6 +19,8 @@ pub fn Volume.scan<D: Device, E>(edit self, path: Str, visit: fn(Str, [u8]) fail
 // Returns the sorted names of the files, directly in a folder, that contain `needle`. It holds only
 // a piece of a file at a time.
 pub fn Volume.search(edit self, path: Str, needle: [u8]) -> List<Text> fails Error {
+  claim @tree.keeps_records(old @tree)
+
   var names = List<Text>(), window = List<u8>(), is_found = false
   @each_piece_in(@find_folder(path), (name, bytes, is_last) => {
     // A match may have begun in an earlier piece.

@@ -9,6 +9,8 @@ pub type Location = embedded(Place) | shared(FileId)
 pub fn Tree.has_file(self, place: Place) -> Bool { @listings[place.folder].has(place.name) }
 
 pub fn Tree.locate(self, place: Place) -> Location {
+  claim @leads_to(place, result)
+
   id = @shared_id(place) else return :embedded(place)
   :shared(id)
 }

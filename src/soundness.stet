@@ -106,6 +106,14 @@ pub spec fn Tree.record_named(self, place: Place) -> Record? {
   }
 }
 
+pub spec fn Tree.leads_to(self, place: Place, location: Location) -> Bool {
+  match entry_at(@listings, place) {
+    some(:embedded(_)) => location == :embedded(place)
+    some(:shared(id)) => location == :shared(id)
+    none => false
+  }
+}
+
 pub spec fn Tree.is_open(self, handle: Handle) -> Bool {
   @open_files.get(handle.file) is some(open) and open.serials.has(handle.serial)
 }
@@ -123,6 +131,13 @@ pub spec fn Tree.record_of(self, handle: Handle) -> Record? {
 pub spec fn Tree.keeps_handles(self, earlier: Tree) -> Bool {
   every handle: Handle {
     earlier.record_of(handle) is none or @record_of(handle) == earlier.record_of(handle)
+  }
+}
+
+// Each record that was loaded is still where it was, with the same pieces.
+pub spec fn Tree.keeps_records(self, earlier: Tree) -> Bool {
+  every location: Location {
+    earlier.record_at(location) is none or @record_at(location) == earlier.record_at(location)
   }
 }
 

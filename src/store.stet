@@ -183,6 +183,8 @@ pub fn Store.read_all(edit self, contents: Contents) -> List<u8> {
 // Writes bytes at an offset. If that's past the end, the gap is filled with zeros, even if there
 // are no bytes.
 pub fn Store.write(edit self, edit contents: Contents, owner: Owner, offset: Size, bytes: [u8]) {
+  claim if fails and (old contents).pieces.is_empty() { @cache.is_stopped }
+
   start = min(offset, contents.size())
   end = offset + bytes.size
   if start == end { return }
@@ -246,6 +248,7 @@ fn Store.save_in_free_groups(edit self, owner: Owner, bytes: [u8]) -> Contents {
 // Cuts contents short. This stores nothing, so it works on a full disk.
 pub fn Store.truncate(edit self, edit contents: Contents, size: Size) {
   require size <= contents.size()
+  claim if size == 0 { succeeds and contents.pieces.is_empty() }
 
   if size % group_size != 0 {
     index = size / group_size
@@ -317,6 +320,8 @@ fn Store.note_release(edit self, group: Size) {
 
 // Stores a piece in one of its owner's groups, or else in the first free group from `near` on.
 fn Store.put(edit self, owner: Owner, bytes: [u8], near: Size) -> Piece {
+  claim if fails { @cache.is_stopped }
+
   group = @space.find_room(owner, block_count(bytes.size)) else @free_group(near)
   @put_in(group, owner, bytes)
 }
