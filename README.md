@@ -37,6 +37,7 @@ members of `Device`, as demo/image_file.stet does for a file.
 | `list` | Return a folder's names and sizes. |
 | `search`, `scan` | Name a folder's files that contain some bytes; visit each with its contents. Neither enters subfolders. |
 | `search_tree` | Find the matching lines in a folder and all below it, going on past damage. |
+| `replace_in_folder` | Replace a phrase in each of a folder's files, and name those that had it. It doesn't enter subfolders. |
 | `write_file`, `read_file`, `remove` | Work on whole files. |
 | `rename`, `link` | Move a file or a folder; give a file another name. |
 | `open`, `read_at`, `write_at`, `resize`, `size_of`, `close` | Work through a handle, which survives renames, links and removal. |
@@ -65,6 +66,22 @@ for path in found.skipped { Console.print("Couldn't read {path}") }
 - **Look at `skipped`.** It has each file that couldn't be read whole, and each folder whose listing
   couldn't. Those give no hits, but such a folder's subfolders are still searched.
 - A phrase that's empty, or holds CR or LF, gives `invalid_phrase`.
+
+### Replacing a term
+```stet
+names = volume.replace_in_folder("eu", "artxibo", "fitxategi")
+volume.sync()
+Console.print("Changed {names.join(", ")}")
+```
+
+- Bytes are compared exactly. Matches are taken from left to right and don't overlap, and the new
+  contents aren't searched again. The replacement is any bytes, and may be empty.
+- It returns the names that `search` would have given just before. A linked file is changed once,
+  and its other names and its handles see that.
+- **It changes all the files or none.** It fails if any file in the folder can't be read, or if
+  there's no room. A bad path or phrase is refused as by `search_tree`.
+- It takes the read requests that `search` does, if the folder fits in the cache. Otherwise it may
+  read the matching files a second time. As after any write, they then wait to be regrouped.
 
 ## How it's stored
 - A **group** is 64 blocks of 512 bytes. Its blocks are only handed out to one folder.
@@ -146,6 +163,9 @@ request. So the last takes 0.2 s on the month's disk, where reading through woul
 - `search_tree` takes very few requests if its tree's folders lie together, in whatever order they
   were made. A tree that's spread among other trees, or among large files, may take a request for
   each folder. Regrouping doesn't bring a tree together.
+- `replace_in_folder` holds all the matching files in memory, and the new contents of one. It needs
+  free groups for all the new contents, uncompressed and in whole blocks, beside the old. They're
+  counted in the order that they're written, so a mix of sizes can need up to twice their room.
 - Regrouping only gives `no_space` if the files wouldn't fit in their own folders with **4 groups**
   (128 KiB) to spare, and then it costs at most that much room. Files count as they're stored,
   beside the reserve and the codebook. No piece is split between groups, and regrouping doesn't
@@ -187,9 +207,9 @@ can't be read.
   row is in it, and no two names embed the same file.
 - **Open handles keep working.** Proved: an open handle leads to the same record as each of its
   file's names, and `size_of` answers from it. Only `close` closes a handle, and no call but a
-  write, a resize, a close or regrouping changes its record. That the right bytes are then read and
-  written, that regrouping keeps a file's bytes, and that another mount's handles are refused, is
-  only tested.
+  write, a replacement, a resize, a close or regrouping changes its record. That the right bytes are
+  then read and written, that regrouping keeps a file's bytes, and that another mount's handles are
+  refused, is only tested.
 - **A group holds data for only one folder once regrouping finishes.** This is checked on every
   call, and the check is proved to miss no file. So when `regroup` succeeds, no folder is waiting,
   and each one that was has its files in its own groups, or in groups set aside for single pieces.
@@ -233,6 +253,12 @@ can't be read.
   holds. It returns as many hits as it counted, up to the limit, and holds at most twice the limit
   between files. Which lines match, their order, what's skipped, and that it doesn't write to a
   device of another kind, is only tested.
+- **Replacing a term.** A replacement that finds nothing, or fails without stopping the volume,
+  changes no file's record that was loaded. Its last step, which writes the files, never commits or
+  syncs, and only fails if the volume stops. That step changes no record but those of the files that
+  it's given, and the step that reads those gives only files that the found names lead to in that
+  folder. The size that room is counted for is just that of the new contents. Which files match,
+  their new bytes, and that the counted room is enough, is only tested.
 
 ### Tested
 All the rules in NOTES.md are tested.
@@ -244,6 +270,8 @@ All the rules in NOTES.md are tested.
 - drawn_trees.tests compares `search_tree` with a plain search, before and after regrouping, with
   caches of many sizes, and with damaged blocks and failing reads. Both use Stet's table of case
   folding.
+- drawn_trees.tests also compares `replace_in_folder` with the model, and checks that no other file
+  moves. It's one of the calls of rules.tests, and replacing.tests cuts the power during one.
 - room.tests draws nearly full disks. Regrouping has to finish if a new volume holds the same files
   with 4 groups to spare, and may cost no more than those if it doesn't finish.
 - damage.tests and rules.tests damage listings, the journal and the codebook, and then regroup or
