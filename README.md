@@ -193,72 +193,94 @@ request. So the last takes 0.2 s on the month's disk, where reading through woul
 - Mount only images that you trust. One that's forged, with valid checksums, may cause a panic.
 
 ## What's proved, and what's tested
-The proofs are about calls that return or fail. A guard or a check below may panic instead.
+Three gaps are shared by all the rules below.
+- The proofs are about calls that return or fail. A guard or a check may panic instead.
+- They're about what the volume holds in memory. That it reaches the disk, and reads back the same,
+  is only tested.
+- Where a rule is proved of a *step* inside a call, it's only tested that the call takes that step,
+  and on the right file. So is looking up paths, and when a call is refused.
+
+A folder's listing is *loaded* once some call has read it, since the mount.
 
 ### The spec's three rules
-The first two are proved of every call on a `Volume`, in any order, on one condition: what's read
-from the disk at a mount, or when a listing is loaded, agrees with the rest. That saving and loading
-keep it so is only tested, as is that a discarded listing's known names agree with the rest. So are
-both rules, until the next mount, once a discard has left a file's only name in another folder that
-can't be read.
+The first two are proved of every call on a `Volume`, in any order, as long as what's read from the
+disk agrees with what's in memory. That it does is only tested, also after a discard. If a discard
+leaves a file's only name in another unreadable folder, both are only tested until the next mount.
 
-- **A record is embedded exactly when it has one name.** Proved, of the listings that are loaded and
-  the names in the shared table. Each name in the table leads to its row, each name that leads to a
-  row is in it, and no two names embed the same file.
-- **Open handles keep working.** Proved: an open handle leads to the same record as each of its
-  file's names, and `size_of` answers from it. Only `close` closes a handle, and no call but a
-  write, a replacement, a resize, a close or regrouping changes its record. That the right bytes are
-  then read and written, that regrouping keeps a file's bytes, and that another mount's handles are
-  refused, is only tested.
-- **A group holds data for only one folder once regrouping finishes.** This is checked on every
-  call, and the check is proved to miss no file. So when `regroup` succeeds, no folder is waiting,
-  and each one that was has its files in its own groups, or in groups set aside for single pieces.
-  It's proved that adding, changing, moving, linking or removing a file leaves its folder waiting.
-  That the check never fails, that the other folders stay as they should, that such a single piece
-  is alone in its group, and where listings and copies of linked files are, is only tested.
+- **A record is embedded exactly when it has one name.**
+  - Proved: it holds for the names in loaded listings and in the shared table.
+- **Open handles keep working.**
+  - Proved: an open handle leads to the same record as each of its file's names, and `size_of`
+    answers from it. Only `close` closes a handle. Only a write, a replacement, a resize, a close or
+    regrouping changes its record.
+  - Only tested: the right bytes are read and written, regrouping keeps a file's bytes, and another
+    mount's handles are refused.
+- **A group holds data for only one folder once regrouping finishes.** Each regrouping checks this
+  for the folders that it was to do, and panics if it's false.
+  - Proved: the check misses no file. So when `regroup` succeeds, no folder is waiting, and each one
+    that was has its files in its own groups, or in groups set aside for single pieces. A linked file
+    counts under its oldest name. The steps that add, change, move, link or remove a file leave its
+    folder waiting.
+  - Only tested: the check never fails, the other folders stay as they should, a single piece is
+    alone in its group, and listings and copies of linked files are in the right groups.
 
 ### Also proved
-- **Names.** Once its paths are looked up, a rename, link or removal of a file changes just the
-  names that it's given, and a write changes no other file's record. A removal or a close only frees
-  data that no name and no handle leads to. Merging a listing's changes doesn't alter what any name
-  leads to. Looking up paths, and when a call is refused, are only tested.
-- **Room.** A newly written piece, and each that regrouping packs or moves, even on a tight disk,
-  overlaps nothing that's marked as in use or as kept for the last commit. A new piece, or one that's
-  packed when there's room to rewrite or extend a folder, is inside one group of its owner, and only
-  shares a block with the one packed just before it. On a tight disk, each hole that was planned is
-  still free when its turn comes, and its pieces fit in it without overlapping each other. A group
-  doesn't change owners without first being free, though replaying the journal is left out of that.
-  A commit marks just the blocks in use as kept, and nothing done after a mount unmarks one before
-  the next commit. That the right blocks are marked as in use, that a commit is durable before the
-  marks change, that regrouping gives back the room of removed files, when it runs out of room and
-  what that costs, and that the bytes reach the disk, is only tested.
-- **The journal.** Adding a record never writes over an earlier one, or outside the journal. However
-  many blocks are garbled, the reader either refuses the journal or finds every durable record but
-  perhaps the last. Of any one record: one bad block is harmless; an aligned stretch of them, from
-  1 KiB up to a group, is harmless or reported; and what a power cut leaves of it isn't taken for
-  damage. These take it that a checksum tells a garbled block from a whole one. A record's bytes,
-  replaying them, and that a sound journal as a whole is accepted, are only tested. An
-  unmount leaves the volume with no journal. That the saved header says so is only tested.
-- **Discarding.** A listing that has been loaded is never discarded. In a journal of version 3 or
-  later, the discarding mount's reader skips no record, and only stops at a durable one that has
-  lost both copies of a block. Which files and blocks a discard gives up, and that the loss is
-  final, is only tested.
-- **The codebook.** Every token has a code that names just that token. Expanding any bytes at all
-  ends without a panic. That compressing and expanding give the same bytes is checked on every call.
-  That either copy is enough is only tested.
-- **Copies of linked files.** A change to a file's contents leaves it with no copies, so none is
-  stale. That a new copy has the file's bytes is only tested.
-- **Searching a tree.** `search_tree` frees no block, changes no folder and no row of the shared
-  table, and leaves a synced volume synced. It never writes to a `SimulatedDisk`, whatever that
-  holds. It returns as many hits as it counted, up to the limit, and holds at most twice the limit
-  between files. Which lines match, their order, what's skipped, and that it doesn't write to a
-  device of another kind, is only tested.
-- **Replacing a term.** A replacement that finds nothing, or fails without stopping the volume,
-  changes no file's record that was loaded. Its last step, which writes the files, never commits or
-  syncs, and only fails if the volume stops. That step changes no record but those of the files that
-  it's given, and the step that reads those gives only files that the found names lead to in that
-  folder. The size that room is counted for is just that of the new contents. Which files match,
-  their new bytes, and that the counted room is enough, is only tested.
+- **Names.**
+  - Proved: the steps that rename, link and remove a file change just the names that they're given.
+    The step that writes a file changes no other file's record. The steps that remove and close only
+    give up a file that has no name and no handle left. Merging a listing's changes doesn't alter
+    what any name leads to.
+  - Only tested: giving up a file frees no block that another file shares.
+- **Room.**
+  - Proved: the steps that write, pack and move a piece put it over no block that's marked as in
+    use, or as kept for the last commit, even on a tight disk. Pieces that are packed together may
+    share a block, but don't overlap. A commit marks just the blocks in use as kept, and they stay so
+    until the next commit.
+  - Proved: a new piece goes in one group, which is its owner's or is set aside for it. A packed one
+    goes in one of its owner's, if there's room to rewrite or extend the folder. A group doesn't
+    change owners without first being free, though replaying the journal is left out of that.
+  - Only tested: the right blocks are marked as in use, a commit is durable before the marks change,
+    and regrouping gives back the room of removed files. So is when regrouping runs out of room, and
+    what that costs.
+- **The journal.** These proofs take it that a checksum tells a garbled block from a whole one. They
+  leave out the journals of version 2.
+  - Proved: a new record is written inside the journal, and beyond the noted end of the earlier
+    ones. An unmount leaves the volume with no journal.
+  - Proved: however much is garbled, the step that finds records in the blocks that were read either
+    refuses them, or finds every durable record there but perhaps the last.
+  - Proved, of any one record: one bad block is harmless. An aligned stretch of bad blocks, from
+    1 KiB up to a group, is harmless or reported. What a power cut leaves isn't taken for damage.
+  - Only tested: the end of each record is noted rightly, so that no later one goes over it. A mount
+    reads all of the records, accepts a sound journal, and replays it rightly.
+- **Discarding.**
+  - Proved: a listing that's already loaded is never discarded. The step that finds records for
+    `mount_discarding_damage` skips none, and only stops at a durable one that has lost both copies
+    of a block. That leaves out version 2.
+  - Only tested: a healthy listing that wasn't loaded yet isn't discarded, a discard gives up the
+    right files and blocks, and the loss is final.
+- **The codebook.** Each piece that's compressed is checked to expand to the same bytes.
+  - Proved: each of the codebook's strings has a code that names just that string. Expanding any
+    bytes at all ends without a panic.
+  - Only tested: either copy of the codebook is enough.
+- **Copies of linked files.**
+  - Proved: the step that changes a file's contents drops all its copies, so none is stale. It does
+    that even if the change fails, which can lose the only sound one (bug 1 in REVIEWS.md).
+  - Only tested: a new copy has the file's bytes.
+- **Searching a tree.**
+  - Proved: `search_tree` frees no block, leaves the tree of folders and the shared table as they
+    were, and leaves a synced volume synced. It never writes to a `SimulatedDisk`, whatever that
+    holds. It returns as many hits as it counted, up to the limit, and holds at most twice the limit
+    between files.
+  - Only tested: which lines match, their order, what's skipped, and that it doesn't write to a
+    device of another kind.
+- **Replacing a term.**
+  - Proved: if `replace_in_folder` returns no names, or fails without stopping the volume, it has
+    changed no linked file's record, and none in a listing that was loaded before the call.
+  - Proved: its reading step gives only files that have one of the found names in that folder. Its
+    writing step changes only the records of the files that it's given, never syncs, and only fails
+    if the volume stops. The step that works out a file's new size is exact.
+  - Only tested: which files match, that each is changed once, their new bytes, and how much room is
+    asked for. So is that a failed call changes nothing if it's the first to read the folder.
 
 ### Tested
 All the rules in NOTES.md are tested.
