@@ -87,3 +87,61 @@ on them. README.md now says that each of these jobs is only tested.
 
 The claim that a failed replacement changes nothing only covers records that were loaded before the
 call. Just after a mount, that's none of the folder's unlinked files. README.md now says that too.
+
+## 2027-01-08, a second review, of 1457918
+Two new bugs, and another way into bug 1. The numbers go on from the review above, whose bugs aren't
+fixed yet. No call returned wrong bytes or panicked.
+
+### What was tried
+- About 7,000 drawn histories of 14 mounts each, with torn writes, failed flushes, a disk that
+  grows, and remounts with and without a power cut. No synced call was lost, and none was half done.
+- About 1,350 more, starting from 18 full disks that the code of versions 1 to 3 wrote.
+- About 2,800 histories of crowded disks with links and files cut short. Calling `regroup_folder`
+  until none was waiting always ended, and rule 8 of NOTES.md held.
+- Regrouping full disks of up to 256 MiB, 111,000 files and 1,000 folders, and a sparse disk of 4 TB.
+- `any_case` on each of the 2,905 characters that have a case. It agreed with Python's tables on all
+  those that Python knows.
+
+### Bugs
+**1, again. A refused write of another file destroys a linked file's last sound copy.**
+Make the volume of bug 1, but only flip the lowest bit of byte 131,072, which starts the original.
+Mount. `search("eu", "gorde")` gives `a.po` and `b.po`. Now write `f0`, `f1` and so on in the root,
+each of 32 KiB, until one gives `no_space`, as `f234` does.
+
+- Right: `scan("eu")` still gives both files, by rules 7 and 10. The refused call named neither.
+- Seen: the search works up to that call. After it, `scan("eu")` fails with `damaged`, also after an
+  unmount and a mount.
+
+**4. The room that copies of linked files take isn't given back, so the disk is full too early.**
+Format 32 MiB. Make `review`, and then `eu`. For N from 0 to 399, write `eu/N.po` as 20,000 random
+bytes, link it as `review/N.po`, and write `review/N.txt` as 5,000 random bytes. Regroup, unmount
+and mount. Write new files of 1 MiB of random bytes in the root, until one is refused.
+
+- Right: 16 fit, as they do with no regrouping, or if `eu` is made before `review`. NOTES.md says
+  that copies are "given up when a call needs their room".
+- Seen: **12 fit**, and one file of 15 MiB is refused too. Only `/` is waiting, and after `regroup`
+  and a new mount no more fit. `regroup_folder("review")` frees the room, but nothing says to call it.
+- With N up to 1,999, and 4,000 bytes of bug 2's text in each file, 21 fit, against 27 if `eu` is
+  made first. There `regroup_folder("review")` doesn't make room for another either.
+- Twelve of the drawn checks also ended with under three quarters of the room that a new volume has
+  for the same files. All had many links.
+
+**5. One unreadable block in the journal makes a mount take 10,886 requests.**
+Format 64 MiB, and make `eu`. For N from 0 to 299, write `eu/N.po` as bug 2's 550 bytes, and sync.
+Abandon. Have the device fail each read that includes block 4,297, which is in a record. Mount.
+
+- Right: seconds. NOTES.md says that "one bad block there is harmless". With that block zeroed, or
+  sound, the mount takes 6 requests. A power cut and a bad sector are what an old laptop gets.
+- Seen: all 300 files are there, but after **10,886 requests**, which is 109 s on the month's disk.
+- An unreadable block 8,000, which nothing was ever written to, costs 8,198 requests. On a sound
+  disk that fails just the mount's sixth read, once, it's 8,197.
+
+### For the owner to decide
+6. **Should `discard_listing` tell a passing failure from damage?** On a sound folder of 100 files,
+   with just the next two reads failing, it succeeds, and after an unmount all 100 are gone. NOTES.md
+   lets it take a listing "that the device won't read". A program that discards whenever `list`
+   fails would lose a folder to a loose cable.
+7. **Should regrouping pack a folder that has filled the disk?** On 16 MiB, 13,665 files of 550 bytes
+   of text fit in one folder. `regroup` then succeeds, and makes room for none. If it's called after
+   every 1,000 files, 41,245 fit. README.md says that packing needs room for a second copy, but not
+   that waiting until the disk is full can cost two thirds of it.
