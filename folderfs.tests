@@ -359,3 +359,10 @@ pub fn has_saved_listing<D: Device>(edit volume: Volume<D>, path: Str) -> Bool f
   folder = volume.find_folder(path)
   not volume.tree.folders[folder].saved_listing.pieces.is_empty()
 }
+
+// Where a linked file of one piece starts, and then where each of its copies does.
+pub fn linked_addresses<D: Device>(edit volume: Volume<D>, path: Str) -> List<Size> fails Error {
+  :shared(id) = volume.locate(path) else panic("the file has several names")
+  file = volume.tree.shared[id]
+  (file.record.contents.pieces + file.copies.map(each => each.piece)).map(piece => piece.address)
+}

@@ -1,4 +1,4 @@
-import ./folderfs { Error, Options, SimulatedDisk, Volume, block_size, format, group_size, mount }
+import ./folderfs { Device, Error, Options, SimulatedDisk, Volume, block_size, format, group_size, mount }
 
 pub type TestVolume = Volume<SimulatedDisk>
 
@@ -70,4 +70,21 @@ pub fn damage_listing(edit volume: TestVolume, path: Str) {
   volume.sync()
   address = folderfs.listing_address(edit volume, path)
   volume = mount(zeroed(volume.device(), address))
+}
+
+// Returns a copy of a disk, with the lowest bit flipped at each of some addresses.
+pub fn flipped(disk: SimulatedDisk, addresses: [Size]) -> SimulatedDisk {
+  var image = copy disk.image
+  for address in addresses { image[address] ^= 1 }
+  SimulatedDisk.of_image(image)
+}
+
+// Writes new files of one size in the root until one is refused, and returns how many fitted.
+pub fn fill_root<D: Device>(edit volume: Volume<D>, size: Size) -> Size {
+  (bytes, first) = (pattern(size), volume.list("/").size)
+  var count = 0
+  loop {
+    volume.write_file("f{first + count}", bytes) catch :no_space { return count }
+    count += 1
+  }
 }

@@ -1,0 +1,93 @@
+// A linked file keeps its text while any copy of it is sound.
+
+import ./folderfs { Device, SimulatedDisk, Volume, block_size, group_size, mount }
+import ./helpers { fill_root, flipped, new_volume, zeroed }
+import ./src/faults { FaultyDisk }
+
+const saved = "gorde aldaketak"
+
+type Damage = zeroed_block | unreadable_block | flipped_bit
+
+// The original's block also holds the listing of old.
+fn with_damaged_original(damage: Damage) -> Volume<FaultyDisk> {
+  var volume = new_volume(256, ["old", "eu"])
+  volume.write_file("old/a.po", saved)
+  volume.link("old/a.po", "eu/a.po")
+  volume.write_file("eu/b.po", "gorde")
+  volume.regroup()
+  address = folderfs.file_address(edit volume, "old/a.po")
+  disk = volume.unmount()
+  mount(match damage {
+    :zeroed_block => FaultyDisk { disk: zeroed(disk, address) }
+    :unreadable_block => FaultyDisk { disk, bad_blocks: [address / block_size] }
+    :flipped_bit => FaultyDisk { disk: flipped(disk, [address]) }
+  })
+}
+
+fn scanned<D: Device>(edit volume: Volume<D>, folder: Str) -> Text {
+  var files = List<Text>()
+  volume.scan(folder, (name, bytes) => files.push("{name}: {bytes.utf8_lossy()}"))
+  files.sorted().join(", ")
+}
+
+fn expect_lasting_scan<D: Device>(take volume: Volume<D>, files: Str) {
+  expect scanned(edit volume, "eu") == files
+  var again = mount(volume.unmount())
+  expect scanned(edit again, "eu") == files
+}
+
+test "a write or a resize builds on the sound copy of a damaged file" {
+  var volume = with_damaged_original(each(Damage.all))
+  handle = volume.open("eu/a.po")
+  expect scanned(edit volume, "eu") == "a.po: {saved}, b.po: gorde"
+  if each(true, false) {
+    volume.write_at(handle, 15, "!")
+    expect_lasting_scan(volume, "a.po: {saved}!, b.po: gorde")
+  } else {
+    volume.resize(handle, 5)
+    expect_lasting_scan(volume, "a.po: gorde, b.po: gorde")
+  }
+}
+
+test "a rename keeps the sound copy of a damaged file" {
+  var volume = with_damaged_original(each(Damage.all))
+  volume.rename("eu/a.po", "eu/c.po")
+  expect_lasting_scan(volume, "b.po: gorde, c.po: {saved}")
+}
+
+test "a discard leaves a damaged file's other name with the sound copy" {
+  var volume = with_damaged_original(each(Damage.zeroed_block, Damage.unreadable_block))
+  handle = volume.open("eu/a.po")
+  volume.discard_listing("old")
+  details = volume.details("eu/a.po")
+  expect details.name_count == 1 and details.is_embedded
+  expect volume.read_file("eu/a.po") == saved and volume.read_at(handle, 0, 99) == saved
+  volume.regroup()
+  expect_lasting_scan(volume, "a.po: {saved}, b.po: gorde")
+}
+
+test "filling the disk keeps the sound copy of a damaged file" {
+  var volume = with_damaged_original(each(Damage.all))
+  _ = fill_root(edit volume, group_size)
+  expect_lasting_scan(volume, "a.po: {saved}, b.po: gorde")
+}
+
+// Returns the disk, and the three places where it has the text.
+fn linked_thrice() -> (SimulatedDisk, List<Size>) {
+  var volume = new_volume(256, ["old", "eu", "fr"])
+  volume.write_file("old/a.po", saved)
+  for path in ["eu/a.po", "fr/a.po"] { volume.link("old/a.po", path) }
+  volume.regroup()
+  addresses = folderfs.linked_addresses(edit volume, "old/a.po")
+  (volume.unmount(), addresses)
+}
+
+test "a file's last name gets whichever of its copies is sound" {
+  var (disk, addresses) = linked_thrice()
+  addresses.remove(each(0..3))
+  var volume = mount(flipped(disk, addresses))
+  for path in ["old/a.po", "fr/a.po"] { volume.remove(path) }
+  expect volume.details("eu/a.po").is_embedded and volume.read_file("eu/a.po") == saved
+  volume.regroup()
+  expect_lasting_scan(volume, "a.po: {saved}")
+}
