@@ -5,7 +5,7 @@ import ./folderfs {
   Device, Error, Handle, Options, SearchOptions, SimulatedDisk, Volume, format, group_size, mount,
   mount_discarding_damage,
 }
-import ./helpers { pattern, zeroed }
+import ./helpers { flipped, pattern, zeroed }
 import ./model { Model, Snapshot, Step, parent_of }
 import ./src/faults { FaultyDisk }
 import ./src/header { header_slots }
@@ -628,4 +628,84 @@ test "after any calls, a search of the tree agrees with the model and writes not
     expect run.volume.search_tree("", "!", options) == run.model.search_tree("", "!", options)
     expect run.volume.device().traffic.since(before).writes == 0
   }
+}
+
+// Returns a disk of linked files, on which any of each file's copies are damaged, but never all.
+fn with_damaged_copies(edit rng: random.Rng) -> (SimulatedDisk, Model) {
+  volume = format(SimulatedDisk.new(120 * group_size))
+  var run = Run { volume, compresses: rng.below(2) == 0 }
+  for folder in 0..4 { run.take_step(:make_folder("/{folder}")) }
+  paths = List.filled_by(8, number => "/{number % 4}/{number}")
+  for number, path in paths {
+    size = if rng.below(4) == 0 { group_size } else { 1 + rng.below(9000) }
+    run.take_step(:write_file(path, size, u8(number)))
+    for link in 0..1 + rng.below(3) {
+      run.take_step(:link(path, "/{rng.below(4)}/{number}-{link}"))
+    }
+  }
+
+  run.take_step(:regroup)
+  var damaged = List<Size>()
+  for path in paths {
+    var addresses = folderfs.linked_addresses(edit run.volume, path)
+    addresses.remove(rng.below(addresses.size))
+    damaged.extend(addresses.filter(_ => rng.below(4) != 0))
+  }
+
+  (flipped(run.volume.unmount(), damaged), run.model)
+}
+
+// A file takes all the room that it can get, and is then removed.
+fn Run.fill_disk_briefly(edit self) {
+  @volume.write_file("handia", "") catch :no_space { return }
+  large = @volume.open("handia")
+  loop {
+    @volume.resize(large, @volume.size_of(large) + group_size) catch :no_space { break }
+  }
+
+  @volume.close(large)
+  @volume.remove("handia")
+}
+
+test "no calls lose the text of a file that has a sound copy" (seed: u64) {
+  var rng = random.new(seed)
+  (worn, state) = with_damaged_copies(edit rng)
+  (disk, lost) = if rng.below(3) == 0 {
+    with_damaged_listings(edit rng, worn, state)
+  } else {
+    (worn, [])
+  }
+
+  var run = Run { volume: mount(disk, small_cache), model: state }
+  for path, node in state.paths {
+    if node != :folder and not lost.has(parent_of(path)) and rng.below(3) == 0 {
+      run.take_step(:open(path))
+    }
+  }
+
+  for folder in lost {
+    run.volume.discard_listing(folder)
+    run.model.discard_listing(folder)
+  }
+
+  for _ in 0..rng.below(40) {
+    if rng.below(20) == 0 { run.fill_disk_briefly() }
+    step = run.model.choose_step(edit rng)
+    run.call(step) catch _ { continue }
+    run.model.apply(step)
+  }
+
+  // Each file is left with just one of its names.
+  var paths = run.model.paths.keys(), kept = Set<Size>()
+  rng.shuffle(edit paths)
+  for path in paths {
+    if run.model.paths[path] is :file(file) and not kept.add(file) { run.take_step(:remove(path)) }
+  }
+
+  run.expect_records_and_handles()
+  run.take_step(:regroup)
+  run.expect_one_folder_in_each_group()
+  var again = mount(run.volume.unmount())
+  expect snapshot_of(edit again) == run.model.snapshot()
+  folderfs.expect_exact_accounts(edit again)
 }

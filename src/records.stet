@@ -97,8 +97,14 @@ pub fn Tree.edit_contents<E>(edit self, location: Location, change: fn(edit Cont
     other == location or @record_at(other) == (old self).record_at(other)
   }
 
-  // No copy outlives the contents that it was made from.
-  claim if location is :shared(id) and @shared.get(id) is some(file) { file.copies.is_empty() }
+  // No copy outlives the contents that it was made from, and a change that fails costs none.
+  claim if location is :shared(id) {
+    if succeeds or copies_in(old @shared, id).is_empty() {
+      copies_in(@shared, id).is_empty()
+    } else {
+      identical(self, old self)
+    }
+  }
 
   if location is :shared(id) { @outdate_copies(id) }
   if location is :embedded(place) and @is_carried(location) {

@@ -17,6 +17,10 @@ spec fn names_in(table: Table, id: FileId) -> [Place] {
   if table.get(id) is some(file) { file.names } else { [] }
 }
 
+spec fn copies_in(table: Table, id: FileId) -> [FolderCopy] {
+  if table.get(id) is some(file) { file.copies } else { [] }
+}
+
 pub spec fn Tree.is_sound(self) -> Bool { agree(@listings, @shared, @open_files, @next_id) }
 
 spec fn agree(
