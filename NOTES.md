@@ -27,10 +27,16 @@ None.
 14. After a replacement, each match has been replaced exactly once, and every other byte is as it
     was. That holds however many names the file has in the folder.
 15. A replacement doesn't rewrite a file that doesn't have the phrase, or has no name in that folder.
+16. While any copy of my file is sound, I only lose its text by changing or removing that file. A
+    block that the device won't read counts as damaged.
 
 ## Other rules
 - A file that has names in several folders is kept with its oldest remaining name. If it fits in one
   piece, regrouping gives each of its other folders a copy, which only searches and scans read.
+- Before a linked file's copies are dropped, its original is read from the disk, unless the whole
+  file is being overwritten. If it's damaged, a sound copy takes its place under every name, and the
+  oldest name's folder waits to be regrouped. A call that's then refused may have done that too.
+- If no copy is sound, one that the device won't read is kept in place of a garbled original.
 - A file is small if it's under 96 KiB. A larger one has whole groups to itself, and only its last
   part is kept with the folder's small files.
 - Folders have no embedded records. Their tree is read at the mount, so a path costs no requests.

@@ -11,6 +11,7 @@ pub fn Volume.discard_listing(edit self, path: Str) fails Error {
   @tree.salvage_listing(folder)
   @has_read_well = proof_only(@has_read_well and @tree.is_sound())
   @release_lost_files()
+  @give_up_copies(@tree.copied_files_in(folder))
   for place in @tree.files_in(folder).map(file => Place { folder, name: file.name }) {
     if @tree.only_other_name(place) is some(other) and not @tree.listings.has(other.folder) {
       @tree.leave_to_unread_listing(place)

@@ -55,6 +55,7 @@ pub fn Volume.remove(edit self, path: Str) fails Error { @remove_name(@find_file
 
 fn Volume.remove_name(edit self, place: Place) {
   if @tree.only_other_name(place) is some(other) { @load_listing(other.folder) }
+  @rescue(@tree.locate(place))
   if @tree.remove_name(place) is some(unused) { @store.release(unused) }
 }
 

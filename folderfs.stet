@@ -14,6 +14,7 @@ part reading_ahead
 part regrouping
 part repacking
 part replacing
+part rescuing
 part sampling
 part scanning
 part searching
@@ -27,10 +28,11 @@ import ./src/findings { Collector }
 import ./src/geometry { Run, group_blocks }
 import ./src/layout { Layout }
 import ./src/line_finder { LineFinder }
+import ./src/listing { FileId }
 import ./src/phrase { Phrase }
 import ./src/room_needed { RoomNeeded }
 import ./src/space { FolderId, Owner }
-import ./src/store { Aim, Loaded, Packer, Store, blocks_in }
+import ./src/store { Aim, Health, Loaded, Packer, Store, blocks_in }
 import ./src/tree {
   Location, NamedFile, Part, Place, Tree, changes_weight, folder_weight, name_weight, root,
   row_weight,
@@ -62,6 +64,9 @@ pub unique type Volume<D: Device> {
   // only set by a mount, `load_listing` and `discard_listing`. That what's saved is read back the
   // same is only tested.
   has_read_well: ProofOnly<Bool> = proof_only(true),
+
+  // How often a copy has taken the place of a linked file's damaged original.
+  rescues: ProofOnly<Count> = proof_only(Count { value: 0 }),
 }
   // After every call, a record is embedded exactly when it has one name, and each open handle leads
   // to its file's record. src/soundness.stet draws those two rules from this.
@@ -70,7 +75,21 @@ pub unique type Volume<D: Device> {
   claim every method except [close] {
     every handle: Handle { @tree.is_open(handle) or not (old self).tree.is_open(handle) }
   }
-  // No call changes what a handle leads to, apart from those that write, close or move data.
+  // Calls that only read, open, close or sync never rescue a file.
+  claim every pub method except [
+    write_file,
+    replace_in_folder,
+    write_at,
+    resize,
+    make_folder,
+    link,
+    rename,
+    remove,
+    discard_listing,
+    regroup,
+    regroup_folder,
+  ] { @rescues == old @rescues }
+  // Only calls that write, close, move or rescue data change what a handle leads to.
   claim every method except [
     write_file,
     replace_in_folder,
@@ -97,8 +116,19 @@ pub unique type Volume<D: Device> {
     move_aside,
   ] { @keeps_handles(old self) }
 
+spec data Count { value: Int }
+
 spec fn Volume.keeps_handles(self, earlier: Volume<D>) -> Bool {
-  if @has_read_well { earlier.has_read_well and @tree.keeps_handles(earlier.tree) } else { true }
+  if not @has_read_well { return true }
+  earlier.has_read_well and @unless_rescued(earlier, @tree.keeps_handles(earlier.tree))
+}
+
+spec fn Volume.keeps_records(self, earlier: Volume<D>) -> Bool {
+  @unless_rescued(earlier, @tree.keeps_records(earlier.tree))
+}
+
+spec fn Volume.unless_rescued(self, earlier: Volume<D>, holds: Bool) -> Bool {
+  @rescues.value > earlier.rescues.value or (@rescues == earlier.rescues and holds)
 }
 
 // Makes an empty volume, in place of whatever the device held.
@@ -273,7 +303,7 @@ fn Volume.groups_for_metadata(self, weight: Int) -> Int {
 
 // Every call that adds something asks here, before it changes anything.
 fn Volume.make_room(edit self, pieces: Int = 0, weight: Int = 0) {
-  claim @tree.keeps_records(old @tree)
+  claim @keeps_records(old self)
 
   if (pieces == 0 and weight <= 0) or @has_room(pieces, weight) { return }
   @reclaim()
@@ -285,7 +315,7 @@ fn Volume.make_room(edit self, pieces: Int = 0, weight: Int = 0) {
 
   // Copies only give way if that may be enough.
   if not @has_room(pieces, weight) and @has_room(pieces - @tree.groups_with_copies().size, weight) {
-    @tree.drop_all_copies()
+    @give_up_copies(@tree.copied_files())
     @reclaim()
   }
 

@@ -45,6 +45,7 @@ pub fn Volume.resize(edit self, handle: Handle, size: Size) fails Error {
   if size > @size_of(handle) {
     @write_part(location, size, [])
   } else {
+    @rescue(location, at_least: :sound)
     @tree.edit_contents(location, (edit stored) => @store.truncate(edit stored, size))
   }
 }
@@ -52,6 +53,7 @@ pub fn Volume.resize(edit self, handle: Handle, size: Size) fails Error {
 fn Volume.write_part(edit self, location: Location, offset: Size, bytes: [u8]) {
   first_piece = min(offset, @tree.size_at(location)) / group_size
   @make_room(piece_count(offset + bytes.size) - first_piece)
+  @rescue(location, at_least: :sound)
   home = @tree.home(location)
   @tree.edit_contents(location, (edit stored) => @store.write(edit stored, home, offset, bytes))
 }

@@ -1,4 +1,6 @@
-import ./folderfs { Device, Error, Options, SimulatedDisk, Volume, block_size, format, group_size, mount }
+import ./folderfs {
+  Device, Error, Options, SimulatedDisk, Volume, block_size, format, group_size, mount,
+}
 
 pub type TestVolume = Volume<SimulatedDisk>
 

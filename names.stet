@@ -1,4 +1,4 @@
-// Changing the names of files and folders. None of this reads or moves a file's data.
+// Changing the names of files and folders. None of this moves a file's data.
 
 part of folderfs
 
@@ -30,6 +30,7 @@ fn Volume.rename_file(edit self, source: Place, target: Place) {
     none => @make_room(weight: name_weight(target.name) - name_weight(source.name))
   }
 
+  @rescue(@tree.locate(source))
   @tree.move_file(source, target)
 }
 

@@ -46,7 +46,7 @@ fn Volume.groups_to_regroup(self, folders: [FolderId]) -> Size {
 // Brings home the strays of as many folders as there's room for, and returns whether that was all
 // of the `wanted` ones. If it isn't, it only does those that cost no room.
 fn Volume.repack(edit self, wanted: [FolderId]) -> Bool {
-  @tree.drop_all_copies()
+  @give_up_copies(@tree.copied_files())
   @reclaim()
   @load_listings(@tree.folders.keys())
   sources = @find_sources()

@@ -8,12 +8,13 @@ part of folderfs
 pub fn Volume.replace_in_folder(edit self, path: Str, phrase: [u8], replacement: [u8]) -> List<Text>
     fails Error {
   // If it's refused, or finds nothing, no file has changed.
-  claim if fails { @store.cache.is_stopped or @tree.keeps_records(old @tree) }
+  claim if fails { @store.cache.is_stopped or @keeps_records(old self) }
   claim if succeeds and result.is_empty() { @tree.keeps_records(old @tree) }
 
   folder = @find_folder(path)
   _ = Phrase.new(phrase, any_case: false)
   names = @search(path, phrase)
+  if names.is_empty() { return names }
   originals = @read_named(folder, Set.of(names))
 
   // Making room may commit, so it's done once. Between files, it could make half the call durable.

@@ -73,9 +73,9 @@ test "filling the disk keeps the sound copy of a damaged file" {
 }
 
 // Returns the disk, and the three places where it has the text.
-fn linked_thrice() -> (SimulatedDisk, List<Size>) {
+fn linked_thrice(text: Str = saved) -> (SimulatedDisk, List<Size>) {
   var volume = new_volume(256, ["old", "eu", "fr"])
-  volume.write_file("old/a.po", saved)
+  volume.write_file("old/a.po", text)
   for path in ["eu/a.po", "fr/a.po"] { volume.link("old/a.po", path) }
   volume.regroup()
   addresses = folderfs.linked_addresses(edit volume, "old/a.po")
@@ -90,4 +90,54 @@ test "a file's last name gets whichever of its copies is sound" {
   expect volume.details("eu/a.po").is_embedded and volume.read_file("eu/a.po") == saved
   volume.regroup()
   expect_lasting_scan(volume, "a.po: {saved}")
+}
+
+test "when copies give way, each folder that could scan a damaged file still can" {
+  (disk, addresses) = linked_thrice()
+  var volume = mount(flipped(disk, addresses[..1]))
+  _ = fill_root(edit volume, group_size)
+  for folder in ["eu", "fr"] { expect scanned(edit volume, folder) == "a.po: {saved}" }
+  folderfs.expect_exact_accounts(edit volume)
+}
+
+// Mounts a disk whose reads after that fail or not, as `outcomes` says in turn.
+fn mount_failing(disk: SimulatedDisk, outcomes: [Bool]) -> Volume<FaultyDisk> {
+  mount_reads = mount(disk).device().traffic.since(disk.traffic).reads
+  mount(FaultyDisk { disk, failing_reads: outcomes.reversed() + List.filled(mount_reads, false) })
+}
+
+test "an original that the device no longer reads isn't trusted for being cached" {
+  (disk, addresses) = linked_thrice()
+  var volume = mount_failing(disk, [false, true])
+  expect volume.read_file("old/a.po") == saved
+  volume.rename("old/a.po", "old/b.po")
+  expect folderfs.file_address(edit volume, "old/b.po") == addresses[1]
+}
+
+test "a copy that the device fails to read just then is kept over a garbled original" {
+  (disk, addresses) = linked_thrice()
+  var volume = mount_failing(flipped(disk, addresses[..1]), [false, false, true, true])
+  volume.rename("old/a.po", "old/b.po")
+  expect volume.read_file("old/b.po") == saved
+}
+
+test "a write or a resize that can read nothing changes nothing" {
+  (disk, addresses) = linked_thrice()
+  var volume = mount_failing(flipped(disk, addresses[..1]), [false, true, true, true])
+  handle = volume.open("eu/a.po")
+  if each(true, false) {
+    expect volume.write_at(handle, 15, "!") fails :damaged
+  } else {
+    expect volume.resize(handle, 5) fails :damaged
+  }
+
+  expect scanned(edit volume, "eu") == "a.po: {saved}"
+  expect volume.unmount().disk.traffic.writes == 0
+}
+
+test "a file that has no sound copy can still be renamed and removed" {
+  (disk, addresses) = linked_thrice(saved.repeat(99))  // No listing is in its first block.
+  var volume = mount(FaultyDisk { disk, bad_blocks: addresses.map(at => Int(at / block_size)) })
+  volume.rename("eu/a.po", "eu/b.po")
+  for path in ["old/a.po", "eu/b.po", "fr/a.po"] { expect volume.remove(path) succeeds }
 }

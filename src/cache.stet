@@ -187,9 +187,16 @@ pub fn Cache.read(edit self, extent: Extent) -> edit [u8] fails Error {
 }
 
 fn Cache.read_alone(edit self, extent: Extent) {
+  transfer = @read_afresh(extent)
+  @edit_clean(extent.group, (edit clean) => clean.blocks.put(extent, transfer))
+}
+
+// Like `read`, but it neither uses nor keeps clean blocks.
+pub fn Cache.read_afresh(edit self, extent: Extent) -> List<u8> fails Error {
+  if @dirty.get(extent.group)?.has(extent) == true { return @dirty[extent.group].get(extent) }
   var transfer = List.filled(extent.count * block_size, u8(0))
   @read_through(extent.first_block(), edit transfer)
-  @edit_clean(extent.group, (edit clean) => clean.blocks.put(extent, transfer))
+  transfer
 }
 
 pub fn Cache.forget_clean(edit self, group: Size) { @clean.remove(group) }

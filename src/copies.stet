@@ -1,10 +1,12 @@
 // A linked file's data is with its oldest name, so a search of another of its folders would take a
 // request just for it. Regrouping gives each of those folders a copy, if the file is one piece.
-// Only scans read copies, and any change to the file or to one of its names drops them all.
+// Only scans read copies, and any change to the file or to one of its names drops them all. So
+// the caller of such a change first makes sure that the original is as sound as any of them.
 
 part of tree
 
-fn Tree.drop_copies(edit self, id: FileId) {
+pub fn Tree.drop_copies(edit self, id: FileId) {
+  claim @follows(old self)
   claim has_same_rows(@shared, old @shared)
   claim if @shared.get(id) is some(file) { file.copies.is_empty() }
 
@@ -33,14 +35,28 @@ fn Tree.outdate_copies(edit self, id: FileId) {
   }
 }
 
-pub fn Tree.drop_all_copies(edit self) {
-  claim @follows(old self)
-
-  for id in @shared.keys() {
-    invariant has_same_rows(@shared, old @shared)
-
-    @drop_copies(id)
+// Puts one of a file's copies in place of its original. Regrouping will bring it home.
+pub fn Tree.promote_copy(edit self, id: FileId, index: Size) {
+  claim if (old self).is_sound() { @is_sound() }
+  claim @marks_changes(old self)
+  claim record_in(@shared, id)?.contents.pieces == [copies_in(old @shared, id)[index].piece]
+  claim every other: Location {
+    other == :shared(id) or @record_at(other) == (old self).record_at(other)
   }
+
+  promoted = Contents { pieces: [@shared[id].copies.remove(index).piece] }
+  @stale_copies.extend(@shared[id].record.contents.pieces)
+  @edit_pieces(:shared(id), (edit contents) => { contents = promoted })
+}
+
+// The files that have copies.
+pub fn Tree.copied_files(self) -> List<FileId> {
+  @shared.keys().filter(id => not @shared[id].copies.is_empty())
+}
+
+// Those of them that have a name in a folder.
+pub fn Tree.copied_files_in(self, folder: FolderId) -> List<FileId> {
+  @copied_files().filter(id => @shared[id].names.any(name => name.folder == folder))
 }
 
 pub fn Tree.groups_with_copies(self) -> Set<Size> {

@@ -106,6 +106,13 @@ pub fn Tree.edit_contents<E>(edit self, location: Location, change: fn(edit Cont
     }
   }
 
+  if location is :shared(id) and not @shared[id].copies.is_empty() {
+    var changed = copy @shared[id].record.contents
+    change(edit changed)
+    @outdate_copies(id)
+    return @edit_pieces(location, (edit contents) => { contents = copy changed })
+  }
+
   if location is :shared(id) { @outdate_copies(id) }
   if location is :embedded(place) and @is_carried(location) {
     @note_other_edit()

@@ -82,6 +82,20 @@ pub fn Store.is_readable(edit self, pieces: [Piece], index: Size) -> Bool {
   true
 }
 
+// A piece that the device won't read may yet be whole, but one that's garbled never will be.
+pub table Health | rank: Int {
+  garbled        | 0
+  unreadable     | 1
+  sound          | 2
+}
+
+// Checks a piece on the disk itself, and leaves the cache as it is.
+pub fn Store.health_of(edit self, piece: Piece) -> Health {
+  blocks = @cache.read_afresh(piece.extent()) catch _ { return :unreadable }
+  _ = checked_bytes(blocks, piece) catch _ { return :garbled }
+  :sound
+}
+
 // Calls on one folder pass through any gap of up to `max_gap` whole groups, for `few_requests`. For
 // `least_time`, a gap that takes longer than a seek is skipped, unless it's inside one folder.
 pub type Aim = least_time | few_requests
@@ -92,7 +106,11 @@ pub fn Store.fetch_piece(edit self, pieces: [Piece], index: Size, aim: Aim = :fe
 
 // Returns a piece's stored bytes.
 fn read_checked<D: Device>(edit cache: Cache<D>, piece: Piece) -> edit [u8] fails Error {
-  edit bytes = cache.read(piece.extent())[piece.address % block_size..][..piece.stored]
+  checked_bytes(edit cache.read(piece.extent()), piece)
+}
+
+fn checked_bytes(blocks: [u8], piece: Piece) -> edit [u8] fails Error {
+  edit bytes = blocks[piece.address % block_size..][..piece.stored]
   if crc.crc32c(0, bytes) != piece.checksum { fail Error.damaged }
   bytes
 }
