@@ -28,6 +28,10 @@ fn main() {
 demo/main.stet goes on to moves, links and handles. For a disk of your own, implement the four
 members of `Device`, as demo/image_file.stet does for a file.
 
+**A disk must have one mount at a time, and your program has to see to it.** The package can't tell,
+and two mounts lose each other's synced writes with no error. The example locks its file, so each
+run waits until no other is using it.
+
 | Call | What it does |
 |-|-|
 | `format(disk)`, `mount(disk)` | Make or open a `Volume`, which has the calls below. `Options` sets the cache's size. |

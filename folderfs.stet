@@ -142,7 +142,8 @@ pub fn format<D: Device>(take disk: D, options: Options = Options {}) -> Volume<
   volume
 }
 
-// Opens the volume that's on a device, without writing to it.
+// Opens the volume that's on a device, without writing to it. A disk must have one mount at a time,
+// and the caller has to see to that.
 pub fn mount<D: Device>(take disk: D, options: Options = Options {}) -> Volume<D> fails Error
     uses Random {
   var (volume, _) = load(disk, options, discards: false)

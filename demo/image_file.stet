@@ -29,6 +29,10 @@ fn device_error(cause: io.Error) -> DeviceError { DeviceError { message: "{cause
 
 fn main() {
   file = io.open_to_write("volume.img")
+
+  // A disk must have one mount at a time. The lock lasts until the file is closed, and comes before
+  // the look at its size, so that only one run formats a new image.
+  file.lock()
   is_new = file.size() == 0
   if is_new { file.resize(image_size) }
   image = ImageFile { file }
