@@ -90,3 +90,9 @@ pub fn fill_root<D: Device>(edit volume: Volume<D>, size: Size) -> Size {
     count += 1
   }
 }
+
+// Like `text`, but with the term that translators are replacing.
+pub fn old_term_text(size: Size, number: Int) -> List<u8> {
+  line = message(number).replace("mezua", "artxiboa")
+  line.repeat(size.ceil_div(line.size)).bytes[..size]
+}
