@@ -366,3 +366,10 @@ pub fn linked_addresses<D: Device>(edit volume: Volume<D>, path: Str) -> List<Si
   file = volume.tree.shared[id]
   (file.record.contents.pieces + file.copies.map(each => each.piece)).map(piece => piece.address)
 }
+
+// How many pieces of a folder's own files aren't compressed.
+pub fn uncompressed_count<D: Device>(edit volume: Volume<D>, path: Str) -> Int fails Error {
+  folder = volume.find_folder(path)
+  volume.load_listing(folder)
+  volume.tree.parts_of(folder).count(each => each.role is :own(_) and each.piece.form != :compressed)
+}

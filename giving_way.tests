@@ -73,3 +73,88 @@ test "an older volume gives back the room of its copies once it's regrouped" {
   expect first + fill_root(edit volume, group_size) >= 255 - 60 - 10 - 21 - 2
   expect_reviewed(edit volume, 60, sample_contents)
 }
+
+// Two volumes that get the same calls, but the links of `plain` stay in their files' own folder, so
+// it never has a copy.
+type Twins { linked: TestVolume, plain: TestVolume, rng: Rng, next_number: Size = 0 }
+
+const linking_folders: [Str; 2] = ["a", "b"]
+
+fn Twins.new(seed: u64) -> Twins {
+  var rng = random.new(seed), folders: List<Str> = ["a", "b", "c", "home"]
+  rng.shuffle(edit folders)
+  var twins = Twins { linked: new_volume(300, folders), plain: new_volume(300, folders), rng }
+  twins.both((edit volume) => folderfs.forgo_codebook(edit volume))
+  twins
+}
+
+fn Twins.both(edit self, call: fn(edit TestVolume) fails folderfs.Error) {
+  call(edit @linked)
+  call(edit @plain)
+}
+
+// Returns the file's name.
+fn Twins.write(edit self, folder: Str, size: Size) -> Text {
+  @next_number += 1
+  name = "{@next_number}"
+  @both((edit volume) => volume.write_file("{folder}/{name}", pattern(size)))
+  name
+}
+
+// Gives a folder some links and files of its own, in turns.
+fn Twins.grow(edit self) {
+  folder = linking_folders[@rng.below(2)]
+  (link_in_four, size) = (@rng.below(5), 1 + @rng.below(group_size))
+  for _ in 0..1 << @rng.below(4) {
+    _ = @write(folder, 2048)
+    if @rng.below(4) >= link_in_four { continue }
+    name = @write("home", size)
+    @linked.link("home/{name}", "{folder}/{name}.link")
+    @plain.link("home/{name}", "home/{name}.link")
+  }
+}
+
+test "after any history, copies cost at most two groups for each folder that has them" (seed: u64) {
+  var twins = Twins.new(seed)
+
+  // A large folder is added to, where a small one is rewritten.
+  for _ in 0..twins.rng.below(2) * 300 { _ = twins.write("a", 1024) }
+  for _ in 0..twins.rng.below(24) {
+    twins.grow()
+    twins.both((edit volume) => volume.regroup())
+  }
+
+  // These would fit in the room that's left beside the copies.
+  if twins.rng.below(2) == 0 { twins.both((edit volume) => remount(edit volume)) }
+  for _ in 0..twins.rng.below(2) * 60 { _ = twins.write("a", 4096) }
+
+  allowed = 2 * linking_folders.size
+  expect fill_root(edit twins.linked, group_size) + allowed
+    >= fill_root(edit twins.plain, group_size)
+  folderfs.expect_exact_accounts(edit twins.linked)
+}
+
+test "after any history, a folder is compressed if it would be without the copies" (seed: u64) {
+  var twins = Twins.new(seed)
+  for _ in 0..1 + twins.rng.below(3) {
+    for _ in 0..8 { twins.grow() }
+    if twins.rng.below(4) != 0 { twins.both((edit volume) => volume.regroup()) }
+  }
+
+  // It takes up to half of the room that's left.
+  folder = ["a", "c"][twins.rng.below(2)]
+  groups = (270 - folderfs.used_group_count(twins.plain)) / 2 - twins.rng.below(30)
+  for _ in 0..4 * groups { _ = twins.write(folder, group_size / 4) }
+  twins.plain.write_file("spare", pattern(2 * linking_folders.size * group_size))
+  is_alone = twins.rng.below(2) == 0
+  twins.both((edit volume) => {
+    folderfs.add_codebook(edit volume)
+    if is_alone { volume.regroup_folder(folder) } else { volume.regroup() }
+  })
+
+  if folderfs.uncompressed_count(edit twins.plain, folder) == 0 {
+    expect folderfs.uncompressed_count(edit twins.linked, folder) == 0
+  }
+
+  folderfs.expect_exact_accounts(edit twins.linked)
+}
