@@ -7,7 +7,7 @@ part of folderfs
 fn Volume.fill_holes(edit self, folder: FolderId) {
   owner = Owner.folder(folder)
   if @store.space.has_pinned_holes(owner) { @commit() }
-  var parts = @parts_at_home(folder)
+  var parts = @parts_at_home(folder).filter(each => each.role is :own(_))
   groups = Set.of(parts.map(each => each.piece.group())).keys()
   parts.reverse()
   pieces = parts.map(each => each.piece)
@@ -65,8 +65,7 @@ fn Volume.bring_together(edit self, folder: FolderId) {
   if not @has_room(max(count, @groups_to_rewrite(plan)), 0) { return }
   free = @store.space.closest_groups(count, [])
   if time_between(free) > time_to_beat { return }
-  var packer = Packer.new(:folder(folder), free[0])
-  @pack(plan, edit packer)
+  _ = @pack(plan, free[0])
 }
 
 // Moves a folder's parts and its listing out of some groups, if it can be read and there's room.
@@ -76,10 +75,8 @@ fn Volume.move_aside(edit self, folder: FolderId, groups: Set<Size>) {
   parts = @parts_at_home(folder).filter(each => groups.has(each.piece.group()))
 
   // They go in the first free groups, until their own folder's turn comes.
-  plan = Plan { folder, parts, last_group: 0 }
-  if not @has_room(store.packed_group_count(plan.pieces()), 0) { return }
-  var packer = Packer.new(:folder(folder), 1)
-  @pack(plan, edit packer)
+  plan = Plan.new(folder, parts, Ends { own: 0 })
+  if @has_room(plan.group_count(), 0) { _ = @pack(plan, 1) }
 }
 
 // Has the next commit move a loaded listing, if it's in some groups.

@@ -32,7 +32,7 @@ import ./src/listing { FileId }
 import ./src/phrase { Phrase }
 import ./src/room_needed { RoomNeeded }
 import ./src/space { FolderId, Owner }
-import ./src/store { Aim, Health, Loaded, Packer, Store, blocks_in }
+import ./src/store { Aim, Health, Loaded, Store, blocks_in, packed_group_count }
 import ./src/tree {
   Location, NamedFile, Part, Place, Tree, changes_weight, folder_weight, name_weight, root,
   row_weight,
@@ -106,6 +106,7 @@ pub unique type Volume<D: Device> {
     gather,
     pack_if_it_fits,
     pack,
+    pack_copies,
     bring_strays_home,
     prepare_to_gather,
     repack,
@@ -169,6 +170,7 @@ fn load<D: Device>(take disk: D, options: Options, discards: Bool) -> (Volume<D>
   // Only a commit gets rid of the damaged journal.
   if met_damage { names.note_other_edit() }
   for unused in names.drop_nameless() { loaded.release(unused) }
+  loaded.keep_apart(names.all_copies())
   spec is_sound = names.is_sound()
   (Volume { store: loaded, tree: names, has_read_well: proof_only(is_sound) }, met_damage)
 }
@@ -315,7 +317,8 @@ fn Volume.make_room(edit self, pieces: Int = 0, weight: Int = 0) {
   }
 
   // Copies only give way if that may be enough.
-  if not @has_room(pieces, weight) and @has_room(pieces - @tree.groups_with_copies().size, weight) {
+  if not @has_room(pieces, weight)
+      and @has_room(pieces - blocks_in(@tree.all_copies()).size, weight) {
     @give_up_copies(@tree.copied_files())
     @reclaim()
   }

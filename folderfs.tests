@@ -183,8 +183,8 @@ test "a few changes to large listings are saved without rewriting them" {
   expect_exact_accounts(edit volume)
 }
 
-// Expects that no pieces overlap, that each block's count of pieces is right, and that the weight
-// behind the reserve hasn't drifted.
+// Expects that no pieces overlap, that each block's count of pieces is right, that groups for
+// copies hold nothing else, and that the weight behind the reserve hasn't drifted.
 pub fn expect_exact_accounts<D: Device>(edit volume: Volume<D>) fails Error {
   expect_sound_tree(edit volume)
   var pieces = volume.store.catalog_levels.flat_map(level => level.pieces), weight = 0
@@ -221,6 +221,11 @@ pub fn expect_exact_accounts<D: Device>(edit volume: Volume<D>) fails Error {
   }
 
   expect volume.tree.weight() == weight + volume.tree.shared.size * row_weight
+
+  copies = Set.of((volume.tree.all_copies() + volume.tree.stale_copies).map(piece => piece.address))
+  for piece in pieces {
+    expect copies.has(piece.address) or not volume.store.space.is_for_copies(piece.group())
+  }
 
   pieces.sort_by_int(piece => piece.address)
   var users = Map<Size, Int>(), recorded = Map<Size, Int>(), end = 0
@@ -371,5 +376,6 @@ pub fn linked_addresses<D: Device>(edit volume: Volume<D>, path: Str) -> List<Si
 pub fn uncompressed_count<D: Device>(edit volume: Volume<D>, path: Str) -> Int fails Error {
   folder = volume.find_folder(path)
   volume.load_listing(folder)
-  volume.tree.parts_of(folder).count(each => each.role is :own(_) and each.piece.form != :compressed)
+  volume.tree.parts_of(folder)
+    .count(each => each.role is :own(_) and each.piece.form != :compressed)
 }

@@ -2,11 +2,32 @@
 
 part of folderfs
 
-// The parts that are to move. They're added to the end of the folder's groups if it has a
-// `last_group` that stays. Otherwise they and the listing are rewritten in a new run of groups.
-data Plan { folder: FolderId, parts: List<Part>, last_group: Size? }
+// The parts that are to move. They're added to the folder's groups if it has `ends` that stay.
+// Otherwise they and the listing are rewritten in a new run of groups.
+//
+// The `copies` of linked files share at most one group with the folder's `own` parts and listing,
+// so that the others come free when they give way.
+data Plan { folder: FolderId, own: List<Part>, copies: List<Part>, ends: Ends? }
 
-fn Plan.pieces(self) -> List<Piece> { @parts.map(each => each.piece) }
+// The last of a folder's groups that are for files, and of those that are for copies.
+data Ends { own: Size, copies: Size? = none }
+
+fn Ends.last(self) -> Size { max(@own, @copies else @own) }
+
+fn Plan.new(folder: FolderId, take parts: List<Part>, ends: Ends? = none) -> Plan {
+  copies = parts.filter(each => each.role is not :own(_))
+  parts.retain(each => each.role is :own(_))
+  Plan { folder, own: parts, copies, ends }
+}
+
+fn pieces_of(parts: [Part]) -> List<Piece> { parts.map(each => each.piece) }
+
+fn Plan.pieces(self) -> List<Piece> { pieces_of(@copies) + pieces_of(@own) }
+
+// The most groups that its parts take.
+fn Plan.group_count(self) -> Size {
+  packed_group_count(pieces_of(@copies)) + packed_group_count(pieces_of(@own))
+}
 
 // Copies are only for speed, so they mustn't fill the disk.
 fn Volume.has_room_for_copies(self) -> Bool {
@@ -19,27 +40,31 @@ fn Volume.plan_rewrite(self, folder: FolderId) -> Plan {
     parts.retain(each => each.role != :new_copy)
   }
 
-  Plan { folder, parts, last_group: none }
+  Plan.new(folder, parts)
 }
 
 fn Volume.plan(self, folder: FolderId, sweep: Sweep) -> Plan {
   rewrite = @plan_rewrite(folder)
   if sweep.small.has(folder) { return rewrite }
-  is_settled = rewrite.parts.map(each => {
-    each.piece.form != :loose and each.role != :new_copy and not @is_stray(each, folder)
-  })
-
-  var staying = copy @tree.folders[folder].saved_listing.pieces, moving = List<Part>()
-  for index, each in rewrite.parts {
-    if is_settled[index] { staying.push(each.piece) } else { moving.push(each) }
+  var own = copy @tree.folders[folder].saved_listing.pieces, moving = List<Part>()
+  for each in rewrite.own {
+    if each.piece.form == :loose or @is_stray(each, folder) {
+      moving.push(each)
+    } else {
+      own.push(each.piece)
+    }
   }
 
+  copies = pieces_of(rewrite.copies.filter(each => each.role == :old_copy))
+  moving.extend(rewrite.copies.filter(each => each.role == :new_copy))
   if not @tree.unsaved.has(folder)
       and not @tree.listings[folder].has_many_changes(more: moving.size)
-      and not store.is_scattered(staying)
-      and staying.map(piece => piece.group()).max() is some(last_group) {
-    addition = Plan { folder, parts: moving, last_group }
-    if @can_add(addition, last_group) { return addition }
+      and not store.is_scattered(own, copies)
+      and own.map(Piece.group).max() is some(last) {
+    last_for_copies = copies.map(Piece.group).filter(at => @store.space.is_for_copies(at)).max()
+    ends = Ends { own: last, copies: last_for_copies }
+    addition = Plan.new(folder, moving, ends)
+    if @can_add(addition, ends) { return addition }
   }
 
   rewrite
@@ -50,16 +75,24 @@ fn Volume.is_stray(self, each: Part, folder: FolderId) -> Bool {
 }
 
 // Whether a plan's parts would be near enough to the end of their folder.
-fn Volume.can_add(self, plan: Plan, last_group: Size) -> Bool {
-  offset = @store.space.free_end(:folder(plan.folder), last_group) else group_blocks
-  if plan.parts.sum(each => Int(each.piece.stored)) <= group_size - offset * block_size {
-    return true
+fn Volume.can_add(self, plan: Plan, ends: Ends) -> Bool {
+  count = @groups_to_add(plan.folder, plan.own, ends.own)
+    + @groups_to_add(plan.folder, plan.copies, ends.copies)
+  if count == 0 { return true }
+  @store.space.find_run(count, ends.last()) is some(group)
+    and group > ends.last()
+    and cache.is_near(ends.last(), group)
+}
+
+// Some parts need no new groups if they fit at the end of the `last` one.
+fn Volume.groups_to_add(self, folder: FolderId, parts: [Part], last: Size?) -> Size {
+  if last is some(group)
+      and @store.space.free_end(:folder(folder), group) is some(offset)
+      and parts.sum(each => Int(each.piece.stored)) <= group_size - offset * block_size {
+    return 0
   }
 
-  count = store.packed_group_count(plan.pieces())
-  @store.space.find_run(count, last_group) is some(group)
-    and group > last_group
-    and cache.is_near(last_group, group)
+  packed_group_count(pieces_of(parts))
 }
 
 fn Volume.gather(edit self, folder: FolderId, edit sweep: Sweep) {
@@ -82,10 +115,10 @@ fn Volume.gather(edit self, folder: FolderId, edit sweep: Sweep) {
 
 fn Volume.pack_if_it_fits(edit self, folder: FolderId, edit sweep: Sweep) -> Bool {
   plan = @plan(folder, sweep)
-  var packer = @start_packing(plan, sweep) else return false
-  @pack(plan, edit packer)
+  first_group = @find_start(plan, sweep) else return false
+  next_group = @pack(plan, first_group)
   if sweep.small.has(folder) {
-    sweep.next_group = packer.next_group
+    sweep.next_group = next_group
     sweep.groups_left -= @store.space.holding_size(:folder(folder))
   }
 
@@ -93,16 +126,16 @@ fn Volume.pack_if_it_fits(edit self, folder: FolderId, edit sweep: Sweep) -> Boo
 }
 
 // Returns none if the disk has no room for a plan, or no run of free groups that's long enough.
-fn Volume.start_packing(edit self, plan: Plan, sweep: Sweep) -> Packer? {
-  if plan.last_group is some(last_group) {
-    added = store.packed_group_count(plan.pieces())
+fn Volume.find_start(edit self, plan: Plan, sweep: Sweep) -> Size? {
+  if plan.ends is some(ends) {
+    added = plan.group_count()
     if not @has_room(added, 0) { @reclaim() }
-    return if @has_room(added, 0) { Packer.new(:folder(plan.folder), last_group + 1) } else { none }
+    return if @has_room(added, 0) { ends.last() + 1 } else { none }
   }
 
   count = @groups_to_rewrite(plan)
   if @spare_run(plan.folder, count, sweep) is none { @reclaim() }
-  Packer.new(:folder(plan.folder), try @spare_run(plan.folder, count, sweep))
+  @spare_run(plan.folder, count, sweep)
 }
 
 // The most groups that a plan's parts and the listing will take. It merges the listing to see.
@@ -110,8 +143,8 @@ fn Volume.groups_to_rewrite(edit self, plan: Plan) -> Size {
   @tree.merge_listing(plan.folder)
 
   // The listing grows if the new addresses take more bytes than the old.
-  listing_size = @tree.listings[plan.folder].rows.bytes.size + plan.parts.size * max_address_size
-  store.packed_group_count(plan.pieces()) + piece_count(listing_size)
+  listing_size = @tree.listings[plan.folder].rows.bytes.size + plan.own.size * max_address_size
+  plan.group_count() + piece_count(listing_size)
 }
 
 fn Volume.spare_run(self, folder: FolderId, count: Size, sweep: Sweep) -> Size? {
@@ -122,21 +155,24 @@ fn Volume.spare_run(self, folder: FolderId, count: Size, sweep: Sweep) -> Size? 
   space.find_spot(count + max(sweep.groups_left, 0)) else space.find_spot(count)
 }
 
-// A part that can't be read is only a failure if it had to move.
-fn Volume.pack(edit self, plan: Plan, edit packer: Packer) {
-  proved require packer.fits(@store.space)
-
+// Returns the group after the last that it began. A part that can't be read is only a failure if it
+// had to move.
+fn Volume.pack(edit self, plan: Plan, first_group: Size) -> Size {
+  // The copies go first, since a loaded listing between them and the files could split a search.
+  after_copies = @pack_copies(plan, first_group)
+  start = if plan.ends is some(ends) { ends.own + 1 } else { after_copies }
+  var packer = @store.new_packer(:folder(plan.folder), start, is_for_copies: false)
   var problem: Error? = none
-  outcomes = @store.pack_pieces(edit packer, plan.pieces(), at => plan.parts[at].role == :new_copy)
+  outcomes = @store.pack_pieces(edit packer, pieces_of(plan.own), _ => false)
   for index, outcome in outcomes {
-    moved = plan.parts[index]
+    moved = plan.own[index]
     match outcome {
       :moved(piece) => @tree.replace_part(plan.folder, moved, piece)
       :unreadable(e) => if @is_stray(moved, plan.folder) { problem = e }
     }
   }
 
-  if plan.last_group is none {
+  if plan.ends is none {
     @tree.merge_listing(plan.folder)
     @store.release(@tree.folders[plan.folder].saved_listing)
     saved = @store.pack_bytes(edit packer, @tree.listings[plan.folder].rows.bytes)
@@ -145,4 +181,24 @@ fn Volume.pack(edit self, plan: Plan, edit packer: Packer) {
 
   @store.finish_packing(edit packer)
   if problem is some(e) { fail e }
+  packer.next_group
+}
+
+fn Volume.pack_copies(edit self, plan: Plan, first_group: Size) -> Size {
+  start = if plan.ends?.copies is some(last) { last + 1 } else { first_group }
+  var packer = @store.new_packer(:folder(plan.folder), start, is_for_copies: true)
+  outcomes =
+    @store.pack_pieces(edit packer, pieces_of(plan.copies), at => plan.copies[at].role == :new_copy)
+  @store.finish_packing(edit packer)
+  var packed = List<Piece>()
+  for index, outcome in outcomes {
+    :moved(piece) = outcome else continue
+    @tree.replace_part(plan.folder, plan.copies[index], piece)
+
+    // In a rewrite, the files go on in the last group.
+    if plan.ends is not none or piece.group() + 1 != packer.next_group { packed.push(piece) }
+  }
+
+  @store.keep_apart(packed)
+  packer.next_group
 }

@@ -16,6 +16,7 @@ fn Volume.rescue(edit self, location: Location, at_least: Health = :unreadable) 
   }
 
   if chosen is some(index) and best.rank >= at_least.rank {
+    @store.open_to_files(@tree.shared[id].copies[index].piece.group())
     @tree.promote_copy(id, index)
     @rescues = proof_only(Count { value: @rescues.value + 1 })
   }

@@ -59,10 +59,10 @@ pub fn Tree.copied_files_in(self, folder: FolderId) -> List<FileId> {
   @copied_files().filter(id => @shared[id].names.any(name => name.folder == folder))
 }
 
-pub fn Tree.groups_with_copies(self) -> Set<Size> {
-  var groups = Set<Size>()
-  for _, file in @shared { groups.extend(file.copies.map(each => each.piece.group())) }
-  groups
+pub fn Tree.all_copies(self) -> List<Piece> {
+  var pieces = List<Piece>()
+  for _, file in @shared { pieces.extend(file.copies.map(each => each.piece)) }
+  pieces
 }
 
 // The folders that could have a copy of one of their files, and don't.

@@ -59,7 +59,7 @@ pub fn Layout.in_holes_of(owners: Set<Owner>, space: Space) -> Layout {
   claim result.is_free_in(space)
 
   var layout = Layout.new()
-  groups = Set.of(owners.keys().flat_map(owner => space.groups_of(owner).sorted())).keys()
+  groups = Set.of(owners.keys().flat_map(owner => space.groups_for_files(owner).sorted())).keys()
   for done, group in groups {
     invariant every hole in layout.holes {
       hole.extent is some(extent) and space.is_clear(extent) and groups[..done].has(extent.group)

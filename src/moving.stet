@@ -93,17 +93,23 @@ pub fn Store.set_aside(edit self, groups: [Size]) {
   for group in groups { @space.set_aside(group) }
 }
 
-// Whether pieces would be noticeably quicker to read if they were packed into consecutive groups.
-// Some waste is allowed, or every small edit would have a whole folder rewritten.
-pub fn is_scattered(pieces: [Piece]) -> Bool {
+// Whether a folder's pieces would be noticeably quicker to read if they were packed into
+// consecutive groups, or its `own` would take noticeably less room.
+pub fn is_scattered(own: [Piece], copies: [Piece]) -> Bool {
+  pieces = copies + own
   groups = Set.of(pieces.map(piece => piece.group())).keys().sorted()
   last = groups.last() else return false
   for index in 1..groups.size {
     if not is_near(groups[index - 1], groups[index]) { return true }
   }
 
+  last - groups[0] + 1 > groups_allowed(pieces) or blocks_in(own).size > groups_allowed(own)
+}
+
+// Some waste is allowed, or every small edit would have a whole folder rewritten.
+fn groups_allowed(pieces: [Piece]) -> Int {
   packed = packed_group_count(pieces)
-  last - groups[0] + 1 > packed + packed.ceil_div(4)
+  packed + packed.ceil_div(4)
 }
 
 // The most groups that pieces take if they're packed in this order.
@@ -122,8 +128,8 @@ pub fn packed_group_count(pieces: [Piece]) -> Size {
 }
 
 // Lays an owner's pieces end to end, in the free groups from `next_group` on. If the owner has the
-// group before that, they begin in the blocks at its end. What's packed can't be read until
-// `finish_packing`.
+// group before that, and it's for their kind, they begin in the blocks at its end. What's packed
+// can't be read until `finish_packing`.
 pub type Packer {
   owner: Owner,
   pub readonly next_group: Size,
@@ -142,7 +148,9 @@ pub spec fn Packer.fits(self, space: Space) -> Bool {
     }
 }
 
-pub fn Packer.new(owner: Owner, next_group: Size) -> Packer { Packer { owner, next_group } }
+pub fn Store.new_packer(self, owner: Owner, next_group: Size, is_for_copies: Bool) -> Packer {
+  Packer { owner, next_group, has_begun: @space.is_for_copies(next_group - 1) != is_for_copies }
+}
 
 pub proof fn still_fits(packer: Packer, before: Space, after: Space) {
   require packer.fits(before), after.is_within(before)

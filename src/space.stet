@@ -41,14 +41,25 @@ fn Owner.of_code(code: Size) -> Owner {
 }
 
 // `shared` has the blocks that several pieces are in. For each, `sharers` says how many besides
-// one.
+// one. A group that `is_for_copies` of linked files is given nothing else, so that it comes free
+// when they give way. That isn't saved, since a mount can work it out.
 pub data Group {
   owner: Owner,
   used: u64 = 0,
   pinned: u64 = 0,
   shared: u64 = 0,
   sharers: List<u16> = [],
+  is_for_copies: Bool = false,
 }
+
+// The group as it would be if it held just some pieces, given as their blocks.
+fn Group.with_only(self, pieces: [u64]) -> Group {
+  var group = Group { owner: @owner, pinned: @pinned, is_for_copies: @is_for_copies }
+  for blocks in pieces { group.add_user(blocks) }
+  group
+}
+
+pub fn Group.holds_only(self, pieces: [u64]) -> Bool { @with_only(pieces) == self }
 
 // Where a shared block's count is, or would be.
 fn Group.sharers_index(self, block: BlockOffset) -> Size {
@@ -177,6 +188,19 @@ pub fn Space.groups_of(self, owner: Owner) -> List<Size> {
   holding.groups.keys()
 }
 
+pub fn Space.is_for_copies(self, number: Size) -> Bool {
+  @groups.get(number)?.is_for_copies == true
+}
+
+pub fn Space.set_for_copies(edit self, number: Size, is_for_copies: Bool) {
+  @groups[number].is_for_copies = is_for_copies
+}
+
+// Those of an owner's groups that aren't for copies.
+pub fn Space.groups_for_files(self, owner: Owner) -> List<Size> {
+  @groups_of(owner).filter(number => not @is_for_copies(number))
+}
+
 // Finds `count` free groups in a row, at or after `near` if possible.
 pub fn Space.find_run(self, count: Size, near: Size) -> Size? {
   claim if count == 1 and result is some(first) { not @groups.has(first) }
@@ -241,7 +265,7 @@ pub fn Space.find_room(self, owner: Owner, count: BlockCount) -> Size? {
   holding = try @holdings.get(owner)
   for step in 0..holding.groups.size {
     number = holding.groups.key_at((holding.latest + step) % holding.groups.size)
-    if @has_hole(number, count) { return number }
+    if @has_hole(number, count) and not @is_for_copies(number) { return number }
   }
 
   none
@@ -320,8 +344,7 @@ pub fn Space.release(edit self, extent: Extent) {
 // Releases whatever a group holds besides some pieces, given as their blocks. Returns whether there
 // was anything.
 pub fn Space.release_all_but(edit self, number: Size, pieces: [u64]) -> Bool {
-  var kept = Group { owner: @groups[number].owner, pinned: @groups[number].pinned }
-  for blocks in pieces { kept.add_user(blocks) }
+  kept = @groups[number].with_only(pieces)
   if kept == @groups[number] { return false }
   @groups[number] = kept
   @free_if_empty(number)

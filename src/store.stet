@@ -296,12 +296,9 @@ pub fn Store.release(edit self, contents: Contents) {
 // Releases all that's stored, apart from some pieces, the store's own, and whatever is in the
 // groups of `spared` owners. Returns the owners of the groups that held anything else.
 pub fn Store.release_all_but(edit self, pieces: [Piece], spared: Set<Owner>) -> Set<Owner> {
-  var kept = Map<Size, List<u64>>(), owners = Set<Owner>()
   own = @catalog_levels + [@saved_codebook, @spare_codebook]
-  for piece in own.flat_map(contents => contents.pieces) + pieces {
-    kept.get_or_insert(piece.group(), []).push(piece.extent().mask())
-  }
-
+  var kept = masks_by_group(own.flat_map(contents => contents.pieces) + pieces)
+  var owners = Set<Owner>()
   if @journal_run is some(run) {
     for group in run.first..run.first + run.count { kept[group] = [whole_group(group).mask()] }
   }
@@ -316,6 +313,25 @@ pub fn Store.release_all_but(edit self, pieces: [Piece], spared: Set<Owner>) -> 
 
   owners
 }
+
+// For each group, the blocks of each of the pieces that are in it.
+fn masks_by_group(pieces: [Piece]) -> Map<Size, List<u64>> {
+  var masks = Map<Size, List<u64>>()
+  for piece in pieces {
+    masks.get_or_insert(piece.group(), []).push(piece.extent().mask())
+  }
+
+  masks
+}
+
+// Keeps files and listings out of each group that holds nothing but some of these copies.
+pub fn Store.keep_apart(edit self, copies: [Piece]) {
+  for group, masks in masks_by_group(copies) {
+    if @space.groups[group].holds_only(masks) { @space.set_for_copies(group, true) }
+  }
+}
+
+pub fn Store.open_to_files(edit self, group: Size) { @space.set_for_copies(group, false) }
 
 fn Store.release_piece(edit self, piece: Piece) {
   claim @space.is_within(old @space)
