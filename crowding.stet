@@ -35,13 +35,13 @@ fn Volume.parts_at_home(self, folder: FolderId) -> List<Part> {
 const min_saving = 2 * max_gap
 
 // Packs a scattered folder where its groups can be closest. Folders that grew in turns lie among
-// each other, so those that are still waiting are moved aside.
-fn Volume.bring_together(edit self, folder: FolderId) {
+// each other, so those that are still waiting are moved aside. Returns whether it could.
+fn Volume.bring_together(edit self, folder: FolderId, makes_copies: Bool) -> Bool {
   groups = Set.of(@parts_at_home(folder).map(each => each.piece.group())).keys()
   time_to_beat = time_between(groups) - min_saving
-  if time_to_beat < 0 { return }
-  count = @groups_to_rewrite(@plan_rewrite(folder))
-  if not @has_room(count, 0) { return }
+  if time_to_beat < 0 { return false }
+  count = @groups_to_pack(@plan_rewrite(folder, makes_copies))
+  if not @has_room(count, 0) { return false }
 
   // A folder that has no room to be rewritten couldn't be put together again.
   var movable = Map<Size, FolderId>()
@@ -52,7 +52,7 @@ fn Volume.bring_together(edit self, folder: FolderId) {
   }
 
   cleared = @store.space.closest_groups(count, movable.keys())
-  if time_between(cleared) > time_to_beat { return }
+  if time_between(cleared) > time_to_beat { return false }
   @store.set_aside(cleared)
   for other in Set.of(cleared.filter_map(group => movable.get(group))) {
     @move_aside(other, Set.of(cleared))
@@ -61,11 +61,12 @@ fn Volume.bring_together(edit self, folder: FolderId) {
   @commit()
 
   // Some of the groups may still hold what couldn't be moved.
-  plan = @plan_rewrite(folder)
-  if not @has_room(max(count, @groups_to_rewrite(plan)), 0) { return }
+  plan = @plan_rewrite(folder, makes_copies)
+  if not @has_room(max(count, @groups_to_pack(plan)), 0) { return false }
   free = @store.space.closest_groups(count, [])
-  if time_between(free) > time_to_beat { return }
+  if time_between(free) > time_to_beat { return false }
   _ = @pack(plan, free[0])
+  true
 }
 
 // Moves a folder's parts and its listing out of some groups, if it can be read and there's room.

@@ -7,6 +7,7 @@ part crowding
 part discarding
 part files
 part folders
+part giving_way
 part handles
 part names
 part packing
@@ -102,9 +103,13 @@ pub unique type Volume<D: Device> {
     regroup,
     regroup_folder,
     gather_all,
+    gather_due,
+    bring_rescued_home,
     gather_batch,
     gather,
     pack_if_it_fits,
+    pack_in_place_of_copies,
+    pack_where_copies_were,
     pack,
     pack_copies,
     bring_strays_home,

@@ -34,17 +34,17 @@ fn Volume.has_room_for_copies(self) -> Bool {
   @has_room(@store.space.group_count / 4 - @store.space.reclaimable_count(), 0)
 }
 
-fn Volume.plan_rewrite(self, folder: FolderId) -> Plan {
+fn Volume.plan_rewrite(self, folder: FolderId, makes_copies: Bool) -> Plan {
   var parts = @tree.parts_of(folder)
-  if parts.any(each => each.role == :new_copy) and not @has_room_for_copies() {
+  if parts.any(each => each.role == :new_copy) and not (makes_copies and @has_room_for_copies()) {
     parts.retain(each => each.role != :new_copy)
   }
 
   Plan.new(folder, parts)
 }
 
-fn Volume.plan(self, folder: FolderId, sweep: Sweep) -> Plan {
-  rewrite = @plan_rewrite(folder)
+fn Volume.plan(self, folder: FolderId, sweep: Sweep, makes_copies: Bool = true) -> Plan {
+  rewrite = @plan_rewrite(folder, makes_copies)
   if sweep.small.has(folder) { return rewrite }
   var own = copy @tree.folders[folder].saved_listing.pieces, moving = List<Part>()
   for each in rewrite.own {
@@ -96,6 +96,7 @@ fn Volume.groups_to_add(self, folder: FolderId, parts: [Part], last: Size?) -> S
 }
 
 fn Volume.gather(edit self, folder: FolderId, edit sweep: Sweep) {
+  is_waiting = @tree.to_regroup.has(folder)
   @move_listing_from(folder, Set.of(@store.space.groups_of(:no_folder)))  // It may be parked.
   if not sweep.stuck_with.is_empty() {
     if not @strays_in([folder]).is_empty() { fail Error.no_space }
@@ -104,9 +105,12 @@ fn Volume.gather(edit self, folder: FolderId, edit sweep: Sweep) {
     if not sweep.stuck_with.has(:folder(folder)) { _ = @pack_if_it_fits(folder, edit sweep) }
   } else if not @pack_if_it_fits(folder, edit sweep) {
     @fill_holes(folder)
-    if not @pack_if_it_fits(folder, edit sweep) {
+    if not @pack_if_it_fits(folder, edit sweep)
+        and not (is_waiting and @pack_in_place_of_copies(folder, edit sweep)) {
       @bring_strays_home(folder)
-      @bring_together(folder)
+      is_packed = @bring_together(folder, makes_copies: true)
+        or (sweep.owes_copies and @bring_together(folder, makes_copies: false))
+      if is_waiting and not is_packed { @pack_where_copies_were(folder) }
     }
   }
 
@@ -114,9 +118,15 @@ fn Volume.gather(edit self, folder: FolderId, edit sweep: Sweep) {
 }
 
 fn Volume.pack_if_it_fits(edit self, folder: FolderId, edit sweep: Sweep) -> Bool {
-  plan = @plan(folder, sweep)
-  first_group = @find_start(plan, sweep) else return false
-  next_group = @pack(plan, first_group)
+  var plan = @plan(folder, sweep)
+  var first_group = @find_start(plan, sweep)
+  if first_group is none and plan.copies.any(each => each.role == :new_copy) {
+    sweep.owes_copies = true
+    plan = @plan(folder, sweep, makes_copies: false)
+    first_group = @find_start(plan, sweep)
+  }
+
+  next_group = @pack(plan, first_group else return false)
   if sweep.small.has(folder) {
     sweep.next_group = next_group
     sweep.groups_left -= @store.space.holding_size(:folder(folder))
@@ -127,19 +137,19 @@ fn Volume.pack_if_it_fits(edit self, folder: FolderId, edit sweep: Sweep) -> Boo
 
 // Returns none if the disk has no room for a plan, or no run of free groups that's long enough.
 fn Volume.find_start(edit self, plan: Plan, sweep: Sweep) -> Size? {
+  count = @groups_to_pack(plan)
   if plan.ends is some(ends) {
-    added = plan.group_count()
-    if not @has_room(added, 0) { @reclaim() }
-    return if @has_room(added, 0) { ends.last() + 1 } else { none }
+    if not @has_room(count, 0) { @reclaim() }
+    return if @has_room(count, 0) { ends.last() + 1 } else { none }
   }
 
-  count = @groups_to_rewrite(plan)
   if @spare_run(plan.folder, count, sweep) is none { @reclaim() }
   @spare_run(plan.folder, count, sweep)
 }
 
-// The most groups that a plan's parts and the listing will take. It merges the listing to see.
-fn Volume.groups_to_rewrite(edit self, plan: Plan) -> Size {
+// The most groups that a plan will take. If that rewrites the listing, it merges it to see.
+fn Volume.groups_to_pack(edit self, plan: Plan) -> Size {
+  if plan.ends is not none { return plan.group_count() }
   @tree.merge_listing(plan.folder)
 
   // The listing grows if the new addresses take more bytes than the old.

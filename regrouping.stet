@@ -40,6 +40,7 @@ pub fn Volume.regroup_folder(edit self, path: Str) fails Error {
   var sweep = Sweep { stuck_with: @prepare_to_gather([folder]) }
   @gather(folder, edit sweep)
   @protect_codebook()
+  if sweep.owes_copies or @tree.to_regroup.has(folder) { @gather(folder, edit sweep) }
   @sync()
   @tree.check_gathered(folder, @store.space)
 }
@@ -60,33 +61,52 @@ type Sweep {
   // If the disk is too full for some strays, these are the owners of the groups that they're in.
   stuck_with: Set<Owner> = Set(),
 
-  // Why the first folder that couldn't be done wasn't.
-  problem: Error? = none,
+  // Whether copies were left out or given up for lack of room, which packing may since have freed.
+  owes_copies: Bool = false,
+
+  // The folders that couldn't be done, and why.
+  problems: Map<FolderId, Error> = Map(),
 }
 
-fn Sweep.note(edit self, take problem: Error) {
-  if @problem is none { @problem = problem }
+// It returns the first folder's problem, and only fails if a write does.
+fn Volume.gather_all(edit self) -> Error? {
+  (folders, _) = @folders_due()
+  @load_listings(folders)
+  var sweep = Sweep { stuck_with: @prepare_to_gather(folders) }
+  @gather_due(edit sweep)
+  if sweep.stuck_with.is_empty() { @protect_codebook() }
+  @bring_rescued_home(edit sweep)
+  if sweep.owes_copies { @gather_due(edit sweep) }
+  sweep.problems.values().first()
+}
+
+// Making room may have rescued a file of a folder that was done already, or that wasn't due.
+fn Volume.bring_rescued_home(edit self, edit sweep: Sweep) {
+  while @tree.to_regroup.keys().first_where(id => not sweep.problems.has(id)) is some(folder) {
+    {
+      @load_listing(folder)
+      @bring_strays_home(folder)
+      @tree.mark_regrouped(folder)
+    } catch e {
+      if @store.cache.is_stopped { fail e }
+      sweep.problems[folder] = e
+    }
+  }
 }
 
 // The folders are done in batches. All that a batch moves is read in one pass over the disk, and
-// then written in another. It returns a folder's problem, and only fails if a write does.
-fn Volume.gather_all(edit self) -> Error? {
-  var (folders, small) = @folders_due()
-  @load_listings(folders)
-  stuck_with = @prepare_to_gather(folders)
-
-  // Making room may have changed other folders.
-  (folders, small) = @folders_due()
-  var sweep = Sweep { small, stuck_with }
-  for folder in sweep.small {
-    sweep.groups_left += @store.space.holding_size(:folder(folder))
-  }
+// then written in another.
+fn Volume.gather_due(edit self, edit sweep: Sweep) {
+  (folders, small) = @folders_due(leaving_out: sweep.problems.keys())
+  (sweep.small, sweep.next_group) = (small, none)
+  sweep.groups_left =
+    sweep.small.keys().sum(folder => Int(@store.space.holding_size(:folder(folder))))
 
   var batch = Batch {}
   for folder in folders {
     if not @tree.listings.has(folder) and not @tree.to_regroup.has(folder) { continue }
     @load_listing(folder) catch e {
-      sweep.note(e)
+      sweep.problems[folder] = e
       continue
     }
 
@@ -100,15 +120,14 @@ fn Volume.gather_all(edit self) -> Error? {
   }
 
   @gather_batch(batch, edit sweep)
-  if sweep.stuck_with.is_empty() { @protect_codebook() }
-  sweep.problem
 }
 
 // Returns the folders that `regroup` does, in order, and which of them are small.
-fn Volume.folders_due(self) -> (List<FolderId>, Set<FolderId>) {
+fn Volume.folders_due(self, leaving_out: [FolderId] = []) -> (List<FolderId>, Set<FolderId>) {
   var changed = copy @tree.to_regroup
   if @has_room_for_copies() { changed.add_all(@tree.folders_lacking_copies()) }
-  small = @small_folders_among(changed.keys())
+  changed = changed.difference(Set.of(leaving_out))
+  small = @small_folders_among(changed.keys()).difference(Set.of(leaving_out))
   (changed.union(small).keys().sorted_by(id => (small.has(id), Int(id))), small)
 }
 
@@ -130,7 +149,7 @@ fn Volume.gather_batch(edit self, batch: Batch, edit sweep: Sweep) {
   for folder in batch.folders {
     @gather(folder, edit sweep) catch e {
       if @store.cache.is_stopped { fail e }
-      sweep.note(e)
+      sweep.problems[folder] = e
     }
   }
 }

@@ -12,9 +12,10 @@ const trial_share = 32
 
 // Regrouping needs `spoken_for` groups besides.
 fn Volume.train_if_due(edit self, folders: [FolderId], spoken_for: Size) {
-  groups = folders.sum(folder => Int(@store.space.holding_size(:folder(folder))))
+  groups = folders.sum(folder => Int(@store.space.groups_for_files(:folder(folder)).size))
   room = piece_count(max_codebook_size)
-  if not @store.wants_codebook(groups) or not @has_room(2 * room + spoken_for, 0) { return }
+  if not @store.wants_codebook(groups) { return }
+  @make_room(2 * room + spoken_for) catch :no_space { return }
 
   // The sample and the training take the cache's memory.
   @store.write_back()
@@ -24,11 +25,11 @@ fn Volume.train_if_due(edit self, folders: [FolderId], spoken_for: Size) {
     if not @tree.listings.has(folder) { continue }
 
     // The windows are spread evenly over the groups.
-    passed += @store.space.holding_size(:folder(folder))
+    passed += @store.space.groups_for_files(:folder(folder)).size
     count = passed * sample_windows / groups - window
     if count == 0 { continue }
     window += count
-    pieces = @tree.parts_of(folder).map(each => each.piece)
+    pieces = pieces_of(@tree.parts_of(folder).filter(each => each.role is :own(_)))
     for share in pieces.chunks(max(pieces.size.ceil_div(count), 1)) {
       bytes = @read_window(share)
       trial.extend(bytes[..bytes.size / trial_share])

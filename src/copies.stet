@@ -65,6 +65,20 @@ pub fn Tree.all_copies(self) -> List<Piece> {
   pieces
 }
 
+// The copies that each folder has or could have. The original stands for one that's missing.
+pub fn Tree.wanted_copies(self) -> Map<FolderId, List<Piece>> {
+  var wanted = Map<FolderId, List<Piece>>()
+  for _, file in @shared {
+    copies = Map.of(file.copies, each => (each.folder, each.piece))
+    for folder in Set.of(file.names.map(name => name.folder)) {
+      if not file.wants_copy_in(folder) { continue }
+      wanted.get_or_insert(folder, []).push(copies.get(folder) else file.record.contents.pieces[0])
+    }
+  }
+
+  wanted
+}
+
 // The folders that could have a copy of one of their files, and don't.
 pub fn Tree.folders_lacking_copies(self) -> Set<FolderId> {
   var folders = Set<FolderId>()
