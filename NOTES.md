@@ -29,6 +29,8 @@ None.
 15. A replacement doesn't rewrite a file that doesn't have the phrase, or has no name in that folder.
 16. While any copy of my file is sound, I only lose its text by changing or removing that file. A
     block that the device won't read counts as damaged.
+17. Copies that are only for speed give way when I need their room. They may still cost two groups
+    for each folder that has them.
 
 ## Other rules
 - A file that has names in several folders is kept with its oldest remaining name. If it fits in one
@@ -85,6 +87,10 @@ None.
 - The journal takes up to 4 MiB, and no more than a 16th of the disk. Copies of linked files are
   only made while a quarter of the disk is free. Both are given up when a call needs their room.
   `regroup` makes missing copies once there's room, though their folders aren't listed as waiting.
+- Regrouping packs and compresses a folder whenever it would without copies. It leaves them out or
+  gives them all up for that, and uses the room that they left even if it's in several stretches.
+- On a volume that an earlier package wrote, copies may lie among a folder's files. Their room comes
+  back at the next `regroup`, or `regroup_folder` of that folder, though it isn't listed as waiting.
 - If a volume wasn't unmounted, its journal is read at the next mount. One bad block there is
   harmless. More damage is harmless or fails the mount, with one exception: damage that starts
   inside the last record, and takes both copies of a block, can be just what a power cut leaves.

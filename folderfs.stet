@@ -110,6 +110,8 @@ pub unique type Volume<D: Device> {
     pack_if_it_fits,
     pack_in_place_of_copies,
     pack_where_copies_were,
+    pack_without_mixed_copies,
+    pack_without_copies_of,
     pack,
     pack_copies,
     bring_strays_home,

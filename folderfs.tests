@@ -379,3 +379,9 @@ pub fn uncompressed_count<D: Device>(edit volume: Volume<D>, path: Str) -> Int f
   volume.tree.parts_of(folder)
     .count(each => each.role is :own(_) and each.piece.form != :compressed)
 }
+
+pub fn expect_gathered<D: Device>(edit volume: Volume<D>, path: Str) fails Error {
+  folder = volume.find_folder(path)
+  volume.load_listing(folder)
+  expect volume.strays_in([folder]).is_empty()
+}

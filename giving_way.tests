@@ -3,7 +3,9 @@
 import gzip
 import random { Rng }
 import ./folderfs { SimulatedDisk, group_size, mount }
-import ./helpers { TestVolume, cold_reads, fill_root, new_volume, pattern, remount }
+import ./helpers {
+  TestVolume, cold_reads, fill_root, flipped, new_volume, old_term_text, pattern, remount,
+}
 
 const mebibyte = 1 << 20
 
@@ -48,11 +50,11 @@ test "writes get the room of a folder's copies, though it has files of its own" 
 }
 
 test "a folder is compressed though it has no room for its copies" {
-  var volume = reviewed(2000, (number, _) => helpers.old_term_text(4000, number))
+  var volume = reviewed(2000, (number, _) => old_term_text(4000, number))
   var roomy = mount(copy volume.device())
   expect fill_root(edit volume, mebibyte) >= 27
   expect cold_reads(edit roomy, (edit cold) => { _ = cold.search("review", "") }) == 1
-  expect_reviewed(edit volume, 2000, (number, _) => helpers.old_term_text(4000, number))
+  expect_reviewed(edit volume, 2000, (number, _) => old_term_text(4000, number))
 }
 
 // An earlier package wrote this as `reviewed` does, on 8 MiB and with no codebook. Each copy is
@@ -64,14 +66,20 @@ fn sample_contents(number: Size, ending: Str) -> List<u8> {
 }
 
 test "an older volume gives back the room of its copies once it's regrouped" {
-  var volume = mount(SimulatedDisk.of_image(gzip.decompress(mixed_copies)))
+  var image = gzip.decompress(mixed_copies)
+
+  // Only the larger disk has room to rewrite review with its copies.
+  groups = each(256, 400)
+  image.grow_to(groups * group_size, 0)
+  var volume = mount(SimulatedDisk.of_image(image))
+  expect folderfs.linked_addresses(edit volume, "eu/0.po").size == 2
   first = if each(false, true) { fill_root(edit volume, group_size) } else { 0 }
   remount(edit volume)
   if each(true, false) { volume.regroup() } else { volume.regroup_folder("review") }
 
-  // Of its 255 groups, eu takes 60, review 10, and the catalog and the reserve 21.
-  expect first + fill_root(edit volume, group_size) >= 255 - 60 - 10 - 21 - 2
-  expect_reviewed(edit volume, 60, sample_contents)
+  // The files of eu take 90 groups, those of review 15, and the metadata and the reserve 23.
+  expect first + fill_root(edit volume, group_size) >= groups - 90 - 15 - 23 - 2
+  expect_reviewed(edit volume, 90, sample_contents)
 }
 
 // Two volumes that get the same calls, but the links of `plain` stay in their files' own folder, so
@@ -157,4 +165,51 @@ test "after any history, a folder is compressed if it would be without the copie
   }
 
   folderfs.expect_exact_accounts(edit twins.linked)
+}
+
+// Each file of eu has a copy in review. The root then gets as much text as can be packed once those
+// copies are gone.
+fn crowded_by_copies() -> TestVolume {
+  var volume = new_volume(200, ["eu", "review"])
+  folderfs.forgo_codebook(edit volume)
+  for number in 0..30 {
+    volume.write_file("eu/{number}", pattern(30_000, number))
+    volume.link("eu/{number}", "review/{number}")
+  }
+
+  volume.regroup()
+  for number in 0..4 * 65 { volume.write_file("{number}", pattern(group_size / 4)) }
+  folderfs.add_codebook(edit volume)
+  mount(volume.unmount())
+}
+
+test "copies that gave way to a regrouping are back at its end, if it has freed the room" {
+  var volume = crowded_by_copies()
+  volume.regroup()
+  expect folderfs.uncompressed_count(edit volume, "/") == 0
+  expect folderfs.linked_addresses(edit volume, "eu/7").size == 2
+}
+
+test "a file that's rescued in the middle of a regrouping is brought home" {
+  var volume = crowded_by_copies()
+  address = folderfs.file_address(edit volume, "eu/7")
+  volume = mount(flipped(volume.abandon(), [address]))
+  volume.regroup()
+  expect volume.read_file("eu/7") == pattern(30_000, 7)
+  folderfs.expect_gathered(edit volume, "eu")
+  folderfs.expect_exact_accounts(edit volume)
+}
+
+test "regrouping again writes nothing, though a folder's copies don't fit" {
+  var volume = new_volume(200, ["eu", "review"])
+  folderfs.forgo_codebook(edit volume)
+  for number in 0..100 {
+    volume.write_file("eu/{number}", pattern(30_000))
+    volume.link("eu/{number}", "review/{number}")
+  }
+
+  volume.regroup()
+  before = volume.device().traffic
+  volume.regroup()
+  expect volume.device().traffic.since(before).writes == 0
 }

@@ -45,7 +45,7 @@ fn Volume.plan_rewrite(self, folder: FolderId, makes_copies: Bool) -> Plan {
 
 fn Volume.plan(self, folder: FolderId, sweep: Sweep, makes_copies: Bool = true) -> Plan {
   rewrite = @plan_rewrite(folder, makes_copies)
-  if sweep.small.has(folder) { return rewrite }
+  if sweep.small.has(folder) or sweep.spread.has(folder) { return rewrite }
   var own = copy @tree.folders[folder].saved_listing.pieces, moving = List<Part>()
   for each in rewrite.own {
     if each.piece.form == :loose or @is_stray(each, folder) {
@@ -95,32 +95,43 @@ fn Volume.groups_to_add(self, folder: FolderId, parts: [Part], last: Size?) -> S
   packed_group_count(pieces_of(parts))
 }
 
+// Other folders are only done to give them copies, or because they lie among those that are done.
+fn Volume.needs_packing(self, folder: FolderId, sweep: Sweep) -> Bool {
+  @tree.to_regroup.has(folder) or sweep.held_back.has(folder)
+}
+
 fn Volume.gather(edit self, folder: FolderId, edit sweep: Sweep) {
-  is_waiting = @tree.to_regroup.has(folder)
+  is_needed = @needs_packing(folder, sweep)
   @move_listing_from(folder, Set.of(@store.space.groups_of(:no_folder)))  // It may be parked.
   if not sweep.stuck_with.is_empty() {
     if not @strays_in([folder]).is_empty() { fail Error.no_space }
 
     // Rewriting a folder wouldn't free the groups that strays are stuck in.
     if not sweep.stuck_with.has(:folder(folder)) { _ = @pack_if_it_fits(folder, edit sweep) }
-  } else if not @pack_if_it_fits(folder, edit sweep) {
+  } else if not @pack_if_it_fits(folder, edit sweep)
+      and not @pack_without_mixed_copies(folder, edit sweep) {
     @fill_holes(folder)
+    sweep.spread.swap_remove(folder)
     if not @pack_if_it_fits(folder, edit sweep)
-        and not (is_waiting and @pack_in_place_of_copies(folder, edit sweep)) {
+        and not (is_needed and @pack_in_place_of_copies(folder, edit sweep)) {
       @bring_strays_home(folder)
       is_packed = @bring_together(folder, makes_copies: true)
         or (sweep.owes_copies and @bring_together(folder, makes_copies: false))
-      if is_waiting and not is_packed { @pack_where_copies_were(folder) }
+      if is_needed and not is_packed { @pack_where_copies_were(folder) }
     }
   }
 
+  sweep.held_back.swap_remove(folder)
+  sweep.spread.swap_remove(folder)
   @tree.mark_regrouped(folder)
 }
 
 fn Volume.pack_if_it_fits(edit self, folder: FolderId, edit sweep: Sweep) -> Bool {
   var plan = @plan(folder, sweep)
   var first_group = @find_start(plan, sweep)
-  if first_group is none and plan.copies.any(each => each.role == :new_copy) {
+  if first_group is none
+      and @needs_packing(folder, sweep)
+      and plan.copies.any(each => each.role == :new_copy) {
     sweep.owes_copies = true
     plan = @plan(folder, sweep, makes_copies: false)
     first_group = @find_start(plan, sweep)

@@ -37,7 +37,8 @@ pub fn Volume.regroup_folder(edit self, path: Str) fails Error {
   folder = @find_folder(path)
   @load_whole_folder(folder)
   @release_lost_files()
-  var sweep = Sweep { stuck_with: @prepare_to_gather([folder]) }
+  var sweep = @new_sweep(id => id == folder)
+  sweep.stuck_with = @prepare_to_gather([folder])
   @gather(folder, edit sweep)
   @protect_codebook()
   if sweep.owes_copies or @tree.to_regroup.has(folder) { @gather(folder, edit sweep) }
@@ -61,6 +62,10 @@ type Sweep {
   // If the disk is too full for some strays, these are the owners of the groups that they're in.
   stuck_with: Set<Owner> = Set(),
 
+  // These are done as if they were waiting, and the `spread` ones are rewritten if they can be.
+  held_back: Set<FolderId> = Set(),
+  spread: Set<FolderId> = Set(),
+
   // Whether copies were left out or given up for lack of room, which packing may since have freed.
   owes_copies: Bool = false,
 
@@ -70,9 +75,10 @@ type Sweep {
 
 // It returns the first folder's problem, and only fails if a write does.
 fn Volume.gather_all(edit self) -> Error? {
-  (folders, _) = @folders_due()
+  var sweep = @new_sweep(_ => true)
+  (folders, _) = @folders_due(sweep)
   @load_listings(folders)
-  var sweep = Sweep { stuck_with: @prepare_to_gather(folders) }
+  sweep.stuck_with = @prepare_to_gather(folders)
   @gather_due(edit sweep)
   if sweep.stuck_with.is_empty() { @protect_codebook() }
   @bring_rescued_home(edit sweep)
@@ -97,7 +103,8 @@ fn Volume.bring_rescued_home(edit self, edit sweep: Sweep) {
 // The folders are done in batches. All that a batch moves is read in one pass over the disk, and
 // then written in another.
 fn Volume.gather_due(edit self, edit sweep: Sweep) {
-  (folders, small) = @folders_due(leaving_out: sweep.problems.keys())
+  (folders, small) = @folders_due(sweep)
+  @load_listings(folders)
   (sweep.small, sweep.next_group) = (small, none)
   sweep.groups_left =
     sweep.small.keys().sum(folder => Int(@store.space.holding_size(:folder(folder))))
@@ -123,11 +130,12 @@ fn Volume.gather_due(edit self, edit sweep: Sweep) {
 }
 
 // Returns the folders that `regroup` does, in order, and which of them are small.
-fn Volume.folders_due(self, leaving_out: [FolderId] = []) -> (List<FolderId>, Set<FolderId>) {
-  var changed = copy @tree.to_regroup
+fn Volume.folders_due(self, sweep: Sweep) -> (List<FolderId>, Set<FolderId>) {
+  failed = Set.of(sweep.problems.keys())
+  var changed = @tree.to_regroup.union(sweep.held_back)
   if @has_room_for_copies() { changed.add_all(@tree.folders_lacking_copies()) }
-  changed = changed.difference(Set.of(leaving_out))
-  small = @small_folders_among(changed.keys()).difference(Set.of(leaving_out))
+  changed = changed.difference(failed)
+  small = @small_folders_among(changed.keys()).difference(failed)
   (changed.union(small).keys().sorted_by(id => (small.has(id), Int(id))), small)
 }
 
