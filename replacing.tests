@@ -216,3 +216,38 @@ test "a power cut leaves all of a replacement or none, even if it had to sync fo
   expect (found == before and not has_synced) or (found == after and has_replaced)
   expect_exact_accounts(edit recovered)
 }
+
+// Each of 300 folders has a small file, and perhaps a pad. The folder all has a link to each file.
+fn folder_of_links(pad_size: Size) -> TestVolume {
+  var volume = new_volume(1024, ["all"]), rng = random.new(1)
+  for number in 0..300 {
+    volume.make_folder("p{number}")
+    volume.write_file("p{number}/eu.po", "artxiboa")
+    volume.link("p{number}/eu.po", "all/{number}.po")
+    if pad_size > 0 { volume.write_file("p{number}/pad", rng.bytes(pad_size)) }
+  }
+
+  volume.regroup()
+  mount(volume.unmount())
+}
+
+fn expect_lasting_links(edit volume: TestVolume, contents: Str) {
+  for _ in 0..2 {
+    for number in 0..300 { expect volume.read_file("p{number}/eu.po") == contents }
+    remount(edit volume)
+  }
+}
+
+test "a replacement counts the free blocks in the groups of its files' folders" {
+  var volume = folder_of_links(each(0, 31_000))
+  names = List.filled_by(300, number => "{number}.po").sorted()
+  expect volume.replace_in_folder("all", "artxibo", "fitxategi") == names
+  expect_lasting_links(edit volume, "fitxategia")
+}
+
+test "a replacement is refused if those free blocks are too few" {
+  (pad_size, size) = each((0, 32_768), (31_000, 2000))
+  var volume = folder_of_links(pad_size)
+  expect volume.replace_in_folder("all", "artxibo", "x".repeat(size)) fails :no_space
+  expect_lasting_links(edit volume, "artxiboa")
+}
