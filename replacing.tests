@@ -1,6 +1,7 @@
 import random
 import ./helpers {
-  TestVolume, cold_reads, damage_listing, fill_with_text, new_volume, remount, text, zeroed,
+  TestVolume, cold_reads, damage_listing, fill_root, fill_with_text, new_volume, remount, text,
+  zeroed,
 }
 import ./src/faults { FaultyDisk }
 
@@ -250,4 +251,57 @@ test "a replacement is refused if those free blocks are too few" {
   var volume = folder_of_links(pad_size)
   expect volume.replace_in_folder("all", "artxibo", "x".repeat(size)) fails :no_space
   expect_lasting_links(edit volume, "artxiboa")
+}
+
+// How many more pieces of some blocks each the groups of a folder have room for, after a commit.
+fn pieces_that_fit(edit volume: TestVolume, path: Str, blocks: Size) -> Int {
+  folder = volume.find_folder(path)
+  volume.store.space.groups_of(:folder(folder)).sum(group => {
+    holes = geometry.extents_of(group, ~volume.store.space.used_blocks(group))
+    holes.sum(hole => hole.count / blocks)
+  })
+}
+
+// The new contents are all of one size, so the room that they need doesn't depend on their order.
+test "on a nearly full disk, a replacement is refused just when its new contents don't fit" (
+  seed: u64,
+) {
+  var rng = random.new(seed), volume = new_volume(120, ["eu"])
+  counts = List.filled_by(1 + rng.below(6), _ => 1 + rng.below(1 << rng.below(4)))
+  for folder, count in counts {
+    volume.make_folder("{folder}")
+    for number in 0..count {
+      volume.write_file("{folder}/{number}.po", "artxibo")
+      volume.link("{folder}/{number}.po", "eu/{folder}-{number}.po")
+      volume.write_file("{folder}/{number}.pad", text(rng.below(20_000), number))
+    }
+  }
+
+  if rng.below(2) == 0 { volume.regroup() }
+  volume.write_file("spare", text(rng.below(6) * group_size, 0))
+  volume.commit()
+  _ = fill_root(edit volume, group_size)
+  volume.remove("spare")
+  for folder, _ in counts {
+    if rng.below(2) == 0 { volume.remove("{folder}/0.pad") }
+  }
+
+  volume.commit()
+  blocks = 1 + rng.below(1 << rng.below(7))
+  var needed = 0
+  for folder, count in counts {
+    rest = max(count - pieces_that_fit(edit volume, "{folder}", blocks), 0)
+    needed += rest.ceil_div(group_blocks / blocks)
+  }
+
+  fits = needed <= volume.spare_groups(0)
+  replacement = "x".repeat(blocks * block_size)
+  expect (volume.replace_in_folder("eu", "artxibo", replacement) fails :no_space) == not fits
+  expect not fits or volume.has_room(0, 0)
+  remount(edit volume)
+  for _, bytes in contents_of(edit volume) {
+    expect bytes == if fits { replacement } else { "artxibo" }
+  }
+
+  expect_exact_accounts(edit volume)
 }
