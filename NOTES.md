@@ -56,7 +56,8 @@ None.
   time of a request, which is 250 KiB. Between one folder's own groups it passes up to 8 whole
   groups, as `search` does, so that a regrouped folder is still one request.
 - A replacement changes all of its files or none, by rules 6 and 7. So it fails if any file in the
-  folder can't be read, or if there's no free room for all the new contents beside the old.
+  folder can't be read, or if there's no free room for all the new contents beside the old. Free
+  blocks in the groups that the files' folders have count as room.
 - A replacement reads a linked file as `search` does, so the folder's sound copy can stand in for a
   damaged original.
 - Replacing a phrase with itself rewrites the files that have it, as writing the same bytes would.

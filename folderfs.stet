@@ -31,8 +31,7 @@ import ./src/layout { Layout }
 import ./src/line_finder { LineFinder }
 import ./src/listing { FileId }
 import ./src/phrase { Phrase }
-import ./src/room_needed { RoomNeeded }
-import ./src/space { FolderId, Owner }
+import ./src/space { FolderId, Owner, Space }
 import ./src/store { Aim, Health, Loaded, Store, blocks_in, packed_group_count }
 import ./src/tree {
   Location, NamedFile, Part, Place, Tree, changes_weight, folder_weight, name_weight, root,
@@ -315,7 +314,14 @@ fn Volume.groups_for_metadata(self, weight: Int) -> Int {
 fn Volume.make_room(edit self, pieces: Int = 0, weight: Int = 0) {
   claim @keeps_records(old self)
 
-  if (pieces == 0 and weight <= 0) or @has_room(pieces, weight) { return }
+  if pieces != 0 or weight > 0 { @make_room_by(weight, _ => pieces) }
+}
+
+// Making room may open or fill holes, so the groups that are `needed` are counted again each time.
+fn Volume.make_room_by(edit self, weight: Int, needed: fn(Space) -> Int) {
+  claim @keeps_records(old self)
+
+  if @has_room(needed(@store.space), weight) { return }
   @reclaim()
 
   // The changes of a listing that's loaded can be merged, so they need no room of their own.
@@ -323,12 +329,12 @@ fn Volume.make_room(edit self, pieces: Int = 0, weight: Int = 0) {
     @load_listing(folder) catch _ {}
   }
 
-  // Copies only give way if that may be enough.
-  if not @has_room(pieces, weight)
-      and @has_room(pieces - blocks_in(@tree.all_copies()).size, weight) {
-    @give_up_copies(@tree.copied_files())
-    @reclaim()
-  }
+  pieces = needed(@store.space)
+  if @has_room(pieces, weight) { return }
 
-  if not @has_room(pieces, weight) { fail Error.no_space }
+  // Copies only give way if that may be enough.
+  if not @has_room(pieces - blocks_in(@tree.all_copies()).size, weight) { fail Error.no_space }
+  @give_up_copies(@tree.copied_files())
+  @commit()
+  if not @has_room(needed(@store.space), weight) { fail Error.no_space }
 }

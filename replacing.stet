@@ -18,15 +18,28 @@ pub fn Volume.replace_in_folder(edit self, path: Str, phrase: [u8], replacement:
   originals = @read_named(folder, Set.of(names))
 
   // Making room may commit, so it's done once. Between files, it could make half the call durable.
-  var needed = RoomNeeded.new()
+  var files = List<(Owner, Size)>()
   for location, bytes in originals {
     size = size_once_replaced(bytes, phrase, replacement) else fail Error.no_space
-    needed.add_file(@tree.home(location), size)
+    if size > 0 { files.push((@tree.home(location), size)) }
   }
 
-  @make_room(needed.groups)
+  @make_room_for_all(files)
   @write_replaced(originals, phrase, replacement)
   names
+}
+
+// Makes room for files of some sizes, in their owners' holes and in free groups.
+fn Volume.make_room_for_all(edit self, files: [(Owner, Size)]) {
+  claim @keeps_records(old self)
+
+  // A roomy disk is spared the counting.
+  if files.is_empty() or @has_room(files.sum(((_, size)) => piece_count(size)), 0) { return }
+  if @has_room(@store.space.groups_to_write(files), 0) { return }
+  @release_stale_copies()
+  owners = Set.of(files.map(((owner, _)) => owner))
+  if owners.any(owner => @store.space.has_pinned_holes(owner)) { @commit() }
+  @make_room_by(0, space => space.groups_to_write(files))
 }
 
 fn Volume.write_replaced(
@@ -44,7 +57,17 @@ fn Volume.write_replaced(
     originals.has(other) or @tree.record_at(other) == (old @tree).record_at(other)
   }
 
-  for location, bytes in originals { @overwrite(location, bytes.replace(phrase, replacement)) }
+  // The old contents go last, so that the new ones land just where they were counted.
+  var replaced = Contents {}
+  for location, bytes in originals {
+    home = @tree.home(location)
+    @tree.edit_contents(location, (edit stored) => {
+      replaced.pieces.append(stored.pieces.take())
+      @store.write(edit stored, home, 0, bytes.replace(phrase, replacement))
+    })
+  }
+
+  @store.release(replaced)
 }
 
 // Returns the bytes of some of a folder's files. A file that has several of the names comes once.

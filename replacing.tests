@@ -305,3 +305,15 @@ test "on a nearly full disk, a replacement is refused just when its new contents
 
   expect_exact_accounts(edit volume)
 }
+
+test "a replacement gets the blocks of a file that was just removed from its folder" {
+  var volume = new_volume(folders: ["eu"])
+  volume.write_file("eu/a.po", "artxibo")
+  volume.write_file("eu/pad", text(30_000, 0))
+  _ = fill_root(edit volume, group_size)
+  volume.commit()
+  for number in 0..-volume.spare_groups(0) { volume.remove("f{number + 1}") }
+  expect volume.replace_in_folder("eu", "artxibo", "x".repeat(9000)) fails :no_space
+  volume.remove("eu/pad")
+  expect volume.replace_in_folder("eu", "artxibo", "x".repeat(9000)) == ["a.po"]
+}

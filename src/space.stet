@@ -7,6 +7,7 @@ import bitset { BitSet }
 import cursor { Cursor }
 import leb128
 import ./cache { max_gap }
+import ./device { block_size }
 import ./errors { Error }
 import ./geometry {
   BlockCount, BlockOffset, Extent, Run, blocks_from, blocks_of, find_hole, group_blocks, has_block,
@@ -269,6 +270,26 @@ pub fn Space.find_room(self, owner: Owner, count: BlockCount) -> Size? {
   }
 
   none
+}
+
+// How many free groups it takes to write files of some sizes in this order, if nothing is released
+// meanwhile. It hands out their blocks in a copy of itself, with new groups beyond the disk's end.
+pub fn Space.groups_to_write(self, files: [(Owner, Size)]) -> Int {
+  var trial = Space { ..self, free: BitSet.new() }, whole = 0, begun = 0
+  for (owner, size) in files {
+    blocks = size.ceil_div(block_size)
+    whole += blocks / group_blocks
+    count = BlockCount.of(blocks % group_blocks) else continue
+    number = trial.find_room(owner, count) else (@group_count + begun)
+    if not trial.groups.has(number) {
+      trial.free.add(number)
+      begun += 1
+    }
+
+    _ = trial.allocate(owner, number, count)
+  }
+
+  whole + begun
 }
 
 pub fn Space.has_hole(self, number: Size, count: BlockCount) -> Bool {

@@ -1,3 +1,4 @@
+import random { Rng }
 import ./device { SimulatedDisk, Traffic }
 import ./faults { FaultyDisk }
 import ./space { FolderId }
@@ -133,4 +134,46 @@ test "aiming for time, a gap that takes longer than a seek is only read inside o
   store.fetch_groups_if_they_fit(Map.of_pairs([(1, first.mask()), (9, second.mask())]), aim)
   is_skipped = aim == :least_time and gap == 501 and later_owner != owner
   expect store.cache.device.traffic.reads == 1 + Int(is_skipped)
+}
+
+fn groups_for(sizes: [Size], folders: Size) -> Int {
+  files = List.filled_by(sizes.size, at => (Owner.folder(FolderId(at % folders)), sizes[at]))
+  Space.new(2).groups_to_write(files)
+}
+
+test groups_for {
+  [], 1               => 0
+  [0, 0], 1           => 0
+  [512; 64], 1        => 1
+  [1; 65], 1          => 2
+  [1; 64], 3          => 3
+  [1, 32_257, 1], 1   => 2
+  [32_769, 65_537], 1 => 4
+  [16_385, 16_384], 1 => 2
+}
+
+fn draw_bytes(edit rng: Rng) -> List<u8> { List.filled(rng.below(600 << rng.below(8)), u8(0)) }
+
+test "rewriting files takes just the groups that were counted, whatever holes there are" (
+  seed: u64,
+) {
+  var rng = random.new(seed), store = Store.new(SimulatedDisk.new(200 * group_size), 200)
+  owners = List.filled_by(30, _ => Owner.folder(FolderId(rng.below(2))))
+  var files = List.filled(owners.size, Contents {})
+  for _ in 0..4 {
+    writes = List
+      .filled_by(owners.size, number => (number, draw_bytes(edit rng)))
+      .filter(_ => rng.below(4) != 0)
+    var sizes = List<(Owner, Size)>(), replaced = Contents {}
+    for (number, bytes) in writes { sizes.push((owners[number], bytes.size)) }
+    left = store.space.free_count() - store.space.groups_to_write(sizes)
+    for (number, bytes) in writes {
+      replaced.pieces.append(files[number].pieces.take())
+      store.write(edit files[number], owners[number], 0, bytes)
+    }
+
+    expect store.space.free_count() == left
+    store.release(replaced)
+    if rng.below(2) == 0 { store.commit("") }
+  }
 }
