@@ -1,7 +1,8 @@
 // A read failure that has passed doesn't slow later calls.
 
+import random { Rng }
 import ./folderfs { Error, SimulatedDisk, Volume, mount }
-import ./helpers { new_volume, old_term_text }
+import ./helpers { new_volume, old_term_text, pattern }
 import ./src/faults { FaultyDisk }
 
 type Flaky = Volume<FaultyDisk>
@@ -50,4 +51,60 @@ test "once the device works again, a search takes as few requests as ever" {
   })
 
   expect 1 == reads_of(edit flaky, (edit up) => { expect up.search("p0", "artxibo").size == 5000 })
+}
+
+const folder_count = 4
+
+// Some of its folders are large, some have listings of many groups, and some were added to.
+fn drawn_disk(edit rng: Rng) -> SimulatedDisk {
+  var volume = new_volume(600)
+  folderfs.forgo_codebook(edit volume)
+  for folder in 0..folder_count {
+    volume.make_folder("{folder}")
+    name = "n".repeat(if rng.below(3) == 0 { 9000 } else { 1 })
+    for number in 0..1 + rng.below(50) {
+      volume.write_file("{folder}/{name}{number}", pattern(rng.below(30_000)))
+    }
+  }
+
+  volume.regroup()
+  for folder in 0..folder_count {
+    volume.write_file("{folder}/added", pattern(30_000))
+    volume.link("{folder}/added", "{rng.below(folder_count)}/link{folder}")
+  }
+
+  if rng.below(4) != 0 { volume.regroup() }
+  volume.unmount()
+}
+
+type Call = list | search | search_folder_tree | search_whole_tree | read_file
+
+fn make(edit volume: Flaky, call: Call, folder: Size) {
+  match call {
+    :list => _ = volume.list("{folder}")
+    :search => _ = volume.search("{folder}", "ez dago")
+    :search_folder_tree => _ = volume.search_tree("{folder}", "ez dago")
+    :search_whole_tree => _ = volume.search_tree("/", "ez dago")
+    :read_file => _ = volume.read_file("{folder}/added")
+  }
+}
+
+test "whichever reads failed, a call then takes no more requests than just after a mount" (
+  seed: u64,
+) {
+  var rng = random.new(seed)
+  disk = drawn_disk(edit rng)
+  mount_reads = List.filled(mount(disk).device().traffic.since(disk.traffic).reads, false)
+  (folder, first) = (rng.below(folder_count), Call.all[rng.below(5)])
+  one_in = 1 << rng.below(4)
+  outcomes = List.filled_by(1000, _ => rng.below(one_in) == 0) + [true] + mount_reads
+  var probe = mount(FaultyDisk { disk, failing_reads: outcomes })
+  make(edit probe, first, folder) catch :device_failed(_) {}
+
+  failing_reads = outcomes[probe.device().failing_reads.size..]
+  var flaky = mount(FaultyDisk { disk, failing_reads }), fresh = mount(FaultyDisk { disk })
+  make(edit flaky, first, folder) catch :device_failed(_) {}
+  next = Call.all[rng.below(4)]
+  expect reads_of(edit flaky, (edit up) => make(edit up, next, folder))
+    <= reads_of(edit fresh, (edit up) => make(edit up, next, folder))
 }
