@@ -31,6 +31,8 @@ None.
     block that the device won't read counts as damaged.
 17. Copies that are only for speed give way when I need their room. They may still cost two groups
     for each folder that has them.
+18. A read failure that has passed doesn't slow my later calls. A listing, scan or search then takes
+    no more requests than it would just after a mount.
 
 ## Other rules
 - A file that has names in several folders is kept with its oldest remaining name. If it fits in one

@@ -289,6 +289,12 @@ fn Volume.check_running(self) {
   if @store.cache.is_stopped { fail Error.stopped }
 }
 
+// Each call that may read starts here. A read failure may have passed since the last.
+fn Volume.begin_call(edit self) {
+  @check_running()
+  @store.retry_failed()
+}
+
 // What each group can add to the saved metadata: a row in the table of groups, and a piece's
 // address.
 const group_weight = 40

@@ -40,7 +40,7 @@ pub fn Volume.list(edit self, path: Str) -> List<Item> fails Error {
 
 // Says what a path names, if anything.
 pub fn Volume.kind_of(edit self, path: Str) -> Kind? fails Error {
-  @check_running()
+  @begin_call()
   match @tree.walk(path) {
     :root => :folder
     :reached(place) => @kind_at(place)
@@ -50,7 +50,7 @@ pub fn Volume.kind_of(edit self, path: Str) -> Kind? fails Error {
 
 // Finds the folder and the name that a path ends in. The root has neither.
 fn Volume.find_place(edit self, path: Str) -> Place? {
-  @check_running()
+  @begin_call()
   match @tree.walk(path) {
     :root => none
     :reached(place) => place

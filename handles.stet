@@ -24,24 +24,28 @@ pub fn Volume.size_of(self, handle: Handle) -> Size fails Error {
     succeeds and result == record.contents.size()
   }
 
-  @tree.size_at(@follow(handle))
+  @check_running()
+  @tree.size_at(@tree.follow(handle))
 }
 
 // Returns `size` bytes from `offset` on, or fewer if the file ends first.
 pub fn Volume.read_at(edit self, handle: Handle, offset: Size, size: Size) -> List<u8> fails Error {
-  location = @follow(handle)
+  @begin_call()
+  location = @tree.follow(handle)
   @tree.with_record(location, record => @store.read(record.contents, offset, size))
 }
 
 // Writes all of `bytes`, or none. If `offset` is past the file's end, the gap is filled with zeros.
 pub fn Volume.write_at(edit self, handle: Handle, offset: Size, bytes: [u8]) fails Error {
-  location = @follow(handle)
+  @begin_call()
+  location = @tree.follow(handle)
   if not bytes.is_empty() { @write_part(location, offset, bytes) }
 }
 
 // Cuts a file short, or extends it with zeros.
 pub fn Volume.resize(edit self, handle: Handle, size: Size) fails Error {
-  location = @follow(handle)
+  @begin_call()
+  location = @tree.follow(handle)
   if size > @size_of(handle) {
     @write_part(location, size, [])
   } else {
@@ -56,9 +60,4 @@ fn Volume.write_part(edit self, location: Location, offset: Size, bytes: [u8]) {
   @rescue(location, at_least: :sound)
   home = @tree.home(location)
   @tree.edit_contents(location, (edit stored) => @store.write(edit stored, home, offset, bytes))
-}
-
-fn Volume.follow(self, handle: Handle) -> Location {
-  @check_running()
-  @tree.follow(handle)
 }

@@ -33,7 +33,10 @@ fn Volume.prepare_to_scan(edit self, folder: FolderId) {
 // listing that names them.
 fn Volume.load_whole_folder(edit self, folder: FolderId) {
   is_small = @store.space.is_small(folder)
-  if @tree.listings.has(folder) and not is_small { return }
+  if @tree.listings.has(folder) and not is_small and not @store.has_retries(:folder(folder)) {
+    return
+  }
+
   var blocks = @store.blocks_with(:folder(folder), @tree.folders[folder].saved_listing)
   if is_small {
     was_read_ahead = @ahead.unused.swap_remove(folder)

@@ -13,7 +13,7 @@ pub fn Volume.regroup(edit self) fails Error {
       and every folder in old @tree.to_regroup { @tree.is_gathered(folder, @store.space) }
   }
 
-  @check_running()
+  @begin_call()
   changed = @tree.to_regroup.keys()
   @release_lost_files()
   problem = @gather_all()

@@ -35,8 +35,9 @@ pub fn Volume.search_tree(
   // The folders are taken a cacheful at a time, in one pass over the disk.
   var folders = @tree.subtree(top), batch = Batch {}
   folders.sort_by_int(folder => @store.space.latest_group(:folder(folder)))
+  is_retry = folders.any(folder => @store.has_retries(:folder(folder)))
   for folder in folders {
-    blocks = @blocks_to_search(folder, query)
+    blocks = @blocks_to_search(folder, query, is_retry)
     if not batch.has_room(blocks, @store.cache.max_blocks) {
       @search_batch(replace(edit batch, Batch {}), query, edit collector)
     }
@@ -52,9 +53,10 @@ data Query { phrase: Phrase, name_ending: Text }
 
 fn Query.wants(self, file: NamedFile) -> Bool { file.name.ends_with(@name_ending) }
 
-// Until its listing is loaded, only the table of groups says where a folder's files are.
-fn Volume.blocks_to_search(self, folder: FolderId, query: Query) -> BlockSet {
-  if not @tree.listings.has(folder) {
+// Until its listing is loaded, only the table of groups says where a folder's files are. A retry
+// goes by that too, or the listings that a failed search did load could split its requests.
+fn Volume.blocks_to_search(self, folder: FolderId, query: Query, is_retry: Bool) -> BlockSet {
+  if is_retry or not @tree.listings.has(folder) {
     return @store.blocks_with(:folder(folder), @tree.folders[folder].saved_listing)
   }
 

@@ -43,17 +43,19 @@ pub fn count_blocks(blocks: BlockSet) -> Size {
   count
 }
 
-// Blocks as the device has them. Once a group has failed to read, only what's needed is asked for.
-type Clean { blocks: Blocks = Blocks.new(), has_failed: Bool = false }
-
 // `clean` and `dirty` can each count on `max_blocks`, so a read never has to write. `clean` also
 // borrows the room that `dirty` isn't using.
 pub type Cache<D: Device> {
   pub readonly device: D,
   pub readonly max_blocks: Size,
-  clean: Lru<Size, Clean>,
+  clean: Lru<Size, Blocks>,
   dirty: Map<Size, Blocks> = Map(),
   dirty_count: Size = 0,
+
+  // Once a group has `failed` to read, only what's needed of it is asked for. That lasts until
+  // `retry_failed`, and it's then `to_retry` until it's next fetched.
+  failed: Set<Size> = Set(),
+  pub readonly to_retry: Set<Size> = Set(),
 
   // After a failed write or flush, nobody knows what the device holds.
   pub readonly is_stopped: Bool = false,
@@ -76,10 +78,14 @@ pub fn Cache.dirty_blocks(self, group: Size) -> u64 { @dirty.get(group)?.mask el
 
 // The blocks of a group that `fetch` wouldn't ask the device for.
 pub fn Cache.fetched_blocks(self, group: Size) -> u64 {
+  if @failed.has(group) { return u64.max_value() }
   dirty = @dirty_blocks(group)
   index = @clean.peek_index(group) else return dirty
-  clean = @clean.value(index)
-  if clean.has_failed { u64.max_value() } else { dirty | clean.blocks.mask }
+  dirty | @clean.value(index).mask
+}
+
+pub fn Cache.retry_failed(edit self) {
+  if not @failed.is_empty() { @to_retry.add_all(replace(edit @failed, Set())) }
 }
 
 pub fn Cache.would_fetch(self, extent: Extent) -> Bool {
@@ -87,17 +93,17 @@ pub fn Cache.would_fetch(self, extent: Extent) -> Bool {
 }
 
 // Changes a group's clean blocks, and marks them as recently used.
-fn Cache.edit_clean(edit self, group: Size, change: fn(edit Clean)) {
-  var clean = Clean {}
+fn Cache.edit_clean(edit self, group: Size, change: fn(edit Blocks)) {
+  var clean = Blocks.new()
   if edit @clean.lookup(group) is some(held) { swap(edit clean, edit held) }
   change(edit clean)
-  if clean.blocks.mask == 0 and not clean.has_failed {
+  if clean.mask == 0 {
     @clean.remove(group)
     return
   }
 
-  clean.blocks.shrink_to_fit()
-  weight = max(clean.blocks.count(), 1)
+  clean.shrink_to_fit()
+  weight = max(clean.count(), 1)
   _ = @clean.put(group, clean, weight)
 }
 
@@ -115,10 +121,13 @@ pub data Gap { group_before: Size, group_after: Size, blocks: Size }
 
 // Like `fetch`, but it also skips each gap that `may_pass` refuses.
 pub fn Cache.fetch_passing(edit self, wanted: BlockSet, max_span: Size, may_pass: fn(Gap) -> Bool) {
+  // A failure may have left patches in the cache. They mustn't split the request that follows it.
+  is_retry = wanted.any((group, _) => @to_retry.has(group))
   var missing = List<Missing>()
   for group, mask in wanted {
-    @edit_clean(group, (edit clean) => clean.blocks.retain(mask))
-    lacking = mask & ~@fetched_blocks(group)
+    @to_retry.swap_remove(group)
+    @edit_clean(group, (edit clean) => clean.retain(mask))
+    lacking = if is_retry { mask } else { mask & ~@fetched_blocks(group) }
     if lacking != 0 { missing.push(Missing { group, mask: lacking }) }
   }
 
@@ -147,12 +156,13 @@ fn Missing.gap_to(self, next: Missing) -> Gap {
   Gap { group_before: @group, group_after: next.group, blocks: next.start() - @end() }
 }
 
-fn Cache.fetch_together(edit self, missing: [Missing]) {
-  if @try_fetch(missing) { return }
+fn Cache.fetch_together(edit self, run: [Missing]) {
+  missing = run
+    .map(each => Missing { ..each, mask: each.mask & ~@fetched_blocks(each.group) })
+    .filter(each => each.mask != 0)
+  if missing.is_empty() or @try_fetch(missing) { return }
   for each in missing {
-    if missing.size == 1 or not @try_fetch([each]) {
-      @edit_clean(each.group, (edit clean) => { clean.has_failed = true })
-    }
+    if missing.size == 1 or not @try_fetch([each]) { @failed.add(each.group) }
   }
 }
 
@@ -164,9 +174,9 @@ fn Cache.try_fetch(edit self, missing: [Missing]) -> Bool {
 
   for Missing { group, mask } in missing {
     @edit_clean(group, (edit clean) => {
-      clean.blocks.reserve(mask.count_ones())
+      clean.reserve(mask.count_ones())
       for extent in extents_of(group, mask) {
-        clean.blocks.put(extent, blocks_in(transfer, start, extent))
+        clean.put(extent, blocks_in(transfer, start, extent))
       }
     })
   }
@@ -181,14 +191,14 @@ fn blocks_in(transfer: [u8], first_block: Size, extent: Extent) -> edit [u8] {
 // Returns an extent's blocks. They have to be part of what one call of `write` wrote.
 pub fn Cache.read(edit self, extent: Extent) -> edit [u8] fails Error {
   if @dirty.get(extent.group)?.has(extent) == true { return @dirty[extent.group].get(extent) }
-  if @clean.lookup(extent.group)?.blocks.has(extent) != true { @read_alone(extent) }
+  if @clean.lookup(extent.group)?.has(extent) != true { @read_alone(extent) }
   index = @clean.peek_index(extent.group) else panic("the cache has room for a group")
-  @clean.value(index).blocks.get(extent)
+  @clean.value(index).get(extent)
 }
 
 fn Cache.read_alone(edit self, extent: Extent) {
   transfer = @read_afresh(extent)
-  @edit_clean(extent.group, (edit clean) => clean.blocks.put(extent, transfer))
+  @edit_clean(extent.group, (edit clean) => clean.put(extent, transfer))
 }
 
 // Like `read`, but it neither uses nor keeps clean blocks.
@@ -203,7 +213,12 @@ pub fn Cache.forget_clean(edit self, group: Size) { @clean.remove(group) }
 
 // Says which of a group's blocks still matter, so that the rest are never written.
 pub fn Cache.retain(edit self, group: Size, mask: u64) {
-  if mask == 0 { @clean.remove(group) }
+  if mask == 0 {
+    @clean.remove(group)
+    @failed.swap_remove(group)
+    @to_retry.swap_remove(group)
+  }
+
   edit blocks = @dirty.get(group) else return
   dropped = (blocks.mask & ~mask).count_ones()
   blocks.retain(mask)
@@ -216,7 +231,7 @@ pub fn Cache.retain(edit self, group: Size, mask: u64) {
 pub fn Cache.make_room(edit self, count: Size, free_blocks: fn(Size) -> u64) {
   if @dirty_count + count <= @max_blocks { return }
   for group, blocks in @write_back(free_blocks) {
-    @edit_clean(group, (edit clean) => clean.blocks.retain(~blocks.mask))
+    @edit_clean(group, (edit clean) => clean.retain(~blocks.mask))
   }
 }
 
@@ -232,7 +247,7 @@ pub fn Cache.write(edit self, extent: Extent, bytes: [u8]) {
 pub fn Cache.flush(edit self, free_blocks: fn(Size) -> u64) {
   for (group, blocks) in take @write_back(free_blocks).into_list() {
     var written = blocks
-    @edit_clean(group, (edit clean) => clean.blocks.add(replace(edit written, Blocks.new())))
+    @edit_clean(group, (edit clean) => clean.add(replace(edit written, Blocks.new())))
   }
 
   @flush_device()
