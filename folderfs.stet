@@ -204,6 +204,8 @@ pub fn Volume.sync(edit self) fails Error {
 
 // Syncs, and frees all that only the last commit or its journal was keeping.
 fn Volume.commit(edit self, wants_journal: Bool = false, parks_listings: Bool = false) {
+  claim @tree.keeps_records(old @tree)
+
   @release_stale_copies()
   @save_listings(parks_listings)
   catalog = @tree.encode()
@@ -332,6 +334,8 @@ fn Volume.make_room_by(edit self, weight: Int, needed: fn(Space) -> Int) {
 
   // The changes of a listing that's loaded can be merged, so they need no room of their own.
   for folder in @tree.carried.keys() {
+    invariant @tree.keeps_records(old @tree)
+
     @load_listing(folder) catch _ {}
   }
 
