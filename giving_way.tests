@@ -213,3 +213,18 @@ test "regrouping again writes nothing, though a folder's copies don't fit" {
   volume.regroup()
   expect volume.device().traffic.since(before).writes == 0
 }
+
+// Its 8 groups would hold all of these if the copies lay among its files.
+test "a small folder's files still come with its listing, though its copies are kept apart" {
+  var volume = new_volume(200, ["eu", "review"])
+  for number in 0..8 {
+    volume.write_file("eu/{number}", pattern(27_000))
+    volume.link("eu/{number}", "review/{number}")
+    volume.write_file("review/{number}.txt", pattern(3000))
+  }
+
+  volume.regroup()
+  expect 1 == cold_reads(edit volume, (edit cold) => {
+    expect cold.list("review").size == cold.search("review", "").size
+  })
+}

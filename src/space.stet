@@ -176,8 +176,12 @@ pub fn Space.is_free(self, run: Run) -> Bool {
 
 pub fn Space.holding_size(self, owner: Owner) -> Size { @holdings.get(owner)?.groups.size else 0 }
 
-// Whether all of a folder takes less time to transfer than one seek.
-pub fn Space.is_small(self, folder: FolderId) -> Bool { @holding_size(:folder(folder)) <= max_gap }
+// Whether all of a folder takes no more time to transfer than about one seek. Keeping its copies
+// apart can take another group, which isn't counted.
+pub fn Space.is_small(self, folder: FolderId) -> Bool {
+  size = @holding_size(:folder(folder))
+  size <= max_gap or (size == max_gap + 1 and @groups_for_files(:folder(folder)).size < size)
+}
 
 pub fn Space.are_of_one_folder(self, number: Size, other: Size) -> Bool {
   owner = @groups.get(number)?.owner
