@@ -1,6 +1,7 @@
 // Runs each call at a large size, checks its answer and its read requests, and prints its time.
 
 import folderfs { Error, SearchOptions, SimulatedDisk, Volume }
+import random
 
 type Disk = Volume<SimulatedDisk>
 
@@ -23,6 +24,8 @@ fn main() {
   full_disk(edit volume, 700)
   volume = folderfs.format(volume.abandon())
   damaged_folder(edit volume, 50_000)
+  volume = folderfs.format(SimulatedDisk.new(256 << 20))
+  many_copies(edit volume, 100_000)
 }
 
 fn message(number: Int) -> Text { "msgid \"Message {number}\"\nmsgstr \"{number}. mezua\"\n" }
@@ -172,6 +175,47 @@ fn damaged_folder(edit volume: Disk, count: Int) {
   _ = measure(edit volume, "discard", (edit cold) => cold.discard_listing("eu"))
   _ = measure(edit volume, "regroup", (edit cold) => cold.regroup())
   verify(volume.list("eu").is_empty() and volume.search("es", "0. mezua").size == count / 10)
+}
+
+fn noise(number: Int) -> List<u8> {
+  var rng = random.new(u64(number))
+  rng.bytes(300)
+}
+
+fn many_copies(edit volume: Disk, count: Int) {
+  Console.print("{count} files with a copy each, of which half have lost their originals")
+  for folder in ["review", "eu"] { volume.make_folder(folder) }
+  for number in 0..count {
+    volume.write_file("eu/{number}", noise(number))
+    volume.link("eu/{number}", "review/{number}")
+  }
+
+  _ = measure(edit volume, "regroup", (edit cold) => cold.regroup())
+  var image = copy volume.device().image
+  for group in Set.of(
+    List.filled_by(count / 2, number => volume.details("eu/{number}").groups[0])
+  ) {
+    image.chunk(group, folderfs.group_size).fill(0)
+  }
+
+  volume = folderfs.mount(SimulatedDisk.of_image(image))
+  _ = measure(edit volume, "remove", (edit cold) => {
+    for number in 0..count by 10 { cold.remove("review/{number}") }
+  })
+
+  reads = measure(edit volume, "fill", (edit cold) => {
+    cold.write_file("large", "")
+    large = cold.open("large")
+    loop {
+      cold.resize(large, cold.size_of(large) + (1 << 20)) catch :no_space { break }
+    }
+
+    cold.resize(large, 0)
+  })
+
+  verify(reads <= count)
+  _ = measure(edit volume, "regroup", (edit cold) => cold.regroup())
+  for number in 0..count { verify(volume.read_file("eu/{number}") == noise(number)) }
 }
 
 // Does some work on a fresh mount and syncs it. Returns the number of read requests.
