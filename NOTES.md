@@ -16,7 +16,8 @@ None.
 7. A call that's refused changes nothing, and I can always remove files from a full disk and sync.
 8. Regrouping only gives `no_space` if my files wouldn't fit in their own folders with 4 groups to
    spare, and then it costs me no more room than that. README.md says how they're counted.
-9. One bad sector in the codebook loses no file.
+9. One bad sector in the codebook loses no file, unless it also holds part of the catalog. Losing
+   such a sector loses the volume.
 10. Only a call that says it discards gives up my data, and it harms nothing else, even through a
     power cut.
 11. With no limit, every file that I asked `search_tree` to search gives exactly its matching lines,
@@ -59,7 +60,8 @@ None.
   groups, as `search` does, so that a regrouped folder is still one request.
 - A replacement changes all of its files or none, by rules 6 and 7. So it fails if any file in the
   folder can't be read, or if there's no free room for all the new contents beside the old. Free
-  blocks in the groups that the files' folders have count as room.
+  blocks in the groups that the files' folders have count as room, as they do for a write. Neither
+  uses a group that holds only copies.
 - A replacement reads a linked file as `search` does, so the folder's sound copy can stand in for a
   damaged original.
 - Replacing a phrase with itself rewrites the files that have it, as writing the same bytes would.

@@ -47,7 +47,7 @@ run waits until no other is using it.
 | `open`, `read_at`, `write_at`, `resize`, `size_of`, `close` | Work through a handle, which survives renames, links and removal. |
 | `regroup` | Bring moved files into their new folder's groups, and pack and compress what has changed. Call it when idle. |
 | `folders_to_regroup`, `regroup_folder` | Do that one folder at a time. |
-| `discard_listing` | Give up the files of a folder whose listing can't be read. Its subfolders stay, and so do files that have a name elsewhere or an open handle. |
+| `discard_listing` | Give up the files of a folder whose listing can't be read. Its subfolders stay, and so do files that have a name elsewhere or an open handle. **After `device_failed`, check the device first:** a discard can't tell a passing read failure from a lasting one. |
 | `details` | Say whether a file's record is embedded, and which groups hold its data. |
 
 Calls fail with a `folderfs.Error`, whose cases are in src/errors.stet.
@@ -94,6 +94,9 @@ Console.print("Changed {names.join(", ")}")
 - Regrouping also compresses each piece by itself, with the volume's **codebook** of common strings.
   That's trained once, when a megabyte of text is first regrouped together. Real Spanish message
   files shrink to about a quarter. It's stored twice, in different groups.
+- A linked file is kept with its oldest name. Regrouping gives each of its other folders a **copy**,
+  if it's one piece. A folder's copies are kept apart from its files, and give way when their room
+  is needed. Before they're dropped, a sound one takes the place of a damaged original.
 - A folder's **listing** has its files' names and records. Regrouping keeps it beside their data.
 - The **catalog** has the tree of folders, each group's owner, the **shared table** of records that
   have several names, and each listing's few latest changes. It's read when the volume is mounted.
@@ -117,16 +120,16 @@ request and transfers 25 MB a second. The times include the processor's 10 s.
 |-|-|-|
 | Fill the volume and regroup it | 131 | 13.2 s |
 | Mount it, 30 times | 120 | 1.8 s |
-| List and search 200 folders, 30 times | 481 | 26.7 s |
+| List and search 200 folders, 30 times | 481 | 26.9 s |
 | Search a large folder again, 1,500 times | 0 | 3.0 s |
 | Read, save and sync a file, 9,000 times | 9,241 | 96.3 s |
-| Move, link, remove, regroup and unmount, 30 times | 618 | 16.9 s |
-| **All** | **10,591** | **157.9 s** |
+| Move, link, remove, regroup and unmount, 30 times | 851 | 19.3 s |
+| **All** | **10,824** | **160.5 s** |
 
 It takes about 30 MiB of memory beside the disk's image, of which the default cache is 16 MiB.
 Before tuning, it took 1,621 s and 47 MiB. Its made-up text shrinks to a fifth, and then just fits
-in the cache. With random bytes the month takes 490 s, and if the folders are filled in turns,
-206 s. With real Spanish messages, version 2 took 178 s.
+in the cache. With random bytes the month takes 493 s, and if the folders are filled in turns,
+208 s. With real Spanish messages, version 2 took 178 s.
 
 These are read requests after a fresh mount, for the very short files of test/scale.stet. The times
 only show the processor's share.
@@ -166,26 +169,39 @@ request. So the last takes 0.2 s on the month's disk, where reading through woul
   hits. It loads every listing in its tree.
 - `search_tree` takes very few requests if its tree's folders lie together, in whatever order they
   were made. A tree that's spread among other trees, or among large files, may take a request for
-  each folder. Regrouping doesn't bring a tree together.
+  each folder. Regrouping doesn't bring a tree together, so even a volume's only tree spreads as
+  it's edited. One of 300 folders went from 1 request to 60 in a month.
 - `replace_in_folder` holds all the matching files in memory, and the new contents of one. It needs
-  free groups for all the new contents, uncompressed and in whole blocks, beside the old. They're
-  counted in the order that they're written, so a mix of sizes can need up to twice their room.
+  room for all the new contents, uncompressed and in whole blocks, beside the old. That's free
+  groups, and free blocks in the groups of the files' folders. No piece is split, so a mix of sizes
+  can need up to twice their room.
+- A replacement may lack room where editing each file wouldn't. One damaged file stops it, even one
+  that never had the phrase. `search_tree` names that file in `skipped`.
+- Copies of linked files may cost two groups for each folder that has them, even once they've given
+  way. On a volume that an earlier package wrote, their room may wait for the next `regroup`.
+- If a file has copies, a rename, a removal, a resize or a write through a handle takes a request to
+  check its original. If that's damaged, it takes one more for each copy that it tries. A block that
+  the device won't read just then counts as damaged, so if no copy can be read, the one that's kept
+  may be the wrong one.
 - Regrouping only gives `no_space` if the files wouldn't fit in their own folders with **4 groups**
   (128 KiB) to spare, and then it costs at most that much room. Files count as they're stored,
   beside the reserve and the codebook. No piece is split between groups, and regrouping doesn't
   search for the best order, so files of 9 to 20 KB can need a few percent more than a luckier order
   would.
-- A folder is only packed and compressed whole if the disk has room for a second copy of it.
+- A folder is only packed and compressed whole if the disk has room for a second copy of it. So one
+  that has filled the disk can't be packed: regroup while you fill it.
+- An unreadable block in the journal can cost a mount a request for each of the journal's blocks.
 - Two jobs take time that grows with the square of their size. Writing 40,000 files of 17 KB to one
   folder takes the processor 7 s, and removing 40,000 names of one file takes 2 s.
 - A handle is only good for the mount that gave it out. Any other refuses it with `closed_handle`,
   but for a chance of one in 2^62 for each handle that it has open.
-- Damage is reported, but only a header or a copy of the codebook is repaired. A bad block loses
-  each file that's in it, which after regrouping can be several. A damaged listing loses its
-  folder's files, and `discard_listing` makes the folder usable again. If the volume wasn't
-  unmounted, two bad blocks in the journal can lose the syncs from there on, and only
-  `mount_discarding_damage` then mounts it. A damaged catalog loses the volume, and so does damage
-  to both copies of the codebook.
+- Damage is reported, but only a header, a copy of the codebook, or a linked file that's about to
+  lose its copies is repaired. A bad block loses each other file that's in it, which after
+  regrouping can be several. A damaged listing loses its folder's files, and `discard_listing` makes
+  the folder usable again. If the volume wasn't unmounted, two bad blocks in the journal can lose
+  the syncs from there on, and only `mount_discarding_damage` then mounts it.
+- Losing a sector that holds part of the catalog loses the volume, even if the codebook shares that
+  sector. So does damage to both copies of the codebook.
 - A `regroup` that fails for damage has still done the other folders, and taken the room for that.
   Groups that the damaged folder has files in only come free once it's discarded.
 - If a volume wasn't unmounted, damage that's just what a power cut could have done to the last
@@ -216,7 +232,8 @@ leaves a file's only name in another unreadable folder, both are only tested unt
 - **Open handles keep working.**
   - Proved: an open handle leads to the same record as each of its file's names, and `size_of`
     answers from it. Only `close` closes a handle. Only a write, a replacement, a resize, a close or
-    regrouping changes its record.
+    regrouping changes its record, unless the call rescues a file, by putting a copy in place of a
+    damaged original. Calls that only read, open, close or sync never do that.
   - Only tested: the right bytes are read and written, regrouping keeps a file's bytes, and another
     mount's handles are refused.
 - **A group holds data for only one folder once regrouping finishes.** Each regrouping checks this
@@ -267,9 +284,11 @@ leaves a file's only name in another unreadable folder, both are only tested unt
     bytes at all ends without a panic.
   - Only tested: either copy of the codebook is enough.
 - **Copies of linked files.**
-  - Proved: the step that changes a file's contents drops all its copies, so none is stale. It does
-    that even if the change fails, which can lose the only sound one (bug 1 in REVIEWS.md).
-  - Only tested: a new copy has the file's bytes.
+  - Proved: the step that changes a file's contents drops all its copies, so none is stale. If the
+    change fails, a file that has copies keeps them and its record. The step that rescues a file
+    gives it one of its own copies, and changes no other record.
+  - Only tested: a new copy has the file's bytes, each call rescues a damaged file before it drops
+    the copies, and it picks a sound one. So is that copies give back their room.
 - **Searching a tree.**
   - Proved: `search_tree` frees no block, leaves the tree of folders and the shared table as they
     were, and leaves a synced volume synced. It never writes to a `SimulatedDisk`, whatever that
@@ -278,8 +297,9 @@ leaves a file's only name in another unreadable folder, both are only tested unt
   - Only tested: which lines match, their order, what's skipped, and that it doesn't write to a
     device of another kind.
 - **Replacing a term.**
-  - Proved: if `replace_in_folder` returns no names, or fails without stopping the volume, it has
-    changed no linked file's record, and none in a listing that was loaded before the call.
+  - Proved: if `replace_in_folder` returns no names, or fails without stopping the volume or
+    rescuing a file to make room, it has changed no linked file's record, and none in a listing that
+    was loaded before the call.
   - Proved: its reading step gives only files that have one of the found names in that folder. Its
     writing step changes only the records of the files that it's given, never syncs, and only fails
     if the volume stops. The step that works out a file's new size is exact.
@@ -302,6 +322,12 @@ All the rules in NOTES.md are tested.
   with 4 groups to spare, and may cost no more than those if it doesn't finish.
 - damage.tests and rules.tests damage listings, the journal and the codebook, and then regroup or
   discard, also with open handles and power cuts.
+- sound_copies.tests and rules.tests damage all but one of a linked file's copies, and then change,
+  rename, remove, discard and fill the disk.
+- giving_way.tests compares the room and the compression of a volume that has copies with those of a
+  twin that has none, after drawn histories.
+- passing_failures.tests draws failing reads, and counts the requests of the next call.
+- test/image_file.sh runs the example of a device 20 times at once.
 - The month's answers are compared with those from before tuning, and volumes of versions 1 to 3
   are read and changed.
 

@@ -1,4 +1,6 @@
 # Reviews
+Nothing below is still open. Bugs 1 to 4 and question 5 are mended. The owner has accepted the rest,
+and README.md gives them as limits.
 
 ## 2027-01-08, of 5eeca6d
 Three bugs. No call returned wrong bytes or panicked, and the spec's three rules held.

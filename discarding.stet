@@ -4,6 +4,9 @@ part of folderfs
 
 // Leaves a folder with no files, if its listing is damaged or unreadable. Its subfolders stay, and
 // so does any file that has a name elsewhere or an open handle. It needs no room.
+//
+// It can't tell a passing read failure from a lasting one. So after `device_failed`, check the
+// device before you discard.
 pub fn Volume.discard_listing(edit self, path: Str) fails Error {
   folder = @find_folder(path)
   @load_listing(folder) catch _ {}
