@@ -6,6 +6,8 @@ part of folderfs
 // Makes the soundest of a file's copies its original, if that's `at_least` so sound. It's asked of
 // the device, since the cache may hold blocks that the disk has lost. It needs no room.
 fn Volume.rescue(edit self, location: Location, at_least: Health = :unreadable) {
+  claim @keeps_records(old self)
+
   :shared(id) = location else return
   if @tree.shared[id].copies.is_empty() { return }
   var best = @store.health_of(@tree.shared[id].record.contents.pieces[0]), chosen: Size? = none
@@ -30,6 +32,8 @@ fn Volume.give_up_copies(edit self, files: [FileId]) {
   originals = ids.map(id => @tree.shared[id].record.contents.pieces[0])
   @store.uncache(Contents { pieces: originals })
   for index, id in ids {
+    invariant @keeps_records(old self)
+
     if not @store.is_readable(originals, index) { @rescue(:shared(id)) }
     @tree.drop_copies(id)
   }
