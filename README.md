@@ -204,8 +204,10 @@ request. So the last takes 0.2 s on the month's disk, where reading through woul
   sector. So does damage to both copies of the codebook.
 - A `regroup` that fails for damage has still done the other folders, and taken the room for that.
   Groups that the damaged folder has files in only come free once it's discarded.
-- If a volume wasn't unmounted, damage that's just what a power cut could have done to the last
-  sync loses that sync unreported. NOTES.md says when.
+- If a volume wasn't unmounted, damage that starts inside the journal's last record, and garbles
+  both copies of a block, can look just like a power cut. That one sync is then lost unreported,
+  since telling the two apart would double each sync's time. The loss of an aligned sector or group
+  never looks so, and nor do unreadable blocks.
 - **`not_formatted` can mean a damaged volume.** Both headers are in the first 32 KiB, and a disk
   that has lost them looks blank. So don't format a disk just because its mount fails that way.
 - A scattered folder that's larger than the free room stays scattered.

@@ -1,4 +1,4 @@
-// Searches drawn trees of text and replaces phrases in them, for rules 11 to 15 of NOTES.md.
+// Searches drawn trees of text and replaces phrases in them, for rules 11 to 13 of NOTES.md.
 
 import random { Rng }
 import ./folderfs { Options, SearchOptions, block_size, mount }
