@@ -1,4 +1,6 @@
-import ./helpers { cold_reads, message, names_in, new_volume, pattern, remount, write_messages }
+import ./helpers {
+  cold_reads, fill_root, message, names_in, new_volume, pattern, remount, write_messages,
+}
 
 test "a file of any size reads back, before and after a remount" {
   var volume = new_volume()
@@ -68,4 +70,16 @@ test "a write syncs by itself if it needs the room of a removed file" {
   volume.remove("zaharra")
   volume.write_file("berria", pattern(12 * group_size))
   expect names_in(edit volume, "/") == "berria"
+}
+
+test "on a full disk, a file can be cut short and renamed, but not overwritten" {
+  var volume = new_volume(64)
+  volume.write_file("a.po", "x".repeat(10_000))
+  _ = fill_root(edit volume, group_size)
+  expect volume.write_file("a.po", "y".repeat(10_000)) fails :no_space
+  expect volume.read_file("a.po") == "x".repeat(10_000)
+  volume.resize(volume.open("a.po"), 100)
+  volume.rename("a.po", "b.po")
+  remount(edit volume)
+  expect volume.read_file("b.po") == "x".repeat(100)
 }

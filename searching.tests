@@ -69,6 +69,19 @@ test "any case keeps accents, counts the stored bytes, and passes bytes that are
   expect volume.search_tree("/", "ß", in_any_case) == just([hit("/a.po", 3, "ẞ Iruña", 0, 3)])
 }
 
+test "names differ by their Unicode form, and a CR that ends a file is part of its last line" {
+  var volume = new_volume()
+  (composed, decomposed) = ("\u{f1}.po", "n\u{303}.po")
+  volume.write_file(composed, "gorde\r")
+  volume.write_file(decomposed, "gorde\r\n")
+  expect volume.list("/") == [
+    Item { name: decomposed, kind: :file, size: 7 },
+    Item { name: composed, kind: :file, size: 6 },
+  ]
+  expect volume.search_tree("/", "gorde")
+    == just([hit("/{decomposed}", 1, "gorde", 0, 5), hit("/{composed}", 1, "gorde\r", 0, 5)])
+}
+
 test "a line, and a character of its match, can span pieces" {
   var volume = new_volume()
   long = "y".repeat(12_764) + "IRUÑA" + "y".repeat(100_000)
@@ -147,6 +160,16 @@ test "a folder whose listing is damaged is skipped and left so, and its subfolde
   expect volume.search_tree("a", "gorde") == Findings { ..all, hits: all.hits[..200], total: 200 }
   expect volume.list("a") fails :damaged
   expect volume.unmount().traffic.writes == 0
+}
+
+test "a folder whose listing is damaged is skipped whatever the name ending" {
+  var volume = new_volume(256, ["eu"])
+  volume.write_file("eu/a.txt", "gorde aldaketak")
+  volume.regroup()
+  address = file_address(edit volume, "eu/a.txt")
+  volume = mount(zeroed(volume.unmount(), address, group_size))
+  expect volume.search_tree("/", "gorde", SearchOptions { name_ending: ".po" })
+    == Findings { total: 0, skipped: ["/eu"] }
 }
 
 test "a linked file is searched from its folder's copy or from the original, whichever is sound" {

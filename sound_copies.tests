@@ -1,6 +1,7 @@
 // A linked file keeps its text while any copy of it is sound.
 
-import ./folderfs { Device, SimulatedDisk, Volume, block_size, group_size, mount }
+import random
+import ./folderfs { Device, Findings, Hit, SimulatedDisk, Volume, block_size, group_size, mount }
 import ./helpers { fill_root, flipped, new_volume, zeroed }
 import ./src/faults { FaultyDisk }
 
@@ -140,4 +141,71 @@ test "a file that has no sound copy can still be renamed and removed" {
   var volume = mount(FaultyDisk { disk, bad_blocks: addresses.map(at => Int(at / block_size)) })
   volume.rename("eu/a.po", "eu/b.po")
   for path in ["old/a.po", "eu/b.po", "fr/a.po"] { expect volume.remove(path) succeeds }
+}
+
+test "regrouping a crowded disk keeps the sound copy of a damaged file" {
+  var rng = random.new(1), volume = new_volume(128, ["old", "eu", "a", "b"])
+  volume.write_file("old/a.po", saved)
+  volume.link("old/a.po", "eu/a.po")
+  volume.regroup()
+  address = folderfs.file_address(edit volume, "old/a.po")
+  volume = mount(flipped(volume.unmount(), [address]))
+
+  files = List.filled_by(2400, _ => rng.bytes(700))
+  for number, bytes in files { volume.write_file("a/{number}.po", bytes) }
+  for number in 0..2400 by 2 { volume.rename("a/{number}.po", "b/{number}.po") }
+  expect volume.read_file("old/a.po") fails :damaged
+  volume.regroup()
+  expect volume.folders_to_regroup().is_empty()
+
+  volume = mount(volume.unmount())
+  expect volume.read_file("old/a.po") == saved and volume.read_file("eu/a.po") == saved
+  for number, bytes in files {
+    expect volume.read_file("{if number % 2 == 0 { "b" } else { "a" }}/{number}.po") == bytes
+  }
+}
+
+test "a discard leaves the sound copy to a name whose own listing can't be read just then" {
+  var rng = random.new(1), volume = new_volume(256, ["old", "eu"])
+  bytes = rng.bytes(4096)
+  volume.write_file("old/a.po", bytes)
+  volume.link("old/a.po", "eu/bi.po")
+  volume.regroup()
+  original = folderfs.file_address(edit volume, "old/a.po")
+  bad_blocks: List<Int> = [folderfs.listing_address(edit volume, "eu") / block_size]
+  var worn = mount(FaultyDisk { disk: zeroed(volume.unmount(), original, group_size), bad_blocks })
+  expect worn.list("eu") fails :device_failed(_)
+  worn.discard_listing("old")
+  worn.sync()
+
+  volume = mount(worn.abandon().disk)
+  details = volume.details("eu/bi.po")
+  expect details.name_count == 1 and details.is_embedded
+  expect volume.read_file("eu/bi.po") == bytes
+  expect volume.regroup() succeeds
+}
+
+test "a search of a tree uses no other folder's copy, and reading by name uses none" {
+  (disk, addresses) = linked_thrice()
+  var volume = mount(flipped(disk, addresses[..2]))
+  hit = Hit { path: "/fr/a.po", line_number: 1, line: saved.bytes, start: 0, end: 5 }
+  expect volume.search_tree("/", "gorde")
+    == Findings { hits: [hit], total: 1, skipped: ["/eu/a.po", "/old/a.po"] }
+  expect volume.read_file("fr/a.po") fails :damaged
+}
+
+test "a change to a linked file or to one of its names leaves all of its folders waiting" {
+  var volume = mount(linked_thrice().0)
+  expect volume.folders_to_regroup().is_empty()
+  match each(0..4) {
+    0 => volume.write_file("eu/a.po", "ireki")
+    1 => volume.rename("eu/a.po", "eu/b.po")
+    2 => volume.remove("eu/a.po")
+    else => {
+      expect volume.replace_in_folder("eu", "gorde", "gorde") == ["a.po"]
+      expect volume.read_file("eu/a.po") == saved
+    }
+  }
+
+  expect volume.folders_to_regroup() == ["/eu", "/fr", "/old"]
 }
