@@ -9,6 +9,7 @@ part files
 part folders
 part giving_way
 part handles
+part mixed_copies
 part names
 part packing
 part reading_ahead
@@ -19,6 +20,7 @@ part rescuing
 part sampling
 part scanning
 part searching
+part small_folders
 
 import ./src/cache { BlockSet, add_extent, count_blocks, long_request, max_gap, time_between }
 import ./src/codebook { max_codebook_size }

@@ -33,36 +33,9 @@ fn Volume.room_among_copies(self, count: Size, freed: [Size]) -> Size? {
   if allowed > 0 and time_between(groups) <= allowed { groups[0] } else { none }
 }
 
-// Earlier packages put copies among a folder's files, or left it unpacked if they didn't fit. This
-// begins a sweep with the folders that may be so, among those that are `asked` for.
-fn Volume.new_sweep(edit self, asked: fn(FolderId) -> Bool) -> Sweep {
-  var suspects = List<FolderId>(), sweep = Sweep {}
-  for folder, pieces in @tree.wanted_copies() {
-    mixed_or_missing = pieces.filter(piece => not @store.space.is_for_copies(piece.group()))
-    if asked(folder) and packed_group_count(mixed_or_missing) > 1 { suspects.push(folder) }
-  }
-
-  @load_listings(suspects)
-  for folder in suspects.filter(id => @tree.listings.has(id)) {
-    own = pieces_of(@plan_rewrite(folder, makes_copies: false).own)
-
-    // Copies may cost two groups, and the listing's may be one of those.
-    is_spread = blocks_in(own).size > packed_group_count(own) + 1
-    if is_spread { sweep.spread.add(folder) }
-    if is_spread or own.any(piece => piece.form == :loose) { sweep.held_back.add(folder) }
-  }
-
-  sweep
-}
-
 // Gives up the copies that lie among a spread folder's files, and tries once more to rewrite it.
 fn Volume.pack_without_mixed_copies(edit self, folder: FolderId, edit sweep: Sweep) -> Bool {
-  if not sweep.spread.has(folder) { return false }
-  mixed = @tree.copied_files().filter(id => {
-    @tree.shared[id].copy_in(folder) is some(piece)
-      and not @store.space.is_for_copies(piece.group())
-  })
-
+  mixed = @mixed_copies_in(folder, sweep.repairs)
   not mixed.is_empty() and @pack_without_copies_of(mixed, folder, edit sweep)
 }
 

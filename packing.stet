@@ -45,7 +45,7 @@ fn Volume.plan_rewrite(self, folder: FolderId, makes_copies: Bool) -> Plan {
 
 fn Volume.plan(self, folder: FolderId, sweep: Sweep, makes_copies: Bool = true) -> Plan {
   rewrite = @plan_rewrite(folder, makes_copies)
-  if sweep.small.has(folder) or sweep.spread.has(folder) { return rewrite }
+  if sweep.small.has(folder) or sweep.repairs.spread.has(folder) { return rewrite }
   var own = copy @tree.folders[folder].saved_listing.pieces, moving = List<Part>()
   for each in rewrite.own {
     if each.piece.form == :loose or @is_stray(each, folder) {
@@ -97,7 +97,7 @@ fn Volume.groups_to_add(self, folder: FolderId, parts: [Part], last: Size?) -> S
 
 // Other folders are only done to give them copies, or because they lie among those that are done.
 fn Volume.needs_packing(self, folder: FolderId, sweep: Sweep) -> Bool {
-  @tree.to_regroup.has(folder) or sweep.held_back.has(folder)
+  @tree.to_regroup.has(folder) or sweep.repairs.due.has(folder)
 }
 
 fn Volume.gather(edit self, folder: FolderId, edit sweep: Sweep) {
@@ -111,7 +111,7 @@ fn Volume.gather(edit self, folder: FolderId, edit sweep: Sweep) {
   } else if not @pack_if_it_fits(folder, edit sweep)
       and not @pack_without_mixed_copies(folder, edit sweep) {
     @fill_holes(folder)
-    sweep.spread.swap_remove(folder)
+    sweep.repairs.spread.swap_remove(folder)
     if not @pack_if_it_fits(folder, edit sweep)
         and not (is_needed and @pack_in_place_of_copies(folder, edit sweep)) {
       @bring_strays_home(folder)
@@ -121,8 +121,7 @@ fn Volume.gather(edit self, folder: FolderId, edit sweep: Sweep) {
     }
   }
 
-  sweep.held_back.swap_remove(folder)
-  sweep.spread.swap_remove(folder)
+  sweep.repairs.mark_done(folder)
   @tree.mark_regrouped(folder)
 }
 
@@ -138,11 +137,7 @@ fn Volume.pack_if_it_fits(edit self, folder: FolderId, edit sweep: Sweep) -> Boo
   }
 
   next_group = @pack(plan, first_group else return false)
-  if sweep.small.has(folder) {
-    sweep.next_group = next_group
-    sweep.groups_left -= @store.space.holding_size(:folder(folder))
-  }
-
+  sweep.small.mark_packed(folder, next_group, @store.space)
   true
 }
 
@@ -171,9 +166,7 @@ fn Volume.groups_to_pack(edit self, plan: Plan) -> Size {
 fn Volume.spare_run(self, folder: FolderId, count: Size, sweep: Sweep) -> Size? {
   if not @has_room(count, 0) { return none }
   space = @store.space
-  if not sweep.small.has(folder) { return space.find_spot(count) }
-  if sweep.next_group is some(next) and space.is_free(Run { first: next, count }) { return next }
-  space.find_spot(count + max(sweep.groups_left, 0)) else space.find_spot(count)
+  if sweep.small.has(folder) { sweep.small.find_run(count, space) } else { space.find_spot(count) }
 }
 
 // Returns the group after the last that it began. A part that can't be read is only a failure if it

@@ -37,7 +37,7 @@ pub fn Volume.regroup_folder(edit self, path: Str) fails Error {
   folder = @find_folder(path)
   @load_whole_folder(folder)
   @release_lost_files()
-  var sweep = @new_sweep(id => id == folder)
+  var sweep = Sweep { repairs: @find_repairs(id => id == folder) }
   sweep.stuck_with = @prepare_to_gather([folder])
   @gather(folder, edit sweep)
   @protect_codebook()
@@ -52,19 +52,13 @@ pub fn Volume.folders_to_regroup(self) -> List<Text> fails Error {
   @tree.to_regroup.map(folder => @tree.path_of(folder)).sorted()
 }
 
-// One call of `regroup`. The `small` folders are rewritten one after another, from `next_group` on,
-// since that takes less time than a seek to each would. They'll need about `groups_left`.
+// What one call of `regroup` or `regroup_folder` keeps as it goes from folder to folder.
 type Sweep {
-  small: Set<FolderId> = Set(),
-  next_group: Size? = none,
-  groups_left: Int = 0,
+  repairs: Repairs,
+  small: SmallFolders = SmallFolders {},
 
   // If the disk is too full for some strays, these are the owners of the groups that they're in.
   stuck_with: Set<Owner> = Set(),
-
-  // These are done as if they were waiting, and the `spread` ones are rewritten if they can be.
-  held_back: Set<FolderId> = Set(),
-  spread: Set<FolderId> = Set(),
 
   // Whether copies were left out or given up for lack of room, which packing may since have freed.
   owes_copies: Bool = false,
@@ -75,7 +69,7 @@ type Sweep {
 
 // It returns the first folder's problem, and only fails if a write does.
 fn Volume.gather_all(edit self) -> Error? {
-  var sweep = @new_sweep(_ => true)
+  var sweep = Sweep { repairs: @find_repairs(_ => true) }
   (folders, _) = @folders_due(sweep)
   @load_listings(folders)
   sweep.stuck_with = @prepare_to_gather(folders)
@@ -105,9 +99,7 @@ fn Volume.bring_rescued_home(edit self, edit sweep: Sweep) {
 fn Volume.gather_due(edit self, edit sweep: Sweep) {
   (folders, small) = @folders_due(sweep)
   @load_listings(folders)
-  (sweep.small, sweep.next_group) = (small, none)
-  sweep.groups_left =
-    sweep.small.keys().sum(folder => Int(@store.space.holding_size(:folder(folder))))
+  sweep.small = SmallFolders.new(small, @store.space)
 
   var batch = Batch {}
   for folder in folders {
@@ -132,7 +124,7 @@ fn Volume.gather_due(edit self, edit sweep: Sweep) {
 // Returns the folders that `regroup` does, in order, and which of them are small.
 fn Volume.folders_due(self, sweep: Sweep) -> (List<FolderId>, Set<FolderId>) {
   failed = Set.of(sweep.problems.keys())
-  var changed = @tree.to_regroup.union(sweep.held_back)
+  var changed = @tree.to_regroup.union(sweep.repairs.due)
   if @has_room_for_copies() { changed.add_all(@tree.folders_lacking_copies()) }
   changed = changed.difference(failed)
   small = @small_folders_among(changed.keys()).difference(failed)
@@ -160,26 +152,6 @@ fn Volume.gather_batch(edit self, batch: Batch, edit sweep: Sweep) {
       sweep.problems[folder] = e
     }
   }
-}
-
-// Returns the small ones, and any other small folders that lie just between them. Those are read
-// anyway, and would be left stranded.
-fn Volume.small_folders_among(self, folders: [FolderId]) -> Set<FolderId> {
-  space = @store.space
-  var small = Set.of(folders.filter(folder => space.is_small(folder)))
-  groups = small.keys().flat_map(folder => space.groups_of(:folder(folder))).sorted()
-  for index in 1..groups.size {
-    if not cache.is_near(groups[index - 1], groups[index]) { continue }
-    for between in groups[index - 1] + 1..groups[index] {
-      if space.groups.get(between)?.owner is some(:folder(other))
-          and space.is_small(other)
-          and @tree.folders.has(other) {
-        small.add(other)
-      }
-    }
-  }
-
-  small
 }
 
 // Loads those that it can, along with the small folders' files.
