@@ -36,7 +36,7 @@ const min_saving = 2 * max_gap
 
 // Packs a scattered folder where its groups can be closest. Folders that grew in turns lie among
 // each other, so those that are still waiting are moved aside. Returns whether it could.
-fn Volume.bring_together(edit self, folder: FolderId, makes_copies: Bool) -> Bool {
+fn Volume.try_bringing_together(edit self, folder: FolderId, makes_copies: Bool) -> Bool {
   groups = Set.of(@parts_at_home(folder).map(each => each.piece.group())).keys()
   time_to_beat = time_between(groups) - min_saving
   if time_to_beat < 0 { return false }

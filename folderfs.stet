@@ -7,6 +7,7 @@ part crowding
 part discarding
 part files
 part folders
+part gathering
 part giving_way
 part handles
 part mixed_copies
@@ -108,11 +109,10 @@ pub unique type Volume<D: Device> {
     bring_rescued_home,
     gather_batch,
     gather,
-    pack_if_it_fits,
-    pack_in_place_of_copies,
-    pack_where_copies_were,
-    pack_without_mixed_copies,
-    pack_without_copies_of,
+    pack_by_any_means,
+    pack_around_stuck_strays,
+    try_packing,
+    pack_in_stretches,
     pack,
     pack_copies,
     bring_strays_home,
@@ -121,7 +121,7 @@ pub unique type Volume<D: Device> {
     empty_groups,
     move_parts,
     fill_holes,
-    bring_together,
+    try_bringing_together,
     move_aside,
   ] { @keeps_handles(old self) }
 

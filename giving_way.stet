@@ -2,17 +2,23 @@
 
 part of folderfs
 
-// Packs a folder that doesn't fit as things are, if it may once the copies are given up.
-fn Volume.pack_in_place_of_copies(edit self, folder: FolderId, edit sweep: Sweep) -> Bool {
+// Whether a folder may fit in the free groups, together with those that hold only copies.
+fn Volume.may_fit_without_copies(edit self, folder: FolderId, sweep: Sweep) -> Bool {
   freed = blocks_in(@tree.all_copies()).keys().filter(group => @store.space.is_for_copies(group))
   if freed.is_empty() { return false }
   count = @groups_to_pack(Plan { ..@plan(folder, sweep, makes_copies: false), copies: [] })
-  if @room_among_copies(count, freed) is none { return false }
-  @pack_without_copies_of(@tree.copied_files(), folder, edit sweep)
+  @room_among_copies(count, freed) is not none
+}
+
+// Frees the groups that some files' copies take. The sweep makes them again later, if they fit.
+fn Volume.free_room_of_copies(edit self, files: [FileId], edit sweep: Sweep) {
+  @give_up_copies(files)
+  @reclaim()
+  sweep.owes_copies = true
 }
 
 // Copies leave the free room in pieces when they go, so it may have no run that holds a folder.
-fn Volume.pack_where_copies_were(edit self, folder: FolderId) {
+fn Volume.pack_in_stretches(edit self, folder: FolderId) {
   plan = @plan_rewrite(folder, makes_copies: false)
   first_group = @room_among_copies(@groups_to_pack(plan), []) else return
   _ = @pack(plan, first_group)
@@ -31,22 +37,4 @@ fn Volume.room_among_copies(self, count: Size, freed: [Size]) -> Size? {
 
   groups = @store.space.closest_groups(count, freed)
   if allowed > 0 and time_between(groups) <= allowed { groups[0] } else { none }
-}
-
-// Gives up the copies that lie among a spread folder's files, and tries once more to rewrite it.
-fn Volume.pack_without_mixed_copies(edit self, folder: FolderId, edit sweep: Sweep) -> Bool {
-  mixed = @mixed_copies_in(folder, sweep.repairs)
-  not mixed.is_empty() and @pack_without_copies_of(mixed, folder, edit sweep)
-}
-
-fn Volume.pack_without_copies_of(
-  edit self,
-  files: [FileId],
-  folder: FolderId,
-  edit sweep: Sweep,
-) -> Bool {
-  @give_up_copies(files)
-  @reclaim()
-  sweep.owes_copies = true
-  @pack_if_it_fits(folder, edit sweep)
 }

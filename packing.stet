@@ -95,52 +95,6 @@ fn Volume.groups_to_add(self, folder: FolderId, parts: [Part], last: Size?) -> S
   packed_group_count(pieces_of(parts))
 }
 
-// Other folders are only done to give them copies, or because they lie among those that are done.
-fn Volume.needs_packing(self, folder: FolderId, sweep: Sweep) -> Bool {
-  @tree.to_regroup.has(folder) or sweep.repairs.due.has(folder)
-}
-
-fn Volume.gather(edit self, folder: FolderId, edit sweep: Sweep) {
-  is_needed = @needs_packing(folder, sweep)
-  @move_listing_from(folder, Set.of(@store.space.groups_of(:no_folder)))  // It may be parked.
-  if not sweep.stuck_with.is_empty() {
-    if not @strays_in([folder]).is_empty() { fail Error.no_space }
-
-    // Rewriting a folder wouldn't free the groups that strays are stuck in.
-    if not sweep.stuck_with.has(:folder(folder)) { _ = @pack_if_it_fits(folder, edit sweep) }
-  } else if not @pack_if_it_fits(folder, edit sweep)
-      and not @pack_without_mixed_copies(folder, edit sweep) {
-    @fill_holes(folder)
-    sweep.repairs.spread.swap_remove(folder)
-    if not @pack_if_it_fits(folder, edit sweep)
-        and not (is_needed and @pack_in_place_of_copies(folder, edit sweep)) {
-      @bring_strays_home(folder)
-      is_packed = @bring_together(folder, makes_copies: true)
-        or (sweep.owes_copies and @bring_together(folder, makes_copies: false))
-      if is_needed and not is_packed { @pack_where_copies_were(folder) }
-    }
-  }
-
-  sweep.repairs.mark_done(folder)
-  @tree.mark_regrouped(folder)
-}
-
-fn Volume.pack_if_it_fits(edit self, folder: FolderId, edit sweep: Sweep) -> Bool {
-  var plan = @plan(folder, sweep)
-  var first_group = @find_start(plan, sweep)
-  if first_group is none
-      and @needs_packing(folder, sweep)
-      and plan.copies.any(each => each.role == :new_copy) {
-    sweep.owes_copies = true
-    plan = @plan(folder, sweep, makes_copies: false)
-    first_group = @find_start(plan, sweep)
-  }
-
-  next_group = @pack(plan, first_group else return false)
-  sweep.small.mark_packed(folder, next_group, @store.space)
-  true
-}
-
 // Returns none if the disk has no room for a plan, or no run of free groups that's long enough.
 fn Volume.find_start(edit self, plan: Plan, sweep: Sweep) -> Size? {
   count = @groups_to_pack(plan)
