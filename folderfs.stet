@@ -22,6 +22,7 @@ part sampling
 part scanning
 part searching
 part small_folders
+part sweeping
 
 import ./src/cache { BlockSet, add_extent, count_blocks, long_request, max_gap, time_between }
 import ./src/codebook { max_codebook_size }
@@ -104,7 +105,8 @@ pub unique type Volume<D: Device> {
     close,
     regroup,
     regroup_folder,
-    gather_all,
+    sweep,
+    make_pass,
     gather_due,
     bring_rescued_home,
     gather_batch,

@@ -13,12 +13,11 @@ fn Repairs.mark_done(edit self, folder: FolderId) {
   @spread.swap_remove(folder)
 }
 
-// Finds the folders that need repair, among those that are `asked` for.
-fn Volume.find_repairs(edit self, asked: fn(FolderId) -> Bool) -> Repairs {
+fn Volume.find_repairs(edit self, scope: Scope) -> Repairs {
   var suspects = List<FolderId>(), repairs = Repairs {}
   for folder, pieces in @tree.wanted_copies() {
     mixed_or_missing = pieces.filter(piece => not @store.space.is_for_copies(piece.group()))
-    if asked(folder) and packed_group_count(mixed_or_missing) > 1 { suspects.push(folder) }
+    if scope.has(folder) and packed_group_count(mixed_or_missing) > 1 { suspects.push(folder) }
   }
 
   @load_listings(suspects)

@@ -1,5 +1,8 @@
 // A moved file's data stays in its old folder's group, and edits leave holes. Regrouping mends
 // both, and packs what it moves end to end.
+//
+// sweeping.stet goes through the folders, gathering.stet says what's tried for each one, and
+// packing.stet plans and makes the moves.
 
 part of folderfs
 
@@ -15,8 +18,7 @@ pub fn Volume.regroup(edit self) fails Error {
 
   @begin_call()
   changed = @tree.to_regroup.keys()
-  @release_lost_files()
-  problem = @gather_all()
+  problem = @sweep(:whole_volume)
   @sync()
   for done, folder in changed {
     invariant every earlier in changed[..done] { @is_waiting_or_gathered(earlier) }
@@ -36,12 +38,7 @@ spec fn Volume.is_waiting_or_gathered(self, folder: FolderId) -> Bool {
 pub fn Volume.regroup_folder(edit self, path: Str) fails Error {
   folder = @find_folder(path)
   @load_whole_folder(folder)
-  @release_lost_files()
-  var sweep = Sweep { repairs: @find_repairs(id => id == folder) }
-  sweep.stuck_with = @prepare_to_gather([folder])
-  @gather(folder, edit sweep)
-  @protect_codebook()
-  if sweep.owes_copies or @tree.to_regroup.has(folder) { @gather(folder, edit sweep) }
+  _ = @sweep(:one_folder(folder))
   @sync()
   @tree.check_gathered(folder, @store.space)
 }
@@ -50,108 +47,6 @@ pub fn Volume.regroup_folder(edit self, path: Str) fails Error {
 pub fn Volume.folders_to_regroup(self) -> List<Text> fails Error {
   @check_running()
   @tree.to_regroup.map(folder => @tree.path_of(folder)).sorted()
-}
-
-// What one call of `regroup` or `regroup_folder` keeps as it goes from folder to folder.
-type Sweep {
-  repairs: Repairs,
-  small: SmallFolders = SmallFolders {},
-
-  // If the disk is too full for some strays, these are the owners of the groups that they're in.
-  stuck_with: Set<Owner> = Set(),
-
-  // Whether copies were left out or given up for lack of room, which packing may since have freed.
-  owes_copies: Bool = false,
-
-  // The folders that couldn't be done, and why.
-  problems: Map<FolderId, Error> = Map(),
-}
-
-// It returns the first folder's problem, and only fails if a write does.
-fn Volume.gather_all(edit self) -> Error? {
-  var sweep = Sweep { repairs: @find_repairs(_ => true) }
-  (folders, _) = @folders_due(sweep)
-  @load_listings(folders)
-  sweep.stuck_with = @prepare_to_gather(folders)
-  @gather_due(edit sweep)
-  if sweep.stuck_with.is_empty() { @protect_codebook() }
-  @bring_rescued_home(edit sweep)
-  if sweep.owes_copies { @gather_due(edit sweep) }
-  sweep.problems.values().first()
-}
-
-// Making room may have rescued a file of a folder that was done already, or that wasn't due.
-fn Volume.bring_rescued_home(edit self, edit sweep: Sweep) {
-  while @tree.to_regroup.keys().first_where(id => not sweep.problems.has(id)) is some(folder) {
-    {
-      @load_listing(folder)
-      @bring_strays_home(folder)
-      @tree.mark_regrouped(folder)
-    } catch e {
-      if @store.cache.is_stopped { fail e }
-      sweep.problems[folder] = e
-    }
-  }
-}
-
-// The folders are done in batches. All that a batch moves is read in one pass over the disk, and
-// then written in another.
-fn Volume.gather_due(edit self, edit sweep: Sweep) {
-  (folders, small) = @folders_due(sweep)
-  @load_listings(folders)
-  sweep.small = SmallFolders.new(small, @store.space)
-
-  var batch = Batch {}
-  for folder in folders {
-    if not @tree.listings.has(folder) and not @tree.to_regroup.has(folder) { continue }
-    @load_listing(folder) catch e {
-      sweep.problems[folder] = e
-      continue
-    }
-
-    blocks = blocks_in(@plan(folder, sweep).pieces())
-    if not batch.has_room(blocks, @store.cache.max_blocks) {
-      @gather_batch(replace(edit batch, Batch {}), edit sweep)
-      @store.write_back()
-    }
-
-    batch.add(folder, blocks)
-  }
-
-  @gather_batch(batch, edit sweep)
-}
-
-// Returns the folders that `regroup` does, in order, and which of them are small.
-fn Volume.folders_due(self, sweep: Sweep) -> (List<FolderId>, Set<FolderId>) {
-  failed = Set.of(sweep.problems.keys())
-  var changed = @tree.to_regroup.union(sweep.repairs.due)
-  if @has_room_for_copies() { changed.add_all(@tree.folders_lacking_copies()) }
-  changed = changed.difference(failed)
-  small = @small_folders_among(changed.keys()).difference(failed)
-  (changed.union(small).keys().sorted_by(id => (small.has(id), Int(id))), small)
-}
-
-// Makes sure of room for some folders' strays before anything else takes it, or else brings them
-// home at once. Returns the owners of the groups that any are stuck in.
-fn Volume.prepare_to_gather(edit self, folders: [FolderId]) -> Set<Owner> {
-  var needed = @groups_to_regroup(folders)
-  @make_room(needed) catch :no_space {
-    if not @repack(folders) { return @hosts_of(@strays_in(folders)) }
-    needed = 0
-  }
-
-  @train_if_due(folders, spoken_for: needed)
-  Set()
-}
-
-fn Volume.gather_batch(edit self, batch: Batch, edit sweep: Sweep) {
-  @store.prefetch(batch.blocks)
-  for folder in batch.folders {
-    @gather(folder, edit sweep) catch e {
-      if @store.cache.is_stopped { fail e }
-      sweep.problems[folder] = e
-    }
-  }
 }
 
 // Loads those that it can, along with the small folders' files.
