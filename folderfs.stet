@@ -3,6 +3,7 @@
 
 pub module
 
+part batches
 part crowding
 part discarding
 part files
@@ -10,6 +11,7 @@ part folders
 part gathering
 part giving_way
 part handles
+part listings
 part mixed_copies
 part names
 part packing
@@ -225,48 +227,6 @@ fn Volume.reclaim(edit self) {
 }
 
 fn Volume.release_stale_copies(edit self) { @store.release(@tree.take_stale_copies()) }
-
-// Saves each listing that has many changes. The other listings' changes go in the catalog, which
-// spares a request for each, unless the disk is too full for them.
-//
-// If it `parks` them, those of waiting folders go with the catalog until they're regrouped, so that
-// they don't break up the groups that are being filled.
-fn Volume.save_listings(edit self, parks: Bool) {
-  claim @tree.keeps_records(old @tree)
-
-  var weight = 0
-  for folder in @tree.listings.keys() {
-    if @tree.listings[folder].has_many_changes() or @tree.unsaved.has(folder) {
-      @tree.merge_listing(folder)
-    }
-
-    weight += changes_weight(@tree.listings[folder].changes)
-  }
-
-  if not @has_room(0, weight) {
-    for folder in @tree.listings.keys() { @tree.merge_listing(folder) }
-  }
-
-  // All the outdated listings go first, since the reserve has no room for a third copy.
-  for folder in @tree.unsaved { @store.release(@tree.folders[folder].saved_listing) }
-  for folder in @tree.unsaved.keys() {
-    owner = if parks and @tree.to_regroup.has(folder) { Owner.no_folder } else { :folder(folder) }
-    saved = @store.save(owner, @tree.listings[folder].rows.bytes)
-    @tree.mark_saved(folder, saved)
-  }
-}
-
-fn Volume.load_listing(edit self, folder: FolderId) {
-  claim @tree.keeps_records(old @tree)
-
-  if @tree.listings.has(folder) { return }
-  saved = copy @tree.folders[folder].saved_listing
-  @tree.load_listing(folder, @store.read_all(saved))
-  @has_read_well = proof_only(@has_read_well and @tree.is_sound())
-
-  // It stays loaded, so the groups that it fills would only crowd the cache.
-  @store.uncache(Contents { pieces: saved.pieces.filter(piece => piece.size == group_size) })
-}
 
 // Syncs, and gives the device back.
 pub fn Volume.unmount(take self) -> D fails Error {

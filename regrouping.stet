@@ -48,49 +48,3 @@ pub fn Volume.folders_to_regroup(self) -> List<Text> fails Error {
   @check_running()
   @tree.to_regroup.map(folder => @tree.path_of(folder)).sorted()
 }
-
-// Loads those that it can, along with the small folders' files.
-fn Volume.load_listings(edit self, folders: [FolderId]) {
-  var batch = Batch {}
-  for folder in folders {
-    if @tree.listings.has(folder) { continue }
-    blocks = @blocks_to_list(folder)
-    if not batch.has_room(blocks, @store.cache.max_blocks) {
-      @load_batch(replace(edit batch, Batch {}))
-    }
-
-    batch.add(folder, blocks)
-  }
-
-  @load_batch(batch)
-}
-
-fn Volume.load_batch(edit self, batch: Batch) {
-  @store.prefetch(batch.blocks)
-  for folder in batch.folders {
-    @load_listing(folder) catch _ {}
-  }
-}
-
-// A small folder's files take less time to read with its listing than another request would.
-fn Volume.blocks_to_list(self, folder: FolderId) -> BlockSet {
-  listing = @tree.folders[folder].saved_listing
-  if not @store.space.is_small(folder) { return blocks_in(listing.pieces) }
-  @store.blocks_with(:folder(folder), listing)
-}
-
-// Some folders, and the blocks that are read for them.
-type Batch { folders: List<FolderId> = [], blocks: BlockSet = Map(), count: Size = 0 }
-
-fn Batch.has_room(self, more: BlockSet, max_count: Size) -> Bool {
-  @folders.is_empty() or @count + count_blocks(more) <= max_count
-}
-
-fn Batch.add(edit self, folder: FolderId, blocks: BlockSet) {
-  @folders.push(folder)
-  for group, mask in blocks {
-    edit held = @blocks.get_or_insert(group, 0)
-    @count += (mask & ~held).count_ones()
-    held |= mask
-  }
-}

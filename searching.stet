@@ -32,20 +32,15 @@ pub fn Volume.search_tree(
   query = Query { phrase: Phrase.new(phrase, options.any_case), name_ending: options.name_ending }
   var collector = Collector.new(options.limit else Size.max_items())
 
-  // The folders are taken a cacheful at a time, in one pass over the disk.
-  var folders = @tree.subtree(top), batch = Batch {}
+  // The folders are taken in the order that they're on the disk.
+  var folders = @tree.subtree(top)
   folders.sort_by_int(folder => @store.space.latest_group(:folder(folder)))
   is_retry = folders.any(folder => @store.has_retries(:folder(folder)))
-  for folder in folders {
-    blocks = @blocks_to_search(folder, query, is_retry)
-    if not batch.has_room(blocks, @store.cache.max_blocks) {
-      @search_batch(replace(edit batch, Batch {}), query, edit collector)
-    }
-
-    batch.add(folder, blocks)
+  var batches = @batches_of(folders)
+  while batches.next(folder => @blocks_to_search(folder, query, is_retry)) is some(batch) {
+    @search_batch(batch, query, edit collector)
   }
 
-  @search_batch(batch, query, edit collector)
   collector.finish()
 }
 

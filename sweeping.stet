@@ -101,25 +101,22 @@ fn Volume.gather_due(edit self, edit sweep: Sweep) {
   (folders, small) = @folders_due(sweep)
   @load_listings(folders)
   sweep.small = SmallFolders.new(small, @store.space)
+  var batches = @batches_of(folders)
+  while batches.next(folder => @blocks_to_gather(folder, edit sweep)) is some(batch) {
+    @gather_batch(batch, edit sweep)
+    if batches.has_more() { @store.write_back() }
+  }
+}
 
-  var batch = Batch {}
-  for folder in folders {
-    if not @tree.listings.has(folder) and not @tree.to_regroup.has(folder) { continue }
-    @load_listing(folder) catch e {
-      sweep.problems[folder] = e
-      continue
-    }
-
-    blocks = blocks_in(@plan(folder, sweep).pieces())
-    if not batch.has_room(blocks, @store.cache.max_blocks) {
-      @gather_batch(replace(edit batch, Batch {}), edit sweep)
-      @store.write_back()
-    }
-
-    batch.add(folder, blocks)
+// Returns none if the folder's listing can't be read. That's only a problem if it's waiting.
+fn Volume.blocks_to_gather(edit self, folder: FolderId, edit sweep: Sweep) -> BlockSet? {
+  if not @tree.listings.has(folder) and not @tree.to_regroup.has(folder) { return none }
+  @load_listing(folder) catch e {
+    sweep.problems[folder] = e
+    return none
   }
 
-  @gather_batch(batch, edit sweep)
+  blocks_in(@plan(folder, sweep).pieces())
 }
 
 fn Volume.gather_batch(edit self, batch: Batch, edit sweep: Sweep) {
