@@ -15,6 +15,7 @@ part listings
 part mixed_copies
 part names
 part packing
+part reading
 part reading_ahead
 part regrouping
 part repacking

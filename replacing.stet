@@ -78,35 +78,26 @@ fn Volume.read_named(edit self, folder: FolderId, names: Set<Text>) -> Map<Locat
     }
   }
 
-  var wanted = Map<Location, NamedFile>(), pieces = List<Piece>()
-  for file in @tree.files_in(folder).sorted_by(file => file.contents.position()) {
-    invariant every known, _ in wanted {
-      any name in names { @tree.leads_to(Place { folder, name }, known) }
-    }
+  var files = List<NamedFile>(), seen = Set<Location>()
+  for file in take @tree.files_in(folder) {
+    invariant every each in files { names.has(each.name) }
 
-    if not names.has(file.name) { continue }
-    location = @tree.locate(Place { folder, name: file.name })
-    if not wanted.has(location) {
-      wanted[location] = file
-      pieces.extend(file.contents.pieces)
+    if names.has(file.name) and seen.add(@tree.locate(Place { folder, name: file.name })) {
+      files.push(file)
     }
   }
 
-  var found = Map<Location, List<u8>>(), next = 0
-  for location, file in wanted {
-    invariant every known, _ in found { wanted.has(known) }
+  reading = Reading.new(files, :few_requests)
+  var found = Map<Location, List<u8>>()
+  for number, file in reading.files {
+    invariant every known, _ in found {
+      any name in names { @tree.leads_to(Place { folder, name }, known) }
+    }
 
     var whole = List<u8>()
     whole.reserve_exact(file.contents.size())
-    each_piece_of(
-      edit @store,
-      file,
-      pieces[next..],
-      :few_requests,
-      (bytes, _) => whole.extend(bytes),
-    )
-    found[location] = whole
-    next += file.contents.pieces.size
+    reading.each_piece_of(number, edit @store, (bytes, _) => whole.extend(bytes))
+    found[@tree.locate(Place { folder, name: file.name })] = whole
   }
 
   found

@@ -44,35 +44,8 @@ fn Volume.each_piece_in<D: Device, E>(
   visit: fn(Str, [u8], Bool) fails E,
 ) fails E | Error {
   @prepare_to_scan(folder)
-  files = @tree.files_in(folder).sorted_by(file => file.contents.position())
-  var pieces = List<Piece>(), next = 0
-  for file in files { pieces.extend(file.contents.pieces) }
-
-  for file in files {
-    each_piece_of(edit @store, file, pieces[next..], :few_requests, (bytes, is_last) => {
-      visit(file.name, bytes, is_last)
-    })
-
-    next += file.contents.pieces.size
-  }
-}
-
-// Visits one file's pieces. They're the first of `pieces`, and the rest are read ahead.
-fn each_piece_of<D: Device, E>(
-  edit source: Store<D>,
-  file: NamedFile,
-  pieces: [Piece],
-  aim: Aim,
-  visit: fn([u8], Bool) fails E,
-) fails E | Error {
-  count = file.contents.pieces.size
-  if count == 0 { visit([], true) }
-  for index in 0..count {
-    if aim == :least_time { source.fetch_piece(pieces, index, aim) }
-    if file.original is some(original) and not source.is_readable(pieces, index) {
-      visit(source.read_piece([original], 0), true)
-    } else {
-      visit(source.read_piece(pieces, index), index == count - 1)
-    }
+  reading = Reading.new(@tree.files_in(folder), :few_requests)
+  for number, file in reading.files {
+    reading.each_piece_of(number, edit @store, (bytes, is_last) => visit(file.name, bytes, is_last))
   }
 }

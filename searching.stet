@@ -74,45 +74,25 @@ fn Volume.search_batch(edit self, batch: Batch, query: Query, edit collector: Co
     @load_listing(folder) catch _ { collector.skip(@tree.path_of(folder)) }
   }
 
-  var files = List<(FolderId, NamedFile)>()
+  var files = List<NamedFile>()
   for folder in batch.folders.filter(id => @tree.listings.has(id)) {
     for file in take @tree.files_in(folder) {
-      if query.wants(file) { files.push((folder, file)) }
+      if query.wants(file) { files.push(file) }
     }
   }
 
-  files.sort_by_int(((_, file)) => file.contents.position())
-  var pieces = List<Piece>(), next = 0
-  for (_, file) in files { pieces.extend(file.contents.pieces) }
-
-  for (folder, file) in files {
-    match find_lines(edit @store, file, pieces[next..], query.phrase, collector.limit) {
-      none => collector.skip(@tree.path_in(folder, file.name))
-      some(finder) => if finder.count > 0 {
-        collector.add_file(@tree.path_in(folder, file.name), finder)
-      }
+  reading = Reading.new(files, :least_time)
+  for number, file in reading.files {
+    var finder = LineFinder.new(collector.limit)
+    reading.each_piece_of(number, edit @store, (bytes, is_last) => {
+      finder.add_piece(query.phrase, bytes, is_last)
+    }) catch _ {
+      collector.skip(@tree.path_in(file.folder, file.name))
+      continue
     }
 
-    next += file.contents.pieces.size
+    if finder.count > 0 {
+      collector.add_file(@tree.path_in(file.folder, file.name), finder)
+    }
   }
-}
-
-// Returns none if the file can't be read whole.
-fn find_lines<D: Device>(
-  edit source: Store<D>,
-  file: NamedFile,
-  pieces: [Piece],
-  phrase: Phrase,
-  limit: Size,
-) -> LineFinder? {
-  claim if result is some(found) { found.limit == limit }
-
-  var finder = LineFinder.new(limit)
-  each_piece_of(edit source, file, pieces, :least_time, (bytes, is_last) => {
-    finder.add_piece(phrase, bytes, is_last)
-  }) catch _ {
-    return none
-  }
-
-  finder
 }
