@@ -46,7 +46,7 @@ fn Volume.try_bringing_together(edit self, folder: FolderId, makes_copies: Bool)
   // A folder that has no room to be rewritten couldn't be put together again.
   var movable = Map<Size, FolderId>()
   for other in @tree.to_regroup.keys() + [folder] {
-    held = @store.blocks_with(:folder(other), @tree.folders[other].saved_listing).keys()
+    held = @blocks_held_by(other).keys()
     if other != folder and not @has_room(held.size, 0) { continue }
     for group in held { movable[group] = other }
   }

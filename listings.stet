@@ -27,9 +27,8 @@ fn Volume.load_listings(edit self, folders: [FolderId]) {
 
 // A small folder's files take less time to read with its listing than another request would.
 fn Volume.blocks_to_list(self, folder: FolderId) -> BlockSet {
-  listing = @tree.folders[folder].saved_listing
-  if not @store.space.is_small(folder) { return blocks_in(listing.pieces) }
-  @store.blocks_with(:folder(folder), listing)
+  if @store.space.is_small(folder) { return @blocks_held_by(folder) }
+  blocks_in(@tree.folders[folder].saved_listing.pieces)
 }
 
 // Saves each listing that has many changes. The other listings' changes go in the catalog, which

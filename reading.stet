@@ -40,3 +40,15 @@ fn Reading.each_piece_of<D: Device, E>(
     }
   }
 }
+
+// The table of groups says which are a folder's, so its files can come in the same request as the
+// listing that names them.
+fn Volume.blocks_held_by(self, folder: FolderId) -> BlockSet {
+  @store.blocks_with(:folder(folder), @tree.folders[folder].saved_listing)
+}
+
+// A retry asks for all that its folders hold, as a call just after a mount would. Going by the
+// listings that the failed call did load could split its requests.
+fn Volume.is_retry(self, folders: [FolderId]) -> Bool {
+  folders.any(folder => @store.cache.is_retry(@store.space.groups_of(:folder(folder))))
+}

@@ -29,15 +29,11 @@ fn Volume.prepare_to_scan(edit self, folder: FolderId) {
   @load_whole_folder(folder)
 }
 
-// The table of groups says which are the folder's, so its files can come in the same request as the
-// listing that names them.
+// Loads a folder's listing, and fetches its files in the same request.
 fn Volume.load_whole_folder(edit self, folder: FolderId) {
   is_small = @store.space.is_small(folder)
-  if @tree.listings.has(folder) and not is_small and not @store.has_retries(:folder(folder)) {
-    return
-  }
-
-  var blocks = @store.blocks_with(:folder(folder), @tree.folders[folder].saved_listing)
+  if @tree.listings.has(folder) and not is_small and not @is_retry([folder]) { return }
+  var blocks = @blocks_held_by(folder)
   if is_small {
     was_read_ahead = @ahead.unused.swap_remove(folder)
     if blocks.any((group, _) => @store.lacks_some_of(group)) {

@@ -35,7 +35,7 @@ pub fn Volume.search_tree(
   // The folders are taken in the order that they're on the disk.
   var folders = @tree.subtree(top)
   folders.sort_by_int(folder => @store.space.latest_group(:folder(folder)))
-  is_retry = folders.any(folder => @store.has_retries(:folder(folder)))
+  is_retry = @is_retry(folders)
   var batches = @batches_of(folders)
   while batches.next(folder => @blocks_to_search(folder, query, is_retry)) is some(batch) {
     @search_batch(batch, query, edit collector)
@@ -48,13 +48,9 @@ data Query { phrase: Phrase, name_ending: Text }
 
 fn Query.wants(self, file: NamedFile) -> Bool { file.name.ends_with(@name_ending) }
 
-// Until its listing is loaded, only the table of groups says where a folder's files are. A retry
-// goes by that too, or the listings that a failed search did load could split its requests.
+// Until its listing is loaded, only the table of groups says where a folder's files are.
 fn Volume.blocks_to_search(self, folder: FolderId, query: Query, is_retry: Bool) -> BlockSet {
-  if is_retry or not @tree.listings.has(folder) {
-    return @store.blocks_with(:folder(folder), @tree.folders[folder].saved_listing)
-  }
-
+  if is_retry or not @tree.listings.has(folder) { return @blocks_held_by(folder) }
   var blocks = BlockSet()
   for file in @tree.files_in(folder) {
     // Leaving out small files could split the folder's one request.

@@ -55,7 +55,7 @@ pub type Cache<D: Device> {
   // Once a group has `failed` to read, only what's needed of it is asked for. That lasts until
   // `retry_failed`, and it's then `to_retry` until it's next fetched.
   failed: Set<Size> = Set(),
-  pub readonly to_retry: Set<Size> = Set(),
+  to_retry: Set<Size> = Set(),
 
   // After a failed write or flush, nobody knows what the device holds.
   pub readonly is_stopped: Bool = false,
@@ -86,6 +86,12 @@ pub fn Cache.fetched_blocks(self, group: Size) -> u64 {
 
 pub fn Cache.retry_failed(edit self) {
   if not @failed.is_empty() { @to_retry.add_all(replace(edit @failed, Set())) }
+}
+
+// Whether an earlier call failed to read any of some groups, which haven't been tried since. What
+// that call did read is then in patches, which mustn't split the request for all of these.
+pub fn Cache.is_retry(self, groups: [Size]) -> Bool {
+  not @to_retry.is_empty() and groups.any(group => @to_retry.has(group))
 }
 
 pub fn Cache.would_fetch(self, extent: Extent) -> Bool {
@@ -121,8 +127,7 @@ pub data Gap { group_before: Size, group_after: Size, blocks: Size }
 
 // Like `fetch`, but it also skips each gap that `may_pass` refuses.
 pub fn Cache.fetch_passing(edit self, wanted: BlockSet, max_span: Size, may_pass: fn(Gap) -> Bool) {
-  // A failure may have left patches in the cache. They mustn't split the request that follows it.
-  is_retry = wanted.any((group, _) => @to_retry.has(group))
+  is_retry = @is_retry(wanted.keys())
   var missing = List<Missing>()
   for group, mask in wanted {
     @to_retry.swap_remove(group)

@@ -169,11 +169,6 @@ pub fn Store.lacks_some_of(self, group: Size) -> Bool {
 
 pub fn Store.retry_failed(edit self) { @cache.retry_failed() }
 
-// Whether an earlier call failed to read some of an owner's groups, which haven't been tried since.
-pub fn Store.has_retries(self, owner: Owner) -> Bool {
-  not @cache.to_retry.is_empty() and @space.groups_of(owner).any(at => @cache.to_retry.has(at))
-}
-
 pub fn blocks_in(pieces: [Piece]) -> BlockSet {
   var blocks = BlockSet()
   for piece in pieces { add_extent(edit blocks, piece.extent()) }
