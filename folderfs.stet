@@ -1,5 +1,9 @@
 // A file system that keeps each file's record beside its name, and a folder's small files together,
 // so that a whole folder can be listed or searched in very few device requests.
+//
+// This file has the volume, and how one is made, mounted and unmounted. Its other calls are in
+// folders, files, names, handles, scanning, searching, replacing, syncing, regrouping and
+// discarding. The rest of the parts are the steps that those take.
 
 pub module
 
@@ -12,6 +16,7 @@ part gathering
 part giving_way
 part handles
 part listings
+part making_room
 part mixed_copies
 part names
 part packing
@@ -26,6 +31,7 @@ part scanning
 part searching
 part small_folders
 part sweeping
+part syncing
 
 import ./src/cache { BlockSet, add_extent, count_blocks, long_request, max_gap, time_between }
 import ./src/codebook { max_codebook_size }
@@ -188,62 +194,11 @@ fn load<D: Device>(take disk: D, options: Options, discards: Bool) -> (Volume<D>
   (Volume { store: loaded, tree: names, has_read_well: proof_only(is_sound) }, met_damage)
 }
 
-// Makes every change so far durable, all at once.
-pub fn Volume.sync(edit self) fails Error {
-  @check_running()
-  @store.mend_headers()
-  if @tree.is_synced() { return }
-  @release_stale_copies()
-  is_small = @tree.can_log() and @store.has_small_changes()
-
-  // After a mount, the next commit may have to carry all that has been logged.
-  if is_small {
-    edits = @tree.encode_edits()
-    if @has_room(0, @store.metadata_size + edits.size) and @store.log(edits) {
-      @tree.mark_synced()
-      return
-    }
-  }
-
-  // One small sync is likely to be followed by more.
-  @commit(wants_journal: is_small)
-}
-
-// Syncs, and frees all that only the last commit or its journal was keeping.
-fn Volume.commit(edit self, wants_journal: Bool = false, parks_listings: Bool = false) {
-  claim @tree.keeps_records(old @tree)
-
-  @release_stale_copies()
-  @save_listings(parks_listings)
-  catalog = @tree.encode()
-  has_room = @store.journal_size() is some(count) and @has_room(2 * count, catalog.size)
-  @store.commit(catalog, wants_journal and has_room)
-  @tree.mark_synced()
-}
-
-// Commits, if that would give any groups back.
-fn Volume.reclaim(edit self) {
-  @release_stale_copies()
-  if @store.space.reclaimable_count() > 0 or @store.journal_run is not none { @commit() }
-}
-
-fn Volume.release_stale_copies(edit self) { @store.release(@tree.take_stale_copies()) }
-
 // Syncs, and gives the device back.
 pub fn Volume.unmount(take self) -> D fails Error {
   var volume = take self
   volume.prepare_to_unmount()
   volume.abandon()
-}
-
-fn Volume.prepare_to_unmount(edit self) {
-  // Nothing is left unsaved, and the next mount has no journal to read, so no damage to one can
-  // fail it.
-  claim if succeeds { @tree.is_synced() and @store.journal_run is none }
-
-  @check_running()
-  @store.mend_headers()
-  if @store.journal_run is not none or not @tree.is_synced() { @commit() }
 }
 
 // Gives the device back without syncing. It's how to start again after a failed write.
@@ -260,56 +215,4 @@ fn Volume.check_running(self) {
 fn Volume.begin_call(edit self) {
   @check_running()
   @store.retry_failed()
-}
-
-// What each group can add to the saved metadata: a row in the table of groups, and a piece's
-// address.
-const group_weight = 40
-
-// Each level of the catalog is over 2,000 times smaller than the next, so this suits any disk.
-const max_catalog_levels = 5
-
-// Whether there's room for more pieces and a heavier tree, beside the reserve. The reserve holds
-// two copies of all metadata, since a sync keeps the old copy until the new one is whole. So a sync
-// never runs out of room, however many removals and syncs follow the last call that asked here.
-fn Volume.has_room(self, pieces: Int, weight: Int) -> Bool { pieces <= @spare_groups(weight) }
-
-fn Volume.spare_groups(self, weight: Int) -> Int {
-  @store.space.free_count() - 2 * @groups_for_metadata(weight)
-}
-
-fn Volume.groups_for_metadata(self, weight: Int) -> Int {
-  metadata = @tree.weight() + weight + @store.space.group_count * group_weight
-  metadata.ceil_div(group_size) + max_catalog_levels
-}
-
-// Every call that adds something asks here, before it changes anything.
-fn Volume.make_room(edit self, pieces: Int = 0, weight: Int = 0) {
-  claim @keeps_records(old self)
-
-  if pieces != 0 or weight > 0 { @make_room_by(weight, _ => pieces) }
-}
-
-// Making room may open or fill holes, so the groups that are `needed` are counted again each time.
-fn Volume.make_room_by(edit self, weight: Int, needed: fn(Space) -> Int) {
-  claim @keeps_records(old self)
-
-  if @has_room(needed(@store.space), weight) { return }
-  @reclaim()
-
-  // The changes of a listing that's loaded can be merged, so they need no room of their own.
-  for folder in @tree.carried.keys() {
-    invariant @tree.keeps_records(old @tree)
-
-    @load_listing(folder) catch _ {}
-  }
-
-  pieces = needed(@store.space)
-  if @has_room(pieces, weight) { return }
-
-  // Copies only give way if that may be enough.
-  if not @has_room(pieces - blocks_in(@tree.all_copies()).size, weight) { fail Error.no_space }
-  @give_up_copies(@tree.copied_files())
-  @commit()
-  if not @has_room(needed(@store.space), weight) { fail Error.no_space }
 }

@@ -24,22 +24,9 @@ pub fn Volume.replace_in_folder(edit self, path: Str, phrase: [u8], replacement:
     if size > 0 { files.push((@tree.home(location), size)) }
   }
 
-  @make_room_for_all(files)
+  @make_room(files: files)
   @write_replaced(originals, phrase, replacement)
   names
-}
-
-// Makes room for files of some sizes, in their owners' holes and in free groups.
-fn Volume.make_room_for_all(edit self, files: [(Owner, Size)]) {
-  claim @keeps_records(old self)
-
-  // A roomy disk is spared the counting.
-  if files.is_empty() or @has_room(files.sum(((_, size)) => piece_count(size)), 0) { return }
-  if @has_room(@store.space.groups_to_write(files), 0) { return }
-  @release_stale_copies()
-  owners = Set.of(files.map(((owner, _)) => owner))
-  if owners.any(owner => @store.space.has_pinned_holes(owner)) { @commit() }
-  @make_room_by(0, space => space.groups_to_write(files))
 }
 
 fn Volume.write_replaced(
