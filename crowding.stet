@@ -65,7 +65,7 @@ fn Volume.try_bringing_together(edit self, folder: FolderId, makes_copies: Bool)
   if not @has_room(max(count, @groups_to_pack(plan)), 0) { return false }
   free = @store.space.closest_groups(count, [])
   if time_between(free) > time_to_beat { return false }
-  _ = @pack(plan, free[0])
+  _ = @pack(plan, :new_run(free[0]))
   true
 }
 
@@ -75,9 +75,8 @@ fn Volume.move_aside(edit self, folder: FolderId, groups: Set<Size>) {
   @move_listing_from(folder, groups)
   parts = @parts_at_home(folder).filter(each => groups.has(each.piece.group()))
 
-  // They go in the first free groups, until their own folder's turn comes.
-  plan = Plan.new(folder, parts, Ends { own: 0 })
-  if @has_room(plan.group_count(), 0) { _ = @pack(plan, 1) }
+  plan = Plan.new(folder, parts)
+  if @has_room(plan.group_count(), 0) { _ = @pack(plan, :aside) }
 }
 
 // Has the next commit move a loaded listing, if it's in some groups.

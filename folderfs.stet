@@ -44,7 +44,7 @@ import ./src/layout { Layout }
 import ./src/line_finder { LineFinder }
 import ./src/listing { FileId }
 import ./src/phrase { Phrase }
-import ./src/space { FolderId, Owner, Space }
+import ./src/space { FolderId, Owner, Space, first_usable_group }
 import ./src/store { Aim, Health, Loaded, Store, blocks_in, packed_group_count }
 import ./src/tree {
   Location, NamedFile, Part, Place, Tree, changes_weight, folder_weight, name_weight, root,

@@ -70,16 +70,16 @@ fn Volume.needs_packing(self, folder: FolderId, sweep: Sweep) -> Bool {
 // packing, it goes without its new copies sooner than not at all.
 fn Volume.try_packing(edit self, folder: FolderId, edit sweep: Sweep) -> Bool {
   var plan = @plan(folder, sweep)
-  var first_group = @find_start(plan, sweep)
-  if first_group is none
+  var destination = @find_destination(plan, sweep)
+  if destination is none
       and @needs_packing(folder, sweep)
       and plan.copies.any(each => each.role == :new_copy) {
     sweep.owes_copies = true
     plan = @plan(folder, sweep, makes_copies: false)
-    first_group = @find_start(plan, sweep)
+    destination = @find_destination(plan, sweep)
   }
 
-  next_group = @pack(plan, first_group else return false)
+  next_group = @pack(plan, destination else return false)
   sweep.small.mark_packed(folder, next_group, @store.space)
   true
 }

@@ -21,7 +21,7 @@ fn Volume.free_room_of_copies(edit self, files: [FileId], edit sweep: Sweep) {
 fn Volume.pack_in_stretches(edit self, folder: FolderId) {
   plan = @plan_rewrite(folder, makes_copies: false)
   first_group = @room_among_copies(@groups_to_pack(plan), []) else return
-  _ = @pack(plan, first_group)
+  _ = @pack(plan, :new_run(first_group))
 }
 
 // Returns the first of `count` groups that are free or will be `freed`, if it may only be on

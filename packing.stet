@@ -2,8 +2,7 @@
 
 part of folderfs
 
-// The parts that are to move. They're added to the folder's groups if it has `ends` that stay.
-// Otherwise they and the listing are rewritten in a new run of groups.
+// The parts of a folder that are to move. It has `ends` if they're to be added to those that stay.
 //
 // The `copies` of linked files share at most one group with the folder's `own` parts and listing,
 // so that the others come free when they give way.
@@ -95,16 +94,25 @@ fn Volume.groups_to_add(self, folder: FolderId, parts: [Part], last: Size?) -> S
   packed_group_count(pieces_of(parts))
 }
 
+// Where a plan's parts are packed.
+type Destination =
+  // They and the listing are rewritten from this group on.
+  | new_run(Size)
+  // They follow the folder's other parts, which stay where they are.
+  | after(Ends)
+  // They wait in the disk's first free groups, until their folder's turn comes.
+  | aside
+
 // Returns none if the disk has no room for a plan, or no run of free groups that's long enough.
-fn Volume.find_start(edit self, plan: Plan, sweep: Sweep) -> Size? {
+fn Volume.find_destination(edit self, plan: Plan, sweep: Sweep) -> Destination? {
   count = @groups_to_pack(plan)
   if plan.ends is some(ends) {
     if not @has_room(count, 0) { @reclaim() }
-    return if @has_room(count, 0) { ends.last() + 1 } else { none }
+    return if @has_room(count, 0) { :after(ends) } else { none }
   }
 
   if @spare_run(plan.folder, count, sweep) is none { @reclaim() }
-  @spare_run(plan.folder, count, sweep)
+  :new_run(try @spare_run(plan.folder, count, sweep))
 }
 
 // The most groups that a plan will take. If that rewrites the listing, it merges it to see.
@@ -125,10 +133,15 @@ fn Volume.spare_run(self, folder: FolderId, count: Size, sweep: Sweep) -> Size? 
 
 // Returns the group after the last that it began. A part that can't be read is only a failure if it
 // had to move.
-fn Volume.pack(edit self, plan: Plan, first_group: Size) -> Size {
+fn Volume.pack(edit self, plan: Plan, destination: Destination) -> Size {
   // The copies go first, since a loaded listing between them and the files could split a search.
-  after_copies = @pack_copies(plan, first_group)
-  start = if plan.ends is some(ends) { ends.own + 1 } else { after_copies }
+  after_copies = @pack_copies(plan, destination)
+  start = match destination {
+    :new_run(_) => after_copies
+    :after(ends) => ends.own + 1
+    :aside => first_usable_group
+  }
+
   var packer = @store.new_packer(:folder(plan.folder), start, is_for_copies: false)
   var problem: Error? = none
   outcomes = @store.pack_pieces(edit packer, pieces_of(plan.own), _ => false)
@@ -140,7 +153,7 @@ fn Volume.pack(edit self, plan: Plan, first_group: Size) -> Size {
     }
   }
 
-  if plan.ends is none {
+  if destination is :new_run(_) {
     @tree.merge_listing(plan.folder)
     @store.release(@tree.folders[plan.folder].saved_listing)
     saved = @store.pack_bytes(edit packer, @tree.listings[plan.folder].rows.bytes)
@@ -152,8 +165,13 @@ fn Volume.pack(edit self, plan: Plan, first_group: Size) -> Size {
   packer.next_group
 }
 
-fn Volume.pack_copies(edit self, plan: Plan, first_group: Size) -> Size {
-  start = if plan.ends?.copies is some(last) { last + 1 } else { first_group }
+fn Volume.pack_copies(edit self, plan: Plan, destination: Destination) -> Size {
+  start = match destination {
+    :new_run(first_group) => first_group
+    :after(ends) => (ends.copies else ends.own) + 1
+    :aside => first_usable_group
+  }
+
   var packer = @store.new_packer(:folder(plan.folder), start, is_for_copies: true)
   outcomes =
     @store.pack_pieces(edit packer, pieces_of(plan.copies), at => plan.copies[at].role == :new_copy)
@@ -164,7 +182,8 @@ fn Volume.pack_copies(edit self, plan: Plan, first_group: Size) -> Size {
     @tree.replace_part(plan.folder, plan.copies[index], piece)
 
     // In a rewrite, the files go on in the last group.
-    if plan.ends is not none or piece.group() + 1 != packer.next_group { packed.push(piece) }
+    is_shared = destination is :new_run(_) and piece.group() + 1 == packer.next_group
+    if not is_shared { packed.push(piece) }
   }
 
   @store.keep_apart(packed)

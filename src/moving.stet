@@ -127,19 +127,20 @@ pub fn packed_group_count(pieces: [Piece]) -> Size {
   groups
 }
 
-// Lays an owner's pieces end to end, in the free groups from `next_group` on. If the owner has the
-// group before that, and it's for their kind, they begin in the blocks at its end. What's packed
-// can't be read until `finish_packing`.
+// Lays an owner's pieces end to end, in the free groups from `next_group` on. What's packed can't
+// be read until `finish_packing`.
 pub type Packer {
   owner: Owner,
   pub readonly next_group: Size,
   bins: List<Bin> = [],
-  has_begun: Bool = false,
+
+  // Until the first piece is placed, a group whose free end it may begin in, if that's the owner's.
+  group_to_continue: Size?,
 }
 
 // Each open bin has a group to itself, in which nothing is taken beyond its bytes.
 pub spec fn Packer.fits(self, space: Space) -> Bool {
-  (@has_begun or @bins.is_empty())
+  (if @group_to_continue is some(group) { group < @next_group and @bins.is_empty() } else { true })
     and (every bin in @bins {
       bin.group < @next_group and space.is_clear_from(bin.group, bin.end().ceil_div(block_size))
     })
@@ -148,8 +149,12 @@ pub spec fn Packer.fits(self, space: Space) -> Bool {
     }
 }
 
+// It only continues the group before `next_group` if that's for the same kind of piece, since
+// copies are kept apart from files.
 pub fn Store.new_packer(self, owner: Owner, next_group: Size, is_for_copies: Bool) -> Packer {
-  Packer { owner, next_group, has_begun: @space.is_for_copies(next_group - 1) != is_for_copies }
+  before = next_group - 1
+  is_same_kind = @space.is_for_copies(before) == is_for_copies
+  Packer { owner, next_group, group_to_continue: if is_same_kind { before } else { none } }
 }
 
 pub proof fn still_fits(packer: Packer, before: Space, after: Space) {
@@ -279,7 +284,7 @@ fn Bin.add(edit self, bytes: [u8], owner: Owner, edit space: Space) -> Size {
 // Returns the position of a bin that has room.
 fn Store.find_bin(edit self, edit packer: Packer, size: PieceSize) -> Size {
   proved require packer.fits(@space)
-  claim if succeeds { packer.has_begun and packer.fits(@space) }
+  claim if succeeds { packer.group_to_continue is none and packer.fits(@space) }
   claim if succeeds {
     result < packer.bins.size and packer.bins[result].end() + size <= group_size
   }
@@ -288,16 +293,16 @@ fn Store.find_bin(edit self, edit packer: Packer, size: PieceSize) -> Size {
     packer.bins[result].bytes.is_empty() or (old packer.bins).has(packer.bins[result])
   }
 
-  if not replace(edit packer.has_begun, true)
-      and @space.free_end(packer.owner, packer.next_group - 1) is some(offset) {
-    packer.bins.push(Bin { group: packer.next_group - 1, offset })
+  if packer.group_to_continue.take() is some(group)
+      and @space.free_end(packer.owner, group) is some(offset) {
+    packer.bins.push(Bin { group, offset })
   }
 
   packer.bins.find_where(bin => bin.room() >= size) else @open_bin(edit packer)
 }
 
 fn Store.open_bin(edit self, edit packer: Packer) -> Size {
-  proved require packer.has_begun and packer.fits(@space)
+  proved require packer.group_to_continue is none and packer.fits(@space)
   claim if succeeds { packer.fits(@space) and result == packer.bins.size - 1 }
   claim if succeeds {
     packer.bins[result].offset == 0 and packer.bins[result].bytes.is_empty()

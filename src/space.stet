@@ -146,11 +146,13 @@ pub spec fn Space.is_clear_from(self, number: Int, block: Int) -> Bool {
 }
 
 // Group 0 holds the volume's headers, and is never handed out.
+pub const first_usable_group = 1
+
 pub fn Space.new(group_count: Size) -> Space {
   require group_count >= 1
 
   var free = BitSet.new()
-  _ = free.add_range(1, group_count)
+  _ = free.add_range(first_usable_group, group_count)
   Space { group_count, free }
 }
 
