@@ -43,7 +43,7 @@ import ./src/geometry { Run, group_blocks }
 import ./src/layout { Layout }
 import ./src/line_finder { LineFinder }
 import ./src/listing { FileId }
-import ./src/phrase { Phrase }
+import ./src/phrase { Phrase, check_phrase }
 import ./src/space { FolderId, Owner, Space, first_usable_group }
 import ./src/store { Aim, Health, Loaded, Store, blocks_in, packed_group_count }
 import ./src/tree {

@@ -210,7 +210,7 @@ pub fn expect_exact_accounts<D: Device>(edit volume: Volume<D>) fails Error {
     }
   }
 
-  pieces.extend(volume.tree.stale_copies)
+  pieces.extend(volume.tree.stale_pieces)
   for _, file in volume.tree.shared {
     pieces.extend(file.record.contents.pieces)
     for each in file.copies {
@@ -222,7 +222,7 @@ pub fn expect_exact_accounts<D: Device>(edit volume: Volume<D>) fails Error {
 
   expect volume.tree.weight() == weight + volume.tree.shared.size * row_weight
 
-  copies = Set.of((volume.tree.all_copies() + volume.tree.stale_copies).map(piece => piece.address))
+  copies = Set.of((volume.tree.all_copies() + volume.tree.stale_pieces).map(piece => piece.address))
   for piece in pieces {
     expect copies.has(piece.address) or not volume.store.space.is_for_copies(piece.group())
   }

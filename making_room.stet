@@ -50,7 +50,7 @@ fn Volume.make_room(edit self, pieces: Int = 0, weight: Int = 0, files: [(Owner,
 
   // 1. A commit opens the holes that removals have left in the owners' groups.
   if not files.is_empty() {
-    @release_stale_copies()
+    @release_stale_pieces()
     owners = Set.of(files.map(((owner, _)) => owner))
     if owners.any(owner => @store.space.has_pinned_holes(owner)) { @commit() }
     if @has_room_for(need) { return }

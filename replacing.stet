@@ -12,7 +12,7 @@ pub fn Volume.replace_in_folder(edit self, path: Str, phrase: [u8], replacement:
   claim if succeeds and result.is_empty() { @tree.keeps_records(old @tree) }
 
   folder = @find_folder(path)
-  _ = Phrase.new(phrase, any_case: false)
+  check_phrase(phrase)
   names = @search(path, phrase)
   if names.is_empty() { return names }
   originals = @read_named(folder, Set.of(names))

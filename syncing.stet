@@ -7,7 +7,7 @@ pub fn Volume.sync(edit self) fails Error {
   @check_running()
   @store.mend_headers()
   if @tree.is_synced() { return }
-  @release_stale_copies()
+  @release_stale_pieces()
   is_small = @tree.can_log() and @store.has_small_changes()
 
   // After a mount, the next commit may have to carry all that has been logged.
@@ -27,7 +27,7 @@ pub fn Volume.sync(edit self) fails Error {
 fn Volume.commit(edit self, wants_journal: Bool = false, parks_listings: Bool = false) {
   claim @tree.keeps_records(old @tree)
 
-  @release_stale_copies()
+  @release_stale_pieces()
   @save_listings(parks_listings)
   catalog = @tree.encode()
   has_room = @store.journal_size() is some(count) and @has_room(2 * count, catalog.size)
@@ -37,11 +37,11 @@ fn Volume.commit(edit self, wants_journal: Bool = false, parks_listings: Bool = 
 
 // Commits, if that would give any groups back.
 fn Volume.reclaim(edit self) {
-  @release_stale_copies()
+  @release_stale_pieces()
   if @store.space.reclaimable_count() > 0 or @store.journal_run is not none { @commit() }
 }
 
-fn Volume.release_stale_copies(edit self) { @store.release(@tree.take_stale_copies()) }
+fn Volume.release_stale_pieces(edit self) { @store.release(@tree.take_stale_pieces()) }
 
 fn Volume.prepare_to_unmount(edit self) {
   // Nothing is left unsaved, and the next mount has no journal to read, so no damage to one can

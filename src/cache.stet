@@ -180,16 +180,14 @@ fn Cache.try_fetch(edit self, missing: [Missing]) -> Bool {
   for Missing { group, mask } in missing {
     @edit_clean(group, (edit clean) => {
       clean.reserve(mask.count_ones())
-      for extent in extents_of(group, mask) {
-        clean.put(extent, blocks_in(transfer, start, extent))
-      }
+      for extent in extents_of(group, mask) { clean.put(extent, bytes_of(transfer, start, extent)) }
     })
   }
 
   true
 }
 
-fn blocks_in(transfer: [u8], first_block: Size, extent: Extent) -> edit [u8] {
+fn bytes_of(transfer: [u8], first_block: Size, extent: Extent) -> edit [u8] {
   transfer[(extent.first_block() - first_block) * block_size..][..extent.count * block_size]
 }
 
@@ -296,7 +294,7 @@ fn Cache.write_together(edit self, extents: [Extent]) {
   last = extents[extents.size - 1]
   var transfer = List.filled((last.first_block() + last.count - start) * block_size, u8(0))
   for extent in extents {
-    blocks_in(edit transfer, start, extent).copy_from(@dirty[extent.group].get(extent))
+    bytes_of(edit transfer, start, extent).copy_from(@dirty[extent.group].get(extent))
   }
 
   @write_through(start, transfer)

@@ -89,13 +89,13 @@ test "a small cache acts as a plain array of bytes" (steps: List<Step>) {
         bytes = List.filled_by(extent.count * 512, i => byte +% u8(i / 512))
         cache.make_room(extent.count, group => free_blocks(live, group))
         cache.write(extent, bytes)
-        blocks_in(edit plain, 0, extent).copy_from(bytes)
+        bytes_of(edit plain, 0, extent).copy_from(bytes)
         live.retain(other => other.group != extent.group or other.mask() & extent.mask() == 0)
         live.push(extent)
       }
       :read(choice) => if live.size > 0 {
         extent = live[choice % live.size]
-        expect cache.read(extent) == blocks_in(plain, 0, extent)
+        expect cache.read(extent) == bytes_of(plain, 0, extent)
       }
       :fetch(group, mask) => cache.fetch(Map.of_pairs([(group % 5, mask)]))
       :retain(group, mask) => {
@@ -108,8 +108,8 @@ test "a small cache acts as a plain array of bytes" (steps: List<Step>) {
 
   cache.flush(group => free_blocks(live, group))
   for extent in live {
-    expect cache.read(extent) == blocks_in(plain, 0, extent)
-    expect blocks_in(cache.device.image, 0, extent) == blocks_in(plain, 0, extent)
+    expect cache.read(extent) == bytes_of(plain, 0, extent)
+    expect bytes_of(cache.device.image, 0, extent) == bytes_of(plain, 0, extent)
   }
 }
 

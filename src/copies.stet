@@ -1,7 +1,9 @@
 // A linked file's data is with its oldest name, so a search of another of its folders would take a
 // request just for it. Regrouping gives each of those folders a copy, if the file is one piece.
-// Only scans read copies, and any change to the file or to one of its names drops them all. So
-// the caller of such a change first makes sure that the original is as sound as any of them.
+// Scans, searches and replacements read their folder's copy, and a rescue may read any of them.
+//
+// Any change to the file or to one of its names drops them all. So the caller of such a change
+// first makes sure that the original is as sound as any of them.
 
 part of tree
 
@@ -12,7 +14,7 @@ pub fn Tree.drop_copies(edit self, id: FileId) {
 
   edit file = @shared.get(id) else return
   if file.copies.is_empty() { return }
-  for each in file.copies.take() { @stale_copies.push(each.piece) }
+  for each in file.copies.take() { @stale_pieces.push(each.piece) }
   @note_shared_edit(id)
 }
 
@@ -45,7 +47,7 @@ pub fn Tree.promote_copy(edit self, id: FileId, index: Size) {
   }
 
   promoted = Contents { pieces: [@shared[id].copies.remove(index).piece] }
-  @stale_copies.extend(@shared[id].record.contents.pieces)
+  @stale_pieces.extend(@shared[id].record.contents.pieces)
   @edit_pieces(:shared(id), (edit contents) => { contents = promoted })
 }
 
@@ -93,8 +95,8 @@ pub fn Tree.folders_lacking_copies(self) -> Set<FolderId> {
   folders
 }
 
-// Returns the copies that have been dropped, for the caller to release.
-pub fn Tree.take_stale_copies(edit self) -> Contents { Contents { pieces: @stale_copies.take() } }
+// Returns the dropped copies and the replaced originals, for the caller to release.
+pub fn Tree.take_stale_pieces(edit self) -> Contents { Contents { pieces: @stale_pieces.take() } }
 
 // The part that a shared file has in the folder of one of its later names, if it has any.
 fn Tree.copy_part(self, id: FileId, place: Place) -> Part? {

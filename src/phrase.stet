@@ -9,10 +9,15 @@ pub data Span { start: Size, end: Size }
 // In any case, a phrase that isn't UTF-8 is `unmatchable`.
 pub type Phrase = exact(List<u8>) | folded(FoldedPhrase) | unmatchable
 
+// Refuses a phrase that's empty, or that no line could hold.
+pub fn check_phrase(bytes: [u8]) fails Error {
+  if bytes.is_empty() or bytes.has('\r') or bytes.has('\n') { fail Error.invalid_phrase }
+}
+
 pub fn Phrase.new(bytes: [u8], any_case: Bool) -> Phrase fails Error {
   claim fails == (bytes.size == 0 or any byte in bytes { byte == 10 or byte == 13 })
 
-  if bytes.is_empty() or bytes.has('\r') or bytes.has('\n') { fail Error.invalid_phrase }
+  check_phrase(bytes)
   if not any_case { return :exact(bytes) }
   text = bytes.utf8() else return :unmatchable
   :folded(FoldedPhrase.new(text))

@@ -54,7 +54,7 @@ fn Tree.carry(edit self, place: Place, take entry: Entry) {
 
 // Every piece that the tree leads to, apart from those in listings that aren't loaded.
 pub fn Tree.known_pieces(self) -> List<Piece> {
-  var pieces = copy @stale_copies
+  var pieces = copy @stale_pieces
   for _, folder in @folders { pieces.extend(folder.saved_listing.pieces) }
   for _, listing in @listings {
     for each in listing.entries() {

@@ -1,7 +1,8 @@
 // Stores strings of bytes in their owners' groups, and checks each piece as it's read back.
 //
-// It knows nothing of names. Its caller makes sure of a free group for each piece that it stores.
-// Each method does its reads before its changes, so a failed read changes nothing.
+// It knows nothing of names. Its caller makes sure that each piece has room, either in a hole in
+// its owner's groups or in a free group. A write or a truncation does its reads before its changes,
+// so a failed read changes nothing.
 
 part commits, compressing, logging, moving
 

@@ -45,7 +45,10 @@ pub type Tree {
   pub readonly to_regroup: Set<FolderId> = Set(),
 
   edits: Edits = Edits { has_others: true },
-  pub readonly stale_copies: List<Piece> = [],
+
+  // Copies that were dropped, and damaged originals that a copy replaced, until they're released.
+  pub readonly stale_pieces: List<Piece> = [],
+
   open_files: Map<FileId, OpenFile> = Map(),
 
   // Each mount numbers its handles from a random start, so that it takes no other mount's for one
