@@ -81,6 +81,8 @@ fn Volume.move_aside(edit self, folder: FolderId, groups: Set<Size>) {
 
 // Has the next commit move a loaded listing, if it's in some groups.
 fn Volume.move_listing_from(edit self, folder: FolderId, groups: Set<Size>) {
+  claim @keeps_handles(old self)
+
   listing = @tree.folders[folder].saved_listing
   if listing.pieces.any(piece => groups.has(piece.group())) { @tree.mark_unsaved(folder) }
 }

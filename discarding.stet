@@ -28,6 +28,8 @@ pub fn Volume.discard_listing(edit self, path: Str) fails Error {
 // Only a lost listing knew where its files were, so their blocks are those that nothing else has.
 // While other listings can't be read, any blocks that may be theirs are left for a later call.
 fn Volume.release_lost_files(edit self) {
+  claim @keeps_handles(old self)
+
   if not @tree.has_lost_files { return }
   @load_listings(@tree.folders.keys())
   unread = @tree.folders.keys().filter(folder => not @tree.listings.has(folder))

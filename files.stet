@@ -54,6 +54,8 @@ pub fn Volume.details(edit self, path: Str) -> Details fails Error {
 pub fn Volume.remove(edit self, path: Str) fails Error { @remove_name(@find_file(path)) }
 
 fn Volume.remove_name(edit self, place: Place) {
+  claim @keeps_handles(old self)
+
   if @tree.only_other_name(place) is some(other) { @load_listing(other.folder) }
   @rescue(@tree.locate(place))
   if @tree.remove_name(place) is some(unused) { @store.release(unused) }

@@ -42,7 +42,7 @@ import ./src/findings { Collector }
 import ./src/geometry { Run, group_blocks }
 import ./src/layout { Layout }
 import ./src/line_finder { LineFinder }
-import ./src/listing { FileId }
+import ./src/listing { FileId, Record }
 import ./src/phrase { Phrase, check_phrase }
 import ./src/space { FolderId, Owner, Space, first_usable_group }
 import ./src/store { Aim, Health, Loaded, Store, blocks_in, packed_group_count }
@@ -78,8 +78,9 @@ pub unique type Volume<D: Device> {
   // same is only tested.
   has_read_well: ProofOnly<Bool> = proof_only(true),
 
-  // How often a copy has taken the place of a linked file's damaged original.
-  rescues: ProofOnly<Count> = proof_only(Count { value: 0 }),
+  // A file's id is added each time that it's rescued, by a copy taking its damaged original's
+  // place.
+  rescued: ProofOnly<List<FileId>> = proof_only([]),
 }
   // After every call, a record is embedded exactly when it has one name, and each open handle leads
   // to its file's record. src/soundness.stet draws those two rules from this.
@@ -101,55 +102,18 @@ pub unique type Volume<D: Device> {
     discard_listing,
     regroup,
     regroup_folder,
-  ] { @rescues == old @rescues }
-  // Only calls that write, close, move or rescue data change what a handle leads to.
-  claim every method except [
+  ] { @rescued == old @rescued }
+  // Only calls that write, close or regroup change the record that a handle leads to, apart from
+  // that of a file which they rescue.
+  claim every pub method except [
     write_file,
     replace_in_folder,
-    write_replaced,
-    overwrite,
     write_at,
-    write_part,
     resize,
     close,
     regroup,
     regroup_folder,
-    sweep,
-    make_pass,
-    gather_due,
-    bring_rescued_home,
-    gather_batch,
-    gather,
-    pack_by_any_means,
-    pack_around_stuck_strays,
-    try_packing,
-    pack_in_stretches,
-    pack,
-    pack_copies,
-    bring_strays_home,
-    prepare_to_gather,
-    repack,
-    empty_groups,
-    move_parts,
-    fill_holes,
-    try_bringing_together,
-    move_aside,
   ] { @keeps_handles(old self) }
-
-spec data Count { value: Int }
-
-spec fn Volume.keeps_handles(self, earlier: Volume<D>) -> Bool {
-  if not @has_read_well { return true }
-  earlier.has_read_well and @unless_rescued(earlier, @tree.keeps_handles(earlier.tree))
-}
-
-spec fn Volume.keeps_records(self, earlier: Volume<D>) -> Bool {
-  @unless_rescued(earlier, @tree.keeps_records(earlier.tree))
-}
-
-spec fn Volume.unless_rescued(self, earlier: Volume<D>, holds: Bool) -> Bool {
-  @rescues.value > earlier.rescues.value or (@rescues == earlier.rescues and holds)
-}
 
 // Makes an empty volume, in place of whatever the device held.
 pub fn format<D: Device>(take disk: D, options: Options = Options {}) -> Volume<D> fails Error

@@ -12,6 +12,8 @@ fn Volume.may_fit_without_copies(edit self, folder: FolderId, sweep: Sweep) -> B
 
 // Frees the groups that some files' copies take. The sweep makes them again later, if they fit.
 fn Volume.free_room_of_copies(edit self, files: [FileId], edit sweep: Sweep) {
+  claim @keeps_handles(old self)
+
   @give_up_copies(files)
   @reclaim()
   sweep.owes_copies = true

@@ -3,6 +3,7 @@
 part of folderfs
 
 fn Volume.load_listing(edit self, folder: FolderId) {
+  claim @keeps_handles(old self)
   claim @tree.keeps_records(old @tree)
 
   if @tree.listings.has(folder) { return }
@@ -16,6 +17,8 @@ fn Volume.load_listing(edit self, folder: FolderId) {
 
 // Loads those that it can, along with the small folders' files.
 fn Volume.load_listings(edit self, folders: [FolderId]) {
+  claim @keeps_handles(old self)
+
   var batches = @batches_of(folders.filter(folder => not @tree.listings.has(folder)))
   while batches.next(folder => @blocks_to_list(folder)) is some(batch) {
     @store.prefetch(batch.blocks)

@@ -43,6 +43,7 @@ fn Volume.has_room_for(self, need: Need) -> Bool {
 // Every call that adds something asks here, before it changes anything. The steps are taken in turn
 // until there's room, with those that cost least first.
 fn Volume.make_room(edit self, pieces: Int = 0, weight: Int = 0, files: [(Owner, Size)] = []) {
+  claim @keeps_handles(old self)
   claim @keeps_records(old self)
 
   need = Need { pieces, weight, files }

@@ -14,6 +14,8 @@ fn Repairs.mark_done(edit self, folder: FolderId) {
 }
 
 fn Volume.find_repairs(edit self, scope: Scope) -> Repairs {
+  claim @keeps_handles(old self)
+
   var suspects = List<FolderId>(), repairs = Repairs {}
   for folder, pieces in @tree.wanted_copies() {
     mixed_or_missing = pieces.filter(piece => not @store.space.is_for_copies(piece.group()))

@@ -24,6 +24,8 @@ pub fn Volume.rename(edit self, from: Str, to: Str) fails Error {
 }
 
 fn Volume.rename_file(edit self, source: Place, target: Place) {
+  claim @keeps_handles(old self)
+
   match @kind_at(target) {
     some(:folder) => fail Error.is_a_folder
     some(:file) => @remove_name(target)

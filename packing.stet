@@ -105,6 +105,8 @@ type Destination =
 
 // Returns none if the disk has no room for a plan, or no run of free groups that's long enough.
 fn Volume.find_destination(edit self, plan: Plan, sweep: Sweep) -> Destination? {
+  claim @keeps_handles(old self)
+
   count = @groups_to_pack(plan)
   if plan.ends is some(ends) {
     if not @has_room(count, 0) { @reclaim() }

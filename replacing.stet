@@ -59,6 +59,7 @@ fn Volume.write_replaced(
 
 // Returns the bytes of some of a folder's files. A file that has several of the names comes once.
 fn Volume.read_named(edit self, folder: FolderId, names: Set<Text>) -> Map<Location, List<u8>> {
+  claim @keeps_handles(old self)
   claim if succeeds {
     every location, _ in result {
       any name in names { @tree.leads_to(Place { folder, name }, location) }

@@ -12,6 +12,8 @@ const trial_share = 32
 
 // Regrouping needs `spoken_for` groups besides.
 fn Volume.train_if_due(edit self, folders: [FolderId], spoken_for: Size) {
+  claim @keeps_handles(old self)
+
   groups = folders.sum(folder => Int(@store.space.groups_for_files(:folder(folder)).size))
   room = piece_count(max_codebook_size)
   if not @store.wants_codebook(groups) { return }
@@ -44,6 +46,8 @@ fn Volume.train_if_due(edit self, folders: [FolderId], spoken_for: Size) {
 
 // An older volume's codebook has no spare, and a damaged one's needs another.
 fn Volume.protect_codebook(edit self) {
+  claim @keeps_handles(old self)
+
   if not @store.lacks_spare_codebook() { return }
   @make_room(@store.saved_codebook.pieces.size) catch :no_space { return }
   @store.renew_spare_codebook()

@@ -43,6 +43,8 @@ fn Volume.each_piece_in<D: Device, E>(
   folder: FolderId,
   visit: fn(Str, [u8], Bool) fails E,
 ) fails E | Error {
+  claim @keeps_handles(old self)
+
   @prepare_to_scan(folder)
   reading = Reading.new(@tree.files_in(folder), :few_requests)
   for number, file in reading.files {

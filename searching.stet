@@ -64,6 +64,8 @@ fn Volume.blocks_to_search(self, folder: FolderId, query: Query, is_retry: Bool)
 }
 
 fn Volume.search_batch(edit self, batch: Batch, query: Query, edit collector: Collector) {
+  claim @keeps_handles(old self)
+
   // Folders lie in the order that they were made, so other trees' may be between these.
   @store.fetch_groups_if_they_fit(batch.blocks, :least_time)
   for folder in batch.folders {

@@ -25,6 +25,7 @@ pub fn Volume.sync(edit self) fails Error {
 
 // Syncs, and frees all that only the last commit or its journal was keeping.
 fn Volume.commit(edit self, wants_journal: Bool = false, parks_listings: Bool = false) {
+  claim @keeps_handles(old self)
   claim @tree.keeps_records(old @tree)
 
   @release_stale_pieces()
