@@ -1,4 +1,5 @@
 import ./helpers { damage_listing, fill_with_text, new_volume, text, zeroed }
+import ./inspecting { file_address, forgo_codebook }
 
 test "closing up a full disk's holes passes over a damaged file" {
   var volume = new_volume(128, ["eu"])

@@ -1,10 +1,12 @@
 // What's left of a volume whose listings, journal or codebook are damaged, and how to go on.
 
 import random { Rng }
+import ./accounts { expect_exact_accounts }
 import ./folderfs { Options, SimulatedDisk, mount, mount_discarding_damage }
 import ./helpers {
   TestVolume, damage_listing, fill_with_text, names_in, new_volume, remount, text, zeroed,
 }
+import ./inspecting { codebook_sectors, file_address, journal_middle, listing_address, sector_size }
 import ./src/faults { FaultyDisk }
 
 fn three_changed_folders() -> TestVolume {
@@ -55,7 +57,7 @@ test "discarding a listing loses just the files that had no other name" {
     expect volume.read_at(handle, 0, 999) == text(550, 2)
     details = volume.details("b/two.po")
     expect details.name_count == 1 and details.is_embedded
-    folderfs.expect_exact_accounts(edit volume)
+    expect_exact_accounts(edit volume)
     volume.regroup()
   }
 
@@ -63,7 +65,7 @@ test "discarding a listing loses just the files that had no other name" {
   volume.remove_folder("a/sub")
   volume.remove_folder("a")
   remount(edit volume)
-  folderfs.expect_exact_accounts(edit volume)
+  expect_exact_accounts(edit volume)
 }
 
 test "a listing is discarded on a full disk, and its files' room comes back" {
@@ -99,7 +101,7 @@ test "an open file outlives the discarding of all its names" {
   volume.regroup()
   expect volume.list("a").is_empty() and volume.read_at(handle, 0, 9) == "kaixo"
   volume.close(handle)
-  folderfs.expect_exact_accounts(edit volume)
+  expect_exact_accounts(edit volume)
 }
 
 test "a file whose last name is in another unreadable listing keeps it, and its handle" {
@@ -108,7 +110,7 @@ test "a file whose last name is in another unreadable listing keeps it, and its 
   for path in ["b/bi", "c/hiru"] { volume.link("a/bat", path) }
   volume.write_file("c/lau", text(100_000, 4))
   damage_listing(edit volume, "a")
-  unreadable = folderfs.listing_address(edit volume, "c") / folderfs.block_size
+  unreadable = listing_address(edit volume, "c") / folderfs.block_size
   var worn = mount(FaultyDisk { disk: volume.abandon(), bad_blocks: [unreadable] })
   handle = worn.open("b/bi")
   worn.remove("b/bi")
@@ -123,13 +125,13 @@ test "a file whose last name is in another unreadable listing keeps it, and its 
   expect volume.read_file("c/hiru") == "kaixo!" and volume.details("c/hiru").is_embedded
   volume.regroup()
   expect volume.read_file("c/lau") == text(100_000, 4)
-  folderfs.expect_exact_accounts(edit volume)
+  expect_exact_accounts(edit volume)
 
   // Or it never can.
   worn.discard_listing("c")
   worn.regroup()
   expect worn.list("c").is_empty() and worn.read_at(handle, 0, 9) == "kaixo!"
-  folderfs.expect_exact_accounts(edit worn)
+  expect_exact_accounts(edit worn)
 }
 
 // Each of some folders is given files of its own, and then some of the others'.
@@ -163,9 +165,9 @@ test "whatever is damaged, regrouping leaves waiting just the folders that fail 
   volume.sync()
   for folder in folders {
     match rng.below(4) {
-      0 => addresses.push(folderfs.listing_address(edit volume, folder))
+      0 => addresses.push(listing_address(edit volume, folder))
       1 => if volume.list(folder).first() is some(item) {
-        addresses.push(folderfs.file_address(edit volume, "{folder}/{item.name}"))
+        addresses.push(file_address(edit volume, "{folder}/{item.name}"))
       }
       else => {}
     }
@@ -207,11 +209,11 @@ fn expect_compressed_files(edit volume: TestVolume) {
 
 test "a bad sector in the codebook loses no file" {
   volume = compressed_volume()
-  sectors = folderfs.codebook_sectors(volume)
+  sectors = codebook_sectors(volume)
   expect sectors.size >= 2
   disk = volume.unmount()
   for address in sectors {
-    var damaged = mount(zeroed(disk, address, folderfs.sector_size))
+    var damaged = mount(zeroed(disk, address, sector_size))
     expect_compressed_files(edit damaged)
   }
 }
@@ -235,7 +237,7 @@ fn expect_just(edit volume: TestVolume, numbers: [Int]) {
     expect volume.read_file("eu/{number}.po") == text(300, number)
   }
 
-  folderfs.expect_exact_accounts(edit volume)
+  expect_exact_accounts(edit volume)
 }
 
 // Zeros both of the blocks that have a file's name.
@@ -274,7 +276,7 @@ test "the discarding mount drops nothing from a journal that's whole" {
 
 test "the discarding mount keeps the last commit, even if none of the journal can be read" {
   disk = journaled_disk()
-  middle = folderfs.journal_middle(mount(disk)) else panic("small syncs start the journal")
+  middle = journal_middle(mount(disk)) else panic("small syncs start the journal")
   bad_blocks = List.filled_by(1024, at => middle / folderfs.block_size - 512 + at)
   var (volume, met_damage) = mount_discarding_damage(FaultyDisk { disk, bad_blocks })
   expect met_damage and volume.list("eu").map(item => item.name) == ["0.po", "1.po"]

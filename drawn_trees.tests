@@ -1,8 +1,10 @@
 // Searches drawn trees of text and replaces phrases in them, for rules 11 to 13 of NOTES.md.
 
 import random { Rng }
+import ./accounts { expect_exact_accounts }
 import ./folderfs { Options, SearchOptions, block_size, mount }
 import ./helpers { TestVolume, new_volume, remount, zeroed }
+import ./inspecting { add_codebook, file_address, has_saved_listing, listing_address }
 import ./model { Model }
 import ./src/faults { FaultyDisk }
 import ./src/plain_search { draw_line, draw_lines }
@@ -16,7 +18,7 @@ fn DrawnTree.new(seed: u64, groups: Size = 160) -> DrawnTree {
   var drawn = DrawnTree { volume: new_volume(groups), rng: random.new(seed) }
   for _ in 0..40 { drawn.grow() }
   if drawn.rng.below(2) == 0 {
-    folderfs.add_codebook(edit drawn.volume, draw_lines(edit drawn.rng, 500))
+    add_codebook(edit drawn.volume, draw_lines(edit drawn.rng, 500))
   }
 
   drawn
@@ -88,9 +90,8 @@ fn DrawnTree.worn_disk(edit self) -> FaultyDisk {
   for path, node in copy @model.paths {
     if @rng.below(10) != 0 { continue }
     address = match node {
-      :folder if folderfs.has_saved_listing(edit @volume, path) =>
-        folderfs.listing_address(edit @volume, path)
-      :file(file) if not @model.files[file].is_empty() => folderfs.file_address(edit @volume, path)
+      :folder if has_saved_listing(edit @volume, path) => listing_address(edit @volume, path)
+      :file(file) if not @model.files[file].is_empty() => file_address(edit @volume, path)
       else => continue
     }
 
@@ -151,7 +152,7 @@ test "reads that fail now and then lose no hit silently, and a later search find
 fn DrawnTree.addresses(edit self) -> Map<Size, Size> {
   var addresses = Map<Size, Size>()
   for path, node in @model.paths {
-    if node is :file(file) { addresses[file] = folderfs.file_address(edit @volume, path) }
+    if node is :file(file) { addresses[file] = file_address(edit @volume, path) }
   }
 
   addresses
@@ -177,6 +178,6 @@ test "a replacement agrees with the model, and rewrites no other file" (seed: u6
     }
 
     expect drawn.addresses().filter((file, _) => untouched.has(file)) == untouched
-    folderfs.expect_exact_accounts(edit drawn.volume)
+    expect_exact_accounts(edit drawn.volume)
   }
 }

@@ -1,7 +1,7 @@
-import random { Rng }
+import ./accounts { expect_exact_accounts }
+import ./helpers { message, names_in, new_volume, pattern, remount, write_messages }
+import ./inspecting { journal_middle }
 import ./src/faults { FaultyDisk }
-import ./src/training { train }
-import ./helpers { pattern, message, names_in, new_volume, remount, write_messages }
 
 test "a disk that's too small isn't formatted, and a blank one isn't mounted" {
   disk = SimulatedDisk.new(each(0, 511, group_size, 14 * group_size))
@@ -183,205 +183,22 @@ test "a few changes to large listings are saved without rewriting them" {
   expect_exact_accounts(edit volume)
 }
 
-// Expects that no pieces overlap, that each block's count of pieces is right, that groups for
-// copies hold nothing else, and that the weight behind the reserve hasn't drifted.
-pub fn expect_exact_accounts<D: Device>(edit volume: Volume<D>) fails Error {
-  expect_sound_tree(edit volume)
-  var pieces = volume.store.catalog_levels.flat_map(level => level.pieces), weight = 0
-  for id, folder in copy volume.tree.folders {
-    volume.load_listing(id)
-    pieces.extend(folder.saved_listing.pieces)
-    for piece in folder.saved_listing.pieces {
-      expect volume.tree.to_regroup.has(id) or not volume.store.is_stray(piece, :folder(id))
-    }
+// Only this file can pass a volume's private parts on to other test files. accounts.tests and
+// inspecting.tests build their helpers on these.
+pub fn tree_of<D: Device>(volume: Volume<D>) -> read Tree { volume.tree }
 
-    weight += folder_weight
-    for name, _ in folder.subfolders { weight += name_weight(name) }
-    for each in volume.tree.listings[id].entries() {
-      if each.entry is :embedded(record) { pieces.extend(record.contents.pieces) }
-      weight += name_weight(each.name)
-    }
-  }
+pub fn store_of<D: Device>(volume: Volume<D>) -> edit Store<D> { volume.store }
 
-  pieces.extend(volume.store.saved_codebook.pieces + volume.store.spare_codebook.pieces)
-  if volume.store.journal_run is some(run) {
-    for group in run.first..run.first + run.count {
-      pieces.push(Piece.of(group * group_size, [u8(0); group_size], :loose))
-    }
-  }
+pub fn spare_groups_of<D: Device>(volume: Volume<D>) -> Int { volume.spare_groups(0) }
 
-  pieces.extend(volume.tree.stale_pieces)
-  for _, file in volume.tree.shared {
-    pieces.extend(file.record.contents.pieces)
-    for each in file.copies {
-      pieces.push(each.piece)
-      expect volume.store.space.groups[each.piece.group()].owner == :folder(each.folder)
-      expect file.names.any(name => name.folder == each.folder)
-    }
-  }
-
-  expect volume.tree.weight() == weight + volume.tree.shared.size * row_weight
-
-  copies = Set.of((volume.tree.all_copies() + volume.tree.stale_pieces).map(piece => piece.address))
-  for piece in pieces {
-    expect copies.has(piece.address) or not volume.store.space.is_for_copies(piece.group())
-  }
-
-  pieces.sort_by_int(piece => piece.address)
-  var users = Map<Size, Int>(), recorded = Map<Size, Int>(), end = 0
-  for piece in pieces {
-    expect piece.address >= end
-    end = piece.address + piece.stored
-    for block in piece.address / block_size..end.ceil_div(block_size) { users.increment(block) }
-  }
-
-  for number, group in volume.store.space.groups {
-    for block in geometry.blocks_of(group.used) {
-      recorded.increment(number * group_blocks + block)
-    }
-
-    for index, block in geometry.blocks_of(group.shared) {
-      recorded[number * group_blocks + block] += group.sharers[index]
-    }
-  }
-
-  expect recorded == users
+pub fn folder_id<D: Device>(edit volume: Volume<D>, path: Str) -> FolderId fails Error {
+  volume.find_folder(path)
 }
 
-// The proofs take it on trust that what's read from the disk is sound, so it's tested here: no id
-// is used twice or is yet to be given out, and the table has just the names that lead to it.
-fn expect_sound_tree<D: Device>(edit volume: Volume<D>) fails Error {
-  var ids = Set.of(volume.tree.shared.keys()), links = Map<Place, Int>()
-  for folder in volume.tree.folders.keys() {
-    volume.load_listing(folder)
-    for each in volume.tree.listings[folder].entries() {
-      match each.entry {
-        :embedded(record) => { expect ids.add(record.id) }
-        :shared(id) => links[Place { folder, name: each.name }] = Int(id)
-      }
-    }
-  }
-
-  for id, file in volume.tree.shared {
-    expect file.record.id == id
-    for place in file.names { expect links.swap_remove(place) == Int(id) }
-  }
-
-  expect links.is_empty() and ids.all(id => Int(id) < volume.tree.next_id)
+pub fn location_of<D: Device>(edit volume: Volume<D>, path: Str) -> Location fails Error {
+  volume.locate(path)
 }
 
-// Where the journal's first records are.
-pub fn journal_middle<D: Device>(volume: Volume<D>) -> Size? {
-  volume.store.journal_run.map(run => (run.first + run.count / 2) * group_size)
-}
-
-pub fn used_group_count<D: Device>(volume: Volume<D>) -> Size { volume.store.space.groups.size }
-
-pub fn any_used_address<D: Device>(volume: Volume<D>, edit rng: Rng) -> Size {
-  blocks = volume.store.space.groups.keys().flat_map(group => {
-    geometry.blocks_of(volume.store.space.used_blocks(group)).map(at => group * group_blocks + at)
-  })
-
-  blocks[rng.below(blocks.size)] * block_size + rng.below(block_size)
-}
-
-pub fn compressed_piece_count<D: Device>(edit volume: Volume<D>) -> Int fails Error {
-  volume.tree.folders.keys().sum(folder => {
-    volume.load_listing(folder)
-    volume.tree.parts_of(folder).count(each => each.piece.form == :compressed)
-  })
-}
-
-// Gives a volume a codebook that suits a sample, without waiting for it to have enough files.
-pub fn add_codebook<D: Device>(edit volume: Volume<D>, sample: [u8] = pattern(4096)) fails Error {
-  if volume.store.saved_codebook.pieces.is_empty() and volume.has_room(2, 0) {
-    volume.store.adopt_codebook(train(sample))
-  }
-}
-
-// Keeps a volume's files from being compressed, and spares the time that training takes.
-pub fn forgo_codebook<D: Device>(edit volume: Volume<D>) {
-  _ = volume.store.try_training([], [], volume.store.space.group_count)
-}
-
-// The middle of a folder's saved listing.
-pub fn listing_address<D: Device>(edit volume: Volume<D>, path: Str) -> Size fails Error {
-  folder = volume.find_folder(path)
-  piece = volume.tree.folders[folder].saved_listing.pieces[0]
-  piece.address + piece.stored / 2
-}
-
-pub fn file_address<D: Device>(edit volume: Volume<D>, path: Str) -> Size fails Error {
-  location = volume.locate(path)
-  volume.tree.with_record(location, record => record.contents.position())
-}
-
-pub const sector_size = 4096
-
-fn sectors_of(pieces: [Piece]) -> Set<Size> {
-  var sectors = Set<Size>()
-  for piece in pieces {
-    for sector in piece.address / sector_size
-        ..(piece.address + piece.stored).ceil_div(sector_size) {
-      sectors.add(sector * sector_size)
-    }
-  }
-
-  sectors
-}
-
-// The addresses of the sectors that are in use, and hold no catalog, listing or file.
-pub fn spare_sectors<D: Device>(edit volume: Volume<D>) -> List<Size> fails Error {
-  var needed = volume.store.catalog_levels.flat_map(level => level.pieces), used = Set<Size>()
-  for id, folder in copy volume.tree.folders {
-    volume.load_listing(id)
-    needed.extend(folder.saved_listing.pieces)
-    for file in volume.tree.files_in(id) { needed.extend(file.contents.pieces) }
-  }
-
-  for _, file in volume.tree.shared { needed.extend(file.record.contents.pieces) }
-  for number, group in volume.store.space.groups {
-    for block in geometry.blocks_of(group.used) {
-      used.add((number * group_size + block * block_size) / sector_size * sector_size)
-    }
-  }
-
-  used.difference(sectors_of(needed)).keys()
-}
-
-// The addresses of the sectors that hold some of the codebook, and none of the catalog.
-pub fn codebook_sectors<D: Device>(volume: Volume<D>) -> List<Size> {
-  catalog = volume.store.catalog_levels.flat_map(level => level.pieces)
-  copies = volume.store.saved_codebook.pieces + volume.store.spare_codebook.pieces
-  sectors_of(copies).difference(sectors_of(catalog)).keys()
-}
-
-pub fn has_spare_codebook<D: Device>(volume: Volume<D>) -> Bool {
-  not volume.store.spare_codebook.pieces.is_empty()
-}
-
-pub fn has_saved_listing<D: Device>(edit volume: Volume<D>, path: Str) -> Bool fails Error {
-  folder = volume.find_folder(path)
-  not volume.tree.folders[folder].saved_listing.pieces.is_empty()
-}
-
-// Where a linked file of one piece starts, and then where each of its copies does.
-pub fn linked_addresses<D: Device>(edit volume: Volume<D>, path: Str) -> List<Size> fails Error {
-  :shared(id) = volume.locate(path) else panic("the file has several names")
-  file = volume.tree.shared[id]
-  (file.record.contents.pieces + file.copies.map(each => each.piece)).map(piece => piece.address)
-}
-
-// How many pieces of a folder's own files aren't compressed.
-pub fn uncompressed_count<D: Device>(edit volume: Volume<D>, path: Str) -> Int fails Error {
-  folder = volume.find_folder(path)
+pub fn load_listing_of<D: Device>(edit volume: Volume<D>, folder: FolderId) fails Error {
   volume.load_listing(folder)
-  volume.tree.parts_of(folder)
-    .count(each => each.role is :own(_) and each.piece.form != :compressed)
-}
-
-pub fn expect_gathered<D: Device>(edit volume: Volume<D>, path: Str) fails Error {
-  folder = volume.find_folder(path)
-  volume.load_listing(folder)
-  expect volume.strays_in([folder]).is_empty()
 }

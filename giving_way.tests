@@ -2,9 +2,14 @@
 
 import gzip
 import random { Rng }
+import ./accounts { expect_exact_accounts }
 import ./folderfs { SimulatedDisk, group_size, mount }
 import ./helpers {
   TestVolume, cold_reads, fill_root, flipped, new_volume, old_term_text, pattern, remount,
+}
+import ./inspecting {
+  add_codebook, expect_gathered, file_address, forgo_codebook, linked_addresses, uncompressed_count,
+  used_group_count,
 }
 
 const mebibyte = 1 << 20
@@ -29,7 +34,7 @@ fn expect_reviewed(edit volume: TestVolume, count: Size, contents: fn(Size, Str)
     }
   }
 
-  folderfs.expect_exact_accounts(edit volume)
+  expect_exact_accounts(edit volume)
 }
 
 fn noise(number: Size, ending: Str) -> List<u8> {
@@ -72,7 +77,7 @@ test "an older volume gives back the room of its copies once it's regrouped" {
   groups = each(256, 400)
   image.grow_to(groups * group_size, 0)
   var volume = mount(SimulatedDisk.of_image(image))
-  expect folderfs.linked_addresses(edit volume, "eu/0.po").size == 2
+  expect linked_addresses(edit volume, "eu/0.po").size == 2
   first = if each(false, true) { fill_root(edit volume, group_size) } else { 0 }
   remount(edit volume)
   if each(true, false) { volume.regroup() } else { volume.regroup_folder("review") }
@@ -92,7 +97,7 @@ fn Twins.new(seed: u64) -> Twins {
   var rng = random.new(seed), folders: List<Str> = ["a", "b", "c", "home"]
   rng.shuffle(edit folders)
   var twins = Twins { linked: new_volume(300, folders), plain: new_volume(300, folders), rng }
-  twins.both((edit volume) => folderfs.forgo_codebook(edit volume))
+  twins.both((edit volume) => forgo_codebook(edit volume))
   twins
 }
 
@@ -139,7 +144,7 @@ test "after any history, copies cost at most two groups for each folder that has
   allowed = 2 * linking_folders.size
   expect fill_root(edit twins.linked, group_size) + allowed
     >= fill_root(edit twins.plain, group_size)
-  folderfs.expect_exact_accounts(edit twins.linked)
+  expect_exact_accounts(edit twins.linked)
 }
 
 test "after any history, a folder is compressed if it would be without the copies" (seed: u64) {
@@ -151,27 +156,27 @@ test "after any history, a folder is compressed if it would be without the copie
 
   // It takes up to half of the room that's left.
   folder = ["a", "c"][twins.rng.below(2)]
-  groups = (270 - folderfs.used_group_count(twins.plain)) / 2 - twins.rng.below(30)
+  groups = (270 - used_group_count(twins.plain)) / 2 - twins.rng.below(30)
   for _ in 0..4 * groups { _ = twins.write(folder, group_size / 4) }
   twins.plain.write_file("spare", pattern(2 * linking_folders.size * group_size))
   is_alone = twins.rng.below(2) == 0
   twins.both((edit volume) => {
-    folderfs.add_codebook(edit volume)
+    add_codebook(edit volume)
     if is_alone { volume.regroup_folder(folder) } else { volume.regroup() }
   })
 
-  if folderfs.uncompressed_count(edit twins.plain, folder) == 0 {
-    expect folderfs.uncompressed_count(edit twins.linked, folder) == 0
+  if uncompressed_count(edit twins.plain, folder) == 0 {
+    expect uncompressed_count(edit twins.linked, folder) == 0
   }
 
-  folderfs.expect_exact_accounts(edit twins.linked)
+  expect_exact_accounts(edit twins.linked)
 }
 
 // Each file of eu has a copy in review. The root then gets as much text as can be packed once those
 // copies are gone.
 fn crowded_by_copies() -> TestVolume {
   var volume = new_volume(200, ["eu", "review"])
-  folderfs.forgo_codebook(edit volume)
+  forgo_codebook(edit volume)
   for number in 0..30 {
     volume.write_file("eu/{number}", pattern(30_000, number))
     volume.link("eu/{number}", "review/{number}")
@@ -179,30 +184,30 @@ fn crowded_by_copies() -> TestVolume {
 
   volume.regroup()
   for number in 0..4 * 65 { volume.write_file("{number}", pattern(group_size / 4)) }
-  folderfs.add_codebook(edit volume)
+  add_codebook(edit volume)
   mount(volume.unmount())
 }
 
 test "copies that gave way to a regrouping are back at its end, if it has freed the room" {
   var volume = crowded_by_copies()
   volume.regroup()
-  expect folderfs.uncompressed_count(edit volume, "/") == 0
-  expect folderfs.linked_addresses(edit volume, "eu/7").size == 2
+  expect uncompressed_count(edit volume, "/") == 0
+  expect linked_addresses(edit volume, "eu/7").size == 2
 }
 
 test "a file that's rescued in the middle of a regrouping is brought home" {
   var volume = crowded_by_copies()
-  address = folderfs.file_address(edit volume, "eu/7")
+  address = file_address(edit volume, "eu/7")
   volume = mount(flipped(volume.abandon(), [address]))
   volume.regroup()
   expect volume.read_file("eu/7") == pattern(30_000, 7)
-  folderfs.expect_gathered(edit volume, "eu")
-  folderfs.expect_exact_accounts(edit volume)
+  expect_gathered(edit volume, "eu")
+  expect_exact_accounts(edit volume)
 }
 
 test "regrouping again writes nothing, though a folder's copies don't fit" {
   var volume = new_volume(200, ["eu", "review"])
-  folderfs.forgo_codebook(edit volume)
+  forgo_codebook(edit volume)
   for number in 0..100 {
     volume.write_file("eu/{number}", pattern(30_000))
     volume.link("eu/{number}", "review/{number}")

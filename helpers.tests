@@ -1,6 +1,7 @@
 import ./folderfs {
   Device, Error, Options, SimulatedDisk, Volume, block_size, format, group_size, mount,
 }
+import ./inspecting { listing_address }
 
 pub type TestVolume = Volume<SimulatedDisk>
 
@@ -70,7 +71,7 @@ pub fn zeroed(disk: SimulatedDisk, address: Size, size: Size = block_size) -> Si
 // Syncs the volume, and mounts it again with a block of a folder's listing zeroed.
 pub fn damage_listing(edit volume: TestVolume, path: Str) {
   volume.sync()
-  address = folderfs.listing_address(edit volume, path)
+  address = listing_address(edit volume, path)
   volume = mount(zeroed(volume.device(), address))
 }
 

@@ -1,8 +1,10 @@
 // The samples were written by earlier versions of the package, and must always open.
 
 import gzip
+import ./accounts { expect_exact_accounts }
 import ./folderfs { SimulatedDisk, mount, mount_discarding_damage }
 import ./helpers { TestVolume, fill_with_text, message, names_in, pattern, remount, zeroed }
+import ./inspecting { codebook_sectors, compressed_piece_count, has_spare_codebook, sector_size }
 
 const version1: [u8] = embed "samples/version1.img.gz"
 const version2: [u8] = embed "samples/version2.img.gz"
@@ -19,7 +21,7 @@ fn expect_sample_files(edit volume: TestVolume) {
   expect volume.details("eu/2.po").name_count == 2
   expect volume.read_file("es/hiztegia") == pattern(70_000)
   expect volume.read_file("es/moztua") == pattern(1000)
-  folderfs.expect_exact_accounts(edit volume)
+  expect_exact_accounts(edit volume)
 }
 
 test "a volume from version 1 can be read, changed and regrouped" {
@@ -53,18 +55,18 @@ test "a volume from version 2 has its journal replayed, and can be changed" {
     expect volume.read_file("eu/0.po") == text
   }
 
-  folderfs.expect_exact_accounts(edit volume)
+  expect_exact_accounts(edit volume)
 }
 
 fn expect_messages(edit volume: TestVolume, count: Size) {
   for number in 0..count { expect volume.read_file("eu/{number}.po") == message(number) }
-  folderfs.expect_exact_accounts(edit volume)
+  expect_exact_accounts(edit volume)
 }
 
 // It's compressed too, and its last 4 syncs are only in its journal.
 test "a volume from version 3 has its journal replayed, and can be changed" {
   var volume = mount(SimulatedDisk.of_image(gzip.decompress(version3)))
-  expect folderfs.compressed_piece_count(edit volume) == 2100
+  expect compressed_piece_count(edit volume) == 2100
   expect_messages(edit volume, 2105)
   volume.write_file("eu/2105.po", message(2105))
   remount(edit volume)
@@ -76,10 +78,10 @@ test "an older volume's codebook survives a bad sector from its next regrouping 
   volume.regroup_folder(each("/", "eu"))
   volume = mount(volume.abandon())
   found = volume.search("eu", "9. mezua")
-  sectors = folderfs.codebook_sectors(volume)
+  sectors = codebook_sectors(volume)
   expect not found.is_empty() and not sectors.is_empty()
   for address in sectors {
-    var damaged = mount(zeroed(volume.device(), address, folderfs.sector_size))
+    var damaged = mount(zeroed(volume.device(), address, sector_size))
     expect damaged.search("eu", "9. mezua") == found
   }
 }
@@ -88,10 +90,10 @@ test "an older volume gets its spare codebook once there's room" {
   var volume = mount(SimulatedDisk.of_image(gzip.decompress(version3)))
   count = fill_with_text(edit volume, "/", folderfs.group_size)
   volume.regroup()
-  expect not folderfs.has_spare_codebook(volume)
+  expect not has_spare_codebook(volume)
   for number in 0..count { volume.remove("{number}.po") }
   volume.regroup()
-  expect folderfs.has_spare_codebook(mount(volume.abandon()))
+  expect has_spare_codebook(mount(volume.abandon()))
 }
 
 test "the discarding mount keeps the start of a version 2 journal" {
@@ -105,5 +107,5 @@ test "the discarding mount keeps the start of a version 2 journal" {
     expect (volume.kind_of("es/berria{number}.po") is none) == (number >= 20)
   }
 
-  folderfs.expect_exact_accounts(edit volume)
+  expect_exact_accounts(edit volume)
 }

@@ -3,6 +3,7 @@
 import random { Rng }
 import ./folderfs { Error, SimulatedDisk, Volume, mount }
 import ./helpers { new_volume, old_term_text, pattern }
+import ./inspecting { forgo_codebook }
 import ./src/faults { FaultyDisk }
 
 type Flaky = Volume<FaultyDisk>
@@ -58,7 +59,7 @@ const folder_count = 4
 // Some of its folders are large, some have listings of many groups, and some were added to.
 fn drawn_disk(edit rng: Rng) -> SimulatedDisk {
   var volume = new_volume(600)
-  folderfs.forgo_codebook(edit volume)
+  forgo_codebook(edit volume)
   for folder in 0..folder_count {
     volume.make_folder("{folder}")
     name = "n".repeat(if rng.below(3) == 0 { 9000 } else { 1 })

@@ -1,8 +1,10 @@
 import random
+import ./accounts { expect_exact_accounts }
 import ./helpers {
   TestVolume, cold_reads, damage_listing, fill_root, fill_with_text, new_volume, remount, text,
   zeroed,
 }
+import ./inspecting { file_address }
 import ./src/faults { FaultyDisk }
 
 fn volume_with_old_term() -> TestVolume {

@@ -2,8 +2,10 @@
 // NOTES.md.
 
 import random { Rng }
+import ./accounts { expect_exact_accounts }
 import ./folderfs { SearchOptions, group_size }
 import ./helpers { TestVolume, cold_reads, new_volume, pattern, remount }
+import ./inspecting { add_codebook, forgo_codebook, used_group_count }
 
 // The first folder is too large to be rewritten at each regrouping, unless its files compress.
 const file_counts = [120, 20, 8, 3, 0]
@@ -105,7 +107,7 @@ test "after any history and a regrouping, a folder is listed or searched in one 
 
   history.rng.shuffle(edit history.names)
   for name in copy history.names { history.save(name) }
-  if history.compresses { folderfs.add_codebook(edit history.volume) }
+  if history.compresses { add_codebook(edit history.volume) }
   for _ in 0..8 {
     for _ in 0..1 << history.rng.below(6) { history.take_step() }
     if history.rng.below(2) == 0 {
@@ -128,13 +130,13 @@ test "after any history and a regrouping, a folder is listed or searched in one 
 fn grown_in_turns(folders: Size, percent: Size, choose: fn(Size) -> (Size, Size)) -> TestVolume {
   var volume = new_volume(800), number = 0
   for folder in 0..folders { volume.make_folder("{folder}") }
-  while folderfs.used_group_count(volume) < 8 * percent {
+  while used_group_count(volume) < 8 * percent {
     (folder, size) = choose(number)
     volume.write_file("{folder}/{number}", pattern(size, number))
     number += 1
   }
 
-  folderfs.forgo_codebook(edit volume)
+  forgo_codebook(edit volume)
   volume
 }
 
@@ -168,7 +170,7 @@ test "on a disk up to 70% full, folders that grew in any order take a few reques
     for path in volume.folders_to_regroup() { volume.regroup_folder(path) }
   }
 
-  folderfs.expect_exact_accounts(edit volume)
+  expect_exact_accounts(edit volume)
   for folder in 0..folders {
     volume = folderfs.mount(volume.unmount())
     before = volume.device().traffic

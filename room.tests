@@ -1,8 +1,10 @@
 // When regrouping may run out of room, and what that may cost, on drawn disks that are nearly full.
 
 import random { Rng }
+import ./accounts { expect_exact_accounts }
 import ./folderfs { Options, group_size, mount }
 import ./helpers { TestVolume, fill_with_text, new_volume, remount, text }
+import ./inspecting { add_codebook }
 import ./src/faults { FaultyDisk }
 
 // This is the number that README.md gives.
@@ -59,7 +61,7 @@ fn expect_files(edit volume: TestVolume, files: [File]) {
     expect volume.read_file("{file.to}/{number}") == text(file.size, number)
   }
 
-  folderfs.expect_exact_accounts(edit volume)
+  expect_exact_accounts(edit volume)
 }
 
 fn regroup_either_way(edit volume: TestVolume, edit rng: Rng) {
@@ -99,7 +101,7 @@ test "regrouping finishes on a disk that's full of packed or compressed files" (
   mix = Mix { ..Mix.draw(edit rng, 600 << rng.below(3)), groups: 80 }
   var volume = mix.new_volume()
   volume.write_file("spare", text((spare_groups + mix.folders) * group_size, 0))
-  if rng.below(2) == 0 { folderfs.add_codebook(edit volume, text(4096, 1234)) }
+  if rng.below(2) == 0 { add_codebook(edit volume, text(4096, 1234)) }
   for _ in 0..3 {
     fill(edit volume, edit files, mix, edit rng)
     volume.regroup()

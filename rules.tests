@@ -1,11 +1,16 @@
 // Runs random calls on a volume and on the model, and checks the rules in NOTES.md.
 
 import random
+import ./accounts { expect_exact_accounts }
 import ./folderfs {
   Device, Error, Handle, Options, SearchOptions, SimulatedDisk, Volume, format, group_size, mount,
   mount_discarding_damage,
 }
 import ./helpers { flipped, pattern, zeroed }
+import ./inspecting {
+  add_codebook, any_used_address, compressed_piece_count, has_saved_listing, journal_middle,
+  linked_addresses, listing_address, sector_size, spare_sectors,
+}
 import ./model { Model, Snapshot, Step, parent_of }
 import ./src/faults { FaultyDisk }
 import ./src/header { header_slots }
@@ -36,7 +41,7 @@ fn Run.call(edit self, step: Step) {
     :resize(handle, size) => @volume.resize(@handles[handle], size)
     :sync => @volume.sync()
     :regroup => {
-      if @compresses { folderfs.add_codebook(edit @volume) }
+      if @compresses { add_codebook(edit @volume) }
       @volume.regroup()
     }
   }
@@ -117,7 +122,7 @@ test "a volume agrees with the model, and keeps its rules" (seed: u64) {
     if number % 20 >= 10 { run.expect_records_and_handles() }
     if number % 20 == 0 {
       expect snapshot_of(edit run.volume) == run.model.snapshot()
-      folderfs.expect_exact_accounts(edit run.volume)
+      expect_exact_accounts(edit run.volume)
       run.volume.sync()
       volume = mount(copy run.volume.device(), small_cache)
       run = Run { volume, model: Model { ..run.model, handles: [] } }
@@ -138,7 +143,7 @@ test "compressed files agree with the model too, on a disk that may be full" (se
   run.expect_records_and_handles()
   var again = mount(run.volume.unmount())
   expect snapshot_of(edit again) == run.model.snapshot()
-  folderfs.expect_exact_accounts(edit again)
+  expect_exact_accounts(edit again)
 }
 
 test "a full disk refuses only what needs room, and a refusal changes nothing" (seed: u64) {
@@ -156,7 +161,7 @@ test "a full disk refuses only what needs room, and a refusal changes nothing" (
   }
 
   run.expect_records_and_handles()
-  folderfs.expect_exact_accounts(edit run.volume)
+  expect_exact_accounts(edit run.volume)
 }
 
 // Returns a disk that has seen some use, and what it holds.
@@ -182,7 +187,7 @@ fn used_disk(edit rng: random.Rng, groups: Size, compresses: Bool) -> (Simulated
 test "a disk that's meant to be compressed is" {
   var rng = random.new(each(2, 3, 4))
   var volume = mount(used_disk(edit rng, 80, compresses: true).0)
-  expect folderfs.compressed_piece_count(edit volume) > 0
+  expect compressed_piece_count(edit volume) > 0
 }
 
 // Whether syncs come at random, or after each step, so that most of them are logged.
@@ -220,7 +225,7 @@ fn work_until_power_cut(
   disk = run.volume.abandon().after_power_cut(u64(rng.below(1 << 32)))
   var recovered = mount(disk)
   found = snapshot_of(edit recovered)
-  folderfs.expect_exact_accounts(edit recovered)
+  expect_exact_accounts(edit recovered)
   state = since_sync.first_where(past => past.snapshot() == found) else panic("no call left this")
   Model { ..state, handles: [] }
 }
@@ -258,9 +263,7 @@ test "a mount after any sync finds what the model has, even with a bit flipped i
     if number % 5 != 0 { continue }
 
     var image = copy run.volume.device().image
-    if folderfs.journal_middle(run.volume) is some(middle) {
-      image[middle - 4096 + rng.below(8192)] ^= 1
-    }
+    if journal_middle(run.volume) is some(middle) { image[middle - 4096 + rng.below(8192)] ^= 1 }
 
     var again = Run {
       volume: mount(SimulatedDisk.of_image(image)),
@@ -270,7 +273,7 @@ test "a mount after any sync finds what the model has, even with a bit flipped i
     expect snapshot_of(edit again.volume) == run.model.snapshot()
     expect again.volume.folders_to_regroup() == run.volume.folders_to_regroup()
     again.expect_records_and_handles()
-    folderfs.expect_exact_accounts(edit again.volume)
+    expect_exact_accounts(edit again.volume)
   }
 }
 
@@ -301,7 +304,7 @@ test "a call whose read fails changes nothing" (seed: u64) {
   run.expect_records_and_handles()
   run.volume.regroup()
   run.expect_one_folder_in_each_group()
-  folderfs.expect_exact_accounts(edit run.volume)
+  expect_exact_accounts(edit run.volume)
 }
 
 test "a flipped bit is reported, unless nothing was stored there" (seed: u64) {
@@ -327,7 +330,7 @@ test "a power cut while a volume is first compressed loses nothing" (seed: u64) 
   run.take_step(:regroup) catch :device_failed(_) {}
   var recovered = mount(run.volume.abandon().after_power_cut(seed))
   expect snapshot_of(edit recovered) == state.snapshot()
-  folderfs.expect_exact_accounts(edit recovered)
+  expect_exact_accounts(edit recovered)
 }
 
 test "a lost sector or group is harmless or reported, even if the volume wasn't unmounted" (
@@ -346,8 +349,8 @@ test "a lost sector or group is harmless or reported, even if the volume wasn't 
   expected = run.model.snapshot()
   for _ in 0..8 {
     // Half of the damage is near the journal's records, and the rest is where some data is.
-    var near = folderfs.any_used_address(run.volume, edit rng)
-    if rng.below(2) == 0 and folderfs.journal_middle(run.volume) is some(middle) {
+    var near = any_used_address(run.volume, edit rng)
+    if rng.below(2) == 0 and journal_middle(run.volume) is some(middle) {
       near = middle - 16_384 + rng.below(32_768)
     }
 
@@ -429,7 +432,7 @@ test "a power cut or failed reads while a crowded disk is regrouped lose nothing
   volume.regroup() catch :device_failed(_) {}
   var recovered = mount(volume.abandon().after_power_cut(seed))
   expect snapshot_of(edit recovered) == run.model.snapshot()
-  folderfs.expect_exact_accounts(edit recovered)
+  expect_exact_accounts(edit recovered)
 }
 
 // Volumes with the same history give out the same ids, so they're the hardest to tell apart.
@@ -471,22 +474,22 @@ test "a lost sector that holds no catalog, listing or file loses nothing, time a
   seed: u64,
 ) {
   var rng = random.new(seed), volume = format(SimulatedDisk.new(160 * group_size))
-  folderfs.add_codebook(edit volume, concat([pattern(4096), rng.bytes(rng.below(4000)).repeat(8)]))
+  add_codebook(edit volume, concat([pattern(4096), rng.bytes(rng.below(4000)).repeat(8)]))
   var run = Run { volume, compresses: true }
   run.take_step(:write_file("/0", 1000, 0))
   for _ in 0..4 {
     for _ in 0..10 { run.take_step(run.model.choose_step(edit rng)) }
     run.take_step(:regroup)
     var whole = mount(run.volume.unmount())
-    address = rng.choice(folderfs.spare_sectors(edit whole)) else return
-    disk = zeroed(whole.abandon(), address, folderfs.sector_size)
+    address = rng.choice(spare_sectors(edit whole)) else return
+    disk = zeroed(whole.abandon(), address, sector_size)
     bad_blocks: List<Int> = [address / folderfs.block_size]
     var worn = mount(FaultyDisk { disk, bad_blocks })
     expect snapshot_of(edit worn) == run.model.snapshot()
 
     run = Run { volume: mount(disk), model: Model { ..run.model, handles: [] }, compresses: true }
     expect snapshot_of(edit run.volume) == run.model.snapshot()
-    folderfs.expect_exact_accounts(edit run.volume)
+    expect_exact_accounts(edit run.volume)
   }
 }
 
@@ -502,7 +505,7 @@ test "after any damage to the journal, a discarding mount and a power cut leave 
     synced.push(run.model)
   }
 
-  middle = folderfs.journal_middle(run.volume) else return
+  middle = journal_middle(run.volume) else return
   var damaged = run.volume.abandon()
   for _ in 0..1 + rng.below(3) {
     damaged = zeroed(damaged, middle - 8192 + rng.below(16_384), 512 << rng.below(5))
@@ -512,7 +515,7 @@ test "after any damage to the journal, a discarding mount and a power cut leave 
   expect met_damage == (mount(damaged) fails :damaged)
   found = snapshot_of(edit volume)
   kept = synced.last_where(past => past.snapshot() == found) else panic("no sync left this")
-  folderfs.expect_exact_accounts(edit volume)
+  expect_exact_accounts(edit volume)
 
   // Whenever the power goes, none of what was dropped comes back.
   var (faulty, _) =
@@ -540,8 +543,8 @@ fn with_damaged_listings(
 ) -> (SimulatedDisk, List<Text>) {
   var volume = mount(disk), image = copy disk.image, damaged = List<Text>()
   for path, node in state.paths {
-    if node == :folder and folderfs.has_saved_listing(edit volume, path) and rng.below(2) == 0 {
-      image[folderfs.listing_address(edit volume, path)] ^= 1
+    if node == :folder and has_saved_listing(edit volume, path) and rng.below(2) == 0 {
+      image[listing_address(edit volume, path)] ^= 1
       damaged.push(path)
     }
   }
@@ -584,7 +587,7 @@ test "discarding damaged listings harms nothing else and frees all their room, o
 
   run.expect_records_and_handles()
   expect snapshot_of(edit run.volume) == run.model.snapshot()
-  folderfs.expect_exact_accounts(edit run.volume)
+  expect_exact_accounts(edit run.volume)
   run.take_step(:regroup) catch :no_space { return }
   run.expect_one_folder_in_each_group()
 }
@@ -603,7 +606,7 @@ test "a power cut leaves a listing discarded or as it was, and harms no other" (
   var recovered = mount(SimulatedDisk.of_image(image))
   for folder in damaged {
     if recovered.list(folder) fails :damaged {
-      image[folderfs.listing_address(edit recovered, folder)] ^= 1
+      image[listing_address(edit recovered, folder)] ^= 1
     } else {
       expect folder == first
       state.discard_listing(folder)
@@ -614,7 +617,7 @@ test "a power cut leaves a listing discarded or as it was, and harms no other" (
   run.take_step(:regroup) catch :no_space {}
   expect snapshot_of(edit run.volume) == state.snapshot()
   run.expect_records_and_handles()
-  folderfs.expect_exact_accounts(edit run.volume)
+  expect_exact_accounts(edit run.volume)
 }
 
 test "after any calls, a search of the tree agrees with the model and writes nothing" (seed: u64) {
@@ -647,7 +650,7 @@ fn with_damaged_copies(edit rng: random.Rng) -> (SimulatedDisk, Model) {
   run.take_step(:regroup)
   var damaged = List<Size>()
   for path in paths {
-    var addresses = folderfs.linked_addresses(edit run.volume, path)
+    var addresses = linked_addresses(edit run.volume, path)
     addresses.remove(rng.below(addresses.size))
     damaged.extend(addresses.filter(_ => rng.below(4) != 0))
   }
@@ -707,5 +710,5 @@ test "no calls lose the text of a file that has a sound copy" (seed: u64) {
   run.expect_one_folder_in_each_group()
   var again = mount(run.volume.unmount())
   expect snapshot_of(edit again) == run.model.snapshot()
-  folderfs.expect_exact_accounts(edit again)
+  expect_exact_accounts(edit again)
 }

@@ -1,4 +1,5 @@
 import random
+import ./accounts { expect_exact_accounts }
 import ./helpers { TestVolume, cold_reads, message, new_volume, pattern, remount, write_messages }
 import ./src/faults { FaultyDisk }
 

@@ -1,4 +1,5 @@
 import ./helpers { TestVolume, cold_reads, damage_listing, new_volume, remount, text, zeroed }
+import ./inspecting { file_address, forgo_codebook }
 import ./src/faults { FaultyDisk }
 
 const in_any_case = SearchOptions { any_case: true }

@@ -1,8 +1,10 @@
 // A linked file keeps its text while any copy of it is sound.
 
 import random
+import ./accounts { expect_exact_accounts }
 import ./folderfs { Device, Findings, Hit, SimulatedDisk, Volume, block_size, group_size, mount }
 import ./helpers { fill_root, flipped, new_volume, zeroed }
+import ./inspecting { file_address, linked_addresses, listing_address }
 import ./src/faults { FaultyDisk }
 
 const saved = "gorde aldaketak"
@@ -16,7 +18,7 @@ fn with_damaged_original(damage: Damage) -> Volume<FaultyDisk> {
   volume.link("old/a.po", "eu/a.po")
   volume.write_file("eu/b.po", "gorde")
   volume.regroup()
-  address = folderfs.file_address(edit volume, "old/a.po")
+  address = file_address(edit volume, "old/a.po")
   disk = volume.unmount()
   mount(match damage {
     :zeroed_block => FaultyDisk { disk: zeroed(disk, address) }
@@ -79,7 +81,7 @@ fn linked_thrice(text: Str = saved) -> (SimulatedDisk, List<Size>) {
   volume.write_file("old/a.po", text)
   for path in ["eu/a.po", "fr/a.po"] { volume.link("old/a.po", path) }
   volume.regroup()
-  addresses = folderfs.linked_addresses(edit volume, "old/a.po")
+  addresses = linked_addresses(edit volume, "old/a.po")
   (volume.unmount(), addresses)
 }
 
@@ -98,7 +100,7 @@ test "when copies give way, each folder that could scan a damaged file still can
   var volume = mount(flipped(disk, addresses[..1]))
   _ = fill_root(edit volume, group_size)
   for folder in ["eu", "fr"] { expect scanned(edit volume, folder) == "a.po: {saved}" }
-  folderfs.expect_exact_accounts(edit volume)
+  expect_exact_accounts(edit volume)
 }
 
 // Mounts a disk whose reads after that fail or not, as `outcomes` says in turn.
@@ -112,7 +114,7 @@ test "an original that the device no longer reads isn't trusted for being cached
   var volume = mount_failing(disk, [false, true])
   expect volume.read_file("old/a.po") == saved
   volume.rename("old/a.po", "old/b.po")
-  expect folderfs.file_address(edit volume, "old/b.po") == addresses[1]
+  expect file_address(edit volume, "old/b.po") == addresses[1]
 }
 
 test "a copy that the device fails to read just then is kept over a garbled original" {
@@ -148,7 +150,7 @@ test "regrouping a crowded disk keeps the sound copy of a damaged file" {
   volume.write_file("old/a.po", saved)
   volume.link("old/a.po", "eu/a.po")
   volume.regroup()
-  address = folderfs.file_address(edit volume, "old/a.po")
+  address = file_address(edit volume, "old/a.po")
   volume = mount(flipped(volume.unmount(), [address]))
 
   files = List.filled_by(2400, _ => rng.bytes(700))
@@ -171,8 +173,8 @@ test "a discard leaves the sound copy to a name whose own listing can't be read 
   volume.write_file("old/a.po", bytes)
   volume.link("old/a.po", "eu/bi.po")
   volume.regroup()
-  original = folderfs.file_address(edit volume, "old/a.po")
-  bad_blocks: List<Int> = [folderfs.listing_address(edit volume, "eu") / block_size]
+  original = file_address(edit volume, "old/a.po")
+  bad_blocks: List<Int> = [listing_address(edit volume, "eu") / block_size]
   var worn = mount(FaultyDisk { disk: zeroed(volume.unmount(), original, group_size), bad_blocks })
   expect worn.list("eu") fails :device_failed(_)
   worn.discard_listing("old")
