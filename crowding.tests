@@ -1,5 +1,6 @@
-import ./helpers { damage_listing, fill_with_text, new_volume, text, zeroed }
+import ./helpers { damage_listing, fill_with_text, new_volume, text }
 import ./inspecting { file_address, forgo_codebook }
+import ./src/faults { zeroed }
 
 test "closing up a full disk's holes passes over a damaged file" {
   var volume = new_volume(128, ["eu"])

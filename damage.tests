@@ -3,11 +3,9 @@
 import random { Rng }
 import ./accounts { expect_exact_accounts }
 import ./folderfs { Options, SimulatedDisk, mount, mount_discarding_damage }
-import ./helpers {
-  TestVolume, damage_listing, fill_with_text, names_in, new_volume, remount, text, zeroed,
-}
+import ./helpers { TestVolume, damage_listing, fill_with_text, names_in, new_volume, remount, text }
 import ./inspecting { codebook_sectors, file_address, journal_middle, listing_address, sector_size }
-import ./src/faults { FaultyDisk }
+import ./src/faults { FaultyDisk, zeroed }
 
 fn three_changed_folders() -> TestVolume {
   var volume = new_volume(256, ["a", "b", "c"])

@@ -3,10 +3,10 @@
 import random { Rng }
 import ./accounts { expect_exact_accounts }
 import ./folderfs { Options, SearchOptions, block_size, mount }
-import ./helpers { TestVolume, new_volume, remount, zeroed }
+import ./helpers { TestVolume, new_volume, remount }
 import ./inspecting { add_codebook, file_address, has_saved_listing, listing_address }
 import ./model { Model }
-import ./src/faults { FaultyDisk }
+import ./src/faults { FaultyDisk, zeroed }
 import ./src/plain_search { draw_line, draw_lines }
 
 // Some of these sort before a slash, and some after it.

@@ -1,7 +1,7 @@
 import ./accounts { expect_exact_accounts }
 import ./helpers { message, names_in, new_volume, pattern, remount, write_messages }
 import ./inspecting { journal_middle }
-import ./src/faults { FaultyDisk }
+import ./src/faults { FaultyDisk, flipped, zeroed }
 
 test "a disk that's too small isn't formatted, and a blank one isn't mounted" {
   disk = SimulatedDisk.new(each(0, 511, group_size, 14 * group_size))
@@ -68,13 +68,10 @@ test "a zeroed sector or group never loses a sync unreported" {
     volume.sync()
   }
 
-  var image = copy volume.device().image
   size = each(4096, group_size)
   for start in 0..20 * group_size by size {
-    kept = copy image[start..start + size]
-    image[start..start + size].fill(0)
     {
-      var found = mount(SimulatedDisk.of_image(image))
+      var found = mount(zeroed(volume.device(), start, size))
       for number in 0..40 {
         bytes = found.read_file("eu/{number}.po")
         expect bytes == pattern(300, number)
@@ -82,8 +79,6 @@ test "a zeroed sector or group never loses a sync unreported" {
     } catch e {
       expect e == if start == 0 and size == group_size { :not_formatted } else { :damaged }
     }
-
-    image[start..start + size].copy_from(kept)
   }
 }
 
@@ -93,9 +88,7 @@ test "damage where the journal was is harmless once the volume has been unmounte
   volume.sync()
   middle = journal_middle(volume) else panic("a small sync starts the journal")
   if each(false, true) { volume = mount(volume.abandon()) }
-  var image = copy volume.unmount().image
-  image[middle - 4096..middle].fill(0)
-  volume = mount(SimulatedDisk.of_image(image))
+  volume = mount(zeroed(volume.unmount(), middle - 4096, 4096))
   expect volume.read_file("mezua") == "kaixo"
 }
 
@@ -129,9 +122,8 @@ test "what's synced after a commit was cut short isn't undone by one damaged hea
   expect names_in(edit volume, "/") == "berria zaharra"
   unmounts = each(false, true)
   if not unmounts { volume.sync() }
-  var image = copy (if unmounts { volume.unmount() } else { volume.abandon() }).image
-  image[newer_header_block * block_size + 20] ^= 1
-  volume = mount(SimulatedDisk.of_image(image))
+  disk = if unmounts { volume.unmount() } else { volume.abandon() }
+  volume = mount(flipped(disk, [newer_header_block * block_size + 20]))
   expect names_in(edit volume, "/") == "berria zaharra"
 }
 

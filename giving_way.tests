@@ -4,13 +4,12 @@ import gzip
 import random { Rng }
 import ./accounts { expect_exact_accounts }
 import ./folderfs { SimulatedDisk, group_size, mount }
-import ./helpers {
-  TestVolume, cold_reads, fill_root, flipped, new_volume, old_term_text, pattern, remount,
-}
+import ./helpers { TestVolume, cold_reads, fill_root, new_volume, pattern, remount, text }
 import ./inspecting {
   add_codebook, expect_gathered, file_address, forgo_codebook, linked_addresses, uncompressed_count,
   used_group_count,
 }
+import ./src/faults { flipped }
 
 const mebibyte = 1 << 20
 
@@ -55,11 +54,11 @@ test "writes get the room of a folder's copies, though it has files of its own" 
 }
 
 test "a folder is compressed though it has no room for its copies" {
-  var volume = reviewed(2000, (number, _) => old_term_text(4000, number))
+  var volume = reviewed(2000, (number, _) => text(4000, number, "artxiboa"))
   var roomy = mount(copy volume.device())
   expect fill_root(edit volume, mebibyte) >= 27
   expect cold_reads(edit roomy, (edit cold) => { _ = cold.search("review", "") }) == 1
-  expect_reviewed(edit volume, 2000, (number, _) => old_term_text(4000, number))
+  expect_reviewed(edit volume, 2000, (number, _) => text(4000, number, "artxiboa"))
 }
 
 // An earlier package wrote this as `reviewed` does, on 8 MiB and with no codebook. Each copy is

@@ -1,7 +1,9 @@
 import ./folderfs {
-  Device, Error, Options, SimulatedDisk, Volume, block_size, format, group_size, mount,
+  Device, Error, Options, SimulatedDisk, Traffic, Volume, format, group_size, mount,
 }
 import ./inspecting { listing_address }
+import ./src/device
+import ./src/faults { FaultyDisk, zeroed }
 
 pub type TestVolume = Volume<SimulatedDisk>
 
@@ -21,7 +23,9 @@ pub fn names_in(edit volume: TestVolume, path: Str) -> Text {
   volume.list(path).map(item => item.name).join(" ")
 }
 
-pub fn message(number: Int) -> Text { "msgid \"Message {number}\"\nmsgstr \"{number}. mezua\"\n" }
+pub fn message(number: Int, term: Str = "mezua") -> Text {
+  "msgid \"Message {number}\"\nmsgstr \"{number}. {term}\"\n"
+}
 
 // Writes the files 0.po, 1.po and so on, taking turns among the folders.
 pub fn write_messages(edit volume: TestVolume, folders: [Str], count: Int) {
@@ -37,17 +41,34 @@ pub fn pattern(size: Size, seed: Size = 0) -> List<u8> {
   bytes
 }
 
-// Counts the read requests that some work takes on a freshly mounted volume.
+// A disk that counts the requests that it has served.
+pub trait Metered: Device { served(self) -> Traffic }
+
+pub device.SimulatedDisk is Metered {
+  fn served(self) -> Traffic { @traffic }
+}
+
+pub FaultyDisk is Metered {
+  fn served(self) -> Traffic { @disk.traffic }
+}
+
+// Counts the read requests that some work takes.
+pub fn reads_of<D: Metered>(edit volume: Volume<D>, work: fn(edit Volume<D>) fails Error) -> Int {
+  before = volume.device().served()
+  work(edit volume)
+  volume.device().served().since(before).reads
+}
+
+// Counts them on a freshly mounted volume.
 pub fn cold_reads(edit volume: TestVolume, work: fn(edit TestVolume) fails Error) -> Int {
   remount(edit volume)
-  before = volume.device().traffic
-  work(edit volume)
-  volume.device().traffic.since(before).reads
+  reads_of(edit volume, work)
 }
 
 // Message text of just this size.
-pub fn text(size: Size, number: Int) -> List<u8> {
-  var bytes = message(number).repeat(size.ceil_div(message(number).size)).into_bytes()
+pub fn text(size: Size, number: Int, term: Str = "mezua") -> List<u8> {
+  line = message(number, term)
+  var bytes = line.repeat(size.ceil_div(line.size)).into_bytes()
   bytes.truncate(size)
   bytes
 }
@@ -61,25 +82,11 @@ pub fn fill_with_text(edit volume: TestVolume, folder: Str, size: Size) -> Size 
   }
 }
 
-// Returns a copy of a disk, with zeros in the aligned stretch of `size` bytes around an address.
-pub fn zeroed(disk: SimulatedDisk, address: Size, size: Size = block_size) -> SimulatedDisk {
-  var image = copy disk.image
-  image.chunk(address / size, size).fill(0)
-  SimulatedDisk.of_image(image)
-}
-
 // Syncs the volume, and mounts it again with a block of a folder's listing zeroed.
 pub fn damage_listing(edit volume: TestVolume, path: Str) {
   volume.sync()
   address = listing_address(edit volume, path)
   volume = mount(zeroed(volume.device(), address))
-}
-
-// Returns a copy of a disk, with the lowest bit flipped at each of some addresses.
-pub fn flipped(disk: SimulatedDisk, addresses: [Size]) -> SimulatedDisk {
-  var image = copy disk.image
-  for address in addresses { image[address] ^= 1 }
-  SimulatedDisk.of_image(image)
 }
 
 // Writes new files of one size in the root until one is refused, and returns how many fitted.
@@ -90,10 +97,4 @@ pub fn fill_root<D: Device>(edit volume: Volume<D>, size: Size) -> Size {
     volume.write_file("f{first + count}", bytes) catch :no_space { return count }
     count += 1
   }
-}
-
-// Like `text`, but with the term that translators are replacing.
-pub fn old_term_text(size: Size, number: Int) -> List<u8> {
-  line = message(number).replace("mezua", "artxiboa")
-  line.repeat(size.ceil_div(line.size)).bytes[..size]
 }

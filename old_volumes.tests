@@ -3,8 +3,9 @@
 import gzip
 import ./accounts { expect_exact_accounts }
 import ./folderfs { SimulatedDisk, mount, mount_discarding_damage }
-import ./helpers { TestVolume, fill_with_text, message, names_in, pattern, remount, zeroed }
+import ./helpers { TestVolume, fill_with_text, message, names_in, pattern, remount }
 import ./inspecting { codebook_sectors, compressed_piece_count, has_spare_codebook, sector_size }
+import ./src/faults { zeroed }
 
 const version1: [u8] = embed "samples/version1.img.gz"
 const version2: [u8] = embed "samples/version2.img.gz"

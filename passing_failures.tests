@@ -2,7 +2,7 @@
 
 import random { Rng }
 import ./folderfs { Error, SimulatedDisk, Volume, mount }
-import ./helpers { new_volume, old_term_text, pattern }
+import ./helpers { new_volume, pattern, reads_of, text }
 import ./inspecting { forgo_codebook }
 import ./src/faults { FaultyDisk }
 
@@ -20,19 +20,13 @@ fn after_outage(disk: SimulatedDisk, work: fn(edit Flaky) fails Error) -> Flaky 
   volume
 }
 
-fn reads_of(edit volume: Flaky, work: fn(edit Flaky) fails Error) -> Int {
-  before = volume.device().disk.traffic
-  work(edit volume)
-  volume.device().disk.traffic.since(before).reads
-}
-
 test "once the device works again, a search takes as few requests as ever" {
   set_time_limit(120s)
   var volume = new_volume(8192)
   for folder in 0..10 {
     volume.make_folder("p{folder}")
     for number in 0..5000 {
-      volume.write_file("p{folder}/{number}.po", old_term_text(550, number))
+      volume.write_file("p{folder}/{number}.po", text(550, number, "artxiboa"))
     }
   }
 

@@ -1,6 +1,8 @@
 import random
 import ./accounts { expect_exact_accounts }
 import ./helpers { TestVolume, cold_reads, message, new_volume, pattern, remount, write_messages }
+import ./inspecting { file_address }
+import ./src/faults { flipped }
 
 test "a moved file stays in its old group until regrouping, even after a remount" {
   var volume = new_volume(folders: ["eu", "eu/zirriborroak"])
@@ -165,9 +167,8 @@ test "a large folder is regrouped while a saved row still names a link that's go
 test "regrouping leaves a damaged file where it is, unless it has to move" {
   var volume = new_volume(folders: ["eu", "es"])
   write_messages(edit volume, ["eu"], 20)
-  var image = copy volume.unmount().image
-  image[image.find_bytes(message(7)) else panic("it was written")] ^= 1
-  volume = mount(SimulatedDisk.of_image(image))
+  address = file_address(edit volume, "eu/7.po")
+  volume = mount(flipped(volume.unmount(), [address]))
   volume.regroup()
   expect volume.read_file("eu/7.po") fails :damaged
   expect volume.read_file("eu/8.po") == message(8)

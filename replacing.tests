@@ -2,10 +2,9 @@ import random
 import ./accounts { expect_exact_accounts }
 import ./helpers {
   TestVolume, cold_reads, damage_listing, fill_root, fill_with_text, new_volume, remount, text,
-  zeroed,
 }
-import ./inspecting { file_address }
-import ./src/faults { FaultyDisk }
+import ./inspecting { file_address, linked_addresses }
+import ./src/faults { FaultyDisk, flipped, zeroed }
 
 fn volume_with_old_term() -> TestVolume {
   var volume = new_volume(folders: ["eu", "eu/sub"])
@@ -161,11 +160,8 @@ test "a linked file is replaced from its folder's copy or from the original, whi
   volume.write_file("old/a.po", "gorde")
   volume.link("old/a.po", "eu/a.po")
   volume.regroup()
-  linked = volume.tree.shared.value_at(0)
-  lost = if each(true, false) { linked.copies[0].piece } else { linked.record.contents.pieces[0] }
-  var image = copy volume.device().image
-  image[lost.address] ^= 1
-  volume = mount(SimulatedDisk.of_image(image))
+  lost = linked_addresses(edit volume, "old/a.po")[each(0, 1)]
+  volume = mount(flipped(volume.device(), [lost]))
   expect volume.replace_in_folder("eu", "gorde", "ez gorde") == ["a.po"]
   expect volume.read_file("old/a.po") == "ez gorde"
 }

@@ -4,7 +4,7 @@
 import random { Rng }
 import ./accounts { expect_exact_accounts }
 import ./folderfs { SearchOptions, group_size }
-import ./helpers { TestVolume, cold_reads, new_volume, pattern, remount }
+import ./helpers { TestVolume, cold_reads, new_volume, pattern, reads_of, remount }
 import ./inspecting { add_codebook, forgo_codebook, used_group_count }
 
 // The first folder is too large to be rewritten at each regrouping, unless its files compress.
@@ -173,8 +173,6 @@ test "on a disk up to 70% full, folders that grew in any order take a few reques
   expect_exact_accounts(edit volume)
   for folder in 0..folders {
     volume = folderfs.mount(volume.unmount())
-    before = volume.device().traffic
-    _ = volume.search("{folder}", "")
-    expect volume.device().traffic.since(before).reads <= 3
+    expect reads_of(edit volume, (edit cold) => { _ = cold.search("{folder}", "") }) <= 3
   }
 }

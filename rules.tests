@@ -6,13 +6,13 @@ import ./folderfs {
   Device, Error, Handle, Options, SearchOptions, SimulatedDisk, Volume, format, group_size, mount,
   mount_discarding_damage,
 }
-import ./helpers { flipped, pattern, zeroed }
+import ./helpers { pattern }
 import ./inspecting {
   add_codebook, any_used_address, compressed_piece_count, has_saved_listing, journal_middle,
   linked_addresses, listing_address, sector_size, spare_sectors,
 }
 import ./model { Model, Snapshot, Step, parent_of }
-import ./src/faults { FaultyDisk }
+import ./src/faults { FaultyDisk, flipped, zeroed }
 import ./src/header { header_slots }
 
 const small_cache = Options { cache_groups: 2 }
@@ -262,11 +262,10 @@ test "a mount after any sync finds what the model has, even with a bit flipped i
     run.volume.sync()
     if number % 5 != 0 { continue }
 
-    var image = copy run.volume.device().image
-    if journal_middle(run.volume) is some(middle) { image[middle - 4096 + rng.below(8192)] ^= 1 }
-
+    var damaged = List<Size>()
+    if journal_middle(run.volume) is some(middle) { damaged.push(middle - 4096 + rng.below(8192)) }
     var again = Run {
-      volume: mount(SimulatedDisk.of_image(image)),
+      volume: mount(flipped(run.volume.device(), damaged)),
       model: Model { ..run.model, handles: [] },
     }
 
@@ -311,10 +310,9 @@ test "a flipped bit is reported, unless nothing was stored there" (seed: u64) {
   var rng = random.new(seed)
   (disk, state) = used_disk(edit rng, 40, compresses: each(false, true))
   for _ in 0..8 {
-    var image = copy disk.image
-    image[rng.below(10) * group_size + rng.below(4) * 512 + rng.below(64)] ^= u8(1) << rng.below(8)
+    address = rng.below(10) * group_size + rng.below(4) * 512 + rng.below(64)
     {
-      var volume = mount(SimulatedDisk.of_image(image))
+      var volume = mount(flipped(disk, [address], bit: rng.below(8)))
       found = snapshot_of(edit volume)
       expect found == state.snapshot()
     } catch :damaged {}
@@ -541,16 +539,16 @@ fn with_damaged_listings(
   disk: SimulatedDisk,
   state: Model,
 ) -> (SimulatedDisk, List<Text>) {
-  var volume = mount(disk), image = copy disk.image, damaged = List<Text>()
+  var volume = mount(disk), addresses = List<Size>(), damaged = List<Text>()
   for path, node in state.paths {
     if node == :folder and has_saved_listing(edit volume, path) and rng.below(2) == 0 {
-      image[listing_address(edit volume, path)] ^= 1
+      addresses.push(listing_address(edit volume, path))
       damaged.push(path)
     }
   }
 
   rng.shuffle(edit damaged)
-  (SimulatedDisk.of_image(image), damaged)
+  (flipped(disk, addresses), damaged)
 }
 
 test "discarding damaged listings harms nothing else and frees all their room, on any disk" (
@@ -602,18 +600,18 @@ test "a power cut leaves a listing discarded or as it was, and harms no other" (
   cut.regroup() catch :damaged | :no_space | :device_failed(_) {}
 
   // Each listing that's still the damaged one is mended, so that any harm to its files shows.
-  var image = copy cut.abandon().after_power_cut(seed).image
-  var recovered = mount(SimulatedDisk.of_image(image))
+  torn = cut.abandon().after_power_cut(seed)
+  var recovered = mount(torn), to_mend = List<Size>()
   for folder in damaged {
     if recovered.list(folder) fails :damaged {
-      image[listing_address(edit recovered, folder)] ^= 1
+      to_mend.push(listing_address(edit recovered, folder))
     } else {
       expect folder == first
       state.discard_listing(folder)
     }
   }
 
-  var run = Run { volume: mount(SimulatedDisk.of_image(image)), model: state }
+  var run = Run { volume: mount(flipped(torn, to_mend)), model: state }
   run.take_step(:regroup) catch :no_space {}
   expect snapshot_of(edit run.volume) == state.snapshot()
   run.expect_records_and_handles()

@@ -1,7 +1,8 @@
 import random
 import ./accounts { expect_exact_accounts }
 import ./helpers { TestVolume, cold_reads, message, new_volume, pattern, remount, write_messages }
-import ./src/faults { FaultyDisk }
+import ./inspecting { linked_addresses }
+import ./src/faults { FaultyDisk, flipped }
 
 test "searching thousands of files takes one request, and searching again takes none" {
   var volume = new_volume(128, ["eu"])
@@ -125,10 +126,8 @@ test "copies that gave way to a large file come back once it's gone and the volu
 
 test "a damaged copy of a linked file does no harm" {
   var volume = volume_with_link()
-  address = volume.tree.shared.value_at(0).copies[0].piece.address
-  var image = copy volume.unmount().image
-  image[address] ^= 1
-  volume = mount(SimulatedDisk.of_image(image))
+  address = linked_addresses(edit volume, "es/ok")[1]
+  volume = mount(flipped(volume.unmount(), [address]))
   expect volume.search("es", "ados") == ["ok"]
 }
 

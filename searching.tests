@@ -1,6 +1,6 @@
-import ./helpers { TestVolume, cold_reads, damage_listing, new_volume, remount, text, zeroed }
-import ./inspecting { file_address, forgo_codebook }
-import ./src/faults { FaultyDisk }
+import ./helpers { TestVolume, cold_reads, damage_listing, new_volume, remount, text }
+import ./inspecting { file_address, forgo_codebook, linked_addresses }
+import ./src/faults { FaultyDisk, flipped, zeroed }
 
 const in_any_case = SearchOptions { any_case: true }
 
@@ -178,11 +178,8 @@ test "a linked file is searched from its folder's copy or from the original, whi
   volume.write_file("eu/a.po", "gorde\n")
   volume.link("eu/a.po", "old/a.po")
   volume.regroup()
-  linked = volume.tree.shared.value_at(0)
-  lost = if each(true, false) { linked.copies[0].piece } else { linked.record.contents.pieces[0] }
-  var image = copy volume.device().image
-  image[lost.address] ^= 1  // The rest of its block has the listing.
-  volume = mount(SimulatedDisk.of_image(image))
+  lost = linked_addresses(edit volume, "eu/a.po")[each(0, 1)]
+  volume = mount(flipped(volume.device(), [lost]))  // The rest of its block has the listing.
   expect volume.search_tree("old", "gorde") == just([hit("/old/a.po", 1, "gorde", 0, 5)])
 }
 

@@ -3,9 +3,9 @@
 import random
 import ./accounts { expect_exact_accounts }
 import ./folderfs { Device, Findings, Hit, SimulatedDisk, Volume, block_size, group_size, mount }
-import ./helpers { fill_root, flipped, new_volume, zeroed }
+import ./helpers { fill_root, new_volume }
 import ./inspecting { file_address, linked_addresses, listing_address }
-import ./src/faults { FaultyDisk }
+import ./src/faults { FaultyDisk, flipped, zeroed }
 
 const saved = "gorde aldaketak"
 

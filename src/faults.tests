@@ -1,4 +1,4 @@
-// A disk for tests, which has bad blocks and loses power on demand.
+// A disk for tests, which has bad blocks and loses power on demand, and ways to damage an image.
 
 import random
 import ./device { Device, DeviceError, SimulatedDisk, block_size }
@@ -63,4 +63,18 @@ pub fn FaultyDisk.after_power_cut(take self, seed: u64) -> SimulatedDisk {
   }
 
   disk
+}
+
+// Returns a copy of a disk, with zeros in the aligned stretch of `size` bytes around an address.
+pub fn zeroed(disk: SimulatedDisk, address: Size, size: Size = block_size) -> SimulatedDisk {
+  var image = copy disk.image
+  image.chunk(address / size, size).fill(0)
+  SimulatedDisk.of_image(image)
+}
+
+// Returns a copy of a disk, with one bit flipped at each of some addresses. Bit 0 is the lowest.
+pub fn flipped(disk: SimulatedDisk, addresses: [Size], bit: Size = 0) -> SimulatedDisk {
+  var image = copy disk.image
+  for address in addresses { image[address] ^= u8(1) << bit }
+  SimulatedDisk.of_image(image)
 }

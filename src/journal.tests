@@ -1,5 +1,5 @@
 import ./device { SimulatedDisk, Traffic }
-import ./faults { FaultyDisk }
+import ./faults { FaultyDisk, flipped }
 import ./geometry { group_size }
 
 const run = Run { first: 1, count: 16 }
@@ -59,24 +59,22 @@ test "a damaged or unreadable block loses nothing, and the loss of its twin too 
   records = [5, 700, 5].map(record_of)
   disk = disk_with(records, blank_disk())
   block = place.middle() + each(-8..8)
-  var image = copy disk.image
-  image[block * block_size + each(0, 5, 20)] ^= 1
-  expect records_on(SimulatedDisk.of_image(image)) == records
+  damaged = flipped(disk, [block * block_size + each(0, 5, 20)])
+  expect records_on(damaged) == records
   expect records_on(FaultyDisk { disk, bad_blocks: [block] }) == records
 
   twins = [place.middle() + 1, place.middle() + 3]
   expect records_on(FaultyDisk { disk, bad_blocks: twins }) fails :device_failed("bad block")
-  for twin in twins { image[twin * block_size + 30] ^= 1 }
-  expect records_on(SimulatedDisk.of_image(image)) fails :damaged
+  in_twins = twins.map(twin => Size(twin * block_size + 30))
+  expect records_on(flipped(damaged, in_twins)) fails :damaged
 }
 
 test "a lane is filled to its end, and then one damaged block still loses nothing" {
   var cache = Cache.new(blank_disk(), 1), journal = Journal.start(place, edit cache), count = 0
   while journal.append("kaixo", edit cache) { count += 1 }
   expect count == place.lane_size() - 4
-  var image = copy cache.device.image
-  image[(place.middle() + each(-1, 1) * (place.lane_size() - each(1..=4))) * block_size] ^= 1
-  expect records_on(SimulatedDisk.of_image(image)).size == count
+  block = place.middle() + each(-1, 1) * (place.lane_size() - each(1..=4))
+  expect records_on(flipped(cache.device, [block * block_size])).size == count
 }
 
 type Sizes = List<u16> where 1 <= it.size <= 12

@@ -1,6 +1,6 @@
 import random { Rng }
 import ./device { SimulatedDisk, Traffic }
-import ./faults { FaultyDisk }
+import ./faults { FaultyDisk, flipped }
 import ./space { FolderId }
 
 const owner = Owner.folder(FolderId(0))
@@ -116,12 +116,9 @@ test "either header is enough, and losing both is reported" {
   store.commit("bat")
   store.commit("bi")
 
-  var image = copy store.cache.device.image
-  slot = each(0, 1)
-  image[header_slots[slot].first_block() * 512 + 20] ^= 1
-  expect reload(SimulatedDisk.of_image(image)) == "bi"
-  image[header_slots[1 - slot].first_block() * 512 + 20] ^= 1
-  expect reload(SimulatedDisk.of_image(image)) fails :damaged
+  addresses = header_slots.map(slot => Size(slot.first_block() * 512 + 20))
+  expect reload(flipped(store.cache.device, [addresses[each(0, 1)]])) == "bi"
+  expect reload(flipped(store.cache.device, addresses)) fails :damaged
 }
 
 test "aiming for time, a gap that takes longer than a seek is only read inside one folder" {
