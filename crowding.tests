@@ -1,10 +1,10 @@
-import ./helpers { damage_listing, fill_with_text, new_volume, text }
+import ./helpers { damage_listing, fill, new_volume, text }
 import ./inspecting { file_address, forgo_codebook }
 import ./src/faults { zeroed }
 
 test "closing up a full disk's holes passes over a damaged file" {
   var volume = new_volume(128, ["eu"])
-  count = fill_with_text(edit volume, "eu", 700)
+  count = fill(edit volume, "eu", number => text(700, number))
   for number in 0..count {
     if number % 3 != 0 { volume.remove("eu/{number}.po") }
   }
@@ -46,7 +46,7 @@ test "half of a folder is regrouped into another, on a disk that's nearly full" 
       == text(700, number)
   }
 
-  expect fill_with_text(edit volume, "/", 700) >= 400
+  expect fill(edit volume, "/", number => text(700, number)) >= 400
 }
 
 test "a folder that fills a third of the disk is regrouped into another in one pass" {
@@ -73,10 +73,10 @@ test "files that only fit beside another folder's cost no room, and hold up no o
   volume.rename("c/bi.po", "d/bi.po")
   volume.sync()
   var before = mount(copy volume.device())
-  room = fill_with_text(edit before, "/", group_size)
+  room = fill(edit before, "/", number => text(group_size, number))
   expect room > 12
   expect volume.regroup() fails :no_space
   volume = mount(volume.abandon())
   expect volume.folders_to_regroup() == ["/b"]
-  expect fill_with_text(edit volume, "/", group_size) >= room - 4
+  expect fill(edit volume, "/", number => text(group_size, number)) >= room - 4
 }

@@ -3,7 +3,7 @@
 import random { Rng }
 import ./accounts { expect_exact_accounts }
 import ./folderfs { Options, SimulatedDisk, mount, mount_discarding_damage }
-import ./helpers { TestVolume, damage_listing, fill_with_text, names_in, new_volume, remount, text }
+import ./helpers { TestVolume, damage_listing, fill, names_in, new_volume, remount, text }
 import ./inspecting { codebook_sectors, file_address, journal_middle, listing_address, sector_size }
 import ./src/faults { FaultyDisk, zeroed }
 
@@ -69,12 +69,12 @@ test "discarding a listing loses just the files that had no other name" {
 test "a listing is discarded on a full disk, and its files' room comes back" {
   var volume = new_volume(128, ["a", "b"])
   size = each(700, 100_000)
-  count = fill_with_text(edit volume, "a", size)
+  count = fill(edit volume, "a", number => text(size, number))
   damage_listing(edit volume, "a")
   volume.discard_listing("a")
   if each(false, true) { remount(edit volume) }
   volume.regroup()
-  expect fill_with_text(edit volume, "b", size) >= count
+  expect fill(edit volume, "b", number => text(size, number)) >= count
 }
 
 test "discarded files give back the room that they had among another folder's" {
@@ -85,7 +85,7 @@ test "discarded files give back the room that they had among another folder's" {
   expect volume.regroup() fails :damaged
   volume.discard_listing("b")
   volume.regroup()
-  expect fill_with_text(edit volume, "b", 700) >= 1200 + 400
+  expect fill(edit volume, "b", number => text(700, number)) >= 1200 + 400
 }
 
 test "an open file outlives the discarding of all its names" {

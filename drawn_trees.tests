@@ -3,7 +3,7 @@
 import random { Rng }
 import ./accounts { expect_exact_accounts }
 import ./folderfs { Options, SearchOptions, block_size, mount }
-import ./helpers { TestVolume, new_volume, remount }
+import ./helpers { TestVolume, mount_failing, new_volume, remount }
 import ./inspecting { add_codebook, file_address, has_saved_listing, listing_address }
 import ./model { Model }
 import ./src/faults { FaultyDisk, zeroed }
@@ -132,12 +132,8 @@ test "reads that fail now and then lose no hit silently, and a later search find
 ) {
   var drawn = DrawnTree.new(seed)
   drawn.volume.regroup()
-  disk = copy drawn.volume.device()
-
-  // The first reads are left alone, so that the volume mounts.
-  mount_reads = mount(disk).device().traffic.since(disk.traffic).reads
-  failing_reads = List.filled_by(30 + mount_reads, i => i < 30 and drawn.rng.below(4) != 0)
-  var flaky = mount(FaultyDisk { disk, failing_reads })
+  failures = List.filled_by(30, _ => drawn.rng.below(4) != 0)
+  var flaky = mount_failing(drawn.volume.device(), failures)
   (folder, phrase, options) = drawn.any_search()
   found = flaky.search_tree(folder, phrase, options)
   unreadable = found.skipped.map(path => copy path.trim_suffix("/"))

@@ -1,5 +1,5 @@
 import ./helpers {
-  cold_reads, fill_root, message, names_in, new_volume, pattern, remount, write_messages,
+  cold_reads, fill, message, names_in, new_volume, pattern, remount, until_full, write_messages,
 }
 
 test "a file of any size reads back, before and after a remount" {
@@ -43,14 +43,10 @@ test "listing thousands of files with their sizes takes one request" {
 
 test "a full disk refuses a write whole, and removals make room again" {
   folders = ["a", "b", "c"]
-  var volume = new_volume(32, folders), count = 0
-  loop {
-    volume.write_file("{folders[count % 3]}/{count}", pattern(3000, count)) catch :no_space {
-      break
-    }
-
-    count += 1
-  }
+  var volume = new_volume(32, folders)
+  count = until_full(number => {
+    volume.write_file("{folders[number % 3]}/{number}", pattern(3000, number))
+  })
 
   expect count > 50 and volume.kind_of("{folders[count % 3]}/{count}") is none
   expect volume.write_file("a/0", pattern(group_size)) fails :no_space
@@ -75,7 +71,7 @@ test "a write syncs by itself if it needs the room of a removed file" {
 test "on a full disk, a file can be cut short and renamed, but not overwritten" {
   var volume = new_volume(64)
   volume.write_file("a.po", "x".repeat(10_000))
-  _ = fill_root(edit volume, group_size)
+  _ = fill(edit volume, "/", _ => pattern(group_size))
   expect volume.write_file("a.po", "y".repeat(10_000)) fails :no_space
   expect volume.read_file("a.po") == "x".repeat(10_000)
   volume.resize(volume.open("a.po"), 100)

@@ -4,7 +4,7 @@ import gzip
 import random { Rng }
 import ./accounts { expect_exact_accounts }
 import ./folderfs { SimulatedDisk, group_size, mount }
-import ./helpers { TestVolume, cold_reads, fill_root, new_volume, pattern, remount, text }
+import ./helpers { TestVolume, cold_reads, fill, new_volume, pattern, remount, text }
 import ./inspecting {
   add_codebook, expect_gathered, file_address, forgo_codebook, linked_addresses, uncompressed_count,
   used_group_count,
@@ -44,7 +44,7 @@ fn noise(number: Size, ending: Str) -> List<u8> {
 test "writes get the room of a folder's copies, though it has files of its own" {
   var volume = reviewed(400, noise)
   if each(true, false) {
-    expect fill_root(edit volume, mebibyte) >= 16
+    expect fill(edit volume, "/", _ => pattern(mebibyte)) >= 16
   } else {
     volume.write_file("handia", pattern(15 * mebibyte))
   }
@@ -56,7 +56,7 @@ test "writes get the room of a folder's copies, though it has files of its own" 
 test "a folder is compressed though it has no room for its copies" {
   var volume = reviewed(2000, (number, _) => text(4000, number, "artxiboa"))
   var roomy = mount(copy volume.device())
-  expect fill_root(edit volume, mebibyte) >= 27
+  expect fill(edit volume, "/", _ => pattern(mebibyte)) >= 27
   expect cold_reads(edit roomy, (edit cold) => { _ = cold.search("review", "") }) == 1
   expect_reviewed(edit volume, 2000, (number, _) => text(4000, number, "artxiboa"))
 }
@@ -77,12 +77,13 @@ test "an older volume gives back the room of its copies once it's regrouped" {
   image.grow_to(groups * group_size, 0)
   var volume = mount(SimulatedDisk.of_image(image))
   expect linked_addresses(edit volume, "eu/0.po").size == 2
-  first = if each(false, true) { fill_root(edit volume, group_size) } else { 0 }
+  first = if each(false, true) { fill(edit volume, "/", _ => pattern(group_size)) } else { 0 }
   remount(edit volume)
   if each(true, false) { volume.regroup() } else { volume.regroup_folder("review") }
 
   // The files of eu take 90 groups, those of review 15, and the metadata and the reserve 23.
-  expect first + fill_root(edit volume, group_size) >= groups - 90 - 15 - 23 - 2
+  expect first + fill(edit volume, "/", _ => pattern(group_size), first)
+    >= groups - 90 - 15 - 23 - 2
   expect_reviewed(edit volume, 90, sample_contents)
 }
 
@@ -141,8 +142,8 @@ test "after any history, copies cost at most two groups for each folder that has
   for _ in 0..twins.rng.below(2) * 60 { _ = twins.write("a", 4096) }
 
   allowed = 2 * linking_folders.size
-  expect fill_root(edit twins.linked, group_size) + allowed
-    >= fill_root(edit twins.plain, group_size)
+  expect fill(edit twins.linked, "/", _ => pattern(group_size)) + allowed
+    >= fill(edit twins.plain, "/", _ => pattern(group_size))
   expect_exact_accounts(edit twins.linked)
 }
 

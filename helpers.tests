@@ -1,5 +1,5 @@
 import ./folderfs {
-  Device, Error, Options, SimulatedDisk, Traffic, Volume, format, group_size, mount,
+  Device, Error, Handle, Options, SimulatedDisk, Traffic, Volume, format, group_size, mount,
 }
 import ./inspecting { listing_address }
 import ./src/device
@@ -73,15 +73,6 @@ pub fn text(size: Size, number: Int, term: Str = "mezua") -> List<u8> {
   bytes
 }
 
-// Writes files of one size until the disk is full, and returns how many.
-pub fn fill_with_text(edit volume: TestVolume, folder: Str, size: Size) -> Size {
-  var count = 0
-  loop {
-    volume.write_file("{folder}/{count}.po", text(size, count)) catch :no_space { return count }
-    count += 1
-  }
-}
-
 // Syncs the volume, and mounts it again with a block of a folder's listing zeroed.
 pub fn damage_listing(edit volume: TestVolume, path: Str) {
   volume.sync()
@@ -89,12 +80,50 @@ pub fn damage_listing(edit volume: TestVolume, path: Str) {
   volume = mount(zeroed(volume.device(), address))
 }
 
-// Writes new files of one size in the root until one is refused, and returns how many fitted.
-pub fn fill_root<D: Device>(edit volume: Volume<D>, size: Size) -> Size {
-  (bytes, first) = (pattern(size), volume.list("/").size)
+// Mounts a disk whose reads after that fail or not, as `failures` says in turn. Once those have run
+// out, it reads well. `steps_left` is as for a FaultyDisk.
+pub fn mount_failing(
+  disk: SimulatedDisk,
+  failures: [Bool],
+  options: Options = Options {},
+  steps_left: Int = Int.max_value(),
+) -> Volume<FaultyDisk> {
+  mount_reads = mount(disk, options).device().traffic.since(disk.traffic).reads
+  failing_reads = failures.reversed() + List.filled(mount_reads, false)
+  mount(FaultyDisk { disk, failing_reads, steps_left }, options)
+}
+
+// Takes steps 0, 1 and so on, until one is refused for lack of room. Returns how many weren't.
+pub fn until_full(step: fn(Size) fails Error) -> Size {
   var count = 0
   loop {
-    volume.write_file("f{first + count}", bytes) catch :no_space { return count }
+    step(count) catch :no_space { return count }
     count += 1
   }
+}
+
+// Writes the files 0.po, 1.po and so on, or those from `first` on, until the disk is full. Returns
+// how many fitted.
+pub fn fill<D: Device>(
+  edit volume: Volume<D>,
+  folder: Str,
+  contents: fn(Size) -> List<u8>,
+  first: Size = 0,
+) -> Size {
+  until_full(count => volume.write_file("{folder}/{first + count}.po", contents(first + count)))
+}
+
+pub fn grow_until_full<D: Device>(edit volume: Volume<D>, file: Handle, step: Size = group_size) {
+  _ = until_full(_ => volume.resize(file, volume.size_of(file) + step))
+}
+
+// A file takes all the room that it can get, and is then removed. Returns false if there was no
+// room even for its name.
+pub fn fill_briefly<D: Device>(edit volume: Volume<D>, step: Size = group_size) -> Bool {
+  volume.write_file("handia", "") catch :no_space { return false }
+  large = volume.open("handia")
+  grow_until_full(edit volume, large, step)
+  volume.close(large)
+  volume.remove("handia")
+  true
 }

@@ -3,7 +3,7 @@
 import gzip
 import ./accounts { expect_exact_accounts }
 import ./folderfs { SimulatedDisk, mount, mount_discarding_damage }
-import ./helpers { TestVolume, fill_with_text, message, names_in, pattern, remount }
+import ./helpers { TestVolume, fill, message, names_in, pattern, remount, text }
 import ./inspecting { codebook_sectors, compressed_piece_count, has_spare_codebook, sector_size }
 import ./src/faults { zeroed }
 
@@ -89,7 +89,7 @@ test "an older volume's codebook survives a bad sector from its next regrouping 
 
 test "an older volume gets its spare codebook once there's room" {
   var volume = mount(SimulatedDisk.of_image(gzip.decompress(version3)))
-  count = fill_with_text(edit volume, "/", folderfs.group_size)
+  count = fill(edit volume, "/", x => text(folderfs.group_size, x))
   volume.regroup()
   expect not has_spare_codebook(volume)
   for number in 0..count { volume.remove("{number}.po") }

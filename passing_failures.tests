@@ -2,20 +2,21 @@
 
 import random { Rng }
 import ./folderfs { Error, SimulatedDisk, Volume, mount }
-import ./helpers { new_volume, pattern, reads_of, text }
+import ./helpers { mount_failing, new_volume, pattern, reads_of, text }
 import ./inspecting { forgo_codebook }
 import ./src/faults { FaultyDisk }
 
 type Flaky = Volume<FaultyDisk>
 
-// Mounts a disk that fails every read during some work, and then works again.
-fn after_outage(disk: SimulatedDisk, work: fn(edit Flaky) fails Error) -> Flaky {
-  mount_reads = List.filled(mount(disk).device().traffic.since(disk.traffic).reads, false)
-  endless = List.filled(100_000, true)
-  var probe = mount(FaultyDisk { disk, failing_reads: endless + mount_reads })
+// Mounts a disk whose reads fail as `failures` says during some work, and that then works again.
+fn after_failures(
+  disk: SimulatedDisk,
+  failures: [Bool],
+  work: fn(edit Flaky) fails Error,
+) -> Flaky {
+  var probe = mount_failing(disk, failures)
   work(edit probe)
-  outage = endless[probe.device().failing_reads.size..]
-  var volume = mount(FaultyDisk { disk, failing_reads: outage + mount_reads })
+  var volume = mount_failing(disk, failures[..failures.size - probe.device().failing_reads.size])
   work(edit volume)
   volume
 }
@@ -32,7 +33,8 @@ test "once the device works again, a search takes as few requests as ever" {
 
   volume.regroup()
   disk = volume.unmount()
-  var flaky = after_outage(disk, (edit down) => {
+  outage = List.filled(100_000, true)
+  var flaky = after_failures(disk, outage, (edit down) => {
     expect down.search_tree("/", "artxibo").skipped.size == 10
   })
 
@@ -41,7 +43,7 @@ test "once the device works again, a search takes as few requests as ever" {
     expect found.total == 601_100 and found.skipped.is_empty()
   })
 
-  flaky = after_outage(disk, (edit down) => {
+  flaky = after_failures(disk, outage, (edit down) => {
     expect down.search("p0", "artxibo") fails :device_failed(_)
   })
 
@@ -89,16 +91,14 @@ test "whichever reads failed, a call then takes no more requests than just after
 ) {
   var rng = random.new(seed)
   disk = drawn_disk(edit rng)
-  mount_reads = List.filled(mount(disk).device().traffic.since(disk.traffic).reads, false)
   (folder, first) = (rng.below(folder_count), Call.all[rng.below(5)])
   one_in = 1 << rng.below(4)
-  outcomes = List.filled_by(1000, _ => rng.below(one_in) == 0) + [true] + mount_reads
-  var probe = mount(FaultyDisk { disk, failing_reads: outcomes })
-  make(edit probe, first, folder) catch :device_failed(_) {}
+  failures = [true] + List.filled_by(1000, _ => rng.below(one_in) == 0)
+  var fresh = mount(FaultyDisk { disk })
+  var flaky = after_failures(disk, failures, (edit down) => {
+    make(edit down, first, folder) catch :device_failed(_) {}
+  })
 
-  failing_reads = outcomes[probe.device().failing_reads.size..]
-  var flaky = mount(FaultyDisk { disk, failing_reads }), fresh = mount(FaultyDisk { disk })
-  make(edit flaky, first, folder) catch :device_failed(_) {}
   next = Call.all[rng.below(4)]
   expect reads_of(edit flaky, (edit up) => make(edit up, next, folder))
     <= reads_of(edit fresh, (edit up) => make(edit up, next, folder))

@@ -1,6 +1,8 @@
 import random
 import ./accounts { expect_exact_accounts }
-import ./helpers { TestVolume, cold_reads, message, new_volume, pattern, remount, write_messages }
+import ./helpers {
+  cold_reads, fill, message, new_volume, pattern, remount, until_full, write_messages,
+}
 import ./inspecting { file_address }
 import ./src/faults { flipped }
 
@@ -67,11 +69,8 @@ test "regrouping frees the groups of a folder that was thinned out" {
 }
 
 test "regrouping that has no room says so, and can be finished later" {
-  var volume = new_volume(32, ["es", "eu"]), count = 0
-  loop {
-    volume.write_file("{count}", pattern(10_000)) catch :no_space { break }
-    count += 1
-  }
+  var volume = new_volume(32, ["es", "eu"])
+  count = until_full(number => volume.write_file("{number}", pattern(10_000)))
 
   // The last file had a group to itself, so there's room for just one of these.
   volume.rename("2", "es/2")
@@ -83,21 +82,12 @@ test "regrouping that has no room says so, and can be finished later" {
   expect volume.details("eu/0").groups != volume.details("1").groups
 }
 
-// Writes files of one size until the disk is full, and returns how many.
-fn fill(edit volume: TestVolume, folder: Str, size: Size) -> Size {
-  var count = 0
-  loop {
-    volume.write_file("{folder}/{count}", pattern(size, count)) catch :no_space { return count }
-    count += 1
-  }
-}
-
 test "a full disk has room again once most of its files are removed and it's regrouped" {
   var volume = new_volume(folders: ["eu"])
-  count = fill(edit volume, "eu", 10_000)
+  count = fill(edit volume, "eu", number => pattern(10_000, number))
   volume.sync()
   for number in 0..count {
-    if number % 3 != 0 { volume.remove("eu/{number}") }
+    if number % 3 != 0 { volume.remove("eu/{number}.po") }
   }
 
   volume.regroup()
@@ -109,19 +99,19 @@ test "regrouping a full disk gives other folders at least half the room that rem
 ) {
   var rng = random.new(seed), volume = new_volume(100, ["eu", "es"]), kept = List<Size>()
   size = 200 + rng.below(1000 << rng.below(7))
-  count = fill(edit volume, "eu", size)
+  count = fill(edit volume, "eu", number => pattern(size, number))
   if rng.below(2) == 0 { volume.sync() }
   kept_in_ten = 1 + rng.below(6)
   for number in 0..count {
-    if rng.below(10) < kept_in_ten { kept.push(number) } else { volume.remove("eu/{number}") }
+    if rng.below(10) < kept_in_ten { kept.push(number) } else { volume.remove("eu/{number}.po") }
   }
 
   if rng.below(2) == 0 { remount(edit volume) }
   volume.regroup()
-  expect 2 * fill(edit volume, "es", size) >= count - kept.size
+  expect 2 * fill(edit volume, "es", number => pattern(size, number)) >= count - kept.size
   remount(edit volume)
   for number in kept {
-    expect volume.read_file("eu/{number}") == pattern(size, number)
+    expect volume.read_file("eu/{number}.po") == pattern(size, number)
   }
 
   expect_exact_accounts(edit volume)

@@ -1,7 +1,8 @@
 import random
 import ./accounts { expect_exact_accounts }
 import ./helpers {
-  TestVolume, cold_reads, damage_listing, fill_root, fill_with_text, new_volume, remount, text,
+  TestVolume, cold_reads, damage_listing, fill, mount_failing, new_volume, pattern, reads_of,
+  remount, text,
 }
 import ./inspecting { file_address, linked_addresses }
 import ./src/faults { FaultyDisk, flipped, zeroed }
@@ -145,11 +146,11 @@ test "a damaged file or listing fails the whole replacement" {
 test "whenever reads begin to fail, a replacement changes nothing" {
   disk = volume_with_messages().unmount()
   var healthy = mount(disk, tiny_cache)
-  mount_reads = healthy.device().traffic.since(disk.traffic).reads
-  _ = healthy.replace_in_folder("eu", "mezua", "oharra")
-  for good_reads in mount_reads..healthy.device().traffic.since(disk.traffic).reads {
-    failing_reads = List.filled_by(99 + good_reads, i => i < 99)
-    var worn = mount(FaultyDisk { disk, failing_reads }, tiny_cache)
+  reads =
+    reads_of(edit healthy, (edit cold) => { _ = cold.replace_in_folder("eu", "mezua", "oharra") })
+  for good_reads in 0..reads {
+    failures = List.filled(good_reads, false) + List.filled(99, true)
+    var worn = mount_failing(disk, failures, tiny_cache)
     expect worn.replace_in_folder("eu", "mezua", "oharra") fails :device_failed(_)
     expect worn.unmount().disk.image == disk.image
   }
@@ -169,7 +170,7 @@ test "a linked file is replaced from its folder's copy or from the original, whi
 test "a replacement changes nothing until there's room for all of it" {
   var volume = volume_with_messages()
   before = contents_of(edit volume)
-  _ = fill_with_text(edit volume, "es", group_size)
+  _ = fill(edit volume, "es", number => text(group_size, number))
 
   // The 40 files take 5 groups.
   for number in 0..5 {
@@ -194,7 +195,7 @@ test "a power cut leaves all of a replacement or none, even if it had to sync fo
   var rng = random.new(seed), volume = volume_with_messages()
   before = contents_of(edit volume)
   after = Map.of(before.keys(), name => (name, before[name].replace("mezua", "oharra")))
-  _ = fill_with_text(edit volume, "es", group_size)
+  _ = fill(edit volume, "es", number => text(group_size, number))
   var cut = mount(FaultyDisk { disk: volume.unmount(), steps_left: rng.below(30) }, tiny_cache)
   var has_replaced = false, has_synced = false
 
@@ -278,7 +279,7 @@ test "on a nearly full disk, a replacement is refused just when its new contents
   if rng.below(2) == 0 { volume.regroup() }
   volume.write_file("spare", text(rng.below(6) * group_size, 0))
   volume.commit()
-  _ = fill_root(edit volume, group_size)
+  _ = fill(edit volume, "/", _ => pattern(group_size))
   volume.remove("spare")
   for folder, _ in counts {
     if rng.below(2) == 0 { volume.remove("{folder}/0.pad") }
@@ -308,9 +309,9 @@ test "a replacement gets the blocks of a file that was just removed from its fol
   var volume = new_volume(folders: ["eu"])
   volume.write_file("eu/a.po", "artxibo")
   volume.write_file("eu/pad", text(30_000, 0))
-  _ = fill_root(edit volume, group_size)
+  _ = fill(edit volume, "/", _ => pattern(group_size))
   volume.commit()
-  for number in 0..-volume.spare_groups(0) { volume.remove("f{number + 1}") }
+  for number in 0..-volume.spare_groups(0) { volume.remove("{number}.po") }
   expect volume.replace_in_folder("eu", "artxibo", "x".repeat(9000)) fails :no_space
   volume.remove("eu/pad")
   expect volume.replace_in_folder("eu", "artxibo", "x".repeat(9000)) == ["a.po"]

@@ -4,7 +4,7 @@
 import random { Rng }
 import ./accounts { expect_exact_accounts }
 import ./folderfs { SearchOptions, group_size }
-import ./helpers { TestVolume, cold_reads, new_volume, pattern, reads_of, remount }
+import ./helpers { TestVolume, cold_reads, fill_briefly, new_volume, pattern, reads_of, remount }
 import ./inspecting { add_codebook, forgo_codebook, used_group_count }
 
 // The first folder is too large to be rewritten at each regrouping, unless its files compress.
@@ -57,19 +57,6 @@ fn History.take_step(edit self) {
   }
 }
 
-// A file takes all the room that it can get, and is then removed.
-fn History.fill_disk_briefly(edit self) {
-  @volume.write_file("handia", "")
-  large = @volume.open("handia")
-  step = group_size << @rng.below(9)
-  loop {
-    @volume.resize(large, @volume.size_of(large) + step) catch :no_space { break }
-  }
-
-  @volume.close(large)
-  @volume.remove("handia")
-}
-
 fn History.expect_few_requests(edit self) {
   for folder in 0..file_counts.size {
     count = @names.count(name => name.folder == folder)
@@ -111,7 +98,10 @@ test "after any history and a regrouping, a folder is listed or searched in one 
   for _ in 0..8 {
     for _ in 0..1 << history.rng.below(6) { history.take_step() }
     if history.rng.below(2) == 0 {
-      if history.rng.below(3) == 0 { history.fill_disk_briefly() }
+      if history.rng.below(3) == 0 {
+        expect fill_briefly(edit history.volume, group_size << history.rng.below(9))
+      }
+
       history.volume.regroup()
     } else {
       for path in history.volume.folders_to_regroup() { history.volume.regroup_folder(path) }

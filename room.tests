@@ -3,9 +3,8 @@
 import random { Rng }
 import ./accounts { expect_exact_accounts }
 import ./folderfs { Options, group_size, mount }
-import ./helpers { TestVolume, fill_with_text, new_volume, remount, text }
+import ./helpers { TestVolume, fill, mount_failing, new_volume, remount, text, until_full }
 import ./inspecting { add_codebook }
-import ./src/faults { FaultyDisk }
 
 // This is the number that README.md gives.
 const spare_groups = 4
@@ -44,12 +43,12 @@ fn write(edit volume: TestVolume, folder: Size, number: Size, file: File) {
 }
 
 // Adds drawn files to the folders that they start in, until one is refused.
-fn fill(edit volume: TestVolume, edit files: List<File>, mix: Mix, edit rng: Rng) {
-  loop {
-    file = mix.draw_file(edit rng)
-    write(edit volume, file.from, files.size, file) catch :no_space { return }
+fn Mix.fill(self, edit volume: TestVolume, edit files: List<File>, edit rng: Rng) {
+  _ = until_full(_ => {
+    file = @draw_file(edit rng)
+    write(edit volume, file.from, files.size, file)
     files.push(file)
-  }
+  })
 }
 
 fn move_all(edit volume: TestVolume, files: [File]) {
@@ -80,12 +79,12 @@ test "regrouping finishes if the same files fit in a new volume, with a few grou
   mix = Mix.draw(edit rng, 1200 << rng.below(7))
   var volume = mix.new_volume(), fresh = mix.new_volume()
   fresh.write_file("spare", text(spare_groups * group_size, 0))
-  loop {
+  _ = until_full(number => {
     file = mix.draw_file(edit rng)
-    write(edit fresh, file.to, files.size, file) catch :no_space { break }
-    write(edit volume, file.from, files.size, file) catch :no_space { break }
+    write(edit fresh, file.to, number, file)
+    write(edit volume, file.from, number, file)
     files.push(file)
-  }
+  })
 
   move_all(edit volume, files)
   regroup_either_way(edit volume, edit rng)
@@ -103,7 +102,7 @@ test "regrouping finishes on a disk that's full of packed or compressed files" (
   volume.write_file("spare", text((spare_groups + mix.folders) * group_size, 0))
   if rng.below(2) == 0 { add_codebook(edit volume, text(4096, 1234)) }
   for _ in 0..3 {
-    fill(edit volume, edit files, mix, edit rng)
+    mix.fill(edit volume, edit files, edit rng)
     volume.regroup()
   }
 
@@ -117,7 +116,7 @@ test "regrouping finishes on a disk that's full of packed or compressed files" (
 // How many more files of a kibibyte a folder has room for.
 fn room_in(volume: TestVolume, folder: Size) -> Size {
   var other = mount(copy volume.device())
-  fill_with_text(edit other, "{folder}", 1024)
+  fill(edit other, "{folder}", number => text(1024, number))
 }
 
 // The disk is filled, and thinned a little. Its files then go to many folders.
@@ -125,7 +124,7 @@ fn scattered_files(edit rng: Rng) -> (TestVolume, List<File>) {
   mix = Mix { ..Mix.draw(edit rng, 1200 << rng.below(6)), groups: 130, folders: 30 }
   var volume = mix.new_volume(), files = List<File>()
   volume.write_file("spare", text(rng.below(36) * group_size, 0))
-  fill(edit volume, edit files, mix, edit rng)
+  mix.fill(edit volume, edit files, edit rng)
   volume.remove("spare")
   for _ in 0..rng.below(files.size / 8 + 1) {
     number = rng.below(files.size)
@@ -158,14 +157,9 @@ test "a power cut or failed reads while a full disk is regrouped lose nothing, n
 ) {
   var rng = random.new(seed)
   var (volume, files) = scattered_files(edit rng)
-
-  // The first reads are left alone, so that the volume mounts.
-  failing_reads = List.filled_by(rng.below(2) * 204, i => i < 200 and rng.below(2) == 0)
-  var faulty = mount(
-    FaultyDisk { disk: volume.unmount(), failing_reads, steps_left: rng.below(100) },
-    Options { cache_groups: 2 },
-  )
-
+  failures = List.filled_by(rng.below(2) * 200, _ => rng.below(2) == 0)
+  options = Options { cache_groups: 2 }
+  var faulty = mount_failing(volume.unmount(), failures, options, steps_left: rng.below(100))
   faulty.regroup() catch :device_failed(_) | :no_space {}
   volume = mount(faulty.abandon().after_power_cut(seed))
   expect_files(edit volume, files)

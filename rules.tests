@@ -6,7 +6,7 @@ import ./folderfs {
   Device, Error, Handle, Options, SearchOptions, SimulatedDisk, Volume, format, group_size, mount,
   mount_discarding_damage,
 }
-import ./helpers { pattern }
+import ./helpers { fill_briefly, mount_failing, pattern }
 import ./inspecting {
   add_codebook, any_used_address, compressed_piece_count, has_saved_listing, journal_middle,
   linked_addresses, listing_address, sector_size, spare_sectors,
@@ -281,15 +281,8 @@ test "a call whose read fails changes nothing" (seed: u64) {
   compresses = each(false, true)
   var (disk, state) = used_disk(edit rng, 120, compresses)
   for _ in 0..4 {
-    // The first reads are left alone, so that the volume mounts.
-    mount_reads = mount(disk, small_cache).device().traffic.since(disk.traffic).reads
-    failing_reads = List.filled_by(38 + mount_reads, i => i < 38 and rng.below(4) != 0)
-    var run = Run {
-      volume: mount(FaultyDisk { disk, failing_reads }, small_cache),
-      model: state,
-      compresses,
-    }
-
+    failures = List.filled_by(38, _ => rng.below(4) != 0)
+    var run = Run { volume: mount_failing(disk, failures, small_cache), model: state, compresses }
     for _ in 0..20 {
       run.take_step(run.model.choose_step(edit rng)) catch :device_failed(_) {}
     }
@@ -421,12 +414,9 @@ test "a power cut or failed reads while a crowded disk is regrouped lose nothing
     if node != :folder and rng.below(10) < removed_in_ten { run.take_step(:remove(path)) }
   }
 
-  // The first reads are left alone, so that the volume mounts.
-  failing_reads = List.filled_by(rng.below(2) * 204, i => i < 200 and rng.below(2) == 0)
-  var volume = mount(
-    FaultyDisk { disk: run.volume.unmount(), failing_reads, steps_left: rng.below(300) },
-    small_cache,
-  )
+  failures = List.filled_by(rng.below(2) * 200, _ => rng.below(2) == 0)
+  var volume =
+    mount_failing(run.volume.unmount(), failures, small_cache, steps_left: rng.below(300))
   volume.regroup() catch :device_failed(_) {}
   var recovered = mount(volume.abandon().after_power_cut(seed))
   expect snapshot_of(edit recovered) == run.model.snapshot()
@@ -656,18 +646,6 @@ fn with_damaged_copies(edit rng: random.Rng) -> (SimulatedDisk, Model) {
   (flipped(run.volume.unmount(), damaged), run.model)
 }
 
-// A file takes all the room that it can get, and is then removed.
-fn Run.fill_disk_briefly(edit self) {
-  @volume.write_file("handia", "") catch :no_space { return }
-  large = @volume.open("handia")
-  loop {
-    @volume.resize(large, @volume.size_of(large) + group_size) catch :no_space { break }
-  }
-
-  @volume.close(large)
-  @volume.remove("handia")
-}
-
 test "no calls lose the text of a file that has a sound copy" (seed: u64) {
   var rng = random.new(seed)
   (worn, state) = with_damaged_copies(edit rng)
@@ -690,7 +668,7 @@ test "no calls lose the text of a file that has a sound copy" (seed: u64) {
   }
 
   for _ in 0..rng.below(40) {
-    if rng.below(20) == 0 { run.fill_disk_briefly() }
+    if rng.below(20) == 0 { _ = fill_briefly(edit run.volume) }
     step = run.model.choose_step(edit rng)
     run.call(step) catch _ { continue }
     run.model.apply(step)

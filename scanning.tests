@@ -1,6 +1,8 @@
 import random
 import ./accounts { expect_exact_accounts }
-import ./helpers { TestVolume, cold_reads, message, new_volume, pattern, remount, write_messages }
+import ./helpers {
+  TestVolume, cold_reads, grow_until_full, message, new_volume, pattern, remount, write_messages,
+}
 import ./inspecting { linked_addresses }
 import ./src/faults { FaultyDisk, flipped }
 
@@ -113,10 +115,7 @@ test "a write that's refused leaves the copies of linked files alone" {
 test "copies that gave way to a large file come back once it's gone and the volume is regrouped" {
   var volume = volume_with_link()
   large = volume.open("handia")
-  loop {
-    volume.resize(large, volume.size_of(large) + group_size) catch :no_space { break }
-  }
-
+  grow_until_full(edit volume, large)
   expect volume.tree.shared.value_at(0).copies.is_empty()
   if each(false, true) { volume.regroup() }
   volume.resize(large, 0)

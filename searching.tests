@@ -1,4 +1,4 @@
-import ./helpers { TestVolume, cold_reads, damage_listing, new_volume, remount, text }
+import ./helpers { TestVolume, cold_reads, damage_listing, fill, new_volume, remount, text }
 import ./inspecting { file_address, forgo_codebook, linked_addresses }
 import ./src/faults { FaultyDisk, flipped, zeroed }
 

@@ -3,7 +3,7 @@
 import random
 import ./accounts { expect_exact_accounts }
 import ./folderfs { Device, Findings, Hit, SimulatedDisk, Volume, block_size, group_size, mount }
-import ./helpers { fill_root, new_volume }
+import ./helpers { fill, mount_failing, new_volume, pattern }
 import ./inspecting { file_address, linked_addresses, listing_address }
 import ./src/faults { FaultyDisk, flipped, zeroed }
 
@@ -71,7 +71,7 @@ test "a discard leaves a damaged file's other name with the sound copy" {
 
 test "filling the disk keeps the sound copy of a damaged file" {
   var volume = with_damaged_original(each(Damage.all))
-  _ = fill_root(edit volume, group_size)
+  _ = fill(edit volume, "/", _ => pattern(group_size))
   expect_lasting_scan(volume, "a.po: {saved}, b.po: gorde")
 }
 
@@ -98,15 +98,9 @@ test "a file's last name gets whichever of its copies is sound" {
 test "when copies give way, each folder that could scan a damaged file still can" {
   (disk, addresses) = linked_thrice()
   var volume = mount(flipped(disk, addresses[..1]))
-  _ = fill_root(edit volume, group_size)
+  _ = fill(edit volume, "/", _ => pattern(group_size))
   for folder in ["eu", "fr"] { expect scanned(edit volume, folder) == "a.po: {saved}" }
   expect_exact_accounts(edit volume)
-}
-
-// Mounts a disk whose reads after that fail or not, as `outcomes` says in turn.
-fn mount_failing(disk: SimulatedDisk, outcomes: [Bool]) -> Volume<FaultyDisk> {
-  mount_reads = mount(disk).device().traffic.since(disk.traffic).reads
-  mount(FaultyDisk { disk, failing_reads: outcomes.reversed() + List.filled(mount_reads, false) })
 }
 
 test "an original that the device no longer reads isn't trusted for being cached" {
