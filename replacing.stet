@@ -66,13 +66,11 @@ fn Volume.read_named(edit self, folder: FolderId, names: Set<Text>) -> Map<Locat
     }
   }
 
-  var files = List<NamedFile>(), seen = Set<Location>()
+  var files = List<NamedFile>(), seen = Set<FileId>()
   for file in take @tree.files_in(folder) {
     invariant every each in files { names.has(each.name) }
 
-    if names.has(file.name) and seen.add(@tree.locate(Place { folder, name: file.name })) {
-      files.push(file)
-    }
+    if names.has(file.name) and seen.add(file.id) { files.push(file) }
   }
 
   reading = Reading.new(files, :few_requests)

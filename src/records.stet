@@ -65,25 +65,27 @@ pub fn Tree.home(self, location: Location) -> Owner {
 }
 
 // If `contents` is the folder's copy of a shared file, `original` is what it's a copy of.
-pub data NamedFile { folder: FolderId, name: Str, contents: Contents, original: Piece? = none }
+pub data NamedFile {
+  id: FileId,
+  folder: FolderId,
+  name: Str,
+  contents: Contents,
+  original: Piece? = none,
+}
 
 // Returns a folder's files, sorted by name.
 pub fn Tree.files_in(self, folder: FolderId) -> List<NamedFile> {
   var files = List<NamedFile>()
   for NamedEntry { name, entry } in take @listings[folder].entries() {
     files.push(match take entry {
-      :embedded(record) => NamedFile { folder, name, contents: take record.contents }
+      :embedded(record) => NamedFile { id: record.id, folder, name, contents: take record.contents }
       :shared(id) => {
         contents = @shared[id].record.contents
         if @shared[id].copy_in(folder) is some(piece) {
-          NamedFile {
-            folder,
-            name,
-            contents: Contents { pieces: [piece] },
-            original: contents.pieces[0],
-          }
+          original = contents.pieces[0]
+          NamedFile { id, folder, name, contents: Contents { pieces: [piece] }, original }
         } else {
-          NamedFile { folder, name, contents }
+          NamedFile { id, folder, name, contents }
         }
       }
     })
