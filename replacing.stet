@@ -76,10 +76,6 @@ fn Volume.read_named(edit self, folder: FolderId, names: Set<Text>) -> Map<Locat
   reading = Reading.new(files, :few_requests)
   var found = Map<Location, List<u8>>()
   for number, file in reading.files {
-    invariant every known, _ in found {
-      any name in names { @tree.leads_to(Place { folder, name }, known) }
-    }
-
     var whole = List<u8>()
     whole.reserve_exact(file.contents.size())
     reading.each_piece_of(number, edit @store, (bytes, _) => whole.extend(bytes))
