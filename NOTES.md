@@ -69,7 +69,7 @@ None.
 
 ### Regrouping
 - Changing a linked file, or moving or removing one of its names, drops its copies and leaves all of
-  its folders waiting. A copy that takes an original's place leaves the oldest name's folder waiting.
+  its folders waiting. A rescue leaves the oldest name's folder waiting.
 - Regrouping also does some work for which no folder is listed as waiting. It makes missing copies
   of linked files, and replaces a copy of the codebook that the mount found bad or missing, once
   there's room. It also rewrites any small folders that lie just between the changed ones.
